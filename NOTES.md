@@ -1,0 +1,25 @@
+# Notes
+
+## Open questions
+- **Can one job have two faults?** The brief says that a job number counts once, so it counts once in the whole book, and not once for each symptom. A second fault on the same job card is recorded under a number of its own, such as 4471/2.
+- **Which cause counts when two reports of a job disagree?** The brief doesn't say. The first report stands until the foreman picks one.
+- **Can causes of different symptoms be merged?** They can't, since that would take repairs away from one symptom's list.
+
+## Rules that always hold
+Who may do what:
+- Nobody sees or changes anything without signing in, and nobody gets an account without an invitation.
+- A mechanic reads the whole book, adds and edits symptoms and causes, ticks off checks and records repairs.
+- Only a foreman merges causes, strikes a repair, settles a disagreement, or retires a symptom or a cause. A foreman can also undo each of those, do all that a mechanic does, and invite or disable mechanics.
+- An admin can do all that a foreman does, and gives out the roles.
+- Nobody reports a repair in someone else's name, or changes or takes back someone else's report.
+- A mechanic's ticks are her own. Nobody else sees or changes them, not even a foreman.
+
+The order of the checks:
+- Causes are ranked by confirmed repairs plus one, divided by checking minutes. A tie goes to the quicker check.
+- A cause never comes after one that's no quicker to check and has been the answer less often.
+
+Repairs:
+- A job number counts once, however many people report it.
+- A struck repair doesn't count, and reporting its job again doesn't bring it back.
+- Merging causes neither loses nor doubles a repair.
+- A symptom, a cause or a foreman's ruling is never erased.
