@@ -1,0 +1,13 @@
+.finder { display: grid; gap: .75rem }
+.finder .input { min-height: 3.25rem; font-size: 1.125rem; background: var(--card) }
+
+.filters { display: flex; gap: .5rem; overflow-x: auto; padding: 2px; margin: -2px }
+.filters button { flex: none; border-radius: 2rem }
+.filters button[aria-pressed=true] { background: var(--foreground); color: var(--background) }
+
+.symptoms {
+  display: grid; grid-template-columns: repeat(auto-fill, minmax(min(20rem, 100%), 1fr)); gap: 1rem;
+  padding: 0; list-style: none;
+}
+.symptoms > li { position: relative; display: flex; flex-direction: column; gap: .75rem; margin: 0 }
+.symptoms h2 { font-size: 1.125rem; line-height: 1.3 }

@@ -1,0 +1,74 @@
+// The first screen, where a mechanic finds the symptom that's in front of her.
+import icons { Icon }
+import text_search
+import ../../share/systems { System }
+import ../../src/symptoms { ListedSymptom }
+import ./shell { Shell }
+import ./symptom_form { NewSymptomDialog }
+
+view BookScreen(edit search: Text = "", edit system: System? = none) at "/" in Shell {
+  live book = await Server.symptoms.list()
+  live found = @book.filter(it => matches(it, @search, @system))
+  var is_adding = false
+
+  <title>"Fault book"</title>
+  <header>
+    <h1>"What's the truck doing?"</h1>
+    <button class="primary" on.click={@is_adding = true}>
+      <Icon name={icons.plus}/>
+      "Add a symptom"
+    </button>
+  </header>
+  if @book.is_empty() {
+    <p class="empty">
+      "The book is empty. Add the first symptom, and then list what can cause it."
+    </p>
+  } else {
+    <div class="finder">
+      <div class="input">
+        <Icon name={icons.search}/>
+        <input
+          type="search"
+          aria-label="Search the book"
+          placeholder="Search by symptom, cause or fault code"
+          value={edit @search}
+        />
+      </div>
+      <SystemFilter book={@book} chosen={edit @system}/>
+    </div>
+    if @found.is_empty() {
+      <p class="empty">"Nothing matches. Try fewer words, or add the symptom."</p>
+    }
+    <ul class="symptoms">
+      for symptom in @found { <SymptomCard symptom={symptom}/> }
+    </ul>
+  }
+  if @is_adding { <NewSymptomDialog on.close={@is_adding = false}/> }
+}
+
+fn matches(symptom: ListedSymptom, search: Str, system: System?) -> Bool {
+  details = symptom.details
+  text = "{details.title} {details.notes}"
+  (system is none or system == details.system)
+    and search.split(' ').list().all(word => text_search.contains(text, word))
+}
+
+view SystemFilter(book: List<ListedSymptom>, edit chosen: System?) {
+  <div class="filters" role="group" aria-label="Filter by system">
+    <button aria-pressed={@chosen is none} on.click={@chosen = none}>"All"</button>
+    for system in System.all if book.any(it => it.details.system == system) {
+      <button aria-pressed={@chosen == system} on.click={@chosen = system}>{system.label}</button>
+    }
+  </div>
+}
+
+view SymptomCard(symptom: ListedSymptom) {
+  <li class="card">
+    <h2>{symptom.details.title}</h2>
+    <p class="facts"><SystemBadge system={symptom.details.system}/></p>
+  </li>
+}
+
+pub view SystemBadge(system: System) {
+  <span class="badge hue-{Int(system) + 1}">{system.label}</span>
+}

@@ -1,0 +1,47 @@
+// The dialog that adds a symptom.
+import editing { Draft }
+import ../../share/systems { System }
+import ../../src/symptoms { SymptomDetails }
+import ./layout { Field, FormButtons, FormDialog }
+
+pub view NewSymptomDialog(on.close) {
+  var draft = Draft<SymptomDetails>.blank()
+
+  <FormDialog title="Add a symptom" on.close={on.close()}>
+    <form
+      edits={edit @draft}
+      key="new"
+      on.submit={
+        _ = await Server.symptoms.add(form)
+        await on.close()
+      }
+    >
+      <SymptomFields draft={edit @draft}/>
+      <FormButtons accept="Add to the book" on.cancel={on.close()}/>
+    </form>
+  </FormDialog>
+}
+
+view SymptomFields(edit draft: Draft<SymptomDetails>) {
+  <Field
+    label="Symptom"
+    value={edit @draft.title}
+    placeholder="As a driver would report it"
+    required
+    autofocus
+  />
+  <label>
+    "System"
+    <select value={edit @draft.system} required>
+      <option value="">"Choose one"</option>
+      for system in System.all { <option value={system.name}>{system.label}</option> }
+    </select>
+  </label>
+  <label>
+    "Notes"
+    <textarea
+      value={edit @draft.notes}
+      placeholder="Fault codes, models, other words for it"
+    ></textarea>
+  </label>
+}

@@ -1,0 +1,43 @@
+// The book's symptoms, which any mechanic can add and edit.
+import calls { Edit }
+import unicode
+import extra/text_order
+import server/backend { Tx }
+import ./access
+import ./state { State, Symptom }
+
+pub type SymptomDetails = state.SymptomDetails
+
+pub data ListedSymptom { key id: Text, details: SymptomDetails }
+
+// Gives every symptom, in the order of their titles.
+export query list(db: State) -> List<ListedSymptom> {
+  var listed =
+    db.symptoms.all().map(row => ListedSymptom { id: row.key(), details: row.value().details })
+
+  text_order.sort_by(edit listed, symptom => symptom.details.title)
+  listed
+}
+
+export mutation add(edit db: State, edit tx: Tx, details: SymptomDetails) -> Text {
+  id = tx.new_id()
+  check_title_is_free(db, id, details.title)
+  db.symptoms.insert(id, Symptom { details })
+  id
+}
+
+export mutation update(edit db: State, id: Text, change: Edit<SymptomDetails>) -> SymptomDetails {
+  var symptom = access.symptom(db, id)
+  symptom.details = change.over(symptom.details)
+  check_title_is_free(db, id, symptom.details.title)
+  db.symptoms.put(id, symptom)
+  symptom.details
+}
+
+// Two entries for one symptom would each learn from only half of its repairs.
+fn check_title_is_free(db: State, id: Str, title: Str) {
+  (other_id, _) = db.symptoms.find(it => it.title, unicode.name_key(title)) else return
+  if other_id != id {
+    fail calls.invalid("That symptom is already in the book.", field: "title")
+  }
+}
