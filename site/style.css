@@ -19,6 +19,9 @@ h1 { font-weight: 750 }
   display: flex; flex-wrap: wrap; align-items: center; gap: .25rem .75rem;
   color: var(--muted-foreground); font-size: .875rem;
 }
+.facts > span { display: inline-flex; align-items: center; gap: .3rem }
+.written { white-space: pre-line }
+.back { display: inline-flex; align-items: center; gap: .25rem; color: var(--muted-foreground); text-decoration: none }
 .form-dialog { width: 36rem }
 .form-dialog textarea { min-height: 5rem }
 .short-form { max-width: 28rem }

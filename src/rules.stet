@@ -8,4 +8,15 @@ pub fn only_own_name(before: State, after: State, user_id: Str) -> Bool {
 
 pub fn nothing_is_erased(before: State, after: State) -> Bool {
   after.symptoms.all_changes(before.symptoms, (_, _, symptom) => symptom is not none)
+    and after.causes.all_changes(before.causes, (_, old_cause, cause) => {
+      old_cause is none or cause?.symptom_id == old_cause?.symptom_id
+    })
+}
+
+pub fn causes_have_symptoms(before: State, after: State) -> Bool {
+  after.causes.all_new_values(
+    before.causes,
+    cause => cause.symptom_id,
+    id => after.symptoms.has(id),
+  )
 }

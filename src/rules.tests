@@ -2,16 +2,24 @@
 // rule were weakened or removed.
 import server/saved_state
 import ./roles { Role }
-import ./state { Symptom, SymptomDetails }
+import ./state { Cause, CauseDetails, Symptom, SymptomDetails }
 
 fn sample() -> State {
   var db = State {}
   db.symptoms.insert("smoke", symptom("Smoke"))
+  db.symptoms.insert("leak", symptom("Leak"))
+  for id in ["turbo", "hose", "filter"] { db.causes.insert(id, cause_of("smoke")) }
+  db.causes.insert("seal", cause_of("leak"))
   db
 }
 
 fn symptom(title: state.Title) -> Symptom {
   Symptom { details: SymptomDetails { title, system: :engine } }
+}
+
+fn cause_of(symptom_id: Str) -> Cause {
+  details = CauseDetails { title: "Cause", minutes: 5 }
+  Cause { symptom_id, details, editor_id: "ann", edited_at: Moment.epoch() }
 }
 
 // Returns the name of the rule that this edit of the sample breaks, or "". Fay is the foreman.
@@ -32,4 +40,12 @@ test "only a foreman can set someone else's name" {
 test "nothing is erased from the book" {
   expect broken_by("ann", db => db.symptoms.put("smoke", symptom("Black smoke"))) == ""
   expect broken_by("fay", db => db.symptoms.remove("smoke")).contains("nothing is erased")
+  expect broken_by("fay", db => db.causes.remove("seal")).contains("nothing is erased")
+  expect broken_by("fay", db => db.causes.put("seal", cause_of("smoke")))
+    .contains("nothing is erased")
+}
+
+test "a cause belongs to a symptom" {
+  expect broken_by("ann", db => db.causes.put("new", cause_of("smoke"))) == ""
+  expect broken_by("ann", db => db.causes.put("new", cause_of("noise"))).contains("to a symptom")
 }

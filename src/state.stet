@@ -4,6 +4,7 @@ import unicode
 import server/members
 import server/saved_state
 import server/store
+import ../share/ranking { Minutes }
 import ../share/systems { System }
 import ./access
 import ./roles { Role }
@@ -32,12 +33,26 @@ pub SymptomIndexes is store.Indexes<Text, Symptom> {
   }
 }
 
+// ## Causes
+
+pub data CauseDetails { title: Title, minutes: Minutes, instructions: Note = "" }
+
+// `editor_id` is whoever last wrote its details.
+pub data Cause { symptom_id: Text, details: CauseDetails, editor_id: Text, edited_at: Moment }
+
+pub data CauseIndexes { symptom: store.Index<Text> }
+
+pub CauseIndexes is store.Indexes<Text, Cause> {
+  fn add_keys(edit self, _id: Text, cause: Cause) { @symptom.add(cause.symptom_id) }
+}
+
 // ## The store
 
 pub type State {
   // By user id. Show these to others, and not email addresses.
   pub names: store.Table<Text, UserName> = store.Table(),
   pub symptoms: store.Table<Text, Symptom, store.InMemory, SymptomIndexes> = store.Table(),
+  pub causes: store.Table<Text, Cause, store.InMemory, CauseIndexes> = store.Table(),
 }
 
 pub State is store.Tables
@@ -61,12 +76,17 @@ pub State is saved_state.Stored {
   // This runs after every change. If a rule is broken, nothing is saved.
   fn rules(before: State, after: State, edit tx: saved_state.Tx) {
     // A new table won't compile until it's listed here, which is the time to give it a rule.
-    State { names: _, symptoms: _ } = after
+    State { names: _, symptoms: _, causes: _ } = after
 
     tx.guard_rule(
       "only a foreman can set someone else's name",
       access.is_foreman(tx.role) or rules.only_own_name(before, after, tx.user_id),
     )
     tx.guard_rule("nothing is erased from the book", rules.nothing_is_erased(before, after))
+  }
+
+  // These are about how the rows agree. A release also tests them on the rows that it starts with.
+  fn invariants(before: State, after: State, edit checks: saved_state.Checks) {
+    checks.guard_rule("a cause belongs to a symptom", rules.causes_have_symptoms(before, after))
   }
 }

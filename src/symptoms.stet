@@ -4,19 +4,31 @@ import unicode
 import extra/text_order
 import server/backend { Tx }
 import ./access
+import ./causes
 import ./state { State, Symptom }
 
 pub type SymptomDetails = state.SymptomDetails
 
-pub data ListedSymptom { key id: Text, details: SymptomDetails }
+// `causes` has their titles, in the order to check them.
+pub data ListedSymptom { key id: Text, details: SymptomDetails, causes: List<Text> }
 
 // Gives every symptom, in the order of their titles.
 export query list(db: State) -> List<ListedSymptom> {
-  var listed =
-    db.symptoms.all().map(row => ListedSymptom { id: row.key(), details: row.value().details })
-
+  var listed = List<ListedSymptom>()
+  for row in db.symptoms.all() { listed.push(shown(db, row.key(), row.value())) }
   text_order.sort_by(edit listed, symptom => symptom.details.title)
   listed
+}
+
+export query one(db: State, id: Text) -> ListedSymptom { shown(db, id, access.symptom(db, id)) }
+
+fn shown(db: State, id: Str, symptom: Symptom) -> ListedSymptom {
+  order = causes.in_order(db, id)
+  ListedSymptom {
+    id,
+    details: symptom.details,
+    causes: order.map(it => copy access.cause(db, it.id).details.title),
+  }
 }
 
 export mutation add(edit db: State, edit tx: Tx, details: SymptomDetails) -> Text {

@@ -11,3 +11,9 @@
 }
 .symptoms > li { position: relative; display: flex; flex-direction: column; gap: .75rem; margin: 0 }
 .symptoms h2 { font-size: 1.125rem; line-height: 1.3 }
+.symptoms h2 a { color: inherit; text-decoration: none }
+.symptoms h2 a::after { content: ""; position: absolute; inset: 0 }
+.symptoms > li:hover { border-color: var(--primary) }
+
+.first-check { margin-top: auto; padding-left: .75rem; border-left: 3px solid var(--primary) }
+.first-check small { display: block; color: var(--muted-foreground) }

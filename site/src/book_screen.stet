@@ -3,6 +3,7 @@ import icons { Icon }
 import text_search
 import ../../share/systems { System }
 import ../../src/symptoms { ListedSymptom }
+import ./parts { SystemBadge }
 import ./shell { Shell }
 import ./symptom_form { NewSymptomDialog }
 
@@ -48,7 +49,7 @@ view BookScreen(edit search: Text = "", edit system: System? = none) at "/" in S
 
 fn matches(symptom: ListedSymptom, search: Str, system: System?) -> Bool {
   details = symptom.details
-  text = "{details.title} {details.notes}"
+  text = "{details.title} {details.notes} {symptom.causes.join(" ")}"
   (system is none or system == details.system)
     and search.split(' ').list().all(word => text_search.contains(text, word))
 }
@@ -64,11 +65,18 @@ view SystemFilter(book: List<ListedSymptom>, edit chosen: System?) {
 
 view SymptomCard(symptom: ListedSymptom) {
   <li class="card">
-    <h2>{symptom.details.title}</h2>
-    <p class="facts"><SystemBadge system={symptom.details.system}/></p>
+    <h2><a href="/symptoms/{symptom.id}">{symptom.details.title}</a></h2>
+    <p class="first-check">
+      if symptom.causes.first() is some(title) {
+        <small>"Check first"</small>
+        {title}
+      } else {
+        <span class="muted">"No causes listed yet"</span>
+      }
+    </p>
+    <p class="facts">
+      <SystemBadge system={symptom.details.system}/>
+      <span>{symptom.causes.size.with_noun("cause", "causes")}</span>
+    </p>
   </li>
-}
-
-pub view SystemBadge(system: System) {
-  <span class="badge hue-{Int(system) + 1}">{system.label}</span>
 }

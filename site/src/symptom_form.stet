@@ -1,7 +1,8 @@
-// The dialog that adds a symptom.
+// The dialogs that add a symptom and edit one.
 import editing { Draft }
+import router
 import ../../share/systems { System }
-import ../../src/symptoms { SymptomDetails }
+import ../../src/symptoms { ListedSymptom, SymptomDetails }
 import ./layout { Field, FormButtons, FormDialog }
 
 pub view NewSymptomDialog(on.close) {
@@ -12,12 +13,30 @@ pub view NewSymptomDialog(on.close) {
       edits={edit @draft}
       key="new"
       on.submit={
-        _ = await Server.symptoms.add(form)
-        await on.close()
+        id = await Server.symptoms.add(form)
+        router.push("/symptoms/{id}")
       }
     >
       <SymptomFields draft={edit @draft}/>
       <FormButtons accept="Add to the book" on.cancel={on.close()}/>
+    </form>
+  </FormDialog>
+}
+
+pub view EditSymptomDialog(symptom: ListedSymptom, on.close) {
+  var draft = Draft.of(symptom.details)
+
+  <FormDialog title="Edit this symptom" on.close={on.close()}>
+    <form
+      edits={edit @draft}
+      key={symptom.id}
+      on.submit={
+        await Server.symptoms.update(symptom.id, form)
+        await on.close()
+      }
+    >
+      <SymptomFields draft={edit @draft}/>
+      <FormButtons accept="Save" on.cancel={on.close()}/>
     </form>
   </FormDialog>
 }

@@ -1,0 +1,58 @@
+// One cause in a symptom's list.
+import icons { Icon }
+import widgets/menus
+import ../../share/ranking
+import ../../src/causes { RankedCause }
+import ./cause_form { EditCauseDialog }
+import ./parts { repairs_text }
+
+type Opened = nothing | editor
+
+pub view CauseCard(cause: RankedCause, place: Int, order: List<RankedCause>) {
+  live title = cause.details.title
+  var opened = Opened.nothing
+
+  <li class="card cause">
+    <span class="place">"{place}"</span>
+    <div class="body">
+      <h2>{@title}</h2>
+      <Figures cause={cause} order={order}/>
+      if not cause.details.instructions.is_blank() {
+        <p class="written">{cause.details.instructions}</p>
+      }
+    </div>
+    <menus.Menu class="ghost icon more" aria-label="More for {@title}">
+      view label() { <Icon name={icons.ellipsis}/> }
+      <menus.MenuItem on.click={@opened = :editor}>"Edit"</menus.MenuItem>
+    </menus.Menu>
+    match @opened {
+      :nothing => {}
+      :editor => <EditCauseDialog cause={cause} on.close={@opened = :nothing}/>
+    }
+  </li>
+}
+
+// The bar compares this cause's score with that of the first in the list.
+view Figures(cause: RankedCause, order: List<RankedCause>) {
+  live score = score_of(cause)
+  live percent = 100.0 * @score / score_of(order.first() else cause)
+  live all_repairs = order.sum(it => it.repairs)
+
+  <p class="facts">
+    <span class="minutes"><Icon name={icons.timer}/>"{cause.details.minutes} min"</span>
+    <span class="repairs">
+      <Icon name={icons.wrench}/>
+      if cause.repairs == 0 {
+        "No repairs yet"
+      } else {
+        "{cause.repairs} of {repairs_text(@all_repairs)}"
+      }
+    </span>
+    <span class="score" title="({cause.repairs} + 1) ÷ {cause.details.minutes}">
+      <span class="bar"><span style.width="{@percent.round()}%"></span></span>
+      "Score {@score.to_fixed(if @score < 0.01 { 4 } else { 2 })}"
+    </span>
+  </p>
+}
+
+fn score_of(cause: RankedCause) -> F64 { ranking.score(cause.repairs, cause.details.minutes) }

@@ -1,0 +1,65 @@
+// One symptom, with its causes in the order to check them.
+import icons { Icon }
+import ../../src/causes
+import ../../src/symptoms { ListedSymptom }
+import ./cause_card { CauseCard }
+import ./cause_form { NewCauseDialog }
+import ./parts { BackLink, SystemBadge }
+import ./shell { Shell }
+import ./symptom_form { EditSymptomDialog }
+
+view SymptomScreen(id: Text) at "/symptoms/{id}" in Shell {
+  live symptom = await Server.symptoms.one(id)
+  live order = await Server.causes.list(id)
+  var is_adding = false
+
+  <title>{@symptom.details.title}</title>
+  <Heading symptom={@symptom}/>
+  <div class="sheet">
+    <div class="stack">
+      if @order.is_empty() {
+        <p class="empty">"Nobody has listed a cause yet. What would you check?"</p>
+      }
+      <ol class="causes" aria-label="Causes, in the order to check them">
+        for index, cause in @order {
+          <CauseCard cause={cause} place={index + 1} order={@order}/>
+        }
+      </ol>
+      <button class="add" on.click={@is_adding = true}>
+        <Icon name={icons.plus}/>"Add a cause"
+      </button>
+    </div>
+    <aside class="stack">
+      <div class="card stack">
+        <h2>"Why this order?"</h2>
+        <p class="formula">"(repairs + 1) ÷ minutes"</p>
+        <p class="muted">
+          "The highest score comes first, and a tie goes to the quicker check. Each repair that you record moves its cause up."
+        </p>
+      </div>
+    </aside>
+  </div>
+  if @is_adding {
+    <NewCauseDialog symptom_id={id} on.close={@is_adding = false}/>
+  }
+}
+
+view Heading(symptom: ListedSymptom) {
+  var is_editing = false
+
+  <div class="heading">
+    <BackLink href="/">"All symptoms"</BackLink>
+    <div class="row">
+      <h1>{symptom.details.title}</h1>
+      <SystemBadge system={symptom.details.system}/>
+      <button class="ghost end" aria-label="Edit this symptom" on.click={@is_editing = true}>
+        <Icon name={icons.pencil}/>
+        "Edit"
+      </button>
+    </div>
+    if not symptom.details.notes.is_blank() { <p class="written muted">{symptom.details.notes}</p> }
+  </div>
+  if @is_editing {
+    <EditSymptomDialog symptom={symptom} on.close={@is_editing = false}/>
+  }
+}

@@ -1,0 +1,85 @@
+// A symptom's possible causes, which any mechanic can add and edit.
+import calls { Edit }
+import unicode
+import server/backend { Tx, User }
+import ../share/ranking { Candidate }
+import ./access
+import ./account
+import ./state { Cause, State }
+
+pub type CauseDetails = state.CauseDetails
+
+pub data RankedCause {
+  key id: Text,
+  details: CauseDetails,
+  repairs: Size,
+  editor: Text,
+  edited_at: Moment,
+}
+
+// Gives the causes in the order to check them.
+export query list(db: State, symptom_id: Text) -> List<RankedCause> {
+  in_order(db, symptom_id).map(candidate => shown(db, candidate))
+}
+
+// The index gives the oldest cause first, so that one wins if two are equal in every way.
+pub fn in_order(db: State, symptom_id: Str) -> List<Candidate> {
+  var candidates = List<Candidate>()
+  for row in db.causes.all_with_key(it => it.symptom, symptom_id) {
+    (id, cause) = (row.key(), row.value())
+    candidates.push(Candidate { id, repairs: 0, minutes: cause.details.minutes })
+  }
+
+  ranking.ranked(candidates)
+}
+
+fn shown(db: State, candidate: Candidate) -> RankedCause {
+  cause = access.cause(db, candidate.id)
+  RankedCause {
+    id: candidate.id,
+    details: cause.details,
+    repairs: candidate.repairs,
+    editor: account.name_of(db, cause.editor_id),
+    edited_at: cause.edited_at,
+  }
+}
+
+export mutation add(
+  user: User,
+  edit db: State,
+  edit tx: Tx,
+  symptom_id: Text,
+  details: CauseDetails,
+) -> Text {
+  _ = access.symptom(db, symptom_id)
+  check_title_is_free(db, symptom_id, details.title)
+  id = tx.new_id()
+  db.causes.insert(id, Cause { symptom_id, details, editor_id: user.id, edited_at: tx.now })
+  id
+}
+
+export mutation update(
+  user: User,
+  edit db: State,
+  edit tx: Tx,
+  id: Text,
+  change: Edit<CauseDetails>,
+) -> CauseDetails {
+  cause = access.cause(db, id)
+  details = change.over(cause.details)
+  if details == cause.details { return details }
+  if unicode.name_key(details.title) != unicode.name_key(cause.details.title) {
+    check_title_is_free(db, cause.symptom_id, details.title)
+  }
+
+  db.causes.put(id, Cause { ..cause, details, editor_id: user.id, edited_at: tx.now })
+  details
+}
+
+fn check_title_is_free(db: State, symptom_id: Str, title: Str) {
+  for row in db.causes.all_with_key(it => it.symptom, symptom_id) {
+    cause = row.value()
+    if unicode.name_key(cause.details.title) != unicode.name_key(title) { continue }
+    fail calls.invalid("That cause is already on this list.", field: "title")
+  }
+}
