@@ -24,6 +24,7 @@ h1 { font-weight: 750 }
 .back { display: inline-flex; align-items: center; gap: .25rem; color: var(--muted-foreground); text-decoration: none }
 .form-dialog { width: 36rem }
 .form-dialog textarea { min-height: 5rem }
+.pair { --column-width: 11rem; --gap: 1rem }
 .short-form { max-width: 28rem }
 
 .gate { max-width: 28rem; padding-top: 12vh }

@@ -14,6 +14,7 @@ test "each route keeps users apart" with scenarios {
     :shared("/_calls/reset/*"),
     :shared("/_calls/symptoms/*"),
     :shared("/_calls/causes/*"),
+    :shared("/_calls/repairs/*"),
   ])
 }
 

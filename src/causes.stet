@@ -27,7 +27,11 @@ pub fn in_order(db: State, symptom_id: Str) -> List<Candidate> {
   var candidates = List<Candidate>()
   for row in db.causes.all_with_key(it => it.symptom, symptom_id) {
     (id, cause) = (row.key(), row.value())
-    candidates.push(Candidate { id, repairs: 0, minutes: cause.details.minutes })
+    candidates.push(Candidate {
+      id,
+      repairs: db.confirmed_repairs(id),
+      minutes: cause.details.minutes,
+    })
   }
 
   ranking.ranked(candidates)

@@ -5,6 +5,7 @@ import ./account
 import ./account_mail
 import ./causes
 import ./people
+import ./repairs
 import ./reset
 import ./state { database }
 import ./symptoms
@@ -21,6 +22,7 @@ pub fn add(edit router: backend.Router) {
   account.add_routes(edit router)
   causes.add_routes(edit router)
   people.add_routes(edit router)
+  repairs.add_routes(edit router)
   reset.add_routes(edit router)
   symptoms.add_routes(edit router)
   backend.add_sign_out(edit router, database)

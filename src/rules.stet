@@ -1,5 +1,7 @@
 // The tests that state.stet puts to every change. Each compares the State before and after it, and
 // reads only the rows that changed.
+import ../share/jobs { job_key }
+import ./repair { Repair, Report }
 import ./state { State }
 
 pub fn only_own_name(before: State, after: State, user_id: Str) -> Bool {
@@ -13,10 +15,37 @@ pub fn nothing_is_erased(before: State, after: State) -> Bool {
     })
 }
 
+pub fn only_own_reports(before: State, after: State, user_id: Str) -> Bool {
+  after.repairs.all_changes(before.repairs, (_, old_repair, repair) => {
+    reports_of_others(old_repair, user_id) == reports_of_others(repair, user_id)
+  })
+}
+
+fn reports_of_others(repair: Repair?, user_id: Str) -> List<Report> {
+  if repair is some(found) { found.reports.filter(it => it.mechanic_id != user_id) } else { [] }
+}
+
+// ## How the rows agree
+
 pub fn causes_have_symptoms(before: State, after: State) -> Bool {
   after.causes.all_new_values(
     before.causes,
     cause => cause.symptom_id,
     id => after.symptoms.has(id),
   )
+}
+
+// A key has one row, so no other spelling of its number can have another.
+pub fn jobs_are_filed_by_number(before: State, after: State) -> Bool {
+  after.repairs.all_changes(before.repairs, (job, _, repair) => {
+    if repair is some(found) { job == job_key(found.number) } else { true }
+  })
+}
+
+pub fn repairs_count_as_named(before: State, after: State) -> Bool {
+  after.repairs.all_changes(before.repairs, (_, _, row) => {
+    repair = row else return true
+    named = after.causes.get(repair.named_cause()) else return false
+    repair.cause_id == repair.named_cause() and repair.symptom_id == named.symptom_id
+  })
 }

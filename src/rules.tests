@@ -1,15 +1,18 @@
 // These tests break each rule on purpose. The mutations never do, so nothing else would notice if a
 // rule were weakened or removed.
 import server/saved_state
+import ../share/jobs { JobNumber }
 import ./roles { Role }
 import ./state { Cause, CauseDetails, Symptom, SymptomDetails }
 
+// Ann has reported that job 1 was the turbo.
 fn sample() -> State {
   var db = State {}
   db.symptoms.insert("smoke", symptom("Smoke"))
   db.symptoms.insert("leak", symptom("Leak"))
   for id in ["turbo", "hose", "filter"] { db.causes.insert(id, cause_of("smoke")) }
   db.causes.insert("seal", cause_of("leak"))
+  db.repairs.insert("J-1", turbo_repair("j1", "ann"))
   db
 }
 
@@ -20,6 +23,18 @@ fn symptom(title: state.Title) -> Symptom {
 fn cause_of(symptom_id: Str) -> Cause {
   details = CauseDetails { title: "Cause", minutes: 5 }
   Cause { symptom_id, details, editor_id: "ann", edited_at: Moment.epoch() }
+}
+
+fn report_by(mechanic_id: Str, cause_id: Str = "turbo") -> Report {
+  Report { mechanic_id, cause_id, truck: "", note: "", at: Moment.epoch() }
+}
+
+fn turbo_repair(number: JobNumber, mechanic_id: Str) -> Repair {
+  Repair { number, symptom_id: "smoke", cause_id: "turbo", reports: [report_by(mechanic_id)] }
+}
+
+fn change_job(edit db: State, change: fn(edit Repair)) {
+  expect db.repairs.update("J-1", it => change(edit it))
 }
 
 // Returns the name of the rule that this edit of the sample breaks, or "". Fay is the foreman.
@@ -48,4 +63,27 @@ test "nothing is erased from the book" {
 test "a cause belongs to a symptom" {
   expect broken_by("ann", db => db.causes.put("new", cause_of("smoke"))) == ""
   expect broken_by("ann", db => db.causes.put("new", cause_of("noise"))).contains("to a symptom")
+}
+
+test "nobody adds, changes or removes someone else's report" {
+  expect broken_by("bo", db => change_job(edit db, it => it.add_report(report_by("bo")))) == ""
+  expect broken_by("ann", db => db.repairs.remove("J-1")) == ""
+
+  (other, rule) = (each("bo", "fay"), "someone else's report")
+  expect broken_by(other, db => db.repairs.put("2", turbo_repair("2", "ann"))).contains(rule)
+  expect broken_by(other, db => db.repairs.put("J-1", turbo_repair("j1", other))).contains(rule)
+  expect broken_by(other, db => db.repairs.remove("J-1")).contains(rule)
+}
+
+test "a job number counts once" {
+  expect broken_by("bo", db => db.repairs.put("J-2", turbo_repair("j 2", "bo"))) == ""
+  expect broken_by("bo", db => db.repairs.put("j 1", turbo_repair("j 1", "bo")))
+    .contains("counts once")
+}
+
+test "a repair counts for the cause that was named" {
+  expect broken_by("ann", db => change_job(edit db, it => { it.cause_id = "hose" }))
+    .contains("named")
+  expect broken_by("ann", db => change_job(edit db, it => { it.symptom_id = "leak" }))
+    .contains("named")
 }

@@ -7,6 +7,7 @@ import server/store
 import ../share/ranking { Minutes }
 import ../share/systems { System }
 import ./access
+import ./repair { Repair }
 import ./roles { Role }
 import ./rules
 
@@ -46,6 +47,25 @@ pub CauseIndexes is store.Indexes<Text, Cause> {
   fn add_keys(edit self, _id: Text, cause: Cause) { @symptom.add(cause.symptom_id) }
 }
 
+// ## Repairs
+
+pub data RepairIndexes {
+  confirmed: store.Index<Text>,
+  symptom_and_time: store.Index<(Text, Moment)>,
+}
+
+pub RepairIndexes is store.Indexes<Text, Repair> {
+  fn add_keys(edit self, _job: Text, repair: Repair) {
+    @confirmed.add(repair.cause_id)
+    @symptom_and_time.add((repair.symptom_id, repair.recorded_at()))
+  }
+}
+
+// The number that a cause is ranked by. It's counted from the repairs, so it can't drift from them.
+pub fn State.confirmed_repairs(self, cause_id: Str) -> Size {
+  @repairs.count_by(it => it.confirmed, cause_id)
+}
+
 // ## The store
 
 pub type State {
@@ -53,6 +73,9 @@ pub type State {
   pub names: store.Table<Text, UserName> = store.Table(),
   pub symptoms: store.Table<Text, Symptom, store.InMemory, SymptomIndexes> = store.Table(),
   pub causes: store.Table<Text, Cause, store.InMemory, CauseIndexes> = store.Table(),
+
+  // By `job_key`, so a job has only one row to count.
+  pub repairs: store.Table<Text, Repair, store.InMemory, RepairIndexes> = store.Table(),
 }
 
 pub State is store.Tables
@@ -76,17 +99,26 @@ pub State is saved_state.Stored {
   // This runs after every change. If a rule is broken, nothing is saved.
   fn rules(before: State, after: State, edit tx: saved_state.Tx) {
     // A new table won't compile until it's listed here, which is the time to give it a rule.
-    State { names: _, symptoms: _, causes: _ } = after
+    State { names: _, symptoms: _, causes: _, repairs: _ } = after
 
     tx.guard_rule(
       "only a foreman can set someone else's name",
       access.is_foreman(tx.role) or rules.only_own_name(before, after, tx.user_id),
     )
     tx.guard_rule("nothing is erased from the book", rules.nothing_is_erased(before, after))
+    tx.guard_rule(
+      "nobody adds, changes or removes someone else's report",
+      rules.only_own_reports(before, after, tx.user_id),
+    )
   }
 
   // These are about how the rows agree. A release also tests them on the rows that it starts with.
   fn invariants(before: State, after: State, edit checks: saved_state.Checks) {
     checks.guard_rule("a cause belongs to a symptom", rules.causes_have_symptoms(before, after))
+    checks.guard_rule("a job number counts once", rules.jobs_are_filed_by_number(before, after))
+    checks.guard_rule(
+      "a repair counts for the cause that was named",
+      rules.repairs_count_as_named(before, after),
+    )
   }
 }

@@ -10,7 +10,7 @@ import ./state { State, Symptom }
 pub type SymptomDetails = state.SymptomDetails
 
 // `causes` has their titles, in the order to check them.
-pub data ListedSymptom { key id: Text, details: SymptomDetails, causes: List<Text> }
+pub data ListedSymptom { key id: Text, details: SymptomDetails, causes: List<Text>, repairs: Int }
 
 // Gives every symptom, in the order of their titles.
 export query list(db: State) -> List<ListedSymptom> {
@@ -28,6 +28,7 @@ fn shown(db: State, id: Str, symptom: Symptom) -> ListedSymptom {
     id,
     details: symptom.details,
     causes: order.map(it => copy access.cause(db, it.id).details.title),
+    repairs: order.sum(it => it.repairs),
   }
 }
 

@@ -1,9 +1,11 @@
 // Helpers for the scenes, which do what the page would.
 import server/scenarios { TestClient }
+import ../share/jobs { JobNumber, Truck }
 import ../share/ranking { Minutes }
 import ../share/systems { System }
 import ./causes
 import ./people { invited }
+import ./repairs { Outcome }
 import ./state { CauseDetails, SymptomDetails, Title }
 import ./symptoms
 
@@ -26,4 +28,13 @@ pub fn add_smoke(user: TestClient) -> Smoke {
   turbo = add_cause(user, id, "Worn turbo", 30)
   filter = add_cause(user, id, "Blocked filter", 5)
   Smoke { id, filter, hose: add_cause(user, id, "Split hose", 10), turbo }
+}
+
+pub fn record(user: TestClient, cause_id: Str, number: JobNumber, truck: Truck = "") -> Outcome {
+  user.send(Server.repairs.record(cause_id, number, truck, "")).outcome
+}
+
+// Gives a symptom's list with each cause's count of repairs, as in "Split hose 2, Worn turbo 0".
+pub fn tally(user: TestClient, symptom_id: Str) -> Text {
+  user.send(Server.causes.list(symptom_id)).map(it => "{it.details.title} {it.repairs}").join(", ")
 }

@@ -3,7 +3,7 @@ import icons { Icon }
 import text_search
 import ../../share/systems { System }
 import ../../src/symptoms { ListedSymptom }
-import ./parts { SystemBadge }
+import ./parts { SystemBadge, repairs_text }
 import ./shell { Shell }
 import ./symptom_form { NewSymptomDialog }
 
@@ -77,6 +77,7 @@ view SymptomCard(symptom: ListedSymptom) {
     <p class="facts">
       <SystemBadge system={symptom.details.system}/>
       <span>{symptom.causes.size.with_noun("cause", "causes")}</span>
+      <span>{repairs_text(symptom.repairs)}</span>
     </p>
   </li>
 }

@@ -1,6 +1,7 @@
 .cause { display: grid; grid-template-columns: auto minmax(0, 1fr) auto; gap: 0 1rem; margin: 0; padding: 1rem }
 .body { display: grid; gap: .4rem }
 .body h2 { font-size: 1.125rem; line-height: 1.3 }
+.actions { grid-column: 2 / -1; display: flex; flex-wrap: wrap; gap: .5rem; margin-top: .75rem }
 .more { margin: -.4rem -.4rem 0 0 }
 
 .place {

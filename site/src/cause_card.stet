@@ -5,8 +5,9 @@ import ../../share/ranking
 import ../../src/causes { RankedCause }
 import ./cause_form { EditCauseDialog }
 import ./parts { repairs_text }
+import ./record_form { RecordDialog }
 
-type Opened = nothing | editor
+type Opened = nothing | editor | record
 
 pub view CauseCard(cause: RankedCause, place: Int, order: List<RankedCause>) {
   live title = cause.details.title
@@ -25,8 +26,15 @@ pub view CauseCard(cause: RankedCause, place: Int, order: List<RankedCause>) {
       view label() { <Icon name={icons.ellipsis}/> }
       <menus.MenuItem on.click={@opened = :editor}>"Edit"</menus.MenuItem>
     </menus.Menu>
+    <div class="actions">
+      <button aria-label="This was it: {@title}" on.click={@opened = :record}>
+        <Icon name={icons.wrench}/>
+        "This was it"
+      </button>
+    </div>
     match @opened {
       :nothing => {}
+      :record => <RecordDialog cause={cause} on.close={@opened = :nothing}/>
       :editor => <EditCauseDialog cause={cause} on.close={@opened = :nothing}/>
     }
   </li>

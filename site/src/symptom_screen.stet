@@ -1,6 +1,8 @@
 // One symptom, with its causes in the order to check them.
 import icons { Icon }
+import locale
 import ../../src/causes
+import ../../src/repairs { RepairSummary }
 import ../../src/symptoms { ListedSymptom }
 import ./cause_card { CauseCard }
 import ./cause_form { NewCauseDialog }
@@ -11,6 +13,7 @@ import ./symptom_form { EditSymptomDialog }
 view SymptomScreen(id: Text) at "/symptoms/{id}" in Shell {
   live symptom = await Server.symptoms.one(id)
   live order = await Server.causes.list(id)
+  live latest = await Server.repairs.latest(id)
   var is_adding = false
 
   <title>{@symptom.details.title}</title>
@@ -30,6 +33,7 @@ view SymptomScreen(id: Text) at "/symptoms/{id}" in Shell {
       </button>
     </div>
     <aside class="stack">
+      <LatestRepairs repairs={@latest}/>
       <div class="card stack">
         <h2>"Why this order?"</h2>
         <p class="formula">"(repairs + 1) ÷ minutes"</p>
@@ -62,4 +66,25 @@ view Heading(symptom: ListedSymptom) {
   if @is_editing {
     <EditSymptomDialog symptom={symptom} on.close={@is_editing = false}/>
   }
+}
+
+view LatestRepairs(repairs: List<RepairSummary>) {
+  <div class="card stack">
+    <h2>"Latest repairs"</h2>
+    if repairs.is_empty() {
+      <p class="muted">"None yet. When you find the cause, press “This was it”."</p>
+    }
+    <ul class="list latest">
+      for repair in repairs {
+        <li>
+          <div>
+            <span>{repair.cause}</span>
+            <small>
+              "{repair.number} · {repair.mechanics} · {locale.moment_date(repair.recorded_at)}"
+            </small>
+          </div>
+        </li>
+      }
+    </ul>
+  </div>
 }

@@ -1,0 +1,95 @@
+// Recording which cause a job turned out to have.
+import server/backend { Tx, User }
+import ../share/jobs { JobNumber, Truck, job_key }
+import ./access
+import ./account
+import ./repair { Repair, Report }
+import ./state { State }
+
+pub type Note = state.Note
+
+// A repair in one line. `job` is its key, and `number` is how it was written.
+pub data RepairSummary {
+  key job: Text,
+  number: Text,
+  truck: Text,
+  symptom: Text,
+  cause: Text,
+  mechanics: Text,
+  recorded_at: Moment,
+}
+
+pub fn summary(db: State, job: Str, repair: Repair) -> RepairSummary {
+  var names = List<Text>()
+  for id in Set.of(repair.reports.map(it => copy it.mechanic_id)) {
+    names.push(account.name_of(db, id))
+  }
+
+  RepairSummary {
+    job,
+    number: repair.number,
+    truck: repair.truck(),
+    symptom: access.symptom(db, repair.symptom_id).details.title,
+    cause: access.cause(db, repair.cause_id).details.title,
+    mechanics: names.join(", "),
+    recorded_at: repair.recorded_at(),
+  }
+}
+
+export query latest(db: State, symptom_id: Text) -> List<RepairSummary> {
+  var found = List<RepairSummary>()
+  for row in db.repairs.all_by(it => it.symptom_and_time).under(symptom_id).reversed().limit(5) {
+    found.push(summary(db, row.key(), row.value()))
+  }
+
+  found
+}
+
+// Lets a form say that a job is in the book before it's sent, which also catches a mistyped number.
+export query look_up(db: State, number: Text) -> RepairSummary? {
+  job = job_key(try JobNumber.of(number))
+  summary(db, job, try db.repairs.get(job))
+}
+
+// What a report did. Only `counted` changes the order of a list.
+pub type Outcome = counted | agrees | disagrees
+
+pub data Recorded { outcome: Outcome, repair: RepairSummary }
+
+export mutation record(
+  user: User,
+  edit db: State,
+  edit tx: Tx,
+  cause_id: Text,
+  number: JobNumber,
+  truck: Truck = "",
+  note: Note = "",
+) -> Recorded {
+  is_new = not db.repairs.has(job_key(number))
+  report = Report { mechanic_id: user.id, cause_id, truck, note, at: tx.now }
+  repair = file_report(edit db, number, report)
+  outcome: Outcome = if is_new {
+    :counted
+  } else if repair.cause_id == cause_id {
+    :agrees
+  } else {
+    :disagrees
+  }
+
+  Recorded { outcome, repair: summary(db, job_key(number), repair) }
+}
+
+fn file_report(edit db: State, number: JobNumber, report: Report) -> Repair {
+  cause = access.cause(db, report.cause_id)
+  job = job_key(number)
+  var repair = db.repairs.get(job) else Repair {
+    number,
+    symptom_id: cause.symptom_id,
+    cause_id: report.cause_id,
+    reports: [report],
+  }
+
+  repair.add_report(report)
+  db.repairs.put(job, repair)
+  repair
+}
