@@ -1,8 +1,10 @@
 // Who may see and do what. Everyone who has an account works in the same workshop, and reads the
 // same book. What only a foreman may do is in exports that take `Staff`.
 import calls
+import server/backend { User }
+import server/private_rows
 import ./roles { Role }
-import ./state { Cause, State, Symptom }
+import ./state { Cause, Checklist, State, Symptom }
 
 // An admin counts as a foreman.
 pub fn is_foreman(rank: Int) -> Bool { rank >= Role.foreman.rank() }
@@ -13,4 +15,12 @@ pub fn symptom(db: State, id: Str) -> Symptom {
 
 pub fn cause(db: State, id: Str) -> Cause {
   db.causes.get(id) else fail calls.not_found("That cause isn't in the book.")
+}
+
+// This is the only way to look inside a checklist, as main.stet claims.
+pub fn checklist(db: State, user: User, symptom_id: Str) -> Checklist? {
+  claim before private_rows.read_as(owner) { owner == user.id }
+
+  stored = try db.checklists.get((user.id, symptom_id))
+  copy try stored.read(private_rows.read_as(user.id))
 }

@@ -4,6 +4,8 @@ import server/two_worlds
 import ./account { joined, signed_in }
 import ./main { play }
 import ./people { invited }
+import ./workshop { add_smoke }
+import ./checklists
 
 // This fails if a user can see or change what's another's, or use what's only for staff. It finds
 // each export by itself. The whole workshop shares one book, so its routes are listed as shared.
@@ -15,6 +17,8 @@ test "each route keeps users apart" with scenarios {
     :shared("/_calls/symptoms/*"),
     :shared("/_calls/causes/*"),
     :shared("/_calls/repairs/*"),
+    :shared_input("/_calls/checklists/set_ruled_out", "cause_id"),
+    :shared_input("/_calls/checklists/*", "symptom_id"),
   ])
 }
 
@@ -30,6 +34,19 @@ test "only a foreman can tell what a mechanic's email address is" with scenarios
       outsiders: [bo, anonymous()],
       () => admin.post_call(Server.people.invite("Ann", "ann@example.com", :mechanic)),
       () => admin.post_call(Server.people.invite("Ann", "amy@example.com", :mechanic)),
+    )
+  })
+}
+
+test "nobody else can tell what a mechanic has ruled out" with scenarios {
+  set_time_limit(5m)
+  two_worlds.run(play, worlds => {
+    (ann, bo) = (joined("ann"), joined("bo"))
+    smoke = add_smoke(bo)
+    _ = worlds.secretly(
+      owner: ann,
+      outsiders: [bo, signed_in("admin")],
+      () => ann.post_call(Server.checklists.set_ruled_out(smoke.hose, true)),
     )
   })
 }

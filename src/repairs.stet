@@ -68,6 +68,10 @@ export mutation record(
   is_new = not db.repairs.has(job_key(number))
   report = Report { mechanic_id: user.id, cause_id, truck, note, at: tx.now }
   repair = file_report(edit db, number, report)
+
+  // She has found the fault, so her ticks mustn't carry over to the next truck.
+  db.checklists.remove((user.id, access.cause(db, cause_id).symptom_id))
+
   outcome: Outcome = if is_new {
     :counted
   } else if repair.cause_id == cause_id {

@@ -4,6 +4,7 @@ import server/http
 import ./account
 import ./account_mail
 import ./causes
+import ./checklists
 import ./people
 import ./repairs
 import ./reset
@@ -21,6 +22,7 @@ pub fn config() -> http.Config {
 pub fn add(edit router: backend.Router) {
   account.add_routes(edit router)
   causes.add_routes(edit router)
+  checklists.add_routes(edit router)
   people.add_routes(edit router)
   repairs.add_routes(edit router)
   reset.add_routes(edit router)

@@ -25,6 +25,12 @@ fn reports_of_others(repair: Repair?, user_id: Str) -> List<Report> {
   if repair is some(found) { found.reports.filter(it => it.mechanic_id != user_id) } else { [] }
 }
 
+pub fn only_own_ticks(before: State, after: State, user_id: Str) -> Bool {
+  after.checklists.all_changes(before.checklists, (key, _, checklist) => {
+    key.0 == user_id and (checklist is none or checklist?.owner == user_id)
+  })
+}
+
 // ## How the rows agree
 
 pub fn causes_have_symptoms(before: State, after: State) -> Bool {

@@ -1,9 +1,10 @@
 // These tests break each rule on purpose. The mutations never do, so nothing else would notice if a
 // rule were weakened or removed.
+import server/private_rows { Private }
 import server/saved_state
 import ../share/jobs { JobNumber }
 import ./roles { Role }
-import ./state { Cause, CauseDetails, Symptom, SymptomDetails }
+import ./state { Cause, CauseDetails, Checklist, Symptom, SymptomDetails }
 
 // Ann has reported that job 1 was the turbo.
 fn sample() -> State {
@@ -13,6 +14,7 @@ fn sample() -> State {
   for id in ["turbo", "hose", "filter"] { db.causes.insert(id, cause_of("smoke")) }
   db.causes.insert("seal", cause_of("leak"))
   db.repairs.insert("J-1", turbo_repair("j1", "ann"))
+  db.checklists.insert(("ann", "smoke"), ticks_of("ann"))
   db
 }
 
@@ -35,6 +37,10 @@ fn turbo_repair(number: JobNumber, mechanic_id: Str) -> Repair {
 
 fn change_job(edit db: State, change: fn(edit Repair)) {
   expect db.repairs.update("J-1", it => change(edit it))
+}
+
+fn ticks_of(owner: Str) -> Private<Checklist> {
+  Private(owner, Checklist { ruled_out: ["hose"], ticked_at: Moment.epoch() })
 }
 
 // Returns the name of the rule that this edit of the sample breaks, or "". Fay is the foreman.
@@ -86,4 +92,11 @@ test "a repair counts for the cause that was named" {
     .contains("named")
   expect broken_by("ann", db => change_job(edit db, it => { it.symptom_id = "leak" }))
     .contains("named")
+}
+
+test "nobody changes someone else's ticks" {
+  expect broken_by("ann", db => db.checklists.remove(("ann", "smoke"))) == ""
+  expect broken_by("fay", db => db.checklists.remove(("ann", "smoke"))).contains("ticks")
+  expect broken_by("bo", db => db.checklists.put(("bo", "smoke"), ticks_of("ann")))
+    .contains("ticks")
 }

@@ -2,6 +2,7 @@
 // the reply is sent. rules.stet says what every change has to keep true.
 import unicode
 import server/members
+import server/private_rows { Private }
 import server/saved_state
 import server/store
 import ../share/ranking { Minutes }
@@ -66,6 +67,11 @@ pub fn State.confirmed_repairs(self, cause_id: Str) -> Size {
   @repairs.count_by(it => it.confirmed, cause_id)
 }
 
+// ## Ticks
+
+// `ruled_out` has the ids of causes, and `ticked_at` is when it last changed.
+pub data Checklist { ruled_out: List<Text>, ticked_at: Moment }
+
 // ## The store
 
 pub type State {
@@ -76,6 +82,9 @@ pub type State {
 
   // By `job_key`, so a job has only one row to count.
   pub repairs: store.Table<Text, Repair, store.InMemory, RepairIndexes> = store.Table(),
+
+  // By mechanic and symptom.
+  pub checklists: store.Table<(Text, Text), Private<Checklist>> = store.Table(),
 }
 
 pub State is store.Tables
@@ -99,7 +108,7 @@ pub State is saved_state.Stored {
   // This runs after every change. If a rule is broken, nothing is saved.
   fn rules(before: State, after: State, edit tx: saved_state.Tx) {
     // A new table won't compile until it's listed here, which is the time to give it a rule.
-    State { names: _, symptoms: _, causes: _, repairs: _ } = after
+    State { names: _, symptoms: _, causes: _, repairs: _, checklists: _ } = after
 
     tx.guard_rule(
       "only a foreman can set someone else's name",
@@ -109,6 +118,10 @@ pub State is saved_state.Stored {
     tx.guard_rule(
       "nobody adds, changes or removes someone else's report",
       rules.only_own_reports(before, after, tx.user_id),
+    )
+    tx.guard_rule(
+      "nobody changes someone else's ticks",
+      rules.only_own_ticks(before, after, tx.user_id),
     )
   }
 

@@ -17,3 +17,10 @@
 
 .first-check { margin-top: auto; padding-left: .75rem; border-left: 3px solid var(--primary) }
 .first-check small { display: block; color: var(--muted-foreground) }
+
+.carry-on {
+  display: grid; grid-template-columns: auto 1fr auto; align-items: center; gap: 1rem; padding: .75rem 1rem;
+  border-color: var(--primary); background: color-mix(in oklab, var(--primary) 12%, var(--card));
+  color: inherit; text-decoration: none;
+}
+.carry-on small { display: block }

@@ -1,7 +1,9 @@
 // The first screen, where a mechanic finds the symptom that's in front of her.
 import icons { Icon }
 import text_search
+import widgets/relative_time { RelativeTime }
 import ../../share/systems { System }
+import ../../src/checklists { Progress }
 import ../../src/symptoms { ListedSymptom }
 import ./parts { SystemBadge, repairs_text }
 import ./shell { Shell }
@@ -9,6 +11,7 @@ import ./symptom_form { NewSymptomDialog }
 
 view BookScreen(edit search: Text = "", edit system: System? = none) at "/" in Shell {
   live book = await Server.symptoms.list()
+  live started = await Server.checklists.in_progress()
   live found = @book.filter(it => matches(it, @search, @system))
   var is_adding = false
 
@@ -20,6 +23,7 @@ view BookScreen(edit search: Text = "", edit system: System? = none) at "/" in S
       "Add a symptom"
     </button>
   </header>
+  for progress in @started { <CarryOn progress={progress}/> }
   if @book.is_empty() {
     <p class="empty">
       "The book is empty. Add the first symptom, and then list what can cause it."
@@ -52,6 +56,21 @@ fn matches(symptom: ListedSymptom, search: Str, system: System?) -> Bool {
   text = "{details.title} {details.notes} {symptom.causes.join(" ")}"
   (system is none or system == details.system)
     and search.split(' ').list().all(word => text_search.contains(text, word))
+}
+
+view CarryOn(progress: Progress) {
+  <a class="card carry-on" href="/symptoms/{progress.symptom_id}">
+    <Icon name={icons.list_checks}/>
+    <span>
+      <strong>"Carry on: {progress.symptom}"</strong>
+      <small>
+        "{progress.ruled_out} of {progress.causes} ruled out · "
+        if progress.next is some(next) { "Next: {next} · " }
+        <RelativeTime at={progress.ticked_at} is_past={true}/>
+      </small>
+    </span>
+    <Icon name={icons.chevron_right}/>
+  </a>
 }
 
 view SystemFilter(book: List<ListedSymptom>, edit chosen: System?) {

@@ -3,19 +3,22 @@ import icons { Icon }
 import widgets/menus
 import ../../share/ranking
 import ../../src/causes { RankedCause }
+import ../../src/checklists
 import ./cause_form { EditCauseDialog }
 import ./parts { repairs_text }
 import ./record_form { RecordDialog }
 
+pub type Stage = next | waiting | ruled_out
 type Opened = nothing | editor | record
 
-pub view CauseCard(cause: RankedCause, place: Int, order: List<RankedCause>) {
+pub view CauseCard(cause: RankedCause, place: Int, stage: Stage, order: List<RankedCause>) {
   live title = cause.details.title
   var opened = Opened.nothing
 
-  <li class="card cause">
+  <li class="card cause" class.next={stage is :next} class.ruled-out={stage is :ruled_out}>
     <span class="place">"{place}"</span>
     <div class="body">
+      if stage is :next { <p class="cue">"Check this next"</p> }
       <h2>{@title}</h2>
       <Figures cause={cause} order={order}/>
       if not cause.details.instructions.is_blank() {
@@ -27,6 +30,15 @@ pub view CauseCard(cause: RankedCause, place: Int, order: List<RankedCause>) {
       <menus.MenuItem on.click={@opened = :editor}>"Edit"</menus.MenuItem>
     </menus.Menu>
     <div class="actions">
+      <label class="tick">
+        <input
+          type="checkbox"
+          aria-label="Ruled out: {@title}"
+          checked={stage is :ruled_out}
+          on.change={Server.checklists.set_ruled_out(cause.id, checked)}
+        />
+        "Ruled out"
+      </label>
       <button aria-label="This was it: {@title}" on.click={@opened = :record}>
         <Icon name={icons.wrench}/>
         "This was it"

@@ -3,8 +3,6 @@
 .sheet { display: grid; grid-template-columns: minmax(0, 1fr) 19rem; gap: 1.5rem; align-items: start }
 @media (max-width: 60rem) { .sheet { grid-template-columns: minmax(0, 1fr) } }
 
-.causes { display: grid; gap: .75rem; padding: 0; list-style: none }
-.causes:empty { display: none }
 .add { width: 100%; min-height: 3rem; border-style: dashed; background: none; box-shadow: none }
 
 aside h2 { font-size: 1rem }

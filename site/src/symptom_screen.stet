@@ -2,10 +2,11 @@
 import icons { Icon }
 import locale
 import ../../src/causes
+import ../../src/checklists
 import ../../src/repairs { RepairSummary }
 import ../../src/symptoms { ListedSymptom }
-import ./cause_card { CauseCard }
 import ./cause_form { NewCauseDialog }
+import ./checklist { Checklist }
 import ./parts { BackLink, SystemBadge }
 import ./shell { Shell }
 import ./symptom_form { EditSymptomDialog }
@@ -13,6 +14,7 @@ import ./symptom_form { EditSymptomDialog }
 view SymptomScreen(id: Text) at "/symptoms/{id}" in Shell {
   live symptom = await Server.symptoms.one(id)
   live order = await Server.causes.list(id)
+  live ticks = await Server.checklists.ticks(id)
   live latest = await Server.repairs.latest(id)
   var is_adding = false
 
@@ -22,12 +24,9 @@ view SymptomScreen(id: Text) at "/symptoms/{id}" in Shell {
     <div class="stack">
       if @order.is_empty() {
         <p class="empty">"Nobody has listed a cause yet. What would you check?"</p>
+      } else {
+        <Checklist symptom_id={id} order={@order} ticks={@ticks}/>
       }
-      <ol class="causes" aria-label="Causes, in the order to check them">
-        for index, cause in @order {
-          <CauseCard cause={cause} place={index + 1} order={@order}/>
-        }
-      </ol>
       <button class="add" on.click={@is_adding = true}>
         <Icon name={icons.plus}/>"Add a cause"
       </button>

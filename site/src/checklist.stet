@@ -1,0 +1,72 @@
+// A symptom's causes as a list to tick off, and how far the mechanic has got.
+import icons { Icon }
+import widgets/dialog
+import widgets/relative_time { RelativeTime }
+import ../../src/causes { RankedCause }
+import ../../src/checklists { Ticks }
+import ./cause_card { CauseCard, Stage }
+
+// Ticks that are older than this were probably made on another truck.
+const longest_shift = 12h
+
+pub view Checklist(symptom_id: Str, order: List<RankedCause>, ticks: Ticks) {
+  // A tick shows at once, and goes back if it can't be saved.
+  live left = order.filter(cause => {
+    pending = Server.checklists.set_ruled_out.pending_for(cause.id)
+    not (pending?.is_ruled_out else ticks.ruled_out.has(cause.id))
+  })
+
+  <Summary symptom_id={symptom_id} total={order.size} left={@left} ticked_at={ticks.ticked_at}/>
+  <ol class="causes" aria-label="Causes, in the order to check them">
+    for index, cause in order {
+      <CauseCard cause={cause} place={index + 1} stage={stage_of(cause, @left)} order={order}/>
+    }
+  </ol>
+  if @left.is_empty() {
+    <p class="alert" role="status">
+      "You've ruled out everything in the book. When you find the cause, add it for the next person."
+    </p>
+  }
+}
+
+fn stage_of(cause: RankedCause, left: [RankedCause]) -> Stage {
+  match left.find_where(it => it.id == cause.id) {
+    none => :ruled_out
+    some(0) => :next
+    else => :waiting
+  }
+}
+
+view Summary(symptom_id: Str, total: Int, left: List<RankedCause>, ticked_at: Moment?) {
+  var opened_at = Clock.now()
+  live minutes = left.sum(it => it.details.minutes)
+
+  <div class="summary">
+    <p class="progress">
+      <strong>"{total - left.size} of {total} ruled out"</strong>
+      <span class="muted">" · {@minutes} min of checks left"</span>
+    </p>
+    <button
+      class="ghost small"
+      disabled={ticked_at is none}
+      on.click={
+        if await dialog.confirm("Clear your ticks on this list?", accept: "Clear ticks") {
+          await Server.checklists.clear(symptom_id)
+        }
+      }
+    >
+      <Icon name={icons.rotate_ccw}/>
+      "Start afresh"
+    </button>
+    <progress aria-label="Ruled out" max={total} value={total - left.size}></progress>
+  </div>
+  if ticked_at is some(at) and @opened_at - at > longest_shift {
+    <p class="alert warning">
+      <span>
+        "You made these ticks "
+        <RelativeTime at={at} is_past={true}/>
+        ". If this is another truck, start afresh."
+      </span>
+    </p>
+  }
+}

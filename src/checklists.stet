@@ -1,0 +1,73 @@
+// The causes that a mechanic has ruled out on the truck that she's working on. They're kept on the
+// server, so that she can go on from another phone, or after a break.
+import server/backend { Tx, User }
+import server/private_rows { Private }
+import ./access
+import ./causes
+import ./state { Checklist, State }
+
+pub data Ticks { ruled_out: List<Text> = [], ticked_at: Moment? = none }
+
+export query ticks(user: User, db: State, symptom_id: Text) -> Ticks {
+  checklist = access.checklist(db, user, symptom_id) else return Ticks {}
+  Ticks { ruled_out: checklist.ruled_out, ticked_at: checklist.ticked_at }
+}
+
+// `next` is none once every cause has been ruled out.
+pub data Progress {
+  key symptom_id: Text,
+  symptom: Text,
+  ruled_out: Int,
+  causes: Int,
+  next: Text?,
+  ticked_at: Moment,
+}
+
+// Gives the lists that the user is partway through, the latest first.
+export query in_progress(user: User, db: State) -> List<Progress> {
+  var found = List<Progress>()
+  for (_, symptom_id) in db.checklists.all().under(user.id).keys() {
+    checklist = access.checklist(db, user, symptom_id) else continue
+    found.push(progress(db, symptom_id, checklist))
+  }
+
+  found.sort_by(it => it.ticked_at)
+  found.reversed()
+}
+
+fn progress(db: State, symptom_id: Str, checklist: Checklist) -> Progress {
+  order = causes.in_order(db, symptom_id)
+  left = order.filter(it => not checklist.ruled_out.has(it.id))
+  Progress {
+    symptom_id,
+    symptom: access.symptom(db, symptom_id).details.title,
+    ruled_out: order.size - left.size,
+    causes: order.size,
+    next: if left.first() is some(next) { access.cause(db, next.id).details.title } else { none },
+    ticked_at: checklist.ticked_at,
+  }
+}
+
+export mutation set_ruled_out(
+  user: User,
+  edit db: State,
+  edit tx: Tx,
+  cause_id: Text,
+  is_ruled_out: Bool,
+) {
+  symptom_id = access.cause(db, cause_id).symptom_id
+  ticked = access.checklist(db, user, symptom_id)?.ruled_out else []
+  var ruled_out = ticked.filter(id => id != cause_id)
+  if is_ruled_out { ruled_out.push(cause_id) }
+
+  if ruled_out.is_empty() {
+    db.checklists.remove((user.id, symptom_id))
+  } else {
+    checklist = Checklist { ruled_out, ticked_at: tx.now }
+    db.checklists.put((user.id, symptom_id), Private(user.id, checklist))
+  }
+}
+
+export mutation clear(user: User, edit db: State, symptom_id: Text) {
+  db.checklists.remove((user.id, symptom_id))
+}

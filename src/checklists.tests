@@ -1,0 +1,77 @@
+import test_tabs { css }
+import server/scenarios { becomes_true, kill, start, wait }
+import ./main { play }
+import ./repairs { record_by_form }
+import ./workshop { add_smoke, mechanic, record }
+
+with scenarios, test_tabs
+
+test "a mechanic ticks her way down the list, and recording the repair clears it" {
+  play(() => {
+    ann = mechanic("ann")
+    tab = ann.open_tab("/symptoms/{add_smoke(ann).id}")
+    expect tab.texts(css(".progress")) == ["0 of 3 ruled out · 45 min of checks left"]
+    expect tab.texts(css(".next h2")) == ["Blocked filter"]
+
+    tab.click("Ruled out: Blocked filter")
+    tab.click("Ruled out: Worn turbo")
+    expect tab.texts(css(".progress")) == ["2 of 3 ruled out · 10 min of checks left"]
+    expect tab.texts(css(".next h2")) == ["Split hose"]
+
+    tab.click("Ruled out: Split hose")
+    expect tab.has_text(css("main"), "You've ruled out everything in the book.")
+    tab.click("Ruled out: Worn turbo")
+    expect tab.texts(css(".next h2")) == ["Worn turbo"]
+
+    record_by_form(tab, "Worn turbo", "J-1")
+    expect tab.count(css(".ruled-out")) == 0
+  })
+}
+
+test "ticks stay with their causes while a colleague's repairs reorder the list" {
+  play(() => {
+    (ann, bo) = (mechanic("ann"), mechanic("bo"))
+    smoke = add_smoke(ann)
+    tab = ann.open_tab("/symptoms/{smoke.id}")
+    tab.click("Ruled out: Blocked filter")
+    _ = (record(bo, smoke.hose, "1"), record(bo, smoke.hose, "2"))
+    expect becomes_true(2s, () => tab.texts(css(".cause h2"))[0] == "Split hose")
+    expect tab.texts(css(".ruled-out h2")) == ["Blocked filter"]
+    expect bo.open_tab("/symptoms/{smoke.id}").count(css(".ruled-out")) == 0
+  })
+}
+
+test "she carries on after a restart, and is warned if her ticks are from another day" {
+  play(() => {
+    ann = mechanic("ann")
+    ann.send(Server.checklists.set_ruled_out(add_smoke(ann).filter, true))
+    kill()
+    start([])
+    is_next_day = each(false, true)
+    wait(if is_next_day { 13h } else { 11h })
+
+    tab = ann.open_tab("/")
+    expect tab.has_text(css(".carry-on"), "1 of 3 ruled out · Next: Split hose")
+    tab.click(css(".carry-on"))
+    expect tab.is_checked("Ruled out: Blocked filter")
+    expect tab.has_text(css("main"), "If this is another truck") == is_next_day
+
+    tab.click("Start afresh")
+    tab.click("Clear ticks")
+    expect not tab.is_checked("Ruled out: Blocked filter")
+    expect ann.send(Server.checklists.in_progress()).is_empty()
+  })
+}
+
+test "a tick shows at once, and goes back if it can't be saved" {
+  play(() => {
+    ann = mechanic("ann")
+    tab = ann.open_tab("/symptoms/{add_smoke(ann).id}")
+    tab.set_network(:offline)
+    tab.click("Ruled out: Blocked filter")
+    expect tab.texts(css(".next h2")) == ["Split hose"]
+    wait(1m)
+    expect tab.texts(css(".next h2")) == ["Blocked filter"]
+    expect tab.has_text(css("body"), "The server can't be reached")
+  })
+}
