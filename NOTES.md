@@ -29,3 +29,4 @@ Repairs:
 - A check takes from 1 to 1,440 whole minutes. If two causes have the same repairs and minutes, the older is first.
 - Two symptoms can't have the same name, and nor can two causes of one symptom. Case doesn't count.
 - A mechanic has one set of ticks for each symptom. They last until she records a repair for that symptom or starts afresh, and after 12 hours the list warns that they may be from another truck. Ticks never change the order.
+- A foreman can load five example symptoms into an empty book. They come with no repairs.

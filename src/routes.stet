@@ -5,6 +5,7 @@ import ./account
 import ./account_mail
 import ./causes
 import ./checklists
+import ./examples
 import ./people
 import ./repairs
 import ./reset
@@ -23,6 +24,7 @@ pub fn add(edit router: backend.Router) {
   account.add_routes(edit router)
   causes.add_routes(edit router)
   checklists.add_routes(edit router)
+  examples.add_routes(edit router)
   people.add_routes(edit router)
   repairs.add_routes(edit router)
   reset.add_routes(edit router)

@@ -3,13 +3,16 @@ import icons { Icon }
 import text_search
 import widgets/relative_time { RelativeTime }
 import ../../share/systems { System }
+import ../../src/account
 import ../../src/checklists { Progress }
+import ../../src/examples
 import ../../src/symptoms { ListedSymptom }
 import ./parts { SystemBadge, repairs_text }
 import ./shell { Shell }
 import ./symptom_form { NewSymptomDialog }
 
 view BookScreen(edit search: Text = "", edit system: System? = none) at "/" in Shell {
+  live me = await Server.account.me()
   live book = await Server.symptoms.list()
   live started = await Server.checklists.in_progress()
   live found = @book.filter(it => matches(it, @search, @system))
@@ -25,9 +28,7 @@ view BookScreen(edit search: Text = "", edit system: System? = none) at "/" in S
   </header>
   for progress in @started { <CarryOn progress={progress}/> }
   if @book.is_empty() {
-    <p class="empty">
-      "The book is empty. Add the first symptom, and then list what can cause it."
-    </p>
+    <EmptyBook is_foreman={@me.is_foreman}/>
   } else {
     <div class="finder">
       <div class="input">
@@ -56,6 +57,16 @@ fn matches(symptom: ListedSymptom, search: Str, system: System?) -> Bool {
   text = "{details.title} {details.notes} {symptom.causes.join(" ")}"
   (system is none or system == details.system)
     and search.split(' ').list().all(word => text_search.contains(text, word))
+}
+
+view EmptyBook(is_foreman: Bool) {
+  <div class="empty">
+    <Icon name={icons.truck}/>
+    <p>"The book is empty. Add the first symptom, and then list what can cause it."</p>
+    if is_foreman {
+      <button on.click={await Server.examples.load()}>"Start with five common symptoms"</button>
+    }
+  </div>
 }
 
 view CarryOn(progress: Progress) {
