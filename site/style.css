@@ -25,6 +25,7 @@ h1 { font-weight: 750 }
 .form-dialog { width: 36rem }
 .form-dialog textarea { min-height: 5rem }
 .pair { --column-width: 11rem; --gap: 1rem }
+.form-dialog form > p { margin: 0 }
 .short-form { max-width: 28rem }
 
 .gate { max-width: 28rem; padding-top: 12vh }

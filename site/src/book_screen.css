@@ -1,5 +1,5 @@
 .finder { display: grid; gap: .75rem }
-.finder .input { min-height: 3.25rem; font-size: 1.125rem; background: var(--card) }
+.finder input { width: 100%; min-height: 3.25rem; font-size: 1.125rem }
 
 .filters { display: flex; gap: .5rem; overflow-x: auto; padding: 2px; margin: -2px }
 .filters button { flex: none; border-radius: 2rem }

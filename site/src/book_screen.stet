@@ -31,15 +31,12 @@ view BookScreen(edit search: Text = "", edit system: System? = none) at "/" in S
     <EmptyBook is_foreman={@me.is_foreman}/>
   } else {
     <div class="finder">
-      <div class="input">
-        <Icon name={icons.search}/>
-        <input
-          type="search"
-          aria-label="Search the book"
-          placeholder="Search by symptom, cause or fault code"
-          value={edit @search}
-        />
-      </div>
+      <input
+        type="search"
+        aria-label="Search the book"
+        placeholder="Search by symptom, cause or fault code"
+        value={edit @search}
+      />
       <SystemFilter book={@book} chosen={edit @system}/>
     </div>
     if @found.is_empty() {
