@@ -20,6 +20,7 @@ h1 { font-weight: 750 }
   color: var(--muted-foreground); font-size: .875rem;
 }
 .facts > span { display: inline-flex; align-items: center; gap: .3rem }
+.under { display: block; color: var(--muted-foreground) }
 .written { white-space: pre-line }
 .back { display: inline-flex; align-items: center; gap: .25rem; color: var(--muted-foreground); text-decoration: none }
 .form-dialog { width: 36rem }

@@ -3,6 +3,7 @@
 import calls
 import server/backend { User }
 import server/private_rows
+import ./repair { Repair, Report }
 import ./roles { Role }
 import ./state { Cause, Checklist, State, Symptom }
 
@@ -15,6 +16,16 @@ pub fn symptom(db: State, id: Str) -> Symptom {
 
 pub fn cause(db: State, id: Str) -> Cause {
   db.causes.get(id) else fail calls.not_found("That cause isn't in the book.")
+}
+
+pub fn repair(db: State, job: Str) -> Repair {
+  db.repairs.get(job) else fail calls.not_found("That job isn't in the book.")
+}
+
+// Returns why `user` may not take back this report, or none if they may.
+pub fn withdrawal_refusal(user: User, report: Report) -> Str? {
+  if report.mechanic_id != user.id { return "You can only take back your own report." }
+  none
 }
 
 // This is the only way to look inside a checklist, as main.stet claims.

@@ -17,6 +17,7 @@ test "each route keeps users apart" with scenarios {
     :shared("/_calls/symptoms/*"),
     :shared("/_calls/causes/*"),
     :shared("/_calls/repairs/*"),
+    :shared("/_calls/repair_log/*"),
     :shared_input("/_calls/checklists/set_ruled_out", "cause_id"),
     :shared_input("/_calls/checklists/*", "symptom_id"),
   ])

@@ -3,7 +3,14 @@ import ../share/jobs { JobNumber, Truck }
 import ./state { Note }
 
 // `cause_id` is the cause that the mechanic named.
-pub data Report { mechanic_id: Text, cause_id: Text, truck: Truck, note: Note, at: Moment }
+pub data Report {
+  id: Text,
+  mechanic_id: Text,
+  cause_id: Text,
+  truck: Truck,
+  note: Note,
+  at: Moment,
+}
 
 // `number` is spelled as it was first reported, and `cause_id` is the cause that it counts for.
 pub data Repair { number: JobNumber, symptom_id: Text, cause_id: Text, reports: List<Report> }
@@ -21,7 +28,7 @@ pub fn Repair.named_cause(self) -> Text { @reports[0].cause_id }
 
 // A mechanic who says the same thing again adds nothing.
 pub fn Repair.add_report(edit self, report: Report) {
-  if not @reports.any(earlier => Report { ..earlier, at: report.at } == report) {
+  if not @reports.any(earlier => Report { ..earlier, id: report.id, at: report.at } == report) {
     @reports.push(report)
   }
 }

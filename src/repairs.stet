@@ -1,4 +1,6 @@
 // Recording which cause a job turned out to have.
+import calls
+import fields
 import server/backend { Tx, User }
 import ../share/jobs { JobNumber, Truck, job_key }
 import ./access
@@ -18,6 +20,8 @@ pub data RepairSummary {
   mechanics: Text,
   recorded_at: Moment,
 }
+
+pub RepairSummary is fields.Fields
 
 pub fn summary(db: State, job: Str, repair: Repair) -> RepairSummary {
   var names = List<Text>()
@@ -66,7 +70,7 @@ export mutation record(
   note: Note = "",
 ) -> Recorded {
   is_new = not db.repairs.has(job_key(number))
-  report = Report { mechanic_id: user.id, cause_id, truck, note, at: tx.now }
+  report = Report { id: tx.new_id(), mechanic_id: user.id, cause_id, truck, note, at: tx.now }
   repair = file_report(edit db, number, report)
 
   // She has found the fault, so her ticks mustn't carry over to the next truck.
@@ -96,4 +100,28 @@ fn file_report(edit db: State, number: JobNumber, report: Report) -> Repair {
   repair.add_report(report)
   db.repairs.put(job, repair)
   repair
+}
+
+// Takes back a report that was a mistake. Returns whether any other keeps the job in the book.
+export mutation withdraw(user: User, edit db: State, job: Text, report_id: Text) -> Bool {
+  repair = access.repair(db, job)
+  report = repair.reports.first_where(it => it.id == report_id)
+    else fail calls.not_found("That report has already been taken back.")
+  if access.withdrawal_refusal(user, report) is some(reason) { fail calls.forbidden(reason) }
+
+  reports = repair.reports.filter(it => it != report)
+  if reports.is_empty() {
+    db.repairs.remove(job)
+    return false
+  }
+
+  refile(edit db, job, Repair { ..repair, reports })
+  true
+}
+
+// Saves a repair under the cause that it now names.
+pub fn refile(edit db: State, job: Str, repair: Repair) {
+  cause_id = repair.named_cause()
+  symptom_id = access.cause(db, cause_id).symptom_id
+  db.repairs.put(job, Repair { ..repair, symptom_id, cause_id })
 }

@@ -7,6 +7,7 @@ import ./causes
 import ./checklists
 import ./examples
 import ./people
+import ./repair_log
 import ./repairs
 import ./reset
 import ./state { database }
@@ -26,6 +27,7 @@ pub fn add(edit router: backend.Router) {
   checklists.add_routes(edit router)
   examples.add_routes(edit router)
   people.add_routes(edit router)
+  repair_log.add_routes(edit router)
   repairs.add_routes(edit router)
   reset.add_routes(edit router)
   symptoms.add_routes(edit router)

@@ -28,7 +28,14 @@ fn cause_of(symptom_id: Str) -> Cause {
 }
 
 fn report_by(mechanic_id: Str, cause_id: Str = "turbo") -> Report {
-  Report { mechanic_id, cause_id, truck: "", note: "", at: Moment.epoch() }
+  Report {
+    id: "{mechanic_id}-{cause_id}",
+    mechanic_id,
+    cause_id,
+    truck: "",
+    note: "",
+    at: Moment.epoch(),
+  }
 }
 
 fn turbo_repair(number: JobNumber, mechanic_id: Str) -> Repair {

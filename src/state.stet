@@ -52,12 +52,14 @@ pub CauseIndexes is store.Indexes<Text, Cause> {
 
 pub data RepairIndexes {
   confirmed: store.Index<Text>,
+  time: store.Index<Moment>,
   symptom_and_time: store.Index<(Text, Moment)>,
 }
 
 pub RepairIndexes is store.Indexes<Text, Repair> {
   fn add_keys(edit self, _job: Text, repair: Repair) {
     @confirmed.add(repair.cause_id)
+    @time.add(repair.recorded_at())
     @symptom_and_time.add((repair.symptom_id, repair.recorded_at()))
   }
 }

@@ -5,7 +5,9 @@ import site
 import ./layout { Gate }
 import ./account_screen
 import ./book_screen
+import ./log_screen
 import ./people_screen
+import ./repair_screen
 import ./reset_screens
 import ./sign_in { SignInForm }
 import ./symptom_screen

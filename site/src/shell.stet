@@ -19,6 +19,10 @@ pub view Shell(children: view()) in Layout {
           <Icon name={icons.book_open}/>
           "Fault book"
         </a>
+        <a href="/repairs" aria-current={if @section == "repairs" { "page" }}>
+          <Icon name={icons.clipboard_list}/>
+          "Repairs"
+        </a>
         if @me.is_foreman {
           <a href="/people" aria-current={if @section == "people" { "page" }}>
             <Icon name={icons.users}/>

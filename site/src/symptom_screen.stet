@@ -77,7 +77,7 @@ view LatestRepairs(repairs: List<RepairSummary>) {
       for repair in repairs {
         <li>
           <div>
-            <span>{repair.cause}</span>
+            <a href="/repairs/{repair.job}">{repair.cause}</a>
             <small>
               "{repair.number} · {repair.mechanics} · {locale.moment_date(repair.recorded_at)}"
             </small>

@@ -1,0 +1,73 @@
+// One job, with all that has been said about it.
+import avatar { Avatar }
+import locale
+import router
+import widgets/dialog
+import ../../src/repair_log { RepairFile, ShownReport }
+import ../../src/repairs
+import ./parts { BackLink }
+import ./shell { Shell }
+
+view RepairScreen(job: Text) at "/repairs/{job}" in Shell {
+  live file = await Server.repair_log.one(job)
+
+  <title>"Job {@file.summary.number}"</title>
+  <div class="repair stack">
+    <BackLink href="/repairs">"All repairs"</BackLink>
+    <h1>"Job {@file.summary.number}"</h1>
+    <Facts file={@file}/>
+    <h2>"Reports"</h2>
+    <ul class="entries reports">
+      for report in @file.reports { <ReportEntry file={@file} report={report}/> }
+    </ul>
+  </div>
+}
+
+view Facts(file: RepairFile) {
+  <dl class="card particulars">
+    <div>
+      <dt>"Symptom"</dt>
+      <dd><a href="/symptoms/{file.symptom_id}">{file.summary.symptom}</a></dd>
+    </div>
+    <div><dt>"Cause"</dt><dd>{file.summary.cause}</dd></div>
+    if not file.summary.truck.is_empty() {
+      <div><dt>"Truck"</dt><dd>{file.summary.truck}</dd></div>
+    }
+  </dl>
+}
+
+view ReportEntry(file: RepairFile, report: ShownReport) {
+  <li class="card">
+    <Avatar name={report.mechanic}/>
+    <div class="said">
+      <p>"{report.mechanic} found: " <strong>{report.cause}</strong></p>
+      if report.symptom != file.summary.symptom { <p class="muted">"Under “{report.symptom}”"</p> }
+      if not report.note.is_blank() { <p class="written">{report.note}</p> }
+      <small class="muted">{locale.date_time(report.at)}</small>
+    </div>
+    if report.may_withdraw {
+      <button
+        class="ghost"
+        aria-label="Take back {report.cause}"
+        on.click={await withdraw(file.summary.job, report.id)}
+      >
+        "Take back"
+      </button>
+    }
+  </li>
+}
+
+fn withdraw(job: Text, report_id: Text) {
+  detail = "This is for a wrong job number or cause. If the repair didn't hold, tell the foreman."
+  if not await dialog.confirm(
+    "Take back your report?",
+    detail,
+    accept: "Take it back",
+    is_destructive: true,
+  ) {
+    return
+  }
+
+  is_job_left = await Server.repairs.withdraw(job, report_id)
+  if not is_job_left { router.replace("/repairs") }
+}
