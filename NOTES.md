@@ -30,4 +30,5 @@ Repairs:
 - Two symptoms can't have the same name, and nor can two causes of one symptom. Case doesn't count.
 - A mechanic has one set of ticks for each symptom. They last until she records a repair for that symptom or starts afresh, and after 12 hours the list warns that they may be from another truck. Ticks never change the order.
 - A foreman can load five example symptoms into an empty book. They come with no repairs.
-- A mechanic can take back her own report. The job then counts for the earliest report that's left, or leaves the book if there's none.
+- A mechanic can take back her own report, unless a foreman has ruled on it. The job then counts for the earliest report that's left, or leaves the book if there's none.
+- A foreman has to give a reason for a strike, and can only count a job for a cause that someone reported for it. A later report of another cause goes back to the foreman, even if the job is struck.

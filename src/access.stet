@@ -23,8 +23,12 @@ pub fn repair(db: State, job: Str) -> Repair {
 }
 
 // Returns why `user` may not take back this report, or none if they may.
-pub fn withdrawal_refusal(user: User, report: Report) -> Str? {
+pub fn withdrawal_refusal(user: User, repair: Repair, report: Report) -> Str? {
   if report.mechanic_id != user.id { return "You can only take back your own report." }
+  if not repair.open_reports().has(report) {
+    return "The foreman has ruled on this report, so it stays."
+  }
+
   none
 }
 

@@ -12,9 +12,26 @@ pub data Report {
   at: Moment,
 }
 
+pub type Verdict = upheld | struck(reason: Text)
+
+// A foreman's decision, which settles the first `reports_seen` reports.
+pub data Ruling {
+  foreman_id: Text,
+  verdict: Verdict,
+  cause_id: Text,
+  reports_seen: Size,
+  at: Moment,
+}
+
 // `number` is spelled as it was first reported, and `cause_id` is the cause that it counts for.
-pub data Repair { number: JobNumber, symptom_id: Text, cause_id: Text, reports: List<Report> }
-  where reports.size > 0
+// Both lists have the oldest first.
+pub data Repair {
+  number: JobNumber,
+  symptom_id: Text,
+  cause_id: Text,
+  reports: List<Report>,
+  rulings: List<Ruling> = [],
+} where reports.size > 0
 
 pub fn Repair.recorded_at(self) -> Moment { @reports[0].at }
 
@@ -23,12 +40,22 @@ pub fn Repair.truck(self) -> Text {
   @reports.first_where(report => not report.truck.is_blank())?.truck else ""
 }
 
-// The first report stands.
-pub fn Repair.named_cause(self) -> Text { @reports[0].cause_id }
+// The first report stands until a foreman has ruled.
+pub fn Repair.named_cause(self) -> Text {
+  if @rulings.last() is some(ruling) { ruling.cause_id } else { @reports[0].cause_id }
+}
+
+pub fn Repair.is_struck(self) -> Bool { @rulings.last()?.verdict is some(:struck(_)) }
+
+// The reports that no foreman has ruled on.
+pub fn Repair.open_reports(self) -> [Report] {
+  @reports[min(@rulings.last()?.reports_seen else 0, @reports.size)..]
+}
 
 // A mechanic who says the same thing again adds nothing.
 pub fn Repair.add_report(edit self, report: Report) {
-  if not @reports.any(earlier => Report { ..earlier, id: report.id, at: report.at } == report) {
+  if not @open_reports()
+      .any(earlier => Report { ..earlier, id: report.id, at: report.at } == report) {
     @reports.push(report)
   }
 }

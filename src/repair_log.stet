@@ -5,8 +5,9 @@ import server/backend { User }
 import ../share/jobs { job_key }
 import ./access
 import ./account
-import ./repair { Repair, Report }
+import ./repair { Repair, Report, Ruling }
 import ./repairs { RepairSummary, summary }
+import ./rulings { Standing }
 import ./state { State }
 
 // Gives the newest first, unless the query asks for the oldest.
@@ -22,9 +23,11 @@ fn matching_jobs(db: State, query: Query) -> List<Text> {
   if not query.is_filtered() { return db.repairs.all_by(it => it.time).keys() }
 
   (words, wanted_job) = (query.search_words(), job_key(query.search))
+  statuses = query.filter_values("status")
   var jobs = List<Text>()
   for row in db.repairs.all_by(it => it.time) {
     line = summary(db, row.key(), row.value())
+    if not (statuses.is_empty() or statuses.has(line.status.name)) { continue }
     if line.job == wanted_job or has_words(line, words) { jobs.push(line.job) }
   }
 
@@ -46,18 +49,34 @@ pub data ShownReport {
   may_withdraw: Bool,
 }
 
-pub data RepairFile { summary: RepairSummary, symptom_id: Text, reports: List<ShownReport> }
+// `reason` is none unless the ruling struck the repair.
+pub data ShownRuling { foreman: Text, cause: Text, reason: Text?, at: Moment }
+
+// A cause that a foreman could count the job for.
+pub data Choice { key cause_id: Text, title: Text }
+
+pub data RepairFile {
+  summary: RepairSummary,
+  standing: Standing,
+  symptom_id: Text,
+  reports: List<ShownReport>,
+  rulings: List<ShownRuling>,
+  choices: List<Choice>,
+}
 
 export query one(user: User, db: State, job: Text) -> RepairFile {
   repair = access.repair(db, job)
   RepairFile {
     summary: summary(db, job, repair),
+    standing: rulings.standing(job, repair),
     symptom_id: repair.symptom_id,
-    reports: repair.reports.map(report => shown_report(db, user, report)),
+    reports: repair.reports.map(report => shown_report(db, user, repair, report)),
+    rulings: repair.rulings.map(ruling => shown_ruling(db, ruling)),
+    choices: choices(db, repair),
   }
 }
 
-fn shown_report(db: State, user: User, report: Report) -> ShownReport {
+fn shown_report(db: State, user: User, repair: Repair, report: Report) -> ShownReport {
   cause = access.cause(db, report.cause_id)
   ShownReport {
     id: report.id,
@@ -66,6 +85,28 @@ fn shown_report(db: State, user: User, report: Report) -> ShownReport {
     symptom: access.symptom(db, cause.symptom_id).details.title,
     note: report.note,
     at: report.at,
-    may_withdraw: access.withdrawal_refusal(user, report) is none,
+    may_withdraw: access.withdrawal_refusal(user, repair, report) is none,
   }
+}
+
+fn shown_ruling(db: State, ruling: Ruling) -> ShownRuling {
+  ShownRuling {
+    foreman: account.name_of(db, ruling.foreman_id),
+    cause: access.cause(db, ruling.cause_id).details.title,
+    reason: if ruling.verdict is :struck(reason) { reason } else { none },
+    at: ruling.at,
+  }
+}
+
+fn choices(db: State, repair: Repair) -> List<Choice> {
+  var found = List<Choice>()
+  for report in repair.reports {
+    if found.any(it => it.cause_id == report.cause_id) { continue }
+    found.push(Choice {
+      cause_id: report.cause_id,
+      title: access.cause(db, report.cause_id).details.title,
+    })
+  }
+
+  found
 }

@@ -10,6 +10,9 @@ import ./state { State }
 
 pub type Note = state.Note
 
+// A disputed repair still counts, for its first report or its last ruling.
+pub type Status = counted | disputed | struck
+
 // A repair in one line. `job` is its key, and `number` is how it was written.
 pub data RepairSummary {
   key job: Text,
@@ -19,6 +22,8 @@ pub data RepairSummary {
   cause: Text,
   mechanics: Text,
   recorded_at: Moment,
+  status: Status,
+  is_disputed: Bool,  // A struck repair can be disputed too.
 }
 
 pub RepairSummary is fields.Fields
@@ -37,7 +42,17 @@ pub fn summary(db: State, job: Str, repair: Repair) -> RepairSummary {
     cause: access.cause(db, repair.cause_id).details.title,
     mechanics: names.join(", "),
     recorded_at: repair.recorded_at(),
+    status: status(repair),
+    is_disputed: is_disputed(repair),
   }
+}
+
+fn status(repair: Repair) -> Status {
+  if repair.is_struck() { :struck } else if is_disputed(repair) { :disputed } else { :counted }
+}
+
+fn is_disputed(repair: Repair) -> Bool {
+  repair.open_reports().any(report => report.cause_id != repair.cause_id)
 }
 
 export query latest(db: State, symptom_id: Text) -> List<RepairSummary> {
@@ -56,7 +71,7 @@ export query look_up(db: State, number: Text) -> RepairSummary? {
 }
 
 // What a report did. Only `counted` changes the order of a list.
-pub type Outcome = counted | agrees | disagrees
+pub type Outcome = counted | agrees | disagrees | still_struck
 
 pub data Recorded { outcome: Outcome, repair: RepairSummary }
 
@@ -78,10 +93,12 @@ export mutation record(
 
   outcome: Outcome = if is_new {
     :counted
-  } else if repair.cause_id == cause_id {
-    :agrees
-  } else {
+  } else if repair.cause_id != cause_id {
     :disagrees
+  } else if repair.is_struck() {
+    :still_struck
+  } else {
+    :agrees
   }
 
   Recorded { outcome, repair: summary(db, job_key(number), repair) }
@@ -107,7 +124,9 @@ export mutation withdraw(user: User, edit db: State, job: Text, report_id: Text)
   repair = access.repair(db, job)
   report = repair.reports.first_where(it => it.id == report_id)
     else fail calls.not_found("That report has already been taken back.")
-  if access.withdrawal_refusal(user, report) is some(reason) { fail calls.forbidden(reason) }
+  if access.withdrawal_refusal(user, repair, report) is some(reason) {
+    fail calls.forbidden(reason)
+  }
 
   reports = repair.reports.filter(it => it != report)
   if reports.is_empty() {

@@ -1,7 +1,7 @@
 // The tests that state.stet puts to every change. Each compares the State before and after it, and
 // reads only the rows that changed.
 import ../share/jobs { job_key }
-import ./repair { Repair, Report }
+import ./repair { Repair, Report, Ruling }
 import ./state { State }
 
 pub fn only_own_name(before: State, after: State, user_id: Str) -> Bool {
@@ -24,6 +24,21 @@ pub fn only_own_reports(before: State, after: State, user_id: Str) -> Bool {
 fn reports_of_others(repair: Repair?, user_id: Str) -> List<Report> {
   if repair is some(found) { found.reports.filter(it => it.mechanic_id != user_id) } else { [] }
 }
+
+pub fn no_new_rulings(before: State, after: State) -> Bool {
+  after.repairs.all_changes(before.repairs, (_, old_repair, repair) => {
+    rulings_of(repair).size <= rulings_of(old_repair).size
+  })
+}
+
+pub fn rulings_are_kept(before: State, after: State) -> Bool {
+  after.repairs.all_changes(before.repairs, (_, old_repair, repair) => {
+    (earlier, now) = (rulings_of(old_repair), rulings_of(repair))
+    earlier.size <= now.size and now[..earlier.size] == earlier
+  })
+}
+
+fn rulings_of(repair: Repair?) -> List<Ruling> { repair?.rulings else [] }
 
 pub fn only_own_ticks(before: State, after: State, user_id: Str) -> Bool {
   after.checklists.all_changes(before.checklists, (key, _, checklist) => {

@@ -6,7 +6,7 @@ import ../share/jobs { JobNumber }
 import ./roles { Role }
 import ./state { Cause, CauseDetails, Checklist, Symptom, SymptomDetails }
 
-// Ann has reported that job 1 was the turbo.
+// Ann has reported that jobs 1 and 9 were the turbo, and job 9 has been struck.
 fn sample() -> State {
   var db = State {}
   db.symptoms.insert("smoke", symptom("Smoke"))
@@ -14,6 +14,7 @@ fn sample() -> State {
   for id in ["turbo", "hose", "filter"] { db.causes.insert(id, cause_of("smoke")) }
   db.causes.insert("seal", cause_of("leak"))
   db.repairs.insert("J-1", turbo_repair("j1", "ann"))
+  db.repairs.insert("J-9", Repair { ..turbo_repair("j9", "ann"), rulings: [a_strike()] })
   db.checklists.insert(("ann", "smoke"), ticks_of("ann"))
   db
 }
@@ -40,6 +41,16 @@ fn report_by(mechanic_id: Str, cause_id: Str = "turbo") -> Report {
 
 fn turbo_repair(number: JobNumber, mechanic_id: Str) -> Repair {
   Repair { number, symptom_id: "smoke", cause_id: "turbo", reports: [report_by(mechanic_id)] }
+}
+
+fn a_strike() -> Ruling {
+  Ruling {
+    foreman_id: "fay",
+    verdict: :struck("Came back"),
+    cause_id: "turbo",
+    reports_seen: 1,
+    at: Moment.epoch(),
+  }
 }
 
 fn change_job(edit db: State, change: fn(edit Repair)) {
@@ -106,4 +117,24 @@ test "nobody changes someone else's ticks" {
   expect broken_by("fay", db => db.checklists.remove(("ann", "smoke"))).contains("ticks")
   expect broken_by("bo", db => db.checklists.put(("bo", "smoke"), ticks_of("ann")))
     .contains("ticks")
+}
+
+test "only a foreman strikes a repair or rules on it" {
+  expect broken_by("fay", db => change_job(edit db, it => it.rulings.push(a_strike()))) == ""
+  expect broken_by("ann", db => change_job(edit db, it => it.rulings.push(a_strike())))
+    .contains("only a foreman")
+}
+
+test "a ruling is never changed or erased" {
+  expect broken_by("ann", db => db.repairs.remove("J-9")).contains("a ruling is never")
+
+  rulings: List<Ruling> = if each(true, false) {
+    []
+  } else {
+    [Ruling { ..a_strike(), verdict: :upheld }]
+  }
+
+  changed = Repair { ..turbo_repair("j9", "ann"), rulings }
+  expect broken_by(each("ann", "fay"), db => db.repairs.put("J-9", changed))
+    .contains("a ruling is never")
 }

@@ -58,7 +58,7 @@ pub data RepairIndexes {
 
 pub RepairIndexes is store.Indexes<Text, Repair> {
   fn add_keys(edit self, _job: Text, repair: Repair) {
-    @confirmed.add(repair.cause_id)
+    if not repair.is_struck() { @confirmed.add(repair.cause_id) }
     @time.add(repair.recorded_at())
     @symptom_and_time.add((repair.symptom_id, repair.recorded_at()))
   }
@@ -121,6 +121,11 @@ pub State is saved_state.Stored {
       "nobody adds, changes or removes someone else's report",
       rules.only_own_reports(before, after, tx.user_id),
     )
+    tx.guard_rule(
+      "only a foreman strikes a repair or rules on it",
+      access.is_foreman(tx.role) or rules.no_new_rulings(before, after),
+    )
+    tx.guard_rule("a ruling is never changed or erased", rules.rulings_are_kept(before, after))
     tx.guard_rule(
       "nobody changes someone else's ticks",
       rules.only_own_ticks(before, after, tx.user_id),

@@ -1,11 +1,14 @@
 // Helpers for the scenes, which do what the page would.
+import calls { Seen }
 import server/scenarios { TestClient }
 import ../share/jobs { JobNumber, Truck }
 import ../share/ranking { Minutes }
 import ../share/systems { System }
 import ./causes
 import ./people { invited }
+import ./repair_log
 import ./repairs { Outcome }
+import ./rulings { Standing }
 import ./state { CauseDetails, SymptomDetails, Title }
 import ./symptoms
 
@@ -32,6 +35,14 @@ pub fn add_smoke(user: TestClient) -> Smoke {
 
 pub fn record(user: TestClient, cause_id: Str, number: JobNumber, truck: Truck = "") -> Outcome {
   user.send(Server.repairs.record(cause_id, number, truck, "")).outcome
+}
+
+pub fn seen_job(user: TestClient, job: Str) -> Seen<Standing> {
+  Seen.of(user.send(Server.repair_log.one(job)).standing)
+}
+
+pub fn strike_job(user: TestClient, job: Str) {
+  user.send(Server.rulings.strike(seen_job(user, job), "It came back"))
 }
 
 // Gives a symptom's list with each cause's count of repairs, as in "Split hose 2, Worn turbo 0".

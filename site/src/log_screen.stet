@@ -2,6 +2,7 @@
 import locale
 import extra/data_table { Query }
 import ../../src/repair_log
+import ./parts { StatusBadge }
 import ./shell { Shell }
 
 view LogScreen(
@@ -33,6 +34,7 @@ view LogScreen(
     data_table.column("truck", "Truck", sortable: false),
     data_table.column("mechanics", "Reported by", sortable: false, cell_class: "wrap"),
     data_table.column("recorded_at", "Date"),
+    data_table.column("status", "Status", sortable: false, filter: true, cell_class: "card-top"),
   ]
   live table = data_table.table(
     @found.rows,
@@ -57,6 +59,7 @@ view LogScreen(
           "number" => <a class="row-link" href="/repairs/{repair.job}">{repair.number}</a>
           "cause" => <span>{repair.cause} <small class="under">{repair.symptom}</small></span>
           "recorded_at" => "{locale.moment_date(repair.recorded_at)}"
+          "status" => <StatusBadge status={repair.status}/>
           else => "{@table.cell_text(repair, field)}"
         }
       }

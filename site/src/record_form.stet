@@ -44,6 +44,11 @@ fn announce(recorded: Recorded) {
   match recorded.outcome {
     :counted => toasts.show("Job {number} now counts for “{cause}”.", kind: :success)
     :agrees => toasts.show("Job {number} was already in the book, so it still counts once.")
+    :still_struck => toasts.show(
+      "The foreman struck job {number}, so it doesn't count. Your report is saved with it.",
+      kind: :warning,
+      duration: 0s,
+    )
     :disagrees => toasts.show(
       "Job {number} is in the book as “{cause}”. Your report is saved with it, for the foreman to decide.",
       kind: :warning,

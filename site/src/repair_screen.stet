@@ -3,23 +3,41 @@ import avatar { Avatar }
 import locale
 import router
 import widgets/dialog
-import ../../src/repair_log { RepairFile, ShownReport }
+import ../../src/account
+import ../../src/repair_log { RepairFile, ShownReport, ShownRuling }
 import ../../src/repairs
-import ./parts { BackLink }
+import ./parts { BackLink, StatusBadge }
+import ./ruling_forms { RulingButtons }
 import ./shell { Shell }
 
 view RepairScreen(job: Text) at "/repairs/{job}" in Shell {
+  live me = await Server.account.me()
   live file = await Server.repair_log.one(job)
 
   <title>"Job {@file.summary.number}"</title>
   <div class="repair stack">
     <BackLink href="/repairs">"All repairs"</BackLink>
-    <h1>"Job {@file.summary.number}"</h1>
+    <div class="row">
+      <h1>"Job {@file.summary.number}"</h1>
+      <StatusBadge status={@file.summary.status}/>
+    </div>
     <Facts file={@file}/>
+    if @file.summary.is_disputed {
+      <p class="alert warning">
+        "The reports disagree. The job stays as it is until a foreman decides."
+      </p>
+    }
+    if @me.is_foreman { <RulingButtons file={@file}/> }
     <h2>"Reports"</h2>
     <ul class="entries reports">
       for report in @file.reports { <ReportEntry file={@file} report={report}/> }
     </ul>
+    if not @file.rulings.is_empty() {
+      <h2>"Foreman's decisions"</h2>
+      <ul class="entries rulings">
+        for index, ruling in @file.rulings key index { <RulingEntry ruling={ruling}/> }
+      </ul>
+    }
   </div>
 }
 
@@ -54,6 +72,21 @@ view ReportEntry(file: RepairFile, report: ShownReport) {
         "Take back"
       </button>
     }
+  </li>
+}
+
+view RulingEntry(ruling: ShownRuling) {
+  <li class="card">
+    <Avatar name={ruling.foreman}/>
+    <div class="said">
+      if ruling.reason is some(reason) {
+        <p>"{ruling.foreman} " <strong class="danger">"struck it"</strong></p>
+        <p class="written">{reason}</p>
+      } else {
+        <p>"{ruling.foreman} counted it as: " <strong>{ruling.cause}</strong></p>
+      }
+      <small class="muted">{locale.date_time(ruling.at)}</small>
+    </div>
   </li>
 }
 

@@ -7,7 +7,7 @@ import ../../src/repairs { RepairSummary }
 import ../../src/symptoms { ListedSymptom }
 import ./cause_form { NewCauseDialog }
 import ./checklist { Checklist }
-import ./parts { BackLink, SystemBadge }
+import ./parts { BackLink, StatusBadge, SystemBadge }
 import ./shell { Shell }
 import ./symptom_form { EditSymptomDialog }
 
@@ -82,6 +82,7 @@ view LatestRepairs(repairs: List<RepairSummary>) {
               "{repair.number} · {repair.mechanics} · {locale.moment_date(repair.recorded_at)}"
             </small>
           </div>
+          if repair.status is not :counted { <StatusBadge status={repair.status}/> }
         </li>
       }
     </ul>

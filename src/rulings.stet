@@ -1,0 +1,73 @@
+// What a foreman decides about a repair: that it didn't hold, or which cause it counts for.
+import calls { Seen }
+import server/backend { Staff, Tx }
+import ./access
+import ./repair { Repair, Ruling }
+import ./repairs { refile }
+import ./state { State }
+
+pub type Reason = Text
+  where not it.is_blank() and it.char_count() <= 500, "Say what happened, in up to 500 characters."
+
+// What the foreman saw when deciding. If a report or a ruling has come since, they're shown it
+// first.
+pub data Standing { key job: Text, cause_id: Text, report_ids: List<Text>, rulings: Int }
+
+pub fn standing(job: Str, repair: Repair) -> Standing {
+  Standing {
+    job,
+    cause_id: repair.cause_id,
+    report_ids: repair.reports.map(it => copy it.id),
+    rulings: repair.rulings.size,
+  }
+}
+
+export mutation strike(
+  foreman: Staff,
+  edit db: State,
+  edit tx: Tx,
+  seen: Seen<Standing>,
+  reason: Reason,
+) {
+  var repair = as_seen(db, seen)
+  repair.rulings.push(Ruling {
+    foreman_id: foreman.id,
+    verdict: :struck(reason),
+    cause_id: repair.named_cause(),
+    reports_seen: repair.reports.size,
+    at: tx.now,
+  })
+
+  refile(edit db, seen.value.job, repair)
+}
+
+// Makes the job count for the cause that one of its reports named. That settles a disagreement, and
+// it brings back a repair that was struck.
+export mutation uphold(
+  foreman: Staff,
+  edit db: State,
+  edit tx: Tx,
+  seen: Seen<Standing>,
+  cause_id: Text,
+) {
+  var repair = as_seen(db, seen)
+  if not repair.reports.any(it => it.cause_id == cause_id) {
+    fail calls.invalid("Nobody has reported that cause for this job.")
+  }
+
+  repair.rulings.push(Ruling {
+    foreman_id: foreman.id,
+    verdict: :upheld,
+    cause_id,
+    reports_seen: repair.reports.size,
+    at: tx.now,
+  })
+
+  refile(edit db, seen.value.job, repair)
+}
+
+fn as_seen(db: State, seen: Seen<Standing>) -> Repair {
+  repair = access.repair(db, seen.value.job)
+  seen.check_unchanged(standing(seen.value.job, repair))
+  repair
+}
