@@ -32,3 +32,5 @@ Repairs:
 - A foreman can load five example symptoms into an empty book. They come with no repairs.
 - A mechanic can take back her own report, unless a foreman has ruled on it. The job then counts for the earliest report that's left, or leaves the book if there's none.
 - A foreman has to give a reason for a strike, and can only count a job for a cause that someone reported for it. A later report of another cause goes back to the foreman, even if the job is struck.
+- In a merge, the cause that's kept keeps its own name, minutes and instructions, and shows the duplicate's under them. A tick on either rules it out, and a late report of the duplicate counts for it.
+- Separating a merged cause gives it back just the repairs that named it. Causes that had been merged into it earlier are each separated by themselves.

@@ -18,6 +18,17 @@ pub fn cause(db: State, id: Str) -> Cause {
   db.causes.get(id) else fail calls.not_found("That cause isn't in the book.")
 }
 
+// Refuses a cause that has left its list since the caller's screen was drawn.
+pub fn listed_cause(db: State, id: Str) -> Cause {
+  found = cause(db, id)
+  if found.merged_into is some(kept_id) {
+    kept = cause(db, kept_id)
+    fail calls.invalid("“{found.details.title}” has been merged into “{kept.details.title}”.")
+  }
+
+  found
+}
+
 pub fn repair(db: State, job: Str) -> Repair {
   db.repairs.get(job) else fail calls.not_found("That job isn't in the book.")
 }

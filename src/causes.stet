@@ -9,10 +9,14 @@ import ./state { Cause, State }
 
 pub type CauseDetails = state.CauseDetails
 
+// A cause that has been merged into another.
+pub data Duplicate { key id: Text, details: CauseDetails }
+
 pub data RankedCause {
   key id: Text,
   details: CauseDetails,
   repairs: Size,
+  duplicates: List<Duplicate>,
   editor: Text,
   edited_at: Moment,
 }
@@ -27,6 +31,7 @@ pub fn in_order(db: State, symptom_id: Str) -> List<Candidate> {
   var candidates = List<Candidate>()
   for row in db.causes.all_with_key(it => it.symptom, symptom_id) {
     (id, cause) = (row.key(), row.value())
+    if cause.merged_into is not none { continue }
     candidates.push(Candidate {
       id,
       repairs: db.confirmed_repairs(id),
@@ -43,6 +48,9 @@ fn shown(db: State, candidate: Candidate) -> RankedCause {
     id: candidate.id,
     details: cause.details,
     repairs: candidate.repairs,
+    duplicates: db.causes
+      .all_with_key(it => it.merged_into, candidate.id)
+      .map(row => Duplicate { id: row.key(), details: row.value().details }),
     editor: account.name_of(db, cause.editor_id),
     edited_at: cause.edited_at,
   }
@@ -69,7 +77,7 @@ export mutation update(
   id: Text,
   change: Edit<CauseDetails>,
 ) -> CauseDetails {
-  cause = access.cause(db, id)
+  cause = access.listed_cause(db, id)
   details = change.over(cause.details)
   if details == cause.details { return details }
   if unicode.name_key(details.title) != unicode.name_key(cause.details.title) {
@@ -84,6 +92,12 @@ fn check_title_is_free(db: State, symptom_id: Str, title: Str) {
   for row in db.causes.all_with_key(it => it.symptom, symptom_id) {
     cause = row.value()
     if unicode.name_key(cause.details.title) != unicode.name_key(title) { continue }
-    fail calls.invalid("That cause is already on this list.", field: "title")
+    where_it_is = if cause.merged_into is some(kept_id) {
+      ", merged into “{access.cause(db, kept_id).details.title}”"
+    } else {
+      ""
+    }
+
+    fail calls.invalid("That cause is already on this list{where_it_is}.", field: "title")
   }
 }

@@ -10,7 +10,12 @@ pub data Ticks { ruled_out: List<Text> = [], ticked_at: Moment? = none }
 
 export query ticks(user: User, db: State, symptom_id: Text) -> Ticks {
   checklist = access.checklist(db, user, symptom_id) else return Ticks {}
-  Ticks { ruled_out: checklist.ruled_out, ticked_at: checklist.ticked_at }
+  Ticks { ruled_out: ruled_out(db, checklist), ticked_at: checklist.ticked_at }
+}
+
+// A duplicate is the same cause as the one that it's merged into, so a tick on either rules it out.
+fn ruled_out(db: State, checklist: Checklist) -> List<Text> {
+  checklist.ruled_out.map(id => db.kept_cause(id))
 }
 
 // `next` is none once every cause has been ruled out.
@@ -37,7 +42,8 @@ export query in_progress(user: User, db: State) -> List<Progress> {
 
 fn progress(db: State, symptom_id: Str, checklist: Checklist) -> Progress {
   order = causes.in_order(db, symptom_id)
-  left = order.filter(it => not checklist.ruled_out.has(it.id))
+  ticked = ruled_out(db, checklist)
+  left = order.filter(it => not ticked.has(it.id))
   Progress {
     symptom_id,
     symptom: access.symptom(db, symptom_id).details.title,
@@ -56,14 +62,14 @@ export mutation set_ruled_out(
   is_ruled_out: Bool,
 ) {
   symptom_id = access.cause(db, cause_id).symptom_id
-  ticked = access.checklist(db, user, symptom_id)?.ruled_out else []
-  var ruled_out = ticked.filter(id => id != cause_id)
-  if is_ruled_out { ruled_out.push(cause_id) }
+  earlier = access.checklist(db, user, symptom_id)?.ruled_out else []
+  var ticked = earlier.filter(id => db.kept_cause(id) != db.kept_cause(cause_id))
+  if is_ruled_out { ticked.push(cause_id) }
 
-  if ruled_out.is_empty() {
+  if ticked.is_empty() {
     db.checklists.remove((user.id, symptom_id))
   } else {
-    checklist = Checklist { ruled_out, ticked_at: tx.now }
+    checklist = Checklist { ruled_out: ticked, ticked_at: tx.now }
     db.checklists.put((user.id, symptom_id), Private(user.id, checklist))
   }
 }

@@ -98,14 +98,14 @@ fn shown_ruling(db: State, ruling: Ruling) -> ShownRuling {
   }
 }
 
+// Reports of causes that have been merged together make one choice.
 fn choices(db: State, repair: Repair) -> List<Choice> {
   var found = List<Choice>()
   for report in repair.reports {
-    if found.any(it => it.cause_id == report.cause_id) { continue }
-    found.push(Choice {
-      cause_id: report.cause_id,
-      title: access.cause(db, report.cause_id).details.title,
-    })
+    kept_id = db.kept_cause(report.cause_id)
+    if found.any(it => db.kept_cause(it.cause_id) == kept_id) { continue }
+    cause_id = if kept_id == repair.cause_id { repair.named_cause() } else { report.cause_id }
+    found.push(Choice { cause_id, title: access.cause(db, kept_id).details.title })
   }
 
   found

@@ -42,17 +42,17 @@ pub fn summary(db: State, job: Str, repair: Repair) -> RepairSummary {
     cause: access.cause(db, repair.cause_id).details.title,
     mechanics: names.join(", "),
     recorded_at: repair.recorded_at(),
-    status: status(repair),
-    is_disputed: is_disputed(repair),
+    status: status(db, repair),
+    is_disputed: is_disputed(db, repair),
   }
 }
 
-fn status(repair: Repair) -> Status {
-  if repair.is_struck() { :struck } else if is_disputed(repair) { :disputed } else { :counted }
+fn status(db: State, repair: Repair) -> Status {
+  if repair.is_struck() { :struck } else if is_disputed(db, repair) { :disputed } else { :counted }
 }
 
-fn is_disputed(repair: Repair) -> Bool {
-  repair.open_reports().any(report => report.cause_id != repair.cause_id)
+fn is_disputed(db: State, repair: Repair) -> Bool {
+  repair.open_reports().any(report => db.kept_cause(report.cause_id) != repair.cause_id)
 }
 
 export query latest(db: State, symptom_id: Text) -> List<RepairSummary> {
@@ -93,7 +93,7 @@ export mutation record(
 
   outcome: Outcome = if is_new {
     :counted
-  } else if repair.cause_id != cause_id {
+  } else if repair.cause_id != db.kept_cause(cause_id) {
     :disagrees
   } else if repair.is_struck() {
     :still_struck
@@ -104,13 +104,14 @@ export mutation record(
   Recorded { outcome, repair: summary(db, job_key(number), repair) }
 }
 
+// A report may name a cause that has just been merged. It then counts for the one that was kept.
 fn file_report(edit db: State, number: JobNumber, report: Report) -> Repair {
   cause = access.cause(db, report.cause_id)
   job = job_key(number)
   var repair = db.repairs.get(job) else Repair {
     number,
     symptom_id: cause.symptom_id,
-    cause_id: report.cause_id,
+    cause_id: db.kept_cause(report.cause_id),
     reports: [report],
   }
 
@@ -138,9 +139,9 @@ export mutation withdraw(user: User, edit db: State, job: Text, report_id: Text)
   true
 }
 
-// Saves a repair under the cause that it now names.
+// Saves a repair under the cause that it now names, or the one that that's been merged into.
 pub fn refile(edit db: State, job: Str, repair: Repair) {
-  cause_id = repair.named_cause()
+  cause_id = db.kept_cause(repair.named_cause())
   symptom_id = access.cause(db, cause_id).symptom_id
   db.repairs.put(job, Repair { ..repair, symptom_id, cause_id })
 }

@@ -6,6 +6,7 @@ import ./account_mail
 import ./causes
 import ./checklists
 import ./examples
+import ./merges
 import ./people
 import ./repair_log
 import ./repairs
@@ -27,6 +28,7 @@ pub fn add(edit router: backend.Router) {
   causes.add_routes(edit router)
   checklists.add_routes(edit router)
   examples.add_routes(edit router)
+  merges.add_routes(edit router)
   people.add_routes(edit router)
   repair_log.add_routes(edit router)
   repairs.add_routes(edit router)

@@ -40,6 +40,20 @@ pub fn rulings_are_kept(before: State, after: State) -> Bool {
 
 fn rulings_of(repair: Repair?) -> List<Ruling> { repair?.rulings else [] }
 
+pub fn no_merges(before: State, after: State) -> Bool {
+  after.causes.all_changes(before.causes, (_, old_cause, cause) => {
+    cause?.merged_into == old_cause?.merged_into
+  })
+}
+
+// No repair is added or removed, and none changes except in which cause it counts for.
+pub fn repairs_only_move(before: State, after: State) -> Bool {
+  after.repairs.all_changes(before.repairs, (_, old_repair, repair) => {
+    (some(was), some(now)) = (old_repair, repair) else return false
+    now == Repair { ..was, cause_id: now.cause_id }
+  })
+}
+
 pub fn only_own_ticks(before: State, after: State, user_id: Str) -> Bool {
   after.checklists.all_changes(before.checklists, (key, _, checklist) => {
     key.0 == user_id and (checklist is none or checklist?.owner == user_id)
@@ -56,6 +70,22 @@ pub fn causes_have_symptoms(before: State, after: State) -> Bool {
   )
 }
 
+pub fn merges_are_direct(before: State, after: State) -> Bool {
+  after.causes.all_changes(before.causes, (id, _, row) => {
+    kept_id = row?.merged_into else return true
+    kept = after.causes.get(kept_id) else return false
+    kept.merged_into is none
+      and kept.symptom_id == row?.symptom_id
+      and after.causes.count_by(it => it.merged_into, id) == 0
+  })
+}
+
+pub fn merged_causes_are_empty(before: State, after: State) -> Bool {
+  after.causes.all_changes(before.causes, (id, _, cause) => {
+    cause?.merged_into is none or after.repairs.count_by(it => it.cause, id) == 0
+  })
+}
+
 // A key has one row, so no other spelling of its number can have another.
 pub fn jobs_are_filed_by_number(before: State, after: State) -> Bool {
   after.repairs.all_changes(before.repairs, (job, _, repair) => {
@@ -67,6 +97,7 @@ pub fn repairs_count_as_named(before: State, after: State) -> Bool {
   after.repairs.all_changes(before.repairs, (_, _, row) => {
     repair = row else return true
     named = after.causes.get(repair.named_cause()) else return false
-    repair.cause_id == repair.named_cause() and repair.symptom_id == named.symptom_id
+    repair.cause_id == (named.merged_into else repair.named_cause())
+      and repair.symptom_id == named.symptom_id
   })
 }

@@ -138,3 +138,41 @@ test "a ruling is never changed or erased" {
   expect broken_by(each("ann", "fay"), db => db.repairs.put("J-9", changed))
     .contains("a ruling is never")
 }
+
+fn mark_merged(edit db: State, id: Str, kept_id: Str) {
+  expect db.causes.update(id, cause => { cause.merged_into = kept_id })
+}
+
+fn merge_turbo_into_hose(edit db: State) {
+  mark_merged(edit db, "turbo", "hose")
+  for job in ["J-1", "J-9"] {
+    expect db.repairs.update(job, it => { it.cause_id = "hose" })
+  }
+}
+
+test "only a foreman merges causes" {
+  expect broken_by("fay", db => merge_turbo_into_hose(edit db)) == ""
+  expect broken_by("ann", db => merge_turbo_into_hose(edit db)).contains("only a foreman merges")
+}
+
+test "a merge neither loses nor doubles a repair" {
+  expect broken_by("fay", db => mark_merged(edit db, "turbo", "hose")).contains("no repair is left")
+  expect broken_by("fay", db => {
+    merge_turbo_into_hose(edit db)
+    db.repairs.put("2", Repair { ..turbo_repair("2", "fay"), cause_id: "hose" })
+  }).contains("neither loses nor doubles")
+
+  expect broken_by("fay", db => {
+    merge_turbo_into_hose(edit db)
+    change_job(edit db, it => it.rulings.push(a_strike()))
+  }).contains("neither loses nor doubles")
+}
+
+test "a merge leads to an unmerged cause of the same symptom" {
+  kept_id = each("filter", "seal", "nothing")
+  expect broken_by("fay", db => mark_merged(edit db, "filter", kept_id)).contains("a merge leads")
+  expect broken_by("fay", db => {
+    mark_merged(edit db, "filter", "hose")
+    mark_merged(edit db, "hose", "turbo")
+  }).contains("a merge leads")
+}

@@ -40,17 +40,30 @@ pub SymptomIndexes is store.Indexes<Text, Symptom> {
 pub data CauseDetails { title: Title, minutes: Minutes, instructions: Note = "" }
 
 // `editor_id` is whoever last wrote its details.
-pub data Cause { symptom_id: Text, details: CauseDetails, editor_id: Text, edited_at: Moment }
+pub data Cause {
+  symptom_id: Text,
+  details: CauseDetails,
+  editor_id: Text,
+  edited_at: Moment,
+  merged_into: Text? = none,
+}
 
-pub data CauseIndexes { symptom: store.Index<Text> }
+pub data CauseIndexes { symptom: store.Index<Text>, merged_into: store.Index<Text> }
 
 pub CauseIndexes is store.Indexes<Text, Cause> {
-  fn add_keys(edit self, _id: Text, cause: Cause) { @symptom.add(cause.symptom_id) }
+  fn add_keys(edit self, _id: Text, cause: Cause) {
+    @symptom.add(cause.symptom_id)
+    if cause.merged_into is some(kept_id) { @merged_into.add(kept_id) }
+  }
 }
+
+// Returns the cause that this one has been merged into, or else this one.
+pub fn State.kept_cause(self, id: Str) -> Text { @causes.get(id)?.merged_into else id }
 
 // ## Repairs
 
 pub data RepairIndexes {
+  cause: store.Index<Text>,
   confirmed: store.Index<Text>,
   time: store.Index<Moment>,
   symptom_and_time: store.Index<(Text, Moment)>,
@@ -58,6 +71,7 @@ pub data RepairIndexes {
 
 pub RepairIndexes is store.Indexes<Text, Repair> {
   fn add_keys(edit self, _job: Text, repair: Repair) {
+    @cause.add(repair.cause_id)
     if not repair.is_struck() { @confirmed.add(repair.cause_id) }
     @time.add(repair.recorded_at())
     @symptom_and_time.add((repair.symptom_id, repair.recorded_at()))
@@ -127,6 +141,14 @@ pub State is saved_state.Stored {
     )
     tx.guard_rule("a ruling is never changed or erased", rules.rulings_are_kept(before, after))
     tx.guard_rule(
+      "only a foreman merges causes or separates them",
+      access.is_foreman(tx.role) or rules.no_merges(before, after),
+    )
+    tx.guard_rule(
+      "a merge neither loses nor doubles a repair",
+      rules.no_merges(before, after) or rules.repairs_only_move(before, after),
+    )
+    tx.guard_rule(
       "nobody changes someone else's ticks",
       rules.only_own_ticks(before, after, tx.user_id),
     )
@@ -135,6 +157,14 @@ pub State is saved_state.Stored {
   // These are about how the rows agree. A release also tests them on the rows that it starts with.
   fn invariants(before: State, after: State, edit checks: saved_state.Checks) {
     checks.guard_rule("a cause belongs to a symptom", rules.causes_have_symptoms(before, after))
+    checks.guard_rule(
+      "a merge leads to an unmerged cause of the same symptom",
+      rules.merges_are_direct(before, after),
+    )
+    checks.guard_rule(
+      "no repair is left with a merged cause",
+      rules.merged_causes_are_empty(before, after),
+    )
     checks.guard_rule("a job number counts once", rules.jobs_are_filed_by_number(before, after))
     checks.guard_rule(
       "a repair counts for the cause that was named",

@@ -5,6 +5,7 @@ import ../share/jobs { JobNumber, Truck }
 import ../share/ranking { Minutes }
 import ../share/systems { System }
 import ./causes
+import ./merges { Pair }
 import ./people { invited }
 import ./repair_log
 import ./repairs { Outcome }
@@ -43,6 +44,24 @@ pub fn seen_job(user: TestClient, job: Str) -> Seen<Standing> {
 
 pub fn strike_job(user: TestClient, job: Str) {
   user.send(Server.rulings.strike(seen_job(user, job), "It came back"))
+}
+
+pub fn seen_pair(user: TestClient, duplicate_id: Str, kept_id: Str) -> Seen<Pair> {
+  (duplicate, kept) = (details_of(user, duplicate_id), details_of(user, kept_id))
+  Seen.of(Pair { duplicate_id, duplicate, kept_id, kept })
+}
+
+fn details_of(user: TestClient, cause_id: Str) -> CauseDetails {
+  for symptom in user.send(Server.symptoms.list()) {
+    order = user.send(Server.causes.list(symptom.id))
+    if order.first_where(it => it.id == cause_id) is some(cause) { return cause.details }
+  }
+
+  panic("that cause isn't on any list")
+}
+
+pub fn merge_causes(user: TestClient, duplicate_id: Str, kept_id: Str) {
+  user.send(Server.merges.merge(seen_pair(user, duplicate_id, kept_id)))
 }
 
 // Gives a symptom's list with each cause's count of repairs, as in "Split hose 2, Worn turbo 0".

@@ -13,6 +13,10 @@
 .actions > * { min-height: 2.75rem }
 .more { grid-area: more; margin-inline: -.4rem }
 
+.duplicate { padding: 0; border: 0; color: var(--muted-foreground); font-size: .875rem }
+.duplicate summary { width: fit-content; padding: 0; gap: .5rem; font-weight: 400 }
+.duplicate p { margin: .4rem 0 }
+
 .minutes { color: var(--foreground); font-weight: 600 }
 .bar { width: 4rem; height: .4rem; border-radius: 1rem; background: var(--border); overflow: hidden }
 .bar > span { display: block; height: 100%; background: var(--primary); transition: width .4s }

@@ -2,18 +2,23 @@
 import icons { Icon }
 import widgets/menus
 import ../../share/ranking
-import ../../src/causes { RankedCause }
+import ../../src/causes { Duplicate, RankedCause }
 import ../../src/checklists
-import ./cause_form { EditCauseDialog }
+import ../../src/merges
+import ./cause_dialogs { Purpose }
 import ./parts { repairs_text }
-import ./record_form { RecordDialog }
 
 pub type Stage = next | waiting | ruled_out
-type Opened = nothing | editor | record
 
-pub view CauseCard(cause: RankedCause, place: Int, stage: Stage, order: List<RankedCause>) {
+pub view CauseCard(
+  cause: RankedCause,
+  place: Int,
+  stage: Stage,
+  order: List<RankedCause>,
+  is_foreman: Bool,
+  on.open: Purpose,
+) {
   live title = cause.details.title
-  var opened = Opened.nothing
 
   <li class="card cause" class.next={stage is :next} class.ruled-out={stage is :ruled_out}>
     <span class="place">"{place}"</span>
@@ -24,10 +29,16 @@ pub view CauseCard(cause: RankedCause, place: Int, stage: Stage, order: List<Ran
       if not cause.details.instructions.is_blank() {
         <p class="written">{cause.details.instructions}</p>
       }
+      for duplicate in cause.duplicates {
+        <DuplicateNote duplicate={duplicate} is_foreman={is_foreman}/>
+      }
     </div>
     <menus.Menu class="ghost icon more" aria-label="More for {@title}">
       view label() { <Icon name={icons.ellipsis}/> }
-      <menus.MenuItem on.click={@opened = :editor}>"Edit"</menus.MenuItem>
+      <menus.MenuItem on.click={on.open(:rewrite)}>"Edit"</menus.MenuItem>
+      if is_foreman and order.size > 1 {
+        <menus.MenuItem on.click={on.open(:merge)}>"Merge into another cause"</menus.MenuItem>
+      }
     </menus.Menu>
     <div class="actions">
       <label class="tick">
@@ -39,17 +50,30 @@ pub view CauseCard(cause: RankedCause, place: Int, stage: Stage, order: List<Ran
         />
         "Ruled out"
       </label>
-      <button aria-label="This was it: {@title}" on.click={@opened = :record}>
+      <button aria-label="This was it: {@title}" on.click={on.open(:record)}>
         <Icon name={icons.wrench}/>
         "This was it"
       </button>
     </div>
-    match @opened {
-      :nothing => {}
-      :record => <RecordDialog cause={cause} on.close={@opened = :nothing}/>
-      :editor => <EditCauseDialog cause={cause} on.close={@opened = :nothing}/>
-    }
   </li>
+}
+
+view DuplicateNote(duplicate: Duplicate, is_foreman: Bool) {
+  live details = duplicate.details
+
+  <details class="duplicate">
+    <summary>"Also listed as “{@details.title}”"</summary>
+    <p class="written">"{@details.minutes} min. {@details.instructions}"</p>
+    if is_foreman {
+      <button
+        class="small"
+        aria-label="Separate {@details.title}"
+        on.click={await Server.merges.separate(duplicate.id)}
+      >
+        "Separate it again"
+      </button>
+    }
+  </details>
 }
 
 // The bar compares this cause's score with that of the first in the list.

@@ -5,11 +5,14 @@ import widgets/relative_time { RelativeTime }
 import ../../src/causes { RankedCause }
 import ../../src/checklists { Ticks }
 import ./cause_card { CauseCard, Stage }
+import ./cause_dialogs { CauseDialog, Purpose }
 
 // Ticks that are older than this were probably made on another truck.
 const longest_shift = 12h
 
-pub view Checklist(symptom_id: Str, order: List<RankedCause>, ticks: Ticks) {
+pub view Checklist(symptom_id: Str, order: List<RankedCause>, ticks: Ticks, is_foreman: Bool) {
+  var opened: (Purpose, RankedCause)? = none
+
   // A tick shows at once, and goes back if it can't be saved.
   live left = order.filter(cause => {
     pending = Server.checklists.set_ruled_out.pending_for(cause.id)
@@ -19,13 +22,23 @@ pub view Checklist(symptom_id: Str, order: List<RankedCause>, ticks: Ticks) {
   <Summary symptom_id={symptom_id} total={order.size} left={@left} ticked_at={ticks.ticked_at}/>
   <ol class="causes" aria-label="Causes, in the order to check them">
     for index, cause in order {
-      <CauseCard cause={cause} place={index + 1} stage={stage_of(cause, @left)} order={order}/>
+      <CauseCard
+        cause={cause}
+        place={index + 1}
+        stage={stage_of(cause, @left)}
+        order={order}
+        is_foreman={is_foreman}
+        on.open={@opened = (value, cause)}
+      />
     }
   </ol>
   if @left.is_empty() {
     <p class="alert" role="status">
       "You've ruled out everything in the book. When you find the cause, add it for the next person."
     </p>
+  }
+  if @opened is some((purpose, cause)) {
+    <CauseDialog purpose={purpose} opened_on={cause} order={order} on.close={@opened = none}/>
   }
 }
 

@@ -1,6 +1,7 @@
 // One symptom, with its causes in the order to check them.
 import icons { Icon }
 import locale
+import ../../src/account
 import ../../src/causes
 import ../../src/checklists
 import ../../src/repairs { RepairSummary }
@@ -12,6 +13,7 @@ import ./shell { Shell }
 import ./symptom_form { EditSymptomDialog }
 
 view SymptomScreen(id: Text) at "/symptoms/{id}" in Shell {
+  live me = await Server.account.me()
   live symptom = await Server.symptoms.one(id)
   live order = await Server.causes.list(id)
   live ticks = await Server.checklists.ticks(id)
@@ -25,7 +27,7 @@ view SymptomScreen(id: Text) at "/symptoms/{id}" in Shell {
       if @order.is_empty() {
         <p class="empty">"Nobody has listed a cause yet. What would you check?"</p>
       } else {
-        <Checklist symptom_id={id} order={@order} ticks={@ticks}/>
+        <Checklist symptom_id={id} order={@order} ticks={@ticks} is_foreman={@me.is_foreman}/>
       }
       <button class="add" on.click={@is_adding = true}>
         <Icon name={icons.plus}/>"Add a cause"
