@@ -4,7 +4,7 @@
 @palette { color: #f59e0b; gray: cool }
 
 :root { --font-size: 16px; --spacing: 4.5px; --radius: .5rem }
-body { background: color-mix(in oklab, var(--muted) 70%, var(--background)) }
+body { min-height: 100dvh; background: color-mix(in oklab, var(--muted) 70%, var(--background)) }
 h1, h2, h3, p, dd { overflow-wrap: anywhere }
 h1 { font-weight: 750 }
 
@@ -35,7 +35,8 @@ h1 { font-weight: 750 }
   display: flex; justify-content: center; align-items: center; gap: .6rem; margin-bottom: .5rem;
   color: var(--foreground); font-size: 1.6rem; font-weight: 750;
 }
-.gate h1 { font-size: 1.25rem }
+.gate h1, .sign-in h1 { font-size: 1.25rem }
+.problem { display: grid; justify-items: center; gap: 1.5rem; padding: 15vh 1rem; text-align: center }
 
 .sign-in { width: 100%; max-width: 24rem; margin-inline: auto }
 .signed-out { visibility: hidden }

@@ -2,7 +2,7 @@
 // import that file here.
 import calls { CallError }
 import site
-import ./layout { Gate }
+import ./layout { Gate, Layout }
 import ./account_screen
 import ./book_screen
 import ./log_screen
@@ -17,12 +17,14 @@ const config = site.Config {}
 
 // This takes a screen's place if there's no such address, or if a query that the screen awaits is
 // refused.
-view ErrorPage(error: CallError) at else in Gate {
+view ErrorPage(error: CallError) at else in Layout {
   // If a session has just ended, the layout is already offering a sign-in.
   if error.kind is :signed_out and not Server.session_ended {
-    <SignInForm/>
+    <Gate><SignInForm/></Gate>
   } else {
-    <h1>{error.message}</h1>
-    <a href="/">"Go to the fault book"</a>
+    <div class="problem">
+      <h1>{error.message}</h1>
+      <a class="button" href="/">"Go to the fault book"</a>
+    </div>
   }
 }

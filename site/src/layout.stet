@@ -21,7 +21,7 @@ pub view Layout(children: view()) {
 }
 
 // Goes around the screens that need no account.
-pub view Gate(children: view()) in Layout {
+pub view Gate(children: view()) {
   <main class="flow narrow gate">
     <hgroup>
       <p class="brand"><Logo/>"What to Check First"</p>
