@@ -34,3 +34,4 @@ Repairs:
 - A foreman has to give a reason for a strike, and can only count a job for a cause that someone reported for it. A later report of another cause goes back to the foreman, even if the job is struck.
 - In a merge, the cause that's kept keeps its own name, minutes and instructions, and shows the duplicate's under them. A tick on either rules it out, and a late report of the duplicate counts for it.
 - Separating a merged cause gives it back just the repairs that named it. Causes that had been merged into it earlier are each separated by themselves.
+- A retired symptom or cause leaves its list and takes no new reports. Its repairs stay in the log, and count again if it's brought back.

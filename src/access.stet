@@ -14,12 +14,29 @@ pub fn symptom(db: State, id: Str) -> Symptom {
   db.symptoms.get(id) else fail calls.not_found("That symptom isn't in the book.")
 }
 
+pub fn listed_symptom(db: State, id: Str) -> Symptom {
+  found = symptom(db, id)
+  if found.is_retired { fail retired(found.details.title) }
+  found
+}
+
 pub fn cause(db: State, id: Str) -> Cause {
   db.causes.get(id) else fail calls.not_found("That cause isn't in the book.")
 }
 
 // Refuses a cause that has left its list since the caller's screen was drawn.
 pub fn listed_cause(db: State, id: Str) -> Cause {
+  found = unmerged_cause(db, id)
+  _ = listed_symptom(db, found.symptom_id)
+  if found.is_retired { fail retired(found.details.title) }
+  found
+}
+
+fn retired(title: Str) -> calls.CallError {
+  calls.invalid("“{title}” has been retired. A foreman can bring it back.")
+}
+
+pub fn unmerged_cause(db: State, id: Str) -> Cause {
   found = cause(db, id)
   if found.merged_into is some(kept_id) {
     kept = cause(db, kept_id)

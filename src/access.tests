@@ -17,6 +17,8 @@ test "each route keeps users apart" with scenarios {
     :shared("/_calls/symptoms/*"),
     :shared("/_calls/causes/*"),
     :shared("/_calls/repairs/*"),
+    :shared("/_calls/retiring/symptoms"),
+    :shared("/_calls/retiring/causes"),
     :shared("/_calls/repair_log/*"),
     :shared_input("/_calls/checklists/set_ruled_out", "cause_id"),
     :shared_input("/_calls/checklists/*", "symptom_id"),
@@ -68,7 +70,10 @@ fn set_up_users(name: Str) -> Customer {
   Customer {
     people: [user],
     staff: [copy admin, copy clerk],  // They may see every user's data.
-    staff_only: ["/_calls/people/*", "/_calls/examples/*", "/_calls/merges/*", "/_calls/rulings/*"],
+    staff_only: [
+      "/_calls/people/*", "/_calls/examples/*", "/_calls/retiring/set_symptom",
+      "/_calls/retiring/set_cause", "/_calls/merges/*", "/_calls/rulings/*",
+    ],
     refused: [(signed_out, "/_calls/account/me"), (clerk, only_for_admins)],
     leavers: [(leaver, admin.new_call(Server.people.set_disabled(leaver_id, true)))],
   }

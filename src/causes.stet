@@ -31,7 +31,7 @@ pub fn in_order(db: State, symptom_id: Str) -> List<Candidate> {
   var candidates = List<Candidate>()
   for row in db.causes.all_with_key(it => it.symptom, symptom_id) {
     (id, cause) = (row.key(), row.value())
-    if cause.merged_into is not none { continue }
+    if cause.merged_into is not none or cause.is_retired { continue }
     candidates.push(Candidate {
       id,
       repairs: db.confirmed_repairs(id),
@@ -63,7 +63,7 @@ export mutation add(
   symptom_id: Text,
   details: CauseDetails,
 ) -> Text {
-  _ = access.symptom(db, symptom_id)
+  _ = access.listed_symptom(db, symptom_id)
   check_title_is_free(db, symptom_id, details.title)
   id = tx.new_id()
   db.causes.insert(id, Cause { symptom_id, details, editor_id: user.id, edited_at: tx.now })
@@ -92,12 +92,15 @@ fn check_title_is_free(db: State, symptom_id: Str, title: Str) {
   for row in db.causes.all_with_key(it => it.symptom, symptom_id) {
     cause = row.value()
     if unicode.name_key(cause.details.title) != unicode.name_key(title) { continue }
-    where_it_is = if cause.merged_into is some(kept_id) {
-      ", merged into “{access.cause(db, kept_id).details.title}”"
-    } else {
-      ""
-    }
-
-    fail calls.invalid("That cause is already on this list{where_it_is}.", field: "title")
+    fail calls.invalid(
+      "That cause is already on this list{whereabouts(db, cause)}.",
+      field: "title",
+    )
   }
+}
+
+fn whereabouts(db: State, cause: Cause) -> Text {
+  if cause.is_retired { return ", but has been retired" }
+  kept_id = cause.merged_into else return ""
+  ", merged into “{access.cause(db, kept_id).details.title}”"
 }

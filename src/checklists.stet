@@ -33,7 +33,10 @@ export query in_progress(user: User, db: State) -> List<Progress> {
   var found = List<Progress>()
   for (_, symptom_id) in db.checklists.all().under(user.id).keys() {
     checklist = access.checklist(db, user, symptom_id) else continue
-    found.push(progress(db, symptom_id, checklist))
+    started = progress(db, symptom_id, checklist)
+    if started.ruled_out > 0 and not access.symptom(db, symptom_id).is_retired {
+      found.push(started)
+    }
   }
 
   found.sort_by(it => it.ticked_at)

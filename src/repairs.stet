@@ -106,14 +106,10 @@ export mutation record(
 
 // A report may name a cause that has just been merged. It then counts for the one that was kept.
 fn file_report(edit db: State, number: JobNumber, report: Report) -> Repair {
-  cause = access.cause(db, report.cause_id)
+  cause_id = db.kept_cause(report.cause_id)
+  symptom_id = access.listed_cause(db, cause_id).symptom_id
   job = job_key(number)
-  var repair = db.repairs.get(job) else Repair {
-    number,
-    symptom_id: cause.symptom_id,
-    cause_id: db.kept_cause(report.cause_id),
-    reports: [report],
-  }
+  var repair = db.repairs.get(job) else Repair { number, symptom_id, cause_id, reports: [report] }
 
   repair.add_report(report)
   db.repairs.put(job, repair)

@@ -11,6 +11,7 @@ import ./people
 import ./repair_log
 import ./repairs
 import ./reset
+import ./retiring
 import ./rulings
 import ./state { database }
 import ./symptoms
@@ -33,6 +34,7 @@ pub fn add(edit router: backend.Router) {
   repair_log.add_routes(edit router)
   repairs.add_routes(edit router)
   reset.add_routes(edit router)
+  retiring.add_routes(edit router)
   rulings.add_routes(edit router)
   symptoms.add_routes(edit router)
   backend.add_sign_out(edit router, database)

@@ -54,6 +54,15 @@ pub fn repairs_only_move(before: State, after: State) -> Bool {
   })
 }
 
+pub fn no_retiring(before: State, after: State) -> Bool {
+  after.symptoms.all_changes(before.symptoms, (_, old_symptom, symptom) => {
+    (symptom?.is_retired else false) == (old_symptom?.is_retired else false)
+  })
+    and after.causes.all_changes(before.causes, (_, old_cause, cause) => {
+      (cause?.is_retired else false) == (old_cause?.is_retired else false)
+    })
+}
+
 pub fn only_own_ticks(before: State, after: State, user_id: Str) -> Bool {
   after.checklists.all_changes(before.checklists, (key, _, checklist) => {
     key.0 == user_id and (checklist is none or checklist?.owner == user_id)

@@ -176,3 +176,11 @@ test "a merge leads to an unmerged cause of the same symptom" {
     mark_merged(edit db, "hose", "turbo")
   }).contains("a merge leads")
 }
+
+test "only a foreman retires something" {
+  retired_cause = Cause { ..cause_of("leak"), is_retired: true }
+  retired_symptom = Symptom { ..symptom("Leak"), is_retired: true }
+  expect broken_by("fay", db => db.causes.put("seal", retired_cause)) == ""
+  expect broken_by("ann", db => db.causes.put("seal", retired_cause)).contains("retires")
+  expect broken_by("ann", db => db.symptoms.put("leak", retired_symptom)).contains("retires")
+}

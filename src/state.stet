@@ -25,7 +25,7 @@ pub type Note = Text where it.char_count() <= 4_000, "Keep this to 4,000 charact
 // ## Symptoms
 
 pub data SymptomDetails { title: Title, system: System, notes: Note = "" }
-pub data Symptom { details: SymptomDetails }
+pub data Symptom { details: SymptomDetails, is_retired: Bool = false }
 
 pub data SymptomIndexes { title: store.Index<Text> }
 
@@ -46,6 +46,7 @@ pub data Cause {
   editor_id: Text,
   edited_at: Moment,
   merged_into: Text? = none,
+  is_retired: Bool = false,
 }
 
 pub data CauseIndexes { symptom: store.Index<Text>, merged_into: store.Index<Text> }
@@ -143,6 +144,10 @@ pub State is saved_state.Stored {
     tx.guard_rule(
       "only a foreman merges causes or separates them",
       access.is_foreman(tx.role) or rules.no_merges(before, after),
+    )
+    tx.guard_rule(
+      "only a foreman retires something or brings it back",
+      access.is_foreman(tx.role) or rules.no_retiring(before, after),
     )
     tx.guard_rule(
       "a merge neither loses nor doubles a repair",

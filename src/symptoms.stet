@@ -10,12 +10,21 @@ import ./state { State, Symptom }
 pub type SymptomDetails = state.SymptomDetails
 
 // `causes` has their titles, in the order to check them.
-pub data ListedSymptom { key id: Text, details: SymptomDetails, causes: List<Text>, repairs: Int }
+pub data ListedSymptom {
+  key id: Text,
+  details: SymptomDetails,
+  causes: List<Text>,
+  repairs: Int,
+  is_retired: Bool,
+}
 
-// Gives every symptom, in the order of their titles.
+// Gives the symptoms that aren't retired, in the order of their titles.
 export query list(db: State) -> List<ListedSymptom> {
   var listed = List<ListedSymptom>()
-  for row in db.symptoms.all() { listed.push(shown(db, row.key(), row.value())) }
+  for row in db.symptoms.all() {
+    if not row.value().is_retired { listed.push(shown(db, row.key(), row.value())) }
+  }
+
   text_order.sort_by(edit listed, symptom => symptom.details.title)
   listed
 }
@@ -29,6 +38,7 @@ fn shown(db: State, id: Str, symptom: Symptom) -> ListedSymptom {
     details: symptom.details,
     causes: order.map(it => copy access.cause(db, it.id).details.title),
     repairs: order.sum(it => it.repairs),
+    is_retired: symptom.is_retired,
   }
 }
 
@@ -49,8 +59,8 @@ export mutation update(edit db: State, id: Text, change: Edit<SymptomDetails>) -
 
 // Two entries for one symptom would each learn from only half of its repairs.
 fn check_title_is_free(db: State, id: Str, title: Str) {
-  (other_id, _) = db.symptoms.find(it => it.title, unicode.name_key(title)) else return
-  if other_id != id {
-    fail calls.invalid("That symptom is already in the book.", field: "title")
-  }
+  (other_id, other) = db.symptoms.find(it => it.title, unicode.name_key(title)) else return
+  if other_id == id { return }
+  whereabouts = if other.is_retired { ", but has been retired" } else { "" }
+  fail calls.invalid("That symptom is already in the book{whereabouts}.", field: "title")
 }

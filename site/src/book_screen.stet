@@ -6,8 +6,10 @@ import ../../share/systems { System }
 import ../../src/account
 import ../../src/checklists { Progress }
 import ../../src/examples
+import ../../src/retiring
 import ../../src/symptoms { ListedSymptom }
 import ./parts { SystemBadge, repairs_text }
+import ./retired_list { RetiredList }
 import ./shell { Shell }
 import ./symptom_form { NewSymptomDialog }
 
@@ -15,6 +17,7 @@ view BookScreen(edit search: Text = "", edit system: System? = none) at "/" in S
   live me = await Server.account.me()
   live book = await Server.symptoms.list()
   live started = await Server.checklists.in_progress()
+  live retired = await Server.retiring.symptoms()
   live found = @book.filter(it => matches(it, @search, @system))
   var is_adding = false
 
@@ -28,7 +31,7 @@ view BookScreen(edit search: Text = "", edit system: System? = none) at "/" in S
   </header>
   for progress in @started { <CarryOn progress={progress}/> }
   if @book.is_empty() {
-    <EmptyBook is_foreman={@me.is_foreman}/>
+    <EmptyBook may_load_examples={@me.is_foreman and @retired.is_empty()}/>
   } else {
     <div class="finder">
       <input
@@ -46,6 +49,12 @@ view BookScreen(edit search: Text = "", edit system: System? = none) at "/" in S
       for symptom in @found { <SymptomCard symptom={symptom}/> }
     </ul>
   }
+  <RetiredList
+    label="Retired symptoms"
+    entries={@retired}
+    is_foreman={@me.is_foreman}
+    on.restore={await Server.retiring.set_symptom(value, false)}
+  />
   if @is_adding { <NewSymptomDialog on.close={@is_adding = false}/> }
 }
 
@@ -56,11 +65,11 @@ fn matches(symptom: ListedSymptom, search: Str, system: System?) -> Bool {
     and search.split(' ').list().all(word => text_search.contains(text, word))
 }
 
-view EmptyBook(is_foreman: Bool) {
+view EmptyBook(may_load_examples: Bool) {
   <div class="empty">
     <Icon name={icons.truck}/>
     <p>"The book is empty. Add the first symptom, and then list what can cause it."</p>
-    if is_foreman {
+    if may_load_examples {
       <button on.click={await Server.examples.load()}>"Start with five common symptoms"</button>
     }
   </div>

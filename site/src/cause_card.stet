@@ -1,10 +1,12 @@
 // One cause in a symptom's list.
 import icons { Icon }
+import widgets/dialog
 import widgets/menus
 import ../../share/ranking
 import ../../src/causes { Duplicate, RankedCause }
 import ../../src/checklists
 import ../../src/merges
+import ../../src/retiring
 import ./cause_dialogs { Purpose }
 import ./parts { repairs_text }
 
@@ -19,6 +21,15 @@ pub view CauseCard(
   on.open: Purpose,
 ) {
   live title = cause.details.title
+
+  action retire() {
+    skip if running
+
+    detail = "It will leave this list. Its repairs stay in the log, and you can bring it back."
+    if await dialog.confirm("Retire “{@title}”?", detail, accept: "Retire it") {
+      await Server.retiring.set_cause(cause.id, true)
+    }
+  }
 
   <li class="card cause" class.next={stage is :next} class.ruled-out={stage is :ruled_out}>
     <span class="place">"{place}"</span>
@@ -38,6 +49,9 @@ pub view CauseCard(
       <menus.MenuItem on.click={on.open(:rewrite)}>"Edit"</menus.MenuItem>
       if is_foreman and order.size > 1 {
         <menus.MenuItem on.click={on.open(:merge)}>"Merge into another cause"</menus.MenuItem>
+      }
+      if is_foreman {
+        <menus.MenuItem on.click={retire()}>"Retire"</menus.MenuItem>
       }
     </menus.Menu>
     <div class="actions">

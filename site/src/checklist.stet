@@ -19,7 +19,11 @@ pub view Checklist(symptom_id: Str, order: List<RankedCause>, ticks: Ticks, is_f
     not (pending?.is_ruled_out else ticks.ruled_out.has(cause.id))
   })
 
-  <Summary symptom_id={symptom_id} total={order.size} left={@left} ticked_at={ticks.ticked_at}/>
+  if order.is_empty() {
+    <p class="empty">"Nobody has listed a cause yet. What would you check?"</p>
+  } else {
+    <Summary symptom_id={symptom_id} total={order.size} left={@left} ticked_at={ticks.ticked_at}/>
+  }
   <ol class="causes" aria-label="Causes, in the order to check them">
     for index, cause in order {
       <CauseCard
@@ -32,7 +36,7 @@ pub view Checklist(symptom_id: Str, order: List<RankedCause>, ticks: Ticks, is_f
       />
     }
   </ol>
-  if @left.is_empty() {
+  if @left.is_empty() and not order.is_empty() {
     <p class="alert" role="status">
       "You've ruled out everything in the book. When you find the cause, add it for the next person."
     </p>
