@@ -1,4 +1,5 @@
 // Job numbers and trucks, which people copy from a job card and spell in different ways.
+import text_search
 
 pub type JobNumber = Text
   where is_job_number(it), "Enter the number on the job card, such as J-4471."
@@ -40,3 +41,6 @@ fn begins_part(parts: [Text], byte: u8, is_parted: Bool) -> Bool {
   previous = parts.last()?.bytes.last() else return true
   if byte.is_digit() { is_parted or not previous.is_digit() } else { previous.is_digit() }
 }
+
+// "Unit 12" and "unit-12" are one truck.
+pub fn truck_key(truck: Str) -> Text { text_search.fold(truck).replace(" ", "").replace("-", "") }

@@ -13,6 +13,10 @@ h1 { font-weight: 750 }
   display: inline-grid; place-items: center; flex: none; width: 2rem; height: 2rem;
   border-radius: .4rem; background: #f59e0b; color: #1b2129;
 }
+.waiting-count {
+  margin-left: .4rem; padding: 0 .4rem; border-radius: 1rem;
+  background: #f59e0b; color: #1b2129; font-size: .85em; font-weight: 700;
+}
 .me { display: flex; align-items: center; gap: .5rem; color: inherit; text-decoration: none }
 
 .facts {

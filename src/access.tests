@@ -71,7 +71,7 @@ fn set_up_users(name: Str) -> Customer {
     people: [user],
     staff: [copy admin, copy clerk],  // They may see every user's data.
     staff_only: [
-      "/_calls/people/*", "/_calls/examples/*", "/_calls/retiring/set_symptom",
+      "/_calls/people/*", "/_calls/desk/*", "/_calls/examples/*", "/_calls/retiring/set_symptom",
       "/_calls/retiring/set_cause", "/_calls/merges/*", "/_calls/rulings/*",
     ],
     refused: [(signed_out, "/_calls/account/me"), (clerk, only_for_admins)],

@@ -52,6 +52,10 @@ pub fn Repair.open_reports(self) -> [Report] {
   @reports[min(@rulings.last()?.reports_seen else 0, @reports.size)..]
 }
 
+pub fn Repair.is_contested(self) -> Bool {
+  @open_reports().any(report => report.cause_id != @named_cause())
+}
+
 // A mechanic who says the same thing again adds nothing.
 pub fn Repair.add_report(edit self, report: Report) {
   if not @open_reports()

@@ -51,7 +51,7 @@ fn status(db: State, repair: Repair) -> Status {
   if repair.is_struck() { :struck } else if is_disputed(db, repair) { :disputed } else { :counted }
 }
 
-fn is_disputed(db: State, repair: Repair) -> Bool {
+pub fn is_disputed(db: State, repair: Repair) -> Bool {
   repair.open_reports().any(report => db.kept_cause(report.cause_id) != repair.cause_id)
 }
 

@@ -5,6 +5,7 @@ import ./account
 import ./account_mail
 import ./causes
 import ./checklists
+import ./desk
 import ./examples
 import ./merges
 import ./people
@@ -28,6 +29,7 @@ pub fn add(edit router: backend.Router) {
   account.add_routes(edit router)
   causes.add_routes(edit router)
   checklists.add_routes(edit router)
+  desk.add_routes(edit router)
   examples.add_routes(edit router)
   merges.add_routes(edit router)
   people.add_routes(edit router)

@@ -5,6 +5,7 @@ import server/members
 import server/private_rows { Private }
 import server/saved_state
 import server/store
+import ../share/jobs { truck_key }
 import ../share/ranking { Minutes }
 import ../share/systems { System }
 import ./access
@@ -65,17 +66,23 @@ pub fn State.kept_cause(self, id: Str) -> Text { @causes.get(id)?.merged_into el
 
 pub data RepairIndexes {
   cause: store.Index<Text>,
-  confirmed: store.Index<Text>,
+  confirmed: store.Index<Text>,  // By cause too, but without the repairs that are struck.
   time: store.Index<Moment>,
   symptom_and_time: store.Index<(Text, Moment)>,
+  visit: store.Index<(Text, Text, Moment)>,  // By symptom, truck and time.
+  contested: store.Index<Moment>,
 }
 
 pub RepairIndexes is store.Indexes<Text, Repair> {
   fn add_keys(edit self, _job: Text, repair: Repair) {
     @cause.add(repair.cause_id)
     if not repair.is_struck() { @confirmed.add(repair.cause_id) }
-    @time.add(repair.recorded_at())
-    @symptom_and_time.add((repair.symptom_id, repair.recorded_at()))
+
+    (at, truck) = (repair.recorded_at(), truck_key(repair.truck()))
+    @time.add(at)
+    @symptom_and_time.add((repair.symptom_id, at))
+    if not truck.is_empty() { @visit.add((repair.symptom_id, truck, at)) }
+    if repair.is_contested() { @contested.add(at) }
   }
 }
 

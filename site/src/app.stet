@@ -5,6 +5,7 @@ import site
 import ./layout { Gate, Layout }
 import ./account_screen
 import ./book_screen
+import ./desk_screen
 import ./log_screen
 import ./people_screen
 import ./repair_screen

@@ -3,6 +3,8 @@ import avatar { Avatar }
 import icons { Icon }
 import router
 import ../../src/account
+import ../../src/desk
+import ./desk_screen { count_of }
 import ./layout { Layout, Logo }
 
 pub view Shell(children: view()) in Layout {
@@ -15,19 +17,23 @@ pub view Shell(children: view()) in Layout {
     <header class="dark">
       <a class="brand" href="/"><Logo/>"What to Check First"</a>
       <nav aria-label="Main">
-        <a href="/" aria-current={if @section is "" | "symptoms" { "page" }}>
+        <NavLink href="/" is_current={@section is "" | "symptoms"}>
           <Icon name={icons.book_open}/>
           "Fault book"
-        </a>
-        <a href="/repairs" aria-current={if @section == "repairs" { "page" }}>
+        </NavLink>
+        <NavLink href="/repairs" is_current={@section == "repairs"}>
           <Icon name={icons.clipboard_list}/>
           "Repairs"
-        </a>
+        </NavLink>
         if @me.is_foreman {
-          <a href="/people" aria-current={if @section == "people" { "page" }}>
+          <NavLink href="/desk" is_current={@section == "desk"}>
+            <Icon name={icons.inbox}/>
+            <span>"Desk" <WaitingCount/></span>
+          </NavLink>
+          <NavLink href="/people" is_current={@section == "people"}>
             <Icon name={icons.users}/>
             "People"
-          </a>
+          </NavLink>
         }
       </nav>
       <div class="row">
@@ -47,4 +53,18 @@ pub view Shell(children: view()) in Layout {
     </header>
     <main class="flow">children()</main>
   </div>
+}
+
+view NavLink(is_current: Bool, children: view(), ...a) {
+  <a aria-current={if is_current { "page" }} ...>
+    children()
+  </a>
+}
+
+view WaitingCount() {
+  live waiting = Server.desk.waiting()
+
+  if @waiting is some(found) and count_of(found) > 0 {
+    <span class="waiting-count">"{count_of(found)}"</span>
+  }
 }

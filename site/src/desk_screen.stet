@@ -1,0 +1,103 @@
+// What's waiting for a foreman. For anyone else the query is refused.
+import calls
+import icons { Icon }
+import locale
+import ../../src/desk { Comeback, Desk }
+import ../../src/repairs { RepairSummary }
+import ../../src/rulings
+import ./ruling_forms { StrikeDialog }
+import ./shell { Shell }
+
+view DeskScreen() at "/desk" in Shell {
+  live waiting = await Server.desk.waiting()
+
+  <title>"Foreman's desk"</title>
+  <hgroup>
+    <h1>"Foreman's desk"</h1>
+    <p>"A few decisions keep the lists honest."</p>
+  </hgroup>
+  if count_of(@waiting) == 0 {
+    <div class="empty"><Icon name={icons.check}/><p>"Nothing is waiting for you."</p></div>
+  }
+  if not @waiting.disputes.is_empty() {
+    <Pile title="Reports that disagree" hint="One job was put down to different causes.">
+      for repair in @waiting.disputes { <DisputeRow repair={repair}/> }
+    </Pile>
+  }
+  if not @waiting.comebacks.is_empty() {
+    <Pile
+      title="Trucks that came back"
+      hint="The same symptom again, within 30 days. Did the first repair hold?"
+    >
+      for comeback in @waiting.comebacks key comeback.earlier.job {
+        <ComebackRow comeback={comeback}/>
+      }
+    </Pile>
+  }
+}
+
+pub fn count_of(desk: Desk) -> Int { desk.disputes.size + desk.comebacks.size }
+
+view Pile(title: Str, hint: Str, children: view()) {
+  <div class="card pile">
+    <h2>{title}</h2>
+    <p class="muted">{hint}</p>
+    <ul class="list">children()</ul>
+  </div>
+}
+
+view DisputeRow(repair: RepairSummary) {
+  <li class="dispute">
+    <div>
+      <strong>"Job {repair.number}: {repair.symptom}"</strong>
+      <small>"Reported by {repair.mechanics}. It's down as “{repair.cause}”."</small>
+    </div>
+    <a class="button" href="/repairs/{repair.job}" aria-label="Decide job {repair.number}">
+      "Decide"
+    </a>
+  </li>
+}
+
+view ComebackRow(comeback: Comeback) {
+  live earlier = comeback.earlier
+  live decision = calls.deciding_on(comeback.standing)
+  var is_striking = false
+
+  <li class="comeback">
+    <div>
+      <strong>"{@earlier.truck}: {@earlier.symptom}"</strong>
+      <Visit label="First" repair={@earlier}/>
+      <Visit label="Then" repair={comeback.later}/>
+    </div>
+    <span class="row">
+      <button
+        aria-label="Job {@earlier.number} held"
+        on.click={await Server.rulings.uphold(@decision.seen, comeback.named_cause)}
+      >
+        "It held"
+      </button>
+      <button
+        class="danger"
+        aria-label="Strike job {@earlier.number}"
+        on.click={@is_striking = true}
+      >
+        "Strike {@earlier.number}"
+      </button>
+    </span>
+    if @is_striking {
+      <StrikeDialog
+        standing={comeback.standing}
+        number={@earlier.number}
+        on.close={@is_striking = false}
+      />
+    }
+  </li>
+}
+
+view Visit(label: Str, repair: RepairSummary) {
+  <small>
+    "{label}: {repair.cause}, "
+    <a href="/repairs/{repair.job}">"job {repair.number}"</a>
+    ", {locale.moment_date(repair.recorded_at)}"
+  </small>
+}

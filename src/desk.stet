@@ -1,0 +1,73 @@
+// What's waiting for a foreman. Nothing here changes a count until the foreman decides.
+import server/backend { Staff }
+import ../share/jobs { truck_key }
+import ./access
+import ./repair { Repair }
+import ./repairs { RepairSummary, summary }
+import ./rulings { Standing }
+import ./state { State }
+
+// A truck that came back with the same symptom, so that the `earlier` repair may not have held.
+pub data Comeback {
+  earlier: RepairSummary,
+  later: RepairSummary,
+  standing: Standing,
+  named_cause: Text,
+}
+
+pub data Desk { disputes: List<RepairSummary>, comebacks: List<Comeback> }
+
+export query waiting(_: Staff, db: State) -> Desk {
+  Desk { disputes: disputes(db), comebacks: comebacks(db) }
+}
+
+// Gives the oldest first. The index also has jobs whose causes have since been merged.
+fn disputes(db: State) -> List<RepairSummary> {
+  var found = List<RepairSummary>()
+  for row in db.repairs.all_by(it => it.contested) {
+    line = summary(db, row.key(), row.value())
+    if line.is_disputed { found.push(line) }
+  }
+
+  found
+}
+
+const comeback_window = 24h * 30
+
+// This keeps the work from growing with the log.
+const repairs_to_search = 1_000
+
+fn comebacks(db: State) -> List<Comeback> {
+  var found = List<Comeback>()
+  for row in db.repairs.all_by(it => it.time).reversed().limit(repairs_to_search) {
+    (job, repair) = (row.key(), row.value())
+
+    // A dispute is decided first, since saying that a repair held would settle it unread.
+    if repair.is_struck() or repairs.is_disputed(db, repair) { continue }
+    later_job = came_back_as(db, job, repair) else continue
+    found.push(Comeback {
+      earlier: summary(db, job, repair),
+      later: summary(db, later_job, access.repair(db, later_job)),
+      standing: rulings.standing(job, repair),
+      named_cause: repair.named_cause(),
+    })
+  }
+
+  found
+}
+
+// Returns the truck's next job for this symptom, unless a foreman has ruled on the repair since.
+fn came_back_as(db: State, job: Str, repair: Repair) -> Text? {
+  visits = db.repairs.all_by(it => it.visit).under((repair.symptom_id, truck_key(repair.truck())))
+  for row in visits {
+    (later_job, at) = (row.key(), row.value().recorded_at())
+    if at <= repair.recorded_at() or is_same_card(job, later_job) { continue }
+    if at - repair.recorded_at() > comeback_window { return none }
+    return if repair.rulings.any(ruling => ruling.at >= at) { none } else { later_job }
+  }
+
+  none
+}
+
+// 4471/2 is a second fault that was found during job 4471.
+fn is_same_card(job: Str, later_job: Str) -> Bool { later_job.starts_with("{job}-") }

@@ -1,0 +1,86 @@
+import test_tabs { css }
+import server/scenarios { becomes_true, wait }
+import ./account { signed_in }
+import ./main { play }
+import ./workshop { add_cause, add_smoke, add_symptom, foreman, mechanic, record, tally }
+
+with scenarios
+
+test "a disagreement waits on the desk until the foreman has decided" with test_tabs {
+  play(() => {
+    (ann, bo, fay) = (mechanic("ann"), mechanic("bo"), foreman("fay"))
+    (smoke, tab) = (add_smoke(ann), fay.open_tab("/desk"))
+    _ = (record(ann, smoke.hose, "1"), record(bo, smoke.hose, "1"), record(ann, smoke.hose, "2"))
+    wait(1s)
+    expect tab.is_visible("Nothing is waiting for you.") and tab.count(css(".waiting-count")) == 0
+
+    _ = record(bo, smoke.turbo, "2")
+    expect becomes_true(2s, () => tab.texts(css(".waiting-count")) == ["1"])
+    expect tab.texts(css(".dispute small")) == ["Reported by ann, bo. It's down as “Split hose”."]
+    wait(1s)
+    tab.click("Decide job 2")
+    tab.click("Count it as Split hose")
+    tab.visit("/desk")
+    expect tab.is_visible("Nothing is waiting for you.")
+  })
+}
+
+test "a truck that comes back is put to the foreman, who strikes the repair or keeps it"
+    with test_tabs {
+  play(() => {
+    (ann, fay) = (mechanic("ann"), foreman("fay"))
+    smoke = add_smoke(ann)
+    _ = record(ann, smoke.hose, "1", "Unit 12")
+    wait(25h)
+    _ = record(ann, smoke.turbo, "2", "unit-12")
+    tab = fay.open_tab("/desk")
+    expect tab.texts(css(".comeback small"))
+      == ["First: Split hose, job 1, Mar 1, 2027", "Then: Worn turbo, job 2, Mar 2, 2027"]
+
+    if each(true, false) {
+      tab.click("Job 1 held")
+      expect tally(ann, smoke.id) == "Blocked filter 0, Split hose 1, Worn turbo 1"
+    } else {
+      tab.click("Strike job 1")
+      tab.type("Why didn't it hold?", "It was the turbo")
+      tab.click("Strike it")
+      expect tally(ann, smoke.id) == "Blocked filter 0, Split hose 0, Worn turbo 1"
+    }
+
+    expect tab.is_visible("Nothing is waiting for you.")
+  })
+}
+
+test "another truck, another symptom or a second fault on the same card isn't a comeback" {
+  play(() => {
+    fay = foreman("fay")
+    (smoke, seal) = (add_smoke(fay), add_cause(fay, add_symptom(fay, "Leak"), "Seal", 5))
+    _ = (record(fay, smoke.hose, "1", "12"), record(fay, smoke.hose, "2", ""))
+    wait(1h)
+    _ = (record(fay, smoke.hose, "3", "120"), record(fay, smoke.hose, "4", ""))
+    _ = (record(fay, seal, "5", "12"), record(fay, smoke.turbo, "1/2", "12"))
+    expect fay.send(Server.desk.waiting()).comebacks.is_empty()
+  })
+}
+
+test "a comeback is one within 30 days" {
+  set_time_limit(5m)
+  play(() => {
+    fay = foreman("fay")
+    smoke = add_smoke(fay)
+    _ = (record(fay, smoke.hose, "1", "A"), record(fay, smoke.hose, "2", "B"))
+    wait(24h * 30 - 1h)
+    _ = record(signed_in("fay"), smoke.hose, "3", "A")
+    wait(2h)
+    _ = record(signed_in("fay"), smoke.hose, "4", "B")
+    expect signed_in("fay").send(Server.desk.waiting()).comebacks.map(it => copy it.earlier.job)
+      == ["1"]
+  })
+}
+
+test "a mechanic has no desk" with test_tabs {
+  play(() => {
+    tab = mechanic("ann").open_tab("/desk")
+    expect tab.is_visible("You don't have permission to do that.") and not tab.is_visible("Desk")
+  })
+}
