@@ -36,3 +36,4 @@ Repairs:
 - Separating a merged cause gives it back just the repairs that named it. Causes that had been merged into it earlier are each separated by themselves.
 - A retired symptom or cause leaves its list and takes no new reports. Its repairs stay in the log, and count again if it's brought back.
 - The foreman's desk asks whether a repair held if the same truck has another job for the same symptom within 30 days. It looks at the latest 1,000 repairs, and strikes nothing by itself.
+- The desk also lists causes of one symptom whose names share most of their words, until a foreman merges them or says that they're different. Separating two says that too.

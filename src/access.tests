@@ -71,8 +71,9 @@ fn set_up_users(name: Str) -> Customer {
     people: [user],
     staff: [copy admin, copy clerk],  // They may see every user's data.
     staff_only: [
-      "/_calls/people/*", "/_calls/desk/*", "/_calls/examples/*", "/_calls/retiring/set_symptom",
-      "/_calls/retiring/set_cause", "/_calls/merges/*", "/_calls/rulings/*",
+      "/_calls/people/*", "/_calls/desk/*", "/_calls/examples/*", "/_calls/lookalikes/*",
+      "/_calls/retiring/set_symptom", "/_calls/retiring/set_cause", "/_calls/merges/*",
+      "/_calls/rulings/*",
     ],
     refused: [(signed_out, "/_calls/account/me"), (clerk, only_for_admins)],
     leavers: [(leaver, admin.new_call(Server.people.set_disabled(leaver_id, true)))],

@@ -31,7 +31,7 @@ pub fn in_order(db: State, symptom_id: Str) -> List<Candidate> {
   var candidates = List<Candidate>()
   for row in db.causes.all_with_key(it => it.symptom, symptom_id) {
     (id, cause) = (row.key(), row.value())
-    if cause.merged_into is not none or cause.is_retired { continue }
+    if not cause.is_listed() { continue }
     candidates.push(Candidate {
       id,
       repairs: db.confirmed_repairs(id),

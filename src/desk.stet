@@ -2,6 +2,7 @@
 import server/backend { Staff }
 import ../share/jobs { truck_key }
 import ./access
+import ./lookalikes { Lookalike }
 import ./repair { Repair }
 import ./repairs { RepairSummary, summary }
 import ./rulings { Standing }
@@ -15,10 +16,14 @@ pub data Comeback {
   named_cause: Text,
 }
 
-pub data Desk { disputes: List<RepairSummary>, comebacks: List<Comeback> }
+pub data Desk {
+  disputes: List<RepairSummary>,
+  comebacks: List<Comeback>,
+  lookalikes: List<Lookalike>,
+}
 
 export query waiting(_: Staff, db: State) -> Desk {
-  Desk { disputes: disputes(db), comebacks: comebacks(db) }
+  Desk { disputes: disputes(db), comebacks: comebacks(db), lookalikes: lookalikes.find_all(db) }
 }
 
 // Gives the oldest first. The index also has jobs whose causes have since been merged.

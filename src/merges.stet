@@ -40,10 +40,11 @@ fn move_repairs(edit db: State, from: Text, to: Text) {
 }
 
 // Puts a merged cause back on its list, with the repairs that named it.
-export mutation separate(_: Staff, edit db: State, id: Text) {
+export mutation separate(foreman: Staff, edit db: State, id: Text) {
   cause = access.cause(db, id)
   kept_id = cause.merged_into else return
   db.causes.put(id, Cause { ..cause, merged_into: none })
+  db.tell_apart(id, kept_id, foreman.id)
   for job in db.repairs.all_with_key(it => it.cause, kept_id).keys() {
     _ = db.repairs.update(job, repair => {
       if repair.named_cause() == id { repair.cause_id = id }

@@ -7,6 +7,7 @@ import ./causes
 import ./checklists
 import ./desk
 import ./examples
+import ./lookalikes
 import ./merges
 import ./people
 import ./repair_log
@@ -31,6 +32,7 @@ pub fn add(edit router: backend.Router) {
   checklists.add_routes(edit router)
   desk.add_routes(edit router)
   examples.add_routes(edit router)
+  lookalikes.add_routes(edit router)
   merges.add_routes(edit router)
   people.add_routes(edit router)
   repair_log.add_routes(edit router)

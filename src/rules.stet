@@ -46,6 +46,10 @@ pub fn no_merges(before: State, after: State) -> Bool {
   })
 }
 
+pub fn none_told_apart(before: State, after: State) -> Bool {
+  after.told_apart.all_changes(before.told_apart, (_, _, _) => false)
+}
+
 // No repair is added or removed, and none changes except in which cause it counts for.
 pub fn repairs_only_move(before: State, after: State) -> Bool {
   after.repairs.all_changes(before.repairs, (_, old_repair, repair) => {

@@ -150,7 +150,8 @@ fn merge_turbo_into_hose(edit db: State) {
   }
 }
 
-test "only a foreman merges causes" {
+test "only a foreman merges causes or tells them apart" {
+  expect broken_by("ann", db => db.tell_apart("hose", "turbo", "ann")).contains("only a foreman")
   expect broken_by("fay", db => merge_turbo_into_hose(edit db)) == ""
   expect broken_by("ann", db => merge_turbo_into_hose(edit db)).contains("only a foreman merges")
 }

@@ -50,6 +50,8 @@ pub data Cause {
   is_retired: Bool = false,
 }
 
+pub fn Cause.is_listed(self) -> Bool { @merged_into is none and not @is_retired }
+
 pub data CauseIndexes { symptom: store.Index<Text>, merged_into: store.Index<Text> }
 
 pub CauseIndexes is store.Indexes<Text, Cause> {
@@ -61,6 +63,14 @@ pub CauseIndexes is store.Indexes<Text, Cause> {
 
 // Returns the cause that this one has been merged into, or else this one.
 pub fn State.kept_cause(self, id: Str) -> Text { @causes.get(id)?.merged_into else id }
+
+pub fn State.tell_apart(edit self, a: Str, b: Str, foreman_id: Str) {
+  @told_apart.put((a, b), foreman_id)
+}
+
+pub fn State.are_told_apart(self, a: Str, b: Str) -> Bool {
+  @told_apart.has((a, b)) or @told_apart.has((b, a))
+}
 
 // ## Repairs
 
@@ -104,6 +114,9 @@ pub type State {
   pub symptoms: store.Table<Text, Symptom, store.InMemory, SymptomIndexes> = store.Table(),
   pub causes: store.Table<Text, Cause, store.InMemory, CauseIndexes> = store.Table(),
 
+  // The foreman who said that two causes aren't duplicates, by their ids.
+  pub told_apart: store.Table<(Text, Text), Text> = store.Table(),
+
   // By `job_key`, so a job has only one row to count.
   pub repairs: store.Table<Text, Repair, store.InMemory, RepairIndexes> = store.Table(),
 
@@ -132,7 +145,7 @@ pub State is saved_state.Stored {
   // This runs after every change. If a rule is broken, nothing is saved.
   fn rules(before: State, after: State, edit tx: saved_state.Tx) {
     // A new table won't compile until it's listed here, which is the time to give it a rule.
-    State { names: _, symptoms: _, causes: _, repairs: _, checklists: _ } = after
+    State { names: _, symptoms: _, causes: _, told_apart: _, repairs: _, checklists: _ } = after
 
     tx.guard_rule(
       "only a foreman can set someone else's name",
@@ -149,8 +162,9 @@ pub State is saved_state.Stored {
     )
     tx.guard_rule("a ruling is never changed or erased", rules.rulings_are_kept(before, after))
     tx.guard_rule(
-      "only a foreman merges causes or separates them",
-      access.is_foreman(tx.role) or rules.no_merges(before, after),
+      "only a foreman merges causes or tells them apart",
+      access.is_foreman(tx.role)
+        or (rules.no_merges(before, after) and rules.none_told_apart(before, after)),
     )
     tx.guard_rule(
       "only a foreman retires something or brings it back",

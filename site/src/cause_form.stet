@@ -1,11 +1,14 @@
 // The dialogs that add a cause and edit one.
 import editing { Draft }
 import locale
+import ../../share/wording { are_alike, key_words }
 import ../../src/causes { CauseDetails, RankedCause }
 import ./layout { Field, FormButtons, FormDialog }
 
-pub view NewCauseDialog(symptom_id: Str, on.close) {
+pub view NewCauseDialog(symptom_id: Str, listed: List<Text>, on.close) {
   var draft = Draft<CauseDetails>.blank()
+  live typed_words = key_words(@draft.title.text())
+  live lookalike = listed.first_where(title => are_alike(key_words(title), @typed_words))
 
   <FormDialog title="Add a cause" on.close={on.close()}>
     <form
@@ -17,6 +20,11 @@ pub view NewCauseDialog(symptom_id: Str, on.close) {
       }
     >
       <CauseFields draft={edit @draft}/>
+      if @lookalike is some(title) {
+        <p class="alert warning" role="status">
+          "“{title}” is already listed. Only add this if it's a different cause."
+        </p>
+      }
       <FormButtons accept="Add to the list" on.cancel={on.close()}/>
     </form>
   </FormDialog>

@@ -3,8 +3,11 @@ import calls
 import icons { Icon }
 import locale
 import ../../src/desk { Comeback, Desk }
+import ../../src/lookalikes { Lookalike }
+import ../../src/merges { Pair }
 import ../../src/repairs { RepairSummary }
 import ../../src/rulings
+import ./merge_form { merge }
 import ./ruling_forms { StrikeDialog }
 import ./shell { Shell }
 
@@ -34,9 +37,21 @@ view DeskScreen() at "/desk" in Shell {
       }
     </Pile>
   }
+  if not @waiting.lookalikes.is_empty() {
+    <Pile
+      title="Possible duplicates"
+      hint="A cause that's listed twice gets only some of its repairs, and sinks."
+    >
+      for found in @waiting.lookalikes key (found.pair.kept_id, found.pair.duplicate_id) {
+        <LookalikeRow found={found}/>
+      }
+    </Pile>
+  }
 }
 
-pub fn count_of(desk: Desk) -> Int { desk.disputes.size + desk.comebacks.size }
+pub fn count_of(desk: Desk) -> Int {
+  desk.disputes.size + desk.comebacks.size + desk.lookalikes.size
+}
 
 view Pile(title: Str, hint: Str, children: view()) {
   <div class="card pile">
@@ -100,4 +115,41 @@ view Visit(label: Str, repair: RepairSummary) {
     <a href="/repairs/{repair.job}">"job {repair.number}"</a>
     ", {locale.moment_date(repair.recorded_at)}"
   </small>
+}
+
+view LookalikeRow(found: Lookalike) {
+  live pair = found.pair
+  live swapped = Pair {
+    duplicate_id: @pair.kept_id,
+    duplicate: @pair.kept,
+    kept_id: @pair.duplicate_id,
+    kept: @pair.duplicate,
+  }
+
+  <li class="lookalike">
+    <a href="/symptoms/{found.symptom_id}">{found.symptom}</a>
+    <div class="twins">
+      <KeepChoice pair={@pair}/>
+      <KeepChoice pair={@swapped}/>
+    </div>
+    <button
+      class="ghost"
+      on.click={await Server.lookalikes.tell_apart(@pair.kept_id, @pair.duplicate_id)}
+    >
+      "They're different"
+    </button>
+  </li>
+}
+
+view KeepChoice(pair: Pair) {
+  live decision = calls.deciding_on(pair)
+
+  <div class="twin">
+    <strong>{pair.kept.title}</strong>
+    <small class="written">"{pair.kept.minutes} min. {pair.kept.instructions}"</small>
+    <button aria-label="Merge, and keep {pair.kept.title}" on.click={await merge(@decision.seen)}>
+      <Icon name={icons.merge}/>
+      "Merge, and keep this one"
+    </button>
+  </div>
 }

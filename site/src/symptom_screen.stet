@@ -31,7 +31,7 @@ view SymptomScreen(id: Text) at "/symptoms/{id}" in Shell {
         <p class="empty">"This symptom has been retired. A foreman can bring it back."</p>
       } else {
         <Checklist symptom_id={id} order={@order} ticks={@ticks} is_foreman={@me.is_foreman}/>
-        <AddCause symptom_id={id}/>
+        <AddCause symptom={@symptom}/>
         <RetiredList
           label="Retired causes"
           entries={@retired}
@@ -90,12 +90,12 @@ view RetireButton(symptom: ListedSymptom) {
   }
 }
 
-view AddCause(symptom_id: Str) {
+view AddCause(symptom: ListedSymptom) {
   var is_adding = false
 
   <button class="add" on.click={@is_adding = true}><Icon name={icons.plus}/>"Add a cause"</button>
   if @is_adding {
-    <NewCauseDialog symptom_id={symptom_id} on.close={@is_adding = false}/>
+    <NewCauseDialog symptom_id={symptom.id} listed={symptom.causes} on.close={@is_adding = false}/>
   }
 }
 
