@@ -31,6 +31,10 @@ h1 { font-weight: 750 }
 .form-dialog textarea { min-height: 5rem }
 .pair { --column-width: 11rem; --gap: 1rem }
 .form-dialog form > p { margin: 0 }
+/* A main column, with a narrow one beside it where there's room. */
+.beside { display: grid; grid-template-columns: minmax(0, 1fr) 19rem; gap: 1.5rem; align-items: start }
+.beside > * { margin: 0 }
+@media (max-width: 60rem), print { .beside { grid-template-columns: minmax(0, 1fr) } }
 .short-form { max-width: 28rem }
 
 .gate { max-width: 28rem; padding-top: 12vh }

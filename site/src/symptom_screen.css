@@ -1,16 +1,10 @@
 .heading { display: grid; gap: .4rem }
 .heading > * { margin: 0 }
 
-.sheet { display: grid; grid-template-columns: minmax(0, 1fr) 19rem; gap: 1.5rem; align-items: start }
-@media (max-width: 60rem) { .sheet { grid-template-columns: minmax(0, 1fr) } }
-
 .add { width: 100%; min-height: 3rem; border: 1px dashed var(--input); background: none; box-shadow: none }
 
 aside h2 { font-size: 1rem }
 aside .card { --gap: .6rem; font-size: .9375rem }
 .formula { padding: .5rem; border-radius: var(--radius); background: var(--muted); text-align: center; font-weight: 600 }
 
-@media print {
-  .sheet { display: block }
-  aside, button { display: none }
-}
+@media print { aside, button { display: none } }

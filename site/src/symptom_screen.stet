@@ -25,7 +25,7 @@ view SymptomScreen(id: Text) at "/symptoms/{id}" in Shell {
 
   <title>{@symptom.details.title}</title>
   <Heading symptom={@symptom} is_foreman={@me.is_foreman}/>
-  <div class="sheet">
+  <div class="beside">
     <div class="stack">
       if @symptom.is_retired {
         <p class="empty">"This symptom has been retired. A foreman can bring it back."</p>
