@@ -4,14 +4,14 @@
 @palette { color: #f59e0b; gray: cool }
 
 :root { --font-size: 16px; --spacing: 4.5px; --radius: .5rem }
-body { min-height: 100dvh; background: color-mix(in oklab, var(--muted) 70%, var(--background)) }
+body { min-height: 100dvh; background: light-dark(#f1f4f8, #0f1114) }
 h1, h2, h3, p, dd { overflow-wrap: anywhere }
 h1 { font-weight: 750 }
 
 .shell > header { background: #1b2129; color: var(--foreground); border-bottom: 3px solid #f59e0b }
 .logo {
   display: inline-grid; place-items: center; flex: none; width: 2rem; height: 2rem;
-  border-radius: .4rem; background: #f59e0b; color: #1b2129;
+  border-radius: .4rem; background: #f59e0b; color: #1b2129; font-size: 1rem;
 }
 .waiting-count {
   margin-left: .4rem; padding: 0 .4rem; border-radius: 1rem;
@@ -25,11 +25,15 @@ h1 { font-weight: 750 }
 }
 .facts > span { display: inline-flex; align-items: center; gap: .3rem }
 .under { display: block; color: var(--muted-foreground) }
+.alert { max-width: none }
+.list > li { align-items: center; gap: .75rem }
+.list small { white-space: normal }
 .written { white-space: pre-line }
 .back { display: inline-flex; align-items: center; gap: .25rem; color: var(--muted-foreground); text-decoration: none }
 .form-dialog { width: 36rem }
 .form-dialog textarea { min-height: 5rem }
 .pair { --column-width: 11rem; --gap: 1rem }
+.form-dialog fieldset { margin-bottom: 1rem }
 .form-dialog form > p { margin: 0 }
 /* A main column, with a narrow one beside it where there's room. */
 .beside { display: grid; grid-template-columns: minmax(0, 1fr) 19rem; gap: 1.5rem; align-items: start }

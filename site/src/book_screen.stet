@@ -37,7 +37,7 @@ view BookScreen(edit search: Text = "", edit system: System? = none) at "/" in S
       <input
         type="search"
         aria-label="Search the book"
-        placeholder="Search by symptom, cause or fault code"
+        placeholder="Symptom, cause or fault code"
         value={edit @search}
       />
       <SystemFilter book={@book} chosen={edit @system}/>

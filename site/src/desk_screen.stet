@@ -133,7 +133,6 @@ view LookalikeRow(found: Lookalike) {
       <KeepChoice pair={@swapped}/>
     </div>
     <button
-      class="ghost"
       on.click={await Server.lookalikes.tell_apart(@pair.kept_id, @pair.duplicate_id)}
     >
       "They're different"

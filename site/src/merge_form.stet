@@ -12,7 +12,7 @@ pub view MergeDialog(duplicate: RankedCause, order: List<RankedCause>, on.close)
   live others = order.filter(it => it.id != duplicate.id)
 
   <FormDialog title="Merge a duplicate" on.close={on.close()}>
-    <fieldset class="choices">
+    <fieldset>
       <legend>"Which cause is “{duplicate.details.title}” the same as?"</legend>
       for other in @others {
         <label>
