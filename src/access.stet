@@ -50,10 +50,13 @@ pub fn repair(db: State, job: Str) -> Repair {
   db.repairs.get(job) else fail calls.not_found("That job isn't in the book.")
 }
 
-// Returns why `user` may not take back this report, or none if they may.
-pub fn withdrawal_refusal(user: User, repair: Repair, report: Report) -> Str? {
-  if report.mechanic_id != user.id { return "You can only take back your own report." }
-  if not repair.open_reports().has(report) {
+// Returns why `user` may not take back the report at `position`, or none if they may.
+pub fn withdrawal_refusal(user: User, repair: Repair, position: Int) -> Str? {
+  if repair.reports[position].mechanic_id != user.id {
+    return "You can only take back your own report."
+  }
+
+  if position < repair.settled_count() {
     return "The foreman has ruled on this report, so it stays."
   }
 

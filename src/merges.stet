@@ -3,7 +3,8 @@
 import calls { Seen }
 import server/backend { Staff }
 import ./access
-import ./state { Cause, CauseDetails, State }
+import ./repair { Repair }
+import ./state { Cause, CauseDetails, State, counted }
 
 // The two causes as the foreman read them. Their repairs may change meanwhile, and do no harm.
 pub data Pair { duplicate_id: Text, duplicate: CauseDetails, kept_id: Text, kept: CauseDetails }
@@ -34,8 +35,34 @@ export mutation merge(_: Staff, edit db: State, seen: Seen<Pair>) {
 }
 
 fn move_repairs(edit db: State, from: Text, to: Text) {
-  for job in db.repairs.all_with_key(it => it.cause, from).keys() {
+  require from != to
+  claim every job: Text {
+    db.repairs.row(job) == moved((old db).repairs.row(job), from, to)
+  }
+
+  // Nobody's experience is lost or counted twice.
+  claim counted(db, to) + counted(db, from) == counted(old db, to) + counted(old db, from)
+  claim every id: Text {
+    id == from or id == to or counted(db, id) == counted(old db, id)
+  }
+
+  jobs = db.repairs.all_with_key(it => it.cause, from).keys()
+  for done, job in jobs {
+    invariant every other: Text {
+      was = (old db).repairs.row(other)
+      db.repairs.row(other) == if jobs[..done].has(other) { moved(was, from, to) } else { was }
+    }
+
     _ = db.repairs.update(job, repair => { repair.cause_id = to })
+  }
+}
+
+// Each of the duplicate's repairs goes to the cause that's kept, and every other stays as it was.
+spec fn moved(row: Repair?, from: Text, to: Text) -> Repair? {
+  if row is some(repair) and repair.cause_id == from {
+    Repair { ..repair, cause_id: to }
+  } else {
+    row
   }
 }
 

@@ -12,6 +12,7 @@ pub data Report {
   at: Moment,
 }
 
+pub type ReportCount = Int where it >= 1
 pub type Verdict = upheld | struck(reason: Text)
 
 // A foreman's decision, which settles the first `reports_seen` reports.
@@ -19,7 +20,7 @@ pub data Ruling {
   foreman_id: Text,
   verdict: Verdict,
   cause_id: Text,
-  reports_seen: Size,
+  reports_seen: ReportCount,
   at: Moment,
 }
 
@@ -47,10 +48,12 @@ pub fn Repair.named_cause(self) -> Text {
 
 pub fn Repair.is_struck(self) -> Bool { @rulings.last()?.verdict is some(:struck(_)) }
 
-// The reports that no foreman has ruled on.
-pub fn Repair.open_reports(self) -> [Report] {
-  @reports[min(@rulings.last()?.reports_seen else 0, @reports.size)..]
+// The reports that a foreman has ruled on are the first in the list, and this is how many.
+pub fn Repair.settled_count(self) -> Int {
+  min(@rulings.last()?.reports_seen else 0, @reports.size)
 }
+
+pub fn Repair.open_reports(self) -> [Report] { @reports[@settled_count()..] }
 
 pub fn Repair.is_contested(self) -> Bool {
   @open_reports().any(report => report.cause_id != @named_cause())

@@ -5,7 +5,7 @@ import server/backend { User }
 import ../share/jobs { job_key }
 import ./access
 import ./account
-import ./repair { Repair, Report, Ruling }
+import ./repair { Repair, Ruling }
 import ./repairs { RepairSummary, summary }
 import ./rulings { Standing }
 import ./state { State }
@@ -70,13 +70,17 @@ export query one(user: User, db: State, job: Text) -> RepairFile {
     summary: summary(db, job, repair),
     standing: rulings.standing(job, repair),
     symptom_id: repair.symptom_id,
-    reports: repair.reports.map(report => shown_report(db, user, repair, report)),
+    reports: List.filled_by(
+      repair.reports.size,
+      position => shown_report(db, user, repair, position),
+    ),
     rulings: repair.rulings.map(ruling => shown_ruling(db, ruling)),
     choices: choices(db, repair),
   }
 }
 
-fn shown_report(db: State, user: User, repair: Repair, report: Report) -> ShownReport {
+fn shown_report(db: State, user: User, repair: Repair, position: Int) -> ShownReport {
+  report = repair.reports[position]
   cause = access.cause(db, report.cause_id)
   ShownReport {
     id: report.id,
@@ -85,7 +89,7 @@ fn shown_report(db: State, user: User, repair: Repair, report: Report) -> ShownR
     symptom: access.symptom(db, cause.symptom_id).details.title,
     note: report.note,
     at: report.at,
-    may_withdraw: access.withdrawal_refusal(user, repair, report) is none,
+    may_withdraw: access.withdrawal_refusal(user, repair, position) is none,
   }
 }
 

@@ -6,7 +6,7 @@ import ../share/jobs { JobNumber, Truck, job_key }
 import ./access
 import ./account
 import ./repair { Repair, Report }
-import ./state { State }
+import ./state { State, counted }
 
 pub type Note = state.Note
 
@@ -106,6 +106,16 @@ export mutation record(
 
 // A report may name a cause that has just been merged. It then counts for the one that was kept.
 fn file_report(edit db: State, number: JobNumber, report: Report) -> Repair {
+  // A new job adds one to its cause. A job that's in the book changes no count, even if it's
+  // struck.
+  spec is_new = not (old db).repairs.has(job_key(number))
+  spec credited = (old db).kept_cause(report.cause_id)
+  claim if succeeds {
+    every id: Text {
+      counted(db, id) == counted(old db, id) + if is_new and id == credited { 1 } else { 0 }
+    }
+  }
+
   cause_id = db.kept_cause(report.cause_id)
   symptom_id = access.listed_cause(db, cause_id).symptom_id
   job = job_key(number)
@@ -119,18 +129,18 @@ fn file_report(edit db: State, number: JobNumber, report: Report) -> Repair {
 // Takes back a report that was a mistake. Returns whether any other keeps the job in the book.
 export mutation withdraw(user: User, edit db: State, job: Text, report_id: Text) -> Bool {
   repair = access.repair(db, job)
-  report = repair.reports.first_where(it => it.id == report_id)
+  position = repair.reports.find_where(it => it.id == report_id)
     else fail calls.not_found("That report has already been taken back.")
-  if access.withdrawal_refusal(user, repair, report) is some(reason) {
+  if access.withdrawal_refusal(user, repair, position) is some(reason) {
     fail calls.forbidden(reason)
   }
 
-  reports = repair.reports.filter(it => it != report)
-  if reports.is_empty() {
+  if repair.reports.size == 1 {
     db.repairs.remove(job)
     return false
   }
 
+  reports = repair.reports[..position] + repair.reports[position + 1..]
   refile(edit db, job, Repair { ..repair, reports })
   true
 }

@@ -101,8 +101,9 @@ pub fn merged_causes_are_empty(before: State, after: State) -> Bool {
 
 // A key has one row, so no other spelling of its number can have another.
 pub fn jobs_are_filed_by_number(before: State, after: State) -> Bool {
-  after.repairs.all_changes(before.repairs, (job, _, repair) => {
-    if repair is some(found) { job == job_key(found.number) } else { true }
+  after.repairs.all_changes(before.repairs, (job, old_repair, repair) => {
+    number = repair?.number else return true
+    old_repair?.number == number or job == job_key(number)
   })
 }
 

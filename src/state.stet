@@ -96,6 +96,15 @@ pub RepairIndexes is store.Indexes<Text, Repair> {
   }
 }
 
+// A cause's confirmed repairs, for claims. They're those that count for it and aren't struck.
+pub spec fn counted(db: State, cause_id: Str) -> Int {
+  db.repairs.sum(repair => if repair.cause_id == cause_id and not repair.is_struck() {
+    1
+  } else {
+    0
+  })
+}
+
 // The number that a cause is ranked by. It's counted from the repairs, so it can't drift from them.
 pub fn State.confirmed_repairs(self, cause_id: Str) -> Size {
   @repairs.count_by(it => it.confirmed, cause_id)
@@ -147,42 +156,71 @@ pub State is saved_state.Stored {
     // A new table won't compile until it's listed here, which is the time to give it a rule.
     State { names: _, symptoms: _, causes: _, told_apart: _, repairs: _, checklists: _ } = after
 
-    tx.guard_rule(
+    (user_id, is_foreman) = (tx.user_id, access.is_foreman(tx.role))
+    no_merges = rules.no_merges(before, after)
+
+    own_name = tx.keeps_rule(
       "only a foreman can set someone else's name",
-      access.is_foreman(tx.role) or rules.only_own_name(before, after, tx.user_id),
+      is_foreman or rules.only_own_name(before, after, user_id),
     )
-    tx.guard_rule("nothing is erased from the book", rules.nothing_is_erased(before, after))
-    tx.guard_rule(
+    proved require own_name
+
+    own_reports = tx.keeps_rule(
       "nobody adds, changes or removes someone else's report",
-      rules.only_own_reports(before, after, tx.user_id),
+      rules.only_own_reports(before, after, user_id),
     )
-    tx.guard_rule(
-      "only a foreman strikes a repair or rules on it",
-      access.is_foreman(tx.role) or rules.no_new_rulings(before, after),
-    )
-    tx.guard_rule("a ruling is never changed or erased", rules.rulings_are_kept(before, after))
-    tx.guard_rule(
-      "only a foreman merges causes or tells them apart",
-      access.is_foreman(tx.role)
-        or (rules.no_merges(before, after) and rules.none_told_apart(before, after)),
-    )
-    tx.guard_rule(
-      "only a foreman retires something or brings it back",
-      access.is_foreman(tx.role) or rules.no_retiring(before, after),
-    )
-    tx.guard_rule(
-      "a merge neither loses nor doubles a repair",
-      rules.no_merges(before, after) or rules.repairs_only_move(before, after),
-    )
-    tx.guard_rule(
+    proved require own_reports
+
+    own_ticks = tx.keeps_rule(
       "nobody changes someone else's ticks",
-      rules.only_own_ticks(before, after, tx.user_id),
+      rules.only_own_ticks(before, after, user_id),
     )
+    proved require own_ticks
+
+    foreman_rules = tx.keeps_rule(
+      "only a foreman strikes a repair or rules on it",
+      is_foreman or rules.no_new_rulings(before, after),
+    )
+    proved require foreman_rules
+
+    foreman_merges = tx.keeps_rule(
+      "only a foreman merges causes or tells them apart",
+      is_foreman or (no_merges and rules.none_told_apart(before, after)),
+    )
+    proved require foreman_merges
+
+    foreman_retires = tx.keeps_rule(
+      "only a foreman retires something or brings it back",
+      is_foreman or rules.no_retiring(before, after),
+    )
+    proved require foreman_retires
+
+    book_kept =
+      tx.keeps_rule("nothing is erased from the book", rules.nothing_is_erased(before, after))
+    proved require book_kept
+
+    rulings_kept =
+      tx.keeps_rule("a ruling is never changed or erased", rules.rulings_are_kept(before, after))
+    proved require rulings_kept
+
+    repairs_kept = tx.keeps_rule(
+      "a merge neither loses nor doubles a repair",
+      no_merges or rules.repairs_only_move(before, after),
+    )
+    proved require repairs_kept
   }
 
   // These are about how the rows agree. A release also tests them on the rows that it starts with.
   fn invariants(before: State, after: State, edit checks: saved_state.Checks) {
-    checks.guard_rule("a cause belongs to a symptom", rules.causes_have_symptoms(before, after))
+    has_symptom =
+      checks.keeps_rule("a cause belongs to a symptom", rules.causes_have_symptoms(before, after))
+    proved require has_symptom
+
+    counts_once =
+      checks.keeps_rule("a job number counts once", rules.jobs_are_filed_by_number(before, after))
+    proved require counts_once
+
+    // These three are tested at every change, but aren't proved.
     checks.guard_rule(
       "a merge leads to an unmerged cause of the same symptom",
       rules.merges_are_direct(before, after),
@@ -191,7 +229,6 @@ pub State is saved_state.Stored {
       "no repair is left with a merged cause",
       rules.merged_causes_are_empty(before, after),
     )
-    checks.guard_rule("a job number counts once", rules.jobs_are_filed_by_number(before, after))
     checks.guard_rule(
       "a repair counts for the cause that was named",
       rules.repairs_count_as_named(before, after),

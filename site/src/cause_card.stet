@@ -14,13 +14,13 @@ pub type Stage = next | waiting | ruled_out
 
 pub view CauseCard(
   cause: RankedCause,
-  place: Int,
   stage: Stage,
   order: List<RankedCause>,
   is_foreman: Bool,
   on.open: Purpose,
 ) {
   live title = cause.details.title
+  live place = (order.find_where(it => it.id == cause.id) else order.size) + 1
 
   action retire() {
     skip if running
@@ -32,7 +32,7 @@ pub view CauseCard(
   }
 
   <li class="card cause" class.next={stage is :next} class.ruled-out={stage is :ruled_out}>
-    <span class="place">"{place}"</span>
+    <span class="place">"{@place}"</span>
     <div class="body">
       if stage is :next { <p class="cue">"Check this next"</p> }
       <h2>{@title}</h2>

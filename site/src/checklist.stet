@@ -25,10 +25,9 @@ pub view Checklist(symptom_id: Str, order: List<RankedCause>, ticks: Ticks, is_f
     <Summary symptom_id={symptom_id} total={order.size} left={@left} ticked_at={ticks.ticked_at}/>
   }
   <ol class="causes" aria-label="Causes, in the order to check them">
-    for index, cause in order {
+    for cause in order {
       <CauseCard
         cause={cause}
-        place={index + 1}
         stage={stage_of(cause, @left)}
         order={order}
         is_foreman={is_foreman}

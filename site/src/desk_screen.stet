@@ -132,9 +132,7 @@ view LookalikeRow(found: Lookalike) {
       <KeepChoice pair={@pair}/>
       <KeepChoice pair={@swapped}/>
     </div>
-    <button
-      on.click={await Server.lookalikes.tell_apart(@pair.kept_id, @pair.duplicate_id)}
-    >
+    <button on.click={await Server.lookalikes.tell_apart(@pair.kept_id, @pair.duplicate_id)}>
       "They're different"
     </button>
   </li>
