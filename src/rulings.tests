@@ -63,7 +63,7 @@ test "the foreman settles a disagreement, and the job still counts once" {
     _ = (record(ann, smoke.hose, "7"), record(bo, add_cause(bo, leak, "Seal", 5), "7"))
     tab = fay.open_tab("/repairs/7")
     expect tab.is_visible("Disputed")
-    tab.click("Count it as Seal")
+    tab.click("Count it as Seal (Leak)")
     expect tab.is_visible("Counted") and tab.texts(css("dd")) == ["Leak", "Seal"]
     expect tally(ann, smoke.id) == "Blocked filter 0, Split hose 0, Worn turbo 0"
     expect tally(ann, leak) == "Seal 1"
