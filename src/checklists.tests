@@ -2,7 +2,7 @@ import test_tabs { css }
 import server/scenarios { becomes_true, kill, start, wait }
 import ./main { play }
 import ./repairs { record_by_form }
-import ./workshop { add_smoke, mechanic, record }
+import ./workshop { add_cause, add_smoke, add_symptom, mechanic, record }
 
 with scenarios, test_tabs
 
@@ -73,5 +73,20 @@ test "a tick shows at once, and goes back if it can't be saved" {
     wait(1m)
     expect tab.texts(css(".next h2")) == ["Blocked filter"]
     expect tab.has_text(css("body"), "The server can't be reached")
+  })
+}
+
+test "she has a list going for each symptom, the latest first, and a repair clears only its own" {
+  play(() => {
+    ann = mechanic("ann")
+    (smoke, seal) = (add_smoke(ann), add_cause(ann, add_symptom(ann, "Leak"), "Seal", 5))
+    ann.send(Server.checklists.set_ruled_out(smoke.filter, true))
+    wait(1m)
+    ann.send(Server.checklists.set_ruled_out(seal, true))
+    expect ann.open_tab("/").texts(css(".carry-on strong"))
+      == ["Carry on: Leak", "Carry on: Black smoke"]
+
+    _ = record(ann, seal, "1")
+    expect ann.open_tab("/").texts(css(".carry-on strong")) == ["Carry on: Black smoke"]
   })
 }

@@ -37,6 +37,8 @@ test "a truck that comes back is put to the foreman, who strikes the repair or k
     expect tab.texts(css(".comeback small"))
       == ["First: Split hose, job 1, Mar 1, 2027", "Then: Worn turbo, job 2, Mar 2, 2027"]
 
+    expect tab.texts(css(".waiting-count")) == ["1"]
+
     if each(true, false) {
       tab.click("Job 1 held")
       expect tally(ann, smoke.id) == "Blocked filter 0, Split hose 1, Worn turbo 1"
@@ -60,6 +62,18 @@ test "another truck, another symptom or a second fault on the same card isn't a 
     _ = (record(fay, smoke.hose, "3", "120"), record(fay, smoke.hose, "4", ""))
     _ = (record(fay, seal, "5", "12"), record(fay, smoke.turbo, "1/2", "12"))
     expect fay.send(Server.desk.waiting()).comebacks.is_empty()
+  })
+}
+
+test "a repair that's disputed isn't offered as having held" {
+  play(() => {
+    fay = foreman("fay")
+    smoke = add_smoke(fay)
+    _ = (record(fay, smoke.hose, "1", "12"), record(fay, smoke.filter, "1"))
+    wait(1h)
+    _ = record(fay, smoke.turbo, "2", "12")
+    desk = fay.send(Server.desk.waiting())
+    expect desk.disputes.size == 1 and desk.comebacks.is_empty()
   })
 }
 

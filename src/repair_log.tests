@@ -1,5 +1,6 @@
 import test_tabs { css }
 import server/scenarios { wait }
+import ../share/jobs { JobNumber }
 import ./main { play }
 import ./workshop { add_cause, add_smoke, add_symptom, foreman, mechanic, record, tally }
 
@@ -33,7 +34,7 @@ test "the second page starts where the first one ends" {
     ann = mechanic("ann")
     smoke = add_smoke(ann)
     for number in 1..=27 {
-      _ = record(ann, smoke.hose, jobs.JobNumber.of("{number}") else never)
+      _ = record(ann, smoke.hose, JobNumber.of("{number}") else never)
       wait(1s)
     }
 

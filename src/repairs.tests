@@ -121,3 +121,27 @@ test "a repair counts once, even if the server crashes or its disk fails" {
     expect tally(ann, smoke.id) == "Blocked filter 0, Split hose 1, Worn turbo 0"
   })
 }
+
+test "a symptom's latest repairs are its own five newest" {
+  play(() => {
+    ann = mechanic("ann")
+    (smoke, leak) = (add_smoke(ann), add_symptom(ann, "Leak"))
+    for job in 1..=6 {
+      _ = record(ann, smoke.hose, JobNumber.of("{job}") else never)
+      wait(1s)
+    }
+
+    _ = record(ann, add_cause(ann, leak, "Seal", 5), "7")
+    expect ann.send(Server.repairs.latest(smoke.id)).map(it => copy it.job)
+      == ["6", "5", "4", "3", "2"]
+  })
+}
+
+test "a second report supplies the truck if the first left it out" {
+  play(() => {
+    (ann, bo) = (mechanic("ann"), mechanic("bo"))
+    smoke = add_smoke(ann)
+    _ = (record(ann, smoke.hose, "1"), record(bo, smoke.hose, "1", "Unit 7"))
+    expect ann.send(Server.repairs.look_up("1"))?.truck == "Unit 7"
+  })
+}
