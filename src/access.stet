@@ -3,7 +3,7 @@
 import calls
 import server/backend { User }
 import server/private_rows
-import ./repair { Repair, Report }
+import ./repair { Repair }
 import ./roles { Role }
 import ./state { Cause, Checklist, State, Symptom }
 

@@ -2,10 +2,10 @@ import server/access_test { Customer }
 import server/scenarios { anonymous }
 import server/two_worlds
 import ./account { joined, signed_in }
+import ./checklists
 import ./main { play }
 import ./people { invited }
 import ./workshop { add_smoke }
-import ./checklists
 
 // This fails if a user can see or change what's another's, or use what's only for staff. It finds
 // each export by itself. The whole workshop shares one book, so its routes are listed as shared.
@@ -26,8 +26,7 @@ test "each route keeps users apart" with scenarios {
 }
 
 // The test above lets a `:shared` route send anything. This one plays a scene twice, changing only
-// a secret, and fails if any route then sends an outsider something different. Copy it for each
-// thing that your app hides, such as a private title or a bid.
+// a secret, and fails if any route then sends an outsider something different.
 test "only a foreman can tell what a mechanic's email address is" with scenarios {
   set_time_limit(5m)
   two_worlds.run(play, worlds => {

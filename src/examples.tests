@@ -1,8 +1,8 @@
 import test_tabs { css }
 import server/scenarios
 import ./main { play }
-import ./workshop { foreman, mechanic }
 import ./symptoms
+import ./workshop { foreman, mechanic }
 
 test "only a foreman loads the examples, and only into an empty book" with scenarios, test_tabs {
   play(() => {

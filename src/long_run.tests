@@ -3,17 +3,17 @@
 import random
 import server/scenarios { TestClient, kill, start }
 import ../share/jobs { JobNumber }
+import ../share/ranking
+import ./desk
 import ./main { play }
 import ./merges
 import ./repair_log
 import ./repairs
 import ./rulings
+import ./state
 import ./workshop {
   add_cause, add_symptom, foreman, mechanic, merge_causes, record, seen_job, strike_job, tally,
 }
-import ../share/ranking
-import ./state
-import ./desk
 
 // Mechanics, causes and jobs are known here by their positions.
 data Said { mechanic: Int, cause: Int, is_settled: Bool = false }

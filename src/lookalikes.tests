@@ -1,9 +1,9 @@
 import test_tabs { css }
 import server/scenarios
+import ./causes
+import ./desk
 import ./main { play }
 import ./workshop { add_cause, add_smoke, add_symptom, foreman, mechanic, record, tally }
-import ./desk
-import ./causes
 
 with scenarios, test_tabs
 

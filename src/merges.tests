@@ -1,15 +1,15 @@
 import tasks
 import test_tabs { css }
 import server/scenarios { becomes_true, wait }
+import ./causes
+import ./checklists
 import ./main { play }
+import ./repair_log
+import ./repairs
 import ./workshop {
   add_cause, add_smoke, add_symptom, foreman, mechanic, merge_causes, record, seen_pair, strike_job,
   tally,
 }
-import ./repair_log
-import ./checklists
-import ./causes
-import ./repairs
 
 with scenarios
 

@@ -106,8 +106,7 @@ export mutation record(
 
 // A report may name a cause that has just been merged. It then counts for the one that was kept.
 fn file_report(edit db: State, number: JobNumber, report: Report) -> Repair {
-  // A new job adds one to its cause. A job that's in the book changes no count, even if it's
-  // struck.
+  // A new job adds one to its cause. One that's in the book, struck or not, changes no count.
   spec is_new = not (old db).repairs.has(job_key(number))
   spec credited = (old db).kept_cause(report.cause_id)
   claim if succeeds {
@@ -145,7 +144,7 @@ export mutation withdraw(user: User, edit db: State, job: Text, report_id: Text)
   true
 }
 
-// Saves a repair under the cause that it now names, or the one that that's been merged into.
+// Saves a repair under the cause that it now names, following any merge.
 pub fn refile(edit db: State, job: Str, repair: Repair) {
   cause_id = db.kept_cause(repair.named_cause())
   symptom_id = access.cause(db, cause_id).symptom_id

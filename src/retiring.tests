@@ -1,10 +1,10 @@
 import test_tabs { css }
 import server/scenarios { wait }
-import ./main { play }
-import ./workshop { add_cause, add_smoke, add_symptom, foreman, mechanic, record, seen_pair, tally }
 import ./checklists
-import ./symptoms
+import ./main { play }
 import ./merges
+import ./symptoms
+import ./workshop { add_cause, add_smoke, add_symptom, foreman, mechanic, record, seen_pair, tally }
 
 with scenarios, test_tabs
 

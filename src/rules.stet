@@ -99,7 +99,7 @@ pub fn merged_causes_are_empty(before: State, after: State) -> Bool {
   })
 }
 
-// A key has one row, so no other spelling of its number can have another.
+// Every spelling of a job number has the same key, and a key has only one row.
 pub fn jobs_are_filed_by_number(before: State, after: State) -> Bool {
   after.repairs.all_changes(before.repairs, (job, old_repair, repair) => {
     number = repair?.number else return true

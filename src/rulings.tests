@@ -1,11 +1,11 @@
 import test_tabs { css }
 import server/scenarios { wait }
 import ./main { play }
+import ./repair_log
 import ./repairs { record_by_form }
 import ./workshop {
   add_cause, add_smoke, add_symptom, foreman, mechanic, record, seen_job, strike_job, tally,
 }
-import ./repair_log
 
 with scenarios, test_tabs
 

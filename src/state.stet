@@ -40,7 +40,7 @@ pub SymptomIndexes is store.Indexes<Text, Symptom> {
 
 pub data CauseDetails { title: Title, minutes: Minutes, instructions: Note = "" }
 
-// `editor_id` is whoever last wrote its details.
+// `editor_id` is whoever last wrote its details. A merged cause has no repairs of its own.
 pub data Cause {
   symptom_id: Text,
   details: CauseDetails,
@@ -64,6 +64,7 @@ pub CauseIndexes is store.Indexes<Text, Cause> {
 // Returns the cause that this one has been merged into, or else this one.
 pub fn State.kept_cause(self, id: Str) -> Text { @causes.get(id)?.merged_into else id }
 
+// Records that two causes aren't duplicates.
 pub fn State.tell_apart(edit self, a: Str, b: Str, foreman_id: Str) {
   @told_apart.put((a, b), foreman_id)
 }
@@ -80,7 +81,7 @@ pub data RepairIndexes {
   time: store.Index<Moment>,
   symptom_and_time: store.Index<(Text, Moment)>,
   visit: store.Index<(Text, Text, Moment)>,  // By symptom, truck and time.
-  contested: store.Index<Moment>,
+  contested: store.Index<Moment>,            // Those whose open reports name another cause.
 }
 
 pub RepairIndexes is store.Indexes<Text, Repair> {
@@ -98,10 +99,8 @@ pub RepairIndexes is store.Indexes<Text, Repair> {
 
 // A cause's confirmed repairs, for claims. They're those that count for it and aren't struck.
 pub spec fn counted(db: State, cause_id: Str) -> Int {
-  db.repairs.sum(repair => if repair.cause_id == cause_id and not repair.is_struck() {
-    1
-  } else {
-    0
+  db.repairs.sum(repair => {
+    if repair.cause_id == cause_id and not repair.is_struck() { 1 } else { 0 }
   })
 }
 

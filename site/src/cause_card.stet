@@ -106,7 +106,7 @@ view Figures(cause: RankedCause, order: List<RankedCause>) {
         "{cause.repairs} of {repairs_text(@all_repairs)}"
       }
     </span>
-    <span class="score" title="({cause.repairs} + 1) ÷ {cause.details.minutes}">
+    <span class="score" data-tip="({cause.repairs} + 1) ÷ {cause.details.minutes}">
       <span class="bar"><span style.width="{@percent.round()}%"></span></span>
       "Score {@score.to_fixed(if @score < 0.01 { 4 } else { 2 })}"
     </span>
