@@ -2,8 +2,9 @@
 
 ## Open questions
 - **Can one job have two faults?** The brief says that a job number counts once, so it counts once in the whole book, and not once for each symptom. A second fault on the same job card is recorded under a number of its own, such as 4471/2.
+- **Do the firm's job numbers have a prefix that people leave off?** Letters are taken to matter, so 4471 and J-4471 are two jobs, and would both count.
 - **Which cause counts when two reports of a job disagree?** The brief doesn't say. The first report stands until the foreman picks one.
-- **Can causes of different symptoms be merged?** They can't, since that would take repairs away from one symptom's list.
+- **Can causes of different symptoms be merged?** They can't, since that would take repairs away from one symptom's list. Nor can two symptoms, though a foreman can retire one.
 
 ## Rules that always hold
 Who may do what:
@@ -30,10 +31,10 @@ Repairs:
 - Two symptoms can't have the same name, and nor can two causes of one symptom. Case doesn't count.
 - A mechanic has one set of ticks for each symptom. They last until she records a repair for that symptom or starts afresh, and after 12 hours the list warns that they may be from another truck. Ticks never change the order.
 - A foreman can load five example symptoms into an empty book. They come with no repairs.
-- A mechanic can take back her own report, unless a foreman has ruled on it. The job then counts for the earliest report that's left, or leaves the book if there's none.
+- A mechanic can take back her own report, unless a foreman has ruled on it. A job with no ruling then counts for the earliest report that's left, or leaves the book if there's none.
 - A foreman has to give a reason for a strike, and can only count a job for a cause that someone reported for it. A later report of another cause goes back to the foreman, even if the job is struck.
 - In a merge, the cause that's kept keeps its own name, minutes and instructions, and shows the duplicate's under them. A tick on either rules it out, and a late report of the duplicate counts for it.
 - Separating a merged cause gives it back just the repairs that named it. Causes that had been merged into it earlier are each separated by themselves.
 - A retired symptom or cause leaves its list and takes no new reports. Its repairs stay in the log, and count again if it's brought back.
-- The foreman's desk asks whether a repair held if the same truck has another job for the same symptom within 30 days. It looks at the latest 1,000 repairs, and strikes nothing by itself.
+- The foreman's desk asks whether a repair held if the same truck has another job for the same symptom within 30 days. It looks at the latest 1,000 repairs, leaves out one that's still disputed, and strikes nothing by itself.
 - The desk also lists causes of one symptom whose names share most of their words, until a foreman merges them or says that they're different. Separating two says that too.
