@@ -29,7 +29,7 @@ h1 { font-weight: 750 }
 .list > li { align-items: center; gap: .75rem }
 .list small { white-space: normal }
 .written { white-space: pre-line }
-.back { display: inline-flex; align-items: center; gap: .25rem; color: var(--muted-foreground); text-decoration: none }
+.back { display: flex; width: fit-content; align-items: center; gap: .25rem; color: var(--muted-foreground); text-decoration: none }
 .form-dialog { width: 36rem }
 .form-dialog textarea { min-height: 5rem }
 .pair { --column-width: 11rem; --gap: 1rem }

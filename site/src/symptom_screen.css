@@ -1,5 +1,5 @@
 .heading { display: grid; gap: .4rem }
-.heading > *, .heading .row > * { margin: 0 }
+.heading > * { margin: 0 }
 
 .add { width: 100%; min-height: 3rem; border: 1px dashed var(--input); background: none; box-shadow: none }
 
