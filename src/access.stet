@@ -8,7 +8,14 @@ import ./roles { Role }
 import ./state { Cause, Checklist, State, Symptom }
 
 // An admin counts as a foreman.
-pub fn is_foreman(rank: Int) -> Bool { rank >= Role.foreman.rank() }
+pub fn is_foreman(rank: Int) -> Bool {
+  // The store's rules call this, so a mistake here would leave all of them proved.
+  claim every role: Role {
+    if rank == role.rank() { result == (role is not :mechanic) }
+  }
+
+  rank >= Role.foreman.rank()
+}
 
 pub fn symptom(db: State, id: Str) -> Symptom {
   db.symptoms.get(id) else fail calls.not_found("That symptom isn't in the book.")
