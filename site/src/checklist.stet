@@ -60,7 +60,8 @@ view Summary(symptom_id: Str, total: Int, left: List<RankedCause>, ticked_at: Mo
   <div class="summary">
     <p class="progress">
       <strong>"{total - left.size} of {total} ruled out"</strong>
-      <span class="muted">" · {@minutes} min of checks left"</span>
+      <span class="muted dot">" · "</span>
+      <span class="muted time-left">"{@minutes} min of checks left"</span>
     </p>
     <button
       class="ghost small"
