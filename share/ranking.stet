@@ -15,23 +15,47 @@ spec fn outranks(a: Candidate, b: Candidate) -> Bool {
 // Causes that are equal in both repairs and minutes stay in the order that they're given in.
 pub fn ranked(candidates: [Candidate]) -> List<Candidate> {
   claim is_permutation(result, candidates)
-  claim every later in 0..result.size {
-    every earlier in 0..later { not outranks(result[later], result[earlier]) }
-  }
-
-  // Nobody is sent to a check while one that's better in one way, and no worse in the other, waits.
-  claim every later in 0..result.size {
-    every earlier in 0..later { not is_plainly_better(result[later], result[earlier]) }
-  }
+  claim follows_the_rule(result)
+  claim keeps_no_better_check_waiting(result)
+  claim if ids_ascend(candidates) { ties_go_by_id(result) }
 
   var order = candidates.map(it => copy it)
   order.sort_with(goes_before)
   order
 }
 
+pub spec fn follows_the_rule(order: [Candidate]) -> Bool {
+  every later in 0..order.size {
+    every earlier in 0..later { not outranks(order[later], order[earlier]) }
+  }
+}
+
+// Nobody is sent to a check while one that's better in one way, and no worse in the other, waits.
+pub spec fn keeps_no_better_check_waiting(order: [Candidate]) -> Bool {
+  every later in 0..order.size {
+    every earlier in 0..later { not is_plainly_better(order[later], order[earlier]) }
+  }
+}
+
 spec fn is_plainly_better(a: Candidate, b: Candidate) -> Bool {
   (a.repairs >= b.repairs and a.minutes < b.minutes)
     or (a.repairs > b.repairs and a.minutes <= b.minutes)
+}
+
+pub spec fn ids_ascend(candidates: [Candidate]) -> Bool {
+  every later in 0..candidates.size {
+    every earlier in 0..later { candidates[earlier].id < candidates[later].id }
+  }
+}
+
+// Ids are given out in rising order, so this puts the older of two equal causes first.
+pub spec fn ties_go_by_id(order: [Candidate]) -> Bool {
+  every later in 0..order.size {
+    every earlier in 0..later {
+      (a, b) = (order[earlier], order[later])
+      if a.repairs == b.repairs and a.minutes == b.minutes { a.id < b.id }
+    }
+  }
 }
 
 fn goes_before(a: Candidate, b: Candidate) -> Bool {

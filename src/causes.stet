@@ -5,7 +5,7 @@ import server/backend { Tx, User }
 import ../share/ranking { Candidate }
 import ./access
 import ./account
-import ./state { Cause, State }
+import ./state { Cause, State, counted }
 
 pub type CauseDetails = state.CauseDetails
 
@@ -23,13 +23,77 @@ pub data RankedCause {
 
 // Gives the causes in the order to check them.
 export query list(db: State, symptom_id: Text) -> List<RankedCause> {
-  in_order(db, symptom_id).map(candidate => shown(db, candidate))
+  claim succeeds and is_the_order(db, symptom_id, result.map(figures_of))
+  claim if succeeds {
+    every cause in result { db.causes.row(cause.id)?.details == cause.details }
+  }
+
+  order = in_order(db, symptom_id)
+  var listed = List<RankedCause>()
+  for done, candidate in order {
+    invariant listed.map(figures_of) == order[..done]
+    invariant every cause in listed { db.causes.row(cause.id)?.details == cause.details }
+
+    listed.push(shown(db, candidate))
+  }
+
+  prove listed.map(figures_of) == order
+  listed
+}
+
+spec fn figures_of(cause: RankedCause) -> Candidate {
+  Candidate { id: cause.id, repairs: cause.repairs, minutes: cause.details.minutes }
+}
+
+// All that a mechanic relies on when she works down a symptom's list.
+spec fn is_the_order(db: State, symptom_id: Str, order: [Candidate]) -> Bool {
+  (every id: Text {
+    belongs_on_list(db, symptom_id, id) == any it in order { it.id == id }
+  })
+    and order.all_distinct(it => it.id)
+    and (every it in order { has_true_figures(db, it) })
+    and ranking.follows_the_rule(order)
+    and ranking.keeps_no_better_check_waiting(order)
+    and ranking.ties_go_by_id(order)
+}
+
+spec fn belongs_on_list(db: State, symptom_id: Str, id: Text) -> Bool {
+  db.causes.row(id) is some(cause)
+    and cause.symptom_id == symptom_id
+    and cause.merged_into is none
+    and not cause.is_retired
+}
+
+// The store stops counting at 2^50 rows.
+spec fn has_true_figures(db: State, candidate: Candidate) -> Bool {
+  db.causes.row(candidate.id)?.details.minutes == candidate.minutes
+    and candidate.repairs == min(counted(db, candidate.id), 1 << 50)
 }
 
 // The index gives the oldest cause first, so that one wins if two are equal in every way.
 pub fn in_order(db: State, symptom_id: Str) -> List<Candidate> {
+  claim is_the_order(db, symptom_id, result)
+
   var candidates = List<Candidate>()
   for row in db.causes.all_with_key(it => it.symptom, symptom_id) {
+    invariant every other: Text {
+      if belongs_on_list(db, symptom_id, other) and not _rest.rows_left().has(other) {
+        any it in candidates { it.id == other }
+      }
+    }
+
+    invariant every it in candidates {
+      belongs_on_list(db, symptom_id, it.id) and has_true_figures(db, it)
+    }
+
+    invariant every it in candidates {
+      every other: Text {
+        if _rest.rows_left().has(other) { it.id < other }
+      }
+    }
+
+    invariant ranking.ids_ascend(candidates)
+
     (id, cause) = (row.key(), row.value())
     if not cause.is_listed() { continue }
     candidates.push(Candidate {
@@ -43,6 +107,13 @@ pub fn in_order(db: State, symptom_id: Str) -> List<Candidate> {
 }
 
 fn shown(db: State, candidate: Candidate) -> RankedCause {
+  claim succeeds == (db.causes.row(candidate.id) is not none)
+  claim if succeeds {
+    result.id == candidate.id
+      and result.repairs == candidate.repairs
+      and db.causes.row(candidate.id)?.details == result.details
+  }
+
   cause = access.cause(db, candidate.id)
   RankedCause {
     id: candidate.id,

@@ -1,7 +1,7 @@
 import test_tabs { BrowserTab, css }
 import server/scenarios { becomes_true }
 import ./main { play }
-import ./workshop { add_cause, add_smoke, add_symptom, mechanic }
+import ./workshop { add_cause, add_smoke, add_symptom, mechanic, tally }
 
 with scenarios
 
@@ -87,5 +87,18 @@ test "a symptom is edited on its own screen, and one that doesn't exist is refus
     tab.visit("/symptoms/nothing")
     expect tab.is_visible("That symptom isn't in the book.")
     expect add_cause(ann, "nothing", "Fuse", 1) fails e and e.kind is :not_found
+  })
+}
+
+// The proof says that the lower id is first. This shows that it's the older cause that has it.
+test "the older of two equal causes is first, whatever their names, and after a restart" {
+  play(() => {
+    ann = mechanic("ann")
+    symptom = add_symptom(ann, "Leak")
+    _ = (add_cause(ann, symptom, "Seal", 5), add_cause(ann, symptom, "Bolt", 5))
+    scenarios.kill()
+    scenarios.start([])
+    _ = (add_cause(ann, symptom, "Washer", 5), add_cause(ann, symptom, "Gasket", 5))
+    expect tally(ann, symptom) == "Seal 0, Bolt 0, Washer 0, Gasket 0"
   })
 }

@@ -99,14 +99,42 @@ pub RepairIndexes is store.Indexes<Text, Repair> {
 
 // A cause's confirmed repairs, for claims. They're those that count for it and aren't struck.
 pub spec fn counted(db: State, cause_id: Str) -> Int {
-  db.repairs.sum(repair => {
-    if repair.cause_id == cause_id and not repair.is_struck() { 1 } else { 0 }
-  })
+  db.repairs.sum(repair => credit(repair, cause_id))
+}
+
+// What one repair adds to a cause's count.
+pub spec fn credit(repair: Repair, cause_id: Str) -> Int {
+  if repair.cause_id == cause_id and not repair.is_struck() { 1 } else { 0 }
 }
 
 // The number that a cause is ranked by. It's counted from the repairs, so it can't drift from them.
 pub fn State.confirmed_repairs(self, cause_id: Str) -> Size {
-  @repairs.count_by(it => it.confirmed, cause_id)
+  claim result == min(counted(self, cause_id), 1 << 50)
+
+  count = @repairs.count_by(it => it.confirmed, cause_id)
+  proof size_is_total_credit(
+    @repairs.rows_with(it => it.confirmed, cause_id),
+    @repairs.contents(),
+    cause_id,
+  )
+  count
+}
+
+proof fn size_is_total_credit(
+  indexed: SpecMap<Text, Repair>,
+  all: SpecMap<Text, Repair>,
+  cause_id: Str,
+) {
+  require every job: Text {
+    indexed.has(job) == (all.get(job) is some(repair) and credit(repair, cause_id) == 1)
+  }
+
+  decreases all.size()
+  claim indexed.size() == all.entry_list().sum(entry => credit(entry.value, cause_id))
+
+  if all.entry_list().first() is some(first) {
+    size_is_total_credit(indexed.without(first.key), all.without(first.key), cause_id)
+  }
 }
 
 // ## Ticks
