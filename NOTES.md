@@ -21,6 +21,7 @@ The order of the checks:
 
 Repairs:
 - A job number counts once, however many people report it.
+- A job's reports stay in the order that they came in, and one that a foreman has ruled on stays for good.
 - A struck repair doesn't count, and reporting its job again doesn't bring it back.
 - Merging causes neither loses nor doubles a repair.
 - A symptom, a cause or a foreman's ruling is never erased.

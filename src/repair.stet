@@ -43,13 +43,27 @@ pub fn Repair.truck(self) -> Text {
 
 // The first report stands until a foreman has ruled.
 pub fn Repair.named_cause(self) -> Text {
+  claim result
+    == if @rulings.size == 0 { @reports[0].cause_id } else { @rulings[@rulings.size - 1].cause_id }
+
   if @rulings.last() is some(ruling) { ruling.cause_id } else { @reports[0].cause_id }
 }
 
-pub fn Repair.is_struck(self) -> Bool { @rulings.last()?.verdict is some(:struck(_)) }
+pub fn Repair.is_struck(self) -> Bool {
+  // The counts and the claims about them both call this, so they'd agree on a mistake here.
+  claim result == (@rulings.size > 0 and @rulings[@rulings.size - 1].verdict is not :upheld)
+
+  @rulings.last()?.verdict is some(:struck(_))
+}
 
 // The reports that a foreman has ruled on are the first in the list, and this is how many.
 pub fn Repair.settled_count(self) -> Int {
+  claim 0 <= result <= @reports.size
+  claim every position in 0..@reports.size {
+    (position < result)
+      == (@rulings.size > 0 and position < @rulings[@rulings.size - 1].reports_seen)
+  }
+
   min(@rulings.last()?.reports_seen else 0, @reports.size)
 }
 

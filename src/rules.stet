@@ -25,6 +25,47 @@ fn reports_of_others(repair: Repair?, user_id: Str) -> List<Report> {
   if repair is some(found) { found.reports.filter(it => it.mechanic_id != user_id) } else { [] }
 }
 
+// The first report decides which cause counts, so nobody may get ahead of an earlier one, whether
+// by adding a report or by rewriting her own.
+pub fn reports_keep_their_turn(before: State, after: State) -> Bool {
+  after.repairs.all_changes(before.repairs, (_, old_repair, repair) => {
+    (earlier, now) = (reports_of(old_repair), reports_of(repair))
+    begins_with(now, earlier) or is_one_short(now, earlier)
+  })
+}
+
+pub fn settled_reports_are_kept(before: State, after: State) -> Bool {
+  after.repairs.all_changes(before.repairs, (_, old_repair, repair) => {
+    was = old_repair else return true
+    begins_with(reports_of(repair), was.reports[..was.settled_count()])
+  })
+}
+
+// Someone who isn't a foreman can only change what a job counts for by taking back its first
+// report, while that's her own and there's no ruling.
+pub fn answers_stand(before: State, after: State, user_id: Str) -> Bool {
+  after.repairs.all_changes(before.repairs, (_, old_repair, repair) => {
+    was = old_repair else return true
+    if was.rulings.is_empty() and was.reports[0].mechanic_id == user_id { return true }
+    now = repair else return false
+    now.named_cause() == was.named_cause() and now.is_struck() == was.is_struck()
+  })
+}
+
+fn reports_of(repair: Repair?) -> List<Report> { repair?.reports else [] }
+
+fn begins_with(reports: [Report], start: [Report]) -> Bool {
+  start.size <= reports.size and reports[..start.size] == start
+}
+
+// Returns whether `fewer` is `reports` with one left out.
+fn is_one_short(fewer: [Report], reports: [Report]) -> Bool {
+  if fewer.size + 1 != reports.size { return false }
+  var gap = 0
+  while gap < fewer.size and fewer[gap] == reports[gap] { gap += 1 }
+  fewer[gap..] == reports[gap + 1..]
+}
+
 pub fn no_new_rulings(before: State, after: State) -> Bool {
   after.repairs.all_changes(before.repairs, (_, old_repair, repair) => {
     rulings_of(repair).size <= rulings_of(old_repair).size
@@ -35,6 +76,21 @@ pub fn rulings_are_kept(before: State, after: State) -> Bool {
   after.repairs.all_changes(before.repairs, (_, old_repair, repair) => {
     (earlier, now) = (rulings_of(old_repair), rulings_of(repair))
     earlier.size <= now.size and now[..earlier.size] == earlier
+  })
+}
+
+// A ruling that claimed to have seen more reports than there are would keep later ones from the
+// foreman.
+pub fn new_rulings_are_sound(before: State, after: State, user_id: Str) -> Bool {
+  after.repairs.all_changes(before.repairs, (_, old_repair, repair) => {
+    now = repair else return true
+    known = min(rulings_of(old_repair).size, now.rulings.size)
+    now.rulings[known..].all(ruling => {
+      ruling.foreman_id == user_id
+        and ruling.reports_seen == now.reports.size
+        and (ruling.cause_id == old_repair?.named_cause()
+          or now.reports.any(it => it.cause_id == ruling.cause_id))
+    })
   })
 }
 

@@ -3,6 +3,7 @@
 import server/private_rows { Private }
 import server/saved_state
 import ../share/jobs { JobNumber }
+import ./repairs
 import ./roles { Role }
 import ./state { Cause, CauseDetails, Checklist, Symptom, SymptomDetails }
 
@@ -63,8 +64,11 @@ fn ticks_of(owner: Str) -> Private<Checklist> {
 
 // Returns the name of the rule that this edit of the sample breaks, or "". Fay is the foreman.
 fn broken_by(user_id: Str, make_edit: fn(edit State)) -> Text {
+  broken_after(sample(), user_id, db => make_edit(edit db))
+}
+
+fn broken_after(before: State, user_id: Str, make_edit: fn(edit State)) -> Text {
   role: Role = if user_id == "fay" { :foreman } else { :mechanic }
-  before = sample()
   var after = copy before, tx = saved_state.fake_tx(user_id, Moment.epoch(), role.rank())
   make_edit(edit after)
   saved_state.run_rules(before, after, edit tx)
@@ -137,6 +141,72 @@ test "a ruling is never changed or erased" {
   changed = Repair { ..turbo_repair("j9", "ann"), rulings }
   expect broken_by(each("ann", "fay"), db => db.repairs.put("J-9", changed))
     .contains("a ruling is never")
+}
+
+// Returns the rule that's broken if someone gives job 1 other reports and refiles it.
+fn broken_by_reports(user_id: Str, was: Repair, reports: List<Report>) -> Text {
+  var before = sample()
+  before.repairs.put("J-1", was)
+  broken_after(before, user_id, db => { repairs.refile(edit db, "J-1", Repair { ..was, reports }) })
+}
+
+test "a report that has been ruled on stays" {
+  (first, second, late) = (report_by("ann"), report_by("bo", "hose"), report_by("bo", "filter"))
+  ruling = Ruling { ..a_strike(), verdict: :upheld, cause_id: "hose", reports_seen: 2 }
+  was = Repair {
+    ..turbo_repair("j1", "ann"),
+    cause_id: "hose",
+    reports: [first, second, late],
+    rulings: [ruling],
+  }
+
+  expect broken_by_reports("bo", was, [first, second]) == ""
+  expect broken_by_reports("ann", was, [second, late]).contains("has been ruled on")
+  expect broken_by_reports("bo", was, [first, late]).contains("has been ruled on")
+  expect broken_by_reports("bo", was, [first, Report { ..second, note: "Or not" }, late])
+    .contains("has been ruled on")
+}
+
+test "no report gets ahead of an earlier one" {
+  (anns, bos, fays) = (report_by("ann"), report_by("bo", "hose"), report_by("fay", "filter"))
+  (was, rule) = (Repair { ..turbo_repair("j1", "ann"), reports: [anns, bos] }, "gets ahead")
+  expect broken_by_reports("fay", was, [anns, bos, fays]) == ""
+  expect broken_by_reports("ann", was, [bos]) == ""
+  expect broken_by_reports("bo", was, [anns]) == ""
+
+  expect broken_by_reports("bo", was, [bos, anns]).contains(rule)
+  expect broken_by_reports("fay", was, [fays, anns, bos]).contains(rule)
+  expect broken_by_reports("fay", was, [anns, fays, bos]).contains(rule)
+  expect broken_by_reports("ann", was, [report_by("ann", "filter"), bos]).contains(rule)
+
+  longer = Repair { ..was, reports: [anns, bos, report_by("bo", "filter")] }
+  expect broken_by_reports("bo", longer, [bos, anns]).contains(rule)
+}
+
+// The other rules leave no way to do this, so this one is called by itself.
+test "a mechanic never overturns a ruling or a colleague's answer" {
+  before = sample()
+  var overtaken = copy before, restored = copy before, gone = copy before
+  change_job(edit overtaken, it => it.reports.insert(0, report_by("bo", "hose")))
+  expect answers_stand(before, overtaken, "ann") and not answers_stand(before, overtaken, "bo")
+
+  gone.repairs.remove("J-1")
+  expect answers_stand(before, gone, "ann") and not answers_stand(before, gone, "bo")
+
+  restored.repairs.put("J-9", turbo_repair("j9", "ann"))
+  expect not answers_stand(before, restored, "ann")
+}
+
+test "a ruling is its foreman's own, and goes by the job's reports" {
+  ruling = each(
+    Ruling { ..a_strike(), foreman_id: "gus" },
+    Ruling { ..a_strike(), reports_seen: 2 },
+    Ruling { ..a_strike(), verdict: :upheld, cause_id: "hose" },
+  )
+
+  expect broken_by("fay", db => {
+    repairs.refile(edit db, "J-1", Repair { ..turbo_repair("j1", "ann"), rulings: [ruling] })
+  }).contains("a ruling is its foreman's own")
 }
 
 fn mark_merged(edit db: State, id: Str, kept_id: Str) {

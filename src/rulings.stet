@@ -23,7 +23,7 @@ pub fn standing(job: Str, repair: Repair) -> Standing {
 }
 
 export mutation strike(
-  foreman: Staff,
+  _: Staff,
   edit db: State,
   edit tx: Tx,
   seen: Seen<Standing>,
@@ -31,7 +31,7 @@ export mutation strike(
 ) {
   var repair = as_seen(db, seen)
   repair.rulings.push(Ruling {
-    foreman_id: foreman.id,
+    foreman_id: tx.user_id,
     verdict: :struck(reason),
     cause_id: repair.named_cause(),
     reports_seen: repair.reports.size,
@@ -44,7 +44,7 @@ export mutation strike(
 // Makes the job count for the cause that one of its reports named. That settles a disagreement, and
 // it brings back a repair that was struck.
 export mutation uphold(
-  foreman: Staff,
+  _: Staff,
   edit db: State,
   edit tx: Tx,
   seen: Seen<Standing>,
@@ -56,7 +56,7 @@ export mutation uphold(
   }
 
   repair.rulings.push(Ruling {
-    foreman_id: foreman.id,
+    foreman_id: tx.user_id,
     verdict: :upheld,
     cause_id,
     reports_seen: repair.reports.size,

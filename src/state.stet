@@ -235,6 +235,30 @@ pub State is saved_state.Stored {
       no_merges or rules.repairs_only_move(before, after),
     )
     proved require repairs_kept
+
+    settled_kept = tx.keeps_rule(
+      "a report that has been ruled on stays",
+      rules.settled_reports_are_kept(before, after),
+    )
+    proved require settled_kept
+
+    in_turn = tx.keeps_rule(
+      "no report gets ahead of an earlier one",
+      rules.reports_keep_their_turn(before, after),
+    )
+    proved require in_turn
+
+    answers_stand = tx.keeps_rule(
+      "a mechanic never overturns a ruling or a colleague's answer",
+      is_foreman or rules.answers_stand(before, after, user_id),
+    )
+    proved require answers_stand
+
+    sound_rulings = tx.keeps_rule(
+      "a ruling is its foreman's own, and goes by the job's reports",
+      rules.new_rulings_are_sound(before, after, user_id),
+    )
+    proved require sound_rulings
   }
 
   // These are about how the rows agree. A release also tests them on the rows that it starts with.
