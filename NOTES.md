@@ -23,6 +23,7 @@ Repairs:
 - A job number counts once, however many people report it.
 - A job's reports stay in the order that they came in, and one that a foreman has ruled on stays for good.
 - A struck repair doesn't count, and reporting its job again doesn't bring it back.
+- A job counts for the cause that its last ruling names, or else its first report, or for the one that cause is merged into.
 - Merging causes neither loses nor doubles a repair.
 - A symptom, a cause or a foreman's ruling is never erased.
 

@@ -3,6 +3,7 @@
 import calls
 import server/backend { Staff, Tx }
 import ../share/ranking { Minutes }
+import ./rules { is_consistent }
 import ./state { Cause, CauseDetails, Note, State, Symptom, SymptomDetails, Title }
 
 export mutation load(foreman: Staff, edit db: State, edit tx: Tx) {
@@ -11,9 +12,13 @@ export mutation load(foreman: Staff, edit db: State, edit tx: Tx) {
   }
 
   for example in [no_start(), black_smoke(), slow_air(), adblue_warning(), trailer_lights()] {
+    invariant if is_consistent(old db) { is_consistent(db) }
+
     symptom_id = tx.new_id()
     db.symptoms.insert(symptom_id, Symptom { details: example.symptom })
     for details in example.causes {
+      invariant if is_consistent(old db) { is_consistent(db) }
+
       db.causes.insert(tx.new_id(), Cause {
         symptom_id,
         details,

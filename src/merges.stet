@@ -4,12 +4,15 @@ import calls { Seen }
 import server/backend { Staff }
 import ./access
 import ./repair { Repair }
+import ./rules { is_consistent }
 import ./state { Cause, CauseDetails, State, counted }
 
 // The two causes as the foreman read them. Their repairs may change meanwhile, and do no harm.
 pub data Pair { duplicate_id: Text, duplicate: CauseDetails, kept_id: Text, kept: CauseDetails }
 
 export mutation merge(_: Staff, edit db: State, seen: Seen<Pair>) {
+  claim if succeeds and is_consistent(old db) { is_consistent(db) }
+
   (duplicate_id, kept_id) = (seen.value.duplicate_id, seen.value.kept_id)
   (duplicate, kept) = (access.listed_cause(db, duplicate_id), access.listed_cause(db, kept_id))
   if duplicate_id == kept_id { fail calls.invalid("A cause can't be merged into itself.") }
@@ -27,11 +30,33 @@ export mutation merge(_: Staff, edit db: State, seen: Seen<Pair>) {
   move_repairs(edit db, duplicate_id, kept_id)
 
   // The duplicate's own duplicates go with it, so that no merge ever leads to another.
-  for id in db.causes.all_with_key(it => it.merged_into, duplicate_id).keys() {
-    _ = db.causes.update(id, cause => { cause.merged_into = kept_id })
+  move_duplicates(edit db, duplicate_id, kept_id)
+  db.causes.put(duplicate_id, Cause { ..duplicate, merged_into: kept_id })
+}
+
+fn move_duplicates(edit db: State, from: Text, to: Text) {
+  require from != to
+  claim every id: Text {
+    db.causes.row(id) == redirected((old db).causes.row(id), from, to)
   }
 
-  db.causes.put(duplicate_id, Cause { ..duplicate, merged_into: kept_id })
+  ids = db.causes.all_with_key(it => it.merged_into, from).keys()
+  for done, id in ids {
+    invariant every other: Text {
+      was = (old db).causes.row(other)
+      db.causes.row(other) == if ids[..done].has(other) { redirected(was, from, to) } else { was }
+    }
+
+    _ = db.causes.update(id, cause => { cause.merged_into = to })
+  }
+}
+
+spec fn redirected(row: Cause?, from: Text, to: Text) -> Cause? {
+  if row is some(cause) and cause.merged_into == from {
+    Cause { ..cause, merged_into: to }
+  } else {
+    row
+  }
 }
 
 fn move_repairs(edit db: State, from: Text, to: Text) {
@@ -68,13 +93,33 @@ spec fn moved(row: Repair?, from: Text, to: Text) -> Repair? {
 
 // Puts a merged cause back on its list, with the repairs that named it.
 export mutation separate(foreman: Staff, edit db: State, id: Text) {
+  claim if succeeds and is_consistent(old db) { is_consistent(db) }
+
   cause = access.cause(db, id)
   kept_id = cause.merged_into else return
   db.causes.put(id, Cause { ..cause, merged_into: none })
   db.tell_apart(id, kept_id, foreman.id)
-  for job in db.repairs.all_with_key(it => it.cause, kept_id).keys() {
+  return_repairs(edit db, kept_id, id)
+}
+
+fn return_repairs(edit db: State, from: Text, to: Text) {
+  claim every job: Text {
+    db.repairs.row(job) == returned((old db).repairs.row(job), from, to)
+  }
+
+  jobs = db.repairs.all_with_key(it => it.cause, from).keys()
+  for done, job in jobs {
+    invariant every other: Text {
+      was = (old db).repairs.row(other)
+      db.repairs.row(other) == if jobs[..done].has(other) { returned(was, from, to) } else { was }
+    }
+
     _ = db.repairs.update(job, repair => {
-      if repair.named_cause() == id { repair.cause_id = id }
+      if repair.named_cause() == to { repair.cause_id = to }
     })
   }
+}
+
+spec fn returned(row: Repair?, from: Text, to: Text) -> Repair? {
+  if row?.named_cause() == to { moved(row, from, to) } else { row }
 }

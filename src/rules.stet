@@ -2,7 +2,7 @@
 // reads only the rows that changed.
 import ../share/jobs { job_key }
 import ./repair { Repair, Report, Ruling }
-import ./state { State }
+import ./state { Cause, State }
 
 pub fn only_own_name(before: State, after: State, user_id: Str) -> Bool {
   after.names.all_changes(before.names, (id, _, _) => id == user_id)
@@ -131,6 +131,33 @@ pub fn only_own_ticks(before: State, after: State, user_id: Str) -> Bool {
 
 // ## How the rows agree
 
+// What's true of the whole book between any two changes, as state.stet proves. The tests below only
+// read the rows that changed, so by themselves they'd miss a separation that left repairs behind.
+pub spec fn is_consistent(db: State) -> Bool {
+  (every id: Text {
+    if db.causes.row(id) is some(cause) { is_merged_directly(db, cause) }
+  })
+    and (every job: Text {
+      if db.repairs.row(job) is some(repair) { counts_as_named(db, repair) }
+    })
+}
+
+pub proof fn an_empty_book_is_consistent() { claim is_consistent(State {}) }
+
+spec fn is_merged_directly(db: State, cause: Cause) -> Bool {
+  if cause.merged_into is some(kept_id) {
+    db.causes.row(kept_id) is some(kept)
+      and kept.merged_into is none
+      and kept.symptom_id == cause.symptom_id
+  }
+}
+
+spec fn counts_as_named(db: State, repair: Repair) -> Bool {
+  db.causes.row(repair.named_cause()) is some(named)
+    and repair.cause_id == (named.merged_into else repair.named_cause())
+    and repair.symptom_id == named.symptom_id
+}
+
 pub fn causes_have_symptoms(before: State, after: State) -> Bool {
   after.causes.all_new_values(
     before.causes,
@@ -140,16 +167,18 @@ pub fn causes_have_symptoms(before: State, after: State) -> Bool {
 }
 
 pub fn merges_are_direct(before: State, after: State) -> Bool {
+  claim if is_consistent(after) { result }
+
   after.causes.all_changes(before.causes, (id, _, row) => {
-    kept_id = row?.merged_into else return true
-    kept = after.causes.get(kept_id) else return false
-    kept.merged_into is none
-      and kept.symptom_id == row?.symptom_id
-      and after.causes.count_by(it => it.merged_into, id) == 0
+    cause = row else return true
+    leads_to_unmerged_cause(after, cause)
+      and (cause.merged_into is none or after.causes.count_by(it => it.merged_into, id) == 0)
   })
 }
 
 pub fn merged_causes_are_empty(before: State, after: State) -> Bool {
+  claim if is_consistent(after) { result }
+
   after.causes.all_changes(before.causes, (id, _, cause) => {
     cause?.merged_into is none or after.repairs.count_by(it => it.cause, id) == 0
   })
@@ -164,10 +193,37 @@ pub fn jobs_are_filed_by_number(before: State, after: State) -> Bool {
 }
 
 pub fn repairs_count_as_named(before: State, after: State) -> Bool {
+  claim if is_consistent(after) { result }
+
   after.repairs.all_changes(before.repairs, (_, _, row) => {
     repair = row else return true
-    named = after.causes.get(repair.named_cause()) else return false
-    repair.cause_id == (named.merged_into else repair.named_cause())
-      and repair.symptom_id == named.symptom_id
+    is_filed_as_named(after, repair)
   })
+}
+
+// This reads every row, so it's only for a start.
+pub fn check_whole_book(db: State) -> Bool {
+  claim result == is_consistent(db)
+
+  for row in db.causes.all() {
+    if not leads_to_unmerged_cause(db, row.value()) { return false }
+  }
+
+  for row in db.repairs.all() {
+    if not is_filed_as_named(db, row.value()) { return false }
+  }
+
+  true
+}
+
+fn leads_to_unmerged_cause(db: State, cause: Cause) -> Bool {
+  kept_id = cause.merged_into else return true
+  kept = db.causes.get(kept_id) else return false
+  kept.merged_into is none and kept.symptom_id == cause.symptom_id
+}
+
+fn is_filed_as_named(db: State, repair: Repair) -> Bool {
+  named = db.causes.get(repair.named_cause()) else return false
+  repair.cause_id == (named.merged_into else repair.named_cause())
+    and repair.symptom_id == named.symptom_id
 }

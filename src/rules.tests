@@ -248,6 +248,20 @@ test "a merge leads to an unmerged cause of the same symptom" {
   }).contains("a merge leads")
 }
 
+test "a book isn't consistent if a separation or a merge was left half done" {
+  var db = sample()
+  merge_turbo_into_hose(edit db)
+  expect check_whole_book(each(State {}, sample(), copy db))
+
+  match each(0, 1, 2) {
+    0 => db.causes.put("turbo", cause_of("smoke"))
+    1 => mark_merged(edit db, "turbo", "filter")
+    else => mark_merged(edit db, "hose", "filter")
+  }
+
+  expect not check_whole_book(db)
+}
+
 test "only a foreman retires something" {
   retired_cause = Cause { ..cause_of("leak"), is_retired: true }
   retired_symptom = Symptom { ..symptom("Leak"), is_retired: true }

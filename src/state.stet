@@ -259,6 +259,11 @@ pub State is saved_state.Stored {
       rules.new_rulings_are_sound(before, after, user_id),
     )
     proved require sound_rulings
+
+    // This one is about every row, so it's proved and never run. `invariants` covers a start.
+    if not tx.skips_proof {
+      proved require if rules.is_consistent(before) { rules.is_consistent(after) }
+    }
   }
 
   // These are about how the rows agree. A release also tests them on the rows that it starts with.
@@ -271,7 +276,7 @@ pub State is saved_state.Stored {
       checks.keeps_rule("a job number counts once", rules.jobs_are_filed_by_number(before, after))
     proved require counts_once
 
-    // These three are tested at every change, but aren't proved.
+    // The proof in `rules` shows that no mutation trips these. They're still tested at every save.
     checks.guard_rule(
       "a merge leads to an unmerged cause of the same symptom",
       rules.merges_are_direct(before, after),
@@ -284,5 +289,13 @@ pub State is saved_state.Stored {
       "a repair counts for the cause that was named",
       rules.repairs_count_as_named(before, after),
     )
+    checks.guard_rule(
+      "the book that it starts with is consistent",
+      before.causes.size() > 0 or rules.check_whole_book(after),
+    )
+
+    proved require if rules.is_consistent(before) and checks.have_passed() {
+      rules.is_consistent(after)
+    }
   }
 }
