@@ -31,6 +31,14 @@ pub fn cause(db: State, id: Str) -> Cause {
   db.causes.get(id) else fail calls.not_found("That cause isn't in the book.")
 }
 
+// Whether a cause is on its list, and that list is in the book.
+pub spec fn is_in_use(db: State, cause_id: Str) -> Bool {
+  db.causes.row(cause_id) is some(found)
+    and found.merged_into is none
+    and not found.is_retired
+    and db.symptoms.row(found.symptom_id)?.is_retired == false
+}
+
 // Refuses a cause that has left its list since the caller's screen was drawn.
 pub fn listed_cause(db: State, id: Str) -> Cause {
   found = unmerged_cause(db, id)
