@@ -6,7 +6,8 @@ import ../share/jobs { JobNumber, Truck, job_key }
 import ./access
 import ./account
 import ./repair { Repair, Report }
-import ./state { State, counted }
+import ./rules { is_consistent }
+import ./state { State, counted, counted_without }
 
 pub type Note = state.Note
 
@@ -84,6 +85,16 @@ export mutation record(
   truck: Truck = "",
   note: Note = "",
 ) -> Recorded {
+  spec is_new_job = not (old db).repairs.has(job_key(number))
+  spec credited = (old db).kept_cause(cause_id)
+  claim if is_consistent(old db) { succeeds == access.is_in_use(old db, credited) }
+  claim if succeeds { (result.outcome is :counted) == is_new_job }
+  claim if succeeds {
+    every id: Text {
+      counted(db, id) == counted(old db, id) + if is_new_job and id == credited { 1 } else { 0 }
+    }
+  }
+
   is_new = not db.repairs.has(job_key(number))
   report = Report { id: tx.new_id(), mechanic_id: user.id, cause_id, truck, note, at: tx.now }
   repair = file_report(edit db, number, report)
@@ -127,6 +138,13 @@ fn file_report(edit db: State, number: JobNumber, report: Report) -> Repair {
 
 // Takes back a report that was a mistake. Returns whether any other keeps the job in the book.
 export mutation withdraw(user: User, edit db: State, job: Text, report_id: Text) -> Bool {
+  claim if is_consistent(old db) { succeeds == may_take_back(old db, user.id, job, report_id) }
+  claim if succeeds and is_consistent(old db) {
+    every id: Text {
+      counted(db, id) == counted_after_taking_back(old db, job, report_id, id)
+    }
+  }
+
   repair = access.repair(db, job)
   position = repair.reports.find_where(it => it.id == report_id)
     else fail calls.not_found("That report has already been taken back.")
@@ -142,6 +160,23 @@ export mutation withdraw(user: User, edit db: State, job: Text, report_id: Text)
   reports = repair.reports[..position] + repair.reports[position + 1..]
   refile(edit db, job, Repair { ..repair, reports })
   true
+}
+
+// It's her own report, and it came after the last ruling.
+spec fn may_take_back(db: State, user_id: Str, job: Text, report_id: Text) -> Bool {
+  repair = db.repairs.row(job) else return false
+  position = repair.reports.find_where(it => it.id == report_id) else return false
+  repair.reports[position].mechanic_id == user_id
+    and position >= (repair.rulings.last()?.reports_seen else 0)
+}
+
+// Only taking back the first report changes a count. The job then goes to the second, if it has
+// one.
+spec fn counted_after_taking_back(db: State, job: Text, report_id: Text, cause_id: Text) -> Int {
+  reports = db.repairs.row(job)?.reports else []
+  if reports.first()?.id != report_id { return counted(db, cause_id) }
+  is_next = reports.get(1) is some(next) and db.kept_cause(next.cause_id) == cause_id
+  counted_without(db, job, cause_id) + if is_next { 1 } else { 0 }
 }
 
 // Saves a repair under the cause that it now names, following any merge.

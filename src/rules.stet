@@ -134,12 +134,24 @@ pub fn only_own_ticks(before: State, after: State, user_id: Str) -> Bool {
 // What's true of the whole book between any two changes, as state.stet proves. The tests below only
 // read the rows that changed, so by themselves they'd miss a separation that left repairs behind.
 pub spec fn is_consistent(db: State) -> Bool {
-  (every id: Text {
-    if db.causes.row(id) is some(cause) { is_merged_directly(db, cause) }
-  })
-    and (every job: Text {
-      if db.repairs.row(job) is some(repair) { counts_as_named(db, repair) }
-    })
+  causes_are_consistent(db) and repairs_are_consistent(db)
+}
+
+spec fn causes_are_consistent(db: State) -> Bool {
+  every id: Text {
+    if db.causes.row(id) is some(cause) {
+      db.symptoms.row(cause.symptom_id) is not none and is_merged_directly(db, cause)
+    }
+  }
+}
+
+spec fn repairs_are_consistent(db: State) -> Bool {
+  every job: Text {
+    if db.repairs.row(job) is some(repair) {
+      counts_as_named(db, repair)
+        and every report in repair.reports { db.causes.row(report.cause_id) is not none }
+    }
+  }
 }
 
 pub proof fn an_empty_book_is_consistent() { claim is_consistent(State {}) }
@@ -206,11 +218,15 @@ pub fn check_whole_book(db: State) -> Bool {
   claim result == is_consistent(db)
 
   for row in db.causes.all() {
-    if not leads_to_unmerged_cause(db, row.value()) { return false }
+    cause = row.value()
+    if not db.symptoms.has(cause.symptom_id) { return false }
+    if not leads_to_unmerged_cause(db, cause) { return false }
   }
 
   for row in db.repairs.all() {
-    if not is_filed_as_named(db, row.value()) { return false }
+    repair = row.value()
+    if not repair.reports.all(it => db.causes.has(it.cause_id)) { return false }
+    if not is_filed_as_named(db, repair) { return false }
   }
 
   true

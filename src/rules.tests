@@ -262,6 +262,17 @@ test "a book isn't consistent if a separation or a merge was left half done" {
   expect not check_whole_book(db)
 }
 
+test "a book isn't consistent if a cause's symptom or a report's cause is missing" {
+  var db = sample()
+  if each(true, false) {
+    db.symptoms.remove("leak")
+  } else {
+    change_job(edit db, it => it.add_report(report_by("bo", "nothing")))
+  }
+
+  expect not check_whole_book(db)
+}
+
 test "only a foreman retires something" {
   retired_cause = Cause { ..cause_of("leak"), is_retired: true }
   retired_symptom = Symptom { ..symptom("Leak"), is_retired: true }

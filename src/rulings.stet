@@ -4,7 +4,8 @@ import server/backend { Staff, Tx }
 import ./access
 import ./repair { Repair, Ruling }
 import ./repairs { refile }
-import ./state { State }
+import ./rules { is_consistent }
+import ./state { State, counted, counted_without }
 
 pub type Reason = Text
   where not it.is_blank() and it.char_count() <= 500, "Say what happened, in up to 500 characters."
@@ -29,6 +30,15 @@ export mutation strike(
   seen: Seen<Standing>,
   reason: Reason,
 ) {
+  spec job = seen.value.job
+  claim if is_consistent(old db) { succeeds == is_current(old db, seen.value) }
+  claim if succeeds { db.repairs.row(job)?.is_struck() == true }
+
+  // The job counts for nothing, and every other counts as it did.
+  claim if succeeds {
+    every id: Text { counted(db, id) == counted_without(old db, job, id) }
+  }
+
   var repair = as_seen(db, seen)
   repair.rulings.push(Ruling {
     foreman_id: tx.user_id,
@@ -50,6 +60,21 @@ export mutation uphold(
   seen: Seen<Standing>,
   cause_id: Text,
 ) {
+  spec job = seen.value.job
+  spec credited = (old db).kept_cause(cause_id)
+  claim if is_consistent(old db) {
+    succeeds == (is_current(old db, seen.value) and was_reported(old db, job, cause_id))
+  }
+
+  claim if succeeds { db.repairs.row(job)?.is_struck() == false }
+
+  // The job counts once, for that cause, whatever it counted for before.
+  claim if succeeds {
+    every id: Text {
+      counted(db, id) == counted_without(old db, job, id) + if id == credited { 1 } else { 0 }
+    }
+  }
+
   var repair = as_seen(db, seen)
   if not repair.reports.any(it => it.cause_id == cause_id) {
     fail calls.invalid("Nobody has reported that cause for this job.")
@@ -64,6 +89,18 @@ export mutation uphold(
   })
 
   refile(edit db, seen.value.job, repair)
+}
+
+spec fn is_current(db: State, seen: Standing) -> Bool {
+  db.repairs.row(seen.job) is some(repair)
+    and seen.cause_id == repair.cause_id
+    and seen.report_ids == repair.reports.map(it => it.id)
+    and seen.rulings == repair.rulings.size
+}
+
+spec fn was_reported(db: State, job: Text, cause_id: Text) -> Bool {
+  db.repairs.row(job) is some(repair)
+    and any report in repair.reports { report.cause_id == cause_id }
 }
 
 fn as_seen(db: State, seen: Seen<Standing>) -> Repair {

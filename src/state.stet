@@ -102,6 +102,12 @@ pub spec fn counted(db: State, cause_id: Str) -> Int {
   db.repairs.sum(repair => credit(repair, cause_id))
 }
 
+// The same, leaving out one job.
+pub spec fn counted_without(db: State, job: Str, cause_id: Str) -> Int {
+  counted(db, cause_id)
+    - if db.repairs.row(job) is some(repair) { credit(repair, cause_id) } else { 0 }
+}
+
 // What one repair adds to a cause's count.
 pub spec fn credit(repair: Repair, cause_id: Str) -> Int {
   if repair.cause_id == cause_id and not repair.is_struck() { 1 } else { 0 }
