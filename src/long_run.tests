@@ -1,69 +1,191 @@
 // A workshop does hundreds of things at random, and after each the book is compared with a plain
-// model. The model keeps no counts and moves no repairs, but works everything out afresh.
+// model. The model keeps no counts and moves no repairs, but works everything out afresh. It also
+// says which steps have to be refused.
+import calls { Edit, Seen }
 import random
+import extra/data_table { Query }
 import server/scenarios { TestClient, kill, start }
 import ../share/jobs { JobNumber }
-import ../share/ranking
+import ../share/ranking { Minutes }
+import ./causes
 import ./desk
 import ./main { play }
-import ./merges
+import ./merges { Pair }
 import ./repair_log
-import ./repairs
+import ./repairs { Outcome, Status }
+import ./retiring
 import ./rulings
-import ./state
-import ./workshop {
-  add_cause, add_symptom, foreman, mechanic, merge_causes, record, seen_job, strike_job, tally,
-}
+import ./state { CauseDetails, Title }
+import ./symptoms
+import ./workshop { add_cause, add_symptom, foreman, mechanic, record, seen_job, strike_job, tally }
 
-// Mechanics, causes and jobs are known here by their positions.
+// Mechanics, symptoms, causes and jobs are known here by their positions.
 data Said { mechanic: Int, cause: Int, is_settled: Bool = false }
 data Job { reports: List<Said> = [], ruled_cause: Int? = none, is_struck: Bool = false }
+data Fault { id: Text, is_retired: Bool = false }
+
+// `home` is the cause that this one is listed as.
+data Check { id: Text, symptom: Int, minutes: Minutes, home: Int, is_retired: Bool = false }
 
 type Run {
   crew: List<TestClient>,
   boss: TestClient,
-  cause_ids: List<Text>,
-  home: List<Int>,  // The cause that each one is listed as.
+  faults: List<Fault>,
+  checks: List<Check> = [],
   jobs: List<Job>,
 }
 
-const minutes: List<ranking.Minutes> = [10, 5, 20, 10, 15]
+// These make many ties, such as 1/5 = 2/10 = 3/15.
+const times: List<Minutes> = [10, 5, 20, 10, 15]
 const job_count = 14
+const most_causes = 10
+
+// ## What the book should show
 
 fn Job.answer(self) -> Int? { @ruled_cause else try @reports.first()?.cause }
 
-fn Run.expected_tally(self) -> Text {
-  var lines = List<(F64, Int, Text)>()
-  for cause, time in minutes {
-    if @home[cause] != cause { continue }
-    count = @jobs.count(
-      job => not job.is_struck and job.answer() is some(named) and @home[named] == cause
-    )
-    lines.push((F64(count + 1) / F64(time), time, "Cause {cause} {count}"))
-  }
+fn Run.home(self, cause: Int) -> Int { @checks[cause].home }
 
-  lines.sorted_by(line => (-line.0, line.1)).map(line => copy line.2).join(", ")
+fn Run.is_listed(self, cause: Int) -> Bool {
+  @home(cause) == cause and not @checks[cause].is_retired
 }
 
-fn Run.expected_disputes(self) -> Int {
-  @jobs.count(job => job.reports.any(said => {
-    not said.is_settled and @home[said.cause] != @home[job.answer() else never]
-  }))
+fn Run.is_in_use(self, cause: Int) -> Bool {
+  @is_listed(cause) and not @faults[@checks[cause].symptom].is_retired
+}
+
+fn Run.repairs(self, cause: Int) -> Int {
+  @jobs.count(job => not job.is_struck and job.answer() is some(named) and @home(named) == cause)
+}
+
+fn Run.order(self, symptom: Int) -> List<Int> {
+  var lines = List<(F64, Int, Int)>()
+  for cause, check in @checks {
+    if check.symptom != symptom or not @is_listed(cause) { continue }
+    lines.push((-F64(@repairs(cause) + 1) / F64(check.minutes), check.minutes, cause))
+  }
+
+  lines.sorted_by(line => line).map(line => line.2)
+}
+
+fn Run.is_disputed(self, job: Job) -> Bool {
+  job.reports.any(
+    said => not said.is_settled and @home(said.cause) != @home(job.answer() else never)
+  )
+}
+
+fn Run.expected_log(self) -> List<Text> {
+  var lines = List<Text>()
+  for number, job in @jobs {
+    cause = @home(job.answer() else continue)
+    status: Status = if job.is_struck {
+      :struck
+    } else if @is_disputed(job) {
+      :disputed
+    } else {
+      :counted
+    }
+
+    lines.push("J-{number}: Symptom {@checks[cause].symptom}, Cause {cause}, {status.name}")
+  }
+
+  lines.sorted()
+}
+
+fn Run.compare(self) {
+  var cards = List<Text>()
+  for symptom, fault in @faults {
+    order = @order(symptom)
+    expect tally(@boss, fault.id) == order.map(it => "Cause {it} {@repairs(it)}").join(", ")
+    if not fault.is_retired {
+      cards.push("{order.map(it => "Cause {it}").join(", ")}: {order.sum(it => @repairs(it))}")
+    }
+  }
+
+  expect @boss.send(Server.symptoms.list()).map(it => "{it.causes.join(", ")}: {it.repairs}")
+    == cards
+
+  log = @boss.send(Server.repair_log.page(Query {})).rows
+  expect log.map(it => "{it.job}: {it.symptom}, {it.cause}, {it.status.name}").sorted()
+    == @expected_log()
+
+  var disputed = List<Text>()
+  for number, job in @jobs {
+    if @is_disputed(job) { disputed.push("J-{number}") }
+  }
+
+  expect @boss.send(Server.desk.waiting()).disputes.map(it => copy it.job).sorted()
+    == disputed.sorted()
+}
+
+// ## The steps
+
+fn title_of(cause: Int) -> Title { Title.of("Cause {cause}") else never }
+
+fn Run.details(self, cause: Int) -> CauseDetails {
+  CauseDetails { title: title_of(cause), minutes: @checks[cause].minutes }
+}
+
+// Takes a step, which has to work if it's allowed, and otherwise be refused with a reason.
+fn attempt(is_allowed: Bool, step: fn() fails calls.CallError) -> Bool {
+  if is_allowed {
+    expect step() succeeds
+  } else {
+    expect step() fails e and e.kind is :invalid | :forbidden
+  }
+
+  is_allowed
+}
+
+fn Run.add(edit self, symptom: Int, minutes: Minutes) {
+  (cause, fault) = (@checks.size, copy @faults[symptom])
+  var id = ""
+  if attempt(not fault.is_retired, () => {
+    id = add_cause(@crew[0], fault.id, title_of(cause), minutes)
+  }) {
+    @checks.push(Check { id, symptom, minutes, home: cause })
+  }
+}
+
+fn Run.set_minutes(edit self, cause: Int, minutes: Minutes) {
+  change = Edit.of(@details(cause), CauseDetails { ..@details(cause), minutes })
+  if attempt(@is_in_use(cause), () => {
+    _ = @crew[1].send(Server.causes.update(@checks[cause].id, change))
+  }) {
+    @checks[cause].minutes = minutes
+  }
 }
 
 fn Run.report(edit self, job: Int, said: Said, spelling: Int) {
   number = JobNumber.of(["J-{job}", "j{job}", " J 00{job}"][spelling]) else never
-  outcome = record(@crew[said.mechanic], @cause_ids[said.cause], number)
-  expect (outcome is :counted) == @jobs[job].reports.is_empty()
-  if not @jobs[job].reports.has(said) { @jobs[job].reports.push(said) }
+  is_taken = attempt(@is_in_use(@home(said.cause)), () => {
+    outcome = record(@crew[said.mechanic], @checks[said.cause].id, number)
+    expect outcome == @outcome(@jobs[job], said.cause)
+  })
+
+  if is_taken and not @jobs[job].reports.has(said) { @jobs[job].reports.push(said) }
 }
 
-fn Run.take_back(edit self, job: Int, position: Int) {
+fn Run.outcome(self, job: Job, cause: Int) -> Outcome {
+  answer = job.answer() else return :counted
+  if @home(answer) != @home(cause) {
+    :disagrees
+  } else if job.is_struck {
+    :still_struck
+  } else {
+    :agrees
+  }
+}
+
+fn Run.take_back(edit self, job: Int, position: Int, mechanic: Int) {
   said = copy (@jobs[job].reports.get(position) else return)
   id = copy @boss.send(Server.repair_log.one("J-{job}")).reports[position].id
-  is_refused = @crew[said.mechanic].send(Server.repairs.withdraw("J-{job}", id)) fails _
-  expect is_refused == said.is_settled
-  if not is_refused { _ = @jobs[job].reports.remove(position) }
+  is_taken_back = attempt(said.mechanic == mechanic and not said.is_settled, () => {
+    is_left = @crew[mechanic].send(Server.repairs.withdraw("J-{job}", id))
+    expect is_left == (@jobs[job].reports.size > 1)
+  })
+
+  if is_taken_back { _ = @jobs[job].reports.remove(position) }
 }
 
 fn Run.strike(edit self, job: Int) {
@@ -72,10 +194,14 @@ fn Run.strike(edit self, job: Int) {
   @jobs[job].settle(cause, true)
 }
 
-fn Run.uphold(edit self, job: Int, position: Int) {
-  cause = @jobs[job].reports.get(position)?.cause else return
-  @boss.send(Server.rulings.uphold(seen_job(@boss, "J-{job}"), @cause_ids[cause]))
-  @jobs[job].settle(cause, false)
+// With no report at `position`, the foreman tries `other`, which may never have been reported.
+fn Run.uphold(edit self, job: Int, position: Int, other: Int) {
+  if @jobs[job].reports.is_empty() { return }
+  (cause, seen) = (@jobs[job].reports.get(position)?.cause else other, seen_job(@boss, "J-{job}"))
+  is_reported = @jobs[job].reports.any(it => it.cause == cause)
+  if attempt(is_reported, () => @boss.send(Server.rulings.uphold(seen, @checks[cause].id))) {
+    @jobs[job].settle(cause, false)
+  }
 }
 
 fn Job.settle(edit self, cause: Int, is_struck: Bool) {
@@ -83,27 +209,58 @@ fn Job.settle(edit self, cause: Int, is_struck: Bool) {
   for edit said in @reports { said.is_settled = true }
 }
 
-fn Run.merge(edit self, first: Int, second: Int) {
-  (duplicate, kept) = (@home[first], @home[second])
-  if duplicate == kept { return }
-  merge_causes(@boss, @cause_ids[duplicate], @cause_ids[kept])
-  @home = @home.map(it => if it == duplicate { kept } else { it })
+fn Run.merge(edit self, duplicate: Int, kept: Int) {
+  pair = Pair {
+    duplicate_id: @checks[duplicate].id,
+    duplicate: @details(duplicate),
+    kept_id: @checks[kept].id,
+    kept: @details(kept),
+  }
+
+  is_allowed = duplicate != kept
+    and @checks[duplicate].symptom == @checks[kept].symptom
+    and @is_in_use(duplicate)
+    and @is_in_use(kept)
+  if not attempt(is_allowed, () => @boss.send(Server.merges.merge(Seen.of(pair)))) { return }
+  for edit check in @checks {
+    if check.home == duplicate { check.home = kept }
+  }
 }
 
 fn Run.separate(edit self, cause: Int) {
-  @boss.send(Server.merges.separate(@cause_ids[cause]))
-  @home[cause] = cause
+  @boss.send(Server.merges.separate(@checks[cause].id))
+  @checks[cause].home = cause
 }
 
+fn Run.retire_cause(edit self, cause: Int, is_retired: Bool) {
+  id = copy @checks[cause].id
+  if attempt(@home(cause) == cause, () => @boss.send(Server.retiring.set_cause(id, is_retired))) {
+    @checks[cause].is_retired = is_retired
+  }
+}
+
+fn Run.retire_symptom(edit self, symptom: Int, is_retired: Bool) {
+  @boss.send(Server.retiring.set_symptom(@faults[symptom].id, is_retired))
+  @faults[symptom].is_retired = is_retired
+}
+
+// Retiring is rarer than bringing back, or most steps would be refused.
 fn Run.take_a_step(edit self, edit dice: random.Rng) {
-  (job, cause) = (dice.below(job_count), dice.below(minutes.size))
-  match dice.below(14) {
-    0..=4 => @report(job, Said { mechanic: dice.below(2), cause }, dice.below(3))
-    5..=7 => @take_back(job, dice.below(2))
-    8 => @strike(job)
-    9 => @uphold(job, dice.below(3))
-    10 | 11 => @merge(cause, dice.below(minutes.size))
-    else => @separate(cause)
+  (job, mechanic, symptom) = (dice.below(job_count), dice.below(2), dice.below(@faults.size))
+  (cause, other) = (dice.below(@checks.size), dice.below(@checks.size))
+  minutes = times[dice.below(times.size)]
+  match dice.below(50) {
+    0..=13 => @report(job, Said { mechanic, cause }, dice.below(3))
+    14..=23 => @take_back(job, dice.below(2), mechanic)
+    24..=25 => @strike(job)
+    26..=28 => @uphold(job, dice.below(3), other)
+    29..=35 => @merge(@home(cause), @home(other))
+    36 => @merge(cause, other)
+    37..=41 => @separate(cause)
+    42..=43 => @set_minutes(cause, minutes)
+    44..=46 => @retire_cause(cause, dice.below(4) == 0)
+    47..=48 => @retire_symptom(symptom, dice.below(5) == 0)
+    else => if @checks.size < most_causes { @add(symptom, minutes) }
   }
 }
 
@@ -111,29 +268,24 @@ test "the book agrees with a plain model after every step, and after a restart" 
   set_time_limit(5m)
   play(() => {
     (crew, boss) = (["ann", "bo"].map(name => mechanic(name)), foreman("fay"))
-    symptom = add_symptom(boss, "Smoke")
-    var cause_ids = List<Text>()
-    for cause, time in minutes {
-      cause_ids.push(add_cause(boss, symptom, state.Title.of("Cause {cause}") else never, time))
-    }
-
-    var run = Run {
-      crew,
-      boss,
-      cause_ids,
-      home: [0, 1, 2, 3, 4],
-      jobs: List.filled(job_count, Job {}),
-    }
+    faults = [
+      Fault { id: add_symptom(boss, "Symptom 0") },
+      Fault { id: add_symptom(boss, "Symptom 1") },
+    ]
+    var run = Run { crew, boss, faults, jobs: List.filled(job_count, Job {}) }
+    for minutes in times { run.add(0, minutes) }
+    for minutes in times[..3] { run.add(1, minutes) }
 
     var dice = random.new(each(1, 2, 3, 4, 5, 6))
-    for _ in 0..200 {
-      run.take_a_step(edit dice)
-      expect tally(boss, symptom) == run.expected_tally()
-      expect boss.send(Server.desk.waiting()).disputes.size == run.expected_disputes()
-    }
+    for _ in 0..2 {
+      for _ in 0..200 {
+        run.take_a_step(edit dice)
+        run.compare()
+      }
 
-    kill()
-    start([])
-    expect tally(boss, symptom) == run.expected_tally()
+      kill()
+      start([])
+      run.compare()
+    }
   })
 }
