@@ -8,6 +8,7 @@ import server/scenarios { TestClient, kill, start }
 import ../share/jobs { JobNumber }
 import ../share/ranking { Minutes }
 import ./causes
+import ./checklists
 import ./desk
 import ./main { play }
 import ./merges { Pair }
@@ -22,6 +23,7 @@ import ./workshop { add_cause, add_symptom, foreman, mechanic, record, seen_job,
 // Mechanics, symptoms, causes and jobs are known here by their positions.
 data Said { mechanic: Int, cause: Int, is_settled: Bool = false }
 data Job { reports: List<Said> = [], ruled_cause: Int? = none, is_struck: Bool = false }
+data Tick { mechanic: Int, cause: Int }
 data Fault { id: Text, is_retired: Bool = false }
 
 // `home` is the cause that this one is listed as.
@@ -33,6 +35,7 @@ type Run {
   faults: List<Fault>,
   checks: List<Check> = [],
   jobs: List<Job>,
+  ticks: List<Tick> = [],
 }
 
 // These make many ties, such as 1/5 = 2/10 = 3/15.
@@ -66,6 +69,10 @@ fn Run.order(self, symptom: Int) -> List<Int> {
   }
 
   lines.sorted_by(line => line).map(line => line.2)
+}
+
+fn Run.is_ruled_out(self, mechanic: Int, cause: Int) -> Bool {
+  @ticks.any(tick => tick.mechanic == mechanic and @home(tick.cause) == cause)
 }
 
 fn Run.is_disputed(self, job: Job) -> Bool {
@@ -116,6 +123,30 @@ fn Run.compare(self) {
 
   expect @boss.send(Server.desk.waiting()).disputes.map(it => copy it.job).sorted()
     == disputed.sorted()
+  for mechanic in 0..@crew.size { @compare_ticks(mechanic) }
+}
+
+fn Run.compare_ticks(self, mechanic: Int) {
+  var started = List<Text>()
+  for symptom, fault in @faults {
+    ticked = @crew[mechanic].send(Server.checklists.ticks(fault.id)).ruled_out
+    for cause, check in @checks {
+      expect ticked.has(check.id) == (check.symptom == symptom and @is_ruled_out(mechanic, cause))
+    }
+
+    order = @order(symptom)
+    left = order.filter(cause => not @is_ruled_out(mechanic, cause))
+    if left.size < order.size and not fault.is_retired {
+      next = if left.first() is some(cause) { "Cause {cause}" } else { "none" }
+      started.push("Symptom {symptom}: {order.size - left.size} of {order.size}, next {next}")
+    }
+  }
+
+  shown = @crew[mechanic].send(Server.checklists.in_progress())
+  expect shown
+      .map(it => "{it.symptom}: {it.ruled_out} of {it.causes}, next {it.next else "none"}")
+      .sorted()
+    == started
 }
 
 // ## The steps
@@ -163,7 +194,9 @@ fn Run.report(edit self, job: Int, said: Said, spelling: Int) {
     expect outcome == @outcome(@jobs[job], said.cause)
   })
 
-  if is_taken and not @jobs[job].reports.has(said) { @jobs[job].reports.push(said) }
+  if not is_taken { return }
+  if not @jobs[job].reports.has(said) { @jobs[job].reports.push(said) }
+  @forget_ticks(said.mechanic, @checks[said.cause].symptom)
 }
 
 fn Run.outcome(self, job: Job, cause: Int) -> Outcome {
@@ -244,12 +277,27 @@ fn Run.retire_symptom(edit self, symptom: Int, is_retired: Bool) {
   @faults[symptom].is_retired = is_retired
 }
 
+fn Run.tick(edit self, mechanic: Int, cause: Int, is_ruled_out: Bool) {
+  @crew[mechanic].send(Server.checklists.set_ruled_out(@checks[cause].id, is_ruled_out))
+  @ticks = @ticks.filter(it => it.mechanic != mechanic or @home(it.cause) != @home(cause))
+  if is_ruled_out { @ticks.push(Tick { mechanic, cause }) }
+}
+
+fn Run.start_afresh(edit self, mechanic: Int, symptom: Int) {
+  @crew[mechanic].send(Server.checklists.clear(@faults[symptom].id))
+  @forget_ticks(mechanic, symptom)
+}
+
+fn Run.forget_ticks(edit self, mechanic: Int, symptom: Int) {
+  @ticks = @ticks.filter(it => it.mechanic != mechanic or @checks[it.cause].symptom != symptom)
+}
+
 // Retiring is rarer than bringing back, or most steps would be refused.
 fn Run.take_a_step(edit self, edit dice: random.Rng) {
   (job, mechanic, symptom) = (dice.below(job_count), dice.below(2), dice.below(@faults.size))
   (cause, other) = (dice.below(@checks.size), dice.below(@checks.size))
   minutes = times[dice.below(times.size)]
-  match dice.below(50) {
+  match dice.below(70) {
     0..=13 => @report(job, Said { mechanic, cause }, dice.below(3))
     14..=23 => @take_back(job, dice.below(2), mechanic)
     24..=25 => @strike(job)
@@ -260,6 +308,8 @@ fn Run.take_a_step(edit self, edit dice: random.Rng) {
     42..=43 => @set_minutes(cause, minutes)
     44..=46 => @retire_cause(cause, dice.below(4) == 0)
     47..=48 => @retire_symptom(symptom, dice.below(5) == 0)
+    49..=67 => @tick(mechanic, cause, dice.below(4) > 0)
+    68 => @start_afresh(mechanic, symptom)
     else => if @checks.size < most_causes { @add(symptom, minutes) }
   }
 }
@@ -278,7 +328,7 @@ test "the book agrees with a plain model after every step, and after a restart" 
 
     var dice = random.new(each(1, 2, 3, 4, 5, 6))
     for _ in 0..2 {
-      for _ in 0..200 {
+      for _ in 0..300 {
         run.take_a_step(edit dice)
         run.compare()
       }
