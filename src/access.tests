@@ -59,6 +59,11 @@ const only_for_admins = """
   /_calls/people/set_disabled
   """
 
+// A `:shared` route is shared with the workshop, and not with whoever finds its address.
+const only_when_signed_in = """
+  /_calls/* except /_calls/account/join /_calls/account/sign_in /_calls/reset/*
+  """
+
 // This is called for each of two users, on one server. If the test can't make an export work, it
 // prints a line to add here, and a release waits for that.
 fn set_up_users(name: Str) -> Customer {
@@ -74,7 +79,11 @@ fn set_up_users(name: Str) -> Customer {
       "/_calls/retiring/set_symptom", "/_calls/retiring/set_cause", "/_calls/merges/*",
       "/_calls/rulings/*",
     ],
-    refused: [(signed_out, "/_calls/account/me"), (clerk, only_for_admins)],
+    refused: [
+      (signed_out, "/_calls/account/me"),
+      (anonymous(), only_when_signed_in),
+      (clerk, only_for_admins),
+    ],
     leavers: [(leaver, admin.new_call(Server.people.set_disabled(leaver_id, true)))],
   }
 }
