@@ -80,3 +80,35 @@ export mutation set_ruled_out(
 export mutation clear(user: User, edit db: State, symptom_id: Text) {
   db.checklists.remove((user.id, symptom_id))
 }
+
+// ## Privacy
+
+type Reply<E> = shown(Ticks) | refused(E)
+
+// A refusal could give something away too, so it's compared like any other reply.
+fn reply_of<E>(query: fn() -> Ticks fails E) -> Reply<E> {
+  :shown(query() catch refusal { return :refused(refusal) })
+}
+
+// Whatever happens to a colleague's ticks, `ticks` gives the user the same reply. This is only here
+// to be proved. access.tests tries the same of every export.
+pub fn ticks_ignore_colleagues(
+  user: User,
+  edit db: State,
+  symptom_id: Text,
+  other_key: (Text, Text),
+  other_row: Private<Checklist>?,
+) -> ProofOnly<Bool> fails nothing {
+  claim result
+
+  if other_key.0 == user.id { return proof_only(true) }
+  before = reply_of(() => ticks(user, db, symptom_id))
+  if other_row is some(row) {
+    db.checklists.put(other_key, row)
+  } else {
+    db.checklists.remove(other_key)
+  }
+
+  after = reply_of(() => ticks(user, db, symptom_id))
+  proof_only(identical(before, after))
+}
