@@ -48,7 +48,7 @@ test "she carries on after a restart, and is warned if her ticks are from anothe
     kill()
     start([])
     is_next_day = each(false, true)
-    wait(if is_next_day { 13h } else { 11h })
+    wait(if is_next_day { 12h + 5m } else { 12h - 5m })
 
     tab = ann.open_tab("/")
     expect tab.has_text(css(".carry-on"), "1 of 3 ruled out · Next: Split hose")
@@ -88,5 +88,19 @@ test "she has a list going for each symptom, the latest first, and a repair clea
 
     _ = record(ann, seal, "1")
     expect ann.open_tab("/").texts(css(".carry-on strong")) == ["Carry on: Black smoke"]
+  })
+}
+
+test "the age of her ticks is that of the latest" {
+  play(() => {
+    ann = mechanic("ann")
+    smoke = add_smoke(ann)
+    ann.send(Server.checklists.set_ruled_out(smoke.filter, true))
+    wait(11h)
+    ann.send(Server.checklists.set_ruled_out(smoke.hose, true))
+    wait(2h)
+    tab = ann.open_tab("/symptoms/{smoke.id}")
+    expect tab.count(css(".ruled-out")) == 2
+    expect not tab.has_text(css("main"), "If this is another truck")
   })
 }

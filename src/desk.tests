@@ -1,8 +1,13 @@
 import test_tabs { css }
 import server/scenarios { becomes_true, wait }
+import ../share/jobs { JobNumber }
 import ./account { signed_in }
 import ./main { play }
-import ./workshop { add_cause, add_smoke, add_symptom, foreman, mechanic, record, tally }
+import ./repair { Report }
+import ./state { Cause, CauseDetails, Symptom, SymptomDetails }
+import ./workshop {
+  add_cause, add_smoke, add_symptom, foreman, mechanic, record, strike_job, tally,
+}
 
 with scenarios
 
@@ -90,6 +95,52 @@ test "a comeback is one within 30 days" {
     expect signed_in("fay").send(Server.desk.waiting()).comebacks.map(it => copy it.earlier.job)
       == ["1"]
   })
+}
+
+test "a repair that was struck before its truck came back isn't asked about" {
+  play(() => {
+    fay = foreman("fay")
+    smoke = add_smoke(fay)
+    _ = record(fay, smoke.hose, "1", "12")
+    strike_job(fay, "1")
+    wait(1h)
+    _ = record(fay, smoke.turbo, "2", "12")
+    expect fay.send(Server.desk.waiting()).comebacks.is_empty()
+  })
+}
+
+// One truck comes back with the same fault every hour.
+fn book_with_visits(count: Int) -> State {
+  var db = State {}
+  db.symptoms.insert("smoke", Symptom {
+    details: SymptomDetails { title: "Smoke", system: :engine },
+  })
+
+  details = CauseDetails { title: "Hose", minutes: 5 }
+  db.causes.insert("hose", Cause {
+    symptom_id: "smoke",
+    details,
+    editor_id: "ann",
+    edited_at: Moment.epoch(),
+  })
+
+  for job in 1..=count {
+    (number, at) = (JobNumber.of("{job}") else never, Moment.epoch() + 1h * job)
+    report = Report { id: number, mechanic_id: "ann", cause_id: "hose", truck: "12", note: "", at }
+    db.repairs.insert(number, Repair {
+      number,
+      symptom_id: "smoke",
+      cause_id: "hose",
+      reports: [report],
+    })
+  }
+
+  db
+}
+
+test "the desk looks for comebacks among the latest 1,000 repairs" {
+  asked = comebacks(book_with_visits(1_002)).map(it => copy it.earlier.job)
+  expect asked.size == 999 and asked.first() == "1001" and asked.last() == "3"
 }
 
 test "a mechanic has no desk" with test_tabs {

@@ -3,6 +3,7 @@ import server/scenarios
 import ./causes
 import ./desk
 import ./main { play }
+import ./retiring
 import ./workshop { add_cause, add_smoke, add_symptom, foreman, mechanic, record, tally }
 
 with scenarios, test_tabs
@@ -56,5 +57,21 @@ test "only a foreman can say that two causes are different" {
     tab.click("They're different")
     expect tab.is_visible("Nothing is waiting for you.")
     expect ann.send(Server.causes.list(smoke.id)).size == 4
+  })
+}
+
+test "the desk doesn't ask about what has been retired" {
+  play(() => {
+    fay = foreman("fay")
+    smoke = add_smoke(fay)
+    twin = add_cause(fay, smoke.id, "Hose has split", 20)
+    expect fay.send(Server.desk.waiting()).lookalikes.size == 1
+    if each(true, false) {
+      fay.send(Server.retiring.set_cause(twin, true))
+    } else {
+      fay.send(Server.retiring.set_symptom(smoke.id, true))
+    }
+
+    expect fay.send(Server.desk.waiting()).lookalikes.is_empty()
   })
 }

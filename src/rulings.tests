@@ -1,3 +1,4 @@
+import tasks
 import test_tabs { css }
 import server/scenarios { wait }
 import ./main { play }
@@ -87,6 +88,32 @@ test "a foreman can't rule without seeing a report or a ruling that has come sin
     expect fay.send(Server.rulings.strike(seen, "Back")) fails e and e.code == "changed_elsewhere"
     expect fay.send(Server.rulings.uphold(seen, smoke.hose)) fails e
       and e.code == "changed_elsewhere"
+  })
+}
+
+test "a strike needs a reason" {
+  expect Reason.of(each("", "  ")) is none and Reason.of("Back") is not none
+}
+
+test "a report is taken back just as its job is struck, and only one of those happens" {
+  play(() => {
+    (ann, bo, fay) = (mechanic("ann"), mechanic("bo"), foreman("fay"))
+    smoke = add_smoke(ann)
+    _ = (record(ann, smoke.hose, "7"), record(bo, smoke.turbo, "7"))
+    seen = seen_job(fay, "7")
+    simulate(only: [], () => {
+      statuses = tasks.map_index(2, i => if i == 0 {
+        ann.post_call(Server.repairs.withdraw("7", seen.value.report_ids[0])).status()
+      } else {
+        fay.post_call(Server.rulings.strike(seen, "Back")).status()
+      })
+
+      (is_taken_back, is_struck) = (statuses[0] == 200, statuses[1] == 200)
+      expect is_taken_back != is_struck
+      expect fay.send(Server.repair_log.one("7")).reports.size == if is_struck { 2 } else { 1 }
+      expect tally(ann, smoke.id)
+        == "Blocked filter 0, Split hose 0, Worn turbo {if is_struck { 0 } else { 1 }}"
+    })
   })
 }
 
