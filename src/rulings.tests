@@ -92,7 +92,7 @@ test "a foreman can't rule without seeing a report or a ruling that has come sin
 }
 
 test "a strike needs a reason" {
-  expect Reason.of(each("", "  ")) is none and Reason.of("Back") is not none
+  expect Reason.of(each("", "  ", "\u{a0}", "\u{3000}")) is none and Reason.of("Back") is not none
 }
 
 test "a report is taken back just as its job is struck, and only one of those happens" {
