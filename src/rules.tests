@@ -273,6 +273,20 @@ test "a book isn't consistent if a cause's symptom or a report's cause is missin
   expect not check_whole_book(db)
 }
 
+test "a book that begins empty has every row tested" {
+  is_sound = each(true, false)
+  broken = broken_after(State {}, "fay", db => {
+    db.symptoms.insert("smoke", symptom("Smoke"))
+    db.causes.insert("turbo", cause_of("smoke"))
+    db.repairs.insert("J-1", turbo_repair("j1", "fay"))
+    if not is_sound {
+      change_job(edit db, it => it.add_report(report_by("fay", "nothing")))
+    }
+  })
+
+  expect broken == if is_sound { "" } else { "the book that it starts with is consistent" }
+}
+
 test "only a foreman retires something" {
   retired_cause = Cause { ..cause_of("leak"), is_retired: true }
   retired_symptom = Symptom { ..symptom("Leak"), is_retired: true }

@@ -295,12 +295,11 @@ pub State is saved_state.Stored {
       "a repair counts for the cause that was named",
       rules.repairs_count_as_named(before, after),
     )
-    checks.guard_rule(
-      "the book that it starts with is consistent",
-      before.causes.size() > 0 or rules.check_whole_book(after),
-    )
 
-    proved require if rules.is_consistent(before) and checks.have_passed() {
+    // At a start, `before` is empty.
+    starts_well = before.causes.size() > 0 or rules.check_whole_book(after)
+    checks.guard_rule("the book that it starts with is consistent", starts_well)
+    proved require if rules.is_consistent(before) and starts_well and checks.have_passed() {
       rules.is_consistent(after)
     }
   }
