@@ -17,23 +17,44 @@ Sign in at http://127.0.0.1:8081, start the book or load its five examples, and 
     stet release            # writes the server, with the page in it, to out/
 
 ## What's proved
+The proofs take the word of Stet's store for what it does with rows, and cover calls that return.
+
 For every mutation, including any that's added later:
 - Only a foreman or an admin strikes or rules on a repair, merges or separates causes, or retires something.
 - Nobody adds, changes or removes someone else's report, or changes someone else's ticks.
+- No report gets ahead of an earlier one, and one that has been ruled on stays as it is. A mechanic can't change which cause a job names, or whether it's struck, except by taking back its first report while that's her own and there's no ruling.
+- A ruling is in its foreman's own name, and settles just the reports that are there. It names a reported cause, or the one that already stood.
 - No symptom, cause or ruling is erased.
-- A repair is saved under its job number's key, so each key has one repair. That different spellings of a number get the same key is only tested.
+- A repair is saved under its job number's key, so each key has one repair.
 - A merge or a separation adds no repair and removes none, and changes only which cause one counts for.
+- The book stays consistent. Each repair counts for the cause that its last ruling names, or else its first report, or for the one that cause is merged into. A merge leads straight to an unmerged cause of the same symptom, and no cause's symptom or report's cause is missing.
 
-For the function that does the job:
-- The ranking has every cause that it's given, in the order of the rule above. None comes after one that's worse in repairs or minutes and no better in the other.
-- Filing a report of a new job adds one repair to its cause and none to any other. One for a job that's already in the book changes no count.
-- The step of a merge that moves repairs gives all of the duplicate's to the cause that's kept, and leaves every other alone.
-- Ticks can only be read as the mechanic who made them.
+The list that the server sends for a symptom:
+- It has each of that symptom's causes once, apart from those that are merged or retired, and no other.
+- Each comes with its saved minutes, and with the number of repairs that count for it and aren't struck. A repair is struck just when its last ruling is a strike.
+- It's in the order of the rule above. None comes after one that's worse in repairs or minutes and no better in the other. Of two that are equal in both, the one with the lower id is first.
 
-Three more rules are checked at every save, but aren't proved: a repair counts for the cause that was named, none is left with a merged cause, and a merge leads to an unmerged cause of the same symptom.
+What each of these does to every cause's count, and just when it's accepted:
+- **Recording a repair** adds one to its cause if the job is new, and otherwise changes no count. It's accepted if the cause, or the one that it's merged into, is on the list of a symptom that isn't retired.
+- **Taking back a report** changes a count only if it was the job's first. The job then goes to the second report's cause, or stops counting if there's none. It's accepted if the report is her own and hasn't been ruled on.
+- **A strike** makes the job count for nothing, and **an uphold** makes it count once, for the chosen cause. They're accepted if the job is as the foreman saw it, and for an uphold, if someone reported that cause.
+- **A merge** gives all of the duplicate's repairs to the cause that's kept. It's accepted for two different causes on the list of one symptom that isn't retired, if they read as the foreman saw them.
+- **A separation** gives a cause back just the repairs that named it, and the two counts add up as before. It's accepted for any cause in the book.
+
+Ticks can only be read as the mechanic who made them, and asking for her ticks on a list gets the same reply whatever her colleagues have ticked.
+
+## What's checked at run time
+The proofs are about changes, and some suppose that the book was consistent before. So when a release starts on rows that another one saved, it tests every row for that, and doesn't start if one fails. All of the rules for every mutation are also tested at each save, though for consistency only on the rows that changed.
 
 ## What's only tested
-Everything else is, including the page, telling whether a repair is struck, counting the repairs that are handed to the ranking, which repairs a separation gives back, and the desk's suggestions. The tests compare the book with a plain model over long random runs, and try stale screens, people acting at once, lost replies and crashes. test/large_book.py runs the built server with 12,000 repairs.
+Everything else is. That includes:
+- That all spellings of a job number get one key, and different numbers don't. The tests draw spellings by the rule in NOTES.md, and compare every text of up to five characters from a small alphabet with a plain version.
+- That an older cause has a lower id.
+- That a stranger is refused by every export but those for joining, signing in and resetting a password, and who may invite or disable whom.
+- How ticks follow a merge and when they're cleared, and that no other reply gives away a colleague's.
+- That names are unique, the book's cards, the log, the desk and the whole page.
+
+Long random runs compare the book with a plain model, over two symptoms, with ticks, retiring, edited minutes, refusals and restarts. Other tests try stale screens, people acting at once, lost replies and crashes. test/large_book.py runs the built server with 12,000 repairs.
 
 ## Where things are
 - src/ is the server. Start with state.stet and repair.stet for the data, and rules.stet and access.stet for what's allowed. Most other files have one feature's exports, with its scenes in the .tests file beside it.
