@@ -34,17 +34,17 @@ The list that the server sends for a symptom:
 - Each comes with its saved minutes, and with the number of repairs that count for it and aren't struck. A repair is struck just when its last ruling is a strike.
 - It's in the order of the rule above. None comes after one that's worse in repairs or minutes and no better in the other. Of two that are equal in both, the one with the lower id is first.
 
-What each of these does to every cause's count, and just when it's accepted:
+What each of these does to every cause's count, and just when it's accepted from someone who may call it:
 - **Recording a repair** adds one to its cause if the job is new, and otherwise changes no count. It's accepted if the cause, or the one that it's merged into, is on the list of a symptom that isn't retired.
 - **Taking back a report** changes a count only if it was the job's first. The job then goes to the second report's cause, or stops counting if there's none. It's accepted if the report is her own and hasn't been ruled on.
-- **A strike** makes the job count for nothing, and **an uphold** makes it count once, for the chosen cause. They're accepted if the job is as the foreman saw it, and for an uphold, if someone reported that cause.
+- **A strike** makes the job count for nothing, and **an uphold** makes it count once, for the chosen cause or the one that it's merged into. They're accepted if the job is as the foreman saw it, and for an uphold, if someone reported that cause.
 - **A merge** gives all of the duplicate's repairs to the cause that's kept. It's accepted for two different causes on the list of one symptom that isn't retired, if they read as the foreman saw them.
 - **A separation** gives a cause back just the repairs that named it, and the two counts add up as before. It's accepted for any cause in the book.
 
 Ticks can only be read as the mechanic who made them, and asking for her ticks on a list gets the same reply whatever her colleagues have ticked.
 
 ## What's checked at run time
-The proofs are about changes, and some suppose that the book was consistent before. So when a release starts on rows that another one saved, it tests every row for that, and doesn't start if one fails. All of the rules for every mutation are also tested at each save, though for consistency only on the rows that changed.
+The proofs are about changes, and some suppose that the book was consistent before. So a release that starts on rows which weren't saved under these rules tests every row for that, and doesn't start if one fails. The rules for every mutation are also tested at each save, except that consistency is only partly tested there, on the rows that changed.
 
 ## What's only tested
 Everything else is. That includes:
