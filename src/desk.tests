@@ -3,10 +3,11 @@ import server/scenarios { becomes_true, wait }
 import ../share/jobs { JobNumber }
 import ./account { signed_in }
 import ./main { play }
+import ./merges
 import ./repair { Report }
 import ./state { Cause, CauseDetails, Symptom, SymptomDetails }
 import ./workshop {
-  add_cause, add_smoke, add_symptom, foreman, mechanic, record, strike_job, tally,
+  add_cause, add_smoke, add_symptom, foreman, mechanic, merge_causes, record, strike_job, tally,
 }
 
 with scenarios
@@ -79,6 +80,34 @@ test "a repair that's disputed isn't offered as having held" {
     _ = record(fay, smoke.turbo, "2", "12")
     desk = fay.send(Server.desk.waiting())
     expect desk.disputes.size == 1 and desk.comebacks.is_empty()
+  })
+}
+
+test "deciding a repair's cause doesn't say whether it held" with test_tabs {
+  play(() => {
+    fay = foreman("fay")
+    smoke = add_smoke(fay)
+    _ = (record(fay, smoke.hose, "1", "12"), record(fay, smoke.filter, "1"))
+    wait(1h)
+    _ = record(fay, smoke.turbo, "2", "12")
+    tab = fay.open_tab("/repairs/1")
+    tab.click("Count it as Split hose")
+    tab.visit("/desk")
+    expect tab.is_visible("Job 1 held")
+  })
+}
+
+test "saying that a repair held doesn't decide its cause" with test_tabs {
+  play(() => {
+    fay = foreman("fay")
+    smoke = add_smoke(fay)
+    _ = (record(fay, smoke.hose, "1", "12"), record(fay, smoke.filter, "1"))
+    merge_causes(fay, smoke.hose, smoke.filter)
+    wait(1h)
+    _ = record(fay, smoke.turbo, "2", "12")
+    fay.open_tab("/desk").click("Job 1 held")
+    fay.send(Server.merges.separate(smoke.hose))
+    expect fay.send(Server.desk.waiting()).disputes.map(it => copy it.job) == ["1"]
   })
 }
 
