@@ -5,7 +5,7 @@ import calls { Edit, Seen }
 import random
 import extra/data_table { Query }
 import server/scenarios { TestClient, kill, start }
-import ../share/jobs { JobNumber }
+import ../share/jobs { JobNumber, Truck }
 import ../share/ranking { Minutes }
 import ./causes
 import ./checklists
@@ -18,11 +18,28 @@ import ./retiring
 import ./rulings
 import ./state { CauseDetails, Title }
 import ./symptoms
-import ./workshop { add_cause, add_symptom, foreman, mechanic, record, seen_job, strike_job, tally }
+import ./workshop {
+  add_cause, add_symptom, foreman, mechanic, record, say_it_held, seen_job, strike_job, tally,
+}
 
 // Mechanics, symptoms, causes and jobs are known here by their positions.
-data Said { mechanic: Int, cause: Int, is_settled: Bool = false }
-data Job { reports: List<Said> = [], ruled_cause: Int? = none, is_struck: Bool = false }
+// A report `is_settled` by any ruling, and `is_decided` by a strike or a choice of cause.
+data Said {
+  mechanic: Int,
+  cause: Int,
+  turn: Int,
+  is_settled: Bool = false,
+  is_decided: Bool = false,
+}
+
+// `held_despite` has the later jobs that the foreman was asked about.
+data Job {
+  reports: List<Said> = [],
+  ruled_cause: Int? = none,
+  is_struck: Bool = false,
+  held_despite: List<Int> = [],
+}
+
 data Tick { mechanic: Int, cause: Int }
 data Fault { id: Text, is_retired: Bool = false }
 
@@ -36,6 +53,7 @@ type Run {
   checks: List<Check> = [],
   jobs: List<Job>,
   ticks: List<Tick> = [],
+  turn: Int = 0,
 }
 
 // These make many ties, such as 1/5 = 2/10 = 3/15.
@@ -77,8 +95,35 @@ fn Run.is_ruled_out(self, mechanic: Int, cause: Int) -> Bool {
 
 fn Run.is_disputed(self, job: Job) -> Bool {
   job.reports.any(
-    said => not said.is_settled and @home(said.cause) != @home(job.answer() else never)
+    said => not said.is_decided and @home(said.cause) != @home(job.answer() else never)
   )
+}
+
+fn truck_of(job: Int) -> Truck {
+  if job % 2 == 0 { "Unit 7" } else { "Unit 12" }
+}
+
+// Gives each job whose truck came back, with the job that it came back as, until that's answered.
+fn Run.comebacks(self) -> List<(Int, Int)> {
+  var visits = List<(Int, Int, Int)>()
+  for number, job in @jobs {
+    symptom = @checks[job.answer() else continue].symptom
+    visits.push((job.reports[0].turn, number, symptom))
+  }
+
+  visits.sort_by(visit => visit.0)
+  var asked = List<(Int, Int)>()
+  for at, (_, number, symptom) in visits {
+    job = @jobs[number]
+    (_, later, _) = visits[at + 1..].first_where(
+      it => it.2 == symptom and truck_of(it.1) == truck_of(number)
+    ) else continue
+    if not (job.is_struck or @is_disputed(job) or job.held_despite.has(later)) {
+      asked.push((number, later))
+    }
+  }
+
+  asked
 }
 
 fn Run.expected_log(self) -> List<Text> {
@@ -121,8 +166,10 @@ fn Run.compare(self) {
     if @is_disputed(job) { disputed.push("J-{number}") }
   }
 
-  expect @boss.send(Server.desk.waiting()).disputes.map(it => copy it.job).sorted()
-    == disputed.sorted()
+  waiting = @boss.send(Server.desk.waiting())
+  expect waiting.disputes.map(it => copy it.job).sorted() == disputed.sorted()
+  expect waiting.comebacks.reversed().map(it => "{it.earlier.job} {it.later.job}")
+    == @comebacks().map(((job, later)) => "J-{job} J-{later}")
   for mechanic in 0..@crew.size { @compare_ticks(mechanic) }
 }
 
@@ -190,12 +237,15 @@ fn Run.set_minutes(edit self, cause: Int, minutes: Minutes) {
 fn Run.report(edit self, job: Int, said: Said, spelling: Int) {
   number = JobNumber.of(["J-{job}", "j{job}", " J 00{job}"][spelling]) else never
   is_taken = attempt(@is_in_use(@home(said.cause)), () => {
-    outcome = record(@crew[said.mechanic], @checks[said.cause].id, number)
+    outcome = record(@crew[said.mechanic], @checks[said.cause].id, number, truck_of(job))
     expect outcome == @outcome(@jobs[job], said.cause)
   })
 
   if not is_taken { return }
-  if not @jobs[job].reports.has(said) { @jobs[job].reports.push(said) }
+  if not @jobs[job].reports.any(it => Said { ..it, turn: said.turn } == said) {
+    @jobs[job].reports.push(said)
+  }
+
   @forget_ticks(said.mechanic, @checks[said.cause].symptom)
 }
 
@@ -239,7 +289,18 @@ fn Run.uphold(edit self, job: Int, position: Int, other: Int) {
 
 fn Job.settle(edit self, cause: Int, is_struck: Bool) {
   (@ruled_cause, @is_struck) = (cause, is_struck)
-  for edit said in @reports { said.is_settled = true }
+  for edit said in @reports { (said.is_settled, said.is_decided) = (true, true) }
+}
+
+fn Run.answer_held(edit self, choice: Int) {
+  asked = @comebacks()
+  if asked.is_empty() { return }
+  (number, later) = asked[choice % asked.size]
+  say_it_held(@boss, "J-{number}")
+
+  edit job = @jobs[number]
+  job.held_despite.push(later)
+  for edit said in job.reports { said.is_settled = true }
 }
 
 fn Run.merge(edit self, duplicate: Int, kept: Int) {
@@ -297,8 +358,9 @@ fn Run.take_a_step(edit self, edit dice: random.Rng) {
   (job, mechanic, symptom) = (dice.below(job_count), dice.below(2), dice.below(@faults.size))
   (cause, other) = (dice.below(@checks.size), dice.below(@checks.size))
   minutes = times[dice.below(times.size)]
-  match dice.below(70) {
-    0..=13 => @report(job, Said { mechanic, cause }, dice.below(3))
+  @turn += 1
+  match dice.below(74) {
+    0..=13 => @report(job, Said { mechanic, cause, turn: @turn }, dice.below(3))
     14..=23 => @take_back(job, dice.below(2), mechanic)
     24..=25 => @strike(job)
     26..=28 => @uphold(job, dice.below(3), other)
@@ -310,6 +372,7 @@ fn Run.take_a_step(edit self, edit dice: random.Rng) {
     47..=48 => @retire_symptom(symptom, dice.below(5) == 0)
     49..=67 => @tick(mechanic, cause, dice.below(4) > 0)
     68 => @start_afresh(mechanic, symptom)
+    69..=72 => @answer_held(job)
     else => if @checks.size < most_causes { @add(symptom, minutes) }
   }
 }

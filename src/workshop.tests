@@ -5,6 +5,7 @@ import ../share/jobs { JobNumber, Truck }
 import ../share/ranking { Minutes }
 import ../share/systems { System }
 import ./causes
+import ./desk
 import ./merges { Pair }
 import ./people { invited }
 import ./repair_log
@@ -44,6 +45,12 @@ pub fn seen_job(user: TestClient, job: Str) -> Seen<Standing> {
 
 pub fn strike_job(user: TestClient, job: Str) {
   user.send(Server.rulings.strike(seen_job(user, job), "It came back"))
+}
+
+pub fn say_it_held(user: TestClient, job: Str) {
+  comebacks = user.send(Server.desk.waiting()).comebacks
+  asked = comebacks.first_where(it => it.earlier.job == job) else panic("it isn't on the desk")
+  user.send(Server.rulings.uphold(Seen.of(asked.standing), asked.named_cause))
 }
 
 pub fn seen_pair(user: TestClient, duplicate_id: Str, kept_id: Str) -> Seen<Pair> {
