@@ -38,6 +38,7 @@ What each of these does to every cause's count, and just when it's accepted from
 - **Recording a repair** adds one to its cause if the job is new, and otherwise changes no count. It's accepted if the cause, or the one that it's merged into, is on the list of a symptom that isn't retired.
 - **Taking back a report** changes a count only if it was the job's first. The job then goes to the second report's cause, or stops counting if there's none. It's accepted if the report is her own and hasn't been ruled on.
 - **A strike** makes the job count for nothing, and **an uphold** makes it count once, for the chosen cause or the one that it's merged into. They're accepted if the job is as the foreman saw it, and for an uphold, if someone reported that cause.
+- **Saying that a repair held** changes no count. When it's accepted is only tested.
 - **A merge** gives all of the duplicate's repairs to the cause that's kept. It's accepted for two different causes on the list of one symptom that isn't retired, if they read as the foreman saw them.
 - **A separation** gives a cause back just the repairs that named it, and the two counts add up as before. It's accepted for any cause in the book.
 

@@ -9,12 +9,7 @@ import ./rulings { Standing }
 import ./state { State }
 
 // A truck that came back with the same symptom, so that the `earlier` repair may not have held.
-pub data Comeback {
-  earlier: RepairSummary,
-  later: RepairSummary,
-  standing: Standing,
-  named_cause: Text,
-}
+pub data Comeback { earlier: RepairSummary, later: RepairSummary, standing: Standing }
 
 pub data Desk {
   disputes: List<RepairSummary>,
@@ -47,28 +42,27 @@ fn comebacks(db: State) -> List<Comeback> {
   for row in db.repairs.all_by(it => it.time).reversed().limit(repairs_to_search) {
     (job, repair) = (row.key(), row.value())
 
-    // A dispute is decided first, since saying that a repair held would settle it unread.
+    // A dispute is decided first, since it may change which repair is being asked about.
     if repair.is_struck() or repairs.is_disputed(db, repair) { continue }
     later_job = came_back_as(db, job, repair) else continue
     found.push(Comeback {
       earlier: summary(db, job, repair),
       later: summary(db, later_job, access.repair(db, later_job)),
       standing: rulings.standing(job, repair),
-      named_cause: repair.named_cause(),
     })
   }
 
   found
 }
 
-// Returns the truck's next job for this symptom, unless a foreman has ruled on the repair since.
+// Returns the truck's next job for this symptom, unless a foreman has answered for that one.
 fn came_back_as(db: State, job: Str, repair: Repair) -> Text? {
   visits = db.repairs.all_by(it => it.visit).under((repair.symptom_id, truck_key(repair.truck())))
   for row in visits {
     (later_job, at) = (row.key(), row.value().recorded_at())
     if at <= repair.recorded_at() or is_same_card(job, later_job) { continue }
     if at - repair.recorded_at() > comeback_window { return none }
-    return if repair.rulings.any(ruling => ruling.at >= at) { none } else { later_job }
+    return if repair.rulings.any(it => it.verdict == :held(later_job)) { none } else { later_job }
   }
 
   none

@@ -47,6 +47,7 @@ test "a truck that comes back is put to the foreman, who strikes the repair or k
 
     if each(true, false) {
       tab.click("Job 1 held")
+      expect ann.open_tab("/repairs/1").texts(css(".rulings p")) == ["fay said that it held"]
       expect tally(ann, smoke.id) == "Blocked filter 0, Split hose 1, Worn turbo 1"
     } else {
       tab.click("Strike job 1")

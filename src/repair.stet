@@ -13,7 +13,10 @@ pub data Report {
 }
 
 pub type ReportCount = Int where it >= 1
-pub type Verdict = upheld | struck(reason: Text)
+
+// `upheld` chooses the cause. `held` only says that the repair was good, though its truck came
+// back.
+pub type Verdict = upheld | struck(reason: Text) | held(later_job: Text)
 
 // A foreman's decision, which settles the first `reports_seen` reports.
 pub data Ruling {
@@ -51,7 +54,7 @@ pub fn Repair.named_cause(self) -> Text {
 
 pub fn Repair.is_struck(self) -> Bool {
   // The counts and the claims about them both call this, so they'd agree on a mistake here.
-  claim result == (@rulings.size > 0 and @rulings[@rulings.size - 1].verdict is not :upheld)
+  claim result == (@rulings.size > 0 and @rulings[@rulings.size - 1].verdict is :struck(_))
 
   @rulings.last()?.verdict is some(:struck(_))
 }
@@ -69,8 +72,14 @@ pub fn Repair.settled_count(self) -> Int {
 
 pub fn Repair.open_reports(self) -> [Report] { @reports[@settled_count()..] }
 
+// The reports that have come since a foreman last struck the job or chose its cause.
+pub fn Repair.undecided_reports(self) -> [Report] {
+  decided = @rulings.last_where(ruling => ruling.verdict is not :held(_))?.reports_seen else 0
+  @reports[min(decided, @reports.size)..]
+}
+
 pub fn Repair.is_contested(self) -> Bool {
-  @open_reports().any(report => report.cause_id != @named_cause())
+  @undecided_reports().any(report => report.cause_id != @named_cause())
 }
 
 // A mechanic who says the same thing again adds nothing.

@@ -5,7 +5,7 @@ import server/backend { User }
 import ../share/jobs { job_key }
 import ./access
 import ./account
-import ./repair { Repair, Ruling }
+import ./repair { Repair, Ruling, Verdict }
 import ./repairs { RepairSummary, summary }
 import ./rulings { Standing }
 import ./state { State }
@@ -49,8 +49,7 @@ pub data ShownReport {
   may_withdraw: Bool,
 }
 
-// `reason` is none unless the ruling struck the repair.
-pub data ShownRuling { foreman: Text, cause: Text, reason: Text?, at: Moment }
+pub data ShownRuling { foreman: Text, cause: Text, verdict: Verdict, at: Moment }
 
 // A cause that a foreman could count the job for.
 pub data Choice { key cause_id: Text, title: Text }
@@ -97,7 +96,7 @@ fn shown_ruling(db: State, ruling: Ruling) -> ShownRuling {
   ShownRuling {
     foreman: account.name_of(db, ruling.foreman_id),
     cause: access.cause(db, ruling.cause_id).details.title,
-    reason: if ruling.verdict is :struck(reason) { reason } else { none },
+    verdict: ruling.verdict,
     at: ruling.at,
   }
 }

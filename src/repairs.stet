@@ -53,7 +53,7 @@ fn status(db: State, repair: Repair) -> Status {
 }
 
 pub fn is_disputed(db: State, repair: Repair) -> Bool {
-  repair.open_reports().any(report => db.kept_cause(report.cause_id) != repair.cause_id)
+  repair.undecided_reports().any(report => db.kept_cause(report.cause_id) != repair.cause_id)
 }
 
 export query latest(db: State, symptom_id: Text) -> List<RepairSummary> {

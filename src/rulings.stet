@@ -1,4 +1,4 @@
-// What a foreman decides about a repair: that it didn't hold, or which cause it counts for.
+// What a foreman decides about a repair: whether it held, or which cause it counts for.
 import calls { Seen }
 import server/backend { Staff, Tx }
 import ./access
@@ -84,6 +84,32 @@ export mutation uphold(
     foreman_id: tx.user_id,
     verdict: :upheld,
     cause_id,
+    reports_seen: repair.reports.size,
+    at: tx.now,
+  })
+
+  refile(edit db, seen.value.job, repair)
+}
+
+// Says that a repair was good, though its truck came back as `later_job`.
+export mutation mark_held(
+  _: Staff,
+  edit db: State,
+  edit tx: Tx,
+  seen: Seen<Standing>,
+  later_job: Text,
+) {
+  claim if succeeds and is_consistent(old db) {
+    every id: Text { counted(db, id) == counted(old db, id) }
+  }
+
+  var repair = as_seen(db, seen)
+  if repair.is_struck() { fail calls.invalid("That repair has been struck.") }
+  _ = access.repair(db, later_job)
+  repair.rulings.push(Ruling {
+    foreman_id: tx.user_id,
+    verdict: :held(later_job),
+    cause_id: repair.named_cause(),
     reports_seen: repair.reports.size,
     at: tx.now,
   })

@@ -88,6 +88,20 @@ test "a foreman can't rule without seeing a report or a ruling that has come sin
     expect fay.send(Server.rulings.strike(seen, "Back")) fails e and e.code == "changed_elsewhere"
     expect fay.send(Server.rulings.uphold(seen, smoke.hose)) fails e
       and e.code == "changed_elsewhere"
+    expect fay.send(Server.rulings.mark_held(seen, "8")) fails e and e.code == "changed_elsewhere"
+  })
+}
+
+test "a repair can't be said to have held if it's struck, or if the later job isn't in the book" {
+  play(() => {
+    fay = foreman("fay")
+    smoke = add_smoke(fay)
+    _ = (record(fay, smoke.hose, "7"), record(fay, smoke.turbo, "8"))
+    expect fay.send(Server.rulings.mark_held(seen_job(fay, "7"), "9")) fails e
+      and e.kind is :not_found
+    strike_job(fay, "7")
+    expect fay.send(Server.rulings.mark_held(seen_job(fay, "7"), "8")) fails e
+      and e.message == "That repair has been struck."
   })
 }
 

@@ -81,7 +81,7 @@ pub data RepairIndexes {
   time: store.Index<Moment>,
   symptom_and_time: store.Index<(Text, Moment)>,
   visit: store.Index<(Text, Text, Moment)>,  // By symptom, truck and time.
-  contested: store.Index<Moment>,            // Those whose open reports name another cause.
+  contested: store.Index<Moment>,            // Those whose undecided reports name another cause.
 }
 
 pub RepairIndexes is store.Indexes<Text, Repair> {

@@ -50,7 +50,7 @@ pub fn strike_job(user: TestClient, job: Str) {
 pub fn say_it_held(user: TestClient, job: Str) {
   comebacks = user.send(Server.desk.waiting()).comebacks
   asked = comebacks.first_where(it => it.earlier.job == job) else panic("it isn't on the desk")
-  user.send(Server.rulings.uphold(Seen.of(asked.standing), asked.named_cause))
+  user.send(Server.rulings.mark_held(Seen.of(asked.standing), asked.later.job))
 }
 
 pub fn seen_pair(user: TestClient, duplicate_id: Str, kept_id: Str) -> Seen<Pair> {

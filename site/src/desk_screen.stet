@@ -87,7 +87,7 @@ view ComebackRow(comeback: Comeback) {
     <span class="row">
       <button
         aria-label="Job {@earlier.number} held"
-        on.click={await Server.rulings.uphold(@decision.seen, comeback.named_cause)}
+        on.click={await Server.rulings.mark_held(@decision.seen, comeback.later.job)}
       >
         "It held"
       </button>

@@ -79,11 +79,13 @@ view RulingEntry(ruling: ShownRuling) {
   <li class="card">
     <Avatar name={ruling.foreman}/>
     <div class="said">
-      if ruling.reason is some(reason) {
-        <p>"{ruling.foreman} " <strong class="danger">"struck it"</strong></p>
-        <p class="written">{reason}</p>
-      } else {
-        <p>"{ruling.foreman} counted it as: " <strong>{ruling.cause}</strong></p>
+      match ruling.verdict {
+        :upheld => <p>"{ruling.foreman} counted it as: " <strong>{ruling.cause}</strong></p>
+        :held(_) => <p>"{ruling.foreman} said that " <strong>"it held"</strong></p>
+        :struck(reason) => {
+          <p>"{ruling.foreman} " <strong class="danger">"struck it"</strong></p>
+          <p class="written">{reason}</p>
+        }
       }
       <small class="muted">{locale.date_time(ruling.at)}</small>
     </div>
