@@ -72,6 +72,21 @@ test "another truck, another symptom or a second fault on the same card isn't a 
   })
 }
 
+test "a card's faults aren't comebacks, even if there are three or the second is recorded first" {
+  play(() => {
+    fay = foreman("fay")
+    smoke = add_smoke(fay)
+    numbers: List<JobNumber> = if each(true, false) {
+      ["4471", "4471/2", "4471/3"]
+    } else {
+      ["4471/2", "4471"]
+    }
+
+    for number in numbers { _ = record(fay, smoke.hose, number, "12") }
+    expect fay.send(Server.desk.waiting()).comebacks.is_empty()
+  })
+}
+
 test "a repair that's disputed isn't offered as having held" {
   play(() => {
     fay = foreman("fay")
