@@ -1,6 +1,7 @@
+import random
 import test_tabs { css }
 import server/scenarios { becomes_true, wait }
-import ../share/jobs { JobNumber }
+import ../share/jobs { JobNumber, job_key }
 import ./account { signed_in }
 import ./main { play }
 import ./merges
@@ -154,8 +155,8 @@ test "a repair that was struck before its truck came back isn't asked about" {
   })
 }
 
-// One truck comes back with the same fault every hour.
-fn book_with_visits(count: Int) -> State {
+// One truck has a job for the same symptom every hour.
+fn book_with_jobs(numbers: [Text]) -> State {
   var db = State {}
   db.symptoms.insert("smoke", Symptom {
     details: SymptomDetails { title: "Smoke", system: :engine },
@@ -169,10 +170,10 @@ fn book_with_visits(count: Int) -> State {
     edited_at: Moment.epoch(),
   })
 
-  for job in 1..=count {
-    (number, at) = (JobNumber.of("{job}") else never, Moment.epoch() + 1h * job)
+  for hour, written in numbers {
+    (number, at) = (JobNumber.of(written) else never, Moment.epoch() + 1h * hour)
     report = Report { id: number, mechanic_id: "ann", cause_id: "hose", truck: "12", note: "", at }
-    db.repairs.insert(number, Repair {
+    db.repairs.insert(job_key(number), Repair {
       number,
       symptom_id: "smoke",
       cause_id: "hose",
@@ -181,6 +182,31 @@ fn book_with_visits(count: Int) -> State {
   }
 
   db
+}
+
+fn book_with_visits(count: Int) -> State { book_with_jobs(List.filled_by(count, i => "{i + 1}")) }
+
+test "in whatever order cards' faults are recorded, a truck comes back as its next job on another" (
+  seed: u64,
+) {
+  var dice = random.new(seed), jobs = List<(Int, Text)>()
+  prefix = each("", "J-", "2027/", "wo 27.")
+  for card in [4, 44, 45] {
+    jobs.push((card, "{prefix}{card}"))
+    for fault in ["/2", "/3", "/2/2", "-10", "b"] {
+      if dice.below(2) == 0 { jobs.push((card, "{prefix}{card}{fault}")) }
+    }
+  }
+
+  dice.shuffle(edit jobs)
+  var expected = List<Text>()
+  for at, (card, number) in jobs {
+    (_, later) = jobs[at..].first_where(it => it.0 != card) else continue
+    expected.push("{number}, then {later}")
+  }
+
+  asked = comebacks(book_with_jobs(jobs.map(it => copy it.1)))
+  expect asked.reversed().map(it => "{it.earlier.number}, then {it.later.number}") == expected
 }
 
 test "the desk looks for comebacks among the latest 1,000 repairs" {
