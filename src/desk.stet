@@ -57,10 +57,11 @@ fn comebacks(db: State) -> List<Comeback> {
 
 // Returns the truck's next job for this symptom, unless a foreman has answered for that one.
 fn came_back_as(db: State, job: Str, repair: Repair) -> Text? {
-  visits = db.repairs.all_by(it => it.visit).under((repair.symptom_id, truck_key(repair.truck())))
-  for row in visits {
+  truck = truck_key(repair.truck())
+  card = card_of(db, job, truck)
+  for row in db.repairs.all_by(it => it.visit).under((repair.symptom_id, truck)) {
     (later_job, at) = (row.key(), row.value().recorded_at())
-    if at <= repair.recorded_at() or is_same_card(job, later_job) { continue }
+    if at <= repair.recorded_at() or card_of(db, later_job, truck) == card { continue }
     if at - repair.recorded_at() > comeback_window { return none }
     return if repair.rulings.any(it => it.verdict == :held(later_job)) { none } else { later_job }
   }
@@ -68,5 +69,16 @@ fn came_back_as(db: State, job: Str, repair: Repair) -> Text? {
   none
 }
 
-// 4471/2 is a second fault that was found during job 4471.
-fn is_same_card(job: Str, later_job: Str) -> Bool { later_job.starts_with("{job}-") }
+// 4471/2 is a second fault that was found during job 4471, if the truck has such a job. Its form
+// alone doesn't say, since 2027/2 may be the year's second job.
+fn card_of(db: State, job: Str, truck: Str) -> Text {
+  for end, byte in job.bytes {
+    if byte == '-'
+        and db.repairs.get(job[..end]) is some(first)
+        and truck_key(first.truck()) == truck {
+      return job[..end]
+    }
+  }
+
+  job
+}

@@ -209,6 +209,12 @@ test "in whatever order cards' faults are recorded, a truck comes back as its ne
   expect asked.reversed().map(it => "{it.earlier.number}, then {it.later.number}") == expected
 }
 
+test "another truck's job 2027 doesn't make one card of that year's jobs" {
+  var db = book_with_jobs(["2027", "2027/1", "2027/2"])
+  expect db.repairs.update("2027", repair => { repair.reports[0].truck = "13" })
+  expect comebacks(db).map(it => copy it.earlier.number) == ["2027/1"]
+}
+
 test "the desk looks for comebacks among the latest 1,000 repairs" {
   asked = comebacks(book_with_visits(1_002)).map(it => copy it.earlier.job)
   expect asked.size == 999 and asked.first() == "1001" and asked.last() == "3"
