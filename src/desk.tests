@@ -220,6 +220,12 @@ test "the desk looks for comebacks among the latest 1,000 repairs" {
   expect asked.size == 999 and asked.first() == "1001" and asked.last() == "3"
 }
 
+// This happens if people type "n/a" for the truck. Reading them all for each repair would run into
+// the test's time limit, so don't raise that.
+test "a truck's older jobs don't slow the desk" {
+  expect comebacks(book_with_visits(100_000)).size == 999
+}
+
 test "a mechanic has no desk" with test_tabs {
   play(() => {
     tab = mechanic("ann").open_tab("/desk")
