@@ -59,9 +59,10 @@ fn comebacks(db: State) -> List<Comeback> {
 fn came_back_as(db: State, job: Str, repair: Repair) -> Text? {
   truck = truck_key(repair.truck())
   card = card_of(db, job, truck)
-  for row in db.repairs.all_by(it => it.visit).under((repair.symptom_id, truck)) {
+  visits = db.repairs.all_by(it => it.visit).under((repair.symptom_id, truck))
+  for row in visits.after((repair.symptom_id, truck, repair.recorded_at())) {
     (later_job, at) = (row.key(), row.value().recorded_at())
-    if at <= repair.recorded_at() or card_of(db, later_job, truck) == card { continue }
+    if card_of(db, later_job, truck) == card { continue }
     if at - repair.recorded_at() > comeback_window { return none }
     return if repair.rulings.any(it => it.verdict == :held(later_job)) { none } else { later_job }
   }
