@@ -4,6 +4,7 @@ import ./causes
 import ./desk
 import ./main { play }
 import ./retiring
+import ./state { Title }
 import ./workshop { add_cause, add_smoke, add_symptom, foreman, mechanic, record, tally }
 
 with scenarios, test_tabs
@@ -73,5 +74,17 @@ test "the desk doesn't ask about what has been retired" {
     }
 
     expect fay.send(Server.desk.waiting()).lookalikes.is_empty()
+  })
+}
+
+test "six injectors put five questions on the desk, and not fifteen" {
+  play(() => {
+    fay = foreman("fay")
+    misfire = add_symptom(fay, "Misfire")
+    for cylinder in 1..=6 {
+      _ = add_cause(fay, misfire, Title.of("Injector {cylinder}") else never, 5)
+    }
+
+    expect fay.send(Server.desk.waiting()).lookalikes.size == 5
   })
 }
