@@ -4,7 +4,7 @@ import ./causes
 import ./desk
 import ./main { play }
 import ./retiring
-import ./state { Title }
+import ./state { Cause, Symptom, SymptomDetails, Title }
 import ./workshop { add_cause, add_smoke, add_symptom, foreman, mechanic, record, tally }
 
 with scenarios, test_tabs
@@ -87,4 +87,41 @@ test "six injectors put five questions on the desk, and not fifteen" {
 
     expect fay.send(Server.desk.waiting()).lookalikes.size == 5
   })
+}
+
+type Family = Int where 0 <= it < 3
+type Families = List<Family> where 1 <= it.size <= 12
+
+test "the desk shows fewer pairs than there are causes, and comes to every alike pair in the end" (
+  families: Families,
+) {
+  var db = State {}, alike = List<(Text, Text)>()
+  db.symptoms.insert("smoke", Symptom {
+    details: SymptomDetails { title: "Smoke", system: :engine },
+  })
+
+  for at, family in families {
+    title = Title.of("{["Injector", "Hose", "Sensor"][family]} {at}") else never
+    db.causes.insert(at.zero_pad(2), Cause {
+      symptom_id: "smoke",
+      details: CauseDetails { title, minutes: 5 },
+      editor_id: "ann",
+      edited_at: Moment.epoch(),
+    })
+
+    for older in 0..at {
+      if families[older] == family { alike.push((older.zero_pad(2), at.zero_pad(2))) }
+    }
+  }
+
+  var asked = List<(Text, Text)>()
+  loop {
+    waiting = find_all(db)
+    expect waiting.size < families.size
+    pair = waiting.first()?.pair else break
+    asked.push((pair.kept_id, pair.duplicate_id))
+    db.tell_apart(pair.kept_id, pair.duplicate_id, "fay")
+  }
+
+  expect asked.sorted() == alike.sorted()
 }
