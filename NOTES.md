@@ -41,4 +41,4 @@ Repairs:
 - The foreman's desk asks whether a repair held if the same truck has another job for the same symptom within 30 days. It looks at the latest 1,000 repairs, waits until one that's disputed is decided, and strikes nothing by itself.
 - A truck's jobs 4471, 4471/2 and 4471/3 are one visit, in whatever order they're recorded. Without its 4471 in the book, the others are separate jobs, as 2027/2 and 2027/3 would be.
 - Only "It held" or a strike answers that question, so a repair that's brought back is asked about again. "It held" is a ruling, but it doesn't decide a disagreement.
-- The desk also lists causes of one symptom whose names share most of their words, until a foreman merges them or says that they're different. Separating two says that too.
+- The desk also lists causes of one symptom whose names share most of their words, until a foreman merges them or says that they're different. Separating two says that too. A cause that's like several older ones is put beside one at a time, the oldest first.

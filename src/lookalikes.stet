@@ -39,21 +39,20 @@ fn listed_entries(db: State, symptom_id: Str) -> List<Entry> {
   entries
 }
 
+// Pairs each cause with one older cause at a time, since all of their pairs could swamp the desk.
 fn alike_pairs(db: State, entries: [Entry]) -> List<Pair> {
   var pairs = List<Pair>()
   for index, newer in entries {
-    for older in entries[..index] {
-      if not are_alike(older.words, newer.words) or db.are_told_apart(older.id, newer.id) {
-        continue
-      }
+    older = entries[..index].first_where(it => {
+      are_alike(it.words, newer.words) and not db.are_told_apart(it.id, newer.id)
+    }) else continue
 
-      pairs.push(Pair {
-        duplicate_id: newer.id,
-        duplicate: newer.details,
-        kept_id: older.id,
-        kept: older.details,
-      })
-    }
+    pairs.push(Pair {
+      duplicate_id: newer.id,
+      duplicate: newer.details,
+      kept_id: older.id,
+      kept: older.details,
+    })
   }
 
   pairs
