@@ -104,3 +104,28 @@ test "the age of her ticks is that of the latest" {
     expect not tab.has_text(css("main"), "If this is another truck")
   })
 }
+
+test "she's warned of yesterday's ticks on a screen that was left open" {
+  play(() => {
+    ann = mechanic("ann")
+    tab = ann.open_tab("/symptoms/{add_smoke(ann).id}")
+    tab.click("Ruled out: Blocked filter")
+    wait(12h + 5m)
+    expect tab.has_text(css("main"), "If this is another truck")
+  })
+}
+
+test "taking off one of yesterday's ticks doesn't make the others new" {
+  play(() => {
+    ann = mechanic("ann")
+    smoke = add_smoke(ann)
+    for cause in [smoke.filter, smoke.hose] {
+      ann.send(Server.checklists.set_ruled_out(cause, true))
+    }
+
+    wait(12h + 5m)
+    tab = ann.open_tab("/symptoms/{smoke.id}")
+    tab.click("Ruled out: Split hose")
+    expect tab.has_text(css("main"), "If this is another truck")
+  })
+}
