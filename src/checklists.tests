@@ -1,3 +1,4 @@
+import random
 import test_tabs { css }
 import server/scenarios { becomes_true, kill, start, wait }
 import ./main { play }
@@ -127,5 +128,33 @@ test "taking off one of yesterday's ticks doesn't make the others new" {
     tab = ann.open_tab("/symptoms/{smoke.id}")
     tab.click("Ruled out: Split hose")
     expect tab.has_text(css("main"), "If this is another truck")
+  })
+}
+
+test "whatever she does, the list warns just when it has ticks and she has made none for 12 hours" {
+  set_time_limit(5m)
+  play(() => {
+    ann = mechanic("ann")
+    tab = ann.open_tab("/symptoms/{add_smoke(ann).id}")
+    var dice = random.new(each(1, 2, 3)), ticked = [false; 3], hours_since_tick = 0
+    for _ in 0..30 {
+      match dice.below(8) {
+        0..=3 => {
+          at = dice.below(3)
+          tab.click("Ruled out: {["Blocked filter", "Split hose", "Worn turbo"][at]}")
+          ticked[at] = not ticked[at]
+          if ticked[at] { hours_since_tick = 0 }
+        }
+        4 => tab.reload()
+        else => {
+          wait(7h)
+          hours_since_tick += 7
+        }
+      }
+
+      wait(1s)
+      expect tab.has_text(css("main"), "If this is another truck")
+        == (ticked.has(true) and hours_since_tick > 12)
+    }
   })
 }
