@@ -65,14 +65,16 @@ export mutation set_ruled_out(
   is_ruled_out: Bool,
 ) {
   symptom_id = access.cause(db, cause_id).symptom_id
-  earlier = access.checklist(db, user, symptom_id)?.ruled_out else []
-  var ticked = earlier.filter(id => db.kept_cause(id) != db.kept_cause(cause_id))
+  earlier = access.checklist(db, user, symptom_id)
+    else Checklist { ruled_out: [], ticked_at: tx.now }
+  var ticked = earlier.ruled_out.filter(id => db.kept_cause(id) != db.kept_cause(cause_id))
   if is_ruled_out { ticked.push(cause_id) }
 
   if ticked.is_empty() {
     db.checklists.remove((user.id, symptom_id))
   } else {
-    checklist = Checklist { ruled_out: ticked, ticked_at: tx.now }
+    ticked_at = if is_ruled_out { tx.now } else { earlier.ticked_at }
+    checklist = Checklist { ruled_out: ticked, ticked_at }
     db.checklists.put((user.id, symptom_id), Private(user.id, checklist))
   }
 }

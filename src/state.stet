@@ -145,7 +145,7 @@ proof fn size_is_total_credit(
 
 // ## Ticks
 
-// `ruled_out` has the ids of causes, and `ticked_at` is when it last changed.
+// `ruled_out` has the ids of causes, and `ticked_at` is when one was last added.
 pub data Checklist { ruled_out: List<Text>, ticked_at: Moment }
 
 // ## The store

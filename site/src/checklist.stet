@@ -54,8 +54,16 @@ fn stage_of(cause: RankedCause, left: [RankedCause]) -> Stage {
 }
 
 view Summary(symptom_id: Str, total: Int, left: List<RankedCause>, ticked_at: Moment?) {
-  var opened_at = Clock.now()
+  var now = Clock.now()
   live minutes = left.sum(it => it.details.minutes)
+
+  // A workshop's tablet may stay on this screen overnight.
+  task follow_the_clock {
+    loop {
+      await sleep(1m)
+      @now = Clock.now()
+    }
+  }
 
   <div class="summary">
     <p class="progress">
@@ -77,7 +85,7 @@ view Summary(symptom_id: Str, total: Int, left: List<RankedCause>, ticked_at: Mo
     </button>
     <progress aria-label="Ruled out" max={total} value={total - left.size}></progress>
   </div>
-  if ticked_at is some(at) and @opened_at - at > longest_shift {
+  if ticked_at is some(at) and @now - at > longest_shift {
     <p class="alert warning">
       <span>
         "You made these ticks "
