@@ -60,6 +60,15 @@ test "a symptom is only in the book once, however it's typed" with test_tabs {
   })
 }
 
+test "a second space between its words doesn't make a new symptom" {
+  play(() => {
+    ann = mechanic("ann")
+    _ = add_symptom(ann, "Black smoke")
+    expect add_symptom(ann, "Black  smoke") fails e
+      and e.message == "That symptom is already in the book."
+  })
+}
+
 test "a stranger can't read the book or add to it" {
   play(() => {
     expect anonymous().send(Server.symptoms.list()) fails e and e.kind is :signed_out
