@@ -1,7 +1,9 @@
+import random
 import test_tabs { css }
 import server/scenarios { anonymous }
 import ./main { play }
-import ./workshop { add_symptom, mechanic }
+import ./state { CauseDetails, Title }
+import ./workshop { add_cause, add_smoke, add_symptom, mechanic }
 
 with scenarios
 
@@ -66,6 +68,55 @@ test "a second space between its words doesn't make a new symptom" {
     _ = add_symptom(ann, "Black smoke")
     expect add_symptom(ann, "Black  smoke") fails e
       and e.message == "That symptom is already in the book."
+  })
+}
+
+// Changes a title only in ways that a reader can't see, or in case.
+fn respelled(title: Str, edit dice: random.Rng) -> Title {
+  gaps = [" ", "  ", "\u{a0}", " \t", "\n", "\u{202f}", " \u{200b} "]
+  unseen = ["", "", "", "", "\u{ad}", "\u{200b}", "\u{200e}", "\u{feff}"]
+  var spelling = " ".repeat(dice.below(2))
+  for char in title.chars {
+    spelling += if char == ' ' {
+      gaps[dice.below(gaps.size)]
+    } else {
+      ["{char}", unicode.upper("{char}")][dice.below(2)]
+    }
+
+    spelling += unseen[dice.below(unseen.size)]
+  }
+
+  Title.of(spelling) else never
+}
+
+test "no symptom or cause is given a name that reads like another's, but each may respell its own" {
+  play(() => {
+    ann = mechanic("ann")
+    smoke = add_smoke(ann)
+    leak = add_symptom(ann, "Leak")
+    var dice = random.new(1)
+    var own_symptom = SymptomDetails { title: "Leak", system: :engine }
+    var own_cause = CauseDetails { title: "Worn turbo", minutes: 30 }
+    for _ in 0..30 {
+      symptom = SymptomDetails { ..own_symptom, title: respelled("Black smoke", edit dice) }
+      expect ann.send(Server.symptoms.add(symptom)) fails e and e.message.contains("already in")
+      expect ann.send(Server.symptoms.update(leak, Edit.of(own_symptom, symptom))) fails e
+        and e.message.contains("already in")
+
+      cause = CauseDetails { ..own_cause, title: respelled("Split hose", edit dice) }
+      expect ann.send(Server.causes.add(smoke.id, cause)) fails e
+        and e.message.contains("already on")
+      expect ann.send(Server.causes.update(smoke.turbo, Edit.of(own_cause, cause))) fails e
+        and e.message.contains("already on")
+
+      new_symptom = SymptomDetails { ..own_symptom, title: respelled("Leak", edit dice) }
+      own_symptom = ann.send(Server.symptoms.update(leak, Edit.of(own_symptom, new_symptom)))
+      new_cause = CauseDetails { ..own_cause, title: respelled("Worn turbo", edit dice) }
+      own_cause = ann.send(Server.causes.update(smoke.turbo, Edit.of(own_cause, new_cause)))
+    }
+
+    // A difference that a reader can see still counts.
+    _ = (add_cause(ann, smoke.id, "Pin 1 2", 5), add_cause(ann, smoke.id, "Pin 12", 5))
   })
 }
 
