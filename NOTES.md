@@ -30,7 +30,7 @@ Repairs:
 ## Other rules
 - Job numbers are compared without case, spaces, leading zeros or punctuation, except that punctuation between two numbers keeps them apart. So "j 04471" is J-4471, but 4471/2 isn't 44712. One needs a digit, has up to 30 characters, and has only unaccented letters, digits, spaces and `- / . # _`.
 - A check takes from 1 to 1,440 whole minutes. If two causes have the same repairs and minutes, the older is first.
-- Two symptoms can't have the same name, and nor can two causes of one symptom. Case doesn't count.
+- Two symptoms can't have the same name, and nor can two causes of one symptom. Case doesn't count, and nor do extra spaces or characters that can't be seen.
 - A mechanic has one set of ticks for each symptom. They last until she records a repair for that symptom or starts afresh, and 12 hours after she last made one, the list warns that they may be from another truck. Ticks never change the order.
 - A foreman can load five example symptoms into an empty book. They come with no repairs.
 - A mechanic can take back her own report, unless a foreman has ruled on it. A job with no ruling then counts for the earliest report that's left, or leaves the book if there's none.

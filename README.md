@@ -53,7 +53,7 @@ Everything else is. That includes:
 - That an older cause has a lower id.
 - That a stranger is refused by every export but those for joining, signing in and resetting a password, and who may invite or disable whom.
 - How ticks follow a merge and when they're cleared, and that no other reply gives away a colleague's.
-- That names are unique, the book's cards, the log, the desk and the whole page.
+- That symptoms and a symptom's causes have different names, the book's cards, the log, the desk and the whole page.
 
 Long random runs compare the book with a plain model, over two symptoms, with ticks, retiring, edited minutes, refusals and restarts. Other tests try stale screens, people acting at once, lost replies and crashes. test/large_book.py runs the built server with 12,000 repairs.
 

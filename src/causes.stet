@@ -1,11 +1,10 @@
 // A symptom's possible causes, which any mechanic can add and edit.
 import calls { Edit }
-import unicode
 import server/backend { Tx, User }
 import ../share/ranking { Candidate }
 import ./access
 import ./account
-import ./state { Cause, State, counted }
+import ./state { Cause, State, counted, title_key }
 
 pub type CauseDetails = state.CauseDetails
 
@@ -135,8 +134,8 @@ export mutation add(
   details: CauseDetails,
 ) -> Text {
   _ = access.listed_symptom(db, symptom_id)
-  check_title_is_free(db, symptom_id, details.title)
   id = tx.new_id()
+  check_title_is_free(db, symptom_id, id, details.title)
   db.causes.insert(id, Cause { symptom_id, details, editor_id: user.id, edited_at: tx.now })
   id
 }
@@ -151,18 +150,19 @@ export mutation update(
   cause = access.listed_cause(db, id)
   details = change.over(cause.details)
   if details == cause.details { return details }
-  if unicode.name_key(details.title) != unicode.name_key(cause.details.title) {
-    check_title_is_free(db, cause.symptom_id, details.title)
+  if details.title != cause.details.title {
+    check_title_is_free(db, cause.symptom_id, id, details.title)
   }
 
   db.causes.put(id, Cause { ..cause, details, editor_id: user.id, edited_at: tx.now })
   details
 }
 
-fn check_title_is_free(db: State, symptom_id: Str, title: Str) {
+fn check_title_is_free(db: State, symptom_id: Str, id: Str, title: Str) {
+  wanted = title_key(title)
   for row in db.causes.all_with_key(it => it.symptom, symptom_id) {
     cause = row.value()
-    if unicode.name_key(cause.details.title) != unicode.name_key(title) { continue }
+    if row.key() == id or title_key(cause.details.title) != wanted { continue }
     fail calls.invalid(
       "That cause is already on this list{whereabouts(db, cause)}.",
       field: "title",

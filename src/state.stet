@@ -21,6 +21,16 @@ pub type Title = Text
   where not unicode.trim(it).is_empty() and it.char_count() <= 120,
     "Enter up to 120 characters, and not just spaces."
 
+// Titles have the same key if they differ only in case, or in what a page doesn't draw.
+pub fn title_key(title: Str) -> Text {
+  var drawn = ""
+  for char in title.chars {
+    if not unicode.is_default_ignorable(char) { drawn.push_char(char) }
+  }
+
+  unicode.name_key(unicode.words(drawn).join(" "))
+}
+
 pub type Note = Text where it.char_count() <= 4_000, "Keep this to 4,000 characters."
 
 // ## Symptoms
@@ -32,6 +42,7 @@ pub data SymptomIndexes { title: store.Index<Text> }
 
 pub SymptomIndexes is store.Indexes<Text, Symptom> {
   fn add_keys(edit self, _id: Text, symptom: Symptom) {
+    // This isn't `title_key`, since a book that already had such twins then wouldn't start.
     @title.add_unique(unicode.name_key(symptom.details.title))
   }
 }

@@ -1,11 +1,10 @@
 // The book's symptoms, which any mechanic can add and edit.
 import calls { Edit }
-import unicode
 import extra/text_order
 import server/backend { Tx }
 import ./access
 import ./causes
-import ./state { State, Symptom }
+import ./state { State, Symptom, title_key }
 
 pub type SymptomDetails = state.SymptomDetails
 
@@ -50,17 +49,20 @@ export mutation add(edit db: State, edit tx: Tx, details: SymptomDetails) -> Tex
 }
 
 export mutation update(edit db: State, id: Text, change: Edit<SymptomDetails>) -> SymptomDetails {
-  var symptom = access.symptom(db, id)
-  symptom.details = change.over(symptom.details)
-  check_title_is_free(db, id, symptom.details.title)
-  db.symptoms.put(id, symptom)
-  symptom.details
+  symptom = access.symptom(db, id)
+  details = change.over(symptom.details)
+  if details.title != symptom.details.title { check_title_is_free(db, id, details.title) }
+  db.symptoms.put(id, Symptom { ..symptom, details })
+  details
 }
 
 // Two entries for one symptom would each learn from only half of its repairs.
 fn check_title_is_free(db: State, id: Str, title: Str) {
-  (other_id, other) = db.symptoms.find(it => it.title, unicode.name_key(title)) else return
-  if other_id == id { return }
-  whereabouts = if other.is_retired { ", but has been retired" } else { "" }
-  fail calls.invalid("That symptom is already in the book{whereabouts}.", field: "title")
+  wanted = title_key(title)
+  for row in db.symptoms.all() {
+    other = row.value()
+    if row.key() == id or title_key(other.details.title) != wanted { continue }
+    whereabouts = if other.is_retired { ", but has been retired" } else { "" }
+    fail calls.invalid("That symptom is already in the book{whereabouts}.", field: "title")
+  }
 }

@@ -1,5 +1,6 @@
 import random
 import test_tabs { css }
+import unicode
 import server/scenarios { anonymous }
 import ./main { play }
 import ./state { CauseDetails, Title }
