@@ -2,10 +2,12 @@ import tasks
 import test_tabs { css }
 import server/scenarios { wait }
 import ./main { play }
+import ./merges
 import ./repair_log
 import ./repairs { record_by_form }
 import ./workshop {
-  add_cause, add_smoke, add_symptom, foreman, mechanic, record, seen_job, strike_job, tally,
+  add_cause, add_smoke, add_symptom, foreman, mechanic, merge_causes, record, seen_job, strike_job,
+  tally,
 }
 
 with scenarios, test_tabs
@@ -70,6 +72,21 @@ test "the foreman settles a disagreement, and the job still counts once" {
     expect tally(ann, leak) == "Seal 1"
     expect fay.send(Server.rulings.uphold(seen_job(fay, "7"), smoke.turbo)) fails e
       and e.message == "Nobody has reported that cause for this job."
+  })
+}
+
+test "a ruling names the cause on its button, though a duplicate of it was reported first" {
+  play(() => {
+    fay = foreman("fay")
+    smoke = add_smoke(fay)
+    pipe = add_cause(fay, smoke.id, "Boost pipe", 20)
+    _ = (record(fay, smoke.turbo, "7"), record(fay, pipe, "7"), record(fay, smoke.hose, "7"))
+    merge_causes(fay, pipe, smoke.hose)
+    tab = fay.open_tab("/repairs/7")
+    tab.click("Count it as Split hose")
+    expect tab.texts(css(".rulings p")) == ["fay counted it as: Split hose"]
+    fay.send(Server.merges.separate(pipe))
+    expect tally(fay, smoke.id) == "Blocked filter 0, Split hose 1, Boost pipe 0, Worn turbo 0"
   })
 }
 
