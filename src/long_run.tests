@@ -173,6 +173,23 @@ fn Run.compare(self) {
   for mechanic in 0..@crew.size { @compare_ticks(mechanic) }
 }
 
+// The foreman gets one button for each cause on a list that the job could count for. It begins with
+// the name of the cause that her ruling would name, which is the listed one if that was reported.
+fn Run.compare_choices(self, job: Int) {
+  reported = @jobs[job].reports.map(it => it.cause)
+  if reported.is_empty() { return }
+
+  var homes = List<Int>()
+  for choice in @boss.send(Server.repair_log.one("J-{job}")).choices {
+    cause = @checks.find_where(it => it.id == choice.cause_id) else never
+    expect reported.has(cause) and choice.title.starts_with(title_of(cause))
+    expect cause == @home(cause) or not reported.has(@home(cause))
+    homes.push(@home(cause))
+  }
+
+  expect Set.of(homes).size == homes.size and reported.all(cause => homes.has(@home(cause)))
+}
+
 fn Run.compare_ticks(self, mechanic: Int) {
   var started = List<Text>()
   for symptom, fault in @faults {
@@ -394,6 +411,7 @@ test "the book agrees with a plain model after every step, and after a restart" 
       for _ in 0..300 {
         run.take_a_step(edit dice)
         run.compare()
+        run.compare_choices(dice.below(job_count))
       }
 
       kill()
