@@ -107,16 +107,33 @@ fn choices(db: State, repair: Repair) -> List<Choice> {
   for report in repair.reports {
     kept_id = db.kept_cause(report.cause_id)
     if found.any(it => db.kept_cause(it.cause_id) == kept_id) { continue }
-    cause_id = if kept_id == repair.cause_id { repair.named_cause() } else { report.cause_id }
-    found.push(Choice { cause_id, title: choice_title(db, repair, kept_id) })
+
+    // This is the one that would get the repair if they were separated again.
+    cause_id = if repair.reports.any(it => it.cause_id == kept_id) {
+      kept_id
+    } else if kept_id == repair.cause_id {
+      repair.named_cause()
+    } else {
+      report.cause_id
+    }
+
+    found.push(Choice { cause_id, title: choice_title(db, repair, cause_id) })
   }
 
   found
 }
 
-// Two symptoms can have causes of the same name, so one from elsewhere says where it's from.
 fn choice_title(db: State, repair: Repair, cause_id: Str) -> Text {
   cause = access.cause(db, cause_id)
-  if cause.symptom_id == repair.symptom_id { return cause.details.title }
-  "{cause.details.title} ({access.symptom(db, cause.symptom_id).details.title})"
+  var title: Text = cause.details.title
+  if cause.merged_into is some(kept_id) {
+    title += ", merged into {access.cause(db, kept_id).details.title}"
+  }
+
+  // Two symptoms can have causes of the same name, so one from elsewhere says where it's from.
+  if cause.symptom_id != repair.symptom_id {
+    title += " ({access.symptom(db, cause.symptom_id).details.title})"
+  }
+
+  title
 }
