@@ -90,6 +90,18 @@ test "a ruling names the cause on its button, though a duplicate of it was repor
   })
 }
 
+test "on a phone, the foreman can read the whole of each cause that she may choose" {
+  play(() => {
+    fay = foreman("fay")
+    smoke = add_smoke(fay)
+    pipe = add_cause(fay, smoke.id, "Split or loose hose between the turbo and the intercooler", 20)
+    _ = (record(fay, smoke.turbo, "7"), record(fay, pipe, "7"))
+    tab = fay.open_tab("/repairs/7")
+    tab.resize(390, 800)
+    expect not tab.overflows_horizontally(css("main"))
+  })
+}
+
 test "a foreman can't rule without seeing a report or a ruling that has come since" {
   play(() => {
     (ann, fay) = (mechanic("ann"), foreman("fay"))
