@@ -1,8 +1,12 @@
 // Scenes run the real main on a simulated network, disk and clock.
 import test_tabs
 import server/scenarios
+import ../share/jobs { JobNumber, Truck }
 import ./account { joined }  // so that stet eval has it
-import ./workshop { add_smoke, foreman, record }
+import ./checklists
+import ./retiring
+import ./state { Title }
+import ./workshop { add_cause, add_smoke, add_symptom, foreman, merge_causes, record }
 
 // Starts the server and runs a scene. Put any settings that the server needs here, as in "LIMIT=5".
 pub fn play(scene: fn()) {
@@ -24,5 +28,40 @@ test "a foreman who presses things at random never breaks the page" with scenari
     smoke = add_smoke(fay)
     _ = (record(fay, smoke.hose, "1"), record(fay, smoke.turbo, "1"))
     fay.open_tab(each("/symptoms/{smoke.id}", "/repairs/1")).run_random_steps(60)
+  })
+}
+
+// Gives a name that's as long as it may be, and isn't the same as one with another `first`.
+fn longest(first: Str, word: Str) -> Title {
+  Title.of("{first} {word.repeat(120)}".first_bytes(120)) else never
+}
+
+test "every screen fits a phone, however long the names are" with scenarios, test_tabs {
+  set_time_limit(5m)
+  play(() => {
+    (fay, word) = (foreman("fay"), each("hose ", "hose"))
+    symptom = add_symptom(fay, longest("A", word))
+    ids = ["B", "C", "D", "E"].map(first => add_cause(fay, symptom, longest(first, word), 1_440))
+    (job, truck) = (JobNumber.of("4".repeat(30)) else never, Truck.of("W".repeat(20)) else never)
+    _ = (record(fay, ids[0], job, truck), record(fay, ids[1], "5", truck))
+    _ = record(fay, ids[2], "5")
+    merge_causes(fay, ids[2], ids[0])
+    fay.send(Server.retiring.set_cause(ids[3], true))
+    fay.send(Server.checklists.set_ruled_out(ids[0], true))
+
+    tab = fay.open_tab("/")
+    tab.resize(390, 800)
+    for path in [
+      "/",
+      "/symptoms/{symptom}",
+      "/repairs",
+      "/repairs/5",
+      "/desk",
+      "/people",
+      "/account",
+    ] {
+      tab.visit(path)
+      expect (path, tab.overflows_horizontally(test_tabs.css("main"))) == (path, false)
+    }
   })
 }
