@@ -5,7 +5,7 @@
 
 :root { --font-size: 16px; --spacing: 4.5px; --radius: .5rem }
 body { min-height: 100dvh; background: light-dark(#f1f4f8, #0f1114) }
-h1, h2, h3, p, dd { overflow-wrap: anywhere }
+h1, h2, h3, p, dd, li, strong, small { overflow-wrap: anywhere }
 h1 { font-weight: 750 }
 
 .shell > header { background: #1b2129; color: var(--foreground); border-bottom: 3px solid #f59e0b }
@@ -30,6 +30,8 @@ h1 { font-weight: 750 }
 .list small { white-space: normal }
 .written { white-space: pre-line }
 .back { display: flex; width: fit-content; align-items: center; gap: .25rem; color: var(--muted-foreground); text-decoration: none }
+/* For a button whose label has something that people typed, which may be wider than a phone. */
+.wraps { max-width: 100%; height: auto; padding-block: .35rem; white-space: normal; overflow-wrap: anywhere; text-align: start }
 .form-dialog { width: 36rem }
 .form-dialog textarea { min-height: 5rem }
 .pair { --column-width: 11rem; --gap: 1rem }

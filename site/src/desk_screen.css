@@ -2,6 +2,7 @@
 .pile > p { margin: .25rem 0 .5rem }
 .pile li { flex-wrap: wrap }
 .pile li > div { flex: 1 1 16rem }
+.pile li > .row { flex-wrap: wrap; max-width: 100% }
 .pile small { display: block }
 
 .pile .lookalike { display: grid; justify-items: start; grid-template-columns: 1fr; gap: .5rem }

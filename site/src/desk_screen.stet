@@ -92,7 +92,7 @@ view ComebackRow(comeback: Comeback) {
         "It held"
       </button>
       <button
-        class="danger"
+        class="danger wraps"
         aria-label="Strike job {@earlier.number}"
         on.click={@is_striking = true}
       >

@@ -14,6 +14,7 @@ pub view RulingButtons(file: RepairFile) {
   <div class="row">
     for choice in file.choices if @is_struck or file.choices.size > 1 {
       <button
+        class="wraps"
         on.click={
           await Server.rulings.uphold(@decision.seen, choice.cause_id)
           toasts.show("Job {file.summary.number} counts for “{choice.title}”.", kind: :success)
