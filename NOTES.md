@@ -2,9 +2,16 @@
 
 ## Open questions
 - **Can one job have two faults?** The brief says that a job number counts once, so it counts once in the whole book, and not once for each symptom. A second fault on the same job card is recorded under a number of its own, such as 4471/2.
-- **Do the firm's job numbers have a prefix that people leave off?** Letters are taken to matter, so 4471 and J-4471 are two jobs, and would both count.
+- **Do the firm's job numbers have a prefix that people leave off?** Letters are taken to matter, so 4471 and J-4471 are two jobs, and would both count. So would 4471 and 4471/1.
+- **Do job numbers have two parts, such as 24-0451?** A space doesn't keep numbers apart, so "24 0451" is 240451, and counts as well as 24-0451. If a space did, "44 71" would count as well as 4471.
 - **Which cause counts when two reports of a job disagree?** The brief doesn't say. The first report stands until the foreman picks one.
 - **Can causes of different symptoms be merged?** They can't, since that would take repairs away from one symptom's list. Nor can two symptoms, though a foreman can retire one.
+- **May any mechanic rewrite a cause that has repairs?** She may, and the old wording isn't kept. If she renames it to another fault, its repairs count for that. The alternative is to keep a history, or to leave such renaming to a foreman.
+- **May two people show the same name?** They may, so a mechanic who takes a colleague's name has her reports shown under it. The alternative is unique names, or names that only a foreman sets.
+- **Should undoing a merge also undo what it carried along?** If A is merged into B and then B into C, separating B leaves A and its repairs with C, until A is separated too. The alternative is to remember that A came with B.
+- **How are trucks written?** Only case, accents, spaces and hyphens are ignored. So the desk misses that "Unit 07" is "Unit 7" or "#12" is "12", and takes 1-12 and 11-2, or every "n/a", for one truck. The alternative is to pick from a list of the fleet.
+- **Does a new tick vouch for older ones?** It does, so one tick on today's truck ends the warning about yesterday's. The alternative is to warn until she starts afresh.
+- **May a comeback go unanswered?** It leaves the desk with no notice once 1,000 newer repairs are in, and its repair goes on counting.
 
 ## Rules that always hold
 Who may do what:

@@ -23,8 +23,8 @@ For every mutation, including any that's added later:
 - Only a foreman or an admin strikes or rules on a repair, merges or separates causes, or retires something.
 - Nobody adds, changes or removes someone else's report, or changes someone else's ticks.
 - No report gets ahead of an earlier one, and one that has been ruled on stays as it is. A mechanic can't change which cause a job names, or whether it's struck, except by taking back its first report while that's her own and there's no ruling.
-- A ruling is in its foreman's own name, and settles just the reports that are there. It names a reported cause, or the one that already stood.
-- No symptom, cause or ruling is erased.
+- A ruling is in its foreman's own name, and covers just the reports that are there. It names a reported cause, or the one that already stood.
+- No symptom, cause or ruling is erased, though anyone may rewrite a symptom's or a cause's wording.
 - A repair is saved under its job number's key, so each key has one repair.
 - A merge or a separation adds no repair and removes none, and changes only which cause one counts for.
 - The book stays consistent. Each repair counts for the cause that its last ruling names, or else its first report, or for the one that cause is merged into. A merge leads straight to an unmerged cause of the same symptom, and no cause's symptom or report's cause is missing.
@@ -51,11 +51,12 @@ The proofs are about changes, and some suppose that the book was consistent befo
 Everything else is. That includes:
 - That all spellings of a job number get one key, and different numbers don't. The tests draw spellings by the rule in NOTES.md, and compare every text of up to five characters from a small alphabet with a plain version.
 - That an older cause has a lower id.
+- That a second report of a job is saved, that a disagreement or a comeback reaches the foreman, and which cause each of her buttons rules for.
 - That a stranger is refused by every export but those for joining, signing in and resetting a password, and who may invite or disable whom.
 - How ticks follow a merge and when they're cleared, and that no other reply gives away a colleague's.
 - That symptoms and a symptom's causes have different names, the book's cards, the log, the desk and the whole page.
 
-Long random runs compare the book with a plain model, over two symptoms, with ticks, retiring, edited minutes, refusals and restarts. Other tests try stale screens, people acting at once, lost replies and crashes. test/large_book.py runs the built server with 12,000 repairs.
+Long random runs compare the book with a plain model, over two symptoms, with ticks, comebacks, retiring, edited minutes, refusals and restarts. Other tests try stale screens, people acting at once, lost replies and crashes. test/large_book.py runs the built server with 12,000 repairs.
 
 ## Where things are
 - src/ is the server. Start with state.stet and repair.stet for the data, and rules.stet and access.stet for what's allowed. Most other files have one feature's exports, with its scenes in the .tests file beside it.
