@@ -2,8 +2,6 @@
 
 ## Open questions
 - **Can one job have two faults?** The brief says that a job number counts once, so it counts once in the whole book, and not once for each symptom. A second fault on the same job card is recorded under a number of its own, such as 4471/2.
-- **Do the firm's job numbers have a prefix that people leave off?** Letters are taken to matter, so 4471 and J-4471 are two jobs, and would both count. So would 4471 and 4471/1.
-- **Do job numbers have two parts, such as 24-0451?** A space doesn't keep numbers apart, so "24 0451" is 240451, and counts as well as 24-0451. If a space did, "44 71" would count as well as 4471.
 - **Which cause counts when two reports of a job disagree?** The brief doesn't say. The first report stands until the foreman picks one.
 - **Can causes of different symptoms be merged?** They can't, since that would take repairs away from one symptom's list. Nor can two symptoms, though a foreman can retire one.
 - **May any mechanic rewrite a cause that has repairs?** She may, and the old wording isn't kept. If she renames it to another fault, its repairs count for that. The alternative is to keep a history, or to leave such renaming to a foreman.
@@ -28,6 +26,7 @@ The order of the checks:
 
 Repairs:
 - A job number counts once, however many people report it.
+- A new number that has another job's digits doesn't count until the mechanic says that it's a different job.
 - A job's reports stay in the order that they came in, and one that a foreman has ruled on stays for good.
 - A struck repair doesn't count, and reporting its job again doesn't bring it back.
 - A job counts for the cause that its last ruling names, or else its first report, or for the one that cause is merged into.
@@ -36,6 +35,8 @@ Repairs:
 
 ## Other rules
 - Job numbers are compared without case, spaces, leading zeros or punctuation, except that punctuation between two numbers keeps them apart. So "j 04471" is J-4471, but 4471/2 isn't 44712. One needs a digit, has up to 30 characters, and has only unaccented letters, digits, spaces and `- / . # _`.
+- If a new number has the same digits in the same order as a job's number as the book shows it, ignoring all else and zeros at the start, nothing is saved until she answers. Struck jobs and other symptoms' count too. She's shown the latest five, and picks one, whose report hers then is, or says that hers is different.
+- She's asked again if another such job comes in before she says that hers is different. If the job that she picks has been taken back meanwhile, her number is treated as if she had just sent it.
 - A check takes from 1 to 1,440 whole minutes. If two causes have the same repairs and minutes, the older is first.
 - Two symptoms can't have the same name, and nor can two causes of one symptom. Case doesn't count, and nor do extra spaces or characters that can't be seen.
 - A mechanic has one set of ticks for each symptom. They last until she records a repair for that symptom or starts afresh, and 12 hours after she last made one, the list warns that they may be from another truck. Ticks never change the order.

@@ -4,6 +4,9 @@ A truck workshop's fault book. Each symptom lists its possible causes, ranked by
 
 A foreman merges duplicate causes and strikes repairs that didn't hold, and can undo either. The foreman's desk gathers reports that disagree, trucks that came back, and causes that look like duplicates. NOTES.md has the rules and the open questions.
 
+## Limits
+- A mechanic is asked whether 4471 is the book's J-4471, or "24 0451" its 24-0451, because their digits are the same. Numbers whose digits differ aren't matched, so 4471/1 counts as well as 4471, with no question.
+
 ## Starting it
 It's written in Stet, and its tests and `stet run --watch` need Node 22.15 or later.
 
@@ -35,7 +38,7 @@ The list that the server sends for a symptom:
 - It's in the order of the rule above. None comes after one that's worse in repairs or minutes and no better in the other. Of two that are equal in both, the one with the lower id is first.
 
 What each of these does to every cause's count, and just when it's accepted from someone who may call it:
-- **Recording a repair** adds one to its cause if the job is new, and otherwise changes no count. It's accepted if the cause, or the one that it's merged into, is on the list of a symptom that isn't retired.
+- **Recording a repair** adds one to its cause if the job is new, and otherwise changes no count. It's accepted if the cause, or the one that it's merged into, is on the list of a symptom that isn't retired, and she needn't be asked about its number. She's only asked about a new number that has some job's digits, and such a number makes no new job unless she says that it's different. If she picks one of those jobs, the report goes to it.
 - **Taking back a report** changes a count only if it was the job's first. The job then goes to the second report's cause, or stops counting if there's none. It's accepted if the report is her own and hasn't been ruled on.
 - **A strike** makes the job count for nothing, and **an uphold** makes it count once, for the chosen cause or the one that it's merged into. They're accepted if the job is as the foreman saw it, and for an uphold, if someone reported that cause.
 - **Saying that a repair held** changes no count. When it's accepted is only tested.
@@ -50,6 +53,7 @@ The proofs are about changes, and some suppose that the book was consistent befo
 ## What's only tested
 Everything else is. That includes:
 - That all spellings of a job number get one key, and different numbers don't. The tests draw spellings by the rule in NOTES.md, and compare every text of up to five characters from a small alphabet with a plain version.
+- Which digits a number has, that she's shown the latest five jobs that have them, and that "different" is accepted just when she was shown those.
 - That an older cause has a lower id.
 - That a second report of a job is saved, that a disagreement or a comeback reaches the foreman, and which cause each of her buttons rules for.
 - That a stranger is refused by every export but those for joining, signing in and resetting a password, and who may invite or disable whom.

@@ -42,5 +42,19 @@ fn begins_part(parts: [Text], byte: u8, is_parted: Bool) -> Bool {
   if byte.is_digit() { is_parted or not previous.is_digit() } else { previous.is_digit() }
 }
 
+// A number's digits, without any zeros at the start. Two that have the same may be one job, as
+// "24-0451" and "No. 24 0451" may, though their keys differ.
+pub fn job_digits(number: Str) -> Text {
+  var digits = ""
+  for byte in number.bytes {
+    if byte is '1'..='9' or (byte == '0' and not digits.is_empty()) { digits.push(byte) }
+  }
+
+  digits
+}
+
+// The code of a refusal that asks whether a report is of such a job.
+pub const similar_job_code = "similar_job"
+
 // "Unit 12" and "unit-12" are one truck.
 pub fn truck_key(truck: Str) -> Text { text_search.fold(truck).replace(" ", "").replace("-", "") }

@@ -7,6 +7,11 @@ expect job_key("44712") == "44712"
 expect job_key("000") == "0"
 expect job_key("4471a") == "4471-A"
 
+expect job_digits(each("4471", "J-4471", "No. 04471", "0-0 44/71b")) == "4471"
+expect job_digits(each("24-0451", "24 0451")) == "240451"
+expect job_digits("4471/1") == "44711"
+expect job_digits("J-0") == job_digits("000")
+
 expect is_job_number(each("7", "J-4471", "wo 12/3"))
 expect not is_job_number(each("", " ", "---", "none", "J–4471", "Ј4471", "4471\n", "1".repeat(31)))
 

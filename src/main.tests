@@ -4,6 +4,7 @@ import server/scenarios
 import ../share/jobs { JobNumber, Truck }
 import ./account { joined }  // so that stet eval has it
 import ./checklists
+import ./repairs { record_by_form }
 import ./retiring
 import ./state { Title }
 import ./workshop { add_cause, add_smoke, add_symptom, foreman, merge_causes, record }
@@ -63,5 +64,10 @@ test "every screen fits a phone, however long the names are" with scenarios, tes
       tab.visit(path)
       expect (path, tab.overflows_horizontally(test_tabs.css("main"))) == (path, false)
     }
+
+    tab.visit("/symptoms/{symptom}")
+    record_by_form(tab, longest("B", word), "J-5")
+    expect tab.is_visible("Mine is a different job")
+    expect not tab.overflows_horizontally(test_tabs.css("dialog"))
   })
 }

@@ -7,6 +7,7 @@ import ./access
 import ./account
 import ./repair { Repair, Report }
 import ./rules { is_consistent }
+import ./similar_jobs { Answer, job_meant }
 import ./state { State, counted, counted_without }
 
 pub type Note = state.Note
@@ -84,27 +85,43 @@ export mutation record(
   number: JobNumber,
   truck: Truck = "",
   note: Note = "",
+  answer: Answer = :not_given,
 ) -> Recorded {
-  spec is_new_job = not (old db).repairs.has(job_key(number))
+  spec meant = job_meant(old db, number, answer)
+  spec is_new_job = meant is some(key) and not (old db).repairs.has(key)
   spec credited = (old db).kept_cause(cause_id)
-  claim if is_consistent(old db) { succeeds == access.is_in_use(old db, credited) }
-  claim if succeeds { (result.outcome is :counted) == is_new_job }
+  claim if is_consistent(old db) {
+    succeeds == (access.is_in_use(old db, credited) and meant is not none)
+  }
+
+  claim if succeeds {
+    result.repair.job == meant and (result.outcome is :counted) == is_new_job
+  }
+
   claim if succeeds {
     every id: Text {
       counted(db, id) == counted(old db, id) + if is_new_job and id == credited { 1 } else { 0 }
     }
   }
 
-  is_new = not db.repairs.has(job_key(number))
+  // A report may name a cause that has just been merged. It then counts for the one that was kept.
+  kept_id = db.kept_cause(cause_id)
+  symptom_id = access.listed_cause(db, kept_id).symptom_id
+  job = job_meant(db, number, answer) else fail similar_jobs.question()
+  is_new = not db.repairs.has(job)
+
   report = Report { id: tx.new_id(), mechanic_id: user.id, cause_id, truck, note, at: tx.now }
-  repair = file_report(edit db, number, report)
+  var repair = db.repairs.get(job)
+    else Repair { number, symptom_id, cause_id: kept_id, reports: [report] }
+  repair.add_report(report)
+  db.repairs.put(job, repair)
 
   // She has found the fault, so her ticks mustn't carry over to the next truck.
-  db.checklists.remove((user.id, access.cause(db, cause_id).symptom_id))
+  db.checklists.remove((user.id, symptom_id))
 
   outcome: Outcome = if is_new {
     :counted
-  } else if repair.cause_id != db.kept_cause(cause_id) {
+  } else if repair.cause_id != kept_id {
     :disagrees
   } else if repair.is_struck() {
     :still_struck
@@ -112,28 +129,7 @@ export mutation record(
     :agrees
   }
 
-  Recorded { outcome, repair: summary(db, job_key(number), repair) }
-}
-
-// A report may name a cause that has just been merged. It then counts for the one that was kept.
-fn file_report(edit db: State, number: JobNumber, report: Report) -> Repair {
-  // A new job adds one to its cause. One that's in the book, struck or not, changes no count.
-  spec is_new = not (old db).repairs.has(job_key(number))
-  spec credited = (old db).kept_cause(report.cause_id)
-  claim if succeeds {
-    every id: Text {
-      counted(db, id) == counted(old db, id) + if is_new and id == credited { 1 } else { 0 }
-    }
-  }
-
-  cause_id = db.kept_cause(report.cause_id)
-  symptom_id = access.listed_cause(db, cause_id).symptom_id
-  job = job_key(number)
-  var repair = db.repairs.get(job) else Repair { number, symptom_id, cause_id, reports: [report] }
-
-  repair.add_report(report)
-  db.repairs.put(job, repair)
-  repair
+  Recorded { outcome, repair: summary(db, job, repair) }
 }
 
 // Takes back a report that was a mistake. Returns whether any other keeps the job in the book.

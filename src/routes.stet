@@ -15,6 +15,7 @@ import ./repairs
 import ./reset
 import ./retiring
 import ./rulings
+import ./similar_jobs
 import ./state { database }
 import ./symptoms
 
@@ -40,6 +41,7 @@ pub fn add(edit router: backend.Router) {
   reset.add_routes(edit router)
   retiring.add_routes(edit router)
   rulings.add_routes(edit router)
+  similar_jobs.add_routes(edit router)
   symptoms.add_routes(edit router)
   backend.add_sign_out(edit router, database)
   router.background(() => account_mail.send_codes(database))

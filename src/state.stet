@@ -5,7 +5,7 @@ import server/members
 import server/private_rows { Private }
 import server/saved_state
 import server/store
-import ../share/jobs { truck_key }
+import ../share/jobs { job_digits, truck_key }
 import ../share/ranking { Minutes }
 import ../share/systems { System }
 import ./access
@@ -89,6 +89,7 @@ pub fn State.are_told_apart(self, a: Str, b: Str) -> Bool {
 pub data RepairIndexes {
   cause: store.Index<Text>,
   confirmed: store.Index<Text>,  // By cause too, but without the repairs that are struck.
+  digits: store.Index<Text>,
   time: store.Index<Moment>,
   symptom_and_time: store.Index<(Text, Moment)>,
   visit: store.Index<(Text, Text, Moment)>,  // By symptom, truck and time.
@@ -99,6 +100,7 @@ pub RepairIndexes is store.Indexes<Text, Repair> {
   fn add_keys(edit self, _job: Text, repair: Repair) {
     @cause.add(repair.cause_id)
     if not repair.is_struck() { @confirmed.add(repair.cause_id) }
+    @digits.add(job_digits(repair.number))
 
     (at, truck) = (repair.recorded_at(), truck_key(repair.truck()))
     @time.add(at)
