@@ -1,11 +1,14 @@
 import tasks
 import test_tabs { css }
-import server/scenarios { becomes_true, wait }
+import server/scenarios { TestClient, becomes_true, wait }
+import ../share/jobs { JobNumber }
 import ./causes
 import ./checklists
 import ./main { play }
 import ./repair_log
 import ./repairs
+import ./state { Title }
+import ./symptoms
 import ./workshop {
   add_cause, add_smoke, add_symptom, foreman, mechanic, merge_causes, record, seen_pair, strike_job,
   tally,
@@ -45,6 +48,54 @@ test "a foreman merges a duplicate, as the preview said, and separates it again"
     tab.click("Also listed as “Boost pipe”")
     tab.click("Separate Boost pipe")
     expect tally(ann, smoke.id) == "Split hose 2, Blocked filter 0, Boost pipe 2, Worn turbo 0"
+  })
+}
+
+// Adds a cause that takes 10 minutes to check, and records this many new jobs for it.
+fn cause_with_repairs(user: TestClient, symptom_id: Str, title: Title, repairs: Int) -> Text {
+  (id, known) =
+    (add_cause(user, symptom_id, title, 10), user.send(Server.symptoms.one(symptom_id)).repairs)
+  for job in known..known + repairs {
+    expect record(user, id, JobNumber.of("{job}") else never) is :counted
+  }
+
+  id
+}
+
+// Gives a list with what's shown under each cause, as in "B 3 [A], C 4 []".
+fn outline(user: TestClient, symptom_id: Str) -> Text {
+  user.send(Server.causes.list(symptom_id))
+    .map(cause => {
+      "{cause.details.title} {cause.repairs} [{cause.duplicates.map(it => copy it.details.title).join(" ")}]"
+    })
+    .join(", ")
+}
+
+data Mistake { symptom: Text, twin: Text, hose: Text }
+
+// The twin is rightly merged into the hose, and then the hose into the filter by mistake.
+fn merge_by_mistake(fay: TestClient) -> Mistake {
+  symptom = add_symptom(fay, "Black smoke")
+  twin = cause_with_repairs(fay, symptom, "Hose split", 5)
+  hose = cause_with_repairs(fay, symptom, "Split boost hose", 1)
+  filter = cause_with_repairs(fay, symptom, "Blocked fuel filter", 2)
+  merge_causes(fay, twin, hose)
+  merge_causes(fay, hose, filter)
+  Mistake { symptom, twin, hose }
+}
+
+test "a separated cause brings back the duplicate that came with it" with test_tabs {
+  play(() => {
+    fay = foreman("fay")
+    mistake = merge_by_mistake(fay)
+    tab = fay.open_tab("/symptoms/{mistake.symptom}")
+    tab.click("Also listed as “Split boost hose”")
+    tab.click("Separate Split boost hose")
+    expect outline(fay, mistake.symptom)
+      == "Split boost hose 6 [Hose split], Blocked fuel filter 2 []"
+    expect tab.texts(css(".repairs")) == ["6 of 8 repairs", "2 of 8 repairs"]
+    expect tab.texts(css(".cause:first-child summary")) == ["Also listed as “Hose split”"]
+    expect tab.count(css(".duplicate")) == 1
   })
 }
 
