@@ -43,8 +43,14 @@ data Job {
 data Tick { mechanic: Int, cause: Int }
 data Fault { id: Text, is_retired: Bool = false }
 
-// `home` is the cause that this one is listed as.
-data Check { id: Text, symptom: Int, minutes: Minutes, home: Int, is_retired: Bool = false }
+// `parent` is the cause that a foreman merged this one into, which may have been merged since.
+data Check {
+  id: Text,
+  symptom: Int,
+  minutes: Minutes,
+  parent: Int? = none,
+  is_retired: Bool = false,
+}
 
 type Run {
   crew: List<TestClient>,
@@ -65,7 +71,8 @@ const most_causes = 10
 
 fn Job.answer(self) -> Int? { @ruled_cause else try @reports.first()?.cause }
 
-fn Run.home(self, cause: Int) -> Int { @checks[cause].home }
+// The cause that this one is listed as.
+fn Run.home(self, cause: Int) -> Int { @home(@checks[cause].parent else return cause) }
 
 fn Run.is_listed(self, cause: Int) -> Bool {
   @home(cause) == cause and not @checks[cause].is_retired
@@ -77,6 +84,15 @@ fn Run.is_in_use(self, cause: Int) -> Bool {
 
 fn Run.repairs(self, cause: Int) -> Int {
   @jobs.count(job => not job.is_struck and job.answer() is some(named) and @home(named) == cause)
+}
+
+fn Run.duplicates(self, cause: Int) -> List<Text> {
+  var ids = List<Text>()
+  for other, check in @checks {
+    if other != cause and @home(other) == cause { ids.push(check.id) }
+  }
+
+  ids
 }
 
 fn Run.order(self, symptom: Int) -> List<Int> {
@@ -149,6 +165,9 @@ fn Run.compare(self) {
   for symptom, fault in @faults {
     order = @order(symptom)
     expect tally(@boss, fault.id) == order.map(it => "Cause {it} {@repairs(it)}").join(", ")
+    expect @boss.send(Server.causes.list(fault.id))
+        .map(it => it.duplicates.map(twin => copy twin.id))
+      == order.map(it => @duplicates(it))
     if not fault.is_retired {
       cards.push("{order.map(it => "Cause {it}").join(", ")}: {order.sum(it => @repairs(it))}")
     }
@@ -238,7 +257,7 @@ fn Run.add(edit self, symptom: Int, minutes: Minutes) {
   if attempt(not fault.is_retired, () => {
     id = add_cause(@crew[0], fault.id, title_of(cause), minutes)
   }) {
-    @checks.push(Check { id, symptom, minutes, home: cause })
+    @checks.push(Check { id, symptom, minutes })
   }
 }
 
@@ -332,15 +351,14 @@ fn Run.merge(edit self, duplicate: Int, kept: Int) {
     and @checks[duplicate].symptom == @checks[kept].symptom
     and @is_in_use(duplicate)
     and @is_in_use(kept)
-  if not attempt(is_allowed, () => @boss.send(Server.merges.merge(Seen.of(pair)))) { return }
-  for edit check in @checks {
-    if check.home == duplicate { check.home = kept }
+  if attempt(is_allowed, () => @boss.send(Server.merges.merge(Seen.of(pair)))) {
+    @checks[duplicate].parent = kept
   }
 }
 
 fn Run.separate(edit self, cause: Int) {
   @boss.send(Server.merges.separate(@checks[cause].id))
-  @checks[cause].home = cause
+  @checks[cause].parent = none
 }
 
 fn Run.retire_cause(edit self, cause: Int, is_retired: Bool) {
@@ -416,6 +434,31 @@ test "the book agrees with a plain model after every step, and after a restart" 
 
       kill()
       start([])
+      run.compare()
+    }
+  })
+}
+
+// The run above seldom piles merges more than two deep.
+test "the book agrees with the model through deep merges, late reports and separations" (seed: u64)
+    with scenarios {
+  set_time_limit(5m)
+  play(() => {
+    boss = foreman("fay")
+    faults = [Fault { id: add_symptom(boss, "Symptom 0") }]
+    var run = Run { crew: [copy boss], boss, faults, jobs: List.filled(job_count, Job {}) }
+    for _ in 0..8 { run.add(0, 10) }
+
+    var dice = random.new(seed)
+    for turn in 0..70 {
+      (cause, other, job) = (dice.below(8), dice.below(8), dice.below(job_count))
+      match dice.below(12) {
+        0..=5 => run.merge(run.home(cause), run.home(other))
+        6..=7 => run.separate(cause)
+        8..=10 => run.report(job, Said { mechanic: 0, cause, turn }, 0)
+        else => run.uphold(job, 1, other)
+      }
+
       run.compare()
     }
   })

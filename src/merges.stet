@@ -200,3 +200,16 @@ fn return_repairs(edit db: State, from: Text, to: Text) {
 spec fn returned(row: Repair?, from: Text, to: Text) -> Repair? {
   if row?.named_cause() == to { moved(row, from, to) } else { row }
 }
+
+// Merging a cause and at once separating it leaves every cause and repair as it was, and so every
+// list. This is only here to be proved.
+pub fn separating_undoes_a_merge(foreman: Staff, edit db: State, seen: Seen<Pair>) -> ProofOnly<()> {
+  claim if succeeds and is_consistent(old db) {
+    (every id: Text { db.causes.row(id) == (old db).causes.row(id) })
+      and (every job: Text { db.repairs.row(job) == (old db).repairs.row(job) })
+  }
+
+  merge(foreman, edit db, seen)
+  separate(foreman, edit db, seen.value.duplicate_id)
+  proof_only(())
+}
