@@ -6,7 +6,6 @@
 - **Can causes of different symptoms be merged?** They can't, since that would take repairs away from one symptom's list. Nor can two symptoms, though a foreman can retire one.
 - **May any mechanic rewrite a cause that has repairs?** She may, and the old wording isn't kept. If she renames it to another fault, its repairs count for that. The alternative is to keep a history, or to leave such renaming to a foreman.
 - **May two people show the same name?** They may, so a mechanic who takes a colleague's name has her reports shown under it. The alternative is unique names, or names that only a foreman sets.
-- **Should undoing a merge also undo what it carried along?** If A is merged into B and then B into C, separating B leaves A and its repairs with C, until A is separated too. The alternative is to remember that A came with B.
 - **How are trucks written?** Only case, accents, spaces and hyphens are ignored. So the desk misses that "Unit 07" is "Unit 7" or "#12" is "12", and takes 1-12 and 11-2, or every "n/a", for one truck. The alternative is to pick from a list of the fleet.
 - **Does a new tick vouch for older ones?** It does, so one tick on today's truck ends the warning about yesterday's. The alternative is to warn until she starts afresh.
 - **May a comeback go unanswered?** It leaves the desk with no notice once 1,000 newer repairs are in, and its repair goes on counting.
@@ -30,7 +29,8 @@ Repairs:
 - A job's reports stay in the order that they came in, and one that a foreman has ruled on stays for good.
 - A struck repair doesn't count, and reporting its job again doesn't bring it back.
 - A job counts for the cause that its last ruling names, or else its first report, or for the one that cause is merged into.
-- Merging causes neither loses nor doubles a repair.
+- No merge or separation loses or doubles a repair.
+- Merging a cause and at once separating it leaves every list's order, counts and duplicates as they were.
 - A symptom, a cause or a foreman's ruling is never erased.
 
 ## Other rules
@@ -44,7 +44,7 @@ Repairs:
 - A mechanic can take back her own report, unless a foreman has ruled on it. A job with no ruling then counts for the earliest report that's left, or leaves the book if there's none.
 - A foreman has to give a reason for a strike, and can only count a job for a cause that someone reported for it. A later report of another cause goes back to the foreman, even if the job is struck.
 - In a merge, the cause that's kept keeps its own name, minutes and instructions, and shows the duplicate's under them. A tick on either rules it out, and a late report of the duplicate counts for it.
-- Separating a merged cause gives it back just the repairs that named it. Causes that had been merged into it earlier are each separated by themselves.
+- A separated cause brings back the causes that came with it, to any depth and still merged into it, and all the repairs that named it or them, late ones too. Any merged cause can be separated by itself, and then no longer follows the one that it came with. A merge that was saved before the book kept track of this counts as made straight into the cause that it's with.
 - A retired symptom or cause leaves its list and takes no new reports. Its repairs stay in the log, and count again if it's brought back.
 - The foreman's desk asks whether a repair held if the same truck has another job for the same symptom within 30 days. It looks at the latest 1,000 repairs, waits until one that's disputed is decided, and strikes nothing by itself.
 - A truck's jobs 4471, 4471/2 and 4471/3 are one visit, in whatever order they're recorded. Without its 4471 in the book, the others are separate jobs, as 2027/2 and 2027/3 would be.

@@ -43,7 +43,9 @@ What each of these does to every cause's count, and just when it's accepted from
 - **A strike** makes the job count for nothing, and **an uphold** makes it count once, for the chosen cause or the one that it's merged into. They're accepted if the job is as the foreman saw it, and for an uphold, if someone reported that cause.
 - **Saying that a repair held** changes no count. When it's accepted is only tested.
 - **A merge** gives all of the duplicate's repairs to the cause that's kept. It's accepted for two different causes on the list of one symptom that isn't retired, if they read as the foreman saw them.
-- **A separation** gives a cause back just the repairs that named it, and the two counts add up as before. It's accepted for any cause in the book.
+- **A separation** gives a cause back just the causes that came with it, and the repairs that named it or them, and the two counts add up as before. It's accepted for any cause in the book.
+
+Merging a cause and at once separating it leaves every cause and every repair as it was.
 
 Ticks can only be read as the mechanic who made them, and asking for her ticks on a list gets the same reply whatever her colleagues have ticked.
 

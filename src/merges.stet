@@ -100,29 +100,35 @@ spec fn moved(row: Repair?, from: Text, to: Text) -> Repair? {
 fn move_duplicates(edit db: State, from: Text, to: Text) {
   require from != to
   claim every id: Text {
-    db.causes.row(id) == redirected((old db).causes.row(id), from, to)
+    is_redirected((old db).causes.row(id), db.causes.row(id), from, to)
   }
 
   ids = db.causes.all_with_key(it => it.merged_into, from).keys()
   for done, id in ids {
     invariant every other: Text {
       was = (old db).causes.row(other)
-      db.causes.row(other) == if ids[..done].has(other) { redirected(was, from, to) } else { was }
+      now = db.causes.row(other)
+      if ids[..done].has(other) { is_redirected(was, now, from, to) } else { now == was }
     }
 
-    _ = db.causes.update(id, cause => { cause.merged_into = to })
+    _ = db.causes.update(id, cause => {
+      cause.merged_into = to
+      cause.came_with.push(from)
+    })
   }
 }
 
-spec fn redirected(row: Cause?, from: Text, to: Text) -> Cause? {
-  if row is some(cause) and cause.merged_into == from {
-    Cause { ..cause, merged_into: to }
+spec fn is_redirected(before: Cause?, after: Cause?, from: Text, to: Text) -> Bool {
+  if before is some(was) and was.merged_into == from {
+    after is some(now)
+      and now == Cause { ..was, merged_into: to, came_with: now.came_with }
+      and now.came_with == was.came_with + [from]
   } else {
-    row
+    after == before
   }
 }
 
-// Puts a merged cause back on its list, with the repairs that named it.
+// Puts a merged cause back on its list, with the causes that came with it and all of their repairs.
 export mutation separate(foreman: Staff, edit db: State, id: Text) {
   spec host = (old db).kept_cause(id)  // This is `id` itself if it isn't merged.
   claim succeeds == ((old db).causes.row(id) is not none)
@@ -139,47 +145,74 @@ export mutation separate(foreman: Staff, edit db: State, id: Text) {
   }
 
   claim if succeeds and is_consistent(old db) and host != id {
+    every other: Text {
+      db.kept_cause(other)
+        == if goes_with(old db, other, id) { id } else { (old db).kept_cause(other) }
+    }
+  }
+
+  claim if succeeds and is_consistent(old db) and host != id {
     counted(db, id) == times_named(old db, id)
   }
 
   cause = access.cause(db, id)
   kept_id = cause.merged_into else return
-  db.causes.put(id, Cause { ..cause, merged_into: none })
+  return_duplicates(edit db, kept_id, id)
+  db.causes.put(id, Cause { ..cause, merged_into: none, came_with: [] })
   db.tell_apart(id, kept_id, foreman.id)
   return_repairs(edit db, kept_id, id)
-  prove if is_consistent(old db) { counted(db, id) == times_named(db, id) } by {
-    counted_as_named(db, id)
+}
+
+// Whether a cause is this one, or came with it.
+spec fn goes_with(db: State, other: Text, id: Text) -> Bool {
+  other == id or (db.causes.row(other) is some(cause) and cause.came_with.has(id))
+}
+
+// The confirmed repairs that named this cause, or one that came with it.
+spec fn times_named(db: State, id: Text) -> Int { db.repairs.sum(repair => naming(db, repair, id)) }
+
+spec fn naming(db: State, repair: Repair, id: Text) -> Int {
+  if goes_with(db, repair.named_cause(), id) and not repair.is_struck() { 1 } else { 0 }
+}
+
+fn return_duplicates(edit db: State, from: Text, to: Text) {
+  claim every id: Text {
+    is_returned((old db).causes.row(id), db.causes.row(id), from, to)
+  }
+
+  ids = db.causes.all_with_key(it => it.merged_into, from).keys()
+  for done, id in ids {
+    invariant every other: Text {
+      (was, now) = ((old db).causes.row(other), db.causes.row(other))
+      if ids[..done].has(other) { is_returned(was, now, from, to) } else { now == was }
+    }
+
+    _ = db.causes.update(id, cause => {
+      if cause.came_with.find(to) is some(step) {
+        cause.merged_into = to
+        cause.came_with.truncate(step)
+      }
+    })
   }
 }
 
-// The confirmed repairs that named this very cause, and not one that was merged into it.
-spec fn times_named(db: State, id: Text) -> Int { db.repairs.sum(repair => naming(repair, id)) }
-
-spec fn naming(repair: Repair, id: Text) -> Int {
-  if repair.named_cause() == id and not repair.is_struck() { 1 } else { 0 }
-}
-
-proof fn counted_as_named(db: State, id: Text) {
-  require every job: Text {
-    if db.repairs.row(job) is some(repair) { credit(repair, id) == naming(repair, id) }
+// A cause that came with `to` goes back to it, and keeps the part of its way that led there.
+spec fn is_returned(before: Cause?, after: Cause?, from: Text, to: Text) -> Bool {
+  if before is some(was) and was.merged_into == from and was.came_with.find(to) is some(step) {
+    after is some(now)
+      and now == Cause { ..was, merged_into: to, came_with: now.came_with }
+      and now.came_with == was.came_with[..step]
+  } else {
+    after == before
   }
-
-  claim counted(db, id) == times_named(db, id)
-
-  sum_same(
-    db.repairs.contents().entry_list(),
-    it => credit(it.value, id),
-    it => naming(it.value, id),
-  )
 }
 
 fn return_repairs(edit db: State, from: Text, to: Text) {
   claim every job: Text {
-    db.repairs.row(job) == returned((old db).repairs.row(job), from, to)
+    db.repairs.row(job) == returned(old db, (old db).repairs.row(job), from, to)
   }
 
   claim counted(db, to) + counted(db, from) == counted(old db, to) + counted(old db, from)
-  claim times_named(db, to) == times_named(old db, to)
   claim every id: Text {
     id == from or id == to or counted(db, id) == counted(old db, id)
   }
@@ -188,22 +221,32 @@ fn return_repairs(edit db: State, from: Text, to: Text) {
   for done, job in jobs {
     invariant every other: Text {
       was = (old db).repairs.row(other)
-      db.repairs.row(other) == if jobs[..done].has(other) { returned(was, from, to) } else { was }
+      db.repairs.row(other)
+        == if jobs[..done].has(other) { returned(old db, was, from, to) } else { was }
     }
 
-    _ = db.repairs.update(job, repair => {
-      if repair.named_cause() == to { repair.cause_id = to }
-    })
+    repair = db.repairs.get(job) else never
+    if db.kept_cause(repair.named_cause()) == to {
+      db.repairs.put(job, Repair { ..repair, cause_id: to })
+    }
   }
 }
 
-spec fn returned(row: Repair?, from: Text, to: Text) -> Repair? {
-  if row?.named_cause() == to { moved(row, from, to) } else { row }
+spec fn returned(db: State, row: Repair?, from: Text, to: Text) -> Repair? {
+  if row is some(repair) and db.kept_cause(repair.named_cause()) == to {
+    moved(row, from, to)
+  } else {
+    row
+  }
 }
 
 // Merging a cause and at once separating it leaves every cause and repair as it was, and so every
 // list. This is only here to be proved.
-pub fn separating_undoes_a_merge(foreman: Staff, edit db: State, seen: Seen<Pair>) -> ProofOnly<()> {
+pub fn separating_undoes_a_merge(
+  foreman: Staff,
+  edit db: State,
+  seen: Seen<Pair>,
+) -> ProofOnly<()> {
   claim if succeeds and is_consistent(old db) {
     (every id: Text { db.causes.row(id) == (old db).causes.row(id) })
       and (every job: Text { db.repairs.row(job) == (old db).repairs.row(job) })

@@ -99,6 +99,45 @@ test "a separated cause brings back the duplicate that came with it" with test_t
   })
 }
 
+test "a cause that came with another can be separated first, with its late reports" {
+  play(() => {
+    fay = foreman("fay")
+    Mistake { symptom, twin, hose } = merge_by_mistake(fay)
+    expect record(fay, twin, "100") is :counted
+    expect tally(fay, symptom) == "Blocked fuel filter 9"
+    fay.send(Server.merges.separate(twin))
+    expect outline(fay, symptom) == "Hose split 6 [], Blocked fuel filter 3 [Split boost hose]"
+    fay.send(Server.merges.separate(hose))
+    expect outline(fay, symptom)
+      == "Hose split 6 [], Blocked fuel filter 2 [], Split boost hose 1 []"
+  })
+}
+
+test "a cause takes along just what came with it, from any depth and after a restart" {
+  play(() => {
+    fay = foreman("fay")
+    symptom = add_symptom(fay, "Black smoke")
+    sizes: List<(Title, Int)> = [("A", 1), ("B", 2), ("C", 4), ("D", 8), ("E", 16)]
+    [a, b, c, d, e] =
+      sizes.map(((title, repairs)) => cause_with_repairs(fay, symptom, title, repairs)) else never
+    for (duplicate, kept) in [(a, b), (b, c), (c, d), (e, d)] { merge_causes(fay, duplicate, kept) }
+    scenarios.kill()
+    scenarios.start([])
+
+    if each(true, false) {
+      fay.send(Server.merges.separate(b))
+      expect outline(fay, symptom) == "D 28 [C E], B 3 [A]"
+      fay.send(Server.merges.separate(c))
+    } else {
+      fay.send(Server.merges.separate(c))
+      expect outline(fay, symptom) == "D 24 [E], C 7 [A B]"
+      fay.send(Server.merges.separate(b))
+    }
+
+    expect outline(fay, symptom) == "D 24 [E], C 4 [], B 3 [A]"
+  })
+}
+
 test "a job that was reported under both causes counts once after the merge, and is settled" {
   play(() => {
     (ann, bo, fay) = (mechanic("ann"), mechanic("bo"), foreman("fay"))

@@ -99,6 +99,7 @@ fn rulings_of(repair: Repair?) -> List<Ruling> { repair?.rulings else [] }
 pub fn no_merges(before: State, after: State) -> Bool {
   after.causes.all_changes(before.causes, (_, old_cause, cause) => {
     cause?.merged_into == old_cause?.merged_into
+      and (cause?.came_with else []) == (old_cause?.came_with else [])
   })
 }
 
@@ -140,7 +141,9 @@ pub spec fn is_consistent(db: State) -> Bool {
 spec fn causes_are_consistent(db: State) -> Bool {
   every id: Text {
     if db.causes.row(id) is some(cause) {
-      db.symptoms.row(cause.symptom_id) is not none and is_merged_directly(db, cause)
+      db.symptoms.row(cause.symptom_id) is not none
+        and is_merged_directly(db, cause)
+        and came_by_merges(db, cause)
     }
   }
 }
@@ -161,6 +164,16 @@ spec fn is_merged_directly(db: State, cause: Cause) -> Bool {
     db.causes.row(kept_id) is some(kept)
       and kept.merged_into is none
       and kept.symptom_id == cause.symptom_id
+  }
+}
+
+// Each cause that it came with is merged into the same one, and came the rest of the same way.
+spec fn came_by_merges(db: State, cause: Cause) -> Bool {
+  every step in 0..cause.came_with.size {
+    db.causes.row(cause.came_with[step]) is some(carrier)
+      and carrier.merged_into is not none
+      and carrier.merged_into == cause.merged_into
+      and carrier.came_with == cause.came_with[step + 1..]
   }
 }
 
@@ -221,6 +234,7 @@ pub fn check_whole_book(db: State) -> Bool {
     cause = row.value()
     if not db.symptoms.has(cause.symptom_id) { return false }
     if not leads_to_unmerged_cause(db, cause) { return false }
+    if not is_with_its_carriers(db, cause) { return false }
   }
 
   for row in db.repairs.all() {
@@ -236,6 +250,18 @@ fn leads_to_unmerged_cause(db: State, cause: Cause) -> Bool {
   kept_id = cause.merged_into else return true
   kept = db.causes.get(kept_id) else return false
   kept.merged_into is none and kept.symptom_id == cause.symptom_id
+}
+
+fn is_with_its_carriers(db: State, cause: Cause) -> Bool {
+  claim result == came_by_merges(db, cause)
+
+  for step, id in cause.came_with {
+    carrier = db.causes.get(id) else return false
+    if carrier.merged_into is none or carrier.merged_into != cause.merged_into { return false }
+    if carrier.came_with != cause.came_with[step + 1..] { return false }
+  }
+
+  true
 }
 
 fn is_filed_as_named(db: State, repair: Repair) -> Bool {

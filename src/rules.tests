@@ -226,6 +226,26 @@ test "only a foreman merges causes or tells them apart" {
   expect broken_by("ann", db => merge_turbo_into_hose(edit db)).contains("only a foreman merges")
 }
 
+// The filter was merged into the turbo, and the turbo into the hose.
+fn merged_twice(came_with: List<Text>) -> State {
+  var db = sample()
+  merge_turbo_into_hose(edit db)
+  db.causes.put("filter", Cause { ..cause_of("smoke"), merged_into: "hose", came_with })
+  db
+}
+
+test "only a foreman changes what a cause came with" {
+  expect broken_after(merged_twice(["turbo"]), "ann", db => {
+    expect db.causes.update("filter", cause => cause.came_with.clear())
+  }).contains("only a foreman merges")
+}
+
+test "a book isn't consistent if a cause came with one that isn't merged beside it" {
+  expect check_whole_book(merged_twice(["turbo"])) and check_whole_book(merged_twice([]))
+  expect not check_whole_book(merged_twice([each("hose", "seal", "filter", "nothing")]))
+  expect not check_whole_book(merged_twice(["turbo", "turbo"]))
+}
+
 test "a merge neither loses nor doubles a repair" {
   expect broken_by("fay", db => mark_merged(edit db, "turbo", "hose")).contains("no repair is left")
   expect broken_by("fay", db => {

@@ -52,12 +52,15 @@ pub SymptomIndexes is store.Indexes<Text, Symptom> {
 pub data CauseDetails { title: Title, minutes: Minutes, instructions: Note = "" }
 
 // `editor_id` is whoever last wrote its details. A merged cause has no repairs of its own.
+// `merged_into` is the cause that it's with now, and `came_with` has the causes that took it there.
+// So after A is merged into B, B into C and C into D, A is merged into D and came with [B, C].
 pub data Cause {
   symptom_id: Text,
   details: CauseDetails,
   editor_id: Text,
   edited_at: Moment,
   merged_into: Text? = none,
+  came_with: List<Text> = [],
   is_retired: Bool = false,
 }
 
