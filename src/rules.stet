@@ -124,6 +124,17 @@ pub fn no_retiring(before: State, after: State) -> Bool {
     })
 }
 
+pub fn reported_titles_stay(before: State, after: State) -> Bool {
+  after.symptoms.all_changes(before.symptoms, (id, old_symptom, symptom) => {
+    was = old_symptom else return true
+    symptom?.details.title == was.details.title or not before.symptom_has_reports(id)
+  })
+    and after.causes.all_changes(before.causes, (id, old_cause, cause) => {
+      was = old_cause else return true
+      cause?.details.title == was.details.title or not before.cause_has_reports(id)
+    })
+}
+
 pub fn only_own_ticks(before: State, after: State, user_id: Str) -> Bool {
   after.checklists.all_changes(before.checklists, (key, _, checklist) => {
     key.0 == user_id and (checklist is none or checklist?.owner == user_id)

@@ -81,7 +81,7 @@ test "only a foreman can set someone else's name" {
 }
 
 test "nothing is erased from the book" {
-  expect broken_by("ann", db => db.symptoms.put("smoke", symptom("Black smoke"))) == ""
+  expect broken_by("fay", db => db.symptoms.put("smoke", symptom("Black smoke"))) == ""
   expect broken_by("fay", db => db.symptoms.remove("smoke")).contains("nothing is erased")
   expect broken_by("fay", db => db.causes.remove("seal")).contains("nothing is erased")
   expect broken_by("fay", db => db.causes.put("seal", cause_of("smoke")))
@@ -313,4 +313,21 @@ test "only a foreman retires something" {
   expect broken_by("fay", db => db.causes.put("seal", retired_cause)) == ""
   expect broken_by("ann", db => db.causes.put("seal", retired_cause)).contains("retires")
   expect broken_by("ann", db => db.symptoms.put("leak", retired_symptom)).contains("retires")
+}
+
+fn rename_cause(edit db: State, id: Str) {
+  expect db.causes.update(id, cause => { cause.details.title = "Another" })
+}
+
+test "only a foreman renames a cause or a symptom that has a report" {
+  rule = "only a foreman renames"
+  expect broken_by("fay", db => rename_cause(edit db, "turbo")) == ""
+  expect broken_by("ann", db => rename_cause(edit db, "hose")) == ""
+  expect broken_by("ann", db => rename_cause(edit db, "turbo")).contains(rule)
+  expect broken_by("ann", db => db.symptoms.put("leak", symptom("Oil leak"))) == ""
+  expect broken_by("ann", db => db.symptoms.put("smoke", symptom("Black smoke"))).contains(rule)
+
+  // Nobody named the hose, but the turbo is merged into it.
+  id = each("hose", "turbo")
+  expect broken_after(merged_twice([]), "ann", db => rename_cause(edit db, id)).contains(rule)
 }

@@ -92,6 +92,7 @@ pub fn State.are_told_apart(self, a: Str, b: Str) -> Bool {
 pub data RepairIndexes {
   cause: store.Index<Text>,
   confirmed: store.Index<Text>,  // By cause too, but without the repairs that are struck.
+  reported: store.Index<Text>,  // By each cause that a report names, whatever became of it.
   digits: store.Index<Text>,
   time: store.Index<Moment>,
   symptom_and_time: store.Index<(Text, Moment)>,
@@ -101,6 +102,14 @@ pub data RepairIndexes {
 
 pub RepairIndexes is store.Indexes<Text, Repair> {
   fn add_keys(edit self, _job: Text, repair: Repair) {
+    claim every id: Text {
+      @cause.has(id) == ((old @cause).has(id) or id == repair.cause_id)
+        and @confirmed.has(id) == ((old @confirmed).has(id) or (id == repair.cause_id and not repair.is_struck()))
+        and @reported.has(id) == ((old @reported).has(id) or repair.reports.any(it => it.cause_id == id))
+        and @digits.has(id) == ((old @digits).has(id) or id == job_digits(repair.number))
+    }
+
+    for report in repair.reports { @reported.add(report.cause_id) }
     @cause.add(repair.cause_id)
     if not repair.is_struck() { @confirmed.add(repair.cause_id) }
     @digits.add(job_digits(repair.number))
@@ -110,6 +119,37 @@ pub RepairIndexes is store.Indexes<Text, Repair> {
     @symptom_and_time.add((repair.symptom_id, at))
     if not truck.is_empty() { @visit.add((repair.symptom_id, truck, at)) }
     if repair.is_contested() { @contested.add(at) }
+  }
+}
+
+// Whether a report names this cause, or one that's merged into it.
+pub fn State.cause_has_reports(self, id: Str) -> Bool {
+  claim result == any named: Text {
+    has_report_of(self, named) and (named == id or @causes.row(named)?.merged_into == id)
+  }
+
+  @is_reported(id)
+    or @causes.all_with_key(it => it.merged_into, id).keys().any(named => @is_reported(named))
+}
+
+// Whether a report names one of this symptom's causes, listed or not.
+pub fn State.symptom_has_reports(self, id: Str) -> Bool {
+  claim result == any named: Text {
+    has_report_of(self, named) and @causes.row(named)?.symptom_id == id
+  }
+
+  @causes.all_with_key(it => it.symptom, id).keys().any(named => @is_reported(named))
+}
+
+fn State.is_reported(self, cause_id: Str) -> Bool {
+  claim result == has_report_of(self, cause_id)
+
+  @repairs.count_by(it => it.reported, cause_id) > 0
+}
+
+spec fn has_report_of(db: State, cause_id: Str) -> Bool {
+  any job: Text {
+    db.repairs.row(job) is some(repair) and repair.reports.any(it => it.cause_id == cause_id)
   }
 }
 
@@ -243,6 +283,12 @@ pub State is saved_state.Stored {
       is_foreman or rules.no_retiring(before, after),
     )
     proved require foreman_retires
+
+    foreman_renames = tx.keeps_rule(
+      "only a foreman renames a cause or a symptom that has a report",
+      is_foreman or rules.reported_titles_stay(before, after),
+    )
+    proved require foreman_renames
 
     book_kept =
       tx.keeps_rule("nothing is erased from the book", rules.nothing_is_erased(before, after))
