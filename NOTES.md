@@ -4,7 +4,6 @@
 - **Can one job have two faults?** The brief says that a job number counts once, so it counts once in the whole book, and not once for each symptom. A second fault on the same job card is recorded under a number of its own, such as 4471/2.
 - **Which cause counts when two reports of a job disagree?** The brief doesn't say. The first report stands until the foreman picks one.
 - **Can causes of different symptoms be merged?** They can't, since that would take repairs away from one symptom's list. Nor can two symptoms, though a foreman can retire one.
-- **May any mechanic rewrite a cause that has repairs?** She may, and the old wording isn't kept. If she renames it to another fault, its repairs count for that. The alternative is to keep a history, or to leave such renaming to a foreman.
 - **May two people show the same name?** They may, so a mechanic who takes a colleague's name has her reports shown under it. The alternative is unique names, or names that only a foreman sets.
 - **How are trucks written?** Only case, accents, spaces and hyphens are ignored. So the desk misses that "Unit 07" is "Unit 7" or "#12" is "12", and takes 1-12 and 11-2, or every "n/a", for one truck. The alternative is to pick from a list of the fleet.
 - **Does a new tick vouch for older ones?** It does, so one tick on today's truck ends the warning about yesterday's. The alternative is to warn until she starts afresh.
@@ -14,6 +13,7 @@
 Who may do what:
 - Nobody sees or changes anything without signing in, and nobody gets an account without an invitation.
 - A mechanic reads the whole book, adds and edits symptoms and causes, ticks off checks and records repairs.
+- Only a foreman renames a cause while a report names it or a cause that's merged into it, or a symptom while a report names one of its causes. Struck and overruled reports count, and ones that were taken back don't.
 - Only a foreman merges causes, strikes a repair, settles a disagreement, or retires a symptom or a cause. A foreman can also undo each of those, do all that a mechanic does, and invite or disable mechanics.
 - An admin can do all that a foreman does, and gives out the roles.
 - Nobody reports a repair in someone else's name, or changes or takes back someone else's report.
@@ -39,6 +39,7 @@ Repairs:
 - She's asked again if another such job comes in before she says that hers is different. If the job that she picks has been taken back meanwhile, her number is treated as if she had just sent it.
 - A check takes from 1 to 1,440 whole minutes. If two causes have the same repairs and minutes, the older is first.
 - Two symptoms can't have the same name, and nor can two causes of one symptom. Case doesn't count, and nor do extra spaces or characters that can't be seen.
+- A mechanic's edit is refused whole if it changes a name that only a foreman may, even just in case or spacing. Her form says so beforehand.
 - A mechanic has one set of ticks for each symptom. They last until she records a repair for that symptom or starts afresh, and 12 hours after she last made one, the list warns that they may be from another truck. Ticks never change the order.
 - A foreman can load five example symptoms into an empty book. They come with no repairs.
 - A mechanic can take back her own report, unless a foreman has ruled on it. A job with no ruling then counts for the earliest report that's left, or leaves the book if there's none.

@@ -24,10 +24,11 @@ The proofs take the word of Stet's store for what it does with rows, and cover c
 
 For every mutation, including any that's added later:
 - Only a foreman or an admin strikes or rules on a repair, merges or separates causes, or retires something.
+- Only a foreman or an admin renames a cause that a report names, a cause that such a one is merged into, or their symptom.
 - Nobody adds, changes or removes someone else's report, or changes someone else's ticks.
 - No report gets ahead of an earlier one, and one that has been ruled on stays as it is. A mechanic can't change which cause a job names, or whether it's struck, except by taking back its first report while that's her own and there's no ruling.
 - A ruling is in its foreman's own name, and covers just the reports that are there. It names a reported cause, or the one that already stood.
-- No symptom, cause or ruling is erased, though anyone may rewrite a symptom's or a cause's wording.
+- No symptom, cause or ruling is erased, though a symptom's or a cause's wording may be rewritten, and the old wording isn't kept.
 - A repair is saved under its job number's key, so each key has one repair.
 - A merge or a separation adds no repair and removes none, and changes only which cause one counts for.
 - The book stays consistent. Each repair counts for the cause that its last ruling names, or else its first report, or for the one that cause is merged into. A merge leads straight to an unmerged cause of the same symptom, and no cause's symptom or report's cause is missing.
@@ -58,6 +59,7 @@ Everything else is. That includes:
 - Which digits a number has, that she's shown the latest five jobs that have them, and that "different" is accepted just when she was shown those.
 - That an older cause has a lower id.
 - That a second report of a job is saved, that a disagreement or a comeback reaches the foreman, and which cause each of her buttons rules for.
+- That a mechanic can still rename what has no report and edit everything else, and that her form says which.
 - That a stranger is refused by every export but those for joining, signing in and resetting a password, and who may invite or disable whom.
 - How ticks follow a merge and when they're cleared, and that no other reply gives away a colleague's.
 - That symptoms and a symptom's causes have different names, the book's cards, the log, the desk and the whole page.

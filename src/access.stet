@@ -61,6 +61,15 @@ pub fn unmerged_cause(db: State, id: Str) -> Cause {
   found
 }
 
+// A new name would hand the reports to another fault.
+pub fn may_rename_cause(db: State, rank: Int, id: Str) -> Bool {
+  is_foreman(rank) or not db.cause_has_reports(id)
+}
+
+pub fn may_rename_symptom(db: State, rank: Int, id: Str) -> Bool {
+  is_foreman(rank) or not db.symptom_has_reports(id)
+}
+
 pub fn repair(db: State, job: Str) -> Repair {
   db.repairs.get(job) else fail calls.not_found("That job isn't in the book.")
 }

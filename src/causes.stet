@@ -18,10 +18,11 @@ pub data RankedCause {
   duplicates: List<Duplicate>,
   editor: Text,
   edited_at: Moment,
+  may_rename: Bool,
 }
 
 // Gives the causes in the order to check them.
-export query list(db: State, symptom_id: Text) -> List<RankedCause> {
+export query list(user: User, db: State, symptom_id: Text) -> List<RankedCause> {
   claim succeeds and is_the_order(db, symptom_id, result.map(figures_of))
   claim if succeeds {
     every cause in result { db.causes.row(cause.id)?.details == cause.details }
@@ -33,7 +34,7 @@ export query list(db: State, symptom_id: Text) -> List<RankedCause> {
     invariant listed.map(figures_of) == order[..done]
     invariant every cause in listed { db.causes.row(cause.id)?.details == cause.details }
 
-    listed.push(shown(db, candidate))
+    listed.push(shown(db, user, candidate))
   }
 
   prove listed.map(figures_of) == order
@@ -105,7 +106,7 @@ pub fn in_order(db: State, symptom_id: Str) -> List<Candidate> {
   ranking.ranked(candidates)
 }
 
-fn shown(db: State, candidate: Candidate) -> RankedCause {
+fn shown(db: State, user: User, candidate: Candidate) -> RankedCause {
   claim succeeds == (db.causes.row(candidate.id) is not none)
   claim if succeeds {
     result.id == candidate.id
@@ -123,6 +124,7 @@ fn shown(db: State, candidate: Candidate) -> RankedCause {
       .map(row => Duplicate { id: row.key(), details: row.value().details }),
     editor: account.name_of(db, cause.editor_id),
     edited_at: cause.edited_at,
+    may_rename: access.may_rename_cause(db, user.role, candidate.id),
   }
 }
 
@@ -151,6 +153,10 @@ export mutation update(
   details = change.over(cause.details)
   if details == cause.details { return details }
   if details.title != cause.details.title {
+    if not access.may_rename_cause(db, tx.role, id) {
+      fail calls.forbidden("Nothing was saved. Only a foreman can rename a cause that has reports.")
+    }
+
     check_title_is_free(db, cause.symptom_id, id, details.title)
   }
 

@@ -209,6 +209,17 @@ fn Run.compare_choices(self, job: Int) {
   expect Set.of(homes).size == homes.size and reported.all(cause => homes.has(@home(cause)))
 }
 
+// A mechanic's forms say that she may rename just what no report is about.
+fn Run.compare_renaming(self) {
+  reported = @jobs.flat_map(job => job.reports.map(it => it.cause))
+  for symptom, fault in @faults {
+    expect @crew[0].send(Server.symptoms.one(fault.id)).may_rename
+      == not reported.any(it => @checks[it].symptom == symptom)
+    expect @crew[0].send(Server.causes.list(fault.id)).map(it => it.may_rename)
+      == @order(symptom).map(cause => not reported.any(it => @home(it) == cause))
+  }
+}
+
 fn Run.compare_ticks(self, mechanic: Int) {
   var started = List<Text>()
   for symptom, fault in @faults {
@@ -430,6 +441,7 @@ test "the book agrees with a plain model after every step, and after a restart" 
         run.take_a_step(edit dice)
         run.compare()
         run.compare_choices(dice.below(job_count))
+        run.compare_renaming()
       }
 
       kill()

@@ -1,7 +1,7 @@
 // The book's symptoms, which any mechanic can add and edit.
 import calls { Edit }
 import extra/text_order
-import server/backend { Tx }
+import server/backend { Tx, User }
 import ./access
 import ./causes
 import ./state { State, Symptom, title_key }
@@ -15,22 +15,25 @@ pub data ListedSymptom {
   causes: List<Text>,
   repairs: Int,
   is_retired: Bool,
+  may_rename: Bool,
 }
 
 // Gives the symptoms that aren't retired, in the order of their titles.
-export query list(db: State) -> List<ListedSymptom> {
+export query list(user: User, db: State) -> List<ListedSymptom> {
   var listed = List<ListedSymptom>()
   for row in db.symptoms.all() {
-    if not row.value().is_retired { listed.push(shown(db, row.key(), row.value())) }
+    if not row.value().is_retired { listed.push(shown(db, user, row.key(), row.value())) }
   }
 
   text_order.sort_by(edit listed, symptom => symptom.details.title)
   listed
 }
 
-export query one(db: State, id: Text) -> ListedSymptom { shown(db, id, access.symptom(db, id)) }
+export query one(user: User, db: State, id: Text) -> ListedSymptom {
+  shown(db, user, id, access.symptom(db, id))
+}
 
-fn shown(db: State, id: Str, symptom: Symptom) -> ListedSymptom {
+fn shown(db: State, user: User, id: Str, symptom: Symptom) -> ListedSymptom {
   order = causes.in_order(db, id)
   ListedSymptom {
     id,
@@ -38,6 +41,7 @@ fn shown(db: State, id: Str, symptom: Symptom) -> ListedSymptom {
     causes: order.map(it => copy access.cause(db, it.id).details.title),
     repairs: order.sum(it => it.repairs),
     is_retired: symptom.is_retired,
+    may_rename: access.may_rename_symptom(db, user.role, id),
   }
 }
 
@@ -48,10 +52,24 @@ export mutation add(edit db: State, edit tx: Tx, details: SymptomDetails) -> Tex
   id
 }
 
-export mutation update(edit db: State, id: Text, change: Edit<SymptomDetails>) -> SymptomDetails {
+export mutation update(
+  edit db: State,
+  edit tx: Tx,
+  id: Text,
+  change: Edit<SymptomDetails>,
+) -> SymptomDetails {
   symptom = access.symptom(db, id)
   details = change.over(symptom.details)
-  if details.title != symptom.details.title { check_title_is_free(db, id, details.title) }
+  if details.title != symptom.details.title {
+    if not access.may_rename_symptom(db, tx.role, id) {
+      fail calls.forbidden(
+        "Nothing was saved. Only a foreman can rename a symptom that has reports."
+      )
+    }
+
+    check_title_is_free(db, id, details.title)
+  }
+
   db.symptoms.put(id, Symptom { ..symptom, details })
   details
 }

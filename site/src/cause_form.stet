@@ -42,6 +42,11 @@ pub view EditCauseDialog(cause: RankedCause, on.close) {
         await on.close()
       }
     >
+      if not cause.may_rename {
+        <p class="alert" role="status">
+          "This cause has reports, so a foreman has to change its name. You can edit the rest."
+        </p>
+      }
       <CauseFields draft={edit @draft}/>
       <p class="facts">"Last written by {cause.editor} on {locale.moment_date(cause.edited_at)}"</p>
       <FormButtons accept="Save" on.cancel={on.close()}/>

@@ -35,6 +35,11 @@ pub view EditSymptomDialog(symptom: ListedSymptom, on.close) {
         await on.close()
       }
     >
+      if not symptom.may_rename {
+        <p class="alert" role="status">
+          "This symptom has reports, so a foreman has to change its name. You can edit the rest."
+        </p>
+      }
       <SymptomFields draft={edit @draft}/>
       <FormButtons accept="Save" on.cancel={on.close()}/>
     </form>
