@@ -8,6 +8,17 @@ pub fn only_own_name(before: State, after: State, user_id: Str) -> Bool {
   after.names.all_changes(before.names, (id, _, _) => id == user_id)
 }
 
+// Twins that are already saved may stay. So that a start never fails, the admin whom it adds may
+// begin as one too. That's the only change in which a foreman or an admin first names themselves.
+pub fn new_names_are_free(before: State, after: State, user_id: Str, is_foreman: Bool) -> Bool {
+  after.names.all_changes(before.names, (id, old_name, row) => {
+    name = row else return true
+    old_name == name
+      or (old_name is none and id == user_id and is_foreman)
+      or not after.is_name_taken(name, id)
+  })
+}
+
 pub fn nothing_is_erased(before: State, after: State) -> Bool {
   after.symptoms.all_changes(before.symptoms, (_, _, symptom) => symptom is not none)
     and after.causes.all_changes(before.causes, (_, old_cause, cause) => {

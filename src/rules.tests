@@ -5,7 +5,7 @@ import server/saved_state
 import ../share/jobs { JobNumber }
 import ./repairs
 import ./roles { Role }
-import ./state { Cause, CauseDetails, Checklist, Symptom, SymptomDetails }
+import ./state { Cause, CauseDetails, Checklist, Symptom, SymptomDetails, UserName }
 
 // Ann has reported that jobs 1 and 9 were the turbo, and job 9 has been struck.
 fn sample() -> State {
@@ -78,6 +78,21 @@ fn broken_after(before: State, user_id: Str, make_edit: fn(edit State)) -> Text 
 test "only a foreman can set someone else's name" {
   expect broken_by(each("ann", "fay"), db => db.names.put("ann", "Ann")) == ""
   expect broken_by("bo", db => db.names.put("ann", "Ann")).contains("someone else's name")
+}
+
+test "nobody is given a name that another account has" {
+  var before = sample()
+  for (id, name) in [("ann", "Ann"), ("amy", "Ann"), ("bo", "Bo")] {
+    before.names.put(id, UserName.of(name) else never)
+  }
+
+  rule = "a name that another account has"
+  expect broken_after(before, "bo", db => db.names.put("bo", "BO")) == ""
+  expect broken_after(before, "amy", db => db.names.put("amy", "Ann")) == ""
+  expect broken_after(before, "fay", db => db.names.put("fay", "Ann")) == ""
+  expect broken_after(before, "bo", db => db.names.put("bo", " ann")).contains(rule)
+  expect broken_after(before, "cy", db => db.names.put("cy", "Bo")).contains(rule)
+  expect broken_after(before, "fay", db => db.names.put("cy", "Bo")).contains(rule)
 }
 
 test "nothing is erased from the book" {

@@ -31,6 +31,16 @@ pub fn title_key(title: Str) -> Text {
   unicode.name_key(unicode.words(drawn).join(" "))
 }
 
+// Whether another account has this name, compared as titles are.
+pub fn State.is_name_taken(self, name: Str, user_id: Str) -> Bool {
+  claim result == any id: Text {
+    id != user_id and @names.row(id) is some(other) and title_key(other) == title_key(name)
+  }
+
+  wanted = title_key(name)
+  @names.all().to_list().any(((id, other)) => id != user_id and title_key(other) == wanted)
+}
+
 pub type Note = Text where it.char_count() <= 4_000, "Keep this to 4,000 characters."
 
 // ## Symptoms
@@ -253,6 +263,12 @@ pub State is saved_state.Stored {
       is_foreman or rules.only_own_name(before, after, user_id),
     )
     proved require own_name
+
+    free_name = tx.keeps_rule(
+      "nobody is given a name that another account has",
+      rules.new_names_are_free(before, after, user_id, is_foreman),
+    )
+    proved require free_name
 
     own_reports = tx.keeps_rule(
       "nobody adds, changes or removes someone else's report",

@@ -73,7 +73,7 @@ test "a second space between its words doesn't make a new symptom" {
 }
 
 // Changes a title only in ways that a reader can't see, or in case.
-fn respelled(title: Str, edit dice: random.Rng) -> Title {
+pub fn respelled(title: Str, edit dice: random.Rng) -> Title {
   gaps = [" ", "  ", "\u{a0}", " \t", "\n", "\u{202f}", " \u{200b} "]
   unseen = ["", "", "", "", "\u{ad}", "\u{200b}", "\u{200e}", "\u{feff}"]
   var spelling = " ".repeat(dice.below(2))
