@@ -4,7 +4,6 @@
 - **Can one job have two faults?** The brief says that a job number counts once, so it counts once in the whole book, and not once for each symptom. A second fault on the same job card is recorded under a number of its own, such as 4471/2.
 - **Which cause counts when two reports of a job disagree?** The brief doesn't say. The first report stands until the foreman picks one.
 - **Can causes of different symptoms be merged?** They can't, since that would take repairs away from one symptom's list. Nor can two symptoms, though a foreman can retire one.
-- **May two people show the same name?** They may, so a mechanic who takes a colleague's name has her reports shown under it. The alternative is unique names, or names that only a foreman sets.
 - **How are trucks written?** Only case, accents, spaces and hyphens are ignored. So the desk misses that "Unit 07" is "Unit 7" or "#12" is "12", and takes 1-12 and 11-2, or every "n/a", for one truck. The alternative is to pick from a list of the fleet.
 - **Does a new tick vouch for older ones?** It does, so one tick on today's truck ends the warning about yesterday's. The alternative is to warn until she starts afresh.
 - **May a comeback go unanswered?** It leaves the desk with no notice once 1,000 newer repairs are in, and its repair goes on counting.
@@ -17,6 +16,7 @@ Who may do what:
 - Only a foreman merges causes, strikes a repair, settles a disagreement, or retires a symptom or a cause. A foreman can also undo each of those, do all that a mechanic does, and invite or disable mechanics.
 - An admin can do all that a foreman does, and gives out the roles.
 - Nobody reports a repair in someone else's name, or changes or takes back someone else's report.
+- Nobody changes to a name that another account has, or is invited under one, whether that account is active, invited or disabled.
 - A mechanic's ticks are her own. Nobody else sees or changes them, not even a foreman.
 
 The order of the checks:
@@ -39,6 +39,7 @@ Repairs:
 - She's asked again if another such job comes in before she says that hers is different. If the job that she picks has been taken back meanwhile, her number is treated as if she had just sent it.
 - A check takes from 1 to 1,440 whole minutes. If two causes have the same repairs and minutes, the older is first.
 - Two symptoms can't have the same name, and nor can two causes of one symptom. Case doesn't count, and nor do extra spaces or characters that can't be seen.
+- Accounts' names are compared in the same way. Twins that are already saved stay, but neither can respell the name while the other has it. An admin who's added at a start is called "Admin", even if another account is.
 - A mechanic's edit is refused whole if it changes a name that only a foreman may, even just in case or spacing. Her form says so beforehand.
 - A mechanic has one set of ticks for each symptom. They last until she records a repair for that symptom or starts afresh, and 12 hours after she last made one, the list warns that they may be from another truck. Ticks never change the order.
 - A foreman can load five example symptoms into an empty book. They come with no repairs.

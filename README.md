@@ -26,6 +26,7 @@ For every mutation, including any that's added later:
 - Only a foreman or an admin strikes or rules on a repair, merges or separates causes, or retires something.
 - Only a foreman or an admin renames a cause that a report names, a cause that such a one is merged into, or their symptom.
 - Nobody adds, changes or removes someone else's report, or changes someone else's ticks.
+- No account is given a name that another has, except that the admin whom a start adds is always called "Admin". Twins that are already saved can stay.
 - No report gets ahead of an earlier one, and one that has been ruled on stays as it is. A mechanic can't change which cause a job names, or whether it's struck, except by taking back its first report while that's her own and there's no ruling.
 - A ruling is in its foreman's own name, and covers just the reports that are there. It names a reported cause, or the one that already stood.
 - No symptom, cause or ruling is erased, though a symptom's or a cause's wording may be rewritten, and the old wording isn't kept.
@@ -62,6 +63,7 @@ Everything else is. That includes:
 - That a mechanic can still rename what has no report and edit everything else, and that her form says which.
 - That a stranger is refused by every export but those for joining, signing in and resetting a password, and who may invite or disable whom.
 - How ticks follow a merge and when they're cleared, and that no other reply gives away a colleague's.
+- Which names count as the same, and that a free name is accepted for an account.
 - That symptoms and a symptom's causes have different names, the book's cards, the log, the desk and the whole page.
 
 Long random runs compare the book with a plain model, over two symptoms, with ticks, comebacks, retiring, edited minutes, refusals and restarts. Other tests try stale screens, people acting at once, lost replies and crashes. test/large_book.py runs the built server with 12,000 repairs.

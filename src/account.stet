@@ -1,5 +1,6 @@
 // Joining, signing in, and a user's own account.
 import calls { Edit }
+import error
 import server/backend { Password, Session, User }
 import ../share/joining { anyone_may_join }
 import ./access
@@ -11,6 +12,17 @@ import ./state { database, State }
 pub type UserName = state.UserName
 
 pub fn name_of(db: State, user_id: Str) -> Text { db.names.get(user_id) else "" }
+
+const name_is_taken = "Another account has that name."
+
+// Reports are shown by name, so nobody may take another's. Twins that are already saved can stay.
+pub fn set_name(edit db: State, user_id: Str, name: UserName) {
+  if db.names.get(user_id) != name and db.is_name_taken(name, user_id) {
+    fail calls.invalid(name_is_taken)
+  }
+
+  db.names.put(user_id, name)
+}
 
 pub data Me { name: UserName, role: Role, is_foreman: Bool }
 
@@ -28,7 +40,7 @@ fn own_name(db: State, user: User) -> UserName {
 
 export mutation rename(user: User, edit db: State, change: Edit<UserName>) -> UserName {
   name = change.over(own_name(db, user))
-  db.names.put(user.id, name)
+  set_name(edit db, user.id, name)
   name
 }
 
@@ -48,6 +60,7 @@ export mutation join(
   if not anyone_may_join { fail calls.forbidden("You need an invitation to join.") }
   account_mail.check_can_send()
   backend.sign_up_with_code(edit session, email, password, code, database, (draft, user) => {
+    if draft.state.is_name_taken(name, user.id) { fail error.bad_request(name_is_taken) }
     draft.state.names.insert(user.id, name)
   })
 }

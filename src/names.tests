@@ -1,5 +1,7 @@
 import calls { Edit }
 import random
+import tasks
+import test_tabs { css }
 import server/scenarios
 import ./account { UserName, signed_in }
 import ./main { play }
@@ -16,6 +18,72 @@ test "a mechanic can't report under a colleague's name" {
     _ = bo.post_call(Server.account.rename(Edit.of("bo", "ann")))
     _ = record(bo, add_smoke(ann).hose, "1")
     expect ann.send(Server.repair_log.one("1")).summary.mechanics == "bo"
+  })
+}
+
+test "the forms refuse another account's name, even a disabled one's, and send no mail"
+    with test_tabs {
+  play(() => {
+    (admin, (ann, ann_id), bo) = (signed_in("admin"), invited("ann"), mechanic("bo"))
+    _ = ann.send(Server.account.rename(Edit.of("ann", "Ann")))
+    is_disabled = each(false, true)
+    admin.send(Server.people.set_disabled(ann_id, is_disabled))
+
+    tab = bo.open_tab("/account")
+    tab.type("Your name, as it's shown on repairs", " ann ")
+    tab.click("Save name")
+    expect tab.is_visible("Another account has that name.")
+    expect bo.send(Server.account.me()).name == "bo"
+
+    (office, since) = (admin.open_tab("/people"), scenarios.checkpoint())
+    office.type("Their name", "ANN")
+    office.type("Their email", "cy@example.com")
+    office.click("Invite")
+    expect office.is_visible("Another account has that name.")
+    scenarios.wait(1m)
+    expect since.outgoing_calls("MAIL").is_empty() and office.count(css(".list li")) == 3
+
+    if not is_disabled {
+      expect ann.send(Server.account.rename(Edit.of("Ann", "ANN"))) == "ANN"
+    }
+  })
+}
+
+test "someone who hasn't accepted can be invited again, and frees their name if that's withdrawn" {
+  play(() => {
+    admin = signed_in("admin")
+    for _ in 0..2 {
+      admin.send(Server.people.invite("Cy", "cy@example.com", :mechanic))
+    }
+
+    cy = admin.send(Server.people.list()).first_where(it => it.name == "Cy") else never
+    admin.send(Server.people.withdraw(cy.id))
+    expect admin.send(Server.account.rename(Edit.of("Admin", "Cy"))) == "Cy"
+  })
+}
+
+test "two mechanics take one name at the same moment, and only one gets it" {
+  play(() => {
+    names: List<UserName> = ["ann", "bo"]
+    crew = names.map(name => mechanic(name))
+    simulate(only: [], () => {
+      statuses = tasks.map_index(
+        2,
+        i => crew[i].post_call(Server.account.rename(Edit.of(names[i], "Cy"))).status(),
+      )
+      expect statuses.sorted() == [200, 400]
+    })
+  })
+}
+
+test "the server starts though the admin whom it adds has another's name" {
+  play(() => {
+    scenarios.kill()
+    scenarios.start(["ADMIN_EMAIL=new@example.com"])
+    new = signed_in("new")
+    expect new.send(Server.people.list()).map(it => copy it.name) == ["Admin", "Admin"]
+    expect new.send(Server.account.rename(Edit.of("Admin", "Admin"))) == "Admin"
+    expect new.send(Server.account.rename(Edit.of("Admin", "Priya"))) == "Priya"
   })
 }
 

@@ -15,7 +15,8 @@ import ./roles { Role }
 import ./state { database, State }
 
 // If the role went to whoever joined first, a stranger could take over a new server. If no admin
-// can sign in, a new ADMIN_EMAIL adds another, who can then disable the old ones.
+// can sign in, a new ADMIN_EMAIL adds another, who can then disable the old ones. Their name isn't
+// checked, since a refusal here would stop the server.
 pub fn add_first_admin() {
   members.add_admin_from_env_with(
     "ADMIN_EMAIL",
@@ -64,7 +65,7 @@ Invitation is backend.Change {
     if @role is not :mechanic { roles.check_at_least(staff.role, :admin) }
     member = password_reset.invite(edit tx, @email, members.as_staff(staff), database)
     members.set_role(edit tx, member.id, @role.rank(), members.as_staff(staff), database)
-    db.names.put(member.id, @name)
+    account.set_name(edit db, member.id, @name)
   }
 }
 
