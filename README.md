@@ -32,7 +32,7 @@ For every mutation, including any that's added later:
 - No symptom, cause or ruling is erased, though a symptom's or a cause's wording may be rewritten, and the old wording isn't kept.
 - A repair is saved under its job number's key, so each key has one repair.
 - A merge or a separation adds no repair and removes none, and changes only which cause one counts for.
-- The book stays consistent. Each repair counts for the cause that its last ruling names, or else its first report, or for the one that cause is merged into. A merge leads straight to an unmerged cause of the same symptom, and no cause's symptom or report's cause is missing.
+- The book stays consistent. Each repair counts for the cause that its last ruling names, or else its first report, or for the one that cause is merged into. A merge leads straight to an unmerged cause of the same symptom, a cause is merged into the same one as those that it came with, and no cause's symptom or report's cause is missing.
 
 The list that the server sends for a symptom:
 - It has each of that symptom's causes once, apart from those that are merged or retired, and no other.
@@ -44,7 +44,7 @@ What each of these does to every cause's count, and just when it's accepted from
 - **Taking back a report** changes a count only if it was the job's first. The job then goes to the second report's cause, or stops counting if there's none. It's accepted if the report is her own and hasn't been ruled on.
 - **A strike** makes the job count for nothing, and **an uphold** makes it count once, for the chosen cause or the one that it's merged into. They're accepted if the job is as the foreman saw it, and for an uphold, if someone reported that cause.
 - **Saying that a repair held** changes no count. When it's accepted is only tested.
-- **A merge** gives all of the duplicate's repairs to the cause that's kept. It's accepted for two different causes on the list of one symptom that isn't retired, if they read as the foreman saw them.
+- **A merge** gives all of the duplicate's repairs to the cause that's kept, and notes that the duplicate's own duplicates came with it. It's accepted for two different causes on the list of one symptom that isn't retired, if they read as the foreman saw them.
 - **A separation** gives a cause back just the causes that came with it, and the repairs that named it or them, and the two counts add up as before. It's accepted for any cause in the book.
 
 Merging a cause and at once separating it leaves every cause and every repair as it was.

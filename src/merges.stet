@@ -30,6 +30,21 @@ export mutation merge(_: Staff, edit db: State, seen: Seen<Pair>) {
     }
   }
 
+  // What was merged into the duplicate now came with it, and what came with any other cause still
+  // did.
+  claim if succeeds and is_consistent(old db) {
+    every other: Text {
+      every id: Text {
+        goes_with(db, other, id)
+          == if id == from {
+            (old db).kept_cause(other) == from
+          } else {
+            goes_with(old db, other, id)
+          }
+      }
+    }
+  }
+
   (duplicate_id, kept_id) = (seen.value.duplicate_id, seen.value.kept_id)
   (duplicate, kept) = (access.listed_cause(db, duplicate_id), access.listed_cause(db, kept_id))
   if duplicate_id == kept_id { fail calls.invalid("A cause can't be merged into itself.") }
@@ -160,7 +175,18 @@ export mutation separate(foreman: Staff, edit db: State, id: Text) {
   return_duplicates(edit db, kept_id, id)
   db.causes.put(id, Cause { ..cause, merged_into: none, came_with: [] })
   db.tell_apart(id, kept_id, foreman.id)
+  prove if is_consistent(old db) {
+    every other: Text {
+      (db.kept_cause(other) == id) == goes_with(old db, other, id)
+        and if goes_with(old db, other, id) { (old db).kept_cause(other) == kept_id }
+    }
+  }
+
   return_repairs(edit db, kept_id, id)
+  prove if is_consistent(old db) { gets_what_was_named(old db, db, id) }
+  prove if is_consistent(old db) { counted(db, id) == times_named(old db, id) } by {
+    counted_as_named(old db, db, id)
+  }
 }
 
 // Whether a cause is this one, or came with it.
@@ -173,6 +199,53 @@ spec fn times_named(db: State, id: Text) -> Int { db.repairs.sum(repair => namin
 
 spec fn naming(db: State, repair: Repair, id: Text) -> Int {
   if goes_with(db, repair.named_cause(), id) and not repair.is_struck() { 1 } else { 0 }
+}
+
+spec fn gets_what_was_named(before: State, after: State, id: Text) -> Bool {
+  every job: Text {
+    if before.repairs.row(job) is some(was) {
+      after.repairs.row(job) is some(now) and credit(now, id) == naming(before, was, id)
+    } else {
+      after.repairs.row(job) is none
+    }
+  }
+}
+
+proof fn counted_as_named(before: State, after: State, id: Text) {
+  require gets_what_was_named(before, after, id)
+  claim counted(after, id) == times_named(before, id)
+
+  prove every job: Text {
+    after.repairs.contents().has(job) == before.repairs.contents().has(job)
+  }
+
+  sums_agree(before, before.repairs.contents(), after.repairs.contents(), id)
+  prove counted(after, id)
+    == after.repairs.contents().entry_list().sum(entry => credit(entry.value, id))
+  prove times_named(before, id)
+    == before.repairs.contents().entry_list().sum(entry => naming(before, entry.value, id))
+}
+
+proof fn sums_agree(
+  db: State,
+  before: SpecMap<Text, Repair>,
+  after: SpecMap<Text, Repair>,
+  id: Text,
+) {
+  require every job: Text {
+    after.has(job) == before.has(job)
+      and if after.get(job) is some(now) and before.get(job) is some(was) {
+        credit(now, id) == naming(db, was, id)
+      }
+  }
+
+  decreases before.size()
+  claim after.entry_list().sum(entry => credit(entry.value, id))
+    == before.entry_list().sum(entry => naming(db, entry.value, id))
+
+  if before.entry_list().first() is some(first) {
+    sums_agree(db, before.without(first.key), after.without(first.key), id)
+  }
 }
 
 fn return_duplicates(edit db: State, from: Text, to: Text) {
@@ -242,17 +315,15 @@ spec fn returned(db: State, row: Repair?, from: Text, to: Text) -> Repair? {
 
 // Merging a cause and at once separating it leaves every cause and repair as it was, and so every
 // list. This is only here to be proved.
-pub fn separating_undoes_a_merge(
-  foreman: Staff,
-  edit db: State,
-  seen: Seen<Pair>,
-) -> ProofOnly<()> {
+pub fn separating_undoes_a_merge(foreman: Staff, edit db: State, seen: Seen<Pair>) {
   claim if succeeds and is_consistent(old db) {
-    (every id: Text { db.causes.row(id) == (old db).causes.row(id) })
-      and (every job: Text { db.repairs.row(job) == (old db).repairs.row(job) })
+    every id: Text { db.causes.row(id) == (old db).causes.row(id) }
+  }
+
+  claim if succeeds and is_consistent(old db) {
+    every job: Text { db.repairs.row(job) == (old db).repairs.row(job) }
   }
 
   merge(foreman, edit db, seen)
   separate(foreman, edit db, seen.value.duplicate_id)
-  proof_only(())
 }

@@ -102,7 +102,7 @@ pub fn State.are_told_apart(self, a: Str, b: Str) -> Bool {
 pub data RepairIndexes {
   cause: store.Index<Text>,
   confirmed: store.Index<Text>,  // By cause too, but without the repairs that are struck.
-  reported: store.Index<Text>,  // By each cause that a report names, whatever became of it.
+  reported: store.Index<Text>,   // By each cause that a report names, whatever became of it.
   digits: store.Index<Text>,
   time: store.Index<Moment>,
   symptom_and_time: store.Index<(Text, Moment)>,
@@ -112,10 +112,13 @@ pub data RepairIndexes {
 
 pub RepairIndexes is store.Indexes<Text, Repair> {
   fn add_keys(edit self, _job: Text, repair: Repair) {
+    // Proofs can't follow the loop below, so this gives the keys of the indexes that they rest on.
     claim every id: Text {
       @cause.has(id) == ((old @cause).has(id) or id == repair.cause_id)
-        and @confirmed.has(id) == ((old @confirmed).has(id) or (id == repair.cause_id and not repair.is_struck()))
-        and @reported.has(id) == ((old @reported).has(id) or repair.reports.any(it => it.cause_id == id))
+        and @confirmed.has(id)
+          == ((old @confirmed).has(id) or (id == repair.cause_id and not repair.is_struck()))
+        and @reported.has(id)
+          == ((old @reported).has(id) or repair.reports.any(it => it.cause_id == id))
         and @digits.has(id) == ((old @digits).has(id) or id == job_digits(repair.number))
     }
 
