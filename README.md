@@ -66,7 +66,7 @@ Everything else is. That includes:
 - Which names count as the same, and that a free name is accepted for an account.
 - That symptoms and a symptom's causes have different names, the book's cards, the log, the desk and the whole page.
 
-Long random runs compare the book with a plain model, over two symptoms, with ticks, comebacks, retiring, edited minutes, refusals and restarts. Other tests try stale screens, people acting at once, lost replies and crashes. test/large_book.py runs the built server with 12,000 repairs.
+Long random runs compare the book with a plain model, over two symptoms, with ticks, comebacks, retiring, edited minutes, refusals and restarts. Other tests try stale screens, people acting at once, lost replies and crashes. test/large_book.py runs the built server with 12,000 repairs, and test/earlier_book.py starts it on a book that an earlier release saved.
 
 ## Where things are
 - src/ is the server. Start with state.stet and repair.stet for the data, and rules.stet and access.stet for what's allowed. Most other files have one feature's exports, with its scenes in the .tests file beside it.

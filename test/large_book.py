@@ -1,33 +1,12 @@
 #!/usr/bin/env python3
-"""Fills the built server with years of a busy workshop's repairs, and checks the counts after a
-large merge and a kill. It prints how long each screen's query takes."""
-import http.client
-import json
-import os
-import subprocess
+"""Fills the built server with years of a busy workshop's repairs, and checks the counts after
+large merges, a kill and a separation. It prints how long each screen's query takes."""
 import time
-import uuid
 from concurrent.futures import ThreadPoolExecutor
 
+from client import call, sign_in, start
+
 SYMPTOMS, CAUSES, REPAIRS = 150, 12, 12_000
-LOGIN = {"email": "admin@example.com", "password": "a-long-password"}
-cookie = ""
-
-
-def request(method, path, body=None):
-    connection = http.client.HTTPConnection("127.0.0.1", int(os.environ["PORT"]), timeout=60)
-    headers = {"Content-Type": "application/json", "Cookie": cookie, "Idempotency-Key": str(uuid.uuid4()),
-               "Origin": f"http://127.0.0.1:{os.environ['PORT']}"}
-    connection.request(method, path, body, headers)
-    reply = connection.getresponse()
-    text = reply.read()
-    connection.close()
-    assert reply.status < 300, (path, reply.status, text)
-    return reply, text
-
-
-def call(name, **arguments):
-    return json.loads(request("POST", f"/_calls/{name}", json.dumps(arguments))[1] or "null")
 
 
 def timed(name, **arguments):
@@ -35,24 +14,6 @@ def timed(name, **arguments):
     result = call(name, **arguments)
     print(f"{name}: {(time.monotonic() - began) * 1000:.0f} ms")
     return result
-
-
-def start():
-    settings = {"ADMIN_EMAIL": LOGIN["email"], "ADMIN_PASSWORD": LOGIN["password"], "DATA": "data"}
-    return subprocess.Popen([os.environ["PROGRAM"]], env=os.environ | settings, stderr=open("log", "a"))
-
-
-def sign_in():
-    global cookie
-    cookie = ""
-    for _ in range(600):
-        try:
-            request("GET", "/healthz")
-            break
-        except ConnectionError:
-            time.sleep(0.1)
-    reply, _ = request("POST", "/_calls/account/sign_in", json.dumps(LOGIN))
-    cookie = "; ".join(line.split(";")[0] for line in reply.headers.get_all("Set-Cookie"))
 
 
 def details(number):
@@ -87,18 +48,28 @@ def check(symptom):
     assert timed("desk/waiting")["disputes"] == []
 
 
+def merge(causes, duplicate, kept):
+    timed("merges/merge", seen={"duplicate_id": causes[duplicate], "duplicate": details(duplicate),
+                                "kept_id": causes[kept], "kept": details(kept)})
+
+
 server = start()
 try:
     sign_in()
     symptom, causes = fill()
-    pair = {"duplicate_id": causes[1], "duplicate": details(1), "kept_id": causes[0], "kept": details(0)}
-    timed("merges/merge", seen=pair)
+    merge(causes, 1, 0)
+    merge(causes, 0, 2)
     check(symptom)
     server.kill()
     server.wait()
     server = start()
     sign_in()
     check(symptom)
+    timed("merges/separate", id=causes[0])
+    check(symptom)
+    first = call("causes/list", symptom_id=symptom)[0]
+    assert (first["id"], [twin["id"] for twin in first["duplicates"]]) == (causes[0], [causes[1]])
+    assert [similar["number"] for similar in timed("similar_jobs/list", number="11999")] == ["J-11999"]
 finally:
     server.kill()
     server.wait()

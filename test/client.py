@@ -1,0 +1,44 @@
+"""What the scripts share: starting the built server, and calling it as the page would."""
+import http.client
+import json
+import os
+import subprocess
+import time
+import uuid
+
+PASSWORD = "a-long-password"
+cookie = ""
+
+
+def request(method, path, body=None):
+    connection = http.client.HTTPConnection("127.0.0.1", int(os.environ["PORT"]), timeout=60)
+    headers = {"Content-Type": "application/json", "Cookie": cookie, "Idempotency-Key": str(uuid.uuid4()),
+               "Origin": f"http://127.0.0.1:{os.environ['PORT']}"}
+    connection.request(method, path, body, headers)
+    reply = connection.getresponse()
+    text = reply.read()
+    connection.close()
+    assert reply.status < 300, (path, reply.status, text)
+    return reply, text
+
+
+def call(name, **arguments):
+    return json.loads(request("POST", f"/_calls/{name}", json.dumps(arguments))[1] or "null")
+
+
+def start(admin="admin@example.com"):
+    settings = {"ADMIN_EMAIL": admin, "ADMIN_PASSWORD": PASSWORD, "DATA": "data"}
+    return subprocess.Popen([os.environ["PROGRAM"]], env=os.environ | settings, stderr=open("log", "a"))
+
+
+def sign_in(email="admin@example.com"):
+    global cookie
+    cookie = ""
+    for _ in range(600):
+        try:
+            request("GET", "/healthz")
+            break
+        except ConnectionError:
+            time.sleep(0.1)
+    reply, _ = request("POST", "/_calls/account/sign_in", json.dumps({"email": email, "password": PASSWORD}))
+    cookie = "; ".join(line.split(";")[0] for line in reply.headers.get_all("Set-Cookie"))
