@@ -1,12 +1,7 @@
 # Notes
 
 ## Open questions
-- **Can one job have two faults?** The brief says that a job number counts once, so it counts once in the whole book, and not once for each symptom. A second fault on the same job card is recorded under a number of its own, such as 4471/2.
-- **Which cause counts when two reports of a job disagree?** The brief doesn't say. The first report stands until the foreman picks one.
-- **Can causes of different symptoms be merged?** They can't, since that would take repairs away from one symptom's list. Nor can two symptoms, though a foreman can retire one.
-- **How are trucks written?** Only case, accents, spaces and hyphens are ignored. So the desk misses that "Unit 07" is "Unit 7" or "#12" is "12", and takes 1-12 and 11-2, or every "n/a", for one truck. The alternative is to pick from a list of the fleet.
-- **Does a new tick vouch for older ones?** It does, so one tick on today's truck ends the warning about yesterday's. The alternative is to warn until she starts afresh.
-- **May a comeback go unanswered?** It leaves the desk with no notice once 1,000 newer repairs are in, and its repair goes on counting.
+- **Should an admin who's added at a start get a name of their own?** They're called "Admin" even if another account is, since a refusal would stop the server. Until one of the two changes it, their reports read alike. The alternative is to number them.
 
 ## Rules that always hold
 Who may do what:
@@ -35,20 +30,23 @@ Repairs:
 
 ## Other rules
 - Job numbers are compared without case, spaces, leading zeros or punctuation, except that punctuation between two numbers keeps them apart. So "j 04471" is J-4471, but 4471/2 isn't 44712. One needs a digit, has up to 30 characters, and has only unaccented letters, digits, spaces and `- / . # _`.
-- If a new number has the same digits in the same order as a job's number as the book shows it, ignoring all else and zeros at the start, nothing is saved until she answers. Struck jobs and other symptoms' count too. She's shown the latest five, and picks one, whose report hers then is, or says that hers is different.
+- If a new number has the same digits in the same order as a job's number as the book shows it, ignoring all else and zeros at the start, nothing is saved until she answers. That holds for struck jobs too, and under any symptom. She's shown the latest five. She picks one, and her report is added to it, or she says that hers is different.
 - She's asked again if another such job comes in before she says that hers is different. If the job that she picks has been taken back meanwhile, her number is treated as if she had just sent it.
+- A job counts once in the whole book, so a second fault on one job card is recorded under a number of its own, such as 4471/2.
+- If a job's reports disagree, the first stands until a foreman picks one.
 - A check takes from 1 to 1,440 whole minutes. If two causes have the same repairs and minutes, the older is first.
 - Two symptoms can't have the same name, and nor can two causes of one symptom. Case doesn't count, and nor do extra spaces or characters that can't be seen.
-- Accounts' names are compared in the same way. Twins that are already saved stay, but neither can respell the name while the other has it. An admin who's added at a start is called "Admin", even if another account is.
+- Accounts' names are compared in the same way. Twins that are already saved stay, but neither can respell the name while the other has it.
 - A mechanic's edit is refused whole if it changes a name that only a foreman may, even just in case or spacing. Her form says so beforehand.
-- A mechanic has one set of ticks for each symptom. They last until she records a repair for that symptom or starts afresh, and 12 hours after she last made one, the list warns that they may be from another truck. Ticks never change the order.
+- A mechanic has one set of ticks for each symptom. They last until she records a repair for that symptom or starts afresh, and 12 hours after she last made one, the list warns that they may be from another truck. So one new tick ends the warning. Ticks never change the order.
 - A foreman can load five example symptoms into an empty book. They come with no repairs.
 - A mechanic can take back her own report, unless a foreman has ruled on it. A job with no ruling then counts for the earliest report that's left, or leaves the book if there's none.
 - A foreman has to give a reason for a strike, and can only count a job for a cause that someone reported for it. A later report of another cause goes back to the foreman, even if the job is struck.
+- Only causes of one symptom can be merged, and symptoms can't be.
 - In a merge, the cause that's kept keeps its own name, minutes and instructions, and shows the duplicate's under them. A tick on either rules it out, and a late report of the duplicate counts for it.
 - A separated cause brings back the causes that came with it, to any depth and still merged into it, and all the repairs that named it or them, late ones too. Any merged cause can be separated by itself, and then no longer follows the one that it came with. A merge that was saved before the book kept track of this counts as made straight into the cause that it's with.
 - A retired symptom or cause leaves its list and takes no new reports. Its repairs stay in the log, and count again if it's brought back.
-- The foreman's desk asks whether a repair held if the same truck has another job for the same symptom within 30 days. It looks at the latest 1,000 repairs, waits until one that's disputed is decided, and strikes nothing by itself.
+- The foreman's desk asks whether a repair held if the same truck has another job for the same symptom within 30 days. It waits until one that's disputed is decided, and strikes nothing by itself.
 - A truck's jobs 4471, 4471/2 and 4471/3 are one visit, in whatever order they're recorded. Without its 4471 in the book, the others are separate jobs, as 2027/2 and 2027/3 would be.
 - Only "It held" or a strike answers that question, so a repair that's brought back is asked about again. "It held" is a ruling, but it doesn't decide a disagreement.
 - The desk also lists causes of one symptom whose names share most of their words, until a foreman merges them or says that they're different. Separating two says that too. A cause that's like several older ones is put beside one at a time, the oldest first.

@@ -6,6 +6,8 @@ A foreman merges duplicate causes and strikes repairs that didn't hold, and can 
 
 ## Limits
 - A mechanic is asked whether 4471 is the book's J-4471, or "24 0451" its 24-0451, because their digits are the same. Numbers whose digits differ aren't matched, so 4471/1 counts as well as 4471, with no question.
+- Trucks are compared without case, accents, spaces or hyphens, and in no other way. So the desk misses that "Unit 07" is "Unit 7" or "#12" is "12", and takes 1-12 and 11-2, or every "n/a", for one truck.
+- The desk looks for trucks that came back among the latest 1,000 repairs. One that isn't answered by then leaves the desk with no notice, and its repair goes on counting.
 
 ## Starting it
 It's written in Stet, and its tests and `stet run --watch` need Node 22.15 or later.
@@ -26,7 +28,7 @@ For every mutation, including any that's added later:
 - Only a foreman or an admin strikes or rules on a repair, merges or separates causes, or retires something.
 - Only a foreman or an admin renames a cause that a report names, a cause that such a one is merged into, or their symptom.
 - Nobody adds, changes or removes someone else's report, or changes someone else's ticks.
-- No account is given a name that another has, except that the admin whom a start adds is always called "Admin". Twins that are already saved can stay.
+- No account is given a name that another has, unless it's a foreman's or an admin's first name and they give it to themselves. That only happens when a start adds an admin, who's called "Admin". Twins that are already saved can stay.
 - No report gets ahead of an earlier one, and one that has been ruled on stays as it is. A mechanic can't change which cause a job names, or whether it's struck, except by taking back its first report while that's her own and there's no ruling.
 - A ruling is in its foreman's own name, and covers just the reports that are there. It names a reported cause, or the one that already stood.
 - No symptom, cause or ruling is erased, though a symptom's or a cause's wording may be rewritten, and the old wording isn't kept.
@@ -40,7 +42,7 @@ The list that the server sends for a symptom:
 - It's in the order of the rule above. None comes after one that's worse in repairs or minutes and no better in the other. Of two that are equal in both, the one with the lower id is first.
 
 What each of these does to every cause's count, and just when it's accepted from someone who may call it:
-- **Recording a repair** adds one to its cause if the job is new, and otherwise changes no count. It's accepted if the cause, or the one that it's merged into, is on the list of a symptom that isn't retired, and she needn't be asked about its number. She's only asked about a new number that has some job's digits, and such a number makes no new job unless she says that it's different. If she picks one of those jobs, the report goes to it.
+- **Recording a repair** adds one to its cause if the job is new, and otherwise changes no count. It's accepted if the cause, or the one that it's merged into, is on the list of a symptom that isn't retired, and she needn't be asked about its number. She's only asked about a new number that has some job's digits, and such a number makes no new job unless she says that it's different. If she picks one of those jobs, it's taken as a further report of that job.
 - **Taking back a report** changes a count only if it was the job's first. The job then goes to the second report's cause, or stops counting if there's none. It's accepted if the report is her own and hasn't been ruled on.
 - **A strike** makes the job count for nothing, and **an uphold** makes it count once, for the chosen cause or the one that it's merged into. They're accepted if the job is as the foreman saw it, and for an uphold, if someone reported that cause.
 - **Saying that a repair held** changes no count. When it's accepted is only tested.
@@ -62,6 +64,7 @@ Everything else is. That includes:
 - That a second report of a job is saved, that a disagreement or a comeback reaches the foreman, and which cause each of her buttons rules for.
 - That a mechanic can still rename what has no report and edit everything else, and that her form says which.
 - That a stranger is refused by every export but those for joining, signing in and resetting a password, and who may invite or disable whom.
+- What stays merged into what through a series of merges and separations.
 - How ticks follow a merge and when they're cleared, and that no other reply gives away a colleague's.
 - Which names count as the same, and that a free name is accepted for an account.
 - That symptoms and a symptom's causes have different names, the book's cards, the log, the desk and the whole page.
@@ -82,5 +85,5 @@ For a hosting service, run `stet release --verify --target x86_64-linux-gnu` and
 - HOST=0.0.0.0 serves other machines, and PORT is 8080 by default. HOSTS lists the names that people call it by, separated by commas, such as notes.example.com or a router's nas.lan or nas.fritz.box. The server refuses any other, apart from an address or a local name such as localhost.
 - STET_BEHIND_PROXY=https says that a proxy in front of it handles TLS. With no proxy, as on a local network, set it to `none`. Passwords and cookies then travel unencrypted.
 - DATA is the folder that it saves in, which has to be on a disk that lasts. After the first start, set DATA_THERE=1, so that it won't start empty if that disk is missing. Back it up with `out/backup --from FOLDER --to NEW_FOLDER`, and never with cp.
-- ADMIN_EMAIL and ADMIN_PASSWORD add an admin. Use an address that's yours, since its mail can reset the password. If no admin can sign in, a new address adds another.
+- ADMIN_EMAIL and ADMIN_PASSWORD add an admin, who's called "Admin". Use an address that's yours, since its mail can reset the password. If no admin can sign in, a new address adds another.
 - SMTP is the mail relay's HOST:PORT, and SMTP_LOGIN is user:password@HOST if it needs a login. MAIL_FROM is the sender's address, and SITE_URL is where a mail's links lead.
