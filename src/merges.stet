@@ -201,6 +201,7 @@ spec fn naming(db: State, repair: Repair, id: Text) -> Int {
   if goes_with(db, repair.named_cause(), id) and not repair.is_struck() { 1 } else { 0 }
 }
 
+// Job by job, a cause is credited with what named it, or named one that came with it.
 spec fn gets_what_was_named(before: State, after: State, id: Text) -> Bool {
   every job: Text {
     if before.repairs.row(job) is some(was) {
@@ -226,6 +227,7 @@ proof fn counted_as_named(before: State, after: State, id: Text) {
     == before.repairs.contents().entry_list().sum(entry => naming(before, entry.value, id))
 }
 
+// The prover needs an induction to get from each job to the totals.
 proof fn sums_agree(
   db: State,
   before: SpecMap<Text, Repair>,
