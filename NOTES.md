@@ -1,26 +1,35 @@
 # Notes
 
 ## Open questions
-- **Should an admin who's added at a start get a name of their own?** They're called "Admin" even if another account is, since a refusal would stop the server. Until one of the two changes it, their reports read alike. The alternative is to number them.
+- **Whose job is it, if its report gives another truck than it was opened for?** It goes to the report's truck, so that its history agrees with the log and the desk, and comes back if the report is taken back. The alternative is to refuse such a report.
+- **Which job should a cause's mark name, if one was opened later and another was recorded later?** It names the one that was recorded later, since the 30 days go by that too. The history goes by opening.
+- **Should a job's tick stop a mechanic from renaming its cause?** Only a report does, as before. So a rename can make a colleague seem to have ruled out something else.
 
 ## Rules that always hold
 Who may do what:
 - Nobody sees or changes anything without signing in, and nobody gets an account without an invitation.
-- A mechanic reads the whole book, adds and edits symptoms and causes, ticks off checks and records repairs.
+- A mechanic reads the whole book, adds and edits symptoms and causes, opens and reopens jobs, ticks off checks, adds notes and records repairs.
 - Only a foreman renames a cause while a report names it or a cause that's merged into it, or a symptom while a report names one of its causes. Struck and overruled reports count, and ones that were taken back don't.
 - Only a foreman merges causes, strikes a repair, settles a disagreement, or retires a symptom or a cause. A foreman can also undo each of those, do all that a mechanic does, and invite or disable mechanics.
 - An admin can do all that a foreman does, and gives out the roles.
 - Nobody reports a repair in someone else's name, or changes or takes back someone else's report.
-- Nobody changes to a name that another account has, or is invited under one, whether that account is active, invited or disabled.
-- A mechanic's ticks are her own. Nobody else sees or changes them, not even a foreman.
+- Nobody changes to a name that another account has, or is invited under one, whether that account is active, invited or disabled. An admin who's added at a start is called "Admin" even so.
+- A mechanic's private ticks, on a symptom's own list, are her own. Nobody else sees or changes them, not even a foreman, and they're never copied to a job.
+- Nobody opens or closes a job, ticks on one or writes a note in another's name, and only its maker or a foreman removes a job's tick.
+- Only its opener or a foreman corrects a job's number or truck, or closes it, and only while it's open.
 
 The order of the checks:
 - Causes are ranked by confirmed repairs plus one, divided by checking minutes. A tie goes to the quicker check.
 - A cause never comes after one that's no quicker to check and has been the answer less often.
 
+Jobs:
+- A job number belongs to one job, which is open, closed or recorded, and only a recorded one counts. A job is recorded just while it has a report.
+- A job's ticks and notes only change while it's open. Finishing, closing, reopening, merging and separating lose none of them.
+- A job that was opened is never erased, and a note is never changed.
+
 Repairs:
 - A job number counts once, however many people report it.
-- A new number that has another job's digits doesn't count until the mechanic says that it's a different job.
+- A new number that has another job's digits makes no job until the mechanic says that it's a different job.
 - A job's reports stay in the order that they came in, and one that a foreman has ruled on stays for good.
 - A struck repair doesn't count, and reporting its job again doesn't bring it back.
 - A job counts for the cause that its last ruling names, or else its first report, or for the one that cause is merged into.
@@ -30,7 +39,7 @@ Repairs:
 
 ## Other rules
 - Job numbers are compared without case, spaces, leading zeros or punctuation, except that punctuation between two numbers keeps them apart. So "j 04471" is J-4471, but 4471/2 isn't 44712. One needs a digit, has up to 30 characters, and has only unaccented letters, digits, spaces and `- / . # _`.
-- If a new number has the same digits in the same order as a job's number as the book shows it, ignoring all else and zeros at the start, nothing is saved until she answers. That holds for struck jobs too, and under any symptom. She's shown the latest five. She picks one, and her report is added to it, or she says that hers is different.
+- If a new number has the same digits in the same order as a job's number as the book shows it, ignoring all else and zeros at the start, nothing is saved until she answers. That holds for open, closed and struck jobs too, and under any symptom. She's shown the latest five, by when each was opened or else recorded. She picks one, or says that hers is different. A report is added to the job that she picks, and if she was opening or correcting a job, she's led to it and nothing is saved.
 - She's asked again if another such job comes in before she says that hers is different. If the job that she picks has been taken back meanwhile, her number is treated as if she had just sent it.
 - A job counts once in the whole book, so a second fault on one job card is recorded under a number of its own, such as 4471/2.
 - If a job's reports disagree, the first stands until a foreman picks one.
@@ -38,14 +47,20 @@ Repairs:
 - Two symptoms can't have the same name, and nor can two causes of one symptom. Case doesn't count, and nor do extra spaces or characters that can't be seen.
 - Accounts' names are compared in the same way. Twins that are already saved stay, but neither can respell the name while the other has it.
 - A mechanic's edit is refused whole if it changes a name that only a foreman may, even just in case or spacing. Her form says so beforehand.
-- A mechanic has one set of ticks for each symptom. They last until she records a repair for that symptom or starts afresh, and 12 hours after she last made one, the list warns that they may be from another truck. So one new tick ends the warning. Ticks never change the order.
+- A mechanic has one set of private ticks for each symptom. They last until she records a repair from that symptom's own list, even of an open job, or starts afresh, and 12 hours after she last made one, the list warns that they may be from another truck. So one new tick ends the warning. Ticks never change the order.
 - A foreman can load five example symptoms into an empty book. They come with no repairs.
-- A mechanic can take back her own report, unless a foreman has ruled on it. A job with no ruling then counts for the earliest report that's left, or leaves the book if there's none.
+- A mechanic can take back her own report, unless a foreman has ruled on it. A job with no ruling then counts for the earliest report that's left, or if there's none, leaves the book unless someone opened it. One that was opened is open again, even if it had been closed.
 - A foreman has to give a reason for a strike, and can only count a job for a cause that someone reported for it. A later report of another cause goes back to the foreman, even if the job is struck.
 - Only causes of one symptom can be merged, and symptoms can't be.
 - In a merge, the cause that's kept keeps its own name, minutes and instructions, and shows the duplicate's under them. A tick on either rules it out, and a late report of the duplicate counts for it.
 - A separated cause brings back the causes that came with it, to any depth and still merged into it, and all the repairs that named it or them, late ones too. Any merged cause can be separated by itself, and then no longer follows the one that it came with. A merge that was saved before the book kept track of this counts as made straight into the cause that it's with.
-- A retired symptom or cause leaves its list and takes no new reports. Its repairs stay in the log, and count again if it's brought back.
+- A retired symptom or cause leaves its list and takes no new reports. Its repairs stay in the log, and count again if it's brought back. A retired symptom takes no new jobs. Those that it has are marked, and can still be worked on, corrected, closed and reopened. A job's tick on a retired cause is kept and shown, but isn't part of its progress.
+- A job is opened under a symptom, with a number and a truck. A number that any job has is refused, and she's led to that job. A correction is checked in the same way against every other job, and frees the old number. If its number is taken, her form stays, with a link to that job.
+- The first screen lists the open jobs, oldest first. A closed one is found by opening its number, or in its truck's history.
+- Ticking what a job has already ruled out changes nothing. A mechanic's unticking removes her own ticks on that cause and on those merged with it, and a foreman's removes everyone's. After a separation, each tick is with the cause that it was made on.
+- A note isn't blank, and has up to 4,000 characters, as a report's has. Closing a job takes a reason of up to 500, as a strike does, which is shown until the job is reopened or recorded.
+- Any accepted report finishes an open or closed job, even under another symptom. The repair has the job's number as it was opened or corrected, and any report of it that gives no truck takes the job's. The repair's page says so if the cause that it now counts for had been ruled out.
+- A job's page shows its truck's latest five other jobs, later ones too, by when each was opened or else recorded. A cause is marked if it's the answer of one of that truck's repairs, struck or not, that was recorded before the job was opened, by no more than 30 days. A truck that's only hyphens has no history, as it has no comebacks.
 - The foreman's desk asks whether a repair held if the same truck has another job for the same symptom within 30 days. It waits until one that's disputed is decided, and strikes nothing by itself.
 - A truck's jobs 4471, 4471/2 and 4471/3 are one visit, in whatever order they're recorded. Without its 4471 in the book, the others are separate jobs, as 2027/2 and 2027/3 would be.
 - Only "It held" or a strike answers that question, so a repair that's brought back is asked about again. "It held" is a ruling, but it doesn't decide a disagreement.
