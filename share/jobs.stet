@@ -6,6 +6,9 @@ pub type JobNumber = Text
 
 pub type Truck = Text where it.char_count() <= 20, "Enter up to 20 characters."
 
+pub type NamedTruck = Text
+  where not it.is_blank() and it.char_count() <= 20, "Enter the truck, in up to 20 characters."
+
 // Any other character is refused, since one that only looks like a hyphen or a letter would let a
 // job in twice.
 pub fn is_job_number(text: Str) -> Bool {
@@ -53,8 +56,11 @@ pub fn job_digits(number: Str) -> Text {
   digits
 }
 
-// The code of a refusal that asks whether a report is of such a job.
+// The code of a refusal that asks whether hers is such a job.
 pub const similar_job_code = "similar_job"
+
+// The code of a refusal to give a second job one number.
+pub const existing_job_code = "existing_job"
 
 // "Unit 12" and "unit-12" are one truck.
 pub fn truck_key(truck: Str) -> Text { text_search.fold(truck).replace(" ", "").replace("-", "") }

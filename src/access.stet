@@ -3,6 +3,7 @@
 import calls
 import server/backend { User }
 import server/private_rows
+import ./job { Job }
 import ./repair { Repair }
 import ./roles { Role }
 import ./state { Cause, Checklist, State, Symptom }
@@ -72,6 +73,10 @@ pub fn may_rename_symptom(db: State, rank: Int, id: Str) -> Bool {
 
 pub fn repair(db: State, job: Str) -> Repair {
   db.repairs.get(job) else fail calls.not_found("That job isn't in the book.")
+}
+
+pub fn job(db: State, id: Str) -> Job {
+  db.jobs.get(id) else fail calls.not_found("That job isn't in the book.")
 }
 
 // Returns why `user` may not take back the report at `position`, or none if they may.

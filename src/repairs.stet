@@ -2,12 +2,14 @@
 import calls
 import fields
 import server/backend { Tx, User }
-import ../share/jobs { JobNumber, Truck, job_key }
+import ../share/jobs { JobNumber, Truck }
 import ./access
 import ./account
+import ./job { Job }
+import ./job_summary { JobSummary, summarize }
 import ./repair { Repair, Report }
 import ./rules { is_consistent }
-import ./similar_jobs { Answer, job_meant }
+import ./similar_jobs { Answer, existing_job, job_meant }
 import ./state { State, counted, counted_without }
 
 pub type Note = state.Note
@@ -67,9 +69,8 @@ export query latest(db: State, symptom_id: Text) -> List<RepairSummary> {
 }
 
 // Lets a form say that a job is in the book before it's sent, which also catches a mistyped number.
-export query look_up(db: State, number: Text) -> RepairSummary? {
-  job = job_key(try JobNumber.of(number))
-  summary(db, job, try db.repairs.get(job))
+export query look_up(db: State, number: Text, answer: Answer = :not_given) -> JobSummary? {
+  summarize(db, try existing_job(db, try JobNumber.of(number), answer))
 }
 
 // What a report did. Only `counted` changes the order of a list.
@@ -110,9 +111,16 @@ export mutation record(
   job = job_meant(db, number, answer) else fail similar_jobs.question()
   is_new = not db.repairs.has(job)
 
-  report = Report { id: tx.new_id(), mechanic_id: user.id, cause_id, truck, note, at: tx.now }
+  var report = Report { id: tx.new_id(), mechanic_id: user.id, cause_id, truck, note, at: tx.now }
+  var spelling = number
+  if db.opened_job(job) is some((id, opened)) {
+    spelling = opened.details.number
+    if truck.is_blank() { report.truck = opened.details.truck }
+    db.jobs.put(id, Job { ..opened, stage: :recorded })
+  }
+
   var repair = db.repairs.get(job)
-    else Repair { number, symptom_id, cause_id: kept_id, reports: [report] }
+    else Repair { number: spelling, symptom_id, cause_id: kept_id, reports: [report] }
   repair.add_report(report)
   db.repairs.put(job, repair)
 
@@ -132,7 +140,7 @@ export mutation record(
   Recorded { outcome, repair: summary(db, job, repair) }
 }
 
-// Takes back a report that was a mistake. Returns whether any other keeps the job in the book.
+// Takes back a report that was a mistake. Returns whether any other keeps the job recorded.
 export mutation withdraw(user: User, edit db: State, job: Text, report_id: Text) -> Bool {
   claim if is_consistent(old db) { succeeds == may_take_back(old db, user.id, job, report_id) }
   claim if succeeds and is_consistent(old db) {
@@ -150,6 +158,7 @@ export mutation withdraw(user: User, edit db: State, job: Text, report_id: Text)
 
   if repair.reports.size == 1 {
     db.repairs.remove(job)
+    if db.opened_job(job) is some((id, opened)) { db.jobs.put(id, Job { ..opened, stage: :open }) }
     return false
   }
 

@@ -9,6 +9,7 @@ import ./desk
 import ./examples
 import ./lookalikes
 import ./merges
+import ./open_jobs
 import ./people
 import ./repair_log
 import ./repairs
@@ -35,6 +36,7 @@ pub fn add(edit router: backend.Router) {
   examples.add_routes(edit router)
   lookalikes.add_routes(edit router)
   merges.add_routes(edit router)
+  open_jobs.add_routes(edit router)
   people.add_routes(edit router)
   repair_log.add_routes(edit router)
   repairs.add_routes(edit router)

@@ -1,6 +1,7 @@
 // The tests that state.stet puts to every change. Each compares the State before and after it, and
 // reads only the rows that changed.
 import ../share/jobs { job_key }
+import ./job { Job }
 import ./repair { Repair, Report, Ruling }
 import ./state { Cause, State }
 
@@ -152,6 +153,16 @@ pub fn only_own_ticks(before: State, after: State, user_id: Str) -> Bool {
   })
 }
 
+// ## Jobs that were opened
+
+pub fn jobs_keep_their_opening(before: State, after: State, user_id: Str) -> Bool {
+  after.jobs.all_changes(before.jobs, (_, old_job, job) => {
+    now = job else return false
+    was = old_job else return now.opener_id == user_id and now.stage is :open
+    now == Job { ..was, details: now.details, stage: now.stage }
+  })
+}
+
 // ## How the rows agree
 
 // What's true of the whole book between any two changes, as state.stet proves. The tests below only
@@ -237,6 +248,28 @@ pub fn jobs_are_filed_by_number(before: State, after: State) -> Bool {
     number = repair?.number else return true
     old_repair?.number == number or job == job_key(number)
   })
+}
+
+pub fn numbers_have_one_job(before: State, after: State) -> Bool {
+  after.jobs.all_new_values(
+    before.jobs,
+    job => job.key(),
+    key => after.jobs.count_by(it => it.number, key) == 1,
+  )
+}
+
+// This can be broken from either side, by a change to a job or to its repair.
+pub fn recorded_jobs_have_repairs(before: State, after: State) -> Bool {
+  after.jobs.all_new_values(
+    before.jobs,
+    job => (job.key(), job.stage is :recorded),
+    ((key, is_recorded)) => is_recorded == after.repairs.has(key),
+  )
+    and after.repairs.all_changes(before.repairs, (key, old_repair, repair) => {
+      if (old_repair is none) == (repair is none) { return true }
+      (_, job) = after.opened_job(key) else return true
+      (job.stage is :recorded) == (repair is not none)
+    })
 }
 
 pub fn repairs_count_as_named(before: State, after: State) -> Bool {

@@ -3,6 +3,7 @@
 import server/private_rows { Private }
 import server/saved_state
 import ../share/jobs { JobNumber }
+import ./job { JobDetails }
 import ./repairs
 import ./roles { Role }
 import ./state { Cause, CauseDetails, Checklist, Symptom, SymptomDetails, UserName }
@@ -345,4 +346,50 @@ test "only a foreman renames a cause or a symptom that has a report" {
   // Nobody named the hose, but the turbo is merged into it.
   id = each("hose", "turbo")
   expect broken_after(merged_twice([]), "ann", db => rename_cause(edit db, id)).contains(rule)
+}
+
+// ## Jobs that were opened
+
+fn opened_by(opener_id: Str, number: JobNumber) -> Job {
+  details = JobDetails { number, truck: "Unit 12" }
+  Job { details, symptom_id: "smoke", opener_id, opened_at: Moment.epoch() }
+}
+
+// Ann has also opened job 5.
+fn with_job() -> State {
+  var db = sample()
+  db.jobs.insert("five", opened_by("ann", "J-5"))
+  db
+}
+
+fn change_opened(edit db: State, change: fn(edit Job)) {
+  expect db.jobs.update("five", it => change(edit it))
+}
+
+test "a job is opened in its opener's name, and never erased" {
+  (before, rule) = (with_job(), "its opener's name")
+  expect broken_after(before, "bo", db => db.jobs.put("six", opened_by("bo", "6"))) == ""
+  expect broken_after(before, "fay", db => db.jobs.put("six", opened_by("bo", "6"))).contains(rule)
+  expect broken_after(before, "bo", db => db.jobs.put("five", opened_by("bo", "J-5")))
+    .contains(rule)
+  expect broken_after(before, each("ann", "fay"), db => db.jobs.remove("five")).contains(rule)
+}
+
+test "a job number belongs to one job" {
+  expect broken_after(with_job(), "bo", db => db.jobs.put("twin", opened_by("bo", "j 05")))
+    .contains("belongs to one job")
+}
+
+test "a job is recorded just while it has a repair" {
+  (before, rule) = (with_job(), "just while it has a repair")
+  expect broken_after(before, "bo", db => db.jobs.put("one", opened_by("bo", "J-1"))).contains(rule)
+  expect broken_after(before, "bo", db => db.repairs.put("J-5", turbo_repair("J-5", "bo")))
+    .contains(rule)
+  expect broken_after(before, "bo", db => change_opened(edit db, it => { it.stage = :recorded }))
+    .contains(rule)
+
+  var finished = copy before
+  finished.repairs.put("J-5", turbo_repair("J-5", "bo"))
+  change_opened(edit finished, it => { it.stage = :recorded })
+  expect broken_after(finished, "bo", db => db.repairs.remove("J-5")).contains(rule)
 }

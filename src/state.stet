@@ -9,6 +9,7 @@ import ../share/jobs { job_digits, truck_key }
 import ../share/ranking { Minutes }
 import ../share/systems { System }
 import ./access
+import ./job { Job }
 import ./repair { Repair }
 import ./roles { Role }
 import ./rules
@@ -212,7 +213,28 @@ proof fn size_is_total_credit(
   }
 }
 
-// ## Ticks
+// ## Jobs that were opened
+
+pub data JobIndexes {
+  number: store.Index<Text>,  // By `job_key`.
+  digits: store.Index<Text>,  // Without those that are recorded, which `repairs` has.
+}
+
+pub JobIndexes is store.Indexes<Text, Job> {
+  fn add_keys(edit self, _id: Text, job: Job) {
+    @number.add_unique(job.key())
+    if job.stage is :recorded { return }
+    @digits.add(job_digits(job.details.number))
+  }
+}
+
+// Returns the job with this key and its id, if someone opened it.
+pub fn State.opened_job(self, key: Str) -> (Text, Job)? { @jobs.find(it => it.number, key) }
+
+// Whether any job has this key, recorded or not.
+pub fn State.has_job(self, key: Str) -> Bool { @repairs.has(key) or @opened_job(key) is not none }
+
+// ## Private ticks
 
 // `ruled_out` has the ids of causes, and `ticked_at` is when one was last added.
 pub data Checklist { ruled_out: List<Text>, ticked_at: Moment }
@@ -230,6 +252,9 @@ pub type State {
 
   // By `job_key`, so a job has only one row to count.
   pub repairs: store.Table<Text, Repair, store.InMemory, RepairIndexes> = store.Table(),
+
+  // By id, so that a screen stays with its job if the number is corrected.
+  pub jobs: store.Table<Text, Job, store.InMemory, JobIndexes> = store.Table(),
 
   // By mechanic and symptom.
   pub checklists: store.Table<(Text, Text), Private<Checklist>> = store.Table(),
@@ -256,7 +281,7 @@ pub State is saved_state.Stored {
   // This runs after every change. If a rule is broken, nothing is saved.
   fn rules(before: State, after: State, edit tx: saved_state.Tx) {
     // A new table won't compile until it's listed here, which is the time to give it a rule.
-    State { names: _, symptoms: _, causes: _, told_apart: _, repairs: _, checklists: _ } = after
+    State { names: _, symptoms: _, causes: _, told_apart: _, repairs: _, jobs: _, checklists: _ } = after
 
     (user_id, is_foreman) = (tx.user_id, access.is_foreman(tx.role))
     no_merges = rules.no_merges(before, after)
@@ -347,6 +372,12 @@ pub State is saved_state.Stored {
     )
     proved require sound_rulings
 
+    jobs_kept = tx.keeps_rule(
+      "a job is opened in its opener's name, and never erased",
+      rules.jobs_keep_their_opening(before, after, user_id),
+    )
+    proved require jobs_kept
+
     // This one is about every row, so it's proved and never run. `invariants` covers a start.
     if not tx.skips_proof {
       proved require if rules.is_consistent(before) { rules.is_consistent(after) }
@@ -362,6 +393,18 @@ pub State is saved_state.Stored {
     counts_once =
       checks.keeps_rule("a job number counts once", rules.jobs_are_filed_by_number(before, after))
     proved require counts_once
+
+    one_job = checks.keeps_rule(
+      "a job number belongs to one job",
+      rules.numbers_have_one_job(before, after),
+    )
+    proved require one_job
+
+    is_staged = checks.keeps_rule(
+      "a job is recorded just while it has a repair",
+      rules.recorded_jobs_have_repairs(before, after),
+    )
+    proved require is_staged
 
     // The proof in `rules` shows that no mutation trips these. They're still tested at every save.
     checks.guard_rule(

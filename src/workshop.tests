@@ -1,12 +1,13 @@
 // Helpers for the scenes, which do what the page would.
 import calls { Seen }
 import server/scenarios { TestClient }
-import ../share/jobs { JobNumber, Truck }
+import ../share/jobs { JobNumber, NamedTruck, Truck }
 import ../share/ranking { Minutes }
 import ../share/systems { System }
 import ./causes
 import ./desk
 import ./merges { Pair }
+import ./open_jobs
 import ./people { invited }
 import ./repair_log
 import ./repairs { Outcome }
@@ -37,6 +38,26 @@ pub fn add_smoke(user: TestClient) -> Smoke {
 
 pub fn record(user: TestClient, cause_id: Str, number: JobNumber, truck: Truck = "") -> Outcome {
   user.send(Server.repairs.record(cause_id, number, truck, "")).outcome
+}
+
+// Returns the ids of a second symptom, and of its only cause.
+pub fn add_no_start(user: TestClient) -> (Text, Text) {
+  id = add_symptom(user, "No start")
+  (id, add_cause(user, id, "Flat battery", 5))
+}
+
+pub fn open_job(
+  user: TestClient,
+  symptom_id: Str,
+  number: JobNumber,
+  truck: NamedTruck = "Unit 12",
+) -> Text {
+  user.send(Server.open_jobs.open(symptom_id, number, truck))
+}
+
+pub fn take_back(user: TestClient, job: Str) {
+  own = user.send(Server.repair_log.one(job)).reports.first_where(it => it.may_withdraw)?.id
+  _ = user.send(Server.repairs.withdraw(job, own else panic("she has none to take back")))
 }
 
 pub fn seen_job(user: TestClient, job: Str) -> Seen<Standing> {

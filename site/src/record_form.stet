@@ -3,17 +3,18 @@ import locale
 import widgets/toasts
 import ../../share/jobs { JobNumber, similar_job_code }
 import ../../src/causes { RankedCause }
-import ../../src/repairs { Recorded, RepairSummary }
+import ../../src/job_summary { JobSummary }
+import ../../src/repairs { Recorded }
 import ../../src/similar_jobs { Answer }
 import ./layout { Field, FormButtons, FormDialog }
-import ./parts { StatusBadge }
+import ./similar_jobs_question { SimilarJobs }
 
 pub view RecordDialog(cause: RankedCause, on.close) {
   var typed_number = ""
   live earlier = Server.repairs.look_up(@typed_number)
 
   // These aren't kept live, since her answer is about just the jobs that she has read.
-  var asked_about: List<RepairSummary> = []
+  var asked_about: List<JobSummary> = []
   var answer = Answer.not_given
 
   fn drop_question() {
@@ -52,11 +53,7 @@ pub view RecordDialog(cause: RankedCause, on.close) {
         />
         <Field label="Truck" name="truck" placeholder="Fleet number, if you have it"/>
       </div>
-      if @earlier is some(some(repair)) {
-        <p class="alert warning" role="status">
-          "Job {repair.number} is already in the book as “{repair.cause}”, from {repair.mechanics}. Your report will be added to it, and won't count again. For a second fault on one job, add /2 to the number."
-        </p>
-      }
+      if @earlier is some(some(job)) { <EarlierJob job={job}/> }
       <label>"What you found" <textarea name="note" placeholder="Optional"></textarea></label>
       if not @asked_about.is_empty() {
         <SimilarJobs jobs={@asked_about} on.answer={@answer = value}/>
@@ -66,34 +63,14 @@ pub view RecordDialog(cause: RankedCause, on.close) {
   </FormDialog>
 }
 
-view SimilarJobs(jobs: List<RepairSummary>, on.answer: Answer) {
-  <p class="alert warning" role="alert">
-    "Nothing is saved yet. Your number has the same digits as {if jobs.size == 1 { "a job" } else { "other jobs" }} in the book."
-  </p>
-  <fieldset name="job" class="similar">
-    <legend>"Which job is yours?"</legend>
-    for repair in jobs {
-      <Choice on.pick={on.answer(:same_as(repair.job))}>
-        <strong>"Job {repair.number}"</strong>
-        if repair.status is :struck { " " <StatusBadge status={repair.status}/> }
-        <small class="under">"{repair.symptom}: {repair.cause}"</small>
-        <small class="under">
-          if not repair.truck.is_blank() { "{repair.truck} · " }
-          "{repair.mechanics} · {locale.moment_date(repair.recorded_at)}"
-        </small>
-      </Choice>
+view EarlierJob(job: JobSummary) {
+  <p class="alert warning" role="status">
+    if job.fate is :recorded(cause, _) {
+      "Job {job.number} is already in the book as “{cause}”, from {job.mechanics}. Your report will be added to it, and won't count again. For a second fault on one job, add /2 to the number."
+    } else {
+      "{job.mechanics} opened job {job.number} for {job.truck}, under “{job.symptom}”. Your report will finish it."
     }
-    <Choice on.pick={on.answer(:different_from(jobs.map(it => copy it.job)))}>
-      "Mine is a different job"
-    </Choice>
-  </fieldset>
-}
-
-view Choice(on.pick, children: view()) {
-  <label>
-    <input type="radio" name="job" required on.change={on.pick()}/>
-    <span>children()</span>
-  </label>
+  </p>
 }
 
 fn announce(recorded: Recorded) {

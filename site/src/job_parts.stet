@@ -1,0 +1,19 @@
+// Small pieces that show any job, recorded or not.
+import ../../src/job_summary { Fate, JobSummary }
+import ./parts { StatusBadge }
+
+// A repair that counts is the usual case, and has no badge.
+pub view FateBadge(fate: Fate) {
+  match fate {
+    :open(_) => <span class="badge primary">"Open"</span>
+    :closed(_, _) => <span class="badge">"Closed"</span>
+    :recorded(_, is_struck) => if is_struck { <StatusBadge status={:struck}/> }
+  }
+}
+
+pub fn outcome_text(job: JobSummary) -> Text {
+  match job.fate {
+    :open(_) => job.symptom
+    :closed(_, outcome) | :recorded(outcome, _) => "{job.symptom}: {outcome}"
+  }
+}

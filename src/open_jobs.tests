@@ -1,0 +1,87 @@
+import tasks
+import test_tabs { css }
+import server/scenarios { wait }
+import ../share/jobs { similar_job_code }
+import ./main { play }
+import ./repairs
+import ./repairs { record_by_form }
+import ./workshop { add_no_start, add_smoke, mechanic, open_job, record, take_back, tally }
+
+with scenarios, test_tabs
+
+test "a number that any job has is refused, and one with its digits is asked about" {
+  play(() => {
+    (ann, bo) = (mechanic("ann"), mechanic("bo"))
+    (smoke, (no_start, _)) = (add_smoke(ann), add_no_start(ann))
+    _ = (open_job(ann, smoke.id, "J-100"), record(ann, smoke.filter, "J-200"))
+    expect open_job(ann, no_start, "j 0100") fails e and e.code == existing_job_code
+    expect open_job(ann, smoke.id, "J-200") fails e and e.code == existing_job_code
+    expect open_job(ann, smoke.id, "200") fails e and e.code == similar_job_code
+    expect open_job(ann, smoke.id, "K-100") fails e and e.code == similar_job_code
+    expect ann.send(Server.similar_jobs.list("K-100")).map(it => copy it.number) == ["J-100"]
+    _ = ann.send(Server.open_jobs.open(smoke.id, "K-100", "Unit 14", :different_from(["J-100"])))
+    expect record(ann, smoke.hose, "K-100") is :counted
+
+    tab = bo.open_tab("/symptoms/{no_start}")
+    record_by_form(tab, "Flat battery", "100")
+    expect tab.texts(css(".similar strong")) == ["Job K-100", "Job J-100"]
+    expect tab.texts(css(".similar .badge")) == ["Open"]
+    tab.click(css(".similar label", showing: "Job J-100"))
+    tab.click("Record repair")
+    expect tab.is_visible("Job J-100 now counts for “Flat battery”.")
+    finished = bo.send(Server.repairs.look_up("J-100")) else never
+    expect finished.truck == "Unit 12" and finished.fate == :recorded("Flat battery", false)
+    expect tally(ann, smoke.id) == "Blocked filter 1, Split hose 1, Worn turbo 0"
+    expect tally(ann, no_start) == "Flat battery 1"
+  })
+}
+
+test "the record form says when its number is an open job's" {
+  play(() => {
+    ann = mechanic("ann")
+    smoke = add_smoke(ann)
+    _ = open_job(mechanic("bo"), smoke.id, "J-100")
+    tab = ann.open_tab("/symptoms/{smoke.id}")
+    tab.click("This was it: Split hose")
+    tab.type("Job number", "j100")
+    wait(1s)
+    expect tab.is_visible(
+      "bo opened job J-100 for Unit 12, under “Black smoke”. Your report will finish it."
+    )
+  })
+}
+
+test "a report's own truck stands, and the job is open again once every report is taken back" {
+  play(() => {
+    (ann, bo) = (mechanic("ann"), mechanic("bo"))
+    smoke = add_smoke(ann)
+    id = open_job(ann, smoke.id, "J-100")
+    _ = (record(ann, smoke.hose, "j 0100", "Unit 14"), record(bo, smoke.hose, "J-100"))
+    expect ann.send(Server.repairs.look_up("J-100")) is some(job)
+      and (job.number, job.truck) == ("J-100", "Unit 14")
+
+    take_back(ann, "J-100")
+    expect ann.send(Server.repairs.look_up("J-100")) is some(job)
+      and job.truck == "Unit 12"
+      and job.fate is :recorded(_, _)
+    take_back(bo, "J-100")
+    expect ann.send(Server.repairs.look_up("J-100"))?.fate == :open(id)
+    expect tally(ann, smoke.id) == "Blocked filter 0, Split hose 0, Worn turbo 0"
+  })
+}
+
+test "two mechanics open one number at the same moment, and there's one job" {
+  play(() => {
+    crew = ["ann", "bo"].map(name => mechanic(name))
+    smoke = add_smoke(crew[0])
+    simulate(only: [], () => {
+      replies = tasks.map_index(
+        2,
+        i => crew[i].post_call(Server.open_jobs.open(smoke.id, "J-300", "Unit 12")),
+      )
+      expect replies.count(it => it.contains(existing_job_code)) == 1
+      some(:open(id)) = crew[0].send(Server.repairs.look_up("J-300"))?.fate else never
+      expect replies.count(it => it.status() == 200 and it.contains(id)) == 1
+    })
+  })
+}
