@@ -3,7 +3,7 @@
 import calls
 import server/backend { User }
 import server/private_rows
-import ./job { Job }
+import ./job { Job, JobTick }
 import ./repair { Repair }
 import ./roles { Role }
 import ./state { Cause, Checklist, State, Symptom }
@@ -77,6 +77,24 @@ pub fn repair(db: State, job: Str) -> Repair {
 
 pub fn job(db: State, id: Str) -> Job {
   db.jobs.get(id) else fail calls.not_found("That job isn't in the book.")
+}
+
+// Refuses a job that has been closed or recorded since the caller's screen was drawn.
+pub fn open_job(db: State, id: Str) -> Job {
+  found = job(db, id)
+  match found.stage {
+    :open => found
+    :closed(_) => fail calls.invalid("Job {found.details.number} is closed. Anyone can reopen it.")
+    :recorded => fail already_recorded(found)
+  }
+}
+
+fn already_recorded(found: Job) -> calls.CallError {
+  calls.invalid("Job {found.details.number} is finished, and its repair has been recorded.")
+}
+
+pub fn may_untick(user_id: Str, rank: Int, tick: JobTick) -> Bool {
+  is_foreman(rank) or tick.mechanic_id == user_id
 }
 
 // Returns why `user` may not take back the report at `position`, or none if they may.

@@ -18,6 +18,7 @@ test "each route keeps users apart" with scenarios {
     :shared("/_calls/causes/*"),
     :shared("/_calls/repairs/*"),
     :shared("/_calls/open_jobs/*"),
+    :shared("/_calls/job_work/*"),
     :shared("/_calls/similar_jobs/*"),
     :shared("/_calls/retiring/symptoms"),
     :shared("/_calls/retiring/causes"),

@@ -17,3 +17,10 @@ pub data Job {
 }
 
 pub fn Job.key(self) -> Text { job_key(@details.number) }
+
+pub data JobTick { mechanic_id: Text, at: Moment }
+
+pub type NoteText = Text
+  where not it.is_blank() and it.char_count() <= 4_000, "Write a note of up to 4,000 characters."
+
+pub data JobNote { mechanic_id: Text, text: NoteText, at: Moment }

@@ -3,9 +3,67 @@ import calls
 import server/backend { Tx, User }
 import ../share/jobs { JobNumber, NamedTruck, existing_job_code }
 import ./access
+import ./account
+import ./causes
 import ./job { Job, JobDetails }
+import ./job_summary { JobSummary, summarize }
+import ./job_work { Work }
 import ./similar_jobs { Answer, job_meant }
 import ./state { State }
+
+// `next` is none once every cause has been ruled out.
+pub data ListedJob {
+  key id: Text,
+  number: Text,
+  truck: Text,
+  symptom: Text,
+  is_symptom_retired: Bool,
+  ruled_out: Int,
+  causes: Int,
+  next: Text?,
+}
+
+// Gives the open jobs, the oldest first.
+export query list(db: State) -> List<ListedJob> {
+  var found = List<ListedJob>()
+  for row in db.jobs.all_by(it => it.open) { found.push(listed(db, row.key(), row.value())) }
+  found
+}
+
+fn listed(db: State, id: Str, job: Job) -> ListedJob {
+  (symptom, order) = (access.symptom(db, job.symptom_id), causes.in_order(db, job.symptom_id))
+  ticked = job_work.ruled_out(db, id)
+  left = order.filter(it => not ticked.has(it.id))
+  ListedJob {
+    id,
+    number: job.details.number,
+    truck: job.details.truck,
+    symptom: symptom.details.title,
+    is_symptom_retired: symptom.is_retired,
+    ruled_out: order.size - left.size,
+    causes: order.size,
+    next: if left.first() is some(next) { access.cause(db, next.id).details.title } else { none },
+  }
+}
+
+pub data JobFile {
+  id: Text,
+  summary: JobSummary,
+  symptom_id: Text,
+  opener: Text,
+  work: Work,
+}
+
+export query one(user: User, db: State, id: Text) -> JobFile {
+  job = access.job(db, id)
+  JobFile {
+    id,
+    summary: summarize(db, job.key()),
+    symptom_id: job.symptom_id,
+    opener: account.name_of(db, job.opener_id),
+    work: job_work.shown(db, user, id),
+  }
+}
 
 // Returns the job's id.
 export mutation open(

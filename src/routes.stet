@@ -7,6 +7,7 @@ import ./causes
 import ./checklists
 import ./desk
 import ./examples
+import ./job_work
 import ./lookalikes
 import ./merges
 import ./open_jobs
@@ -34,6 +35,7 @@ pub fn add(edit router: backend.Router) {
   checklists.add_routes(edit router)
   desk.add_routes(edit router)
   examples.add_routes(edit router)
+  job_work.add_routes(edit router)
   lookalikes.add_routes(edit router)
   merges.add_routes(edit router)
   open_jobs.add_routes(edit router)

@@ -163,6 +163,38 @@ pub fn jobs_keep_their_opening(before: State, after: State, user_id: Str) -> Boo
   })
 }
 
+pub fn job_ticks_are_their_makers(
+  before: State,
+  after: State,
+  user_id: Str,
+  is_foreman: Bool,
+) -> Bool {
+  after.job_ticks.all_changes(before.job_ticks, (_, old_tick, tick) => {
+    was = old_tick else return tick?.mechanic_id == user_id
+    tick is none and (is_foreman or was.mechanic_id == user_id)
+  })
+}
+
+pub fn notes_are_signed_and_kept(before: State, after: State, user_id: Str) -> Bool {
+  after.job_notes.all_changes(before.job_notes, (_, old_note, note) => {
+    old_note is none and note?.mechanic_id == user_id
+  })
+}
+
+// A job that's being finished, closed or reopened isn't open on both sides of the change.
+pub fn work_changes_only_while_open(before: State, after: State, has_no_merges: Bool) -> Bool {
+  after.job_ticks.all_changes(before.job_ticks, (key, _, _) => {
+    has_no_merges and stays_open(before, after, key.0)
+  })
+    and after.job_notes.all_changes(before.job_notes, (key, _, _) => {
+      has_no_merges and stays_open(before, after, key.0)
+    })
+}
+
+fn stays_open(before: State, after: State, id: Str) -> Bool {
+  before.jobs.get(id)?.stage is some(:open) and after.jobs.get(id)?.stage is some(:open)
+}
+
 // ## How the rows agree
 
 // What's true of the whole book between any two changes, as state.stet proves. The tests below only

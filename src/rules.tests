@@ -3,7 +3,7 @@
 import server/private_rows { Private }
 import server/saved_state
 import ../share/jobs { JobNumber }
-import ./job { JobDetails }
+import ./job { Closing, JobDetails, JobNote, JobTick }
 import ./repairs
 import ./roles { Role }
 import ./state { Cause, CauseDetails, Checklist, Symptom, SymptomDetails, UserName }
@@ -355,10 +355,23 @@ fn opened_by(opener_id: Str, number: JobNumber) -> Job {
   Job { details, symptom_id: "smoke", opener_id, opened_at: Moment.epoch() }
 }
 
-// Ann has also opened job 5.
+fn tick_by(mechanic_id: Str) -> JobTick { JobTick { mechanic_id, at: Moment.epoch() } }
+
+fn note_by(mechanic_id: Str) -> JobNote {
+  JobNote { mechanic_id, text: "Hose on order", at: Moment.epoch() }
+}
+
+fn close_as(edit db: State, closer_id: Str) {
+  closing = Closing { closer_id, reason: "No fault found", at: Moment.epoch() }
+  change_opened(edit db, it => { it.stage = :closed(closing) })
+}
+
+// Ann has also opened job 5, where she has ruled out the hose and left a note.
 fn with_job() -> State {
   var db = sample()
   db.jobs.insert("five", opened_by("ann", "J-5"))
+  db.job_ticks.insert(("five", "hose"), tick_by("ann"))
+  db.job_notes.insert(("five", "1"), note_by("ann"))
   db
 }
 
@@ -392,4 +405,43 @@ test "a job is recorded just while it has a repair" {
   finished.repairs.put("J-5", turbo_repair("J-5", "bo"))
   change_opened(edit finished, it => { it.stage = :recorded })
   expect broken_after(finished, "bo", db => db.repairs.remove("J-5")).contains(rule)
+}
+
+test "a job's tick is in its maker's name, and only she or a foreman removes it" {
+  (before, rule) = (with_job(), "its maker's name")
+  expect broken_after(before, "bo", db => db.job_ticks.put(("five", "turbo"), tick_by("bo"))) == ""
+  expect broken_after(before, each("ann", "fay"), db => db.job_ticks.remove(("five", "hose"))) == ""
+  expect broken_after(before, "bo", db => db.job_ticks.remove(("five", "hose"))).contains(rule)
+  expect broken_after(before, "bo", db => db.job_ticks.put(("five", "hose"), tick_by("bo")))
+    .contains(rule)
+  expect broken_after(before, "fay", db => db.job_ticks.put(("five", "turbo"), tick_by("bo")))
+    .contains(rule)
+}
+
+test "a note is in its writer's name, and never changed" {
+  (before, rule, user) = (with_job(), "its writer's name", each("ann", "fay"))
+  reworded = JobNote { ..note_by("ann"), text: "Or not" }
+  expect broken_after(before, user, db => db.job_notes.put(("five", "2"), note_by(user))) == ""
+  expect broken_after(before, user, db => db.job_notes.put(("five", "2"), note_by("bo")))
+    .contains(rule)
+  expect broken_after(before, user, db => db.job_notes.put(("five", "1"), reworded)).contains(rule)
+  expect broken_after(before, user, db => db.job_notes.remove(("five", "1"))).contains(rule)
+}
+
+test "a job's ticks and notes only change while it's open, and never in a merge" {
+  rule = "only change while it's open"
+  var closed = with_job()
+  close_as(edit closed, "ann")
+  expect broken_after(closed, "bo", db => db.job_notes.put(("five", "2"), note_by("bo")))
+    .contains(rule)
+  expect broken_after(closed, "ann", db => {
+    change_opened(edit db, it => { it.stage = :open })
+    db.job_ticks.remove(("five", "hose"))
+  }).contains(rule)
+
+  is_merge = each(true, false)
+  expect broken_after(with_job(), "fay", db => {
+    if is_merge { merge_turbo_into_hose(edit db) } else { close_as(edit db, "fay") }
+    db.job_ticks.remove(("five", "hose"))
+  }).contains(rule)
 }

@@ -9,7 +9,7 @@ import ../share/jobs { job_digits, truck_key }
 import ../share/ranking { Minutes }
 import ../share/systems { System }
 import ./access
-import ./job { Job }
+import ./job { Job, JobNote, JobTick }
 import ./repair { Repair }
 import ./roles { Role }
 import ./rules
@@ -218,13 +218,15 @@ proof fn size_is_total_credit(
 pub data JobIndexes {
   number: store.Index<Text>,  // By `job_key`.
   digits: store.Index<Text>,  // Without those that are recorded, which `repairs` has.
+  open: store.Index<Text>,  // By id, so the oldest is first.
 }
 
 pub JobIndexes is store.Indexes<Text, Job> {
-  fn add_keys(edit self, _id: Text, job: Job) {
+  fn add_keys(edit self, id: Text, job: Job) {
     @number.add_unique(job.key())
     if job.stage is :recorded { return }
     @digits.add(job_digits(job.details.number))
+    if job.stage is :open { @open.add(id) }
   }
 }
 
@@ -256,6 +258,12 @@ pub type State {
   // By id, so that a screen stays with its job if the number is corrected.
   pub jobs: store.Table<Text, Job, store.InMemory, JobIndexes> = store.Table(),
 
+  // By the job's id and the cause that it was made on, which a merge doesn't change.
+  pub job_ticks: store.Table<(Text, Text), JobTick> = store.Table(),
+
+  // By the job's id and the note's.
+  pub job_notes: store.Table<(Text, Text), JobNote> = store.Table(),
+
   // By mechanic and symptom.
   pub checklists: store.Table<(Text, Text), Private<Checklist>> = store.Table(),
 }
@@ -281,7 +289,7 @@ pub State is saved_state.Stored {
   // This runs after every change. If a rule is broken, nothing is saved.
   fn rules(before: State, after: State, edit tx: saved_state.Tx) {
     // A new table won't compile until it's listed here, which is the time to give it a rule.
-    State { names: _, symptoms: _, causes: _, told_apart: _, repairs: _, jobs: _, checklists: _ } = after
+    State { names: _, symptoms: _, causes: _, told_apart: _, repairs: _, jobs: _, job_ticks: _, job_notes: _, checklists: _ } = after
 
     (user_id, is_foreman) = (tx.user_id, access.is_foreman(tx.role))
     no_merges = rules.no_merges(before, after)
@@ -377,6 +385,24 @@ pub State is saved_state.Stored {
       rules.jobs_keep_their_opening(before, after, user_id),
     )
     proved require jobs_kept
+
+    own_job_ticks = tx.keeps_rule(
+      "a job's tick is in its maker's name, and only she or a foreman removes it",
+      rules.job_ticks_are_their_makers(before, after, user_id, is_foreman),
+    )
+    proved require own_job_ticks
+
+    own_notes = tx.keeps_rule(
+      "a note is in its writer's name, and never changed",
+      rules.notes_are_signed_and_kept(before, after, user_id),
+    )
+    proved require own_notes
+
+    work_kept = tx.keeps_rule(
+      "a job's ticks and notes only change while it's open, and never in a merge or a separation",
+      rules.work_changes_only_while_open(before, after, no_merges),
+    )
+    proved require work_kept
 
     // This one is about every row, so it's proved and never run. `invariants` covers a start.
     if not tx.skips_proof {

@@ -6,6 +6,7 @@ import ../share/ranking { Minutes }
 import ../share/systems { System }
 import ./causes
 import ./desk
+import ./job_work
 import ./merges { Pair }
 import ./open_jobs
 import ./people { invited }
@@ -53,6 +54,25 @@ pub fn open_job(
   truck: NamedTruck = "Unit 12",
 ) -> Text {
   user.send(Server.open_jobs.open(symptom_id, number, truck))
+}
+
+pub fn rule_out(user: TestClient, job_id: Str, cause_id: Str) {
+  user.send(Server.job_work.set_ruled_out(job_id, cause_id, true))
+}
+
+pub fn rule_in(user: TestClient, job_id: Str, cause_id: Str) {
+  user.send(Server.job_work.set_ruled_out(job_id, cause_id, false))
+}
+
+// Gives the open jobs, as in "J-1: 1 of 3, Split hose".
+pub fn board(user: TestClient) -> List<Text> {
+  user.send(Server.open_jobs.list())
+    .map(it => "{it.number}: {it.ruled_out} of {it.causes}, {it.next else "none"}")
+}
+
+// Gives a job's ticks, as in "ann: Split hose".
+pub fn ticks_on(user: TestClient, job_id: Str) -> List<Text> {
+  user.send(Server.open_jobs.one(job_id)).work.ticks.map(it => "{it.mechanic}: {it.cause}").sorted()
 }
 
 pub fn take_back(user: TestClient, job: Str) {
