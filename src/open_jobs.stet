@@ -10,6 +10,7 @@ import ./job_summary { JobSummary, summarize }
 import ./job_work { Work }
 import ./similar_jobs { Answer, job_meant }
 import ./state { State }
+import ./symptoms { ListedSymptom }
 
 // `next` is none once every cause has been ruled out.
 pub data ListedJob {
@@ -46,20 +47,14 @@ fn listed(db: State, id: Str, job: Job) -> ListedJob {
   }
 }
 
-pub data JobFile {
-  id: Text,
-  summary: JobSummary,
-  symptom_id: Text,
-  opener: Text,
-  work: Work,
-}
+pub data JobFile { id: Text, summary: JobSummary, symptom: ListedSymptom, opener: Text, work: Work }
 
 export query one(user: User, db: State, id: Text) -> JobFile {
   job = access.job(db, id)
   JobFile {
     id,
     summary: summarize(db, job.key()),
-    symptom_id: job.symptom_id,
+    symptom: symptoms.one(user, db, job.symptom_id),
     opener: account.name_of(db, job.opener_id),
     work: job_work.shown(db, user, id),
   }

@@ -1,13 +1,65 @@
 import tasks
-import test_tabs { css }
+import test_tabs { BrowserTab, css }
 import server/scenarios { wait }
 import ../share/jobs { similar_job_code }
 import ./main { play }
 import ./repairs
 import ./repairs { record_by_form }
-import ./workshop { add_no_start, add_smoke, mechanic, open_job, record, take_back, tally }
+import ./workshop { add_no_start, add_smoke, board, mechanic, open_job, record, take_back, tally }
 
 with scenarios, test_tabs
+
+pub fn open_by_form(tab: BrowserTab, number: Str, truck: Str = "Unit 12") {
+  tab.click("Open a job")
+  tab.type("Job number", number)
+  tab.type("Truck", truck)
+  tab.click("Open the job")
+  wait(1s)
+}
+
+test "a job needs a number and a truck, and is then on the first screen" {
+  play(() => {
+    ann = mechanic("ann")
+    tab = ann.open_tab("/symptoms/{add_smoke(ann).id}")
+    open_by_form(tab, "none", " ")
+    expect tab.is_visible("Enter the number on the job card, such as J-4471.")
+    expect tab.is_visible("Enter the truck, in up to 20 characters.")
+    expect not ann.open_tab("/").is_visible("Open jobs")
+
+    tab.type("Job number", "J-100")
+    tab.type("Truck", "Unit 12")
+    tab.click("Open the job")
+    expect tab.texts(css("h1")) == ["Job J-100 · Unit 12"]
+    expect tab.has_text(css("main"), "Opened by ann · Mar 1, 2027")
+    tab.click("All open jobs")
+    expect tab.texts(css(".open-job strong")) == ["J-100 · Unit 12"]
+  })
+}
+
+test "she's led to the job that has her number, or to the one that she picks" {
+  play(() => {
+    ann = mechanic("ann")
+    smoke = add_smoke(ann)
+    (id, _) = (open_job(ann, smoke.id, "J-100"), record(ann, smoke.filter, "J-200"))
+    (digits, path) = each(("100", "/jobs/{id}"), ("200", "/repairs/J-200"))
+    tab = mechanic("bo").open_tab("/symptoms/{smoke.id}")
+    open_by_form(tab, "j 0{digits}")
+    expect tab.address() == path
+    expect tab.is_visible("Job J-{digits} is already in the book. Here it is.")
+
+    tab.visit("/symptoms/{smoke.id}")
+    open_by_form(tab, digits)
+    tab.click(css(".similar label", showing: "Job J-{digits}"))
+    tab.click("Go to that job")
+    expect tab.address() == path and board(ann).size == 1
+
+    tab.visit("/symptoms/{smoke.id}")
+    open_by_form(tab, "K-{digits}", "Unit 14")
+    tab.click("Mine is a different job")
+    tab.click("Open the job")
+    expect tab.texts(css("h1")) == ["Job K-{digits} · Unit 14"] and board(ann).size == 2
+  })
+}
 
 test "a number that any job has is refused, and one with its digits is asked about" {
   play(() => {
@@ -32,7 +84,7 @@ test "a number that any job has is refused, and one with its digits is asked abo
     finished = bo.send(Server.repairs.look_up("J-100")) else never
     expect finished.truck == "Unit 12" and finished.fate == :recorded("Flat battery", false)
     expect tally(ann, smoke.id) == "Blocked filter 1, Split hose 1, Worn turbo 0"
-    expect tally(ann, no_start) == "Flat battery 1"
+    expect tally(ann, no_start) == "Flat battery 1" and board(ann).is_empty()
   })
 }
 

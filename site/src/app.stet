@@ -6,6 +6,7 @@ import ./layout { Gate, Layout }
 import ./account_screen
 import ./book_screen
 import ./desk_screen
+import ./job_screen
 import ./log_screen
 import ./people_screen
 import ./repair_screen

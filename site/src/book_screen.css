@@ -18,9 +18,17 @@
 .first-check { margin-top: auto; padding-left: .75rem; border-left: 3px solid var(--primary) }
 .first-check small { display: block; color: var(--muted-foreground) }
 
-.carry-on {
+.carry-on, .open-job {
   display: grid; grid-template-columns: auto 1fr auto; align-items: center; gap: 1rem; padding: .75rem 1rem;
-  border-color: var(--primary); background: color-mix(in oklab, var(--primary) 12%, var(--card));
   color: inherit; text-decoration: none;
 }
-.carry-on small { display: block }
+.carry-on { border-color: var(--primary); background: color-mix(in oklab, var(--primary) 12%, var(--card)) }
+.carry-on small, .open-job small { display: block }
+
+.open-jobs h2 { margin: 0 0 .5rem; font-size: 1.125rem }
+.open-jobs ul {
+  display: grid; grid-template-columns: repeat(auto-fill, minmax(min(20rem, 100%), 1fr)); gap: .5rem 1rem;
+  margin: 0; padding: 0; list-style: none;
+}
+.open-jobs li { display: grid; margin: 0 }
+.open-job:hover { border-color: var(--primary) }

@@ -6,8 +6,10 @@ import ../../share/systems { System }
 import ../../src/account
 import ../../src/checklists { Progress }
 import ../../src/examples
+import ../../src/open_jobs { ListedJob }
 import ../../src/retiring
 import ../../src/symptoms { ListedSymptom }
+import ./job_parts { RetiredBadge }
 import ./parts { SystemBadge, repairs_text }
 import ./retired_list { RetiredList }
 import ./shell { Shell }
@@ -17,6 +19,7 @@ view BookScreen(edit search: Text = "", edit system: System? = none) at "/" in S
   live me = await Server.account.me()
   live book = await Server.symptoms.list()
   live started = await Server.checklists.in_progress()
+  live jobs = await Server.open_jobs.list()
   live retired = await Server.retiring.symptoms()
   live found = @book.filter(it => matches(it, @search, @system))
   var is_adding = false
@@ -29,6 +32,14 @@ view BookScreen(edit search: Text = "", edit system: System? = none) at "/" in S
       "Add a symptom"
     </button>
   </header>
+  if not @jobs.is_empty() {
+    <div class="open-jobs">
+      <h2>"Open jobs"</h2>
+      <ul>
+        for job in @jobs { <OpenJobCard job={job}/> }
+      </ul>
+    </div>
+  }
   for progress in @started { <CarryOn progress={progress}/> }
   if @book.is_empty() {
     <EmptyBook may_load_examples={@me.is_foreman and @retired.is_empty()}/>
@@ -73,6 +84,26 @@ view EmptyBook(may_load_examples: Bool) {
       <button on.click={await Server.examples.load()}>"Start with five common symptoms"</button>
     }
   </div>
+}
+
+view OpenJobCard(job: ListedJob) {
+  <li>
+    <a class="card open-job" href="/jobs/{job.id}">
+      <Icon name={icons.truck}/>
+      <span>
+        <strong>"{job.number} · {job.truck}"</strong>
+        <small>
+          {job.symptom}
+          if job.is_symptom_retired { " " <RetiredBadge/> }
+        </small>
+        <small class="muted">
+          "{job.ruled_out} of {job.causes} ruled out"
+          if job.next is some(next) { " · Next: {next}" }
+        </small>
+      </span>
+      <Icon name={icons.chevron_right}/>
+    </a>
+  </li>
 }
 
 view CarryOn(progress: Progress) {

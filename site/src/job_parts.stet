@@ -1,4 +1,5 @@
 // Small pieces that show any job, recorded or not.
+import router
 import ../../src/job_summary { Fate, JobSummary }
 import ./parts { StatusBadge }
 
@@ -17,3 +18,12 @@ pub fn outcome_text(job: JobSummary) -> Text {
     :closed(_, outcome) | :recorded(outcome, _) => "{job.symptom}: {outcome}"
   }
 }
+
+pub fn go_to(job: JobSummary) {
+  match job.fate {
+    :open(id) | :closed(id, _) => router.push("/jobs/{id}")
+    :recorded(_, _) => router.push("/repairs/{job.job}")
+  }
+}
+
+pub view RetiredBadge() { <span class="badge warning">"Symptom retired"</span> }

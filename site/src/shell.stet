@@ -17,7 +17,7 @@ pub view Shell(children: view()) in Layout {
     <header class="dark">
       <a class="brand" href="/"><Logo/>"What to Check First"</a>
       <nav aria-label="Main">
-        <NavLink href="/" is_current={@section is "" | "symptoms"}>
+        <NavLink href="/" is_current={@section is "" | "symptoms" | "jobs"}>
           <Icon name={icons.book_open}/>
           "Fault book"
         </NavLink>

@@ -10,6 +10,7 @@ import ../../src/retiring
 import ../../src/symptoms { ListedSymptom }
 import ./cause_form { NewCauseDialog }
 import ./checklist { Checklist }
+import ./job_forms { OpenJobDialog }
 import ./parts { BackLink, StatusBadge, SystemBadge }
 import ./retired_list { RetiredList }
 import ./shell { Shell }
@@ -30,6 +31,7 @@ view SymptomScreen(id: Text) at "/symptoms/{id}" in Shell {
       if @symptom.is_retired {
         <p class="empty">"This symptom has been retired. A foreman can bring it back."</p>
       } else {
+        <OpenJob symptom_id={id}/>
         <Checklist symptom_id={id} order={@order} ticks={@ticks} is_foreman={@me.is_foreman}/>
         <AddCause symptom={@symptom}/>
         <RetiredList
@@ -88,6 +90,19 @@ view RetireButton(symptom: ListedSymptom) {
       "Retire"
     </button>
   }
+}
+
+view OpenJob(symptom_id: Str) {
+  var is_opening = false
+
+  <div class="row opening">
+    <button class="primary" on.click={@is_opening = true}>
+      <Icon name={icons.truck}/>
+      "Open a job"
+    </button>
+    <small class="muted">"The ticks below are private. A job's are seen by the next shift."</small>
+  </div>
+  if @is_opening { <OpenJobDialog symptom_id={symptom_id} on.close={@is_opening = false}/> }
 }
 
 view AddCause(symptom: ListedSymptom) {

@@ -1,0 +1,39 @@
+// A job that someone opened, as the next shift finds it.
+import locale
+import ../../src/open_jobs { JobFile }
+import ./job_notes { NoteForm, NoteList }
+import ./job_parts { FateBadge, RetiredBadge }
+import ./parts { BackLink }
+import ./shell { Shell }
+
+view JobScreen(id: Text) at "/jobs/{id}" in Shell {
+  live file = await Server.open_jobs.one(id)
+
+  <title>"Job {@file.summary.number}"</title>
+  <Heading file={@file}/>
+  <div class="card stack">
+    <h2>"Notes for the next shift"</h2>
+    <NoteList notes={@file.work.notes}/>
+    if @file.summary.fate is :open(_) { <NoteForm job_id={id}/> }
+  </div>
+}
+
+view Heading(file: JobFile) {
+  live job = file.summary
+  live symptom = file.symptom
+
+  <div class="heading">
+    <div class="row">
+      <BackLink href="/">"All open jobs"</BackLink>
+    </div>
+    <div class="row">
+      <h1>"Job {@job.number} · {@job.truck}"</h1>
+      <FateBadge fate={@job.fate}/>
+    </div>
+    <p>
+      <a href="/symptoms/{@symptom.id}">{@symptom.details.title}</a>
+      if @symptom.is_retired { " " <RetiredBadge/> }
+      <small class="under">"Opened by {file.opener} · {locale.date_time(@job.at)}"</small>
+    </p>
+  </div>
+}
