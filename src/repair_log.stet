@@ -5,6 +5,7 @@ import server/backend { User }
 import ../share/jobs { job_key }
 import ./access
 import ./account
+import ./job_work { Work }
 import ./repair { Repair, Ruling, Verdict }
 import ./repairs { RepairSummary, summary }
 import ./rulings { Standing }
@@ -54,6 +55,9 @@ pub data ShownRuling { foreman: Text, cause: Text, verdict: Verdict, at: Moment 
 // A cause that a foreman could count the job for.
 pub data Choice { key cause_id: Text, title: Text }
 
+// What was done on a job between its opening and its repair.
+pub data Opening { id: Text, opener: Text, at: Moment, work: Work, was_answer_ruled_out: Bool }
+
 pub data RepairFile {
   summary: RepairSummary,
   standing: Standing,
@@ -61,6 +65,7 @@ pub data RepairFile {
   reports: List<ShownReport>,
   rulings: List<ShownRuling>,
   choices: List<Choice>,
+  opening: Opening?,
 }
 
 export query one(user: User, db: State, job: Text) -> RepairFile {
@@ -75,6 +80,18 @@ export query one(user: User, db: State, job: Text) -> RepairFile {
     ),
     rulings: repair.rulings.map(ruling => shown_ruling(db, ruling)),
     choices: choices(db, repair),
+    opening: opening(db, user, job, repair),
+  }
+}
+
+fn opening(db: State, user: User, job: Str, repair: Repair) -> Opening? {
+  (id, opened) = try db.opened_job(job)
+  Opening {
+    id,
+    opener: account.name_of(db, opened.opener_id),
+    at: opened.opened_at,
+    work: job_work.shown(db, user, id),
+    was_answer_ruled_out: job_work.ruled_out(db, id).has(repair.cause_id),
   }
 }
 

@@ -105,6 +105,36 @@ export mutation record(
     }
   }
 
+  recorded = file_report(user, edit db, edit tx, cause_id, number, truck, note, answer)
+
+  // She has found the fault, so her ticks mustn't carry over to the next truck.
+  db.checklists.remove((user.id, access.cause(db, db.kept_cause(cause_id)).symptom_id))
+  recorded
+}
+
+// Records the repair from a job's own page. Her private ticks may be for another truck, and stay.
+export mutation finish(
+  user: User,
+  edit db: State,
+  edit tx: Tx,
+  job_id: Text,
+  cause_id: Text,
+  note: Note = "",
+) -> Recorded {
+  details = access.job(db, job_id).details
+  file_report(user, edit db, edit tx, cause_id, details.number, details.truck, note, :not_given)
+}
+
+fn file_report(
+  user: User,
+  edit db: State,
+  edit tx: Tx,
+  cause_id: Text,
+  number: JobNumber,
+  truck: Truck,
+  note: Note,
+  answer: Answer,
+) -> Recorded {
   // A report may name a cause that has just been merged. It then counts for the one that was kept.
   kept_id = db.kept_cause(cause_id)
   symptom_id = access.listed_cause(db, kept_id).symptom_id
@@ -123,9 +153,6 @@ export mutation record(
     else Repair { number: spelling, symptom_id, cause_id: kept_id, reports: [report] }
   repair.add_report(report)
   db.repairs.put(job, repair)
-
-  // She has found the fault, so her ticks mustn't carry over to the next truck.
-  db.checklists.remove((user.id, symptom_id))
 
   outcome: Outcome = if is_new {
     :counted

@@ -1,6 +1,8 @@
 // Small pieces that show any job, recorded or not.
+import locale
 import router
 import ../../src/job_summary { Fate, JobSummary }
+import ../../src/job_work { ShownTick }
 import ./parts { StatusBadge }
 
 // A repair that counts is the usual case, and has no badge.
@@ -27,3 +29,11 @@ pub fn go_to(job: JobSummary) {
 }
 
 pub view RetiredBadge() { <span class="badge warning">"Symptom retired"</span> }
+
+pub view TickList(ticks: List<ShownTick>) {
+  <ul class="list ticks">
+    for tick in ticks {
+      <li><div><span>{tick.cause}</span><small>"{tick.mechanic} · {locale.date_time(tick.at)}"</small></div></li>
+    }
+  </ul>
+}

@@ -4,8 +4,10 @@ import locale
 import router
 import widgets/dialog
 import ../../src/account
-import ../../src/repair_log { RepairFile, ShownReport, ShownRuling }
+import ../../src/repair_log { Opening, RepairFile, ShownReport, ShownRuling }
 import ../../src/repairs
+import ./job_notes { NoteList }
+import ./job_parts { TickList }
 import ./parts { BackLink, StatusBadge }
 import ./ruling_forms { RulingButtons }
 import ./shell { Shell }
@@ -27,6 +29,9 @@ view RepairScreen(job: Text) at "/repairs/{job}" in Shell {
         "The reports disagree. The job stays as it is until a foreman decides."
       </p>
     }
+    if @file.opening?.was_answer_ruled_out == true {
+      <p class="alert warning">"“{@file.summary.cause}” had been ruled out on this job."</p>
+    }
     if @me.is_foreman { <RulingButtons file={@file}/> }
     <h2>"Reports"</h2>
     <ul class="entries reports">
@@ -38,7 +43,25 @@ view RepairScreen(job: Text) at "/repairs/{job}" in Shell {
         for index, ruling in @file.rulings key index { <RulingEntry ruling={ruling}/> }
       </ul>
     }
+    if @file.opening is some(opening) { <EarlierWork opening={opening}/> }
   </div>
+}
+
+view EarlierWork(opening: Opening) {
+  <h2>"Ruled out"</h2>
+  <div class="card">
+    if opening.work.ticks.is_empty() {
+      <p class="muted">"Nothing was ruled out."</p>
+    } else {
+      <TickList ticks={opening.work.ticks}/>
+    }
+  </div>
+  <h2>"Notes"</h2>
+  <div class="card"><NoteList notes={opening.work.notes}/></div>
+  <p class="muted">
+    "Opened by {opening.opener} · {locale.date_time(opening.at)} · "
+    <a href="/jobs/{opening.id}">"The job's page"</a>
+  </p>
 }
 
 view Facts(file: RepairFile) {
@@ -67,7 +90,7 @@ view ReportEntry(file: RepairFile, report: ShownReport) {
       <button
         class="ghost"
         aria-label="Take back {report.cause}"
-        on.click={await withdraw(file.summary.job, report.id)}
+        on.click={await withdraw(file.summary.job, report.id, file.opening?.id)}
       >
         "Take back"
       </button>
@@ -92,7 +115,7 @@ view RulingEntry(ruling: ShownRuling) {
   </li>
 }
 
-fn withdraw(job: Text, report_id: Text) {
+fn withdraw(job: Text, report_id: Text, opened_id: Text?) {
   detail = "This is for a wrong job number or cause. If the repair didn't hold, tell the foreman."
   if not await dialog.confirm(
     "Take back your report?",
@@ -103,6 +126,7 @@ fn withdraw(job: Text, report_id: Text) {
     return
   }
 
-  is_job_left = await Server.repairs.withdraw(job, report_id)
-  if not is_job_left { router.replace("/repairs") }
+  is_still_recorded = await Server.repairs.withdraw(job, report_id)
+  if is_still_recorded { return }
+  if opened_id is some(id) { router.replace("/jobs/{id}") } else { router.replace("/repairs") }
 }
