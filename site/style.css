@@ -24,6 +24,9 @@ h1 { font-weight: 750 }
   color: var(--muted-foreground); font-size: .875rem;
 }
 .facts > span { display: inline-flex; align-items: center; gap: .3rem }
+.causes { display: grid; gap: 1rem; padding: 0; list-style: none }
+.heading { display: grid; gap: .4rem }
+.heading > * { margin: 0 }
 .under { display: block; color: var(--muted-foreground) }
 .alert { max-width: none }
 .list > li { align-items: center; gap: .75rem }

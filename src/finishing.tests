@@ -22,8 +22,11 @@ test "a finished job keeps its ticks and notes, and is open again if every repor
     for cause in [smoke.filter, smoke.hose] { rule_out(bo, id, cause) }
     bo.send(Server.job_work.add_note(id, "Only under load"))
 
-    _ = ann.send(Server.repairs.finish(id, smoke.hose))
-    tab = ann.open_tab("/repairs/J-100")
+    (tab, his) = (ann.open_tab("/jobs/{id}"), bo.open_tab("/jobs/{id}"))
+    his.click("This was it: Worn turbo")
+    tab.click("This was it: Split hose")
+    tab.click("Record repair")
+    expect tab.address() == "/repairs/J-100"
     expect tally(ann, smoke.id) == "Blocked filter 0, Split hose 1, Worn turbo 0"
     expect board(ann).is_empty()
     expect ann.send(Server.checklists.ticks(smoke.id)).ruled_out == [smoke.turbo]
@@ -37,13 +40,15 @@ test "a finished job keeps its ticks and notes, and is open again if every repor
     expect rule_in(bo, id, smoke.hose) fails e and e.message.contains("is finished")
     expect bo.send(Server.job_work.add_note(id, "Late")) fails e
       and e.message.contains("is finished")
-    expect bo.send(Server.repairs.finish(id, smoke.turbo)).outcome is :disagrees
+    wait(2s)
+    expect his.has_text(css("dialog"), "It's already recorded as “Split hose”, from ann.")
+    his.click("Record repair")
     expect fay.send(Server.desk.waiting()).disputes.map(it => copy it.number) == ["J-100"]
 
     take_back(ann, "J-100")
     expect tally(ann, smoke.id) == "Blocked filter 0, Split hose 0, Worn turbo 1"
     expect board(ann).is_empty()
-    his = bo.open_tab("/repairs/J-100")
+    wait(2s)
     expect not his.has_text(css("main"), "had been ruled out")
     his.click("Take back Worn turbo")
     his.click("Take it back")

@@ -4,7 +4,7 @@ import server/backend { Tx, User }
 import ../share/jobs { JobNumber, NamedTruck, existing_job_code }
 import ./access
 import ./account
-import ./causes
+import ./causes { RankedCause }
 import ./job { Job, JobDetails }
 import ./job_summary { JobSummary, summarize }
 import ./job_work { Work }
@@ -47,7 +47,14 @@ fn listed(db: State, id: Str, job: Job) -> ListedJob {
   }
 }
 
-pub data JobFile { id: Text, summary: JobSummary, symptom: ListedSymptom, opener: Text, work: Work }
+pub data JobFile {
+  id: Text,
+  summary: JobSummary,
+  symptom: ListedSymptom,
+  opener: Text,
+  order: List<RankedCause>,
+  work: Work,
+}
 
 export query one(user: User, db: State, id: Text) -> JobFile {
   job = access.job(db, id)
@@ -56,6 +63,7 @@ export query one(user: User, db: State, id: Text) -> JobFile {
     summary: summarize(db, job.key()),
     symptom: symptoms.one(user, db, job.symptom_id),
     opener: account.name_of(db, job.opener_id),
+    order: causes.list(user, db, job.symptom_id),
     work: job_work.shown(db, user, id),
   }
 }

@@ -218,7 +218,7 @@ proof fn size_is_total_credit(
 pub data JobIndexes {
   number: store.Index<Text>,  // By `job_key`.
   digits: store.Index<Text>,  // Without those that are recorded, which `repairs` has.
-  open: store.Index<Text>,  // By id, so the oldest is first.
+  open: store.Index<Text>,    // By id, so the oldest is first.
 }
 
 pub JobIndexes is store.Indexes<Text, Job> {
@@ -289,7 +289,17 @@ pub State is saved_state.Stored {
   // This runs after every change. If a rule is broken, nothing is saved.
   fn rules(before: State, after: State, edit tx: saved_state.Tx) {
     // A new table won't compile until it's listed here, which is the time to give it a rule.
-    State { names: _, symptoms: _, causes: _, told_apart: _, repairs: _, jobs: _, job_ticks: _, job_notes: _, checklists: _ } = after
+    State {
+      names: _,
+      symptoms: _,
+      causes: _,
+      told_apart: _,
+      repairs: _,
+      jobs: _,
+      job_ticks: _,
+      job_notes: _,
+      checklists: _,
+    } = after
 
     (user_id, is_foreman) = (tx.user_id, access.is_foreman(tx.role))
     no_merges = rules.no_merges(before, after)

@@ -4,7 +4,6 @@ import widgets/dialog
 import widgets/menus
 import ../../share/ranking
 import ../../src/causes { Duplicate, RankedCause }
-import ../../src/checklists
 import ../../src/merges
 import ../../src/retiring
 import ./cause_dialogs { Purpose }
@@ -12,12 +11,23 @@ import ./parts { repairs_text }
 
 pub type Stage = next | waiting | ruled_out
 
+pub fn stage_of(cause: RankedCause, left: [RankedCause]) -> Stage {
+  match left.find_where(it => it.id == cause.id) {
+    none => :ruled_out
+    some(0) => :next
+    else => :waiting
+  }
+}
+
 pub view CauseCard(
   cause: RankedCause,
   stage: Stage,
   order: List<RankedCause>,
   is_foreman: Bool,
+  on.tick: Bool,
   on.open: Purpose,
+  is_locked: Bool = false,
+  children: view() = view() {},
 ) {
   live title = cause.details.title
   live place = (order.find_where(it => it.id == cause.id) else order.size) + 1
@@ -37,6 +47,7 @@ pub view CauseCard(
       if stage is :next { <p class="cue">"Check this next"</p> }
       <h2>{@title}</h2>
       <Figures cause={cause} order={order}/>
+      children()
       if not cause.details.instructions.is_blank() {
         <p class="written">{cause.details.instructions}</p>
       }
@@ -60,7 +71,8 @@ pub view CauseCard(
           type="checkbox"
           aria-label="Ruled out: {@title}"
           checked={stage is :ruled_out}
-          on.change={Server.checklists.set_ruled_out(cause.id, checked)}
+          disabled={is_locked}
+          on.change={on.tick(checked)}
         />
         "Ruled out"
       </label>

@@ -4,7 +4,7 @@ import widgets/dialog
 import widgets/relative_time { RelativeTime }
 import ../../src/causes { RankedCause }
 import ../../src/checklists { Ticks }
-import ./cause_card { CauseCard, Stage }
+import ./cause_card { CauseCard, stage_of }
 import ./cause_dialogs { CauseDialog, Purpose }
 
 // Ticks that are older than this were probably made on another truck.
@@ -31,31 +31,40 @@ pub view Checklist(symptom_id: Str, order: List<RankedCause>, ticks: Ticks, is_f
         stage={stage_of(cause, @left)}
         order={order}
         is_foreman={is_foreman}
+        on.tick={Server.checklists.set_ruled_out(cause.id, value)}
         on.open={@opened = (value, cause)}
       />
     }
   </ol>
-  if @left.is_empty() and not order.is_empty() {
-    <p class="alert" role="status">
-      "You've ruled out everything in the book. When you find the cause, add it for the next person."
-    </p>
-  }
+  if @left.is_empty() and not order.is_empty() { <NothingLeft/> }
   if @opened is some((purpose, cause)) {
     <CauseDialog purpose={purpose} opened_on={cause} order={order} on.close={@opened = none}/>
   }
 }
 
-fn stage_of(cause: RankedCause, left: [RankedCause]) -> Stage {
-  match left.find_where(it => it.id == cause.id) {
-    none => :ruled_out
-    some(0) => :next
-    else => :waiting
-  }
+pub view NothingLeft() {
+  <p class="alert" role="status">
+    "You've ruled out everything in the book. When you find the cause, add it for the next person."
+  </p>
+}
+
+// Its children go beside the figures.
+pub view ProgressBar(total: Int, left: List<RankedCause>, children: view() = view() {}) {
+  live minutes = left.sum(it => it.details.minutes)
+
+  <div class="summary">
+    <p class="progress">
+      <strong>"{total - left.size} of {total} ruled out"</strong>
+      <span class="muted dot">" · "</span>
+      <span class="muted time-left">"{@minutes} min of checks left"</span>
+    </p>
+    children()
+    <progress aria-label="Ruled out" max={total} value={total - left.size}></progress>
+  </div>
 }
 
 view Summary(symptom_id: Str, total: Int, left: List<RankedCause>, ticked_at: Moment?) {
   var now = Clock.now()
-  live minutes = left.sum(it => it.details.minutes)
 
   // A workshop's tablet may stay on this screen overnight.
   task follow_the_clock {
@@ -65,12 +74,7 @@ view Summary(symptom_id: Str, total: Int, left: List<RankedCause>, ticked_at: Mo
     }
   }
 
-  <div class="summary">
-    <p class="progress">
-      <strong>"{total - left.size} of {total} ruled out"</strong>
-      <span class="muted dot">" · "</span>
-      <span class="muted time-left">"{@minutes} min of checks left"</span>
-    </p>
+  <ProgressBar total={total} left={left}>
     <button
       class="ghost small"
       disabled={ticked_at is none}
@@ -83,8 +87,7 @@ view Summary(symptom_id: Str, total: Int, left: List<RankedCause>, ticked_at: Mo
       <Icon name={icons.rotate_ccw}/>
       "Start afresh"
     </button>
-    <progress aria-label="Ruled out" max={total} value={total - left.size}></progress>
-  </div>
+  </ProgressBar>
   if ticked_at is some(at) and @now - at > longest_shift {
     <p class="alert warning">
       <span>

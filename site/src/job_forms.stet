@@ -24,6 +24,7 @@ pub view OpenJobDialog(symptom_id: Str, on.close) {
     <form
       key={symptom_id}
       on.submit={
+        // allow(unchecked-edit): this only adds a job, and no field starts with a value.
         id = await Server.open_jobs.open(symptom_id, form, answer: @answer) catch e {
           if e.code == existing_job_code {
             other = (await Server.repairs.look_up(@typed_number, @answer)) else fail e

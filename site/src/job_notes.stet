@@ -19,12 +19,17 @@ pub view NoteList(notes: List<ShownNote>) {
   }
 }
 
-pub view NoteForm(job_id: Str) {
+pub view NoteForm(job_id: Str, is_open: Bool) {
+  var is_writing = false
+
+  // If a colleague finishes the job meanwhile, her words mustn't vanish as she writes them.
+  if not (is_open or @is_writing) { return }
   <form
     key={job_id}
     on.submit={
       await Server.job_work.add_note(job_id, form)
       form.reset()
+      @is_writing = false
     }
   >
     <textarea
@@ -32,6 +37,7 @@ pub view NoteForm(job_id: Str) {
       aria-label="Your note"
       placeholder="It's signed, and can't be changed."
       required
+      on.input={@is_writing = not value.is_blank()}
     ></textarea>
     <button>"Add note"</button>
   </form>

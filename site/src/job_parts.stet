@@ -33,7 +33,11 @@ pub view RetiredBadge() { <span class="badge warning">"Symptom retired"</span> }
 pub view TickList(ticks: List<ShownTick>) {
   <ul class="list ticks">
     for tick in ticks {
-      <li><div><span>{tick.cause}</span><small>"{tick.mechanic} · {locale.date_time(tick.at)}"</small></div></li>
+      <li>
+        <div>
+          <span>{tick.cause}</span><small>"{tick.mechanic} · {locale.date_time(tick.at)}"</small>
+        </div>
+      </li>
     }
   </ul>
 }

@@ -1,20 +1,40 @@
 // A job that someone opened, as the next shift finds it.
 import locale
+import ../../src/account
 import ../../src/open_jobs { JobFile }
+import ./job_checklist { JobChecklist }
 import ./job_notes { NoteForm, NoteList }
 import ./job_parts { FateBadge, RetiredBadge }
 import ./parts { BackLink }
 import ./shell { Shell }
+import ./symptom_screen { AddCause }
 
 view JobScreen(id: Text) at "/jobs/{id}" in Shell {
+  live me = await Server.account.me()
   live file = await Server.open_jobs.one(id)
 
   <title>"Job {@file.summary.number}"</title>
   <Heading file={@file}/>
-  <div class="card stack">
-    <h2>"Notes for the next shift"</h2>
-    <NoteList notes={@file.work.notes}/>
-    if @file.summary.fate is :open(_) { <NoteForm job_id={id}/> }
+  if @file.summary.fate is :recorded(cause, _) {
+    <p class="alert success" role="status">
+      <span>
+        "This job is finished. It was “{cause}”. "
+        <a href="/repairs/{@file.summary.job}">"See the repair"</a>
+      </span>
+    </p>
+  }
+  <div class="beside">
+    <div class="stack">
+      <JobChecklist file={@file} is_foreman={@me.is_foreman}/>
+      if not @file.symptom.is_retired { <AddCause symptom={@file.symptom}/> }
+    </div>
+    <aside class="stack">
+      <div class="card stack">
+        <h2>"Notes for the next shift"</h2>
+        <NoteList notes={@file.work.notes}/>
+        <NoteForm job_id={id} is_open={@file.summary.fate is :open(_)}/>
+      </div>
+    </aside>
   </div>
 }
 

@@ -1,9 +1,10 @@
-// The dialog that records a repair.
-import locale
+// The dialogs that record a repair.
+import router
 import widgets/toasts
 import ../../share/jobs { JobNumber, similar_job_code }
 import ../../src/causes { RankedCause }
 import ../../src/job_summary { JobSummary }
+import ../../src/open_jobs { JobFile }
 import ../../src/repairs { Recorded }
 import ../../src/similar_jobs { Answer }
 import ./layout { Field, FormButtons, FormDialog }
@@ -58,6 +59,34 @@ pub view RecordDialog(cause: RankedCause, on.close) {
       if not @asked_about.is_empty() {
         <SimilarJobs jobs={@asked_about} on.answer={@answer = value}/>
       }
+      <FormButtons accept="Record repair" on.cancel={on.close()}/>
+    </form>
+  </FormDialog>
+}
+
+// On a job's page, which has the number and the truck.
+pub view FinishDialog(file: JobFile, opened_on: RankedCause, on.close) {
+  live cause = file.order.first_where(it => it.id == opened_on.id) else opened_on
+
+  <FormDialog title="Record the repair" on.close={on.close()}>
+    <form
+      key={opened_on.id}
+      on.submit={
+        recorded = await Server.repairs.finish(file.id, opened_on.id, form)
+        announce(recorded)
+        router.push("/repairs/{recorded.repair.job}")
+      }
+    >
+      <p>
+        "Job {file.summary.number} for {file.summary.truck} turned out to be: "
+        <strong>{@cause.details.title}</strong>
+      </p>
+      if file.summary.fate is :recorded(answer, _) {
+        <p class="alert warning" role="status">
+          "It's already recorded as “{answer}”, from {file.summary.mechanics}. Your report will be added to it, and won't count again."
+        </p>
+      }
+      <label>"What you found" <textarea name="note" placeholder="Optional"></textarea></label>
       <FormButtons accept="Record repair" on.cancel={on.close()}/>
     </form>
   </FormDialog>

@@ -1,6 +1,3 @@
-.heading { display: grid; gap: .4rem }
-.heading > * { margin: 0 }
-
 .add { width: 100%; min-height: 3rem; border: 1px dashed var(--input); background: none; box-shadow: none }
 
 aside h2 { font-size: 1rem }

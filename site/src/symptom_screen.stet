@@ -102,10 +102,12 @@ view OpenJob(symptom_id: Str) {
     </button>
     <small class="muted">"The ticks below are private. A job's are seen by the next shift."</small>
   </div>
-  if @is_opening { <OpenJobDialog symptom_id={symptom_id} on.close={@is_opening = false}/> }
+  if @is_opening {
+    <OpenJobDialog symptom_id={symptom_id} on.close={@is_opening = false}/>
+  }
 }
 
-view AddCause(symptom: ListedSymptom) {
+pub view AddCause(symptom: ListedSymptom) {
   var is_adding = false
 
   <button class="add" on.click={@is_adding = true}><Icon name={icons.plus}/>"Add a cause"</button>
