@@ -89,8 +89,22 @@ pub fn open_job(db: State, id: Str) -> Job {
   }
 }
 
-fn already_recorded(found: Job) -> calls.CallError {
+pub fn already_recorded(found: Job) -> calls.CallError {
   calls.invalid("Job {found.details.number} is finished, and its repair has been recorded.")
+}
+
+// Whether someone may correct this job, or close it.
+pub fn may_manage(user_id: Str, rank: Int, found: Job) -> Bool {
+  is_foreman(rank) or found.opener_id == user_id
+}
+
+pub fn managed_job(db: State, user_id: Str, rank: Int, id: Str) -> Job {
+  found = open_job(db, id)
+  if not may_manage(user_id, rank, found) {
+    fail calls.forbidden("Only its opener or a foreman can correct or close a job.")
+  }
+
+  found
 }
 
 pub fn may_untick(user_id: Str, rank: Int, tick: JobTick) -> Bool {

@@ -1,13 +1,14 @@
-// Opening a job, so that the next shift can pick it up.
+// Opening a job so that the next shift can pick it up, and closing one that has no repair.
 import calls
 import server/backend { Tx, User }
 import ../share/jobs { JobNumber, NamedTruck, existing_job_code }
 import ./access
 import ./account
 import ./causes { RankedCause }
-import ./job { Job, JobDetails }
+import ./job { Closing, Job, JobDetails }
 import ./job_summary { JobSummary, summarize }
 import ./job_work { Work }
+import ./rulings { Reason }
 import ./similar_jobs { Answer, job_meant }
 import ./state { State }
 import ./symptoms { ListedSymptom }
@@ -54,6 +55,8 @@ pub data JobFile {
   opener: Text,
   order: List<RankedCause>,
   work: Work,
+  closed_by: (Text, Moment)?,
+  may_manage: Bool,
 }
 
 export query one(user: User, db: State, id: Text) -> JobFile {
@@ -65,6 +68,12 @@ export query one(user: User, db: State, id: Text) -> JobFile {
     opener: account.name_of(db, job.opener_id),
     order: causes.list(user, db, job.symptom_id),
     work: job_work.shown(db, user, id),
+    closed_by: if job.stage is :closed(closing) {
+      (account.name_of(db, closing.closer_id), closing.at)
+    } else {
+      none
+    },
+    may_manage: access.may_manage(user.id, user.role, job),
   }
 }
 
@@ -90,4 +99,16 @@ fn check_number_is_free(db: State, number: Str, answer: Answer) {
   if db.has_job(meant) {
     fail calls.invalid("That job is already in the book.").with_code(existing_job_code)
   }
+}
+
+export mutation close(edit db: State, edit tx: Tx, id: Text, reason: Reason) {
+  job = access.managed_job(db, tx.user_id, tx.role, id)
+  closing = Closing { closer_id: tx.user_id, reason, at: tx.now }
+  db.jobs.put(id, Job { ..job, stage: :closed(closing) })
+}
+
+export mutation reopen(edit db: State, id: Text) {
+  job = access.job(db, id)
+  if job.stage is :recorded { fail access.already_recorded(job) }
+  db.jobs.put(id, Job { ..job, stage: :open })
 }

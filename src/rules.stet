@@ -163,6 +163,16 @@ pub fn jobs_keep_their_opening(before: State, after: State, user_id: Str) -> Boo
   })
 }
 
+pub fn only_managers_close(before: State, after: State, user_id: Str, is_foreman: Bool) -> Bool {
+  after.jobs.all_changes(before.jobs, (_, old_job, job) => {
+    (some(was), some(:closed(closing))) = (old_job, job?.stage) else return true
+    was.stage == :closed(closing)
+      or (was.stage is :open
+        and closing.closer_id == user_id
+        and (is_foreman or was.opener_id == user_id))
+  })
+}
+
 pub fn job_ticks_are_their_makers(
   before: State,
   after: State,

@@ -445,3 +445,9 @@ test "a job's ticks and notes only change while it's open, and never in a merge"
     db.job_ticks.remove(("five", "hose"))
   }).contains(rule)
 }
+
+test "only its opener or a foreman closes an open job, in their own name" {
+  (user, rule) = (each("ann", "fay"), "closes an open job")
+  expect broken_after(with_job(), user, db => close_as(edit db, user)) == ""
+  expect broken_after(with_job(), each(user, "bo"), db => close_as(edit db, "bo")).contains(rule)
+}

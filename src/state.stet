@@ -396,6 +396,12 @@ pub State is saved_state.Stored {
     )
     proved require jobs_kept
 
+    opener_closes = tx.keeps_rule(
+      "only its opener or a foreman closes an open job, in their own name",
+      rules.only_managers_close(before, after, user_id, is_foreman),
+    )
+    proved require opener_closes
+
     own_job_ticks = tx.keeps_rule(
       "a job's tick is in its maker's name, and only she or a foreman removes it",
       rules.job_ticks_are_their_makers(before, after, user_id, is_foreman),

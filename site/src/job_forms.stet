@@ -1,9 +1,9 @@
-// The dialog that opens a job.
+// The dialogs that open a job and close one.
 import router
 import widgets/toasts
 import ../../share/jobs { JobNumber, existing_job_code, similar_job_code }
 import ../../src/job_summary { JobSummary }
-import ../../src/open_jobs
+import ../../src/open_jobs { JobFile }
 import ../../src/repairs
 import ../../src/similar_jobs { Answer }
 import ./job_parts { go_to }
@@ -64,6 +64,25 @@ pub view OpenJobDialog(symptom_id: Str, on.close) {
         accept={if @answer is :same_as(_) { "Go to that job" } else { "Open the job" }}
         on.cancel={on.close()}
       />
+    </form>
+  </FormDialog>
+}
+
+pub view CloseJobDialog(file: JobFile, on.close) {
+  <FormDialog title="Close job {file.summary.number}" on.close={on.close()}>
+    <form
+      key={file.id}
+      on.submit={
+        await Server.open_jobs.close(file.id, form)
+        await on.close()
+      }
+    >
+      <p>"It will keep its ticks and notes, and count for nothing. Anyone can reopen it."</p>
+      <label>
+        "Why is there no repair?"
+        <textarea name="reason" placeholder="No fault found" required autofocus></textarea>
+      </label>
+      <FormButtons accept="Close the job" on.cancel={on.close()}/>
     </form>
   </FormDialog>
 }

@@ -1,2 +1,5 @@
 .card { --gap: .6rem }
 .card h2 { font-size: 1rem }
+.closing { flex: 1 1 12rem; margin: 0 }
+
+@media print { button { display: none } }

@@ -3,6 +3,7 @@ import locale
 import ../../src/account
 import ../../src/open_jobs { JobFile }
 import ./job_checklist { JobChecklist }
+import ./job_forms { CloseJobDialog }
 import ./job_notes { NoteForm, NoteList }
 import ./job_parts { FateBadge, RetiredBadge }
 import ./parts { BackLink }
@@ -15,14 +16,7 @@ view JobScreen(id: Text) at "/jobs/{id}" in Shell {
 
   <title>"Job {@file.summary.number}"</title>
   <Heading file={@file}/>
-  if @file.summary.fate is :recorded(cause, _) {
-    <p class="alert success" role="status">
-      <span>
-        "This job is finished. It was “{cause}”. "
-        <a href="/repairs/{@file.summary.job}">"See the repair"</a>
-      </span>
-    </p>
-  }
+  <Ending file={@file}/>
   <div class="beside">
     <div class="stack">
       <JobChecklist file={@file} is_foreman={@me.is_foreman}/>
@@ -34,6 +28,7 @@ view JobScreen(id: Text) at "/jobs/{id}" in Shell {
         <NoteList notes={@file.work.notes}/>
         <NoteForm job_id={id} is_open={@file.summary.fate is :open(_)}/>
       </div>
+      <CloseButton file={@file}/>
     </aside>
   </div>
 }
@@ -56,4 +51,35 @@ view Heading(file: JobFile) {
       <small class="under">"Opened by {file.opener} · {locale.date_time(@job.at)}"</small>
     </p>
   </div>
+}
+
+view Ending(file: JobFile) {
+  if file.summary.fate is :recorded(cause, _) {
+    <p class="alert success" role="status">
+      <span>
+        "This job is finished. It was “{cause}”. "
+        <a href="/repairs/{file.summary.job}">"See the repair"</a>
+      </span>
+    </p>
+  }
+  if file.summary.fate is :closed(_, reason) and file.closed_by is some((closer, at)) {
+    <div class="card row" role="status">
+      <p class="closing">
+        <span class="written">"Closed without a repair: {reason}"</span>
+        <small class="under">"{closer} · {locale.date_time(at)}"</small>
+      </p>
+      <button on.click={await Server.open_jobs.reopen(file.id)}>"Reopen"</button>
+    </div>
+  }
+}
+
+view CloseButton(file: JobFile) {
+  var is_closing = false
+
+  if file.may_manage and file.summary.fate is :open(_) {
+    <button on.click={@is_closing = true}>"Close without a repair"</button>
+  }
+  if @is_closing {
+    <CloseJobDialog file={file} on.close={@is_closing = false}/>
+  }
 }
