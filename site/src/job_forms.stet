@@ -1,41 +1,31 @@
 // The dialogs that open a job and close one.
 import router
 import widgets/toasts
-import ../../share/jobs { JobNumber, existing_job_code, similar_job_code }
-import ../../src/job_summary { JobSummary }
+import ../../share/jobs { existing_job_code }
 import ../../src/open_jobs { JobFile }
 import ../../src/repairs
-import ../../src/similar_jobs { Answer }
 import ./job_parts { go_to }
 import ./layout { Field, FormButtons, FormDialog }
-import ./similar_jobs_question { SimilarJobs }
+import ./similar_jobs_question { SimilarJobs, digits_question }
 
 pub view OpenJobDialog(symptom_id: Str, on.close) {
   var typed_number = ""
-  var asked_about: List<JobSummary> = []
-  var answer = Answer.not_given
-
-  fn drop_question() {
-    @asked_about = []
-    @answer = :not_given
-  }
+  live question = digits_question()
 
   <FormDialog title="Open a job" on.close={on.close()}>
     <form
       key={symptom_id}
       on.submit={
         // allow(unchecked-edit): this only adds a job, and no field starts with a value.
-        id = await Server.open_jobs.open(symptom_id, form, answer: @answer) catch e {
+        id = await Server.open_jobs.open(symptom_id, form, answer: @question.answer) catch e {
           if e.code == existing_job_code {
-            other = (await Server.repairs.look_up(@typed_number, @answer)) else fail e
+            other = (await Server.repairs.look_up(@typed_number, @question.answer)) else fail e
             toasts.show("Job {other.number} is already in the book. Here it is.", kind: :warning)
             go_to(other)
             return
           }
 
-          if e.code != similar_job_code { fail e }
-          drop_question()
-          @asked_about = await Server.similar_jobs.list(JobNumber.of(@typed_number) else fail e)
+          await @question.ask(e, @typed_number)
           return
         }
 
@@ -52,16 +42,14 @@ pub view OpenJobDialog(symptom_id: Str, on.close) {
           autofocus
           on.input={
             @typed_number = value
-            drop_question()
+            @question.drop()
           }
         />
         <Field label="Truck" name="truck" placeholder="Fleet number" required/>
       </div>
-      if not @asked_about.is_empty() {
-        <SimilarJobs jobs={@asked_about} on.answer={@answer = value}/>
-      }
+      <SimilarJobs question={@question}/>
       <FormButtons
-        accept={if @answer is :same_as(_) { "Go to that job" } else { "Open the job" }}
+        accept={if @question.answer is :same_as(_) { "Go to that job" } else { "Open the job" }}
         on.cancel={on.close()}
       />
     </form>

@@ -1,37 +1,25 @@
 // The dialogs that record a repair.
 import router
 import widgets/toasts
-import ../../share/jobs { JobNumber, similar_job_code }
 import ../../src/causes { RankedCause }
 import ../../src/job_summary { JobSummary }
 import ../../src/open_jobs { JobFile }
 import ../../src/repairs { Recorded }
-import ../../src/similar_jobs { Answer }
 import ./layout { Field, FormButtons, FormDialog }
-import ./similar_jobs_question { SimilarJobs }
+import ./similar_jobs_question { SimilarJobs, digits_question }
 
 pub view RecordDialog(cause: RankedCause, on.close) {
   var typed_number = ""
   live earlier = Server.repairs.look_up(@typed_number)
-
-  // These aren't kept live, since her answer is about just the jobs that she has read.
-  var asked_about: List<JobSummary> = []
-  var answer = Answer.not_given
-
-  fn drop_question() {
-    @asked_about = []
-    @answer = :not_given
-  }
+  live question = digits_question()
 
   <FormDialog title="Record the repair" on.close={on.close()}>
     <form
       key={cause.id}
       on.submit={
         // allow(unchecked-edit): this only adds a report, and no field starts with a value.
-        recorded = await Server.repairs.record(cause.id, form, answer: @answer) catch e {
-          if e.code != similar_job_code { fail e }
-          drop_question()
-          @asked_about = await Server.similar_jobs.list(JobNumber.of(@typed_number) else fail e)
+        recorded = await Server.repairs.record(cause.id, form, answer: @question.answer) catch e {
+          await @question.ask(e, @typed_number)
           return
         }
 
@@ -49,16 +37,14 @@ pub view RecordDialog(cause: RankedCause, on.close) {
           autofocus
           on.input={
             @typed_number = value
-            drop_question()
+            @question.drop()
           }
         />
         <Field label="Truck" name="truck" placeholder="Fleet number, if you have it"/>
       </div>
       if @earlier is some(some(job)) { <EarlierJob job={job}/> }
       <label>"What you found" <textarea name="note" placeholder="Optional"></textarea></label>
-      if not @asked_about.is_empty() {
-        <SimilarJobs jobs={@asked_about} on.answer={@answer = value}/>
-      }
+      <SimilarJobs question={@question}/>
       <FormButtons accept="Record repair" on.cancel={on.close()}/>
     </form>
   </FormDialog>

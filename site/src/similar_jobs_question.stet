@@ -1,17 +1,42 @@
 // Asks a mechanic whether her number is that of a job which has the same digits.
+import calls { CallError }
 import locale
+import ../../share/jobs { JobNumber, similar_job_code }
 import ../../src/job_summary { JobSummary }
 import ../../src/similar_jobs { Answer }
 import ./job_parts { FateBadge, outcome_text }
 
-pub view SimilarJobs(jobs: List<JobSummary>, on.answer: Answer) {
+pub helper digits_question() {
+  // These aren't kept live, since her answer is about just the jobs that she has read.
+  pub var jobs: List<JobSummary> = []
+  pub var answer = Answer.not_given
+
+  pub fn choose(chosen: Answer) { @answer = chosen }
+
+  pub fn drop() {
+    @jobs = []
+    @answer = :not_given
+  }
+
+  // Passes on any refusal but the one that calls for the question.
+  pub fn ask(refusal: CallError, typed_number: Text) {
+    if refusal.code != similar_job_code { fail refusal }
+    drop()
+    @jobs = await Server.similar_jobs.list(JobNumber.of(typed_number) else fail refusal)
+  }
+}
+
+pub view SimilarJobs(question: digits_question) {
+  jobs = question.jobs
+
+  if jobs.is_empty() { return }
   <p class="alert warning" role="alert">
     "Nothing is saved yet. Your number has the same digits as {if jobs.size == 1 { "a job" } else { "other jobs" }} in the book."
   </p>
   <fieldset name="job" class="similar">
     <legend>"Which job is yours?"</legend>
     for other in jobs {
-      <Choice on.pick={on.answer(:same_as(other.job))}>
+      <Choice on.pick={question.choose(:same_as(other.job))}>
         <strong>"Job {other.number}"</strong>
         " "
         <FateBadge fate={other.fate}/>
@@ -22,7 +47,7 @@ pub view SimilarJobs(jobs: List<JobSummary>, on.answer: Answer) {
         </small>
       </Choice>
     }
-    <Choice on.pick={on.answer(:different_from(jobs.map(it => copy it.job)))}>
+    <Choice on.pick={question.choose(:different_from(jobs.map(it => copy it.job)))}>
       "Mine is a different job"
     </Choice>
   </fieldset>
