@@ -1,17 +1,20 @@
-// Opening a job so that the next shift can pick it up, and closing one that has no repair.
-import calls
+// Opening a job so that the next shift can pick it up, correcting it, and closing one that has no
+// repair.
+import calls { Edit }
 import server/backend { Tx, User }
-import ../share/jobs { JobNumber, NamedTruck, existing_job_code }
+import ../share/jobs { JobNumber, NamedTruck, existing_job_code, job_key }
 import ./access
 import ./account
 import ./causes { RankedCause }
-import ./job { Closing, Job, JobDetails }
+import ./job { Closing, Job }
 import ./job_summary { JobSummary, summarize }
 import ./job_work { Work }
 import ./rulings { Reason }
 import ./similar_jobs { Answer, job_meant }
 import ./state { State }
 import ./symptoms { ListedSymptom }
+
+pub type JobDetails = job.JobDetails
 
 // `next` is none once every cause has been ruled out.
 pub data ListedJob {
@@ -50,6 +53,7 @@ fn listed(db: State, id: Str, job: Job) -> ListedJob {
 
 pub data JobFile {
   id: Text,
+  details: JobDetails,
   summary: JobSummary,
   symptom: ListedSymptom,
   opener: Text,
@@ -63,6 +67,7 @@ export query one(user: User, db: State, id: Text) -> JobFile {
   job = access.job(db, id)
   JobFile {
     id,
+    details: job.details,
     summary: summarize(db, job.key()),
     symptom: symptoms.one(user, db, job.symptom_id),
     opener: account.name_of(db, job.opener_id),
@@ -73,7 +78,7 @@ export query one(user: User, db: State, id: Text) -> JobFile {
     } else {
       none
     },
-    may_manage: access.may_manage(user.id, user.role, job),
+    may_manage: job.stage is :open and access.may_manage(user.id, user.role, job),
   }
 }
 
@@ -94,8 +99,25 @@ export mutation open(
   id
 }
 
-fn check_number_is_free(db: State, number: Str, answer: Answer) {
-  meant = job_meant(db, number, answer) else fail similar_jobs.question()
+export mutation correct(
+  edit db: State,
+  edit tx: Tx,
+  id: Text,
+  change: Edit<JobDetails>,
+  answer: Answer = :not_given,
+) -> JobDetails {
+  job = access.managed_job(db, tx.user_id, tx.role, id)
+  details = change.over(job.details)
+  if job_key(details.number) != job.key() {
+    check_number_is_free(db, details.number, answer, correcting: job.key())
+  }
+
+  db.jobs.put(id, Job { ..job, details })
+  details
+}
+
+fn check_number_is_free(db: State, number: Str, answer: Answer, correcting: Text? = none) {
+  meant = job_meant(db, number, answer, correcting) else fail similar_jobs.question()
   if db.has_job(meant) {
     fail calls.invalid("That job is already in the book.").with_code(existing_job_code)
   }

@@ -163,6 +163,13 @@ pub fn jobs_keep_their_opening(before: State, after: State, user_id: Str) -> Boo
   })
 }
 
+pub fn only_managers_correct(before: State, after: State, user_id: Str, is_foreman: Bool) -> Bool {
+  after.jobs.all_changes(before.jobs, (_, old_job, job) => {
+    (some(was), some(now)) = (old_job, job) else return true
+    now.details == was.details or (was.stage is :open and (is_foreman or was.opener_id == user_id))
+  })
+}
+
 pub fn only_managers_close(before: State, after: State, user_id: Str, is_foreman: Bool) -> Bool {
   after.jobs.all_changes(before.jobs, (_, old_job, job) => {
     (some(was), some(:closed(closing))) = (old_job, job?.stage) else return true

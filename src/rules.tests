@@ -451,3 +451,16 @@ test "only its opener or a foreman closes an open job, in their own name" {
   expect broken_after(with_job(), user, db => close_as(edit db, user)) == ""
   expect broken_after(with_job(), each(user, "bo"), db => close_as(edit db, "bo")).contains(rule)
 }
+
+fn correct_truck(edit db: State) {
+  change_opened(edit db, it => { it.details.truck = "Unit 14" })
+}
+
+test "only its opener or a foreman corrects a job, while it's open" {
+  (user, rule) = (each("ann", "fay"), "corrects a job")
+  var closed = with_job()
+  close_as(edit closed, "ann")
+  expect broken_after(with_job(), user, db => correct_truck(edit db)) == ""
+  expect broken_after(with_job(), "bo", db => correct_truck(edit db)).contains(rule)
+  expect broken_after(closed, user, db => correct_truck(edit db)).contains(rule)
+}

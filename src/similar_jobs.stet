@@ -9,23 +9,24 @@ import ./state { State }
 // later.
 pub type Answer = not_given | same_as(job: Text) | different_from(jobs: List<Text>)
 
-// Gives the jobs to ask her about.
-export query list(db: State, number: JobNumber) -> List<JobSummary> {
-  latest_few(db, similar(db, number)).map(job => summarize(db, job))
+// Gives the jobs to ask her about. `correcting` is the key of a job that's being given this number,
+// which she isn't asked about.
+export query list(db: State, number: JobNumber, correcting: Text? = none) -> List<JobSummary> {
+  latest_few(db, similar(db, number, correcting)).map(job => summarize(db, job))
 }
 
-fn similar(db: State, number: Str) -> List<Text> {
-  claim every job: Text { result.has(job) == is_similar(db, job, number) }
+fn similar(db: State, number: Str, correcting: Text?) -> List<Text> {
+  claim every job: Text { result.has(job) == is_similar(db, job, number, correcting) }
 
   recorded = db.repairs.all_with_key(it => it.digits, job_digits(number)).keys()
   unrecorded = db.jobs.all_with_key(it => it.digits, job_digits(number)).values()
-  recorded + unrecorded.map(it => it.key())
+  (recorded + unrecorded.map(it => it.key())).filter(job => job != correcting)
 }
 
 // Returns the key of the job that a number stands for, or none if she has to be asked.
-pub fn job_meant(db: State, number: Str, answer: Answer) -> Text? {
+pub fn job_meant(db: State, number: Str, answer: Answer, correcting: Text? = none) -> Text? {
   spec own = job_key(number)
-  spec is_picked = answer is :same_as(job) and is_similar(db, job, number)
+  spec is_picked = answer is :same_as(job) and is_similar(db, job, number, correcting)
   claim if is_picked {
     answer is :same_as(job) and result == job
   } else {
@@ -34,27 +35,28 @@ pub fn job_meant(db: State, number: Str, answer: Answer) -> Text? {
 
   // She's only asked about a new number that has some job's digits.
   claim if result is none {
-    not db.has_job(own) and any job: Text { is_similar(db, job, number) }
+    not db.has_job(own) and any job: Text { is_similar(db, job, number, correcting) }
   }
 
   // Such a number never makes a new job unless she has said that it's different.
   claim if result is some(meant) and not db.has_job(meant) and answer is not :different_from(_) {
-    every job: Text { not is_similar(db, job, number) }
+    every job: Text { not is_similar(db, job, number, correcting) }
   }
 
-  if existing_job(db, number, answer) is some(job) { return job }
+  if existing_job(db, number, answer, correcting) is some(job) { return job }
   ruled_out: List<Text> = if answer is :different_from(jobs) { jobs } else { [] }
-  is_clear = latest_few(db, similar(db, number)).all(job => ruled_out.has(job))
+  is_clear = latest_few(db, similar(db, number, correcting)).all(job => ruled_out.has(job))
   if is_clear { job_key(number) } else { none }
 }
 
 // Returns the key of the job that she has picked, or else of the one that has her number.
-pub fn existing_job(db: State, number: Str, answer: Answer) -> Text? {
-  if answer is :same_as(job) and similar(db, number).has(job) { return job }
+pub fn existing_job(db: State, number: Str, answer: Answer, correcting: Text? = none) -> Text? {
+  if answer is :same_as(job) and similar(db, number, correcting).has(job) { return job }
   if db.has_job(job_key(number)) { job_key(number) } else { none }
 }
 
-spec fn is_similar(db: State, job: Text, number: Str) -> Bool {
+spec fn is_similar(db: State, job: Text, number: Str, correcting: Text?) -> Bool {
+  if job == correcting { return false }
   (db.repairs.row(job) is some(repair) and job_digits(repair.number) == job_digits(number))
     or any id: Text {
       db.jobs.row(id) is some(opened)

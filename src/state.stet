@@ -396,6 +396,12 @@ pub State is saved_state.Stored {
     )
     proved require jobs_kept
 
+    opener_corrects = tx.keeps_rule(
+      "only its opener or a foreman corrects a job, while it's open",
+      rules.only_managers_correct(before, after, user_id, is_foreman),
+    )
+    proved require opener_corrects
+
     opener_closes = tx.keeps_rule(
       "only its opener or a foreman closes an open job, in their own name",
       rules.only_managers_close(before, after, user_id, is_foreman),

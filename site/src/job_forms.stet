@@ -1,10 +1,13 @@
-// The dialogs that open a job and close one.
+// The dialogs that open a job, correct it and close it.
+import calls { CallError }
+import editing { Draft }
 import router
 import widgets/toasts
 import ../../share/jobs { existing_job_code }
 import ../../src/open_jobs { JobFile }
 import ../../src/repairs
-import ./job_parts { go_to }
+import ../../src/similar_jobs { Answer }
+import ./job_parts { JobLink, go_to }
 import ./layout { Field, FormButtons, FormDialog }
 import ./similar_jobs_question { SimilarJobs, digits_question }
 
@@ -19,13 +22,11 @@ pub view OpenJobDialog(symptom_id: Str, on.close) {
         // allow(unchecked-edit): this only adds a job, and no field starts with a value.
         id = await Server.open_jobs.open(symptom_id, form, answer: @question.answer) catch e {
           if e.code == existing_job_code {
-            other = (await Server.repairs.look_up(@typed_number, @question.answer)) else fail e
-            toasts.show("Job {other.number} is already in the book. Here it is.", kind: :warning)
-            go_to(other)
-            return
+            await go_to_existing(e, @typed_number, @question.answer)
+          } else {
+            await @question.ask(e, @typed_number)
           }
 
-          await @question.ask(e, @typed_number)
           return
         }
 
@@ -48,12 +49,64 @@ pub view OpenJobDialog(symptom_id: Str, on.close) {
         <Field label="Truck" name="truck" placeholder="Fleet number" required/>
       </div>
       <SimilarJobs question={@question}/>
-      <FormButtons
-        accept={if @question.answer is :same_as(_) { "Go to that job" } else { "Open the job" }}
-        on.cancel={on.close()}
-      />
+      <FormButtons accept={button_text(@question.answer, "Open the job")} on.cancel={on.close()}/>
     </form>
   </FormDialog>
+}
+
+pub view CorrectJobDialog(file: JobFile, on.close) {
+  var draft = Draft.of(file.details)
+  live question = digits_question(correcting: file.summary.job)
+  live holder = Server.repairs.look_up(@draft.number.text())
+
+  <FormDialog title="Correct this job" on.close={on.close()}>
+    <form
+      edits={edit @draft}
+      key={file.id}
+      on.submit={
+        await Server.open_jobs.correct(file.id, form, answer: @question.answer) catch e {
+          if e.code == existing_job_code and @question.answer is :same_as(_) {
+            await go_to_existing(e, @draft.number.text(), @question.answer)
+          } else {
+            await @question.ask(e, @draft.number.text())
+          }
+
+          return
+        }
+
+        await on.close()
+      }
+    >
+      <div class="columns pair">
+        <Field
+          label="Job number"
+          value={edit @draft.number}
+          autocomplete="off"
+          required
+          autofocus
+          on.input={@question.drop()}
+        />
+        <Field label="Truck" value={edit @draft.truck} required/>
+      </div>
+      if @holder is some(some(other)) and other.job != file.summary.job {
+        <p class="alert warning" role="status">
+          <span><JobLink job={other}/>" already has that number."</span>
+        </p>
+      }
+      <SimilarJobs question={@question}/>
+      <FormButtons accept={button_text(@question.answer, "Save")} on.cancel={on.close()}/>
+    </form>
+  </FormDialog>
+}
+
+fn button_text(answer: Answer, usual: Str) -> Text {
+  if answer is :same_as(_) { "Go to that job" } else { usual }
+}
+
+fn go_to_existing(refusal: CallError, number: Text, answer: Answer) {
+  other = (await Server.repairs.look_up(number, answer)) else fail refusal
+  toasts.show("Job {other.number} is already in the book. Here it is.", kind: :warning)
+  go_to(other)
 }
 
 pub view CloseJobDialog(file: JobFile, on.close) {

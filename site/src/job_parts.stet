@@ -21,6 +21,13 @@ pub fn outcome_text(job: JobSummary) -> Text {
   }
 }
 
+pub view JobLink(job: JobSummary) {
+  match job.fate {
+    :open(id) | :closed(id, _) => <a href="/jobs/{id}">"Job {job.number}"</a>
+    :recorded(_, _) => <a href="/repairs/{job.job}">"Job {job.number}"</a>
+  }
+}
+
 pub fn go_to(job: JobSummary) {
   match job.fate {
     :open(id) | :closed(id, _) => router.push("/jobs/{id}")

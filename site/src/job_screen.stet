@@ -1,9 +1,10 @@
 // A job that someone opened, as the next shift finds it.
+import icons { Icon }
 import locale
 import ../../src/account
 import ../../src/open_jobs { JobFile }
 import ./job_checklist { JobChecklist }
-import ./job_forms { CloseJobDialog }
+import ./job_forms { CloseJobDialog, CorrectJobDialog }
 import ./job_notes { NoteForm, NoteList }
 import ./job_parts { FateBadge, RetiredBadge }
 import ./parts { BackLink }
@@ -36,10 +37,17 @@ view JobScreen(id: Text) at "/jobs/{id}" in Shell {
 view Heading(file: JobFile) {
   live job = file.summary
   live symptom = file.symptom
+  var is_correcting = false
 
   <div class="heading">
     <div class="row">
       <BackLink href="/">"All open jobs"</BackLink>
+      if file.may_manage {
+        <button class="ghost end" aria-label="Correct this job" on.click={@is_correcting = true}>
+          <Icon name={icons.pencil}/>
+          "Correct"
+        </button>
+      }
     </div>
     <div class="row">
       <h1>"Job {@job.number} · {@job.truck}"</h1>
@@ -51,6 +59,9 @@ view Heading(file: JobFile) {
       <small class="under">"Opened by {file.opener} · {locale.date_time(@job.at)}"</small>
     </p>
   </div>
+  if @is_correcting {
+    <CorrectJobDialog file={file} on.close={@is_correcting = false}/>
+  }
 }
 
 view Ending(file: JobFile) {
@@ -76,7 +87,7 @@ view Ending(file: JobFile) {
 view CloseButton(file: JobFile) {
   var is_closing = false
 
-  if file.may_manage and file.summary.fate is :open(_) {
+  if file.may_manage {
     <button on.click={@is_closing = true}>"Close without a repair"</button>
   }
   if @is_closing {

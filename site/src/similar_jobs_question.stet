@@ -6,7 +6,8 @@ import ../../src/job_summary { JobSummary }
 import ../../src/similar_jobs { Answer }
 import ./job_parts { FateBadge, outcome_text }
 
-pub helper digits_question() {
+// `correcting` is the key of the job whose number she's changing, if she is.
+pub helper digits_question(correcting: Text? = none) {
   // These aren't kept live, since her answer is about just the jobs that she has read.
   pub var jobs: List<JobSummary> = []
   pub var answer = Answer.not_given
@@ -22,7 +23,8 @@ pub helper digits_question() {
   pub fn ask(refusal: CallError, typed_number: Text) {
     if refusal.code != similar_job_code { fail refusal }
     drop()
-    @jobs = await Server.similar_jobs.list(JobNumber.of(typed_number) else fail refusal)
+    number = JobNumber.of(typed_number) else fail refusal
+    @jobs = await Server.similar_jobs.list(number, correcting)
   }
 }
 
