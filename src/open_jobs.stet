@@ -13,6 +13,7 @@ import ./rulings { Reason }
 import ./similar_jobs { Answer, job_meant }
 import ./state { State }
 import ./symptoms { ListedSymptom }
+import ./truck_history { Mark }
 
 pub type JobDetails = job.JobDetails
 
@@ -59,20 +60,25 @@ pub data JobFile {
   opener: Text,
   order: List<RankedCause>,
   work: Work,
+  history: List<JobSummary>,
+  marks: List<Mark>,
   closed_by: (Text, Moment)?,
   may_manage: Bool,
 }
 
 export query one(user: User, db: State, id: Text) -> JobFile {
   job = access.job(db, id)
+  summary = summarize(db, job.key())
   JobFile {
     id,
     details: job.details,
-    summary: summarize(db, job.key()),
+    summary,
     symptom: symptoms.one(user, db, job.symptom_id),
     opener: account.name_of(db, job.opener_id),
     order: causes.list(user, db, job.symptom_id),
     work: job_work.shown(db, user, id),
+    history: truck_history.other_jobs(db, summary),
+    marks: truck_history.marks(db, id, job, summary.truck),
     closed_by: if job.stage is :closed(closing) {
       (account.name_of(db, closing.closer_id), closing.at)
     } else {

@@ -107,6 +107,7 @@ pub data RepairIndexes {
   digits: store.Index<Text>,
   time: store.Index<Moment>,
   symptom_and_time: store.Index<(Text, Moment)>,
+  truck: store.Index<Text>,
   visit: store.Index<(Text, Text, Moment)>,  // By symptom, truck and time.
   contested: store.Index<Moment>,            // Those whose undecided reports name another cause.
 }
@@ -131,6 +132,7 @@ pub RepairIndexes is store.Indexes<Text, Repair> {
     (at, truck) = (repair.recorded_at(), truck_key(repair.truck()))
     @time.add(at)
     @symptom_and_time.add((repair.symptom_id, at))
+    @truck.add(truck)
     if not truck.is_empty() { @visit.add((repair.symptom_id, truck, at)) }
     if repair.is_contested() { @contested.add(at) }
   }
@@ -215,10 +217,12 @@ proof fn size_is_total_credit(
 
 // ## Jobs that were opened
 
+// `digits` and `truck` leave out the recorded jobs, which are found by their repairs.
 pub data JobIndexes {
   number: store.Index<Text>,  // By `job_key`.
-  digits: store.Index<Text>,  // Without those that are recorded, which `repairs` has.
-  open: store.Index<Text>,    // By id, so the oldest is first.
+  digits: store.Index<Text>,
+  truck: store.Index<Text>,
+  open: store.Index<Text>,  // By id, so the oldest is first.
 }
 
 pub JobIndexes is store.Indexes<Text, Job> {
@@ -226,6 +230,7 @@ pub JobIndexes is store.Indexes<Text, Job> {
     @number.add_unique(job.key())
     if job.stage is :recorded { return }
     @digits.add(job_digits(job.details.number))
+    @truck.add(truck_key(job.details.truck))
     if job.stage is :open { @open.add(id) }
   }
 }

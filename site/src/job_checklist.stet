@@ -1,8 +1,10 @@
 // A symptom's causes with one job's ticks, which everyone shares.
+import icons { Icon }
 import locale
 import ../../src/causes { RankedCause }
 import ../../src/job_work { ShownTick }
 import ../../src/open_jobs { JobFile }
+import ../../src/repairs { RepairSummary }
 import ./cause_card { CauseCard, stage_of }
 import ./cause_dialogs { CauseDialog, Purpose }
 import ./checklist { NothingLeft, ProgressBar }
@@ -41,6 +43,9 @@ pub view JobChecklist(file: JobFile, is_foreman: Bool) {
         on.tick={Server.job_work.set_ruled_out(file.id, cause.id, value)}
         on.open={@opened = (value, cause)}
       >
+        if file.marks.first_where(it => it.cause_id == cause.id) is some(mark) {
+          <Mark repair={mark.repair}/>
+        }
         <Makers ticks={ticks}/>
       </CauseCard>
     }
@@ -68,6 +73,17 @@ pub view JobChecklist(file: JobFile, is_foreman: Bool) {
 
 fn ticks_on(file: JobFile, cause: RankedCause) -> List<ShownTick> {
   file.work.ticks.filter(it => it.rules_out == cause.id)
+}
+
+view Mark(repair: RepairSummary) {
+  <p class="mark warning">
+    <Icon name={icons.history}/>
+    <span>
+      "This truck's answer on {locale.moment_date(repair.recorded_at)}: "
+      <a href="/repairs/{repair.job}">"job {repair.number}"</a>
+      if repair.status is :struck { " (struck)" }
+    </span>
+  </p>
 }
 
 // There's a line even with no tick, so that making one doesn't move the cards below.

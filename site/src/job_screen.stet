@@ -2,11 +2,12 @@
 import icons { Icon }
 import locale
 import ../../src/account
+import ../../src/job_summary { JobSummary }
 import ../../src/open_jobs { JobFile }
 import ./job_checklist { JobChecklist }
 import ./job_forms { CloseJobDialog, CorrectJobDialog }
 import ./job_notes { NoteForm, NoteList }
-import ./job_parts { FateBadge, RetiredBadge }
+import ./job_parts { FateBadge, JobLink, RetiredBadge, outcome_text }
 import ./parts { BackLink }
 import ./shell { Shell }
 import ./symptom_screen { AddCause }
@@ -29,6 +30,7 @@ view JobScreen(id: Text) at "/jobs/{id}" in Shell {
         <NoteList notes={@file.work.notes}/>
         <NoteForm job_id={id} is_open={@file.summary.fate is :open(_)}/>
       </div>
+      <History jobs={@file.history}/>
       <CloseButton file={@file}/>
     </aside>
   </div>
@@ -82,6 +84,27 @@ view Ending(file: JobFile) {
       <button on.click={await Server.open_jobs.reopen(file.id)}>"Reopen"</button>
     </div>
   }
+}
+
+view History(jobs: List<JobSummary>) {
+  <div class="card stack">
+    <h2>"This truck's other jobs"</h2>
+    if jobs.is_empty() {
+      <p class="muted">"The book has none."</p>
+    } else {
+      <ul class="list history">
+        for job in jobs {
+          <li>
+            <div>
+              <span><JobLink job={job}/>" · {locale.moment_date(job.at)}"</span>
+              <small>{outcome_text(job)}</small>
+            </div>
+            <FateBadge fate={job.fate}/>
+          </li>
+        }
+      </ul>
+    }
+  </div>
 }
 
 view CloseButton(file: JobFile) {
