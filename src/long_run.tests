@@ -252,7 +252,7 @@ fn Run.details(self, cause: Int) -> CauseDetails {
 }
 
 // Takes a step, which has to work if it's allowed, and otherwise be refused with a reason.
-fn attempt(is_allowed: Bool, step: fn() fails calls.CallError) -> Bool {
+pub fn attempt(is_allowed: Bool, step: fn() fails calls.CallError) -> Bool {
   if is_allowed {
     expect step() succeeds
   } else {

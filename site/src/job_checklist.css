@@ -1,1 +1,1 @@
-.mark { display: flex; align-items: center; gap: .4rem; font-size: .875rem; font-weight: 600 }
+.mark { display: flex; align-items: center; gap: .4rem; margin: 0; font-size: .875rem; font-weight: 600 }

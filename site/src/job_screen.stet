@@ -19,6 +19,7 @@ view JobScreen(id: Text) at "/jobs/{id}" in Shell {
   <title>"Job {@file.summary.number}"</title>
   <Heading file={@file}/>
   <Ending file={@file}/>
+  <Signposts file={@file}/>
   <div class="beside">
     <div class="stack">
       <JobChecklist file={@file} is_foreman={@me.is_foreman}/>
@@ -26,7 +27,7 @@ view JobScreen(id: Text) at "/jobs/{id}" in Shell {
     </div>
     <aside class="stack">
       <div class="card stack">
-        <h2>"Notes for the next shift"</h2>
+        <h2 id="notes">"Notes for the next shift"</h2>
         <NoteList notes={@file.work.notes}/>
         <NoteForm job_id={id} is_open={@file.summary.fate is :open(_)}/>
       </div>
@@ -86,9 +87,22 @@ view Ending(file: JobFile) {
   }
 }
 
+// On a phone, the notes and the history are below a list that may be long.
+view Signposts(file: JobFile) {
+  if file.work.notes.is_empty() and file.history.is_empty() { return }
+  <p class="row signposts">
+    if not file.work.notes.is_empty() {
+      <a class="button" href="#notes">{file.work.notes.size.with_noun("note", "notes")}</a>
+    }
+    if file.history.first() is some(latest) {
+      <a class="button" href="#history">"Also in on {locale.moment_date(latest.at)}"</a>
+    }
+  </p>
+}
+
 view History(jobs: List<JobSummary>) {
   <div class="card stack">
-    <h2>"This truck's other jobs"</h2>
+    <h2 id="history">"This truck's other jobs"</h2>
     if jobs.is_empty() {
       <p class="muted">"The book has none."</p>
     } else {
