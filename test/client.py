@@ -10,7 +10,7 @@ PASSWORD = "a-long-password"
 cookie = ""
 
 
-def request(method, path, body=None):
+def request(method, path, body=None, is_refused=False):
     connection = http.client.HTTPConnection("127.0.0.1", int(os.environ["PORT"]), timeout=60)
     headers = {"Content-Type": "application/json", "Cookie": cookie, "Idempotency-Key": str(uuid.uuid4()),
                "Origin": f"http://127.0.0.1:{os.environ['PORT']}"}
@@ -18,12 +18,12 @@ def request(method, path, body=None):
     reply = connection.getresponse()
     text = reply.read()
     connection.close()
-    assert reply.status < 300, (path, reply.status, text)
+    assert reply.status == 400 if is_refused else reply.status < 300, (path, reply.status, text)
     return reply, text
 
 
-def call(name, **arguments):
-    return json.loads(request("POST", f"/_calls/{name}", json.dumps(arguments))[1] or "null")
+def call(name, is_refused=False, **arguments):
+    return json.loads(request("POST", f"/_calls/{name}", json.dumps(arguments), is_refused)[1] or "null")
 
 
 def start(admin="admin@example.com"):

@@ -1,12 +1,12 @@
 #!/usr/bin/env python3
-"""Fills the built server with years of a busy workshop's repairs, and checks the counts after
-large merges, a kill and a separation. It prints how long each screen's query takes."""
+"""Fills the built server with years of a busy workshop's repairs and jobs, and checks the counts and
+ticks after large merges, a kill and a separation. It prints how long each screen's query takes."""
 import time
 from concurrent.futures import ThreadPoolExecutor
 
 from client import call, sign_in, start
 
-SYMPTOMS, CAUSES, REPAIRS = 150, 12, 12_000
+SYMPTOMS, CAUSES, REPAIRS, OPEN_JOBS = 150, 12, 12_000, 1_000
 
 
 def timed(name, **arguments):
@@ -39,7 +39,24 @@ def fill():
     return book[0]
 
 
+def open_jobs(symptom, causes):
+    """They're all for one truck, and each has the two busy causes ruled out."""
+    def open_one(number):
+        job = call("open_jobs/open", symptom_id=symptom, number=f"J-{REPAIRS + number}", truck="Unit 1")
+        for cause in causes[:2]:
+            call("job_work/set_ruled_out", job_id=job, cause_id=cause, is_ruled_out=True)
+        call("job_work/add_note", job_id=job, text="n" * 4_000)
+
+    with ThreadPoolExecutor(8) as pool:
+        list(pool.map(open_one, range(OPEN_JOBS)))
+
+
 def check(symptom):
+    listed = timed("open_jobs/list")
+    assert [job["ruled_out"] for job in listed] == [1] * OPEN_JOBS
+    page = timed("open_jobs/one", id=listed[0]["id"])
+    assert [other["number"] for other in page["history"]] == [job["number"] for job in listed[:-6:-1]]
+    assert (len(page["work"]["ticks"]), len(page["work"]["notes"]), len(page["marks"])) == (2, 1, 1)
     assert sum(listed["repairs"] for listed in timed("symptoms/list")) == REPAIRS
     assert timed("causes/list", symptom_id=symptom)[0]["repairs"] == REPAIRS // 2
     for search, total in [("", REPAIRS), ("j11999", 1)]:
@@ -57,6 +74,7 @@ server = start()
 try:
     sign_in()
     symptom, causes = fill()
+    open_jobs(symptom, causes)
     merge(causes, 1, 0)
     merge(causes, 0, 2)
     check(symptom)
