@@ -11,7 +11,7 @@ import ./job_summary { JobSummary, summarize }
 import ./job_work { Work }
 import ./rulings { Reason }
 import ./similar_jobs { Answer, job_meant }
-import ./state { State }
+import ./state { State, is_in_book }
 import ./symptoms { ListedSymptom }
 import ./truck_history { Mark }
 
@@ -98,6 +98,13 @@ export mutation open(
   truck: NamedTruck,
   answer: Answer = :not_given,
 ) -> Text {
+  spec is_free = job_meant(old db, number, answer) is some(meant) and not is_in_book(old db, meant)
+  claim succeeds == ((old db).symptoms.row(symptom_id)?.is_retired == false and is_free)
+  claim if succeeds { not is_in_book(old db, job_key(number)) }
+
+  // Nothing counts yet, and her private ticks are neither copied nor cleared.
+  claim changes_only_jobs(old db, db)
+
   _ = access.listed_symptom(db, symptom_id)
   check_number_is_free(db, number, answer)
   (id, details) = (tx.new_id(), JobDetails { number, truck })
@@ -112,6 +119,8 @@ export mutation correct(
   change: Edit<JobDetails>,
   answer: Answer = :not_given,
 ) -> JobDetails {
+  claim changes_only_jobs(old db, db)
+
   job = access.managed_job(db, tx.user_id, tx.role, id)
   details = change.over(job.details)
   if job_key(details.number) != job.key() {
@@ -130,13 +139,31 @@ fn check_number_is_free(db: State, number: Str, answer: Answer, correcting: Text
 }
 
 export mutation close(edit db: State, edit tx: Tx, id: Text, reason: Reason) {
+  claim succeeds
+    == ((old db).jobs.row(id) is some(was)
+      and was.stage is :open
+      and (was.opener_id == tx.user_id or access.is_foreman(tx.role)))
+  claim if succeeds {
+    db.jobs.row(id)?.stage is some(:closed(closing)) and closing.reason == reason
+  }
+
+  claim changes_only_jobs(old db, db)
+
   job = access.managed_job(db, tx.user_id, tx.role, id)
   closing = Closing { closer_id: tx.user_id, reason, at: tx.now }
   db.jobs.put(id, Job { ..job, stage: :closed(closing) })
 }
 
 export mutation reopen(edit db: State, id: Text) {
+  claim succeeds == ((old db).jobs.row(id) is some(was) and was.stage is not :recorded)
+  claim if succeeds { db.jobs.row(id)?.stage is some(:open) }
+  claim changes_only_jobs(old db, db)
+
   job = access.job(db, id)
   if job.stage is :recorded { fail access.already_recorded(job) }
   db.jobs.put(id, Job { ..job, stage: :open })
+}
+
+spec fn changes_only_jobs(before: State, after: State) -> Bool {
+  identical(after, State { ..before, jobs: after.jobs })
 }

@@ -3,7 +3,7 @@
 import calls
 import ../share/jobs { JobNumber, job_digits, job_key, similar_job_code }
 import ./job_summary { JobSummary, latest_few, summarize }
-import ./state { State }
+import ./state { State, is_in_book }
 
 // `different_from` has the jobs that she was shown, so it doesn't answer for one that came in
 // later.
@@ -19,8 +19,13 @@ fn similar(db: State, number: Str, correcting: Text?) -> List<Text> {
   claim every job: Text { result.has(job) == is_similar(db, job, number, correcting) }
 
   recorded = db.repairs.all_with_key(it => it.digits, job_digits(number)).keys()
-  unrecorded = db.jobs.all_with_key(it => it.digits, job_digits(number)).values()
-  (recorded + unrecorded.map(it => it.key())).filter(job => job != correcting)
+  (recorded + unrecorded_with(db, job_digits(number))).filter(job => job != correcting)
+}
+
+fn unrecorded_with(db: State, digits: Text) -> List<Text> {
+  claim every job: Text { result.has(job) == is_unrecorded_with(db, job, digits) }
+
+  db.jobs.all_with_key(it => it.digits, digits).to_list().map(row => row.1.key())
 }
 
 // Returns the key of the job that a number stands for, or none if she has to be asked.
@@ -35,11 +40,13 @@ pub fn job_meant(db: State, number: Str, answer: Answer, correcting: Text? = non
 
   // She's only asked about a new number that has some job's digits.
   claim if result is none {
-    not db.has_job(own) and any job: Text { is_similar(db, job, number, correcting) }
+    not is_in_book(db, own) and any job: Text { is_similar(db, job, number, correcting) }
   }
 
   // Such a number never makes a new job unless she has said that it's different.
-  claim if result is some(meant) and not db.has_job(meant) and answer is not :different_from(_) {
+  claim if result is some(meant)
+      and not is_in_book(db, meant)
+      and answer is not :different_from(_) {
     every job: Text { not is_similar(db, job, number, correcting) }
   }
 
@@ -58,12 +65,16 @@ pub fn existing_job(db: State, number: Str, answer: Answer, correcting: Text? = 
 spec fn is_similar(db: State, job: Text, number: Str, correcting: Text?) -> Bool {
   if job == correcting { return false }
   (db.repairs.row(job) is some(repair) and job_digits(repair.number) == job_digits(number))
-    or any id: Text {
-      db.jobs.row(id) is some(opened)
-        and opened.key() == job
-        and opened.stage is not :recorded
-        and job_digits(opened.details.number) == job_digits(number)
-    }
+    or is_unrecorded_with(db, job, job_digits(number))
+}
+
+spec fn is_unrecorded_with(db: State, job: Text, digits: Text) -> Bool {
+  any id: Text {
+    db.jobs.row(id) is some(opened)
+      and opened.key() == job
+      and opened.stage is not :recorded
+      and job_digits(opened.details.number) == digits
+  }
 }
 
 pub fn question() -> calls.CallError {

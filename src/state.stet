@@ -236,10 +236,26 @@ pub JobIndexes is store.Indexes<Text, Job> {
 }
 
 // Returns the job with this key and its id, if someone opened it.
-pub fn State.opened_job(self, key: Str) -> (Text, Job)? { @jobs.find(it => it.number, key) }
+pub fn State.opened_job(self, key: Str) -> (Text, Job)? {
+  claim if result is some((id, job)) { @jobs.row(id) == job and job.key() == key }
+  claim every id: Text {
+    if @jobs.row(id)?.key() == key { result is not none }
+  }
+
+  @jobs.find(it => it.number, key)
+}
 
 // Whether any job has this key, recorded or not.
-pub fn State.has_job(self, key: Str) -> Bool { @repairs.has(key) or @opened_job(key) is not none }
+pub fn State.has_job(self, key: Str) -> Bool {
+  claim result == is_in_book(self, key)
+
+  @repairs.has(key) or @jobs.count_by(it => it.number, key) > 0
+}
+
+pub spec fn is_in_book(db: State, key: Str) -> Bool {
+  db.repairs.row(key) is not none
+    or any id: Text { db.jobs.row(id) is some(job) and job.key() == key }
+}
 
 // ## Private ticks
 
