@@ -27,6 +27,7 @@ test "a closed job keeps its number and ticks, anyone reopens it, and a report s
     expect hers.is_visible("Say what happened, in up to 500 characters.") and board(ann).size == 1
     hers.type("Why is there no repair?", "No fault found")
     hers.click("Close the job")
+    expect hers.is_visible("Job J-100 is closed.")
     expect board(ann).is_empty() and not hers.is_visible("Add note")
     expect tally(ann, smoke.id) == "Blocked filter 0, Split hose 0, Worn turbo 0"
     expect rule_out(ann, id, smoke.hose) fails e and e.message.contains("is closed")

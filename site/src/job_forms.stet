@@ -115,6 +115,7 @@ pub view CloseJobDialog(file: JobFile, on.close) {
       key={file.id}
       on.submit={
         await Server.open_jobs.close(file.id, form)
+        toasts.show("Job {file.summary.number} is closed.")
         await on.close()
       }
     >
