@@ -1,9 +1,7 @@
 # Notes
 
 ## Open questions
-- **Whose job is it, if its report gives another truck than it was opened for?** It goes to the report's truck, so that its history agrees with the log and the desk, and comes back if the report is taken back. The alternative is to refuse such a report.
-- **Which job should a cause's mark name, if one was opened later and another was recorded later?** It names the one that was recorded later, since the 30 days go by that too. The history goes by opening.
-- **Should a job's tick stop a mechanic from renaming its cause?** Only a report does, as before. So a rename can make a colleague seem to have ruled out something else.
+- **May a mechanic change her job's symptom while it has a colleague's tick?** The change clears every tick, but a rule that always holds says that only its maker or a foreman removes one. The rule stands, so she's refused until the colleague unticks, and a foreman can always make the change. The alternative is an exception to that rule, which would let an opener wipe a colleague's ticks by changing the symptom and changing it back.
 
 ## Rules that always hold
 Who may do what:
@@ -16,7 +14,7 @@ Who may do what:
 - Nobody changes to a name that another account has, or is invited under one, whether that account is active, invited or disabled. An admin who's added at a start is called "Admin" even so.
 - A mechanic's private ticks, on a symptom's own list, are her own. Nobody else sees or changes them, not even a foreman, and they're never copied to a job.
 - Nobody opens or closes a job, ticks on one or writes a note in another's name, and only its maker or a foreman removes a job's tick.
-- Only its opener or a foreman corrects a job's number or truck, or closes it, and only while it's open.
+- Only its opener or a foreman corrects a job's number, truck or symptom, or closes it, and only while it's open.
 
 The order of the checks:
 - Causes are ranked by confirmed repairs plus one, divided by checking minutes. A tie goes to the quicker check.
@@ -26,6 +24,8 @@ Jobs:
 - A job number belongs to one job, which is open, closed or recorded, and only a recorded one counts. A job is recorded just while it has a report.
 - A job's ticks and notes only change while it's open. Finishing, closing, reopening, merging and separating lose none of them.
 - A job that was opened is never erased, and a note is never changed.
+- Changing a job's symptom changes no count, and loses no note.
+- A job's progress counts only causes on its present symptom's list.
 
 Repairs:
 - A job number counts once, however many people report it.
@@ -46,7 +46,7 @@ Repairs:
 - A check takes from 1 to 1,440 whole minutes. If two causes have the same repairs and minutes, the older is first.
 - Two symptoms can't have the same name, and nor can two causes of one symptom. Case doesn't count, and nor do extra spaces or characters that can't be seen.
 - Accounts' names are compared in the same way. Twins that are already saved stay, but neither can respell the name while the other has it.
-- A mechanic's edit is refused whole if it changes a name that only a foreman may, even just in case or spacing. Her form says so beforehand.
+- A mechanic's edit is refused whole if it changes a name that only a foreman may, even just in case or spacing. Her form says so beforehand. Only a report stops her renaming a cause, and a job's tick doesn't.
 - A mechanic has one set of private ticks for each symptom. They last until she records a repair from that symptom's own list, even of an open job, or starts afresh, and 12 hours after she last made one, the list warns that they may be from another truck. So one new tick ends the warning. Ticks never change the order.
 - A foreman can load five example symptoms into an empty book. They come with no repairs.
 - A mechanic can take back her own report, unless a foreman has ruled on it. A job with no ruling then counts for the earliest report that's left, or if there's none, leaves the book unless someone opened it. One that was opened is open again, even if it had been closed.
@@ -56,11 +56,12 @@ Repairs:
 - A separated cause brings back the causes that came with it, to any depth and still merged into it, and all the repairs that named it or them, late ones too. Any merged cause can be separated by itself, and then no longer follows the one that it came with. A merge that was saved before the book kept track of this counts as made straight into the cause that it's with.
 - A retired symptom or cause leaves its list and takes no new reports. Its repairs stay in the log, and count again if it's brought back. A retired symptom takes no new jobs. Those that it has are marked, and can still be worked on, corrected, closed and reopened. A job's tick on a retired cause is kept and shown, but isn't part of its progress.
 - A job is opened under a symptom, with a number and a truck. A number that any job has is refused, and she's led to that job. A correction is checked in the same way against every other job, and frees the old number. If its number is taken, her form stays, with a link to that job.
-- The first screen lists the open jobs, oldest first. A closed one is found by opening its number, or in its truck's history.
+- A correction can move a job to any symptom that isn't retired, and if any part of it is refused, none is saved. A new symptom clears all of the job's ticks for good, even those on retired causes, so it takes a foreman if any is a colleague's. The form says both beforehand. The job keeps its opener, its opening time, its notes and its place among the open jobs.
+- The first screen lists the open jobs, oldest first, below the search, and hides them while that has more than spaces in it. A closed one is found by opening its number, or in its truck's history.
 - Ticking what a job has already ruled out changes nothing. A mechanic's unticking removes her own ticks on that cause and on those merged with it, and a foreman's removes everyone's. After a separation, each tick is with the cause that it was made on.
 - A note isn't blank, and has up to 4,000 characters, as a report's has. Closing a job takes a reason of up to 500, as a strike does, which is shown until the job is reopened or recorded.
-- Any accepted report finishes an open or closed job, even under another symptom. The repair has the job's number as it was opened or corrected, and any report of it that gives no truck takes the job's. The repair's page says so if the cause that it now counts for had been ruled out.
-- A job's page shows its truck's latest five other jobs, later ones too, by when each was opened or else recorded. A cause is marked if it's the answer of one of that truck's repairs, struck or not, that was recorded before the job was opened, by no more than 30 days. A truck that's only hyphens has no history, as it has no comebacks.
+- Any accepted report finishes an open or closed job, even under another symptom. The repair has the job's number as it was opened or corrected, and any report of it that gives no truck takes the job's. If the repair has another truck, the job is that truck's until the report is taken back. The repair's page says so if the cause that it now counts for had been ruled out.
+- A job's page shows its truck's latest five other jobs, later ones too, by when each was opened or else recorded. A cause is marked if it's the answer of one of that truck's repairs, struck or not, that was recorded before the job was opened, by no more than 30 days. The mark names the one that was recorded last. A truck that's only hyphens has no history, as it has no comebacks.
 - The foreman's desk asks whether a repair held if the same truck has another job for the same symptom within 30 days. It waits until one that's disputed is decided, and strikes nothing by itself.
 - A truck's jobs 4471, 4471/2 and 4471/3 are one visit, in whatever order they're recorded. Without its 4471 in the book, the others are separate jobs, as 2027/2 and 2027/3 would be.
 - Only "It held" or a strike answers that question, so a repair that's brought back is asked about again. "It held" is a ruling, but it doesn't decide a disagreement.
