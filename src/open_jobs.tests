@@ -5,7 +5,10 @@ import ../share/jobs { similar_job_code }
 import ./main { play }
 import ./repairs
 import ./repairs { record_by_form }
-import ./workshop { add_no_start, add_smoke, board, mechanic, open_job, record, take_back, tally }
+import ./retiring
+import ./workshop {
+  add_no_start, add_smoke, board, foreman, mechanic, open_job, record, take_back, tally,
+}
 
 with scenarios, test_tabs
 
@@ -33,6 +36,47 @@ test "a job needs a number and a truck, and is then on the first screen" {
     expect tab.has_text(css("main"), "Opened by ann · Mar 1, 2027")
     tab.click("All open jobs")
     expect tab.texts(css(".open-job strong")) == ["J-100 · Unit 12"]
+  })
+}
+
+// Whether all of it is on a phone's first screen, above the bar at the bottom.
+fn is_in_sight(tab: BrowserTab, target: Str) -> Bool {
+  box = tab.bounding_box(target)
+  box.y >= 0.0 and box.y + box.height <= tab.bounding_box(css("nav")).y
+}
+
+test "on a phone, the search is above eight open jobs, and hides them while it has text" {
+  play(() => {
+    ann = mechanic("ann")
+    (smoke, _) = (add_smoke(ann), add_no_start(ann))
+    numbers: List<JobNumber> = ["J-8", "J-1", "J-7", "J-2", "J-6", "J-3", "J-5", "J-4"]
+    for number in numbers { _ = open_job(ann, smoke.id, number) }
+    tab = ann.open_tab("/")
+    tab.resize(390, 800)
+    expect is_in_sight(tab, "Search the book") and tab.count(css(".open-job")) == 8
+
+    tab.type("Search the book", "battery")
+    expect tab.count(css(".open-job")) == 0 and not tab.is_visible("Open jobs")
+    expect tab.texts(css(".symptoms h2")) == ["No start"]
+    expect is_in_sight(tab, "Search the book") and is_in_sight(tab, css(".symptoms > li"))
+
+    for text in [" ", ""] {
+      tab.type("Search the book", text)
+      expect tab.texts(css(".open-job strong")) == numbers.map(it => "{it} · Unit 12")
+    }
+  })
+}
+
+test "the open jobs come back if the search goes, with the book's last symptom" {
+  play(() => {
+    fay = foreman("fay")
+    smoke = add_smoke(fay)
+    _ = open_job(fay, smoke.id, "J-100")
+    tab = fay.open_tab("/?search=smoke")
+    expect tab.count(css(".open-job")) == 0
+    fay.send(Server.retiring.set_symptom(smoke.id, true))
+    wait(2s)
+    expect not tab.is_visible("Search the book") and tab.count(css(".open-job")) == 1
   })
 }
 

@@ -1,7 +1,6 @@
-.finder { display: grid; gap: .75rem }
-.finder input { width: 100%; min-height: 3.25rem; font-size: 1.125rem }
+.finder { width: 100%; min-height: 3.25rem; font-size: 1.125rem }
 
-.filters { display: flex; gap: .5rem; overflow-x: auto; padding: 2px; margin: -2px }
+.filters { display: flex; gap: .5rem; overflow-x: auto; padding: 2px; margin-inline: -2px }
 .filters button { flex: none; border-radius: 2rem }
 .filters button[aria-pressed=true] { background: var(--foreground); color: var(--background) }
 

@@ -22,6 +22,7 @@ view BookScreen(edit search: Text = "", edit system: System? = none) at "/" in S
   live jobs = await Server.open_jobs.list()
   live retired = await Server.retiring.symptoms()
   live found = @book.filter(it => matches(it, @search, @system))
+  live is_searching = not @book.is_empty() and not @search.is_blank()
   var is_adding = false
 
   <title>"Fault book"</title>
@@ -32,7 +33,16 @@ view BookScreen(edit search: Text = "", edit system: System? = none) at "/" in S
       "Add a symptom"
     </button>
   </header>
-  if not @jobs.is_empty() {
+  if not @book.is_empty() {
+    <input
+      class="finder"
+      type="search"
+      aria-label="Search the book"
+      placeholder="Symptom, cause or fault code"
+      value={edit @search}
+    />
+  }
+  if not @jobs.is_empty() and not @is_searching {
     <div class="open-jobs">
       <h2>"Open jobs"</h2>
       <ul>
@@ -44,15 +54,7 @@ view BookScreen(edit search: Text = "", edit system: System? = none) at "/" in S
   if @book.is_empty() {
     <EmptyBook may_load_examples={@me.is_foreman and @retired.is_empty()}/>
   } else {
-    <div class="finder">
-      <input
-        type="search"
-        aria-label="Search the book"
-        placeholder="Symptom, cause or fault code"
-        value={edit @search}
-      />
-      <SystemFilter book={@book} chosen={edit @system}/>
-    </div>
+    <SystemFilter book={@book} chosen={edit @system}/>
     if @found.is_empty() {
       <p class="empty">"Nothing matches. Try fewer words, or add the symptom."</p>
     }
