@@ -111,6 +111,11 @@ pub fn may_untick(user_id: Str, rank: Int, tick: JobTick) -> Bool {
   is_foreman(rank) or tick.mechanic_id == user_id
 }
 
+// A new symptom clears a job's ticks, which mustn't be a way to remove a colleague's.
+pub fn may_clear_ticks(db: State, user_id: Str, rank: Int, job_id: Str) -> Bool {
+  db.job_ticks.all().under(job_id).values().all(tick => may_untick(user_id, rank, tick))
+}
+
 // Returns why `user` may not take back the report at `position`, or none if they may.
 pub fn withdrawal_refusal(user: User, repair: Repair, position: Int) -> Str? {
   if repair.reports[position].mechanic_id != user.id {

@@ -9,7 +9,7 @@ import ./job_work { NoteText }
 import ./long_run { attempt }
 import ./main { play }
 import ./merges
-import ./open_jobs { JobDetails }
+import ./open_jobs { Particulars }
 import ./repair_log
 import ./repairs
 import ./retiring
@@ -120,6 +120,8 @@ fn Run.compare(self) {
 fn Run.compare_page(self, job: Job, opened: Opened) {
   file = @crew[0].send(Server.open_jobs.one(opened.id))
   expect file.summary.number == spelled(job.number) and file.summary.truck == trucks[job.truck()]
+  expect file.symptom.id == @symptom_ids[opened.symptom]
+  expect file.order.map(it => copy it.id) == @order(opened.symptom).map(it => copy @cause_ids[it])
   expect (file.summary.fate is :closed(_, _)) == job.is_closed
   expect file.work.notes.map(it => "{it.mechanic}: {it.text}") == job.notes
   expect file.work.ticks.map(it => "{it.mechanic}: {it.cause}").sorted()
@@ -234,19 +236,30 @@ fn Run.write(edit self, who: Int, at: Int) {
 
 fn Job.may_manage(self, who: Int) -> Bool { @is_open() and (who == boss or who == @opened?.who) }
 
-fn Run.correct(edit self, who: Int, at: Int, number: Int, truck: Int) {
+fn Run.correct(edit self, who: Int, at: Int, number: Int, truck: Int, new_symptom: Int? = none) {
   job = copy @jobs[at]
   opened = job.opened else return
   (answer, is_clear) = @reply(number, correcting: job.number)
+  symptom = new_symptom else opened.symptom
   change = Edit.of(
-    JobDetails { number: spelled(job.number), truck: trucks[opened.truck] },
-    JobDetails { number: spelled(number), truck: trucks[truck] },
+    Particulars {
+      number: spelled(job.number),
+      truck: trucks[opened.truck],
+      symptom_id: @symptom_ids[opened.symptom],
+    },
+    Particulars {
+      number: spelled(number),
+      truck: trucks[truck],
+      symptom_id: @symptom_ids[symptom],
+    },
   )
   is_free = number == job.number or (is_clear and @place_of(number) is none)
-  if attempt(job.may_manage(who) and is_free, () => {
+  may_move = not @is_retired[symptom] and (who == boss or job.ticks.all(it => it.0 == who))
+  if attempt(job.may_manage(who) and is_free and (symptom == opened.symptom or may_move), () => {
     _ = @crew[who].send(Server.open_jobs.correct(opened.id, change, answer))
   }) {
-    @jobs[at] = Job { ..job, number, opened: Opened { ..opened, truck } }
+    @jobs[at] = Job { ..job, number, opened: Opened { ..opened, symptom, truck } }
+    if symptom != opened.symptom { @jobs[at].ticks.clear() }
   }
 }
 
@@ -294,7 +307,7 @@ fn Run.take_a_step(edit self, edit dice: random.Rng) {
   if @jobs.is_empty() { return @open(who, number, symptom_of(cause), truck) }
 
   at = dice.below(@jobs.size)
-  match dice.below(60) {
+  match dice.below(66) {
     0..=5 => @open(who, number, symptom_of(cause), truck)
     6..=11 => @report(who, number, cause, truck)
     12..=21 => @withdraw(who, at)
@@ -308,6 +321,8 @@ fn Run.take_a_step(edit self, edit dice: random.Rng) {
     52..=53 => @merge(@home(dice.below(3)), @home(dice.below(3)))
     54..=56 => @separate(cause)
     57..=58 => @retire(symptom_of(cause), dice.below(5) == 0)
+    59..=62 => @correct(who, at, @jobs[at].number, truck, symptom_of(cause))
+    63..=64 => @correct(who, at, number, truck, symptom_of(cause))
     else => @let_days_pass()
   }
 }
@@ -324,7 +339,7 @@ test "every job agrees with a plain model after every step, and after a restart"
     }
 
     var dice = random.new(each(1, 2, 3, 4, 5, 6))
-    for _ in 0..400 {
+    for _ in 0..440 {
       run.take_a_step(edit dice)
       run.compare()
     }

@@ -6,7 +6,7 @@ import ../share/jobs { JobNumber, NamedTruck, existing_job_code, job_key }
 import ./access
 import ./account
 import ./causes { RankedCause }
-import ./job { Closing, Job }
+import ./job { Closing, Job, JobDetails }
 import ./job_summary { JobSummary, summarize }
 import ./job_work { Work }
 import ./rulings { Reason }
@@ -15,7 +15,12 @@ import ./state { State, is_in_book }
 import ./symptoms { ListedSymptom }
 import ./truck_history { Mark }
 
-pub type JobDetails = job.JobDetails
+// What a correction can change.
+pub data Particulars { number: JobNumber, truck: NamedTruck, symptom_id: Text }
+
+fn particulars(job: Job) -> Particulars {
+  Particulars { number: job.details.number, truck: job.details.truck, symptom_id: job.symptom_id }
+}
 
 // `next` is none once every cause has been ruled out.
 pub data ListedJob {
@@ -54,7 +59,7 @@ fn listed(db: State, id: Str, job: Job) -> ListedJob {
 
 pub data JobFile {
   id: Text,
-  details: JobDetails,
+  details: Particulars,
   summary: JobSummary,
   symptom: ListedSymptom,
   opener: Text,
@@ -71,7 +76,7 @@ export query one(user: User, db: State, id: Text) -> JobFile {
   summary = summarize(db, job.key())
   JobFile {
     id,
-    details: job.details,
+    details: particulars(job),
     summary,
     symptom: symptoms.one(user, db, job.symptom_id),
     opener: account.name_of(db, job.opener_id),
@@ -116,19 +121,35 @@ export mutation correct(
   edit db: State,
   edit tx: Tx,
   id: Text,
-  change: Edit<JobDetails>,
+  change: Edit<Particulars>,
   answer: Answer = :not_given,
-) -> JobDetails {
-  claim changes_only_jobs(old db, db)
-
-  job = access.managed_job(db, tx.user_id, tx.role, id)
-  details = change.over(job.details)
-  if job_key(details.number) != job.key() {
-    check_number_is_free(db, details.number, answer, correcting: job.key())
+) -> Particulars {
+  // No count, note or private tick changes, and nor does a job's tick unless its symptom does.
+  claim identical(db, State { ..old db, jobs: db.jobs, job_ticks: db.job_ticks })
+  claim if db.jobs.row(id)?.symptom_id == (old db).jobs.row(id)?.symptom_id {
+    changes_only_jobs(old db, db)
   }
 
-  db.jobs.put(id, Job { ..job, details })
-  details
+  job = access.managed_job(db, tx.user_id, tx.role, id)
+  wanted = change.over(particulars(job))
+  if job_key(wanted.number) != job.key() {
+    check_number_is_free(db, wanted.number, answer, correcting: job.key())
+  }
+
+  if wanted.symptom_id != job.symptom_id {
+    _ = access.listed_symptom(db, wanted.symptom_id)
+    if not access.may_clear_ticks(db, tx.user_id, tx.role, id) {
+      fail calls.forbidden(
+        "Nothing was saved. A colleague has ticks on this job, so a foreman has to change its symptom."
+      )
+    }
+
+    _ = db.job_ticks.remove_range(:under(id))
+  }
+
+  details = JobDetails { number: wanted.number, truck: wanted.truck }
+  db.jobs.put(id, Job { ..job, details, symptom_id: wanted.symptom_id })
+  wanted
 }
 
 fn check_number_is_free(db: State, number: Str, answer: Answer, correcting: Text? = none) {

@@ -159,14 +159,15 @@ pub fn jobs_keep_their_opening(before: State, after: State, user_id: Str) -> Boo
   after.jobs.all_changes(before.jobs, (_, old_job, job) => {
     now = job else return false
     was = old_job else return now.opener_id == user_id and now.stage is :open
-    now == Job { ..was, details: now.details, stage: now.stage }
+    now == Job { ..was, details: now.details, symptom_id: now.symptom_id, stage: now.stage }
   })
 }
 
 pub fn only_managers_correct(before: State, after: State, user_id: Str, is_foreman: Bool) -> Bool {
   after.jobs.all_changes(before.jobs, (_, old_job, job) => {
     (some(was), some(now)) = (old_job, job) else return true
-    now.details == was.details or (was.stage is :open and (is_foreman or was.opener_id == user_id))
+    (now.details == was.details and now.symptom_id == was.symptom_id)
+      or (was.stage is :open and (is_foreman or was.opener_id == user_id))
   })
 }
 
@@ -190,6 +191,17 @@ pub fn job_ticks_are_their_makers(
     was = old_tick else return tick?.mechanic_id == user_id
     tick is none and (is_foreman or was.mechanic_id == user_id)
   })
+}
+
+// This can be broken from either side, by a new tick or by a job's new symptom.
+pub fn job_ticks_fit_their_symptom(before: State, after: State) -> Bool {
+  after.job_ticks.all_changes(before.job_ticks, (key, _, tick) => {
+    tick is none or after.causes.get(key.1)?.symptom_id == after.jobs.get(key.0)?.symptom_id
+  })
+    and after.jobs.all_changes(before.jobs, (id, old_job, job) => {
+      (some(was), some(now)) = (old_job, job) else return true
+      now.symptom_id == was.symptom_id or after.job_ticks.count_under(id) == 0
+    })
 }
 
 pub fn notes_are_signed_and_kept(before: State, after: State, user_id: Str) -> Bool {

@@ -456,6 +456,11 @@ fn correct_truck(edit db: State) {
   change_opened(edit db, it => { it.details.truck = "Unit 14" })
 }
 
+fn move_to_leak(edit db: State) {
+  change_opened(edit db, it => { it.symptom_id = "leak" })
+  db.job_ticks.remove(("five", "hose"))
+}
+
 test "only its opener or a foreman corrects a job, while it's open" {
   (user, rule) = (each("ann", "fay"), "corrects a job")
   var closed = with_job()
@@ -463,4 +468,17 @@ test "only its opener or a foreman corrects a job, while it's open" {
   expect broken_after(with_job(), user, db => correct_truck(edit db)) == ""
   expect broken_after(with_job(), "bo", db => correct_truck(edit db)).contains(rule)
   expect broken_after(closed, user, db => correct_truck(edit db)).contains(rule)
+
+  expect broken_after(with_job(), user, db => move_to_leak(edit db)) == ""
+  expect broken_after(with_job(), "bo", db => move_to_leak(edit db)).contains(rule)
+  expect broken_after(closed, user, db => move_to_leak(edit db)).contains(rule)
+}
+
+test "a job only has ticks on its present symptom's causes" {
+  rule = "its present symptom's causes"
+  expect broken_after(with_job(), "ann", db => db.job_ticks.put(("five", "seal"), tick_by("ann")))
+    .contains(rule)
+  expect broken_after(with_job(), "ann", db => {
+    change_opened(edit db, it => { it.symptom_id = "leak" })
+  }).contains(rule)
 }

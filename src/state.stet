@@ -447,6 +447,12 @@ pub State is saved_state.Stored {
     )
     proved require work_kept
 
+    ticks_fit = tx.keeps_rule(
+      "a job only has ticks on its present symptom's causes",
+      rules.job_ticks_fit_their_symptom(before, after),
+    )
+    proved require ticks_fit
+
     // This one is about every row, so it's proved and never run. `invariants` covers a start.
     if not tx.skips_proof {
       proved require if rules.is_consistent(before) { rules.is_consistent(after) }
