@@ -108,6 +108,9 @@ test "a job's screens fit a phone, however long the names and notes are" with sc
 
     tab.visit("/jobs/{jobs[2]}")
     expect tab.texts(test_tabs.css(".signposts a")) == ["1 note", "Also in on Mar 1, 2027"]
+    tab.click("Correct this job")
+    expect not tab.overflows_horizontally(test_tabs.css("dialog"))
+    tab.click("Cancel")
     tab.visit("/symptoms/{symptom}")
     _ = open_job(fay, symptom, "7")
     open_by_form(tab, "J-7")

@@ -6,7 +6,9 @@ import widgets/toasts
 import ../../share/jobs { existing_job_code }
 import ../../src/open_jobs { JobFile }
 import ../../src/repairs
+import ../../src/retiring
 import ../../src/similar_jobs { Answer }
+import ../../src/symptoms
 import ./job_parts { JobLink, go_to }
 import ./layout { Field, FormButtons, FormDialog }
 import ./similar_jobs_question { SimilarJobs, digits_question }
@@ -93,10 +95,43 @@ pub view CorrectJobDialog(file: JobFile, on.close) {
           <span><JobLink job={other}/>" already has that number."</span>
         </p>
       }
+      <SymptomField file={file} chosen={edit @draft.symptom_id}/>
       <SimilarJobs question={@question}/>
       <FormButtons accept={button_text(@question.answer, "Save")} on.cancel={on.close()}/>
     </form>
   </FormDialog>
+}
+
+view SymptomField(file: JobFile, edit chosen: Draft<Text>) {
+  live listed = Server.symptoms.list()
+  live retired = Server.retiring.symptoms()
+
+  <div>
+    <label>
+      "Symptom"
+      <select value={edit @chosen}>
+        <option value={file.symptom.id}>{file.symptom.details.title}</option>
+        for other in (@listed else []) if other.id != file.symptom.id {
+          <option value={other.id}>{other.details.title}</option>
+        }
+
+        // If her choice is retired meanwhile, it stays in the field, and she's told why it's refused.
+        for other in (@retired else []) if other.id != file.symptom.id and other.id == @chosen.text() {
+          <option value={other.id}>{other.title}</option>
+        }
+      </select>
+    </label>
+  </div>
+  <p
+    class={if @chosen.text() == file.symptom.id { "muted" } else { "alert warning" }}
+    role="status"
+  >
+    if file.work.ticks.all(it => it.may_remove) {
+      "Changing the symptom clears this job's ticks, and changing it back doesn't restore them."
+    } else {
+      "Changing the symptom clears this job's ticks. A colleague has made some, so a foreman has to change it. You can correct the rest."
+    }
+  </p>
 }
 
 fn button_text(answer: Answer, usual: Str) -> Text {
