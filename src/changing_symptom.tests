@@ -206,6 +206,26 @@ test "a form that was open when a foreman changed the symptom shows that, and do
   })
 }
 
+test "a cause or a report that was begun before the change stays with the old symptom" {
+  play(() => {
+    (ann, bo) = (mechanic("ann"), mechanic("bo"))
+    (smoke, no_start) = add_both(ann)
+    id = open_job(ann, smoke.id, "J-100")
+    (adding, finishing) = (bo.open_tab("/jobs/{id}"), bo.open_tab("/jobs/{id}"))
+    adding.click("Add a cause")
+    adding.type("Cause", "Bad injector")
+    adding.type("Minutes to check", "60")
+    finishing.click("This was it: Worn turbo")
+    move_job(ann, id, no_start.id)
+    wait(2s)
+
+    adding.click("Add to the list")
+    finishing.click("Record repair")
+    expect tally(ann, smoke.id) == "Blocked filter 0, Split hose 0, Worn turbo 1, Bad injector 0"
+    expect tally(ann, no_start.id) == "Flat battery 0, Bad starter 0"
+  })
+}
+
 test "a foreman moves a job, which then takes only the new list's ticks, and is finished there" {
   play(() => {
     (ann, bo, fay) = (mechanic("ann"), mechanic("bo"), foreman("fay"))

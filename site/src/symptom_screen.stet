@@ -108,11 +108,13 @@ view OpenJob(symptom_id: Str) {
 }
 
 pub view AddCause(symptom: ListedSymptom) {
-  var is_adding = false
+  // A job's symptom may be changed while she types, and her cause still belongs to the old one.
+  var opened_on: ListedSymptom? = none
 
-  <button class="add" on.click={@is_adding = true}><Icon name={icons.plus}/>"Add a cause"</button>
-  if @is_adding {
-    <NewCauseDialog symptom_id={symptom.id} listed={symptom.causes} on.close={@is_adding = false}/>
+  <button class="add" on.click={@opened_on = symptom}><Icon name={icons.plus}/>"Add a cause"</button>
+  if @opened_on is some(first) {
+    listed = if first.id == symptom.id { symptom.causes } else { first.causes }
+    <NewCauseDialog symptom_id={first.id} listed={listed} on.close={@opened_on = none}/>
   }
 }
 
