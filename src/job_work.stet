@@ -53,7 +53,7 @@ pub fn ruled_out(db: State, job_id: Str) -> List<Text> {
   db.job_ticks.keys_in(:under(job_id)).map(key => db.kept_cause(key.1))
 }
 
-spec fn has_ruled_out(db: State, job_id: Text, kept_id: Text) -> Bool {
+pub spec fn has_ruled_out(db: State, job_id: Text, kept_id: Text) -> Bool {
   any id: Text {
     db.job_ticks.row((job_id, id)) is not none and db.kept_cause(id) == kept_id
   }

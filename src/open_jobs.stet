@@ -42,6 +42,13 @@ export query list(db: State) -> List<ListedJob> {
 }
 
 fn listed(db: State, id: Str, job: Job) -> ListedJob {
+  // Its progress is over its present symptom's list, whatever else has a tick.
+  spec list = causes.in_order(db, job.symptom_id)
+  claim if succeeds {
+    result.causes == list.size
+      and result.ruled_out == list.count(it => job_work.has_ruled_out(db, id, it.id))
+  }
+
   (symptom, order) = (access.symptom(db, job.symptom_id), causes.in_order(db, job.symptom_id))
   ticked = job_work.ruled_out(db, id)
   left = order.filter(it => not ticked.has(it.id))
@@ -128,6 +135,16 @@ export mutation correct(
   claim identical(db, State { ..old db, jobs: db.jobs, job_ticks: db.job_ticks })
   claim if db.jobs.row(id)?.symptom_id == (old db).jobs.row(id)?.symptom_id {
     changes_only_jobs(old db, db)
+  }
+
+  claim if fails { identical(db, old db) } else { db.jobs.differs_only_at((old db).jobs, id) }
+  claim if succeeds { db.jobs.row(id) is some(now) and particulars(now) == result }
+
+  // A new symptom isn't retired, and clears all of this job's ticks and no other's.
+  claim if succeeds and (old db).jobs.row(id)?.symptom_id != result.symptom_id {
+    db.symptoms.row(result.symptom_id)?.is_retired == false and every key: (Text, Text) {
+      db.job_ticks.row(key) == if key.0 == id { none } else { (old db).job_ticks.row(key) }
+    }
   }
 
   job = access.managed_job(db, tx.user_id, tx.role, id)

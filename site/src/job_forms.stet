@@ -115,8 +115,10 @@ view SymptomField(file: JobFile, edit chosen: Draft<Text>) {
           <option value={other.id}>{other.details.title}</option>
         }
 
-        // If her choice is retired meanwhile, it stays in the field, and she's told why it's refused.
-        for other in (@retired else []) if other.id != file.symptom.id and other.id == @chosen.text() {
+        // If her choice is retired meanwhile, it stays in the field, and she's told why it's
+        // refused.
+        for other in (@retired else [])
+            if other.id != file.symptom.id and other.id == @chosen.text() {
           <option value={other.id}>{other.title}</option>
         }
       </select>

@@ -111,7 +111,9 @@ pub view AddCause(symptom: ListedSymptom) {
   // A job's symptom may be changed while she types, and her cause still belongs to the old one.
   var opened_on: ListedSymptom? = none
 
-  <button class="add" on.click={@opened_on = symptom}><Icon name={icons.plus}/>"Add a cause"</button>
+  <button class="add" on.click={@opened_on = symptom}>
+    <Icon name={icons.plus}/>"Add a cause"
+  </button>
   if @opened_on is some(first) {
     listed = if first.id == symptom.id { symptom.causes } else { first.causes }
     <NewCauseDialog symptom_id={first.id} listed={listed} on.close={@opened_on = none}/>
