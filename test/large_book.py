@@ -1,6 +1,6 @@
 #!/usr/bin/env python3
 """Fills the built server with years of a busy workshop's repairs and jobs, and checks the counts and
-ticks after large merges, a kill and a separation. It prints how long each screen's query takes."""
+ticks after large merges, a kill, a separation and a change of symptom. It prints how long each takes."""
 import time
 from concurrent.futures import ThreadPoolExecutor
 
@@ -70,6 +70,17 @@ def merge(causes, duplicate, kept):
                                 "kept_id": causes[kept], "kept": details(kept)})
 
 
+def change_symptom():
+    job = call("open_jobs/list")[0]["id"]
+    was = call("open_jobs/one", id=job)["details"]
+    other = call("symptoms/list")[-1]["id"]
+    timed("open_jobs/correct", id=job, change={"was": was, "now": was | {"symptom_id": other}})
+    page = timed("open_jobs/one", id=job)
+    assert (page["symptom"]["id"], page["work"]["ticks"], len(page["work"]["notes"])) == (other, [], 1)
+    assert [listed["ruled_out"] for listed in timed("open_jobs/list")] == [0] + [1] * (OPEN_JOBS - 1)
+    assert sum(listed["repairs"] for listed in call("symptoms/list")) == REPAIRS
+
+
 server = start()
 try:
     sign_in()
@@ -88,6 +99,7 @@ try:
     first = call("causes/list", symptom_id=symptom)[0]
     assert (first["id"], [twin["id"] for twin in first["duplicates"]]) == (causes[0], [causes[1]])
     assert [similar["number"] for similar in timed("similar_jobs/list", number="11999")] == ["J-11999"]
+    change_symptom()
 finally:
     server.kill()
     server.wait()
