@@ -263,6 +263,13 @@ fn Run.correct(edit self, who: Int, at: Int, number: Int, truck: Int, new_sympto
   }
 }
 
+// The opener of the open job with the most ticks tries to move it to the other symptom.
+fn Run.move_own(edit self, truck: Int) {
+  job = copy (@jobs.filter(it => it.is_open()).max_by(it => it.ticks.size) else return)
+  opened = job.opened else never
+  @correct(opened.who, @place_of(job.number) else never, job.number, truck, 1 - opened.symptom)
+}
+
 fn Run.close(edit self, who: Int, at: Int) {
   id = copy (@jobs[at].opened?.id else return)
   if attempt(@jobs[at].may_manage(who), () => @crew[who].send(Server.open_jobs.close(id, "Gone"))) {
@@ -321,7 +328,7 @@ fn Run.take_a_step(edit self, edit dice: random.Rng) {
     52..=53 => @merge(@home(dice.below(3)), @home(dice.below(3)))
     54..=56 => @separate(cause)
     57..=58 => @retire(symptom_of(cause), dice.below(5) == 0)
-    59..=62 => @correct(who, at, @jobs[at].number, truck, symptom_of(cause))
+    59..=62 => @move_own(truck)
     63..=64 => @correct(who, at, number, truck, symptom_of(cause))
     else => @let_days_pass()
   }
