@@ -2,7 +2,7 @@
 
 A truck workshop's fault book. Each symptom lists its possible causes, ranked by (confirmed repairs + 1) ÷ minutes to check, with a tie going to the quicker check. A mechanic ticks off what she has ruled out, and records what it turned out to be, so the list learns from every job.
 
-To leave her work for the next shift, she opens a job under the symptom, with its number and truck. Open jobs are on the first screen. A job's page has everyone's ticks and notes and the truck's other jobs, and marks the causes that were its answer in the 30 days before. Recording the repair finishes the job, or it can be closed without one. Ticks on a symptom's own list stay private.
+To leave her work for the next shift, she opens a job under the symptom, with its number and truck. Open jobs are on the first screen, below the search. A job's page has everyone's ticks and notes and the truck's other jobs, and marks the causes that were its answer in the 30 days before. Its opener or a foreman can correct its number, its truck or its symptom, and a new symptom clears its ticks. Recording the repair finishes the job, or it can be closed without one. Ticks on a symptom's own list stay private.
 
 A foreman merges duplicate causes and strikes repairs that didn't hold, and can undo either. The foreman's desk gathers reports that disagree, trucks that came back, and causes that look like duplicates. NOTES.md has the rules and the open questions.
 
@@ -10,6 +10,7 @@ A foreman merges duplicate causes and strikes repairs that didn't hold, and can 
 - A mechanic is asked whether 4471 is the book's J-4471, or "24 0451" its 24-0451, because their digits are the same. Numbers whose digits differ aren't matched, so 4471/1 counts as well as 4471, with no question.
 - Trucks are compared without case, accents, spaces or hyphens, and in no other way. So the desk and a job's history miss that "Unit 07" is "Unit 7" or "#12" is "12", and take 1-12 and 11-2, or every "n/a", for one truck.
 - Only a report stops a mechanic from renaming a cause, and a job's tick doesn't. So a rename can make a colleague seem to have ruled out something else.
+- A mechanic can't change her job's symptom while it has a colleague's tick, since that would remove it. A foreman can.
 - There's no list of closed jobs. One is found by opening its number, or in its truck's history.
 - The desk looks for trucks that came back among the latest 1,000 repairs. One that isn't answered by then leaves the desk with no notice, and its repair goes on counting.
 
@@ -34,7 +35,8 @@ For every mutation, including any that's added later:
 - Nobody adds, changes or removes someone else's report, or changes someone else's private ticks.
 - A job is opened or closed, and its ticks and notes are made, in the caller's own name. Only its maker, a foreman or an admin removes a job's tick, and nobody changes or removes a note.
 - A job's ticks and notes only change if it's open both before and after, and never in a merge or a separation. So finishing, closing and reopening lose none either.
-- An opened job is never erased, and keeps its opener, symptom and time. Only its opener, a foreman or an admin corrects or closes it, and only while it's open.
+- A tick is only made on a cause of its job's symptom, and a job whose symptom changes has no ticks left.
+- An opened job is never erased, and keeps its opener and time. Only its opener, a foreman or an admin corrects its number, truck or symptom or closes it, and only while it's open.
 - No job is opened with another's key, or corrected to it. An opened job becomes recorded just when it gets a repair, and stops being so just when it loses it. Only repairs are counted.
 - No account is given a name that another has, unless it's a foreman's or an admin's first name and they give it to themselves. That only happens when a start adds an admin, who's called "Admin". Twins that are already saved can stay.
 - No report gets ahead of an earlier one, and one that has been ruled on stays as it is. A mechanic can't change which cause a job names, or whether it's struck, except by taking back its first report while that's her own and there's no ruling.
@@ -52,13 +54,16 @@ The list that the server sends for a symptom:
 What each of these does to every cause's count, and just when it's accepted from someone who may call it:
 - **Recording a repair** adds one to its cause if the job has no repair yet, and otherwise changes no count. It's accepted if the cause, or the one that it's merged into, is on the list of a symptom that isn't retired, and she needn't be asked about its number. She's only asked about a new number that has some job's digits, and such a number makes no new job unless she says that it's different. If she picks one of those jobs, it's taken as a report of that job. Open and closed jobs are among them.
 - **"This was it" on a job's page** does the same under that job's number, with no question, and changes nobody's private ticks.
-- **Opening a job** changes no count, tick or note, and nor does correcting, closing or reopening one. It's accepted under a symptom that isn't retired, if no job has the number, she hasn't picked one, and she needn't be asked. **Closing** is accepted for an open job, and **reopening** for any that isn't recorded. When a correction is accepted is only tested.
+- **Opening a job** changes no count, tick or note, and nor does closing or reopening one. It's accepted under a symptom that isn't retired, if no job has the number, she hasn't picked one, and she needn't be asked. **Closing** is accepted for an open job, and **reopening** for any that isn't recorded.
+- **Correcting a job** changes no count, note, private tick or other job, and nothing at all if it's refused. If the symptom stays, so do the ticks. A new symptom isn't retired, and clears all of that job's ticks and no other's. When a correction is accepted is only tested.
 - **Ticking on a job** changes nothing but jobs' ticks. It's accepted if the job is open and the cause is its symptom's. A tick leaves the cause ruled out, and changes nothing if it already was. Unticking removes just her own ticks on that cause and those merged with it, or everyone's if she's a foreman.
 - **Taking back a report** changes a count only if it was the job's first. The job then goes to the second report's cause, or stops counting if there's none. It's accepted if the report is her own and hasn't been ruled on.
 - **A strike** makes the job count for nothing, and **an uphold** makes it count once, for the chosen cause or the one that it's merged into. They're accepted if the job is as the foreman saw it, and for an uphold, if someone reported that cause.
 - **Saying that a repair held** changes no count. When it's accepted is only tested.
 - **A merge** gives all of the duplicate's repairs to the cause that's kept, and notes that the duplicate's own duplicates came with it. It's accepted for two different causes on the list of one symptom that isn't retired, if they read as the foreman saw them.
 - **A separation** gives a cause back just the causes that came with it, and the repairs that named it or them, and the two counts add up as before. It's accepted for any cause in the book.
+
+The progress that the server works out for an open job's card counts just the causes on its present symptom's list, and those of them that it has ruled out. A job's own page counts them again, which is only tested.
 
 Merging a cause and at once separating it leaves every cause and every repair as it was.
 
@@ -76,8 +81,8 @@ Everything else is. That includes:
 - That a mechanic can still rename what has no report and edit everything else, and that her form says which.
 - That a stranger is refused by every export but those for joining, signing in and resetting a password, and who may invite or disable whom.
 - What stays merged into what through a series of merges and separations.
-- The list of open jobs, a truck's history and its marks, and what a job's or a repair's page shows of the ticks and notes.
-- That a job's number, truck, ticks and notes are saved as they were sent, with the time, that a report with no truck takes its job's, and that a job whose reports are all taken back is open, and not closed.
+- Which jobs are listed as open, their order and next checks, a truck's history and its marks, and what a job's or a repair's page shows of the ticks and notes.
+- That a job's number, truck, symptom, ticks and notes are saved as they were sent, with the time, that a report with no truck takes its job's, and that a job whose reports are all taken back is open, and not closed.
 - How private ticks follow a merge and when they're cleared, and that no other reply gives away a colleague's.
 - Which names count as the same, and that a free name is accepted for an account.
 - That symptoms and a symptom's causes have different names, the book's cards, the log, the desk and the whole page.
@@ -89,7 +94,7 @@ Long random runs compare the book with a plain model, over two symptoms, with ti
 - share/ has the ranking and the job numbers, which both sides use.
 - site/ is the page, which starts in site/src/app.stet.
 
-The page uses Stet's look, data table, dialogs, menus, toasts and tooltips. It leaves out the combobox, since the search filters cards in place and a merge picks from a handful of causes. People is the starter's list, with no columns for a data table to sort. The open jobs and a truck's history are lists too, since their order is fixed.
+The page uses Stet's look, data table, dialogs, menus, toasts and tooltips. It leaves out the combobox, since the search filters cards in place and a merge picks from a handful of causes. A job's symptom is picked in a plain select, because if two people change it at once, the combobox shows the other's choice by its id and not its name. People is the starter's list, with no columns for a data table to sort. The open jobs and a truck's history are lists too, since their order is fixed.
 
 ## Putting it online
 Stet's pages are experimental.
