@@ -56,7 +56,7 @@ Repairs:
 - A separated cause brings back the causes that came with it, to any depth and still merged into it, and all the repairs that named it or them, late ones too. Any merged cause can be separated by itself, and then no longer follows the one that it came with. A merge that was saved before the book kept track of this counts as made straight into the cause that it's with.
 - A retired symptom or cause leaves its list and takes no new reports. Its repairs stay in the log, and count again if it's brought back. A retired symptom takes no new jobs. Those that it has are marked, and can still be worked on, corrected, closed and reopened. A job's tick on a retired cause is kept and shown, but isn't part of its progress.
 - A job is opened under a symptom, with a number and a truck. A number that any job has is refused, and she's led to that job. A correction is checked in the same way against every other job, and frees the old number. If its number is taken, her form stays, with a link to that job.
-- A correction can move a job to any symptom that isn't retired, and if any part of it is refused, none is saved. A new symptom clears all of the job's ticks for good, even those on retired causes, so it takes a foreman if any is a colleague's. The form says both beforehand. The job keeps its opener, its opening time, its notes and its place among the open jobs.
+- A correction can move a job to any symptom that isn't retired, and if any part of it is refused, none is saved. A new symptom clears all of the job's ticks for good, even those on retired causes, so it takes a foreman if any is a colleague's. The form says both beforehand. The job keeps its opener, its opening time, its notes and its place among the open jobs. A cause or a report that someone was typing at the time is saved under the old symptom.
 - The first screen lists the open jobs, oldest first, below the search, and hides them while that has more than spaces in it. A closed one is found by opening its number, or in its truck's history.
 - Ticking what a job has already ruled out changes nothing. A mechanic's unticking removes her own ticks on that cause and on those merged with it, and a foreman's removes everyone's. After a separation, each tick is with the cause that it was made on.
 - A note isn't blank, and has up to 4,000 characters, as a report's has. Closing a job takes a reason of up to 500, as a strike does, which is shown until the job is reopened or recorded.
