@@ -27,54 +27,62 @@ Sign in at http://127.0.0.1:8081, start the book or load its five examples, and 
     stet release            # writes the server, with the page in it, to out/
 
 ## What's proved
-The proofs take the word of Stet's store for what it does with rows, and cover calls that return.
+The proofs are about the server, and not the page. They take the word of Stet's store for what it does with rows, and cover calls that return. Where they speak of the same job number, the same digits or the same name, deciding which spellings are the same is only tested. An admin counts as a foreman throughout.
 
-For every mutation, including any that's added later:
-- Only a foreman or an admin strikes or rules on a repair, merges or separates causes, or retires something.
-- Only a foreman or an admin renames a cause that a report names, a cause that such a one is merged into, or their symptom.
+These hold for every change to the book, including any kind that's added later.
+
+Who may do what:
+- Only a foreman strikes or rules on a repair, merges or separates causes, or retires something.
+- Only a foreman renames a cause that a report names, a cause that such a one is merged into, or their symptom.
 - Nobody adds, changes or removes someone else's report, or changes someone else's private ticks.
-- A job is opened or closed, and its ticks and notes are made, in the caller's own name. Only its maker, a foreman or an admin removes a job's tick, and nobody changes or removes a note.
-- A job's ticks and notes only change if it's open both before and after, and never in a merge or a separation. So finishing, closing and reopening lose none either.
-- A tick is only made on a cause of its job's symptom, and a job whose symptom changes has no ticks left.
-- An opened job is never erased, and keeps its opener and time. Only its opener, a foreman or an admin corrects its number, truck or symptom or closes it, and only while it's open.
-- No job is opened with another's key, or corrected to it. An opened job becomes recorded just when it gets a repair, and stops being so just when it loses it. Only repairs are counted.
-- No account is given a name that another has, unless it's a foreman's or an admin's first name and they give it to themselves. That only happens when a start adds an admin, who's called "Admin". Twins that are already saved can stay.
-- No report gets ahead of an earlier one, and one that has been ruled on stays as it is. A mechanic can't change which cause a job names, or whether it's struck, except by taking back its first report while that's her own and there's no ruling.
+- Nobody opens or closes a job, ticks on it or writes a note in another's name. Only its maker or a foreman removes a job's tick, and nobody changes or removes a note.
+- Only its opener or a foreman corrects a job's number, truck or symptom or closes it, and only while it's open. This doesn't cover reports: anyone's report can finish the job under another truck or symptom.
+- No account is given a name that another has, though twins that are already saved can stay. The one exception is a foreman's account that's naming itself for the first time, which is there for the "Admin" that a start adds.
+
+Jobs:
+- No job is opened with another's number, or corrected to it, and a number has at most one repair.
+- An opened job is never erased, and keeps its opener and time. It's recorded just while it has a repair, and only repairs are counted.
+- A job's ticks and notes only change while it's open. Finishing, closing, reopening, merging and separating leave them as they are.
+- A job's tick is only made on a cause of its symptom, and a job whose symptom changes has no ticks left.
+
+Repairs and causes:
+- Each repair counts for the cause that its last ruling names, or else its first report, or for the one that cause is merged into. Which truck it's put down to isn't proved.
+- No report gets ahead of an earlier one, and one that has been ruled on stays as it is. A mechanic can't change a repair's cause, or whether it's struck, except by taking back its first report while that's her own and there's no ruling.
 - A ruling is in its foreman's own name, and covers just the reports that are there. It names a reported cause, or the one that already stood.
-- No symptom, cause or ruling is erased, though a symptom's or a cause's wording may be rewritten, and the old wording isn't kept.
-- A repair is saved under its job number's key, so each key has one repair.
+- No symptom, cause or ruling is erased, though a symptom or a cause may be edited, and its old wording and minutes aren't kept.
 - A merge or a separation adds no repair and removes none, and changes only which cause one counts for.
-- The book stays consistent. Each repair counts for the cause that its last ruling names, or else its first report, or for the one that cause is merged into. A merge leads straight to an unmerged cause of the same symptom, a cause is merged into the same one as those that it came with, and no cause's symptom or report's cause is missing.
+- The book stays consistent. A merged cause is with an unmerged cause of the same symptom, and so are the duplicates that it brought along. No cause's symptom or report's cause is missing.
 
 The list that the server sends for a symptom:
 - It has each of that symptom's causes once, apart from those that are merged or retired, and no other.
 - Each comes with its saved minutes, and with the number of repairs that count for it and aren't struck. A repair is struck just when its last ruling is a strike.
-- It's in the order of the rule above. None comes after one that's worse in repairs or minutes and no better in the other. Of two that are equal in both, the one with the lower id is first.
+- It's ranked by (confirmed repairs + 1) ÷ minutes, with a tie going to the quicker check. None comes after one that's worse in repairs or minutes and no better in the other. Of two that are equal in both, the one with the lower id is first.
 
-What each of these does to every cause's count, and just when it's accepted from someone who may call it:
-- **Recording a repair** adds one to its cause if the job has no repair yet, and otherwise changes no count. It's accepted if the cause, or the one that it's merged into, is on the list of a symptom that isn't retired, and she needn't be asked about its number. She's only asked about a new number that has some job's digits, and such a number makes no new job unless she says that it's different. If she picks one of those jobs, it's taken as a report of that job. Open and closed jobs are among them.
-- **"This was it" on a job's page** does the same under that job's number, with no question, and changes nobody's private ticks.
-- **Opening a job** changes no count, tick or note, and nor does closing or reopening one. It's accepted under a symptom that isn't retired, if no job has the number, she hasn't picked one, and she needn't be asked. **Closing** is accepted for an open job, and **reopening** for any that isn't recorded.
-- **Correcting a job** changes no count, note, private tick or other job, and nothing at all if it's refused. If the symptom stays, so do the ticks. A new symptom isn't retired, and clears all of that job's ticks and no other's. When a correction is accepted is only tested.
-- **Ticking on a job** changes nothing but jobs' ticks. It's accepted if the job is open and the cause is its symptom's. A tick leaves the cause ruled out, and changes nothing if it already was. Unticking removes just her own ticks on that cause and those merged with it, or everyone's if she's a foreman.
+What each action does, and just when it's accepted from someone who may take it:
+- **Recording a repair** adds one to its cause if the job has no repair yet, and otherwise changes no count. It's accepted if the cause, or the one that it's merged into, is on the list of a symptom that isn't retired, and the mechanic needn't be asked about her number.
+- **The question about a number** is only asked if it's new and has the digits of a job in the book, whether open, closed or recorded. Such a number makes no new job unless she says that it's different. If she picks one of those jobs, her report is taken as that job's.
+- **"This was it" on a job's page** records a repair under that job's number, with no question, and changes nobody's private ticks.
+- **Opening a job** changes no count, tick or note, and nor does closing or reopening one. It's accepted under a symptom that isn't retired, if no job has the number, she hasn't picked another job as hers, and she needn't be asked. **Closing** is accepted for an open job, and **reopening** for any that isn't recorded.
+- **Correcting a job** changes no count, note, private tick or other job, and nothing at all if it's refused. If the symptom stays, so do the ticks. A new symptom can't be a retired one, and it clears all of that job's ticks and no other's. When a correction is accepted is only tested.
+- **Ticking on a job** changes nothing but jobs' ticks. It's accepted if the job is open and the cause is its symptom's. A tick leaves the cause ruled out, and changes nothing if it already was. That a new tick leaves the other ticks alone is only tested. Unticking removes just her own ticks on that cause and those merged with it, or everyone's if she's a foreman.
 - **Taking back a report** changes a count only if it was the job's first. The job then goes to the second report's cause, or stops counting if there's none. It's accepted if the report is her own and hasn't been ruled on.
-- **A strike** makes the job count for nothing, and **an uphold** makes it count once, for the chosen cause or the one that it's merged into. They're accepted if the job is as the foreman saw it, and for an uphold, if someone reported that cause.
+- **A strike** makes the job count for nothing, and **"Count it as"** makes it count once, for the chosen cause or the one that it's merged into. Both are accepted if the job's cause, reports and rulings are as the foreman saw them. The chosen cause also has to be one that someone reported.
 - **Saying that a repair held** changes no count. When it's accepted is only tested.
-- **A merge** gives all of the duplicate's repairs to the cause that's kept, and notes that the duplicate's own duplicates came with it. It's accepted for two different causes on the list of one symptom that isn't retired, if they read as the foreman saw them.
-- **A separation** gives a cause back just the causes that came with it, and the repairs that named it or them, and the two counts add up as before. It's accepted for any cause in the book.
-
-The progress that the server works out for an open job's card counts just the causes on its present symptom's list, and those of them that it has ruled out. A job's own page counts them again, which is only tested.
+- **A merge** gives all of the duplicate's repairs to the cause that's kept, and remembers which duplicates it brought along. It's accepted for two different causes on the list of one symptom that isn't retired, if they read as the foreman saw them.
+- **A separation** gives a cause back just the duplicates that it brought along, and the repairs that were put down to it or them, and the two counts add up as before. It's accepted for any cause in the book.
 
 Merging a cause and at once separating it leaves every cause and every repair as it was.
+
+An open job's card counts just the causes on its present symptom's list, and those of them that the job has ruled out. The progress on a job's own page is only tested.
 
 Private ticks can only be read as the mechanic who made them, and asking for her ticks on a list gets the same reply whatever her colleagues have ticked in private.
 
 ## What's checked at run time
-The proofs are about changes, and some suppose that the book was consistent before. So a release that starts on rows which weren't saved under these rules tests every row for that, and doesn't start if one fails. The rules for every mutation are also tested at each save, except that consistency is only partly tested there, on the rows that changed.
+The proofs are about changes, and some suppose that the book was consistent before. So a release that starts on rows which weren't saved under these rules tests every row for that, and doesn't start if one fails. The rules for every change are also tested at each save, except that consistency is only partly tested there, on the rows that changed.
 
 ## What's only tested
 Everything else is. That includes:
-- That all spellings of a job number get one key, and different numbers don't. The tests draw spellings by the rule in NOTES.md, and compare every text of up to five characters from a small alphabet with a plain version.
+- That all spellings of a job number are taken for one number, and different numbers aren't. The tests draw spellings by the rule in NOTES.md, and compare every text of up to five characters from a small alphabet with a plain version.
 - Which digits a number has, that she's shown the latest five jobs that have them, and that "different" is accepted just when she was shown those.
 - That an older cause has a lower id.
 - That a second report of a job is saved, that a disagreement or a comeback reaches the foreman, and which cause each of her buttons rules for.
