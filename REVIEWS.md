@@ -42,3 +42,41 @@ I saw each of these. Most are named in README.md or NOTES.md.
 - **A merged cause's name can't be searched for.** After "Boost leak P0299" is merged into the hose, "P0299" gives "Nothing matches. Try fewer words, or add the symptom.", and the log doesn't find its repairs by that name.
 - **A name can look like a colleague's, or like nothing.** Beside "ann", Bo could be "аnn" with a Cyrillic а, or just a U+200E. A symptom or a cause can be named just U+200B.
 - **"Carry on" cards stay above a search's results.** On a phone, four of them leave room for little more than the first result's title.
+
+## 2027-01-09, of commit b79ed2d
+This looked where the review above didn't, and doesn't repeat what that found. The code is the same. I found three more bugs, and none of them loses or doubles a repair.
+
+**What I tried.** Accounts: inviting a member again, an expired or disabled invitation, demoting and disabling someone whose page is open, and a session that ends in the middle of a form on a shared tablet. The page: reloads in a form, ticks that race a report, and decisions whose job changes meanwhile. In Chromium: double taps on the desk, ten tabs at once, odd minutes, the log's search, and a book of 300 symptoms and 300 open jobs. A release: plain HTTP under a local name, a kill while a note is being typed, a second server on one folder, and a folder that's linked or missing. I couldn't try a backup, since this toolchain doesn't write out/backup.
+
+The cases start as those above do.
+
+### Bugs, worst first
+**1. Taking back a job's first report gives the repair a later date, and the desk then offers to strike the wrong one.**
+- Input: on March 1, Ann records J-1 for the hose on Unit 12. On March 3, J-2 is opened for that truck and symptom, and recorded for the turbo. On March 4, Bo reports that J-1 was the filter. Ann agrees, and takes hers back.
+- Right: J-1 has been recorded since March 1, and never left the book. The desk asks whether it held, and J-2's page marks the filter with it.
+- Seen: "First: Worn turbo, job J-2, Mar 3", "Then: Blocked filter, job J-1, Mar 4" and a button "Strike J-2". Nobody is asked about J-1, and J-2's page loses its mark.
+- This ends as bug 2 above does, but here nobody opened J-1, and the jobs were recorded in the right order.
+
+**2. One symptom gets in twice if its apostrophe is typed on another keyboard.**
+- Input: Ann adds "Won't start". Bo adds "Won’t start", with the curly apostrophe that an iPhone types.
+- Right: Bo's is refused. NOTES.md says that two symptoms can't have the same name, and the search takes these two for the same words.
+- Seen: both are in the book, with no warning and nothing on the desk. Symptoms can't be merged, so the repairs that each collects stay apart for good. It also happens with the example "Cranks but won't start", and with accounts named "O'Neil" and "O’Neil".
+
+**3. Searching the log for a truck leaves out some of its repairs.**
+- Input: J-1 is recorded for "Unit 12", and J-2 for "unit-12". Fay searches Repairs for "unit-12".
+- Right: both. README.md says that trucks are compared without case, spaces or hyphens, and the desk has these two as one truck that came back.
+- Seen: only J-2. A search for "unit12" misses both spellings.
+
+### For the owner to decide
+I saw each of these.
+- **Three more ways that a truck comes back and the desk doesn't ask:**
+  - Its second job is closed, as with "Smoke is back. Sent to the dealer".
+  - Its second job is 4471R, 20 days after 4471, though the mechanic said that it's a different job. NOTES.md only names numbers such as 4471/2 as one visit, and those aren't asked about after 20 days either.
+  - J-2 was a mistake, so Fay struck it and said that J-1 held. The truck really came back five days later, as J-3.
+- **A comeback leaves the desk unanswered** once 1,000 repairs follow its first job, as README.md says.
+- **The desk offers a strike for trucks that didn't come back.** Any two with the truck "n/a" or "?" are one, and so are 1-12 and 11-2. J-4471 also comes back as its own second fault, if that's typed 4471/2.
+- **Striking a mistyped number spoils the real job.** Bo recorded J-100 by mistake, and Fay struck it. The real J-100 then can't be opened. If it has the same cause, its report doesn't count and doesn't reach the desk.
+- **Two trucks under one number go unnoticed if the cause is the same.** The form's warning doesn't name the first truck, and the second repair isn't counted or put to the foreman.
+- **A report follows a rename that its mechanic didn't see.** Ann's phone lost its signal for a few seconds, in which Bo renamed the turbo "Cracked head". Her form said "Worn turbo", and her report counted for "Cracked head".
+- **The search doesn't read a cause's instructions.** With the examples, "refractometer" finds nothing, and nor would a fault code that's written there.
+- **Bo can't take off his tick once its cause is retired,** so the opener needs a foreman to change that job's symptom.
