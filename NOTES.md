@@ -1,7 +1,7 @@
 # Notes
 
 ## Open questions
-- **May a mechanic change her job's symptom while it has a colleague's tick?** The change clears every tick, but a rule that always holds says that only its maker or a foreman removes one. The rule stands, so she's refused until the colleague unticks, and a foreman can always make the change. The alternative is an exception to that rule, which would let an opener wipe a colleague's ticks by changing the symptom and changing it back.
+None.
 
 ## Rules that always hold
 Who may do what:
