@@ -1,6 +1,6 @@
 import random
 import test_tabs { css }
-import server/scenarios { becomes_true, wait }
+import server/scenarios { becomes_true, kill, start, wait }
 import ../share/jobs { JobNumber, job_key }
 import ./account { signed_in }
 import ./main { play }
@@ -8,7 +8,8 @@ import ./merges
 import ./repair { Report }
 import ./state { Cause, CauseDetails, Symptom, SymptomDetails }
 import ./workshop {
-  add_cause, add_smoke, add_symptom, foreman, mechanic, merge_causes, record, strike_job, tally,
+  add_cause, add_smoke, add_symptom, comebacks_for, fay_after, finish_job, foreman, mechanic,
+  merge_causes, open_job, record, strike_job, tally,
 }
 
 with scenarios
@@ -58,6 +59,36 @@ test "a truck that comes back is put to the foreman, who strikes the repair or k
     }
 
     expect tab.is_visible("Nothing is waiting for you.")
+  })
+}
+
+test "a truck's visits go in the order that they began, though the second is finished first"
+    with test_tabs {
+  play(() => {
+    (ann, _, _) = (mechanic("ann"), mechanic("bo"), foreman("fay"))
+    smoke = add_smoke(ann)
+    first = open_job(ann, smoke.id, "J-1")
+
+    var fay = fay_after(24h * 10)
+    bo = signed_in("bo")
+    finish_job(bo, open_job(bo, smoke.id, "J-2"), smoke.turbo)
+    expect comebacks_for(fay).is_empty()
+
+    fay = fay_after(24h)
+    finish_job(signed_in("ann"), first, smoke.hose)
+    if each(false, true) {
+      kill()
+      start([])
+    }
+
+    tab = fay.open_tab("/desk")
+    expect tab.texts(css(".comeback small"))
+      == ["First: Split hose, job J-1, Mar 1, 2027", "Then: Worn turbo, job J-2, Mar 11, 2027"]
+    expect tab.texts(css(".comeback button")) == ["It held", "Strike J-1"]
+
+    tab.click("Job J-1 held")
+    expect tab.is_visible("Nothing is waiting for you.")
+    expect tally(fay, smoke.id) == "Blocked filter 0, Split hose 1, Worn turbo 1"
   })
 }
 

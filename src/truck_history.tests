@@ -1,20 +1,14 @@
 import test_tabs { css }
-import server/scenarios { TestClient, move_clock, wait }
+import server/scenarios { TestClient, wait }
 import ../share/jobs { JobNumber }
-import ./account { signed_in }
 import ./main { play }
 import ./open_jobs
 import ./workshop {
-  add_no_start, add_smoke, foreman, mechanic, merge_causes, open_job, record, strike_job, take_back,
+  add_no_start, add_smoke, fay_after, foreman, mechanic, merge_causes, open_job, record, strike_job,
+  take_back,
 }
 
 with scenarios, test_tabs
-
-// Her session doesn't last that long.
-fn fay_after(time: Duration) -> TestClient {
-  move_clock(time)
-  signed_in("fay")
-}
 
 fn history_of(user: TestClient, id: Str) -> List<Text> {
   user.send(Server.open_jobs.one(id)).history.map(it => copy it.number)

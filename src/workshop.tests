@@ -1,9 +1,10 @@
 // Helpers for the scenes, which do what the page would.
 import calls { Seen }
-import server/scenarios { TestClient }
+import server/scenarios { TestClient, move_clock }
 import ../share/jobs { JobNumber, NamedTruck, Truck }
 import ../share/ranking { Minutes }
 import ../share/systems { System }
+import ./account { signed_in }
 import ./causes
 import ./desk
 import ./job_work
@@ -18,6 +19,12 @@ import ./symptoms
 
 pub fn mechanic(name: Str) -> TestClient { invited(name).0 }
 pub fn foreman(name: Str) -> TestClient { invited(name, :foreman).0 }
+
+// Her session doesn't last that long.
+pub fn fay_after(time: Duration) -> TestClient {
+  move_clock(time)
+  signed_in("fay")
+}
 
 pub fn add_symptom(user: TestClient, title: Title, system: System = :engine) -> Text {
   user.send(Server.symptoms.add(SymptomDetails { title, system }))
@@ -56,6 +63,10 @@ pub fn open_job(
   user.send(Server.open_jobs.open(symptom_id, number, truck))
 }
 
+pub fn finish_job(user: TestClient, job_id: Str, cause_id: Str) {
+  _ = user.send(Server.repairs.finish(job_id, cause_id))
+}
+
 pub fn rule_out(user: TestClient, job_id: Str, cause_id: Str) {
   user.send(Server.job_work.set_ruled_out(job_id, cause_id, true))
 }
@@ -86,6 +97,11 @@ pub fn seen_job(user: TestClient, job: Str) -> Seen<Standing> {
 
 pub fn strike_job(user: TestClient, job: Str) {
   user.send(Server.rulings.strike(seen_job(user, job), "It came back"))
+}
+
+// Gives the desk's comebacks, as in "J-1, then J-2".
+pub fn comebacks_for(user: TestClient) -> List<Text> {
+  user.send(Server.desk.waiting()).comebacks.map(it => "{it.earlier.number}, then {it.later.number}")
 }
 
 pub fn say_it_held(user: TestClient, job: Str) {
