@@ -2,6 +2,7 @@
 import server/backend { Staff }
 import ../share/jobs { truck_key }
 import ./access
+import ./job_summary { first_id }
 import ./lookalikes { Lookalike }
 import ./repair { Repair }
 import ./repairs { RepairSummary, summary }
@@ -38,6 +39,11 @@ const comeback_window = 24h * 30
 const repairs_to_search = 1_000
 
 fn comebacks(db: State) -> List<Comeback> {
+  // A truck never comes back as a job that began before the one that's asked about.
+  claim if succeeds {
+    every it in result { first_id(db, it.earlier.job) < first_id(db, it.later.job) }
+  }
+
   var found = List<Comeback>()
   for row in db.repairs.all_by(it => it.time).reversed().limit(repairs_to_search) {
     (job, repair) = (row.key(), row.value())

@@ -1,12 +1,13 @@
 import random
 import test_tabs { css }
 import server/scenarios { becomes_true, kill, start, wait }
-import ../share/jobs { JobNumber, job_key }
+import ../share/jobs { JobNumber, NamedTruck, job_key }
 import ./account { signed_in }
+import ./job { Closing, Job, JobDetails }
 import ./main { play }
 import ./merges
 import ./repair { Report }
-import ./state { Cause, CauseDetails, Symptom, SymptomDetails }
+import ./state { Cause, CauseDetails, Symptom, SymptomDetails, Title }
 import ./workshop {
   add_cause, add_smoke, add_symptom, comebacks_for, fay_after, finish_job, foreman, mechanic,
   merge_causes, open_job, record, strike_job, tally,
@@ -186,33 +187,125 @@ test "a repair that was struck before its truck came back isn't asked about" {
   })
 }
 
-// One truck has a job for the same symptom every hour.
-fn book_with_jobs(numbers: [Text]) -> State {
+// Each symptom has one cause, which has the symptom's id.
+fn book_with_symptoms(ids: [Text]) -> State {
   var db = State {}
-  db.symptoms.insert("smoke", Symptom {
-    details: SymptomDetails { title: "Smoke", system: :engine },
-  })
-
-  details = CauseDetails { title: "Hose", minutes: 5 }
-  db.causes.insert("hose", Cause {
-    symptom_id: "smoke",
-    details,
-    editor_id: "ann",
-    edited_at: Moment.epoch(),
-  })
-
-  for hour, written in numbers {
-    (number, at) = (JobNumber.of(written) else never, Moment.epoch() + 1h * hour)
-    report = Report { id: number, mechanic_id: "ann", cause_id: "hose", truck: "12", note: "", at }
-    db.repairs.insert(job_key(number), Repair {
-      number,
-      symptom_id: "smoke",
-      cause_id: "hose",
-      reports: [report],
+  for id in ids {
+    title = Title.of(id) else never
+    db.symptoms.insert(id, Symptom { details: SymptomDetails { title, system: :engine } })
+    db.causes.insert(id, Cause {
+      symptom_id: id,
+      details: CauseDetails { title, minutes: 5 },
+      editor_id: "ann",
+      edited_at: Moment.epoch(),
     })
   }
 
   db
+}
+
+// Later turns have higher ids, as on a server.
+fn id_at(turn: Int) -> Text { turn.zero_pad(6) }
+
+// `recorded_at` is none while the job is open or closed.
+data Visit {
+  number: JobNumber,
+  symptom_id: Text = "smoke",
+  truck: NamedTruck = "12",
+  began_at: Moment,
+  recorded_at: Moment? = none,
+}
+
+fn save_repair(edit db: State, visit: Visit, turn: Int, at: Moment) {
+  Visit { number, symptom_id, truck, .. } = visit
+  report = Report { id: id_at(turn), mechanic_id: "ann", cause_id: symptom_id, truck, note: "", at }
+  db.repairs.insert(job_key(number), Repair {
+    number,
+    symptom_id,
+    cause_id: symptom_id,
+    reports: [report],
+  })
+
+  if db.opened_job(job_key(number)) is some((id, job)) {
+    db.jobs.put(id, Job { ..job, stage: :recorded })
+  }
+}
+
+fn save_opening(edit db: State, visit: Visit, turn: Int, is_closed: Bool = false) {
+  closing = Closing { closer_id: "ann", reason: "Gone", at: visit.began_at }
+  db.jobs.insert(id_at(turn), Job {
+    details: JobDetails { number: visit.number, truck: visit.truck },
+    symptom_id: visit.symptom_id,
+    opener_id: "ann",
+    opened_at: visit.began_at,
+    stage: if is_closed { :closed(closing) } else { :open },
+  })
+}
+
+// One truck has a job for the same symptom every hour.
+fn book_with_jobs(numbers: [Text]) -> State {
+  var db = book_with_symptoms(["smoke"])
+  for hour, written in numbers {
+    (number, at) = (JobNumber.of(written) else never, Moment.epoch() + 1h * hour)
+    save_repair(edit db, Visit { number, began_at: at }, hour, at)
+  }
+
+  db
+}
+
+// Two trucks' jobs are opened, closed and recorded in any order, with one of `gaps` before each
+// step. Returns the book, and its jobs in the order that they began.
+fn drawn_book(seed: u64, gaps: [Duration]) -> (State, List<Visit>) {
+  symptoms: List<Text> = ["smoke", "smoke", "leak"]
+  trucks: List<NamedTruck> = ["12", "12", "14"]
+  var dice = random.new(seed), db = book_with_symptoms(symptoms[1..])
+  var visits = List<Visit>(), now = Moment.epoch()
+  for turn in 0..24 {
+    now += gaps[dice.below(gaps.size)]
+    number = JobNumber.of("{dice.below(14) + 1}") else never
+    if visits.find_where(it => it.number == number) is none {
+      (symptom_id, truck) = (symptoms[dice.below(3)], trucks[dice.below(3)])
+      visit = Visit { number, symptom_id, truck, began_at: now }
+      visits.push(visit)
+      if dice.below(3) > 0 {
+        save_opening(edit db, visit, turn, is_closed: dice.below(3) == 0)
+        continue
+      }
+    }
+
+    edit visit = visits[visits.find_where(it => it.number == number) else never]
+    if visit.recorded_at is not none { continue }
+    visit.recorded_at = now
+    save_repair(edit db, visit, turn, now)
+  }
+
+  (db, visits)
+}
+
+// Pairs each recorded job with the next that began for its truck and symptom, and is recorded too.
+fn returns(visits: [Visit]) -> List<(Visit, Visit)> {
+  recorded = visits.filter(it => it.recorded_at is not none)
+  var pairs = List<(Visit, Visit)>()
+  for at, first in recorded {
+    next = recorded[at + 1..].first_where(
+      it => it.truck == first.truck and it.symptom_id == first.symptom_id
+    ) else continue
+    pairs.push((first, next))
+  }
+
+  pairs
+}
+
+fn expect_desk_to_ask(db: State, pairs: [(Visit, Visit)]) {
+  expect comebacks(db).map(it => "{it.earlier.number}, then {it.later.number}").sorted()
+    == pairs.map(((first, next)) => "{first.number}, then {next.number}").sorted()
+}
+
+test "in whatever order its jobs are finished, a truck comes back as the next that began" (
+  seed: u64,
+) {
+  (db, visits) = drawn_book(seed, [0ms, 1ms, 1h, 24h])
+  expect_desk_to_ask(db, returns(visits))
 }
 
 fn book_with_visits(count: Int) -> State { book_with_jobs(List.filled_by(count, i => "{i + 1}")) }

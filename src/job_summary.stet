@@ -61,7 +61,13 @@ pub fn latest_few(db: State, jobs: [Text]) -> List<Text> {
 }
 
 // A later opening or report has a higher id, even if the clock has been set back.
-fn first_id(db: State, job: Str) -> Text {
+pub fn first_id(db: State, job: Str) -> Text {
+  // The desk and its claim both call this, so they'd agree on a mistake here.
+  claim if db.jobs.row(result)?.key() != job {
+    db.repairs.row(job)?.reports[0].id == result
+      and every id: Text { db.jobs.row(id)?.key() != job }
+  }
+
   if db.opened_job(job) is some((id, _)) { return id }
   db.repairs.get(job)?.reports[0].id else panic("a job is either opened or recorded")
 }
