@@ -297,8 +297,12 @@ fn returns(visits: [Visit]) -> List<(Visit, Visit)> {
 }
 
 fn expect_desk_to_ask(db: State, pairs: [(Visit, Visit)]) {
-  expect comebacks(db).map(it => "{it.earlier.number}, then {it.later.number}").sorted()
-    == pairs.map(((first, next)) => "{first.number}, then {next.number}").sorted()
+  asked = comebacks(db).map(it => {
+    "{it.earlier.number} at {it.earlier_began_at}, then {it.later.number} at {it.later_began_at}"
+  })
+
+  expect asked.sorted()
+    == pairs.map(((a, b)) => "{a.number} at {a.began_at}, then {b.number} at {b.began_at}").sorted()
 }
 
 test "in whatever order its jobs are finished, a truck comes back as the next that began" (
@@ -348,6 +352,22 @@ test "the desk looks for comebacks among the latest 1,000 repairs" {
 // the test's time limit, so don't raise that.
 test "a truck's older jobs don't slow the desk" {
   expect comebacks(book_with_visits(100_000)).size == 999
+}
+
+test "a job that was open while 1,000 others were finished comes back as the first of them" {
+  var db = book_with_symptoms(["smoke"])
+  slow = Visit { number: "1", began_at: Moment.epoch() }
+  save_opening(edit db, slow, 0)
+  for turn in 2..=1_005 {
+    (number, at) = (JobNumber.of("{turn}") else never, Moment.epoch() + 1m * turn)
+    save_repair(edit db, Visit { number, began_at: at }, turn, at)
+  }
+
+  save_repair(edit db, slow, 1_006, Moment.epoch() + 24h)
+  expect comebacks(db)
+      .filter(it => it.earlier.job == "1" or it.later.job == "1")
+      .map(it => "{it.earlier.job}, then {it.later.job}")
+    == ["1, then 2"]
 }
 
 test "a mechanic has no desk" with test_tabs {

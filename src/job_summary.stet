@@ -1,6 +1,7 @@
 // Any job in a line or two, whether it was opened, recorded or both.
 import ./access
 import ./account
+import ./repair { Repair }
 import ./repairs
 import ./state { State }
 
@@ -23,8 +24,7 @@ pub data JobSummary {
 }
 
 pub fn summarize(db: State, job: Str) -> JobSummary {
-  opened = db.opened_job(job)
-  if opened is some((id, found)) and found.stage is not :recorded {
+  if db.opened_job(job) is some((id, found)) and found.stage is not :recorded {
     return JobSummary {
       job,
       number: found.details.number,
@@ -36,16 +36,22 @@ pub fn summarize(db: State, job: Str) -> JobSummary {
     }
   }
 
-  repair = repairs.summary(db, job, access.repair(db, job))
+  recorded = access.repair(db, job)
+  repair = repairs.summary(db, job, recorded)
   JobSummary {
     job,
     number: repair.number,
     truck: repair.truck,
     symptom: repair.symptom,
     mechanics: repair.mechanics,
-    at: opened?.1.opened_at else repair.recorded_at,
+    at: began_at(db, job, recorded),
     fate: :recorded(repair.cause, repair.status is :struck),
   }
+}
+
+// A job begins when it's opened, or else when it's recorded.
+pub fn began_at(db: State, job: Str, repair: Repair) -> Moment {
+  db.opened_job(job)?.1.opened_at else repair.recorded_at()
 }
 
 const most_shown = 5
@@ -60,7 +66,8 @@ pub fn latest_few(db: State, jobs: [Text]) -> List<Text> {
   latest
 }
 
-// A later opening or report has a higher id, even if the clock has been set back.
+// A job that began later has a higher id, even within one millisecond or if the clock has been set
+// back.
 pub fn first_id(db: State, job: Str) -> Text {
   // The desk and its claim both call this, so they'd agree on a mistake here.
   claim if db.jobs.row(result)?.key() != job {

@@ -33,6 +33,8 @@ pub data RepairSummary {
 pub RepairSummary is fields.Fields
 
 pub fn summary(db: State, job: Str, repair: Repair) -> RepairSummary {
+  claim if succeeds { result.job == job }
+
   var names = List<Text>()
   for id in Set.of(repair.reports.map(it => copy it.mechanic_id)) {
     names.push(account.name_of(db, id))

@@ -101,7 +101,8 @@ pub fn strike_job(user: TestClient, job: Str) {
 
 // Gives the desk's comebacks, as in "J-1, then J-2".
 pub fn comebacks_for(user: TestClient) -> List<Text> {
-  user.send(Server.desk.waiting()).comebacks.map(it => "{it.earlier.number}, then {it.later.number}")
+  user.send(Server.desk.waiting()).comebacks
+    .map(it => "{it.earlier.number}, then {it.later.number}")
 }
 
 pub fn say_it_held(user: TestClient, job: Str) {

@@ -81,8 +81,8 @@ view ComebackRow(comeback: Comeback) {
   <li class="comeback">
     <div>
       <strong>"{@earlier.truck}: {@earlier.symptom}"</strong>
-      <Visit label="First" repair={@earlier}/>
-      <Visit label="Then" repair={comeback.later}/>
+      <Visit label="First" repair={@earlier} began_at={comeback.earlier_began_at}/>
+      <Visit label="Then" repair={comeback.later} began_at={comeback.later_began_at}/>
     </div>
     <span class="row">
       <button
@@ -109,11 +109,11 @@ view ComebackRow(comeback: Comeback) {
   </li>
 }
 
-view Visit(label: Str, repair: RepairSummary) {
+view Visit(label: Str, repair: RepairSummary, began_at: Moment) {
   <small>
     "{label}: {repair.cause}, "
     <a href="/repairs/{repair.job}">"job {repair.number}"</a>
-    ", {locale.moment_date(repair.recorded_at)}"
+    ", {locale.moment_date(began_at)}"
   </small>
 }
 
