@@ -6,6 +6,7 @@ import ./account { signed_in }
 import ./job { Closing, Job, JobDetails }
 import ./main { play }
 import ./merges
+import ./open_jobs
 import ./repair { Report }
 import ./state { Cause, CauseDetails, Symptom, SymptomDetails, Title }
 import ./workshop {
@@ -172,6 +173,46 @@ test "a comeback is one within 30 days" {
     _ = record(signed_in("fay"), smoke.hose, "4", "B")
     expect signed_in("fay").send(Server.desk.waiting()).comebacks.map(it => copy it.earlier.job)
       == ["1"]
+  })
+}
+
+test "a truck that came back within 30 days is asked about, however long it then took to mend" {
+  play(() => {
+    var fay = foreman("fay")
+    smoke = add_smoke(fay)
+    _ = (record(fay, smoke.hose, "J-1", "Unit 12"), record(fay, smoke.hose, "J-3", "Unit 14"))
+
+    fay = fay_after(24h * 25)
+    in_time = open_job(fay, smoke.id, "J-2", "Unit 12")
+    expect comebacks_for(fay).is_empty()
+
+    fay = fay_after(24h * 7)
+    too_late = open_job(fay, smoke.id, "J-4", "Unit 14")
+    for id in [in_time, too_late] { finish_job(fay, id, smoke.turbo) }
+    expect comebacks_for(fay) == ["J-1, then J-2"]
+    expect "{fay.send(Server.desk.waiting()).comebacks[0].later_began_at}".starts_with("2027-03-26")
+
+    strike_job(fay, "J-1")
+    expect tally(fay, smoke.id) == "Blocked filter 0, Split hose 1, Worn turbo 2"
+  })
+}
+
+test "the 30 days run from the first repair's recording, and a closed job raises no question"
+    with test_tabs {
+  play(() => {
+    var fay = foreman("fay")
+    smoke = add_smoke(fay)
+    first = open_job(fay, smoke.id, "J-1")
+    finish_job(fay_after(24h * 40), first, smoke.hose)
+
+    fay = fay_after(24h * 10)
+    fay.send(Server.open_jobs.close(open_job(fay, smoke.id, "J-2"), "No fault found"))
+    expect comebacks_for(fay).is_empty()
+
+    fay = fay_after(24h * 10)
+    _ = record(fay, smoke.turbo, "J-3", "Unit 12")
+    expect fay.open_tab("/desk").texts(css(".comeback small"))
+      == ["First: Split hose, job J-1, Mar 1, 2027", "Then: Worn turbo, job J-3, Apr 30, 2027"]
   })
 }
 
