@@ -355,6 +355,15 @@ test "in whatever order its jobs are finished, a truck comes back as the next th
 
 fn book_with_visits(count: Int) -> State { book_with_jobs(List.filled_by(count, i => "{i + 1}")) }
 
+// These gaps often put a job just inside or just outside the 30 days.
+test "the desk asks just when the next job began within 30 days of the repair's recording" (
+  seed: u64,
+) {
+  (db, visits) = drawn_book(seed, [0ms, 0ms, 1ms, 24h * 10, 24h * 30])
+  expect_desk_to_ask(db, returns(visits)
+    .filter(((first, next)) => { next.began_at <= (first.recorded_at else never) + 24h * 30 }))
+}
+
 test "in whatever order cards' faults are recorded, a truck comes back as its next job on another" (
   seed: u64,
 ) {
