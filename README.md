@@ -12,6 +12,7 @@ A foreman merges duplicate causes and strikes repairs that didn't hold, and can 
 - Only a report stops a mechanic from renaming a cause, and a job's tick doesn't. So a rename can make a colleague seem to have ruled out something else.
 - A mechanic can't change her job's symptom while it has a colleague's tick, since that would remove it. A foreman can.
 - There's no list of closed jobs. One is found by opening its number, or in its truck's history.
+- The desk only asks whether a repair held once the truck's next job has been recorded. A job that's open or closed raises no question.
 - The desk looks for trucks that came back among the latest 1,000 repairs. One that isn't answered by then leaves the desk with no notice, and its repair goes on counting.
 
 ## Starting it

@@ -115,8 +115,8 @@ fn came_back_as(db: State, job: Str, repair: Repair, visits: [Text]) -> Text? {
   card = card_of(db, job, truck)
   since = visits[visits.partition_point(it => first_id(db, it) <= id)..]
   later_job = try since.first_where(it => card_of(db, it, truck) != card)
-  at = access.repair(db, later_job).recorded_at()
-  if at - repair.recorded_at() > comeback_window { return none }
+  came_back_at = began_at(db, later_job, access.repair(db, later_job))
+  if came_back_at - repair.recorded_at() > comeback_window { return none }
   if repair.rulings.any(it => it.verdict == :held(later_job)) { none } else { later_job }
 }
 

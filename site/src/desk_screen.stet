@@ -30,7 +30,7 @@ view DeskScreen() at "/desk" in Shell {
   if not @waiting.comebacks.is_empty() {
     <Pile
       title="Trucks that came back"
-      hint="The same symptom again, within 30 days. Did the first repair hold?"
+      hint="The same symptom again, within 30 days of a repair. Did the first repair hold? The dates are when each job began."
     >
       for comeback in @waiting.comebacks key comeback.earlier.job {
         <ComebackRow comeback={comeback}/>
