@@ -1,22 +1,14 @@
 import test_tabs { css }
-import server/scenarios { TestClient, wait }
+import server/scenarios { wait }
 import ../share/jobs { JobNumber }
 import ./main { play }
 import ./open_jobs
 import ./workshop {
-  add_no_start, add_smoke, fay_after, foreman, mechanic, merge_causes, open_job, record, strike_job,
-  take_back,
+  add_no_start, add_smoke, fay_after, foreman, history_of, marks_on, mechanic, merge_causes,
+  open_job, record, strike_job, take_back,
 }
 
 with scenarios, test_tabs
-
-fn history_of(user: TestClient, id: Str) -> List<Text> {
-  user.send(Server.open_jobs.one(id)).history.map(it => copy it.number)
-}
-
-fn marks_on(user: TestClient, id: Str) -> List<Text> {
-  user.send(Server.open_jobs.one(id)).marks.map(it => "{it.repair.cause}: {it.repair.number}")
-}
 
 test "a job shows its truck's other jobs, and marks what was the answer in the 30 days before" {
   play(() => {

@@ -86,6 +86,14 @@ pub fn ticks_on(user: TestClient, job_id: Str) -> List<Text> {
   user.send(Server.open_jobs.one(job_id)).work.ticks.map(it => "{it.mechanic}: {it.cause}").sorted()
 }
 
+pub fn history_of(user: TestClient, id: Str) -> List<Text> {
+  user.send(Server.open_jobs.one(id)).history.map(it => copy it.number)
+}
+
+pub fn marks_on(user: TestClient, id: Str) -> List<Text> {
+  user.send(Server.open_jobs.one(id)).marks.map(it => "{it.repair.cause}: {it.repair.number}")
+}
+
 pub fn take_back(user: TestClient, job: Str) {
   own = user.send(Server.repair_log.one(job)).reports.first_where(it => it.may_withdraw)?.id
   _ = user.send(Server.repairs.withdraw(job, own else panic("she has none to take back")))
@@ -97,6 +105,10 @@ pub fn seen_job(user: TestClient, job: Str) -> Seen<Standing> {
 
 pub fn strike_job(user: TestClient, job: Str) {
   user.send(Server.rulings.strike(seen_job(user, job), "It came back"))
+}
+
+pub fn count_as(user: TestClient, job: Str, cause_id: Str) {
+  user.send(Server.rulings.uphold(seen_job(user, job), cause_id))
 }
 
 // Gives the desk's comebacks, as in "J-1, then J-2".
