@@ -2,6 +2,7 @@
 // with a plain model of the rules. The model also says which steps have to be refused.
 import calls { Edit }
 import random
+import extra/data_table { Query }
 import server/scenarios { TestClient, kill, move_clock, start }
 import ../share/jobs { JobNumber, NamedTruck, Truck }
 import ./account { signed_in }
@@ -15,7 +16,8 @@ import ./repairs
 import ./retiring
 import ./similar_jobs { Answer }
 import ./workshop {
-  add_no_start, add_smoke, board, foreman, mechanic, merge_causes, strike_job, take_back, tally,
+  add_no_start, add_smoke, board, comebacks_for, count_as, foreman, mechanic, merge_causes,
+  strike_job, take_back, tally,
 }
 
 // People, causes, symptoms, trucks and numbers are known here by their positions. The battery has
@@ -46,6 +48,7 @@ data Job {
   notes: List<Text> = [],
   is_closed: Bool = false,
   is_struck: Bool = false,
+  ruled_cause: Int? = none,
 }
 
 type Run {
@@ -61,10 +64,17 @@ type Run {
 // ## What the book should show
 
 fn Job.is_open(self) -> Bool { @reports.is_empty() and not @is_closed }
-fn Job.truck(self) -> Int { @reports.first()?.truck else @opened?.truck else never }
+fn Job.named(self) -> Int? { @ruled_cause else try @reports.first()?.cause }
+
+// Every report here has a truck, its own or its job's.
+fn Job.truck(self) -> Int {
+  @reports.first_where(it => it.cause == @named())?.truck else @opened?.truck else never
+}
+
+fn Job.day(self) -> Int { @opened?.when.day else @reports[0].when.day }
 fn Job.turn(self) -> Int { @opened?.when.turn else @reports[0].when.turn }
 fn Run.home(self, cause: Int) -> Int { @home(@parents[cause] else return cause) }
-fn Run.answer(self, job: Job) -> Int? { @home(try job.reports.first()?.cause) }
+fn Run.answer(self, job: Job) -> Int? { @home(try job.named()) }
 
 fn Run.is_ruled_out(self, job: Job, cause: Int) -> Bool {
   job.ticks.any(it => @home(it.1) == cause)
@@ -95,6 +105,24 @@ fn Run.mark(self, job: Job, opened: Opened, cause: Int) -> Text? {
   "{spelled(try earlier.max_by(it => it.reports[0].when.turn)?.number)}"
 }
 
+fn Run.comebacks(self) -> List<Text> {
+  recorded = @jobs.filter(it => not it.reports.is_empty()).sorted_by(it => it.turn())
+  var asked = List<Text>()
+  for at, job in recorded {
+    next = recorded[at + 1..].first_where(it => {
+      are_one_truck(it.truck(), job.truck())
+        and symptom_of(it.named() else never) == symptom_of(job.named() else never)
+    }) else continue
+
+    is_disputed = job.reports.any(it => not it.is_settled and @home(it.cause) != @answer(job))
+    if next.day() - job.reports[0].when.day <= 30 and not job.is_struck and not is_disputed {
+      asked.push("{spelled(job.number)}, then {spelled(next.number)}")
+    }
+  }
+
+  asked.sorted()
+}
+
 fn Run.compare(self) {
   for symptom, id in @symptom_ids {
     expect tally(@crew[0], id)
@@ -115,6 +143,14 @@ fn Run.compare(self) {
   }
 
   expect board(@crew[0]) == open
+  expect comebacks_for(@crew[boss]).sorted() == @comebacks()
+  expect @crew[0].send(Server.repair_log.page(Query {})).rows
+      .map(it => "{it.number}: {it.truck}")
+      .sorted()
+    == @jobs
+      .filter(it => not it.reports.is_empty())
+      .map(it => "{spelled(it.number)}: {trucks[it.truck()]}")
+      .sorted()
 }
 
 fn Run.compare_page(self, job: Job, opened: Opened) {
@@ -206,8 +242,19 @@ fn Run.withdraw(edit self, who: Int, at: Int) {
 fn Run.strike(edit self, at: Int) {
   if @jobs[at].reports.is_empty() { return }
   strike_job(@crew[boss], spelled(@jobs[at].number))
-  @jobs[at].is_struck = true
-  for edit said in @jobs[at].reports { said.is_settled = true }
+  @jobs[at].settle(@jobs[at].named() else never, is_struck: true)
+}
+
+// The foreman counts a job for its latest report.
+fn Run.uphold(edit self, at: Int) {
+  cause = @jobs[at].reports.last()?.cause else return
+  count_as(@crew[boss], spelled(@jobs[at].number), @cause_ids[cause])
+  @jobs[at].settle(cause)
+}
+
+fn Job.settle(edit self, cause: Int, is_struck: Bool = false) {
+  (@ruled_cause, @is_struck) = (cause, is_struck)
+  for edit said in @reports { said.is_settled = true }
 }
 
 fn Run.tick(edit self, who: Int, at: Int, cause: Int, is_ruled_out: Bool) {
@@ -314,7 +361,7 @@ fn Run.take_a_step(edit self, edit dice: random.Rng) {
   if @jobs.is_empty() { return @open(who, number, symptom_of(cause), truck) }
 
   at = dice.below(@jobs.size)
-  match dice.below(66) {
+  match dice.below(68) {
     0..=5 => @open(who, number, symptom_of(cause), truck)
     6..=11 => @report(who, number, cause, truck)
     12..=21 => @withdraw(who, at)
@@ -330,6 +377,7 @@ fn Run.take_a_step(edit self, edit dice: random.Rng) {
     57..=58 => @retire(symptom_of(cause), dice.below(5) == 0)
     59..=62 => @move_own(truck)
     63..=64 => @correct(who, at, number, truck, symptom_of(cause))
+    65..=66 => @uphold(at)
     else => @let_days_pass()
   }
 }

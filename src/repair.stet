@@ -12,6 +12,8 @@ pub data Report {
   at: Moment,
 }
 
+pub fn Report.gives_truck(self) -> Bool { not @truck.is_blank() }
+
 pub type ReportCount = Int where it >= 1
 
 // `upheld` chooses the cause. `held` only says that the repair was good, though its truck came
@@ -41,7 +43,20 @@ pub fn Repair.recorded_at(self) -> Moment { @reports[0].at }
 
 // Returns the first truck that a report gave, or "".
 pub fn Repair.truck(self) -> Text {
-  @reports.first_where(report => not report.truck.is_blank())?.truck else ""
+  // One truck is never given the answer that was found on another, if the answer came with a truck.
+  spec is_vouched_for = any it in @reports { it.cause_id == @named_cause() and it.gives_truck() }
+  claim if is_vouched_for {
+    any it in @reports { it.cause_id == @named_cause() and it.gives_truck() and it.truck == result }
+  }
+
+  // Of the reports that it could come from, it's the earliest's.
+  spec sources = @reports.filter(it => {
+    it.gives_truck() and (it.cause_id == @named_cause() or not is_vouched_for)
+  })
+
+  claim result == (sources.first()?.truck else "")
+
+  @reports.first_where(it => it.gives_truck())?.truck else ""
 }
 
 // The first report stands until a foreman has ruled.

@@ -33,7 +33,7 @@ pub data RepairSummary {
 pub RepairSummary is fields.Fields
 
 pub fn summary(db: State, job: Str, repair: Repair) -> RepairSummary {
-  claim if succeeds { result.job == job }
+  claim if succeeds { result.job == job and result.truck == repair.truck() }
 
   var names = List<Text>()
   for id in Set.of(repair.reports.map(it => copy it.mechanic_id)) {
