@@ -34,6 +34,7 @@ Repairs:
 - A job's reports stay in the order that they came in, and one that a foreman has ruled on stays for good.
 - A struck repair doesn't count, and reporting its job again doesn't bring it back.
 - A job counts for the cause that its last ruling names, or else its first report, or for the one that cause is merged into.
+- A repair's truck comes from a report of the cause that stands, whenever one gives a truck.
 - No merge or separation loses or doubles a repair.
 - Merging a cause and at once separating it leaves every list's order, counts and duplicates as they were.
 - A symptom, a cause or a foreman's ruling is never erased.
@@ -44,6 +45,7 @@ Repairs:
 - She's asked again if another such job comes in before she says that hers is different. If the job that she picks has been taken back meanwhile, her number is treated as if she had just sent it.
 - A job counts once in the whole book, so a second fault on one job card is recorded under a number of its own, such as 4471/2.
 - If a job's reports disagree, the first stands until a foreman picks one.
+- A repair's truck comes from the earliest report that gives one and names the cause that stands, which is the last ruling's or else the first report's. If there's no such report, it's the first truck that any report gave. Merging and separating don't change it. The log, the histories, the marks and the desk all follow it.
 - A check takes from 1 to 1,440 whole minutes. If two causes have the same repairs and minutes, the older is first.
 - Two symptoms can't have the same name, and nor can two causes of one symptom. Case doesn't count, and nor do extra spaces or characters that can't be seen.
 - Accounts' names are compared in the same way. Twins that are already saved stay, but neither can respell the name while the other has it.
@@ -61,7 +63,7 @@ Repairs:
 - The first screen lists the open jobs, oldest first, below the search, and hides them while that has more than spaces in it. A closed one is found by opening its number, or in its truck's history.
 - Ticking what a job has already ruled out changes nothing. A mechanic's unticking removes her own ticks on that cause and on those merged with it, and a foreman's removes everyone's. After a separation, each tick is with the cause that it was made on.
 - A note isn't blank, and has up to 4,000 characters, as a report's has. Closing a job takes a reason of up to 500, as a strike does, which is shown until the job is reopened or recorded.
-- Any accepted report finishes an open or closed job, even under another symptom. The repair has the job's number as it was opened or corrected, and any report of it that gives no truck takes the job's. If the repair has another truck, the job is that truck's until the report is taken back. The repair's page says so if the cause that it now counts for had been ruled out.
+- Any accepted report finishes an open or closed job, even under another symptom. The repair has the job's number as it was opened or corrected, and any report of it that gives no truck takes the job's. If the repair has another truck, the job is that truck's for as long as the repair is. The repair's page says so if the cause that it now counts for had been ruled out.
 - A job's page shows its truck's latest five other jobs, later ones too, by when each was opened or else recorded. A cause is marked if it's the answer of one of that truck's repairs, struck or not, that was recorded before the job was opened, by no more than 30 days. The mark names the one that was recorded last. A truck that's only hyphens has no history, as it has no comebacks.
 - The foreman's desk asks whether a repair held if the truck's next recorded job for the same symptom began no more than 30 days after that repair was recorded, or began before it was. It waits until a repair that's disputed is decided, and strikes nothing by itself.
 - A truck's visits go in the order that its jobs began, which is when each was opened or else recorded, and the desk shows those dates.

@@ -41,7 +41,8 @@ pub data Repair {
 
 pub fn Repair.recorded_at(self) -> Moment { @reports[0].at }
 
-// Returns the first truck that a report gave, or "".
+// Returns "" if no report gave one. This goes by the causes as they were named, so no merge or
+// separation changes it.
 pub fn Repair.truck(self) -> Text {
   // One truck is never given the answer that was found on another, if the answer came with a truck.
   spec is_vouched_for = any it in @reports { it.cause_id == @named_cause() and it.gives_truck() }
@@ -55,6 +56,11 @@ pub fn Repair.truck(self) -> Text {
   })
 
   claim result == (sources.first()?.truck else "")
+
+  cause_id = @named_cause()
+  if @reports.first_where(it => it.cause_id == cause_id and it.gives_truck()) is some(report) {
+    return report.truck
+  }
 
   @reports.first_where(it => it.gives_truck())?.truck else ""
 }
