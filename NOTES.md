@@ -45,7 +45,7 @@ Repairs:
 - She's asked again if another such job comes in before she says that hers is different. If the job that she picks has been taken back meanwhile, her number is treated as if she had just sent it.
 - A job counts once in the whole book, so a second fault on one job card is recorded under a number of its own, such as 4471/2.
 - If a job's reports disagree, the first stands until a foreman picks one.
-- A repair's truck comes from the earliest report that gives one and names the cause that stands, which is the last ruling's or else the first report's. If there's no such report, it's the first truck that any report gave. Merging and separating don't change it. The log, the histories, the marks and the desk all follow it.
+- A repair's truck comes from the earliest report that gives one and names the cause that stands, which is the last ruling's or else the first report's. If there's no such report, it's the first truck that any report gave. Merging and separating don't change it. The log, the histories, the marks and the desk all follow it. If the reports gave different trucks, compared as trucks are, the repair's page shows each one's.
 - A check takes from 1 to 1,440 whole minutes. If two causes have the same repairs and minutes, the older is first.
 - Two symptoms can't have the same name, and nor can two causes of one symptom. Case doesn't count, and nor do extra spaces or characters that can't be seen.
 - Accounts' names are compared in the same way. Twins that are already saved stay, but neither can respell the name while the other has it.

@@ -2,7 +2,7 @@
 import text_search
 import extra/data_table { Query, ServerPage }
 import server/backend { User }
-import ../share/jobs { job_key }
+import ../share/jobs { job_key, truck_key }
 import ./access
 import ./account
 import ./job_work { Work }
@@ -45,6 +45,7 @@ pub data ShownReport {
   mechanic: Text,
   cause: Text,
   symptom: Text,
+  truck: Text?,  // Only if she gave one, and a report gave another.
   note: Text,
   at: Moment,
   may_withdraw: Bool,
@@ -103,10 +104,15 @@ fn shown_report(db: State, user: User, repair: Repair, position: Int) -> ShownRe
     mechanic: account.name_of(db, report.mechanic_id),
     cause: cause.details.title,
     symptom: access.symptom(db, cause.symptom_id).details.title,
+    truck: if report.gives_truck() and has_other_truck(repair, report.truck) { report.truck } else { none },
     note: report.note,
     at: report.at,
     may_withdraw: access.withdrawal_refusal(user, repair, position) is none,
   }
+}
+
+fn has_other_truck(repair: Repair, truck: Str) -> Bool {
+  repair.reports.any(it => it.gives_truck() and truck_key(it.truck) != truck_key(truck))
 }
 
 fn shown_ruling(db: State, ruling: Ruling) -> ShownRuling {

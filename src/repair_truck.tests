@@ -23,6 +23,8 @@ test "a repair goes to the truck of the report that the foreman counts, and back
     _ = (record(bo, smoke.hose, "J-100", "Unit 99"), record(ann, smoke.turbo, "J-100", "Unit 12"))
     tab = fay.open_tab("/repairs/J-100")
     expect tab.texts(css("dd")) == ["Black smoke", "Split hose", "Unit 99"]
+    expect tab.texts(css(".reports p"))
+      == ["bo found: Split hose", "Truck: Unit 99", "ann found: Worn turbo", "Truck: Unit 12"]
 
     tab.click("Count it as Worn turbo")
     expect truck_in_log(ann, "J-100") == "Unit 12"
@@ -54,5 +56,19 @@ test "a report with no truck leaves the first that was given, unless it takes it
     expect truck_in_log(ann, "J-200") == "Unit 14"
     fay.send(Server.merges.separate(smoke.turbo))
     expect truck_in_log(ann, "J-200") == "Unit 14"
+  })
+}
+
+test "a repair's page only shows its reports' trucks once they differ as trucks" {
+  play(() => {
+    ann = mechanic("ann")
+    smoke = add_smoke(ann)
+    _ = (record(ann, smoke.hose, "1", "Unit 12"), record(ann, smoke.hose, "1", "unit-12"))
+    _ = record(ann, smoke.hose, "1", " ")
+    expect ann.open_tab("/repairs/1").count(css(".reports p.muted")) == 0
+
+    _ = record(ann, smoke.hose, "1", "Unit 14")
+    expect ann.open_tab("/repairs/1").texts(css(".reports p.muted"))
+      == ["Truck: Unit 12", "Truck: unit-12", "Truck: Unit 14"]
   })
 }

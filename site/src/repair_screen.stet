@@ -83,6 +83,7 @@ view ReportEntry(file: RepairFile, report: ShownReport) {
     <div class="said">
       <p>"{report.mechanic} found: " <strong>{report.cause}</strong></p>
       if report.symptom != file.summary.symptom { <p class="muted">"Under “{report.symptom}”"</p> }
+      if report.truck is some(truck) { <p class="muted">"Truck: {truck}"</p> }
       if not report.note.is_blank() { <p class="written">{report.note}</p> }
       <small class="muted">{locale.date_time(report.at)}</small>
     </div>
