@@ -8,7 +8,7 @@ import ./main { play }
 import ./people { invited }
 import ./repair_log
 import ./symptoms { respelled }
-import ./workshop { add_smoke, mechanic, record }
+import ./workshop { add_smoke, foreman, mechanic, record }
 
 with scenarios
 
@@ -18,6 +18,16 @@ test "a mechanic can't report under a colleague's name" {
     _ = bo.post_call(Server.account.rename(Edit.of("bo", "ann")))
     _ = record(bo, add_smoke(ann).hose, "1")
     expect ann.send(Server.repair_log.one("1")).summary.mechanics == "bo"
+  })
+}
+
+test "a curly apostrophe doesn't make a colleague's name a free one" {
+  play(() => {
+    (ann, bo, fay) = (mechanic("ann"), mechanic("bo"), foreman("fay"))
+    _ = ann.send(Server.account.rename(Edit.of("ann", "O'Neil")))
+    expect bo.send(Server.account.rename(Edit.of("bo", "O’Neil"))) fails e and is_taken(e)
+    expect fay.send(Server.people.invite("O’Neil", "cy@example.com", :mechanic)) fails e
+      and is_taken(e)
   })
 }
 

@@ -72,6 +72,26 @@ test "a second space between its words doesn't make a new symptom" {
   })
 }
 
+test "a phone's apostrophes, quotes and dashes don't make a new symptom or cause" with test_tabs {
+  play(() => {
+    (ann, bo) = (mechanic("ann"), mechanic("bo"))
+    smoke = add_smoke(ann)
+    _ = add_symptom(ann, "Won’t start")
+    expect ann.open_tab("/").texts(css(".symptoms h2")) == ["Black smoke", "Won’t start"]
+
+    was = SymptomDetails { title: "Black smoke", system: :engine }
+    renaming = Edit.of(was, SymptomDetails { ..was, title: "won't start" })
+    expect add_symptom(bo, "won't start") fails e and e.message.contains("already in")
+    expect bo.send(Server.symptoms.update(smoke.id, renaming)) fails e
+      and e.message.contains("already in")
+    expect add_symptom(bo, "Wont start") succeeds
+
+    _ = add_cause(ann, smoke.id, `2" pipe - split`, 5)
+    expect add_cause(bo, smoke.id, "2” pipe – split", 5) fails e
+      and e.message.contains("already on")
+  })
+}
+
 // Changes a title only in ways that a reader can't see, or in case.
 pub fn respelled(title: Str, edit dice: random.Rng) -> Title {
   gaps = [" ", "  ", "\u{a0}", " \t", "\n", "\u{202f}", " \u{200b} "]
