@@ -111,15 +111,15 @@ test "nobody is given a name that reads like another's, but each may respell the
   play(() => {
     (admin, (ann, _), bo) = (signed_in("admin"), invited("ann"), mechanic("bo"))
     admin.send(Server.people.set_disabled(invited("cy").1, true))
-    admin.send(Server.people.invite("Di Moss", "di@example.com", :mechanic))
+    admin.send(Server.people.invite(`Di-Jo "Mo"`, "di@example.com", :mechanic))
 
     var dice = random.new(seed), own: UserName = "ann"
     for _ in 0..3 {
-      own = ann.send(Server.account.rename(Edit.of(own, respelled_name("Ann Lee", edit dice))))
+      own = ann.send(Server.account.rename(Edit.of(own, respelled_name("Ann O'Lee", edit dice))))
       admin.send(
-        Server.people.invite(respelled_name("Di Moss", edit dice), "di@example.com", :mechanic)
+        Server.people.invite(respelled_name(`Di-Jo "Mo"`, edit dice), "di@example.com", :mechanic)
       )
-      for held in ["Ann Lee", "cy", "Di Moss", "Admin"] {
+      for held in ["Ann O'Lee", "cy", `Di-Jo "Mo"`, "Admin"] {
         name = respelled_name(held, edit dice)
         expect bo.send(Server.account.rename(Edit.of("bo", name))) fails e and is_taken(e)
         expect admin.send(Server.people.invite(name, "ed@example.com", :mechanic)) fails e

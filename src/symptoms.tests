@@ -92,7 +92,17 @@ test "a phone's apostrophes, quotes and dashes don't make a new symptom or cause
   })
 }
 
-// Changes a title only in ways that a reader can't see, or in case.
+// Keyboards type these for one another.
+const mark_families: List<Text> = ["'‘’", `"“”`, "-–—"]
+
+test "two names that differ in one mark are the same just if it's of one family" {
+  marks = "'‘’\"“”-–—,._`´′−аa".chars.list()
+  (a, b) = (marks[each(0..marks.size)], marks[each(0..marks.size)])
+  expect (title_key("2{a}x{a}") == title_key("2{b}x{a}"))
+    == (a == b or mark_families.any(it => it.contains("{a}") and it.contains("{b}")))
+}
+
+// Changes a title only in ways that a reader can't see, in case, or as another keyboard would.
 pub fn respelled(title: Str, edit dice: random.Rng) -> Title {
   gaps = [" ", "  ", "\u{a0}", " \t", "\n", "\u{202f}", " \u{200b} "]
   unseen = ["", "", "", "", "\u{ad}", "\u{200b}", "\u{200e}", "\u{feff}"]
@@ -100,6 +110,8 @@ pub fn respelled(title: Str, edit dice: random.Rng) -> Title {
   for char in title.chars {
     spelling += if char == ' ' {
       gaps[dice.below(gaps.size)]
+    } else if mark_families.first_where(it => it.contains("{char}")) is some(family) {
+      "{family.chars.list()[dice.below(3)]}"
     } else {
       ["{char}", unicode.upper("{char}")][dice.below(2)]
     }
@@ -115,22 +127,29 @@ test "no symptom or cause is given a name that reads like another's, but each ma
     ann = mechanic("ann")
     smoke = add_smoke(ann)
     leak = add_symptom(ann, "Leak")
+    held_symptom: Title = `Won't start - "click"`
+    held_cause: Title = `Driver's 2" hose - split`
+    _ = (add_symptom(ann, held_symptom), add_cause(ann, smoke.id, held_cause, 5))
     var dice = random.new(1)
     var own_symptom = SymptomDetails { title: "Leak", system: :engine }
     var own_cause = CauseDetails { title: "Worn turbo", minutes: 30 }
     for _ in 0..30 {
-      symptom = SymptomDetails { ..own_symptom, title: respelled("Black smoke", edit dice) }
+      symptom = SymptomDetails { ..own_symptom, title: respelled(held_symptom, edit dice) }
       expect ann.send(Server.symptoms.add(symptom)) fails e and e.message.contains("already in")
       expect ann.send(Server.symptoms.update(leak, Edit.of(own_symptom, symptom))) fails e
         and e.message.contains("already in")
 
-      cause = CauseDetails { ..own_cause, title: respelled("Split hose", edit dice) }
+      cause = CauseDetails { ..own_cause, title: respelled(held_cause, edit dice) }
       expect ann.send(Server.causes.add(smoke.id, cause)) fails e
         and e.message.contains("already on")
       expect ann.send(Server.causes.update(smoke.turbo, Edit.of(own_cause, cause))) fails e
         and e.message.contains("already on")
 
-      new_symptom = SymptomDetails { ..own_symptom, title: respelled("Leak", edit dice) }
+      new_symptom = SymptomDetails {
+        ..own_symptom,
+        title: respelled("Leak - driver's side", edit dice),
+      }
+
       own_symptom = ann.send(Server.symptoms.update(leak, Edit.of(own_symptom, new_symptom)))
       new_cause = CauseDetails { ..own_cause, title: respelled("Worn turbo", edit dice) }
       own_cause = ann.send(Server.causes.update(smoke.turbo, Edit.of(own_cause, new_cause)))
