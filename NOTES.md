@@ -47,8 +47,8 @@ Repairs:
 - If a job's reports disagree, the first stands until a foreman picks one.
 - A repair's truck comes from the earliest report that gives one and names the cause that stands, which is the last ruling's or else the first report's. If there's no such report, it's the first truck that any report gave. Merging and separating don't change it. The log, the histories, the marks and the desk all follow it. If the reports gave different trucks, compared as trucks are, the repair's page shows each one's.
 - A check takes from 1 to 1,440 whole minutes. If two causes have the same repairs and minutes, the older is first.
-- Two symptoms can't have the same name, and nor can two causes of one symptom. Case doesn't count, and nor do extra spaces or characters that can't be seen.
-- Accounts' names are compared in the same way. Twins that are already saved stay, but neither can respell the name while the other has it.
+- Two symptoms can't have the same name, and nor can two causes of one symptom. Case doesn't count, and nor do extra spaces or characters that can't be seen. ' ‘ ’ are taken for one character, and likewise " “ ”, and likewise - – —. A name is shown as it was typed.
+- Accounts' names are compared in the same way. Twins of any kind that are already saved stay, and can be edited or renamed, but neither can respell the name while the other has it.
 - A mechanic's edit is refused whole if it changes a name that only a foreman may, even just in case or spacing. Her form says so beforehand. Only a report stops her renaming a cause, and a job's tick doesn't.
 - A mechanic has one set of private ticks for each symptom. They last until she records a repair from that symptom's own list, even of an open job, or starts afresh, and 12 hours after she last made one, the list warns that they may be from another truck. So one new tick ends the warning. Ticks never change the order.
 - A foreman can load five example symptoms into an empty book. They come with no repairs.

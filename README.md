@@ -9,6 +9,7 @@ A foreman merges duplicate causes and strikes repairs that didn't hold, and can 
 ## Limits
 - A mechanic is asked whether 4471 is the book's J-4471, or "24 0451" its 24-0451, because their digits are the same. Numbers whose digits differ aren't matched, so 4471/1 counts as well as 4471, with no question.
 - Trucks are compared without case, accents, spaces or hyphens, and in no other way. So the desk and a job's history miss that "Unit 07" is "Unit 7" or "#12" is "12", and take 1-12 and 11-2, or every "n/a", for one truck.
+- Names are compared without case, extra spaces or unseen characters, and with curly quotes and long dashes taken for plain ones. Other spellings, such as "Wont start", and look-alike letters from other alphabets make different names.
 - Only a report stops a mechanic from renaming a cause, and a job's tick doesn't. So a rename can make a colleague seem to have ruled out something else.
 - A mechanic can't change her job's symptom while it has a colleague's tick, since that would remove it. A foreman can.
 - There's no list of closed jobs. One is found by opening its number, or in its truck's history.

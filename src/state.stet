@@ -22,14 +22,22 @@ pub type Title = Text
   where not unicode.trim(it).is_empty() and it.char_count() <= 120,
     "Enter up to 120 characters, and not just spaces."
 
-// Titles have the same key if they differ only in case, or in what a page doesn't draw.
+// Titles have the same key if they differ only in case, in what a page doesn't draw, or in which
+// keyboard typed their punctuation.
 pub fn title_key(title: Str) -> Text {
   var drawn = ""
   for char in title.chars {
-    if not unicode.is_default_ignorable(char) { drawn.push_char(char) }
+    if not unicode.is_default_ignorable(char) { drawn.push_char(plain_mark(char)) }
   }
 
   unicode.name_key(unicode.words(drawn).join(" "))
+}
+
+table plain_mark(char: Char) -> Char {
+  '‘' or '’' => '\''
+  '“' or '”' => '"'
+  '–' or '—' => '-'
+  else => char
 }
 
 // Whether another account has this name, compared as titles are.
