@@ -7,8 +7,9 @@ import ./account { UserName, signed_in }
 import ./main { play }
 import ./people { invited }
 import ./repair_log
+import ./state { Title }
 import ./symptoms { respelled }
-import ./workshop { add_smoke, foreman, mechanic, record }
+import ./workshop { add_cause, add_smoke, add_symptom, foreman, mechanic, record }
 
 with scenarios
 
@@ -128,5 +129,25 @@ test "nobody is given a name that reads like another's, but each may respell the
     }
 
     expect admin.send(Server.people.list()).size == 5
+  })
+}
+
+fn is_blank(refusal: calls.CallError) -> Bool {
+  refusal.kind is :invalid and refusal.message == "Enter a name that can be seen."
+}
+
+test "a symptom, a cause, an account or an invitation can't be named with what can't be seen" {
+  play(() => {
+    (bo, fay) = (mechanic("bo"), foreman("fay"))
+    smoke = add_smoke(bo)
+    title: Title = if each(true, false) { "\u{200b}" } else { "\u{200e}" }
+    expect add_symptom(bo, title) fails e and is_blank(e)
+    expect add_cause(bo, smoke.id, title, 5) fails e and is_blank(e)
+
+    // An account's name of just U+200B is refused by its type, before any call.
+    expect UserName.of("\u{200b}") is none
+    name: UserName = "\u{200e}"
+    expect bo.send(Server.account.rename(Edit.of("bo", name))) fails e and is_blank(e)
+    expect fay.send(Server.people.invite(name, "cy@example.com", :mechanic)) fails e and is_blank(e)
   })
 }
