@@ -7,9 +7,10 @@ import ./account { UserName, signed_in }
 import ./main { play }
 import ./people { invited }
 import ./repair_log
-import ./state { Title }
+import ./state { CauseDetails, SymptomDetails, Title }
 import ./symptoms { respelled }
 import ./workshop { add_cause, add_smoke, add_symptom, foreman, mechanic, record }
+import ./causes
 
 with scenarios
 
@@ -149,5 +150,51 @@ test "a symptom, a cause, an account or an invitation can't be named with what c
     name: UserName = "\u{200e}"
     expect bo.send(Server.account.rename(Edit.of("bo", name))) fails e and is_blank(e)
     expect fay.send(Server.people.invite(name, "cy@example.com", :mechanic)) fails e and is_blank(e)
+  })
+}
+
+// Spaces, joiners, marks of direction, fillers, a selector, a tag and some control characters.
+const inkless: Text =
+  " \t\n\u{a0}\u{2003}\u{3000}\u{ad}\u{200b}\u{200d}\u{200e}\u{202e}\u{2060}\u{feff}"
+    + "\u{115f}\u{3164}\u{2800}\u{fe0f}\u{e0041}\u{fff9}\u{1}\u{7f}\u{9f}"
+
+fn drawn_blank(edit dice: random.Rng) -> Text {
+  chars = inkless.chars.list()
+  List.filled_by(dice.below(4), _ => "{chars[dice.below(chars.size)]}").join("")
+}
+
+test "no mix of spaces and unseen characters is a new name, until one that's seen is added" (
+  seed: u64,
+) {
+  play(() => {
+    fay = foreman("fay")
+    smoke = add_smoke(fay)
+    var dice = random.new(seed)
+    symptom = SymptomDetails { title: "Black smoke", system: :engine }
+    cause = CauseDetails { title: "Split hose", minutes: 10 }
+    for seen in ["a", "7", "?", "é", "車", "🚚"] {
+      blank = drawn_blank(edit dice) + drawn_blank(edit dice)
+      if Title.of(blank) is some(title) {
+        expect add_symptom(fay, title) fails e and is_blank(e)
+        expect add_cause(fay, smoke.id, title, 5) fails e and is_blank(e)
+        expect fay.send(Server.symptoms.update(smoke.id, Edit.of(symptom, SymptomDetails {
+          ..symptom,
+          title,
+        }))) fails e and is_blank(e)
+
+        expect fay.send(Server.causes.update(smoke.hose, Edit.of(cause, CauseDetails {
+          ..cause,
+          title,
+        }))) fails e and is_blank(e)
+      }
+
+      if UserName.of(blank) is some(name) {
+        expect fay.send(Server.account.rename(Edit.of("fay", name))) fails e and is_blank(e)
+        expect fay.send(Server.people.invite(name, "cy@example.com", :mechanic)) fails e
+          and is_blank(e)
+      }
+
+      expect add_symptom(fay, Title.of("{blank}{seen}{drawn_blank(edit dice)}") else never) succeeds
+    }
   })
 }

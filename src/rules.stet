@@ -3,7 +3,7 @@
 import ../share/jobs { job_key }
 import ./job { Job }
 import ./repair { Repair, Report, Ruling }
-import ./state { Cause, State }
+import ./state { Cause, State, can_be_seen }
 
 pub fn only_own_name(before: State, after: State, user_id: Str) -> Bool {
   after.names.all_changes(before.names, (id, _, _) => id == user_id)
@@ -18,6 +18,21 @@ pub fn new_names_are_free(before: State, after: State, user_id: Str, is_foreman:
       or (old_name is none and id == user_id and is_foreman)
       or not after.is_name_taken(name, id)
   })
+}
+
+// Blank names that are already saved may stay.
+pub fn new_names_can_be_seen(before: State, after: State) -> Bool {
+  after.names.all_new_values(before.names, name => copy name, name => can_be_seen(name))
+    and after.symptoms.all_new_values(
+      before.symptoms,
+      it => copy it.details.title,
+      title => can_be_seen(title),
+    )
+    and after.causes.all_new_values(
+      before.causes,
+      it => copy it.details.title,
+      title => can_be_seen(title),
+    )
 }
 
 pub fn nothing_is_erased(before: State, after: State) -> Bool {

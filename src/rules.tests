@@ -96,6 +96,21 @@ test "nobody is given a name that another account has" {
   expect broken_after(before, "fay", db => db.names.put("cy", "Bo")).contains(rule)
 }
 
+test "nothing is given a name that can't be seen, though one that's saved can stay" {
+  blank = Cause { ..cause_of("smoke"), details: CauseDetails { title: "\u{200b}", minutes: 5 } }
+  rule = "a name that can't be seen"
+  expect broken_by("ann", db => db.names.put("ann", "\u{200e}")).contains(rule)
+  expect broken_by("fay", db => db.symptoms.put(each("new", "leak"), symptom("\u{200b}")))
+    .contains(rule)
+  expect broken_by("fay", db => db.causes.put(each("new", "hose"), blank)).contains(rule)
+
+  var before = sample()
+  before.causes.put("hose", blank)
+  expect broken_after(before, "ann", db => {
+    expect db.causes.update("hose", it => { it.details.minutes = 9 })
+  }) == ""
+}
+
 test "nothing is erased from the book" {
   expect broken_by("fay", db => db.symptoms.put("smoke", symptom("Black smoke"))) == ""
   expect broken_by("fay", db => db.symptoms.remove("smoke")).contains("nothing is erased")

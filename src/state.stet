@@ -40,6 +40,15 @@ table plain_mark(char: Char) -> Char {
   else => char
 }
 
+// Whether a page would draw any of this name. The names' types don't ask, since blank ones that are
+// already saved have to be read.
+pub fn can_be_seen(name: Str) -> Bool { title_key(name).chars.any(char => has_ink(char)) }
+
+// U+2800 is a braille cell with no dots.
+fn has_ink(char: Char) -> Bool {
+  char is not ' ' | '\u{2800}' and unicode.category(char) is not :control | :format
+}
+
 // Whether another account has this name, compared as titles are.
 pub fn State.is_name_taken(self, name: Str, user_id: Str) -> Bool {
   claim result == any id: Text {
@@ -344,6 +353,12 @@ pub State is saved_state.Stored {
       rules.new_names_are_free(before, after, user_id, is_foreman),
     )
     proved require free_name
+
+    seen_names = tx.keeps_rule(
+      "nothing is given a name that can't be seen",
+      rules.new_names_can_be_seen(before, after),
+    )
+    proved require seen_names
 
     own_reports = tx.keeps_rule(
       "nobody adds, changes or removes someone else's report",
