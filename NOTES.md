@@ -12,6 +12,7 @@ Who may do what:
 - An admin can do all that a foreman does, and gives out the roles.
 - Nobody reports a repair in someone else's name, or changes or takes back someone else's report.
 - Nobody changes to a name that another account has, or is invited under one, whether that account is active, invited or disabled. An admin who's added at a start is called "Admin" even so.
+- No symptom, cause or account is given a name that has nothing but spaces and characters that can't be seen. One that's already saved stays, and can be renamed or otherwise edited.
 - A mechanic's private ticks, on a symptom's own list, are her own. Nobody else sees or changes them, not even a foreman, and they're never copied to a job.
 - Nobody opens or closes a job, ticks on one or writes a note in another's name, and only its maker or a foreman removes a job's tick.
 - Only its opener or a foreman corrects a job's number, truck or symptom, or closes it, and only while it's open.

@@ -7,7 +7,7 @@ import ./access
 import ./account_mail
 import ./roles
 import ./roles { Role }
-import ./state { database, State }
+import ./state { can_be_seen, database, State, unseen_name }
 
 pub type UserName = state.UserName
 
@@ -15,10 +15,12 @@ pub fn name_of(db: State, user_id: Str) -> Text { db.names.get(user_id) else "" 
 
 const name_is_taken = "Another account has that name."
 
-// Reports are shown by name, so nobody may take another's. Twins that are already saved can stay.
+// Reports are shown by name, so nobody may take another's, or one that shows as nothing. Such names
+// that are already saved can stay.
 pub fn set_name(edit db: State, user_id: Str, name: UserName) {
-  if db.names.get(user_id) != name and db.is_name_taken(name, user_id) {
-    fail calls.invalid(name_is_taken)
+  if db.names.get(user_id) != name {
+    if not can_be_seen(name) { fail calls.invalid(unseen_name) }
+    if db.is_name_taken(name, user_id) { fail calls.invalid(name_is_taken) }
   }
 
   db.names.put(user_id, name)
@@ -60,6 +62,7 @@ export mutation join(
   if not anyone_may_join { fail calls.forbidden("You need an invitation to join.") }
   account_mail.check_can_send()
   backend.sign_up_with_code(edit session, email, password, code, database, (draft, user) => {
+    if not can_be_seen(name) { fail error.bad_request(unseen_name) }
     if draft.state.is_name_taken(name, user.id) { fail error.bad_request(name_is_taken) }
     draft.state.names.insert(user.id, name)
   })

@@ -4,7 +4,7 @@ import server/backend { Tx, User }
 import ../share/ranking { Candidate }
 import ./access
 import ./account
-import ./state { Cause, State, counted, title_key }
+import ./state { Cause, State, can_be_seen, counted, title_key, unseen_name }
 
 pub type CauseDetails = state.CauseDetails
 
@@ -137,7 +137,7 @@ export mutation add(
 ) -> Text {
   _ = access.listed_symptom(db, symptom_id)
   id = tx.new_id()
-  check_title_is_free(db, symptom_id, id, details.title)
+  check_new_title(db, symptom_id, id, details.title)
   db.causes.insert(id, Cause { symptom_id, details, editor_id: user.id, edited_at: tx.now })
   id
 }
@@ -157,14 +157,17 @@ export mutation update(
       fail calls.forbidden("Nothing was saved. Only a foreman can rename a cause that has reports.")
     }
 
-    check_title_is_free(db, cause.symptom_id, id, details.title)
+    check_new_title(db, cause.symptom_id, id, details.title)
   }
 
   db.causes.put(id, Cause { ..cause, details, editor_id: user.id, edited_at: tx.now })
   details
 }
 
-fn check_title_is_free(db: State, symptom_id: Str, id: Str, title: Str) {
+fn check_new_title(db: State, symptom_id: Str, id: Str, title: Str) {
+  claim if succeeds { can_be_seen(title) }
+
+  if not can_be_seen(title) { fail calls.invalid(unseen_name, field: "title") }
   wanted = title_key(title)
   for row in db.causes.all_with_key(it => it.symptom, symptom_id) {
     cause = row.value()

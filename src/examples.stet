@@ -4,7 +4,7 @@ import calls
 import server/backend { Staff, Tx }
 import ../share/ranking { Minutes }
 import ./rules { is_consistent }
-import ./state { Cause, CauseDetails, Note, State, Symptom, SymptomDetails, Title }
+import ./state { Cause, CauseDetails, Note, State, Symptom, SymptomDetails, Title, can_be_seen }
 
 export mutation load(foreman: Staff, edit db: State, edit tx: Tx) {
   if db.symptoms.size() > 0 {
@@ -30,6 +30,7 @@ export mutation load(foreman: Staff, edit db: State, edit tx: Tx) {
 }
 
 data Example { symptom: SymptomDetails, causes: List<CauseDetails> }
+  where can_be_seen(symptom.title) and causes.all(it => can_be_seen(it.title))
 
 fn cause(title: Title, minutes: Minutes, instructions: Note) -> CauseDetails {
   CauseDetails { title, minutes, instructions }

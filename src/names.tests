@@ -198,3 +198,16 @@ test "no mix of spaces and unseen characters is a new name, until one that's see
     }
   })
 }
+
+test "the form says why a name that shows as nothing wasn't saved" with test_tabs {
+  play(() => {
+    ann = mechanic("ann")
+    tab = ann.open_tab("/")
+    tab.click("Add a symptom")
+    tab.type("Symptom", "\u{200b}")
+    tab.type("System", "Engine")
+    tab.click("Add to the book")
+    expect tab.is_visible("Enter a name that can be seen.")
+    expect ann.send(Server.symptoms.list()).is_empty()
+  })
+}

@@ -12,18 +12,22 @@ import ./account { UserName }
 import ./account_mail
 import ./roles
 import ./roles { Role }
-import ./state { database, State }
+import ./state { can_be_seen, database, State }
+
+// The store's rules need to know this of every new name, even one that's written here.
+type SeenName = UserName where can_be_seen(it)
 
 // If the role went to whoever joined first, a stranger could take over a new server. If no admin
 // can sign in, a new ADMIN_EMAIL adds another, who can then disable the old ones. Their name isn't
 // checked, since a refusal here would stop the server.
 pub fn add_first_admin() {
+  name = SeenName.of("Admin") else never
   members.add_admin_from_env_with(
     "ADMIN_EMAIL",
     "ADMIN_PASSWORD",
     database,
     Role.admin.rank(),
-    (draft, admin) => { draft.state.names.insert(admin.id, "Admin") },
+    (draft, admin) => { draft.state.names.insert(admin.id, name) },
   )
 }
 

@@ -47,7 +47,9 @@ pub fn Repair.truck(self) -> Text {
   // One truck is never given the answer that was found on another, if the answer came with a truck.
   spec is_vouched_for = any it in @reports { it.cause_id == @named_cause() and it.gives_truck() }
   claim if is_vouched_for {
-    any it in @reports { it.cause_id == @named_cause() and it.gives_truck() and it.truck == result }
+    any it in @reports {
+      it.cause_id == @named_cause() and it.gives_truck() and it.truck == result
+    }
   }
 
   // Of the reports that it could come from, it's the earliest's.

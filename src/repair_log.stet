@@ -104,7 +104,11 @@ fn shown_report(db: State, user: User, repair: Repair, position: Int) -> ShownRe
     mechanic: account.name_of(db, report.mechanic_id),
     cause: cause.details.title,
     symptom: access.symptom(db, cause.symptom_id).details.title,
-    truck: if report.gives_truck() and has_other_truck(repair, report.truck) { report.truck } else { none },
+    truck: if report.gives_truck() and has_other_truck(repair, report.truck) {
+      report.truck
+    } else {
+      none
+    },
     note: report.note,
     at: report.at,
     may_withdraw: access.withdrawal_refusal(user, repair, position) is none,

@@ -37,12 +37,14 @@ table plain_mark(char: Char) -> Char {
   '‘' or '’' => '\''
   '“' or '”' => '"'
   '–' or '—' => '-'
-  else => char
+  else       => char
 }
 
 // Whether a page would draw any of this name. The names' types don't ask, since blank ones that are
 // already saved have to be read.
 pub fn can_be_seen(name: Str) -> Bool { title_key(name).chars.any(char => has_ink(char)) }
+
+pub const unseen_name = "Enter a name that can be seen."
 
 // U+2800 is a braille cell with no dots.
 fn has_ink(char: Char) -> Bool {

@@ -4,7 +4,7 @@ import extra/text_order
 import server/backend { Tx, User }
 import ./access
 import ./causes
-import ./state { State, Symptom, title_key }
+import ./state { State, Symptom, can_be_seen, title_key, unseen_name }
 
 pub type SymptomDetails = state.SymptomDetails
 
@@ -47,7 +47,7 @@ fn shown(db: State, user: User, id: Str, symptom: Symptom) -> ListedSymptom {
 
 export mutation add(edit db: State, edit tx: Tx, details: SymptomDetails) -> Text {
   id = tx.new_id()
-  check_title_is_free(db, id, details.title)
+  check_new_title(db, id, details.title)
   db.symptoms.insert(id, Symptom { details })
   id
 }
@@ -67,15 +67,19 @@ export mutation update(
       )
     }
 
-    check_title_is_free(db, id, details.title)
+    check_new_title(db, id, details.title)
   }
 
   db.symptoms.put(id, Symptom { ..symptom, details })
   details
 }
 
-// Two entries for one symptom would each learn from only half of its repairs.
-fn check_title_is_free(db: State, id: Str, title: Str) {
+fn check_new_title(db: State, id: Str, title: Str) {
+  claim if succeeds { can_be_seen(title) }
+
+  if not can_be_seen(title) { fail calls.invalid(unseen_name, field: "title") }
+
+  // Two entries for one symptom would each learn from only half of its repairs.
   wanted = title_key(title)
   for row in db.symptoms.all() {
     other = row.value()
