@@ -1,8 +1,10 @@
 import test_tabs { css }
 import server/scenarios { wait }
-import ../share/jobs { JobNumber }
+import ../share/jobs { JobNumber, Truck }
 import ./main { play }
-import ./workshop { add_cause, add_smoke, add_symptom, foreman, mechanic, record, tally }
+import ./workshop {
+  add_cause, add_smoke, add_symptom, foreman, mechanic, record, strike_job, tally,
+}
 
 with scenarios, test_tabs
 
@@ -26,6 +28,33 @@ test "the log has the newest job first, and finds one by any spelling, its truck
       wait(1s)
       expect tab.texts(css(".row-link")) == [found]
     }
+  })
+}
+
+test "a search for a truck finds its repairs, however it was spelled on each" {
+  play(() => {
+    fay = foreman("fay")
+    hose = add_smoke(fay).hose
+    jobs: List<(JobNumber, Truck)> = [
+      ("501", "Unit 12"), ("502", "unit-12"), ("503", "Unit 7"), ("504", ""),
+    ]
+    for (number, truck) in jobs {
+      _ = record(fay, hose, number, truck)
+      wait(1s)
+    }
+
+    strike_job(fay, "501")
+    tab = fay.open_tab("/repairs")
+    for search in ["unit-12", "UNIT12", "Unit 12"] {
+      tab.type("Search", search)
+      wait(1s)
+      expect tab.texts(css(".row-link")) == ["502", "501"]
+    }
+
+    expect fay.open_tab("/repairs?search=unit12&filter=status:struck").texts(css(".row-link"))
+      == ["501"]
+    expect fay.open_tab("/repairs?search=hose").count(css(".row-link")) == 4
+    expect fay.open_tab("/repairs?search=--").count(css(".row-link")) == 0
   })
 }
 
