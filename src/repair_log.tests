@@ -1,3 +1,4 @@
+import random
 import test_tabs { css }
 import server/scenarios { wait }
 import ../share/jobs { JobNumber, Truck }
@@ -55,6 +56,48 @@ test "a search for a truck finds its repairs, however it was spelled on each" {
       == ["501"]
     expect fay.open_tab("/repairs?search=hose").count(css(".row-link")) == 4
     expect fay.open_tab("/repairs?search=--").count(css(".row-link")) == 0
+  })
+}
+
+// Returns a truck's name with spaces and hyphens put in, and the same with capitals and accents
+// too.
+fn spellings(truck: Str, edit dice: random.Rng) -> (Text, Text) {
+  var plain = "", typed = ""
+  for char in truck.chars {
+    gap = ["", "", "", " ", "-"][dice.below(5)]
+    plain += "{gap}{char}"
+    typed += gap + if char == 'u' { ["u", "U", "ü"][dice.below(3)] } else { "{char}" }
+  }
+
+  (plain, typed)
+}
+
+test "any spelling of a truck finds all of its repairs, and others only by their words" (
+  seed: u64,
+) {
+  play(() => {
+    fay = foreman("fay")
+    hose = add_smoke(fay).hose
+    trucks = ["unit12", "unit120", "12", "u7", ""]
+    var dice = random.new(seed), jobs = List<(Text, Text, Text)>()
+    for job in 501..=510 {
+      truck = trucks[dice.below(trucks.size)]
+      (plain, typed) = spellings(truck, edit dice)
+      _ = record(fay, hose, JobNumber.of("{job}") else never, Truck.of(typed) else never)
+      jobs.push(("{job}", truck, "{job} {plain} black smoke split hose fay"))
+    }
+
+    for wanted in trucks[..4] {
+      for _ in 0..3 {
+        (plain, search) = spellings(wanted, edit dice)
+        expected = jobs.filter(((_, truck, text)) => {
+          truck == wanted or plain.words().list().all(word => text.contains(word))
+        })
+
+        found = fay.send(Server.repair_log.page(Query { search })).rows
+        expect found.map(it => copy it.job).sorted() == expected.map(it => copy it.0)
+      }
+    }
   })
 }
 
