@@ -66,6 +66,7 @@ Repairs:
 - A note isn't blank, and has up to 4,000 characters, as a report's has. Closing a job takes a reason of up to 500, as a strike does, which is shown until the job is reopened or recorded.
 - Any accepted report finishes an open or closed job, even under another symptom. The repair has the job's number as it was opened or corrected, and any report of it that gives no truck takes the job's. If the repair has another truck, the job is that truck's for as long as the repair is. The repair's page says so if the cause that it now counts for had been ruled out.
 - A job's page shows its truck's latest five other jobs, later ones too, by when each was opened or else recorded. A cause is marked if it's the answer of one of that truck's repairs, struck or not, that was recorded before the job was opened, by no more than 30 days. The mark names the one that was recorded last. A truck that's only hyphens has no history, as it has no comebacks.
+- If the whole of a search of the log is a truck's name, compared as trucks are, it finds all of that truck's repairs, as well as those that have its words or its job number. The status filter still applies, and a search that's only hyphens names no truck.
 - The foreman's desk asks whether a repair held if the truck's next recorded job for the same symptom began no more than 30 days after that repair was recorded, or began before it was. It waits until a repair that's disputed is decided, and strikes nothing by itself.
 - A truck's visits go in the order that its jobs began, which is when each was opened or else recorded, and the desk shows those dates.
 - A truck's jobs 4471, 4471/2 and 4471/3 are one visit, in whatever order they're recorded. Without its 4471 in the book, the others are separate jobs, as 2027/2 and 2027/3 would be.

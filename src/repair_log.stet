@@ -24,12 +24,14 @@ fn matching_jobs(db: State, query: Query) -> List<Text> {
   if not query.is_filtered() { return db.repairs.all_by(it => it.time).keys() }
 
   (words, wanted_job) = (query.search_words(), job_key(query.search))
+  wanted_truck = truck_key(query.search)
   statuses = query.filter_values("status")
   var jobs = List<Text>()
   for row in db.repairs.all_by(it => it.time) {
     line = summary(db, row.key(), row.value())
     if not (statuses.is_empty() or statuses.has(line.status.name)) { continue }
-    if line.job == wanted_job or has_words(line, words) { jobs.push(line.job) }
+    is_wanted_truck = not wanted_truck.is_empty() and truck_key(line.truck) == wanted_truck
+    if line.job == wanted_job or is_wanted_truck or has_words(line, words) { jobs.push(line.job) }
   }
 
   jobs
