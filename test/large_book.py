@@ -1,6 +1,7 @@
 #!/usr/bin/env python3
 """Fills the built server with years of a busy workshop's repairs and jobs, and checks the counts and
-ticks after large merges, a kill, a separation and a change of symptom. It prints how long each takes."""
+ticks after large merges, a kill, a separation and a change of symptom. Then it finishes the open jobs, and
+checks the desk. It prints how long each takes."""
 import time
 from concurrent.futures import ThreadPoolExecutor
 
@@ -59,7 +60,7 @@ def check(symptom):
     assert (len(page["work"]["ticks"]), len(page["work"]["notes"]), len(page["marks"])) == (2, 1, 1)
     assert sum(listed["repairs"] for listed in timed("symptoms/list")) == REPAIRS
     assert timed("causes/list", symptom_id=symptom)[0]["repairs"] == REPAIRS // 2
-    for search, total in [("", REPAIRS), ("j11999", 1)]:
+    for search, total in [("", REPAIRS), ("j11999", 1), ("UNIT-498", REPAIRS // 499)]:
         query = {"search": search, "filter": "", "sort": "", "page": 1, "page_size": 25}
         assert timed("repair_log/page", query=query)["total"] == total
     assert timed("desk/waiting")["disputes"] == []
@@ -81,6 +82,16 @@ def change_symptom():
     assert sum(listed["repairs"] for listed in call("symptoms/list")) == REPAIRS
 
 
+def finish_jobs(cause):
+    """They're finished in the opposite order to their opening."""
+    listed = call("open_jobs/list")
+    for job in reversed(listed):
+        call("repairs/finish", job_id=job["id"], cause_id=cause, note="")
+    numbers = [job["number"] for job in listed]
+    asked = [(it["earlier"]["number"], it["later"]["number"]) for it in timed("desk/waiting")["comebacks"]]
+    assert sorted(asked) == sorted(zip(numbers, numbers[1:]))
+
+
 server = start()
 try:
     sign_in()
@@ -100,6 +111,7 @@ try:
     assert (first["id"], [twin["id"] for twin in first["duplicates"]]) == (causes[0], [causes[1]])
     assert [similar["number"] for similar in timed("similar_jobs/list", number="11999")] == ["J-11999"]
     change_symptom()
+    finish_jobs(causes[0])
 finally:
     server.kill()
     server.wait()
