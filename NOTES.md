@@ -1,7 +1,8 @@
 # Notes
 
 ## Open questions
-None.
+- **Should a repair keep its date when its first report is taken back?** Today it's dated by the earliest report that's left, and a job that nobody opened begins then too. So the desk can put it after a job that came in between, and ask about that one. Keeping the first date would suit a report that named the wrong cause, but would backdate the real job after a mistyped number.
+- **Should 4471/2 and 4471/3 be one visit while 4471 is only open or closed, or is recorded with no truck?** Today they aren't, so the desk asks whether 4471/2 held.
 
 ## Rules that always hold
 Who may do what:
@@ -67,8 +68,8 @@ Repairs:
 - Any accepted report finishes an open or closed job, even under another symptom. The repair has the job's number as it was opened or corrected, and any report of it that gives no truck takes the job's. If the repair has another truck, the job is that truck's for as long as the repair is. The repair's page says so if the cause that it now counts for had been ruled out.
 - A job's page shows its truck's latest five other jobs, later ones too, by when each was opened or else recorded. A cause is marked if it's the answer of one of that truck's repairs, struck or not, that was recorded before the job was opened, by no more than 30 days. The mark names the one that was recorded last. A truck that's only hyphens has no history, as it has no comebacks.
 - If the whole of a search of the log is a truck's name, compared as trucks are, it finds all of that truck's repairs, as well as those that have its words or its job number. The status filter still applies, and a search that's only hyphens names no truck.
-- The foreman's desk asks whether a repair held if the truck's next recorded job for the same symptom began no more than 30 days after that repair was recorded, or began before it was. It waits until a repair that's disputed is decided, and strikes nothing by itself.
 - A truck's visits go in the order that its jobs began, which is when each was opened or else recorded, and the desk shows those dates.
-- A truck's jobs 4471, 4471/2 and 4471/3 are one visit, in whatever order they're recorded. Without its 4471 in the book, the others are separate jobs, as 2027/2 and 2027/3 would be.
-- Only "It held" or a strike answers that question, so a repair that's brought back is asked about again. "It held" is a ruling, but it doesn't decide a disagreement.
+- The foreman's desk asks whether a repair held if the truck's next recorded job for the same symptom began no more than 30 days after that repair was recorded, or began before it was. It waits until a repair that's disputed is decided, and strikes nothing by itself.
+- A truck's jobs 4471, 4471/2 and 4471/3 are one visit, in whatever order they're recorded. Until its 4471 is recorded for that truck, the others are separate jobs, as 2027/2 and 2027/3 would be.
+- Only "It held" or a strike answers that question, so a repair that's brought back is asked about again. So is one that held, if another job becomes its truck's next. "It held" is a ruling, but it doesn't decide a disagreement.
 - The desk also lists causes of one symptom whose names share most of their words, until a foreman merges them or says that they're different. Separating two says that too. A cause that's like several older ones is put beside one at a time, the oldest first.

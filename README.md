@@ -14,6 +14,7 @@ A foreman merges duplicate causes and strikes repairs that didn't hold, and can 
 - A mechanic can't change her job's symptom while it has a colleague's tick, since that would remove it. A foreman can.
 - There's no list of closed jobs. One is found by opening its number, or in its truck's history.
 - The desk only asks whether a repair held once the truck's next job has been recorded. A job that's open or closed raises no question.
+- A repair is dated by its earliest report that's left. So taking back the first can move a job that nobody opened to later among its truck's visits, and the desk goes by the new date.
 - The desk looks for trucks that came back among the latest 1,000 repairs. One that isn't answered by then leaves the desk with no notice, and its repair goes on counting.
 
 ## Starting it
@@ -29,7 +30,7 @@ Sign in at http://127.0.0.1:8081, start the book or load its five examples, and 
     stet release            # writes the server, with the page in it, to out/
 
 ## What's proved
-The proofs are about the server, and not the page. They take the word of Stet's store for what it does with rows, and cover calls that return. Where they speak of the same job number, the same digits or the same name, deciding which spellings are the same is only tested. An admin counts as a foreman throughout.
+The proofs are about the server, and not the page. They take the word of Stet's store for what it does with rows, and cover calls that return. Where they speak of the same job number, the same digits or the same name, deciding which spellings are the same is only tested, and so is deciding which characters can be seen. An admin counts as a foreman throughout.
 
 These hold for every change to the book, including any kind that's added later.
 
@@ -40,6 +41,7 @@ Who may do what:
 - Nobody opens or closes a job, ticks on it or writes a note in another's name. Only its maker or a foreman removes a job's tick, and nobody changes or removes a note.
 - Only its opener or a foreman corrects a job's number, truck or symptom or closes it, and only while it's open. This doesn't cover reports: anyone's report can finish the job under another truck or symptom.
 - No account is given a name that another has, though twins that are already saved can stay. The one exception is a foreman's account that's naming itself for the first time, which is there for the "Admin" that a start adds.
+- No account, symptom or cause is given a name that can't be seen, though one that's already saved can stay. For "Admin" and the examples' names, that's checked each time that they're used.
 
 Jobs:
 - No job is opened with another's number, or corrected to it, and a number has at most one repair.
@@ -48,7 +50,7 @@ Jobs:
 - A job's tick is only made on a cause of its symptom, and a job whose symptom changes has no ticks left.
 
 Repairs and causes:
-- Each repair counts for the cause that its last ruling names, or else its first report, or for the one that cause is merged into. Which truck it's put down to isn't proved.
+- Each repair counts for the cause that its last ruling names, or else its first report, or for the one that cause is merged into.
 - No report gets ahead of an earlier one, and one that has been ruled on stays as it is. A mechanic can't change a repair's cause, or whether it's struck, except by taking back its first report while that's her own and there's no ruling.
 - A ruling is in its foreman's own name, and covers just the reports that are there. It names a reported cause, or the one that already stood.
 - No symptom, cause or ruling is erased, though a symptom or a cause may be edited, and its old wording and minutes aren't kept.
@@ -75,6 +77,10 @@ What each action does, and just when it's accepted from someone who may take it:
 
 Merging a cause and at once separating it leaves every cause and every repair as it was.
 
+A repair's truck is that of the earliest report that gives one and names the cause that stands, or else the first that any report gave. So it doesn't depend on what's merged. That's the truck in its summary, which the log, its page and the desk show. That the histories, the marks and the desk find it under that truck is only tested.
+
+The desk never says that a truck came back as a job that began before the one it asks about. That goes by the ids of their openings, or else of their earliest reports that are left, and takes the store's word that a later id is higher. Which repairs it asks about, and the dates that it shows, are only tested.
+
 An open job's card counts just the causes on its present symptom's list, and those of them that the job has ruled out. The progress on a job's own page is only tested.
 
 Private ticks can only be read as the mechanic who made them, and asking for her ticks on a list gets the same reply whatever her colleagues have ticked in private.
@@ -94,10 +100,10 @@ Everything else is. That includes:
 - Which jobs are listed as open, their order and next checks, a truck's history and its marks, and what a job's or a repair's page shows of the ticks and notes.
 - That a job's number, truck, symptom, ticks and notes are saved as they were sent, with the time, that a report with no truck takes its job's, and that a job whose reports are all taken back is open, and not closed.
 - How private ticks follow a merge and when they're cleared, and that no other reply gives away a colleague's.
-- Which names count as the same, and that a free name is accepted for an account.
+- Which names count as the same, which can be seen, and that a free name is accepted for an account.
 - That symptoms and a symptom's causes have different names, the book's cards, the log, the desk and the whole page.
 
-Long random runs compare the book with a plain model, over two symptoms, with ticks, comebacks, retiring, edited minutes, refusals and restarts. More do the same for jobs, with three people over some months. Other tests try stale screens, people acting at once, lost replies and crashes. test/large_book.py runs the built server with 12,000 repairs and 1,000 open jobs, and test/earlier_book.py and test/book_before_jobs.py start it on books that earlier releases saved.
+Long random runs compare the book with a plain model, over two symptoms, with ticks, comebacks, retiring, edited minutes, refusals and restarts. More do the same for jobs, with three people over some months, and with overruled trucks and the desk. Drawn books of overlapping jobs try the desk's order and its 30 days, and drawn spellings try names and the log's search for a truck. Other tests try stale screens, people acting at once, lost replies and crashes. test/large_book.py runs the built server with 12,000 repairs and 1,000 open jobs, and test/earlier_book.py, test/book_before_jobs.py and test/book_with_twins.py start it on books that earlier releases saved.
 
 ## Where things are
 - src/ is the server. Start with state.stet, repair.stet and job.stet for the data, and rules.stet and access.stet for what's allowed. Most other files have one feature's exports, with its scenes in the .tests file beside it.
