@@ -60,6 +60,7 @@ fn comebacks(db: State) -> List<Comeback> {
     if repair.is_struck() or repairs.is_disputed(db, repair) { continue }
     in_order = visits.get(series_of(repair)) else never
     later_job = came_back_as(db, job, repair, in_order) else continue
+    prove first_id(db, job) < first_id(db, later_job)
     later = access.repair(db, later_job)
     found.push(Comeback {
       earlier: summary(db, job, repair),
