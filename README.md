@@ -4,18 +4,27 @@ A truck workshop's fault book. Each symptom lists its possible causes, ranked by
 
 To leave her work for the next shift, she opens a job under the symptom, with its number and truck. Open jobs are on the first screen, below the search. A job's page has everyone's ticks and notes and the truck's other jobs, and marks the causes that were its answer in the 30 days before. Its opener or a foreman can correct its number, its truck or its symptom, and a new symptom clears its ticks. Recording the repair finishes the job, or it can be closed without one. Ticks on a symptom's own list stay private.
 
-A foreman merges duplicate causes and strikes repairs that didn't hold, and can undo either. The foreman's desk gathers reports that disagree, trucks that came back, and causes that look like duplicates. NOTES.md has the rules and the open questions.
+A foreman merges duplicate causes and strikes repairs that didn't hold, and can undo either. The foreman's desk gathers reports that disagree, trucks that came back, and causes that look like duplicates. NOTES.md has the rules.
 
 ## Limits
-- A mechanic is asked whether 4471 is the book's J-4471, or "24 0451" its 24-0451, because their digits are the same. Numbers whose digits differ aren't matched, so 4471/1 counts as well as 4471, with no question.
-- Trucks are compared without case, accents, spaces or hyphens, and in no other way. So the desk and a job's history miss that "Unit 07" is "Unit 7" or "#12" is "12", and take 1-12 and 11-2, or every "n/a", for one truck.
-- Names are compared without case, extra spaces or unseen characters, and with curly quotes and long dashes taken for plain ones. Other spellings, such as "Wont start", and look-alike letters from other alphabets make different names.
-- Only a report stops a mechanic from renaming a cause, and a job's tick doesn't. So a rename can make a colleague seem to have ruled out something else.
+Numbers, trucks and names:
+- A mechanic is asked whether 4471 is the book's J-4471, because their digits are the same. Numbers whose digits differ aren't matched, so 4471/1 counts as well as 4471, with no question.
+- A struck job's number stays taken. A later report of a job's own cause doesn't reach the desk, even if the job is struck or the truck differs.
+- Trucks are compared without case, accents, spaces or hyphens, and in no other way. So "Unit 07" isn't "Unit 7", while 1-12 and 11-2 are one truck, and so is every "n/a".
+- Names are compared without case, extra spaces or unseen characters, and with ‘ ’ “ ” – — taken for plain quotes and hyphens. Other spellings, such as "Wont start", and look-alike letters from other alphabets make different names.
+- The book's search reads neither instructions nor a merged cause's name.
+- A cause's old wording and minutes aren't kept, and a tick doesn't stop a rename. So a rename can make a colleague seem to have ruled out something else.
+
+Jobs:
 - A mechanic can't change her job's symptom while it has a colleague's tick, since that would remove it. A foreman can.
 - There's no list of closed jobs. One is found by opening its number, or in its truck's history.
-- The desk only asks whether a repair held once the truck's next job has been recorded. A job that's open or closed raises no question.
-- A repair is dated by its earliest report that's left. So taking back the first can move a job that nobody opened to later among its truck's visits, and the desk goes by the new date.
-- The desk looks for trucks that came back among the latest 1,000 repairs. One that isn't answered by then leaves the desk with no notice, and its repair goes on counting.
+- Reporting a closed job and taking that back loses the reason for its closing.
+
+Trucks that came back:
+- The desk only asks whether a repair held once the truck's next job has been recorded, and only while that repair is among the latest 1,000. After that the question goes with no notice, and the repair goes on counting.
+- A repair is dated by its earliest report that's left. So taking back the first can move a job that nobody opened to later among its truck's visits, and the desk may then ask about the job that came in between.
+- Jobs 4471, 4471/2 and 4471/3 are one visit, but only while 4471 is recorded for that truck. Otherwise the desk takes 4471/2 to have come back as 4471/3, as it would 2027/2 and 2027/3.
+- Once a repair has held against one later job, it isn't asked about again while that job is its truck's next, even if that one is struck.
 
 ## Starting it
 It's written in Stet, and its tests and `stet run --watch` need Node 22.15 or later.
