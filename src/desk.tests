@@ -10,8 +10,9 @@ import ./open_jobs
 import ./repair { Report }
 import ./state { Cause, CauseDetails, Symptom, SymptomDetails, Title }
 import ./workshop {
-  add_cause, add_smoke, add_symptom, comebacks_for, fay_after, finish_job, foreman, mechanic,
-  merge_causes, open_job, record, strike_job, tally,
+  add_cause, add_smoke, add_symptom, comebacks_for, count_as, fay_after, finish_job, foreman,
+  history_of, is_desk_clear, mechanic, merge_causes, open_job, record, say_it_held, seen_job,
+  strike_job, take_back, tally,
 }
 
 with scenarios
@@ -225,6 +226,83 @@ test "a repair that was struck before its truck came back isn't asked about" {
     wait(1h)
     _ = record(fay, smoke.turbo, "2", "12")
     expect fay.send(Server.desk.waiting()).comebacks.is_empty()
+  })
+}
+
+test "taking back its first report moves a job among its truck's visits, unless it was opened"
+    with test_tabs {
+  play(() => {
+    (ann, _, _) = (mechanic("ann"), mechanic("bo"), foreman("fay"))
+    (smoke, is_opened) = (add_smoke(ann), each(false, true))
+    if is_opened { _ = open_job(ann, smoke.id, "J-1") }
+    _ = record(ann, smoke.hose, "J-1", "Unit 12")
+    _ = fay_after(24h * 2)
+    _ = record(signed_in("bo"), smoke.turbo, "J-2", "Unit 12")
+    fay = fay_after(24h)
+    _ = record(signed_in("bo"), smoke.filter, "J-1", "Unit 12")
+    take_back(signed_in("ann"), "J-1")
+
+    question = fay.open_tab("/desk").texts(css(".comeback small"))
+    history = history_of(fay, open_job(fay, smoke.id, "J-3"))
+    if is_opened {
+      expect question
+        == ["First: Blocked filter, job J-1, Mar 1, 2027", "Then: Worn turbo, job J-2, Mar 3, 2027"]
+      expect history == ["J-2", "J-1"]
+    } else {
+      expect question
+        == ["First: Worn turbo, job J-2, Mar 3, 2027", "Then: Blocked filter, job J-1, Mar 4, 2027"]
+      expect history == ["J-1", "J-2"]
+    }
+  })
+}
+
+test "a card's faults are one visit just while its own number is recorded" {
+  play(() => {
+    (ann, fay) = (mechanic("ann"), foreman("fay"))
+    smoke = add_smoke(ann)
+    id = open_job(ann, smoke.id, "4471")
+    _ = record(ann, smoke.hose, "4471/2", "Unit 12")
+    _ = record(ann, smoke.filter, "4471/3", "Unit 12")
+    expect comebacks_for(fay) == ["4471/2, then 4471/3"]
+    finish_job(ann, id, smoke.turbo)
+    expect is_desk_clear(fay)
+    take_back(ann, "4471")
+    expect comebacks_for(fay) == ["4471/2, then 4471/3"]
+  })
+}
+
+test "a repair that held is asked about again if its next job changes, or if it's brought back"
+    with test_tabs {
+  play(() => {
+    (ann, fay) = (mechanic("ann"), foreman("fay"))
+    smoke = add_smoke(ann)
+    _ = (record(ann, smoke.hose, "J-1", "Unit 12"), record(ann, smoke.turbo, "J-2", "Unit 12"))
+    say_it_held(fay, "J-1")
+    _ = record(ann, smoke.filter, "J-3", "Unit 12")
+    expect comebacks_for(fay) == ["J-2, then J-3"]
+    take_back(ann, "J-2")
+    expect comebacks_for(fay) == ["J-1, then J-3"]
+
+    fay.send(Server.rulings.strike(seen_job(fay, "J-1"), "Back again"))
+    expect is_desk_clear(fay)
+    expect tally(ann, smoke.id) == "Blocked filter 1, Split hose 0, Worn turbo 0"
+    count_as(fay, "J-1", smoke.hose)
+    expect tally(ann, smoke.id) == "Blocked filter 1, Split hose 1, Worn turbo 0"
+    expect comebacks_for(fay) == ["J-1, then J-3"]
+    expect fay.open_tab("/repairs/J-1").texts(css(".rulings p"))
+      == ["fay said that it held", "fay struck it", "Back again", "fay counted it as: Split hose"]
+  })
+}
+
+test "a repair that held isn't asked about again when the job that came next is struck" {
+  play(() => {
+    fay = foreman("fay")
+    smoke = add_smoke(fay)
+    _ = (record(fay, smoke.hose, "J-1", "Unit 12"), record(fay, smoke.turbo, "J-2", "Unit 12"))
+    say_it_held(fay, "J-1")
+    strike_job(fay, "J-2")
+    _ = record(fay, smoke.filter, "J-3", "Unit 12")
+    expect is_desk_clear(fay)
   })
 }
 

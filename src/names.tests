@@ -7,9 +7,10 @@ import ./account { UserName, signed_in }
 import ./main { play }
 import ./people { invited }
 import ./repair_log
+import ./retiring
 import ./state { CauseDetails, SymptomDetails, Title }
 import ./symptoms { respelled }
-import ./workshop { add_cause, add_smoke, add_symptom, foreman, mechanic, record }
+import ./workshop { add_cause, add_smoke, add_symptom, foreman, mechanic, merge_causes, record }
 import ./causes
 
 with scenarios
@@ -209,5 +210,32 @@ test "the form says why a name that shows as nothing wasn't saved" with test_tab
     tab.click("Add to the book")
     expect tab.is_visible("Enter a name that can be seen.")
     expect ann.send(Server.symptoms.list()).is_empty()
+  })
+}
+
+test "a retired symptom and a merged cause keep their names, and the refusal says where they are" {
+  play(() => {
+    (ann, bo, fay) = (mechanic("ann"), mechanic("bo"), foreman("fay"))
+    smoke = add_smoke(ann)
+    fay.send(Server.retiring.set_symptom(add_symptom(ann, "Won't start"), true))
+    expect add_symptom(bo, "WON’T START") fails e
+      and e.message == "That symptom is already in the book, but has been retired."
+
+    merge_causes(fay, add_cause(ann, smoke.id, "Driver's pipe", 20), smoke.hose)
+    expect add_cause(bo, smoke.id, "driver’s pipe", 20) fails e
+      and e.message == "That cause is already on this list, merged into “Split hose”."
+  })
+}
+
+test "someone who may not rename a cause is told that, and not what's wrong with the name" {
+  play(() => {
+    (ann, bo, fay) = (mechanic("ann"), mechanic("bo"), foreman("fay"))
+    turbo = add_smoke(ann).turbo
+    _ = record(ann, turbo, "J-1", "Unit 12")
+    was = CauseDetails { title: "Worn turbo", minutes: 30 }
+    change = Edit.of(was, CauseDetails { ..was, title: "\u{200b}" })
+    expect bo.send(Server.causes.update(turbo, change)) fails e
+      and e.message == "Nothing was saved. Only a foreman can rename a cause that has reports."
+    expect fay.send(Server.causes.update(turbo, change)) fails e and is_blank(e)
   })
 }

@@ -2,12 +2,13 @@
 import test_tabs { css }
 import extra/data_table { Query }
 import server/scenarios { TestClient }
+import ../share/jobs { existing_job_code }
 import ./main { play }
 import ./merges
 import ./repair_log
 import ./workshop {
   add_smoke, comebacks_for, count_as, finish_job, foreman, history_of, marks_on, mechanic,
-  merge_causes, open_job, record,
+  is_desk_clear, merge_causes, open_job, record, strike_job, tally,
 }
 
 with scenarios, test_tabs
@@ -70,5 +71,24 @@ test "a repair's page only shows its reports' trucks once they differ as trucks"
     _ = record(ann, smoke.hose, "1", "Unit 14")
     expect ann.open_tab("/repairs/1").texts(css(".reports p.muted"))
       == ["Truck: Unit 12", "Truck: unit-12", "Truck: Unit 14"]
+  })
+}
+
+test "a struck job keeps its number and its truck, though another truck's report agrees with it" {
+  play(() => {
+    (ann, bo, fay) = (mechanic("ann"), mechanic("bo"), foreman("fay"))
+    smoke = add_smoke(ann)
+    _ = record(bo, smoke.hose, "J-100", "Unit 99")
+    strike_job(fay, "J-100")
+    expect open_job(ann, smoke.id, "J-100", "Unit 12") fails e and e.code == existing_job_code
+    expect record(ann, smoke.hose, "J-100", "Unit 12") is :still_struck
+    expect tally(ann, smoke.id) == "Blocked filter 0, Split hose 0, Worn turbo 0"
+    expect is_desk_clear(fay) and truck_in_log(ann, "J-100") == "Unit 99"
+    expect ann.open_tab("/repairs/J-100").texts(css(".reports p"))
+      == ["bo found: Split hose", "Truck: Unit 99", "ann found: Split hose", "Truck: Unit 12"]
+
+    count_as(fay, "J-100", smoke.hose)
+    expect tally(ann, smoke.id) == "Blocked filter 0, Split hose 1, Worn turbo 0"
+    expect truck_in_log(ann, "J-100") == "Unit 99"
   })
 }

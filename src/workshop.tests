@@ -117,6 +117,11 @@ pub fn comebacks_for(user: TestClient) -> List<Text> {
     .map(it => "{it.earlier.number}, then {it.later.number}")
 }
 
+pub fn is_desk_clear(user: TestClient) -> Bool {
+  waiting = user.send(Server.desk.waiting())
+  waiting.disputes.is_empty() and waiting.comebacks.is_empty() and waiting.lookalikes.is_empty()
+}
+
 pub fn say_it_held(user: TestClient, job: Str) {
   comebacks = user.send(Server.desk.waiting()).comebacks
   asked = comebacks.first_where(it => it.earlier.job == job) else panic("it isn't on the desk")
