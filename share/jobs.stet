@@ -17,6 +17,9 @@ pub fn is_job_number(text: Str) -> Bool {
   })
 }
 
+// What `job_key` gives. A job is known by this, whether it was opened, recorded or both.
+pub type JobKey = Text
+
 // Two spellings of one job number have the same key. Case, spaces and leading zeros don't matter,
 // and nor does punctuation unless it parts two numbers. So "j 04471" is "J-4471", but "4471/2"
 // isn't "44712".

@@ -7,13 +7,14 @@ import ./job { Closing, Job, JobDetails }
 import ./main { play }
 import ./merges
 import ./open_jobs
-import ./repair { Report }
+import ./repair { Repair, Report }
 import ./state { Cause, CauseDetails, Symptom, SymptomDetails, Title }
 import ./workshop {
   add_cause, add_smoke, add_symptom, comebacks_for, count_as, fay_after, finish_job, foreman,
   history_of, is_desk_clear, mechanic, merge_causes, open_job, record, say_it_held, seen_job,
   strike_job, take_back, tally,
 }
+import ./rulings
 
 with scenarios
 
@@ -416,7 +417,7 @@ fn returns(visits: [Visit]) -> List<(Visit, Visit)> {
 }
 
 fn expect_desk_to_ask(db: State, pairs: [(Visit, Visit)]) {
-  asked = comebacks(db).map(it => {
+  asked = comebacks.find_all(db).map(it => {
     "{it.earlier.number} at {it.earlier_began_at}, then {it.later.number} at {it.later_began_at}"
   })
 
@@ -461,25 +462,25 @@ test "in whatever order cards' faults are recorded, a truck comes back as its ne
     expected.push("{number}, then {later}")
   }
 
-  asked = comebacks(book_with_jobs(jobs.map(it => copy it.1)))
+  asked = comebacks.find_all(book_with_jobs(jobs.map(it => copy it.1)))
   expect asked.reversed().map(it => "{it.earlier.number}, then {it.later.number}") == expected
 }
 
 test "another truck's job 2027 doesn't make one card of that year's jobs" {
   var db = book_with_jobs(["2027", "2027/1", "2027/2"])
   expect db.repairs.update("2027", repair => { repair.reports[0].truck = "13" })
-  expect comebacks(db).map(it => copy it.earlier.number) == ["2027/1"]
+  expect comebacks.find_all(db).map(it => copy it.earlier.number) == ["2027/1"]
 }
 
 test "the desk looks for comebacks among the latest 1,000 repairs" {
-  asked = comebacks(book_with_visits(1_002)).map(it => copy it.earlier.job)
+  asked = comebacks.find_all(book_with_visits(1_002)).map(it => copy it.earlier.job)
   expect asked.size == 999 and asked.first() == "1001" and asked.last() == "3"
 }
 
 // This happens if people type "n/a" for the truck. Reading them all for each repair would run into
 // the test's time limit, so don't raise that.
 test "a truck's older jobs don't slow the desk" {
-  expect comebacks(book_with_visits(100_000)).size == 999
+  expect comebacks.find_all(book_with_visits(100_000)).size == 999
 }
 
 test "a job that was open while 1,000 others were finished comes back as the first of them" {
@@ -492,7 +493,7 @@ test "a job that was open while 1,000 others were finished comes back as the fir
   }
 
   save_repair(edit db, slow, 1_006, Moment.epoch() + 24h)
-  expect comebacks(db)
+  expect comebacks.find_all(db)
       .filter(it => it.earlier.job == "1" or it.later.job == "1")
       .map(it => "{it.earlier.job}, then {it.later.job}")
     == ["1, then 2"]

@@ -2,8 +2,9 @@
 // whether they're one job, so she's asked.
 import calls
 import ../share/jobs { JobNumber, job_digits, job_key, similar_job_code }
-import ./job_summary { JobSummary, latest_few, summarize }
+import ./job_summary { JobSummary, summarize }
 import ./state { State, is_in_book }
+import ./timeline { latest_few }
 
 // `different_from` has the jobs that she was shown, so it doesn't answer for one that came in
 // later.

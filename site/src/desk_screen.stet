@@ -2,7 +2,8 @@
 import calls
 import icons { Icon }
 import locale
-import ../../src/desk { Comeback, Desk }
+import ../../src/comebacks { Comeback }
+import ../../src/desk { Desk }
 import ../../src/lookalikes { Lookalike }
 import ../../src/merges { Pair }
 import ../../src/repairs { RepairSummary }
