@@ -17,7 +17,8 @@ pub fn is_job_number(text: Str) -> Bool {
   })
 }
 
-// What `job_key` gives. A job is known by this, whether it was opened, recorded or both.
+// What `job_key` gives. A job is known by this, whether it was opened, recorded or both. The code
+// calls one a `key`, except in an export's parameters and replies, where it's `job: JobKey`.
 pub type JobKey = Text
 
 // Two spellings of one job number have the same key. Case, spaces and leading zeros don't matter,

@@ -71,8 +71,8 @@ pub fn may_rename_symptom(db: State, rank: Int, id: Str) -> Bool {
   is_foreman(rank) or not db.symptom_has_reports(id)
 }
 
-pub fn repair(db: State, job: Str) -> Repair {
-  db.repairs.get(job) else fail calls.not_found("That job isn't in the book.")
+pub fn repair(db: State, key: Str) -> Repair {
+  db.repairs.get(key) else fail calls.not_found("That job isn't in the book.")
 }
 
 pub fn job(db: State, id: Str) -> Job {

@@ -80,8 +80,8 @@ spec fn may_merge(db: State, pair: Pair) -> Bool {
 
 fn move_repairs(edit db: State, from: Text, to: Text) {
   require from != to
-  claim every job: Text {
-    db.repairs.row(job) == moved((old db).repairs.row(job), from, to)
+  claim every key: Text {
+    db.repairs.row(key) == moved((old db).repairs.row(key), from, to)
   }
 
   claim counted(db, from) == 0
@@ -90,14 +90,14 @@ fn move_repairs(edit db: State, from: Text, to: Text) {
     id == from or id == to or counted(db, id) == counted(old db, id)
   }
 
-  jobs = db.repairs.all_with_key(it => it.cause, from).keys()
-  for done, job in jobs {
+  keys = db.repairs.all_with_key(it => it.cause, from).keys()
+  for done, key in keys {
     invariant every other: Text {
       was = (old db).repairs.row(other)
-      db.repairs.row(other) == if jobs[..done].has(other) { moved(was, from, to) } else { was }
+      db.repairs.row(other) == if keys[..done].has(other) { moved(was, from, to) } else { was }
     }
 
-    _ = db.repairs.update(job, repair => { repair.cause_id = to })
+    _ = db.repairs.update(key, repair => { repair.cause_id = to })
   }
 
   prove every entry in db.repairs.contents().entry_list() { credit(entry.value, from) == 0 }
@@ -203,11 +203,11 @@ spec fn naming(db: State, repair: Repair, id: Text) -> Int {
 
 // Job by job, a cause is credited with what named it, or named one that came with it.
 spec fn gets_what_was_named(before: State, after: State, id: Text) -> Bool {
-  every job: Text {
-    if before.repairs.row(job) is some(was) {
-      after.repairs.row(job) is some(now) and credit(now, id) == naming(before, was, id)
+  every key: Text {
+    if before.repairs.row(key) is some(was) {
+      after.repairs.row(key) is some(now) and credit(now, id) == naming(before, was, id)
     } else {
-      after.repairs.row(job) is none
+      after.repairs.row(key) is none
     }
   }
 }
@@ -216,8 +216,8 @@ proof fn counted_as_named(before: State, after: State, id: Text) {
   require gets_what_was_named(before, after, id)
   claim counted(after, id) == times_named(before, id)
 
-  prove every job: Text {
-    after.repairs.contents().has(job) == before.repairs.contents().has(job)
+  prove every key: Text {
+    after.repairs.contents().has(key) == before.repairs.contents().has(key)
   }
 
   sums_agree(before, before.repairs.contents(), after.repairs.contents(), id)
@@ -234,9 +234,9 @@ proof fn sums_agree(
   after: SpecMap<Text, Repair>,
   id: Text,
 ) {
-  require every job: Text {
-    after.has(job) == before.has(job)
-      and if after.get(job) is some(now) and before.get(job) is some(was) {
+  require every key: Text {
+    after.has(key) == before.has(key)
+      and if after.get(key) is some(now) and before.get(key) is some(was) {
         credit(now, id) == naming(db, was, id)
       }
   }
@@ -283,8 +283,8 @@ spec fn is_returned(before: Cause?, after: Cause?, from: Text, to: Text) -> Bool
 }
 
 fn return_repairs(edit db: State, from: Text, to: Text) {
-  claim every job: Text {
-    db.repairs.row(job) == returned(old db, (old db).repairs.row(job), from, to)
+  claim every key: Text {
+    db.repairs.row(key) == returned(old db, (old db).repairs.row(key), from, to)
   }
 
   claim counted(db, to) + counted(db, from) == counted(old db, to) + counted(old db, from)
@@ -292,17 +292,17 @@ fn return_repairs(edit db: State, from: Text, to: Text) {
     id == from or id == to or counted(db, id) == counted(old db, id)
   }
 
-  jobs = db.repairs.all_with_key(it => it.cause, from).keys()
-  for done, job in jobs {
+  keys = db.repairs.all_with_key(it => it.cause, from).keys()
+  for done, key in keys {
     invariant every other: Text {
       was = (old db).repairs.row(other)
       db.repairs.row(other)
-        == if jobs[..done].has(other) { returned(old db, was, from, to) } else { was }
+        == if keys[..done].has(other) { returned(old db, was, from, to) } else { was }
     }
 
-    repair = db.repairs.get(job) else never
+    repair = db.repairs.get(key) else never
     if db.kept_cause(repair.named_cause()) == to {
-      db.repairs.put(job, Repair { ..repair, cause_id: to })
+      db.repairs.put(key, Repair { ..repair, cause_id: to })
     }
   }
 }
@@ -323,7 +323,7 @@ pub fn separating_undoes_a_merge(foreman: Staff, edit db: State, seen: Seen<Pair
   }
 
   claim if succeeds and is_consistent(old db) {
-    every job: Text { db.repairs.row(job) == (old db).repairs.row(job) }
+    every key: Text { db.repairs.row(key) == (old db).repairs.row(key) }
   }
 
   merge(foreman, edit db, seen)

@@ -2,7 +2,7 @@
 // repair.
 import calls { Edit }
 import server/backend { Tx, User }
-import ../share/jobs { JobNumber, NamedTruck, existing_job_code, job_key }
+import ../share/jobs { JobKey, JobNumber, NamedTruck, existing_job_code, job_key }
 import ./access
 import ./account
 import ./causes { RankedCause }
@@ -169,7 +169,7 @@ export mutation correct(
   wanted
 }
 
-fn check_number_is_free(db: State, number: Str, answer: Answer, correcting: Text? = none) {
+fn check_number_is_free(db: State, number: Str, answer: Answer, correcting: JobKey? = none) {
   meant = job_meant(db, number, answer, correcting) else fail similar_jobs.question()
   if db.has_job(meant) {
     fail calls.invalid("That job is already in the book.").with_code(existing_job_code)

@@ -2,7 +2,7 @@
 import text_search
 import extra/data_table { Query, ServerPage }
 import server/backend { User }
-import ../share/jobs { job_key, truck_key }
+import ../share/jobs { JobKey, job_key, truck_key }
 import ./access
 import ./account
 import ./job_work { Work }
@@ -13,28 +13,28 @@ import ./state { State }
 
 // Gives the newest first, unless the query asks for the oldest.
 export query page(db: State, query: Query) -> ServerPage<RepairSummary> {
-  var jobs = matching_jobs(db, query)
-  if query.order("-recorded_at").is_descending { jobs.reverse() }
-  chosen = query.page_of(jobs)
-  rows = chosen.rows.map(job => summary(db, job, access.repair(db, job)))
+  var keys = matching_jobs(db, query)
+  if query.order("-recorded_at").is_descending { keys.reverse() }
+  chosen = query.page_of(keys)
+  rows = chosen.rows.map(key => summary(db, key, access.repair(db, key)))
   ServerPage { rows, total: chosen.total, query }
 }
 
-fn matching_jobs(db: State, query: Query) -> List<Text> {
+fn matching_jobs(db: State, query: Query) -> List<JobKey> {
   if not query.is_filtered() { return db.repairs.all_by(it => it.time).keys() }
 
-  (words, wanted_job) = (query.search_words(), job_key(query.search))
+  (words, wanted_key) = (query.search_words(), job_key(query.search))
   wanted_truck = truck_key(query.search)
   statuses = query.filter_values("status")
-  var jobs = List<Text>()
+  var keys = List<JobKey>()
   for row in db.repairs.all_by(it => it.time) {
     line = summary(db, row.key(), row.value())
     if not (statuses.is_empty() or statuses.has(line.status.name)) { continue }
     is_wanted_truck = not wanted_truck.is_empty() and truck_key(line.truck) == wanted_truck
-    if line.job == wanted_job or is_wanted_truck or has_words(line, words) { jobs.push(line.job) }
+    if line.job == wanted_key or is_wanted_truck or has_words(line, words) { keys.push(line.job) }
   }
 
-  jobs
+  keys
 }
 
 fn has_words(line: RepairSummary, words: [Text]) -> Bool {
@@ -71,7 +71,7 @@ pub data RepairFile {
   opening: Opening?,
 }
 
-export query one(user: User, db: State, job: Text) -> RepairFile {
+export query one(user: User, db: State, job: JobKey) -> RepairFile {
   repair = access.repair(db, job)
   RepairFile {
     summary: summary(db, job, repair),
@@ -87,8 +87,8 @@ export query one(user: User, db: State, job: Text) -> RepairFile {
   }
 }
 
-fn opening(db: State, user: User, job: Str, repair: Repair) -> Opening? {
-  (id, opened) = try db.opened_job(job)
+fn opening(db: State, user: User, key: Str, repair: Repair) -> Opening? {
+  (id, opened) = try db.opened_job(key)
   Opening {
     id,
     opener: account.name_of(db, opened.opener_id),

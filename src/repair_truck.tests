@@ -13,8 +13,8 @@ import ./workshop {
 
 with scenarios, test_tabs
 
-fn truck_in_log(user: TestClient, job: Str) -> Text? {
-  user.send(Server.repair_log.page(Query {})).rows.first_where(it => it.job == job)?.truck
+fn truck_in_log(user: TestClient, key: Str) -> Text? {
+  user.send(Server.repair_log.page(Query {})).rows.first_where(it => it.job == key)?.truck
 }
 
 test "a repair goes to the truck of the report that the foreman counts, and back again" {

@@ -2,7 +2,7 @@
 import calls
 import fields
 import server/backend { Tx, User }
-import ../share/jobs { JobNumber, Truck }
+import ../share/jobs { JobKey, JobNumber, Truck }
 import ./access
 import ./account
 import ./job { Job }
@@ -17,9 +17,9 @@ pub type Note = state.Note
 // A disputed repair still counts, for its first report or its last ruling.
 pub type Status = counted | disputed | struck
 
-// A repair in one line. `job` is its key, and `number` is how it was written.
+// A repair in one line. `number` is its job's, as it was written.
 pub data RepairSummary {
-  key job: Text,
+  key job: JobKey,
   number: Text,
   truck: Text,
   symptom: Text,
@@ -32,8 +32,8 @@ pub data RepairSummary {
 
 pub RepairSummary is fields.Fields
 
-pub fn summary(db: State, job: Str, repair: Repair) -> RepairSummary {
-  claim if succeeds { result.job == job and result.truck == repair.truck() }
+pub fn summary(db: State, key: Str, repair: Repair) -> RepairSummary {
+  claim if succeeds { result.job == key and result.truck == repair.truck() }
 
   var names = List<Text>()
   for id in Set.of(repair.reports.map(it => copy it.mechanic_id)) {
@@ -41,7 +41,7 @@ pub fn summary(db: State, job: Str, repair: Repair) -> RepairSummary {
   }
 
   RepairSummary {
-    job,
+    job: key,
     number: repair.number,
     truck: repair.truck(),
     symptom: access.symptom(db, repair.symptom_id).details.title,
@@ -173,21 +173,21 @@ fn file_report(
   // A report may name a cause that has just been merged. It then counts for the one that was kept.
   kept_id = db.kept_cause(cause_id)
   symptom_id = access.listed_cause(db, kept_id).symptom_id
-  job = job_meant(db, number, answer) else fail similar_jobs.question()
-  is_new = not db.repairs.has(job)
+  key = job_meant(db, number, answer) else fail similar_jobs.question()
+  is_new = not db.repairs.has(key)
 
   var report = Report { id: tx.new_id(), mechanic_id: user.id, cause_id, truck, note, at: tx.now }
   var spelling = number
-  if db.opened_job(job) is some((id, opened)) {
+  if db.opened_job(key) is some((id, opened)) {
     spelling = opened.details.number
     if truck.is_blank() { report.truck = opened.details.truck }
     db.jobs.put(id, Job { ..opened, stage: :recorded })
   }
 
-  var repair = db.repairs.get(job)
+  var repair = db.repairs.get(key)
     else Repair { number: spelling, symptom_id, cause_id: kept_id, reports: [report] }
   repair.add_report(report)
-  db.repairs.put(job, repair)
+  db.repairs.put(key, repair)
 
   outcome: Outcome = if is_new {
     :counted
@@ -199,11 +199,11 @@ fn file_report(
     :agrees
   }
 
-  Recorded { outcome, repair: summary(db, job, repair) }
+  Recorded { outcome, repair: summary(db, key, repair) }
 }
 
 // Takes back a report that was a mistake. Returns whether any other keeps the job recorded.
-export mutation withdraw(user: User, edit db: State, job: Text, report_id: Text) -> Bool {
+export mutation withdraw(user: User, edit db: State, job: JobKey, report_id: Text) -> Bool {
   claim if is_consistent(old db) { succeeds == may_take_back(old db, user.id, job, report_id) }
   claim if succeeds and is_consistent(old db) {
     every id: Text {
@@ -230,8 +230,8 @@ export mutation withdraw(user: User, edit db: State, job: Text, report_id: Text)
 }
 
 // It's her own report, and it came after the last ruling.
-spec fn may_take_back(db: State, user_id: Str, job: Text, report_id: Text) -> Bool {
-  repair = db.repairs.row(job) else return false
+spec fn may_take_back(db: State, user_id: Str, key: Text, report_id: Text) -> Bool {
+  repair = db.repairs.row(key) else return false
   position = repair.reports.find_where(it => it.id == report_id) else return false
   repair.reports[position].mechanic_id == user_id
     and position >= (repair.rulings.last()?.reports_seen else 0)
@@ -239,16 +239,16 @@ spec fn may_take_back(db: State, user_id: Str, job: Text, report_id: Text) -> Bo
 
 // Only taking back the first report changes a count. The job then goes to the second, if it has
 // one.
-spec fn counted_after_taking_back(db: State, job: Text, report_id: Text, cause_id: Text) -> Int {
-  reports = db.repairs.row(job)?.reports else []
+spec fn counted_after_taking_back(db: State, key: Text, report_id: Text, cause_id: Text) -> Int {
+  reports = db.repairs.row(key)?.reports else []
   if reports.first()?.id != report_id { return counted(db, cause_id) }
   is_next = reports.get(1) is some(next) and db.kept_cause(next.cause_id) == cause_id
-  counted_without(db, job, cause_id) + if is_next { 1 } else { 0 }
+  counted_without(db, key, cause_id) + if is_next { 1 } else { 0 }
 }
 
 // Saves a repair under the cause that it now names, following any merge.
-pub fn refile(edit db: State, job: Str, repair: Repair) {
+pub fn refile(edit db: State, key: Str, repair: Repair) {
   cause_id = db.kept_cause(repair.named_cause())
   symptom_id = access.cause(db, cause_id).symptom_id
-  db.repairs.put(job, Repair { ..repair, symptom_id, cause_id })
+  db.repairs.put(key, Repair { ..repair, symptom_id, cause_id })
 }

@@ -258,8 +258,8 @@ spec fn causes_are_consistent(db: State) -> Bool {
 }
 
 spec fn repairs_are_consistent(db: State) -> Bool {
-  every job: Text {
-    if db.repairs.row(job) is some(repair) {
+  every key: Text {
+    if db.repairs.row(key) is some(repair) {
       counts_as_named(db, repair)
         and every report in repair.reports { db.causes.row(report.cause_id) is not none }
     }
@@ -320,9 +320,9 @@ pub fn merged_causes_are_empty(before: State, after: State) -> Bool {
 
 // Every spelling of a job number has the same key, and a key has only one row.
 pub fn jobs_are_filed_by_number(before: State, after: State) -> Bool {
-  after.repairs.all_changes(before.repairs, (job, old_repair, repair) => {
+  after.repairs.all_changes(before.repairs, (key, old_repair, repair) => {
     number = repair?.number else return true
-    old_repair?.number == number or job == job_key(number)
+    old_repair?.number == number or key == job_key(number)
   })
 }
 

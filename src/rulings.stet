@@ -1,6 +1,7 @@
 // What a foreman decides about a repair: whether it held, or which cause it counts for.
 import calls { Seen }
 import server/backend { Staff, Tx }
+import ../share/jobs { JobKey }
 import ./access
 import ./repair { Repair, Ruling }
 import ./repairs { refile }
@@ -12,11 +13,11 @@ pub type Reason = Text
 
 // What the foreman saw when deciding. If a report or a ruling has come since, they're shown it
 // first.
-pub data Standing { key job: Text, cause_id: Text, report_ids: List<Text>, rulings: Int }
+pub data Standing { key job: JobKey, cause_id: Text, report_ids: List<Text>, rulings: Int }
 
-pub fn standing(job: Str, repair: Repair) -> Standing {
+pub fn standing(key: Str, repair: Repair) -> Standing {
   Standing {
-    job,
+    job: key,
     cause_id: repair.cause_id,
     report_ids: repair.reports.map(it => copy it.id),
     rulings: repair.rulings.size,
@@ -30,13 +31,13 @@ export mutation strike(
   seen: Seen<Standing>,
   reason: Reason,
 ) {
-  spec job = seen.value.job
+  spec key = seen.value.job
   claim if is_consistent(old db) { succeeds == is_current(old db, seen.value) }
-  claim if succeeds { db.repairs.row(job)?.is_struck() == true }
+  claim if succeeds { db.repairs.row(key)?.is_struck() == true }
 
   // The job counts for nothing, and every other counts as it did.
   claim if succeeds {
-    every id: Text { counted(db, id) == counted_without(old db, job, id) }
+    every id: Text { counted(db, id) == counted_without(old db, key, id) }
   }
 
   var repair = as_seen(db, seen)
@@ -60,18 +61,18 @@ export mutation uphold(
   seen: Seen<Standing>,
   cause_id: Text,
 ) {
-  spec job = seen.value.job
+  spec key = seen.value.job
   spec credited = (old db).kept_cause(cause_id)
   claim if is_consistent(old db) {
-    succeeds == (is_current(old db, seen.value) and was_reported(old db, job, cause_id))
+    succeeds == (is_current(old db, seen.value) and was_reported(old db, key, cause_id))
   }
 
-  claim if succeeds { db.repairs.row(job)?.is_struck() == false }
+  claim if succeeds { db.repairs.row(key)?.is_struck() == false }
 
   // The job counts once, for that cause, whatever it counted for before.
   claim if succeeds {
     every id: Text {
-      counted(db, id) == counted_without(old db, job, id) + if id == credited { 1 } else { 0 }
+      counted(db, id) == counted_without(old db, key, id) + if id == credited { 1 } else { 0 }
     }
   }
 
@@ -97,7 +98,7 @@ export mutation mark_held(
   edit db: State,
   edit tx: Tx,
   seen: Seen<Standing>,
-  later_job: Text,
+  later_job: JobKey,
 ) {
   claim if succeeds and is_consistent(old db) {
     every id: Text { counted(db, id) == counted(old db, id) }
@@ -124,8 +125,8 @@ spec fn is_current(db: State, seen: Standing) -> Bool {
     and seen.rulings == repair.rulings.size
 }
 
-spec fn was_reported(db: State, job: Text, cause_id: Text) -> Bool {
-  db.repairs.row(job) is some(repair)
+spec fn was_reported(db: State, key: Text, cause_id: Text) -> Bool {
+  db.repairs.row(key) is some(repair)
     and any report in repair.reports { report.cause_id == cause_id }
 }
 

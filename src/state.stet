@@ -132,7 +132,7 @@ pub data RepairIndexes {
 }
 
 pub RepairIndexes is store.Indexes<Text, Repair> {
-  fn add_keys(edit self, _job: Text, repair: Repair) {
+  fn add_keys(edit self, _key: Text, repair: Repair) {
     // Proofs can't follow the loop below, so this gives the keys of the indexes that they rest on.
     claim every id: Text {
       @cause.has(id) == ((old @cause).has(id) or id == repair.cause_id)
@@ -183,8 +183,8 @@ fn State.is_reported(self, cause_id: Str) -> Bool {
 }
 
 spec fn has_report_of(db: State, cause_id: Str) -> Bool {
-  any job: Text {
-    db.repairs.row(job) is some(repair) and repair.reports.any(it => it.cause_id == cause_id)
+  any key: Text {
+    db.repairs.row(key) is some(repair) and repair.reports.any(it => it.cause_id == cause_id)
   }
 }
 
@@ -194,9 +194,9 @@ pub spec fn counted(db: State, cause_id: Str) -> Int {
 }
 
 // The same, leaving out one job.
-pub spec fn counted_without(db: State, job: Str, cause_id: Str) -> Int {
+pub spec fn counted_without(db: State, key: Str, cause_id: Str) -> Int {
   counted(db, cause_id)
-    - if db.repairs.row(job) is some(repair) { credit(repair, cause_id) } else { 0 }
+    - if db.repairs.row(key) is some(repair) { credit(repair, cause_id) } else { 0 }
 }
 
 // What one repair adds to a cause's count.
@@ -222,8 +222,8 @@ proof fn size_is_total_credit(
   all: SpecMap<Text, Repair>,
   cause_id: Str,
 ) {
-  require every job: Text {
-    indexed.has(job) == (all.get(job) is some(repair) and credit(repair, cause_id) == 1)
+  require every key: Text {
+    indexed.has(key) == (all.get(key) is some(repair) and credit(repair, cause_id) == 1)
   }
 
   decreases all.size()

@@ -94,21 +94,21 @@ pub fn marks_on(user: TestClient, id: Str) -> List<Text> {
   user.send(Server.open_jobs.one(id)).marks.map(it => "{it.repair.cause}: {it.repair.number}")
 }
 
-pub fn take_back(user: TestClient, job: Str) {
-  own = user.send(Server.repair_log.one(job)).reports.first_where(it => it.may_withdraw)?.id
-  _ = user.send(Server.repairs.withdraw(job, own else panic("she has none to take back")))
+pub fn take_back(user: TestClient, key: Str) {
+  own = user.send(Server.repair_log.one(key)).reports.first_where(it => it.may_withdraw)?.id
+  _ = user.send(Server.repairs.withdraw(key, own else panic("she has none to take back")))
 }
 
-pub fn seen_job(user: TestClient, job: Str) -> Seen<Standing> {
-  Seen.of(user.send(Server.repair_log.one(job)).standing)
+pub fn seen_job(user: TestClient, key: Str) -> Seen<Standing> {
+  Seen.of(user.send(Server.repair_log.one(key)).standing)
 }
 
-pub fn strike_job(user: TestClient, job: Str) {
-  user.send(Server.rulings.strike(seen_job(user, job), "It came back"))
+pub fn strike_job(user: TestClient, key: Str) {
+  user.send(Server.rulings.strike(seen_job(user, key), "It came back"))
 }
 
-pub fn count_as(user: TestClient, job: Str, cause_id: Str) {
-  user.send(Server.rulings.uphold(seen_job(user, job), cause_id))
+pub fn count_as(user: TestClient, key: Str, cause_id: Str) {
+  user.send(Server.rulings.uphold(seen_job(user, key), cause_id))
 }
 
 // Gives the desk's comebacks, as in "J-1, then J-2".
@@ -122,9 +122,9 @@ pub fn is_desk_clear(user: TestClient) -> Bool {
   waiting.disputes.is_empty() and waiting.comebacks.is_empty() and waiting.lookalikes.is_empty()
 }
 
-pub fn say_it_held(user: TestClient, job: Str) {
+pub fn say_it_held(user: TestClient, key: Str) {
   comebacks = user.send(Server.desk.waiting()).comebacks
-  asked = comebacks.first_where(it => it.earlier.job == job) else panic("it isn't on the desk")
+  asked = comebacks.first_where(it => it.earlier.job == key) else panic("it isn't on the desk")
   user.send(Server.rulings.mark_held(Seen.of(asked.standing), asked.later.job))
 }
 

@@ -116,7 +116,7 @@ view RulingEntry(ruling: ShownRuling) {
   </li>
 }
 
-fn withdraw(job: Text, report_id: Text, opened_id: Text?) {
+fn withdraw(key: Text, report_id: Text, opened_id: Text?) {
   detail = "This is for a wrong job number or cause. If the repair didn't hold, tell the foreman."
   if not await dialog.confirm(
     "Take back your report?",
@@ -127,7 +127,7 @@ fn withdraw(job: Text, report_id: Text, opened_id: Text?) {
     return
   }
 
-  is_still_recorded = await Server.repairs.withdraw(job, report_id)
+  is_still_recorded = await Server.repairs.withdraw(key, report_id)
   if is_still_recorded { return }
   if opened_id is some(id) { router.replace("/jobs/{id}") } else { router.replace("/repairs") }
 }
