@@ -1,11 +1,11 @@
 import server/access_test { Customer }
 import server/scenarios { anonymous }
 import server/two_worlds
-import ./account { joined, signed_in }
+import ./account { signed_in }
 import ./checklists
 import ./main { play }
 import ./people { invited }
-import ./workshop { add_smoke }
+import ./workshop { add_smoke, mechanic }
 
 // This fails if a user can see or change what's another's, or use what's only for staff. It finds
 // each export by itself. The whole workshop shares one book, so its routes are listed as shared.
@@ -46,7 +46,7 @@ test "only a foreman can tell what a mechanic's email address is" with scenarios
 test "nobody else can tell what a mechanic has ruled out" with scenarios {
   set_time_limit(5m)
   two_worlds.run(play, worlds => {
-    (ann, bo) = (joined("ann"), joined("bo"))
+    (ann, bo) = (mechanic("ann"), mechanic("bo"))
     smoke = add_smoke(bo)
     _ = worlds.secretly(
       owner: ann,
@@ -70,7 +70,7 @@ const only_when_signed_in = """
 // This is called for each of two users, on one server. If the test can't make an export work, it
 // prints a line to add here, and a release waits for that.
 fn set_up_users(name: Str) -> Customer {
-  (user, signed_out, admin) = (joined(name), joined("old-{name}"), signed_in("admin"))
+  (user, signed_out, admin) = (mechanic(name), mechanic("old-{name}"), signed_in("admin"))
   expect signed_out.post("/_calls/sign_out", "").status() == 204
   ((clerk, _), (leaver, leaver_id)) =
     (invited("clerk-{name}", :foreman), invited("left-{name}", :foreman))

@@ -2,7 +2,6 @@
 import test_tabs
 import server/scenarios
 import ../share/jobs { JobNumber, NamedTruck, Truck }
-import ./account { joined }  // so that stet eval has it
 import ./checklists
 import ./job_work { NoteText }
 import ./open_jobs

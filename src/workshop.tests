@@ -1,4 +1,6 @@
-// Helpers for the scenes, which do what the page would.
+// Helpers for the scenes, which do what the page would. `Server.FILE.NAME(…)` makes a call. A
+// client's `send` sends it and returns the result, or fails as it would on the page, and
+// `post_call` returns the whole reply.
 import calls { Seen }
 import server/scenarios { TestClient, move_clock }
 import ../share/jobs { JobNumber, NamedTruck, Truck }
