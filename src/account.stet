@@ -2,24 +2,17 @@
 import calls { Edit }
 import server/backend { Password, Session, User }
 import ./access
+import ./names
 import ./roles
 import ./roles { Role }
-import ./state { can_be_seen, database, State, unseen_name }
+import ./state { State, database }
 
 pub type UserName = state.UserName
 
 pub fn name_of(db: State, user_id: Str) -> Text { db.names.get(user_id) else "" }
 
-const name_is_taken = "Another account has that name."
-
-// Reports are shown by name, so nobody may take another's, or one that shows as nothing. Such names
-// that are already saved can stay.
 pub fn set_name(edit db: State, user_id: Str, name: UserName) {
-  if db.names.get(user_id) != name {
-    if not can_be_seen(name) { fail calls.invalid(unseen_name) }
-    if db.is_name_taken(name, user_id) { fail calls.invalid(name_is_taken) }
-  }
-
+  if db.names.get(user_id) != name { names.check_new(db, name, :account(user_id)) }
   db.names.put(user_id, name)
 }
 

@@ -4,7 +4,8 @@ import server/backend { Tx, User }
 import ../share/ranking { Candidate }
 import ./access
 import ./account
-import ./state { Cause, State, can_be_seen, counted, title_key, unseen_name }
+import ./names
+import ./state { Cause, State, counted }
 
 pub type CauseDetails = state.CauseDetails
 
@@ -137,7 +138,7 @@ export mutation add(
 ) -> Text {
   _ = access.listed_symptom(db, symptom_id)
   id = tx.new_id()
-  check_new_title(db, symptom_id, id, details.title)
+  names.check_new(db, details.title, :cause(id, symptom_id))
   db.causes.insert(id, Cause { symptom_id, details, editor_id: user.id, edited_at: tx.now })
   id
 }
@@ -157,30 +158,9 @@ export mutation update(
       fail calls.forbidden("Nothing was saved. Only a foreman can rename a cause that has reports.")
     }
 
-    check_new_title(db, cause.symptom_id, id, details.title)
+    names.check_new(db, details.title, :cause(id, cause.symptom_id))
   }
 
   db.causes.put(id, Cause { ..cause, details, editor_id: user.id, edited_at: tx.now })
   details
-}
-
-fn check_new_title(db: State, symptom_id: Str, id: Str, title: Str) {
-  claim if succeeds { can_be_seen(title) }
-
-  if not can_be_seen(title) { fail calls.invalid(unseen_name, field: "title") }
-  wanted = title_key(title)
-  for row in db.causes.all_with_key(it => it.symptom, symptom_id) {
-    cause = row.value()
-    if row.key() == id or title_key(cause.details.title) != wanted { continue }
-    fail calls.invalid(
-      "That cause is already on this list{whereabouts(db, cause)}.",
-      field: "title",
-    )
-  }
-}
-
-fn whereabouts(db: State, cause: Cause) -> Text {
-  if cause.is_retired { return ", but has been retired" }
-  kept_id = cause.merged_into else return ""
-  ", merged into “{access.cause(db, kept_id).details.title}”"
 }

@@ -102,19 +102,3 @@ test "the older of two equal causes is first, whatever their names, and after a 
     expect tally(ann, symptom) == "Seal 0, Bolt 0, Washer 0, Gasket 0"
   })
 }
-
-test "a cause can't be renamed to another on its list, but can to one on another list" {
-  play(() => {
-    ann = mechanic("ann")
-    smoke = add_smoke(ann)
-    _ = add_cause(ann, add_symptom(ann, "Leak"), "Seal", 5)
-    was = CauseDetails { title: "Worn turbo", minutes: 30 }
-    clash = Edit.of(was, CauseDetails { ..was, title: "split HOSE" })
-    expect ann.send(Server.causes.update(smoke.turbo, clash)) fails e
-      and e.message == "That cause is already on this list."
-
-    title: state.Title = if each(true, false) { "WORN TURBO" } else { "Seal" }
-    _ = ann.send(Server.causes.update(smoke.turbo, Edit.of(was, CauseDetails { ..was, title })))
-    expect tally(ann, smoke.id) == "Blocked filter 0, Split hose 0, {title} 0"
-  })
-}

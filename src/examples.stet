@@ -3,8 +3,9 @@
 import calls
 import server/backend { Staff, Tx }
 import ../share/ranking { Minutes }
+import ./names { can_be_seen }
 import ./rules { is_consistent }
-import ./state { Cause, CauseDetails, Note, State, Symptom, SymptomDetails, Title, can_be_seen }
+import ./state { Cause, CauseDetails, Note, State, Symptom, SymptomDetails, Title }
 
 export mutation load(foreman: Staff, edit db: State, edit tx: Tx) {
   if db.symptoms.size() > 0 {

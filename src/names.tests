@@ -4,16 +4,166 @@ import tasks
 import test_tabs { css }
 import server/scenarios
 import ./account { UserName, signed_in }
+import ./causes
 import ./main { play }
 import ./people { invited }
 import ./repair_log
 import ./retiring
 import ./state { CauseDetails, SymptomDetails, Title }
-import ./symptoms { respelled }
-import ./workshop { add_cause, add_smoke, add_symptom, foreman, mechanic, merge_causes, record }
-import ./causes
+import ./symptoms
+import ./workshop {
+  add_cause, add_smoke, add_symptom, foreman, mechanic, merge_causes, record, tally,
+}
 
 with scenarios
+
+// ## Symptoms and causes
+
+test "a symptom is only in the book once, however it's typed" with test_tabs {
+  play(() => {
+    ann = mechanic("ann")
+    (_, leak) = (add_symptom(ann, "White smoke"), add_symptom(ann, "Leak"))
+    tab = ann.open_tab("/")
+    tab.click("Add a symptom")
+    tab.type("Symptom", " white SMOKE")
+    tab.type("System", "Engine")
+    tab.click("Add to the book")
+    expect tab.is_visible("That symptom is already in the book.")
+
+    was = SymptomDetails { title: "Leak", system: :engine }
+    renaming = Edit.of(was, SymptomDetails { ..was, title: "White smoke" })
+    expect ann.send(Server.symptoms.update(leak, renaming)) fails e and e.kind is :invalid
+  })
+}
+
+test "a second space between its words doesn't make a new symptom" {
+  play(() => {
+    ann = mechanic("ann")
+    _ = add_symptom(ann, "Black smoke")
+    expect add_symptom(ann, "Black  smoke") fails e
+      and e.message == "That symptom is already in the book."
+  })
+}
+
+test "a phone's apostrophes, quotes and dashes don't make a new symptom or cause" with test_tabs {
+  play(() => {
+    (ann, bo) = (mechanic("ann"), mechanic("bo"))
+    smoke = add_smoke(ann)
+    _ = add_symptom(ann, "Won’t start")
+    expect ann.open_tab("/").texts(css(".symptoms h2")) == ["Black smoke", "Won’t start"]
+
+    was = SymptomDetails { title: "Black smoke", system: :engine }
+    renaming = Edit.of(was, SymptomDetails { ..was, title: "won't start" })
+    expect add_symptom(bo, "won't start") fails e and e.message.contains("already in")
+    expect bo.send(Server.symptoms.update(smoke.id, renaming)) fails e
+      and e.message.contains("already in")
+    expect add_symptom(bo, "Wont start") succeeds
+
+    _ = add_cause(ann, smoke.id, `2" pipe - split`, 5)
+    expect add_cause(bo, smoke.id, "2” pipe – split", 5) fails e
+      and e.message.contains("already on")
+  })
+}
+
+// Keyboards type these for one another.
+const mark_families: List<Text> = ["'‘’", `"“”`, "-–—"]
+
+test "two names that differ in one mark are the same just if it's of one family" {
+  marks = "'‘’\"“”-–—,._`´′−аa".chars.list()
+  (a, b) = (marks[each(0..marks.size)], marks[each(0..marks.size)])
+  expect (plain_name("2{a}x{a}") == plain_name("2{b}x{a}"))
+    == (a == b or mark_families.any(it => it.contains("{a}") and it.contains("{b}")))
+}
+
+// Changes a title only in ways that a reader can't see, in case, or as another keyboard would.
+fn respelled(title: Str, edit dice: random.Rng) -> Title {
+  gaps = [" ", "  ", "\u{a0}", " \t", "\n", "\u{202f}", " \u{200b} "]
+  unseen = ["", "", "", "", "\u{ad}", "\u{200b}", "\u{200e}", "\u{feff}"]
+  var spelling = " ".repeat(dice.below(2))
+  for char in title.chars {
+    spelling += if char == ' ' {
+      gaps[dice.below(gaps.size)]
+    } else if mark_families.first_where(it => it.contains("{char}")) is some(family) {
+      "{family.chars.list()[dice.below(3)]}"
+    } else {
+      ["{char}", unicode.upper("{char}")][dice.below(2)]
+    }
+
+    spelling += unseen[dice.below(unseen.size)]
+  }
+
+  Title.of(spelling) else never
+}
+
+test "no symptom or cause is given a name that reads like another's, but each may respell its own" {
+  play(() => {
+    ann = mechanic("ann")
+    smoke = add_smoke(ann)
+    leak = add_symptom(ann, "Leak")
+    held_symptom: Title = `Won't start - "click"`
+    held_cause: Title = `Driver's 2" hose - split`
+    _ = (add_symptom(ann, held_symptom), add_cause(ann, smoke.id, held_cause, 5))
+    var dice = random.new(1)
+    var own_symptom = SymptomDetails { title: "Leak", system: :engine }
+    var own_cause = CauseDetails { title: "Worn turbo", minutes: 30 }
+    for _ in 0..30 {
+      symptom = SymptomDetails { ..own_symptom, title: respelled(held_symptom, edit dice) }
+      expect ann.send(Server.symptoms.add(symptom)) fails e and e.message.contains("already in")
+      expect ann.send(Server.symptoms.update(leak, Edit.of(own_symptom, symptom))) fails e
+        and e.message.contains("already in")
+
+      cause = CauseDetails { ..own_cause, title: respelled(held_cause, edit dice) }
+      expect ann.send(Server.causes.add(smoke.id, cause)) fails e
+        and e.message.contains("already on")
+      expect ann.send(Server.causes.update(smoke.turbo, Edit.of(own_cause, cause))) fails e
+        and e.message.contains("already on")
+
+      new_symptom = SymptomDetails {
+        ..own_symptom,
+        title: respelled("Leak - driver's side", edit dice),
+      }
+
+      own_symptom = ann.send(Server.symptoms.update(leak, Edit.of(own_symptom, new_symptom)))
+      new_cause = CauseDetails { ..own_cause, title: respelled("Worn turbo", edit dice) }
+      own_cause = ann.send(Server.causes.update(smoke.turbo, Edit.of(own_cause, new_cause)))
+    }
+
+    // A difference that a reader can see still counts.
+    _ = (add_cause(ann, smoke.id, "Pin 1 2", 5), add_cause(ann, smoke.id, "Pin 12", 5))
+  })
+}
+
+test "a cause can't be renamed to another on its list, but can to one on another list" {
+  play(() => {
+    ann = mechanic("ann")
+    smoke = add_smoke(ann)
+    _ = add_cause(ann, add_symptom(ann, "Leak"), "Seal", 5)
+    was = CauseDetails { title: "Worn turbo", minutes: 30 }
+    clash = Edit.of(was, CauseDetails { ..was, title: "split HOSE" })
+    expect ann.send(Server.causes.update(smoke.turbo, clash)) fails e
+      and e.message == "That cause is already on this list."
+
+    title: Title = if each(true, false) { "WORN TURBO" } else { "Seal" }
+    _ = ann.send(Server.causes.update(smoke.turbo, Edit.of(was, CauseDetails { ..was, title })))
+    expect tally(ann, smoke.id) == "Blocked filter 0, Split hose 0, {title} 0"
+  })
+}
+
+test "a retired symptom and a merged cause keep their names, and the refusal says where they are" {
+  play(() => {
+    (ann, bo, fay) = (mechanic("ann"), mechanic("bo"), foreman("fay"))
+    smoke = add_smoke(ann)
+    fay.send(Server.retiring.set_symptom(add_symptom(ann, "Won't start"), true))
+    expect add_symptom(bo, "WON’T START") fails e
+      and e.message == "That symptom is already in the book, but has been retired."
+
+    merge_causes(fay, add_cause(ann, smoke.id, "Driver's pipe", 20), smoke.hose)
+    expect add_cause(bo, smoke.id, "driver’s pipe", 20) fails e
+      and e.message == "That cause is already on this list, merged into “Split hose”."
+  })
+}
+
+// ## Accounts
 
 test "a mechanic can't report under a colleague's name" {
   play(() => {
@@ -77,12 +227,12 @@ test "someone who hasn't accepted can be invited again, and frees their name if 
 
 test "two mechanics take one name at the same moment, and only one gets it" {
   play(() => {
-    names: List<UserName> = ["ann", "bo"]
-    crew = names.map(name => mechanic(name))
+    own: List<UserName> = ["ann", "bo"]
+    crew = own.map(name => mechanic(name))
     simulate(only: [], () => {
       statuses = tasks.map_index(
         2,
-        i => crew[i].post_call(Server.account.rename(Edit.of(names[i], "Cy"))).status(),
+        i => crew[i].post_call(Server.account.rename(Edit.of(own[i], "Cy"))).status(),
       )
       expect statuses.sorted() == [200, 400]
     })
@@ -133,6 +283,8 @@ test "nobody is given a name that reads like another's, but each may respell the
     expect admin.send(Server.people.list()).size == 5
   })
 }
+
+// ## Names that can't be seen
 
 fn is_blank(refusal: calls.CallError) -> Bool {
   refusal.kind is :invalid and refusal.message == "Enter a name that can be seen."
@@ -210,20 +362,6 @@ test "the form says why a name that shows as nothing wasn't saved" with test_tab
     tab.click("Add to the book")
     expect tab.is_visible("Enter a name that can be seen.")
     expect ann.send(Server.symptoms.list()).is_empty()
-  })
-}
-
-test "a retired symptom and a merged cause keep their names, and the refusal says where they are" {
-  play(() => {
-    (ann, bo, fay) = (mechanic("ann"), mechanic("bo"), foreman("fay"))
-    smoke = add_smoke(ann)
-    fay.send(Server.retiring.set_symptom(add_symptom(ann, "Won't start"), true))
-    expect add_symptom(bo, "WON’T START") fails e
-      and e.message == "That symptom is already in the book, but has been retired."
-
-    merge_causes(fay, add_cause(ann, smoke.id, "Driver's pipe", 20), smoke.hose)
-    expect add_cause(bo, smoke.id, "driver’s pipe", 20) fails e
-      and e.message == "That cause is already on this list, merged into “Split hose”."
   })
 }
 

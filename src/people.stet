@@ -10,9 +10,10 @@ import server/password_reset
 import ./account
 import ./account { UserName }
 import ./account_mail
+import ./names { can_be_seen }
 import ./roles
 import ./roles { Role }
-import ./state { can_be_seen, database, State }
+import ./state { State, database }
 
 // The store's rules need to know this of every new name, even one that's written here.
 type SeenName = UserName where can_be_seen(it)

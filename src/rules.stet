@@ -2,8 +2,9 @@
 // reads only the rows that changed.
 import ../share/jobs { job_key }
 import ./job { Job }
+import ./names { can_be_seen }
 import ./repair { Repair, Report, Ruling }
-import ./state { Cause, State, can_be_seen }
+import ./state { Cause, State }
 
 pub fn only_own_name(before: State, after: State, user_id: Str) -> Bool {
   after.names.all_changes(before.names, (id, _, _) => id == user_id)
@@ -16,7 +17,7 @@ pub fn new_names_are_free(before: State, after: State, user_id: Str, is_foreman:
     name = row else return true
     old_name == name
       or (old_name is none and id == user_id and is_foreman)
-      or not after.is_name_taken(name, id)
+      or not names.is_another_accounts(after, name, id)
   })
 }
 

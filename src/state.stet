@@ -22,45 +22,6 @@ pub type Title = Text
   where not unicode.trim(it).is_empty() and it.char_count() <= 120,
     "Enter up to 120 characters, and not just spaces."
 
-// Titles have the same key if they differ only in case, in what a page doesn't draw, or in which
-// keyboard typed their punctuation.
-pub fn title_key(title: Str) -> Text {
-  var drawn = ""
-  for char in title.chars {
-    if not unicode.is_default_ignorable(char) { drawn.push_char(plain_mark(char)) }
-  }
-
-  unicode.name_key(unicode.words(drawn).join(" "))
-}
-
-table plain_mark(char: Char) -> Char {
-  '‘' or '’' => '\''
-  '“' or '”' => '"'
-  '–' or '—' => '-'
-  else       => char
-}
-
-// Whether a page would draw any of this name. The names' types don't ask, since blank ones that are
-// already saved have to be read.
-pub fn can_be_seen(name: Str) -> Bool { title_key(name).chars.any(char => has_ink(char)) }
-
-pub const unseen_name = "Enter a name that can be seen."
-
-// U+2800 is a braille cell with no dots.
-fn has_ink(char: Char) -> Bool {
-  char is not ' ' | '\u{2800}' and unicode.category(char) is not :control | :format
-}
-
-// Whether another account has this name, compared as titles are.
-pub fn State.is_name_taken(self, name: Str, user_id: Str) -> Bool {
-  claim result == any id: Text {
-    id != user_id and @names.row(id) is some(other) and title_key(other) == title_key(name)
-  }
-
-  wanted = title_key(name)
-  @names.all().to_list().any(((id, other)) => id != user_id and title_key(other) == wanted)
-}
-
 pub type Note = Text where it.char_count() <= 4_000, "Keep this to 4,000 characters."
 
 // ## Symptoms
@@ -72,7 +33,8 @@ pub data SymptomIndexes { title: store.Index<Text> }
 
 pub SymptomIndexes is store.Indexes<Text, Symptom> {
   fn add_keys(edit self, _id: Text, symptom: Symptom) {
-    // This isn't `title_key`, since a book that already had such twins then wouldn't start.
+    // This takes fewer names for the same than names.stet does, so that a book that already has
+    // such twins still starts.
     @title.add_unique(unicode.name_key(symptom.details.title))
   }
 }

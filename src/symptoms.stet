@@ -4,7 +4,8 @@ import extra/text_order
 import server/backend { Tx, User }
 import ./access
 import ./causes
-import ./state { State, Symptom, can_be_seen, title_key, unseen_name }
+import ./names
+import ./state { State, Symptom }
 
 pub type SymptomDetails = state.SymptomDetails
 
@@ -47,7 +48,7 @@ fn shown(db: State, user: User, id: Str, symptom: Symptom) -> ListedSymptom {
 
 export mutation add(edit db: State, edit tx: Tx, details: SymptomDetails) -> Text {
   id = tx.new_id()
-  check_new_title(db, id, details.title)
+  names.check_new(db, details.title, :symptom(id))
   db.symptoms.insert(id, Symptom { details })
   id
 }
@@ -67,24 +68,9 @@ export mutation update(
       )
     }
 
-    check_new_title(db, id, details.title)
+    names.check_new(db, details.title, :symptom(id))
   }
 
   db.symptoms.put(id, Symptom { ..symptom, details })
   details
-}
-
-fn check_new_title(db: State, id: Str, title: Str) {
-  claim if succeeds { can_be_seen(title) }
-
-  if not can_be_seen(title) { fail calls.invalid(unseen_name, field: "title") }
-
-  // Two entries for one symptom would each learn from only half of its repairs.
-  wanted = title_key(title)
-  for row in db.symptoms.all() {
-    other = row.value()
-    if row.key() == id or title_key(other.details.title) != wanted { continue }
-    whereabouts = if other.is_retired { ", but has been retired" } else { "" }
-    fail calls.invalid("That symptom is already in the book{whereabouts}.", field: "title")
-  }
 }
