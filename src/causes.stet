@@ -4,8 +4,9 @@ import server/backend { Tx, User }
 import ../share/ranking { Candidate }
 import ./access
 import ./account
+import ./counts { confirmed_repairs, counted }
 import ./names
-import ./state { Cause, State, counted }
+import ./state { Cause, State }
 
 pub type CauseDetails = state.CauseDetails
 
@@ -99,7 +100,7 @@ pub fn in_order(db: State, symptom_id: Str) -> List<Candidate> {
     if not cause.is_listed() { continue }
     candidates.push(Candidate {
       id,
-      repairs: db.confirmed_repairs(id),
+      repairs: confirmed_repairs(db, id),
       minutes: cause.details.minutes,
     })
   }

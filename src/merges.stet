@@ -3,9 +3,10 @@
 import calls { Seen }
 import server/backend { Staff }
 import ./access
+import ./counts { counted, credit }
 import ./repair { Repair }
 import ./rules { is_consistent }
-import ./state { Cause, CauseDetails, State, counted, credit }
+import ./state { Cause, CauseDetails, State }
 
 // The two causes as the foreman read them. Their repairs may change meanwhile, and do no harm.
 pub data Pair { duplicate_id: Text, duplicate: CauseDetails, kept_id: Text, kept: CauseDetails }

@@ -5,12 +5,13 @@ import server/backend { Tx, User }
 import ../share/jobs { JobKey, JobNumber, Truck }
 import ./access
 import ./account
+import ./counts { counted, counted_without }
 import ./job { Job }
 import ./job_summary { JobSummary, summarize }
 import ./repair { Repair, Report }
 import ./rules { is_consistent }
 import ./similar_jobs { Answer, existing_job, job_meant }
-import ./state { State, counted, counted_without }
+import ./state { State }
 
 pub type Note = state.Note
 

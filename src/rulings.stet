@@ -3,10 +3,11 @@ import calls { Seen }
 import server/backend { Staff, Tx }
 import ../share/jobs { JobKey }
 import ./access
+import ./counts { counted, counted_without }
 import ./repair { Repair, Ruling }
 import ./repairs { refile }
 import ./rules { is_consistent }
-import ./state { State, counted, counted_without }
+import ./state { State }
 
 pub type Reason = Text
   where not it.is_blank() and it.char_count() <= 500, "Say what happened, in up to 500 characters."
