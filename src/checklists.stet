@@ -3,7 +3,7 @@
 import server/backend { Tx, User }
 import server/private_rows { Private }
 import ./access
-import ./causes
+import ./progress { progress_of }
 import ./state { Checklist, State }
 
 pub data Ticks { ruled_out: List<Text> = [], ticked_at: Moment? = none }
@@ -18,8 +18,8 @@ fn ruled_out(db: State, checklist: Checklist) -> List<Text> {
   checklist.ruled_out.map(id => db.kept_cause(id))
 }
 
-// `next` is none once every cause has been ruled out.
-pub data Progress {
+// `ruled_out`, `causes` and `next` are its `Progress`.
+pub data StartedList {
   key symptom_id: Text,
   symptom: Text,
   ruled_out: Int,
@@ -29,32 +29,25 @@ pub data Progress {
 }
 
 // Gives the lists that the user is partway through, the latest first.
-export query in_progress(user: User, db: State) -> List<Progress> {
-  var found = List<Progress>()
+export query in_progress(user: User, db: State) -> List<StartedList> {
+  var found = List<StartedList>()
   for (_, symptom_id) in db.checklists.all().under(user.id).keys() {
     checklist = access.checklist(db, user, symptom_id) else continue
-    started = progress(db, symptom_id, checklist)
-    if started.ruled_out > 0 and not access.symptom(db, symptom_id).is_retired {
-      found.push(started)
-    }
+    symptom = access.symptom(db, symptom_id)
+    progress = progress_of(db, symptom_id, ruled_out(db, checklist))
+    if progress.ruled_out == 0 or symptom.is_retired { continue }
+    found.push(StartedList {
+      symptom_id,
+      symptom: symptom.details.title,
+      ruled_out: progress.ruled_out,
+      causes: progress.causes,
+      next: progress.next,
+      ticked_at: checklist.ticked_at,
+    })
   }
 
   found.sort_by(it => it.ticked_at)
   found.reversed()
-}
-
-fn progress(db: State, symptom_id: Str, checklist: Checklist) -> Progress {
-  order = causes.in_order(db, symptom_id)
-  ticked = ruled_out(db, checklist)
-  left = order.filter(it => not ticked.has(it.id))
-  Progress {
-    symptom_id,
-    symptom: access.symptom(db, symptom_id).details.title,
-    ruled_out: order.size - left.size,
-    causes: order.size,
-    next: if left.first() is some(next) { access.cause(db, next.id).details.title } else { none },
-    ticked_at: checklist.ticked_at,
-  }
 }
 
 export mutation set_ruled_out(

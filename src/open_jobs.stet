@@ -9,6 +9,7 @@ import ./causes { RankedCause }
 import ./job { Closing, Job, JobDetails }
 import ./job_summary { JobSummary, summarize }
 import ./job_work { Work }
+import ./progress { progress_of }
 import ./rulings { Reason }
 import ./similar_jobs { Answer, job_meant }
 import ./state { State, is_in_book }
@@ -22,7 +23,7 @@ fn particulars(job: Job) -> Particulars {
   Particulars { number: job.details.number, truck: job.details.truck, symptom_id: job.symptom_id }
 }
 
-// `next` is none once every cause has been ruled out.
+// `ruled_out`, `causes` and `next` are its `Progress`.
 pub data ListedJob {
   key id: Text,
   number: Text,
@@ -49,18 +50,17 @@ fn listed(db: State, id: Str, job: Job) -> ListedJob {
       and result.ruled_out == list.count(it => job_work.has_ruled_out(db, id, it.id))
   }
 
-  (symptom, order) = (access.symptom(db, job.symptom_id), causes.in_order(db, job.symptom_id))
-  ticked = job_work.ruled_out(db, id)
-  left = order.filter(it => not ticked.has(it.id))
+  symptom = access.symptom(db, job.symptom_id)
+  progress = progress_of(db, job.symptom_id, job_work.ruled_out(db, id))
   ListedJob {
     id,
     number: job.details.number,
     truck: job.details.truck,
     symptom: symptom.details.title,
     is_symptom_retired: symptom.is_retired,
-    ruled_out: order.size - left.size,
-    causes: order.size,
-    next: if left.first() is some(next) { access.cause(db, next.id).details.title } else { none },
+    ruled_out: progress.ruled_out,
+    causes: progress.causes,
+    next: progress.next,
   }
 }
 

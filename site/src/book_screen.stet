@@ -4,7 +4,7 @@ import text_search
 import widgets/relative_time { RelativeTime }
 import ../../share/systems { System }
 import ../../src/account
-import ../../src/checklists { Progress }
+import ../../src/checklists { StartedList }
 import ../../src/examples
 import ../../src/open_jobs { ListedJob }
 import ../../src/retiring
@@ -50,7 +50,7 @@ view BookScreen(edit search: Text = "", edit system: System? = none) at "/" in S
       </ul>
     </div>
   }
-  for progress in @started { <CarryOn progress={progress}/> }
+  for list in @started { <CarryOn list={list}/> }
   if @book.is_empty() {
     <EmptyBook may_load_examples={@me.is_foreman and @retired.is_empty()}/>
   } else {
@@ -108,15 +108,15 @@ view OpenJobCard(job: ListedJob) {
   </li>
 }
 
-view CarryOn(progress: Progress) {
-  <a class="card carry-on" href="/symptoms/{progress.symptom_id}">
+view CarryOn(list: StartedList) {
+  <a class="card carry-on" href="/symptoms/{list.symptom_id}">
     <Icon name={icons.list_checks}/>
     <span>
-      <strong>"Carry on: {progress.symptom}"</strong>
+      <strong>"Carry on: {list.symptom}"</strong>
       <small>
-        "{progress.ruled_out} of {progress.causes} ruled out · "
-        if progress.next is some(next) { "Next: {next} · " }
-        <RelativeTime at={progress.ticked_at} is_past={true}/>
+        "{list.ruled_out} of {list.causes} ruled out · "
+        if list.next is some(next) { "Next: {next} · " }
+        <RelativeTime at={list.ticked_at} is_past={true}/>
       </small>
     </span>
     <Icon name={icons.chevron_right}/>
