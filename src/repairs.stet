@@ -92,21 +92,8 @@ export mutation record(
   answer: Answer = :not_given,
 ) -> Recorded {
   spec meant = job_meant(old db, number, answer)
-  spec is_new_job = meant is some(key) and not (old db).repairs.has(key)
-  spec credited = (old db).kept_cause(cause_id)
-  claim if is_consistent(old db) {
-    succeeds == (access.is_in_use(old db, credited) and meant is not none)
-  }
-
-  claim if succeeds {
-    result.repair.job == meant and (result.outcome is :counted) == is_new_job
-  }
-
-  claim if succeeds {
-    every id: Text {
-      counted(db, id) == counted(old db, id) + if is_new_job and id == credited { 1 } else { 0 }
-    }
-  }
+  claim if is_consistent(old db) { succeeds == may_report(old db, meant, cause_id) }
+  claim if succeeds { is_filed(old db, db, meant, cause_id, result) }
 
   recorded = file_report(user, edit db, edit tx, cause_id, number, truck, note, answer)
 
@@ -124,24 +111,33 @@ export mutation finish(
   cause_id: Text,
   note: Note = "",
 ) -> Recorded {
-  spec opened = (old db).jobs.row(job_id)
-  spec is_first = opened is some(job) and not (old db).repairs.has(job.key())
-  spec credited = (old db).kept_cause(cause_id)
-  claim if is_consistent(old db) {
-    succeeds == (opened is not none and access.is_in_use(old db, credited))
-  }
-
-  claim if succeeds { result.repair.job == opened?.key() }
-  claim if succeeds {
-    every id: Text {
-      counted(db, id) == counted(old db, id) + if is_first and id == credited { 1 } else { 0 }
-    }
-  }
-
+  spec meant = (old db).jobs.row(job_id)?.key()
+  claim if is_consistent(old db) { succeeds == may_report(old db, meant, cause_id) }
+  claim if succeeds { is_filed(old db, db, meant, cause_id, result) }
   claim identical(db.checklists, (old db).checklists)
 
   details = access.job(db, job_id).details
   file_report(user, edit db, edit tx, cause_id, details.number, details.truck, note, :not_given)
+}
+
+// `meant` is the job that she's reporting, or none if she has to be asked or there's no such job.
+spec fn may_report(db: State, meant: JobKey?, cause_id: Str) -> Bool {
+  meant is not none and access.is_in_use(db, db.kept_cause(cause_id))
+}
+
+// A job's first report adds one to its cause, any other changes no count, and she's told which.
+spec fn is_filed(
+  before: State,
+  after: State,
+  meant: JobKey?,
+  cause_id: Str,
+  reply: Recorded,
+) -> Bool {
+  is_first = meant is some(key) and not before.repairs.has(key)
+  credited = before.kept_cause(cause_id)
+  reply.repair.job == meant and (reply.outcome is :counted) == is_first and every id: Text {
+    counted(after, id) == counted(before, id) + if is_first and id == credited { 1 } else { 0 }
+  }
 }
 
 fn file_report(
@@ -154,23 +150,6 @@ fn file_report(
   note: Note,
   answer: Answer,
 ) -> Recorded {
-  spec meant = job_meant(old db, number, answer)
-  spec is_new_job = meant is some(key) and not (old db).repairs.has(key)
-  spec credited = (old db).kept_cause(cause_id)
-  claim if is_consistent(old db) {
-    succeeds == (access.is_in_use(old db, credited) and meant is not none)
-  }
-
-  claim if succeeds {
-    result.repair.job == meant and (result.outcome is :counted) == is_new_job
-  }
-
-  claim if succeeds {
-    every id: Text {
-      counted(db, id) == counted(old db, id) + if is_new_job and id == credited { 1 } else { 0 }
-    }
-  }
-
   // A report may name a cause that has just been merged. It then counts for the one that was kept.
   kept_id = db.kept_cause(cause_id)
   symptom_id = access.listed_cause(db, kept_id).symptom_id

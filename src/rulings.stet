@@ -4,7 +4,7 @@ import server/backend { Staff, Tx }
 import ../share/jobs { JobKey }
 import ./access
 import ./counts { counted, counted_without }
-import ./repair { Repair, Ruling }
+import ./repair { Repair, Ruling, Verdict }
 import ./repairs { refile }
 import ./rules { is_consistent }
 import ./state { State }
@@ -41,16 +41,8 @@ export mutation strike(
     every id: Text { counted(db, id) == counted_without(old db, key, id) }
   }
 
-  var repair = as_seen(db, seen)
-  repair.rulings.push(Ruling {
-    foreman_id: tx.user_id,
-    verdict: :struck(reason),
-    cause_id: repair.named_cause(),
-    reports_seen: repair.reports.size,
-    at: tx.now,
-  })
-
-  refile(edit db, seen.value.job, repair)
+  repair = as_seen(db, seen)
+  file_ruling(edit db, tx, seen.value.job, repair, :struck(reason), repair.named_cause())
 }
 
 // Makes the job count for the cause that one of its reports named. That settles a disagreement, and
@@ -77,20 +69,12 @@ export mutation uphold(
     }
   }
 
-  var repair = as_seen(db, seen)
+  repair = as_seen(db, seen)
   if not repair.reports.any(it => it.cause_id == cause_id) {
     fail calls.invalid("Nobody has reported that cause for this job.")
   }
 
-  repair.rulings.push(Ruling {
-    foreman_id: tx.user_id,
-    verdict: :upheld,
-    cause_id,
-    reports_seen: repair.reports.size,
-    at: tx.now,
-  })
-
-  refile(edit db, seen.value.job, repair)
+  file_ruling(edit db, tx, seen.value.job, repair, :upheld, cause_id)
 }
 
 // Says that a repair was good, though its truck came back as `later_job`.
@@ -105,18 +89,10 @@ export mutation mark_held(
     every id: Text { counted(db, id) == counted(old db, id) }
   }
 
-  var repair = as_seen(db, seen)
+  repair = as_seen(db, seen)
   if repair.is_struck() { fail calls.invalid("That repair has been struck.") }
   _ = access.repair(db, later_job)
-  repair.rulings.push(Ruling {
-    foreman_id: tx.user_id,
-    verdict: :held(later_job),
-    cause_id: repair.named_cause(),
-    reports_seen: repair.reports.size,
-    at: tx.now,
-  })
-
-  refile(edit db, seen.value.job, repair)
+  file_ruling(edit db, tx, seen.value.job, repair, :held(later_job), repair.named_cause())
 }
 
 spec fn is_current(db: State, seen: Standing) -> Bool {
@@ -135,4 +111,25 @@ fn as_seen(db: State, seen: Seen<Standing>) -> Repair {
   repair = access.repair(db, seen.value.job)
   seen.check_unchanged(standing(seen.value.job, repair))
   repair
+}
+
+// A ruling is in the foreman's name, and settles all of the reports that the repair has so far.
+fn file_ruling(
+  edit db: State,
+  tx: Tx,
+  key: Str,
+  take repair: Repair,
+  verdict: Verdict,
+  cause_id: Text,
+) {
+  reports_seen = repair.reports.size
+  repair.rulings.push(Ruling {
+    foreman_id: tx.user_id,
+    verdict,
+    cause_id,
+    reports_seen,
+    at: tx.now,
+  })
+
+  refile(edit db, key, repair)
 }
