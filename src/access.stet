@@ -84,13 +84,13 @@ pub fn open_job(db: State, id: Str) -> Job {
   found = job(db, id)
   match found.stage {
     :open => found
-    :closed(_) => fail calls.invalid("Job {found.details.number} is closed. Anyone can reopen it.")
+    :closed(_) => fail calls.invalid("Job {found.label.number} is closed. Anyone can reopen it.")
     :recorded => fail already_recorded(found)
   }
 }
 
 pub fn already_recorded(found: Job) -> calls.CallError {
-  calls.invalid("Job {found.details.number} is finished, and its repair has been recorded.")
+  calls.invalid("Job {found.label.number} is finished, and its repair has been recorded.")
 }
 
 // Whether someone may correct this job, or close it.

@@ -5,9 +5,10 @@ import test_tabs { becomes_true, css }
 import server/scenarios { TestClient, kill, start, wait }
 import ./checklists
 import ./correcting { correct_by_form }
+import ./job { JobDetails }
 import ./job_work
 import ./main { play }
-import ./open_jobs { Particulars }
+import ./open_jobs
 import ./retiring
 import ./workshop {
   Smoke, add_cause, add_no_start, add_smoke, add_symptom, board, foreman, mechanic, merge_causes,
@@ -23,9 +24,9 @@ fn add_both(user: TestClient) -> (Smoke, NoStart) {
   (smoke, NoStart { id, battery, starter: add_cause(user, id, "Bad starter", 20) })
 }
 
-fn new_symptom(user: TestClient, id: Str, symptom_id: Str) -> Edit<Particulars> {
+fn new_symptom(user: TestClient, id: Str, symptom_id: Str) -> Edit<JobDetails> {
   was = user.send(Server.open_jobs.one(id)).details
-  Edit.of(was, Particulars { ..was, symptom_id })
+  Edit.of(was, JobDetails { ..was, symptom_id })
 }
 
 fn move_job(user: TestClient, id: Str, symptom_id: Str) {
@@ -290,7 +291,7 @@ test "a job isn't moved to a symptom that isn't in the book, or moved back by a 
     seen = ann.send(Server.open_jobs.one(id)).details
     move_job(fay, id, no_start.id)
     rule_out(ann, id, no_start.battery)
-    stale = Edit.of(seen, Particulars { ..seen, truck: "Unit 21" })
+    stale = Edit.of(seen, JobDetails { ..seen, truck: "Unit 21" })
     expect ann.send(Server.open_jobs.correct(id, stale)) fails e and e.kind is :invalid
     expect board(ann) == ["J-100: 1 of 2, Bad starter"]
   })

@@ -2,8 +2,9 @@
 import calls { Edit }
 import test_tabs { BrowserTab, css }
 import server/scenarios { wait }
+import ./job { JobDetails }
 import ./main { play }
-import ./open_jobs { Particulars }
+import ./open_jobs
 import ./workshop { add_smoke, board, foreman, mechanic, open_job, record, rule_out }
 
 with scenarios, test_tabs
@@ -15,8 +16,8 @@ pub fn correct_by_form(tab: BrowserTab, field: Str, text: Str) {
   wait(1s)
 }
 
-fn new_truck(was: Particulars) -> Edit<Particulars> {
-  Edit.of(was, Particulars { ..was, truck: "Unit 9" })
+fn new_truck(was: JobDetails) -> Edit<JobDetails> {
+  Edit.of(was, JobDetails { ..was, truck: "Unit 9" })
 }
 
 test "its opener corrects a job's number, which keeps its ticks and frees the old one" {
@@ -26,7 +27,7 @@ test "its opener corrects a job's number, which keeps its ticks and frees the ol
     (_, id) = (open_job(ann, smoke.id, "J-101"), open_job(ann, smoke.id, "J-110"))
     rule_out(ann, id, smoke.filter)
     his = bo.open_tab("/jobs/{id}")
-    change = new_truck(Particulars { number: "J-110", truck: "Unit 12", symptom_id: smoke.id })
+    change = new_truck(JobDetails { number: "J-110", truck: "Unit 12", symptom_id: smoke.id })
     expect not his.is_visible("Correct this job")
     expect bo.send(Server.open_jobs.correct(id, change)) fails e and e.kind is :forbidden
     expect bo.send(Server.open_jobs.close(id, "Done")) fails e and e.kind is :forbidden
@@ -84,10 +85,10 @@ test "a correction is refused if the job has been corrected, closed or recorded 
     ann = mechanic("ann")
     smoke = add_smoke(ann)
     id = open_job(ann, smoke.id, "J-100")
-    seen = Particulars { number: "J-100", truck: "Unit 12", symptom_id: smoke.id }
+    seen = JobDetails { number: "J-100", truck: "Unit 12", symptom_id: smoke.id }
     match each(0, 1, 2) {
       0 => _ =
-        ann.send(Server.open_jobs.correct(id, Edit.of(seen, Particulars { ..seen, number: "7" })))
+        ann.send(Server.open_jobs.correct(id, Edit.of(seen, JobDetails { ..seen, number: "7" })))
       1 => ann.send(Server.open_jobs.close(id, "No fault found"))
       else => _ = record(ann, smoke.hose, "J-100")
     }

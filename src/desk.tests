@@ -3,7 +3,7 @@ import test_tabs { css }
 import server/scenarios { becomes_true, kill, start, wait }
 import ../share/jobs { JobNumber, NamedTruck, job_key }
 import ./account { signed_in }
-import ./job { Closing, Job, JobDetails }
+import ./job { Closing, Job, JobLabel }
 import ./main { play }
 import ./merges
 import ./open_jobs
@@ -354,7 +354,7 @@ fn save_repair(edit db: State, visit: Visit, turn: Int, at: Moment) {
 fn save_opening(edit db: State, visit: Visit, turn: Int, is_closed: Bool = false) {
   closing = Closing { closer_id: "ann", reason: "Gone", at: visit.began_at }
   db.jobs.insert(id_at(turn), Job {
-    details: JobDetails { number: visit.number, truck: visit.truck },
+    label: JobLabel { number: visit.number, truck: visit.truck },
     symptom_id: visit.symptom_id,
     opener_id: "ann",
     opened_at: visit.began_at,

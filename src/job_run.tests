@@ -6,11 +6,12 @@ import extra/data_table { Query }
 import server/scenarios { TestClient, kill, move_clock, start }
 import ../share/jobs { JobNumber, NamedTruck, Truck }
 import ./account { signed_in }
+import ./job { JobDetails }
 import ./job_work { NoteText }
 import ./long_run { attempt }
 import ./main { play }
 import ./merges
-import ./open_jobs { Particulars }
+import ./open_jobs
 import ./repair_log
 import ./repairs
 import ./retiring
@@ -289,16 +290,12 @@ fn Run.correct(edit self, who: Int, at: Int, number: Int, truck: Int, new_sympto
   (answer, is_clear) = @reply(number, correcting: job.number)
   symptom = new_symptom else opened.symptom
   change = Edit.of(
-    Particulars {
+    JobDetails {
       number: spelled(job.number),
       truck: trucks[opened.truck],
       symptom_id: @symptom_ids[opened.symptom],
     },
-    Particulars {
-      number: spelled(number),
-      truck: trucks[truck],
-      symptom_id: @symptom_ids[symptom],
-    },
+    JobDetails { number: spelled(number), truck: trucks[truck], symptom_id: @symptom_ids[symptom] },
   )
   is_free = number == job.number or (is_clear and @place_of(number) is none)
   may_move = not @is_retired[symptom] and (who == boss or job.ticks.all(it => it.0 == who))

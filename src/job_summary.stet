@@ -27,8 +27,8 @@ pub fn summarize(db: State, key: Str) -> JobSummary {
   if db.opened_job(key) is some((id, job)) and job.stage is not :recorded {
     return JobSummary {
       job: key,
-      number: job.details.number,
-      truck: job.details.truck,
+      number: job.label.number,
+      truck: job.label.truck,
       symptom: access.symptom(db, job.symptom_id).details.title,
       mechanics: account.name_of(db, job.opener_id),
       at: job.opened_at,

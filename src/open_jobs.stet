@@ -6,7 +6,7 @@ import ../share/jobs { JobKey, JobNumber, NamedTruck, existing_job_code, job_key
 import ./access
 import ./account
 import ./causes { RankedCause }
-import ./job { Closing, Job, JobDetails }
+import ./job { Closing, Job, JobDetails, JobLabel }
 import ./job_summary { JobSummary, summarize }
 import ./job_work { Work }
 import ./progress { progress_of }
@@ -15,13 +15,6 @@ import ./similar_jobs { Answer, job_meant }
 import ./state { State, is_in_book }
 import ./symptoms { ListedSymptom }
 import ./truck_history { Mark }
-
-// What a correction can change.
-pub data Particulars { number: JobNumber, truck: NamedTruck, symptom_id: Text }
-
-fn particulars(job: Job) -> Particulars {
-  Particulars { number: job.details.number, truck: job.details.truck, symptom_id: job.symptom_id }
-}
 
 // `ruled_out`, `causes` and `next` are its `Progress`.
 pub data ListedJob {
@@ -54,8 +47,8 @@ fn listed(db: State, id: Str, job: Job) -> ListedJob {
   progress = progress_of(db, job.symptom_id, job_work.ruled_out(db, id))
   ListedJob {
     id,
-    number: job.details.number,
-    truck: job.details.truck,
+    number: job.label.number,
+    truck: job.label.truck,
     symptom: symptom.details.title,
     is_symptom_retired: symptom.is_retired,
     ruled_out: progress.ruled_out,
@@ -66,7 +59,7 @@ fn listed(db: State, id: Str, job: Job) -> ListedJob {
 
 pub data JobFile {
   id: Text,
-  details: Particulars,
+  details: JobDetails,
   summary: JobSummary,
   symptom: ListedSymptom,
   opener: Text,
@@ -83,7 +76,7 @@ export query one(user: User, db: State, id: Text) -> JobFile {
   summary = summarize(db, job.key())
   JobFile {
     id,
-    details: particulars(job),
+    details: job.details(),
     summary,
     symptom: symptoms.one(user, db, job.symptom_id),
     opener: account.name_of(db, job.opener_id),
@@ -119,8 +112,8 @@ export mutation open(
 
   _ = access.listed_symptom(db, symptom_id)
   check_number_is_free(db, number, answer)
-  (id, details) = (tx.new_id(), JobDetails { number, truck })
-  db.jobs.insert(id, Job { details, symptom_id, opener_id: user.id, opened_at: tx.now })
+  (id, label) = (tx.new_id(), JobLabel { number, truck })
+  db.jobs.insert(id, Job { label, symptom_id, opener_id: user.id, opened_at: tx.now })
   id
 }
 
@@ -128,9 +121,9 @@ export mutation correct(
   edit db: State,
   edit tx: Tx,
   id: Text,
-  change: Edit<Particulars>,
+  change: Edit<JobDetails>,
   answer: Answer = :not_given,
-) -> Particulars {
+) -> JobDetails {
   // No count, note or private tick changes, and nor does a job's tick unless its symptom does.
   claim identical(db, State { ..old db, jobs: db.jobs, job_ticks: db.job_ticks })
   claim if db.jobs.row(id)?.symptom_id == (old db).jobs.row(id)?.symptom_id {
@@ -138,7 +131,7 @@ export mutation correct(
   }
 
   claim if fails { identical(db, old db) } else { db.jobs.differs_only_at((old db).jobs, id) }
-  claim if succeeds { db.jobs.row(id) is some(now) and particulars(now) == result }
+  claim if succeeds { db.jobs.row(id) is some(now) and now.details() == result }
 
   // A new symptom isn't retired, and clears all of this job's ticks and no other's.
   claim if succeeds and (old db).jobs.row(id)?.symptom_id != result.symptom_id {
@@ -148,7 +141,7 @@ export mutation correct(
   }
 
   job = access.managed_job(db, tx.user_id, tx.role, id)
-  wanted = change.over(particulars(job))
+  wanted = change.over(job.details())
   if job_key(wanted.number) != job.key() {
     check_number_is_free(db, wanted.number, answer, correcting: job.key())
   }
@@ -164,8 +157,7 @@ export mutation correct(
     _ = db.job_ticks.remove_range(:under(id))
   }
 
-  details = JobDetails { number: wanted.number, truck: wanted.truck }
-  db.jobs.put(id, Job { ..job, details, symptom_id: wanted.symptom_id })
+  db.jobs.put(id, job.with_details(wanted))
   wanted
 }
 

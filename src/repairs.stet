@@ -116,8 +116,8 @@ export mutation finish(
   claim if succeeds { is_filed(old db, db, meant, cause_id, result) }
   claim identical(db.checklists, (old db).checklists)
 
-  details = access.job(db, job_id).details
-  file_report(user, edit db, edit tx, cause_id, details.number, details.truck, note, :not_given)
+  label = access.job(db, job_id).label
+  file_report(user, edit db, edit tx, cause_id, label.number, label.truck, note, :not_given)
 }
 
 // `meant` is the job that she's reporting, or none if she has to be asked or there's no such job.
@@ -159,8 +159,8 @@ fn file_report(
   var report = Report { id: tx.new_id(), mechanic_id: user.id, cause_id, truck, note, at: tx.now }
   var spelling = number
   if db.opened_job(key) is some((id, opened)) {
-    spelling = opened.details.number
-    if truck.is_blank() { report.truck = opened.details.truck }
+    spelling = opened.label.number
+    if truck.is_blank() { report.truck = opened.label.truck }
     db.jobs.put(id, Job { ..opened, stage: :recorded })
   }
 

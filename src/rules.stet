@@ -175,14 +175,14 @@ pub fn jobs_keep_their_opening(before: State, after: State, user_id: Str) -> Boo
   after.jobs.all_changes(before.jobs, (_, old_job, job) => {
     now = job else return false
     was = old_job else return now.opener_id == user_id and now.stage is :open
-    now == Job { ..was, details: now.details, symptom_id: now.symptom_id, stage: now.stage }
+    now == Job { ..was, label: now.label, symptom_id: now.symptom_id, stage: now.stage }
   })
 }
 
 pub fn only_managers_correct(before: State, after: State, user_id: Str, is_foreman: Bool) -> Bool {
   after.jobs.all_changes(before.jobs, (_, old_job, job) => {
     (some(was), some(now)) = (old_job, job) else return true
-    (now.details == was.details and now.symptom_id == was.symptom_id)
+    (now.label == was.label and now.symptom_id == was.symptom_id)
       or (was.stage is :open and (is_foreman or was.opener_id == user_id))
   })
 }

@@ -3,7 +3,7 @@
 import server/private_rows { Private }
 import server/saved_state
 import ../share/jobs { JobNumber }
-import ./job { Closing, JobDetails, JobNote, JobTick }
+import ./job { Closing, JobLabel, JobNote, JobTick }
 import ./repairs
 import ./roles { Role }
 import ./state { Cause, CauseDetails, Checklist, Symptom, SymptomDetails, UserName }
@@ -366,8 +366,8 @@ test "only a foreman renames a cause or a symptom that has a report" {
 // ## Jobs that were opened
 
 fn opened_by(opener_id: Str, number: JobNumber) -> Job {
-  details = JobDetails { number, truck: "Unit 12" }
-  Job { details, symptom_id: "smoke", opener_id, opened_at: Moment.epoch() }
+  label = JobLabel { number, truck: "Unit 12" }
+  Job { label, symptom_id: "smoke", opener_id, opened_at: Moment.epoch() }
 }
 
 fn tick_by(mechanic_id: Str) -> JobTick { JobTick { mechanic_id, at: Moment.epoch() } }
@@ -468,7 +468,7 @@ test "only its opener or a foreman closes an open job, in their own name" {
 }
 
 fn correct_truck(edit db: State) {
-  change_opened(edit db, it => { it.details.truck = "Unit 14" })
+  change_opened(edit db, it => { it.label.truck = "Unit 14" })
 }
 
 fn move_to_leak(edit db: State) {

@@ -74,7 +74,7 @@ spec fn is_unrecorded_with(db: State, key: Text, digits: Text) -> Bool {
     db.jobs.row(id) is some(opened)
       and opened.key() == key
       and opened.stage is not :recorded
-      and job_digits(opened.details.number) == digits
+      and job_digits(opened.label.number) == digits
   }
 }
 

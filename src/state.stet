@@ -164,8 +164,8 @@ pub JobIndexes is store.Indexes<Text, Job> {
   fn add_keys(edit self, id: Text, job: Job) {
     @number.add_unique(job.key())
     if job.stage is :recorded { return }
-    @digits.add(job_digits(job.details.number))
-    @truck.add(truck_key(job.details.truck))
+    @digits.add(job_digits(job.label.number))
+    @truck.add(truck_key(job.label.truck))
     if job.stage is :open { @open.add(id) }
   }
 }
