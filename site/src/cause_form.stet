@@ -1,11 +1,26 @@
-// The dialogs that add a cause and edit one.
+// Adding a cause, and editing one.
 import editing { Draft }
+import icons { Icon }
 import locale
 import ../../share/wording { are_alike, key_words }
 import ../../src/causes { CauseDetails, RankedCause }
+import ../../src/symptoms { ListedSymptom }
 import ./layout { Field, FormButtons, FormDialog }
 
-pub view NewCauseDialog(symptom_id: Str, listed: List<Text>, on.close) {
+pub view AddCause(symptom: ListedSymptom) {
+  // A job's symptom may be changed while she types, and her cause still belongs to the old one.
+  var opened_on: ListedSymptom? = none
+
+  <button class="add" on.click={@opened_on = symptom}>
+    <Icon name={icons.plus}/>"Add a cause"
+  </button>
+  if @opened_on is some(first) {
+    listed = if first.id == symptom.id { symptom.causes } else { first.causes }
+    <NewCauseDialog symptom_id={first.id} listed={listed} on.close={@opened_on = none}/>
+  }
+}
+
+view NewCauseDialog(symptom_id: Str, listed: List<Text>, on.close) {
   var draft = Draft<CauseDetails>.blank()
   live typed_words = key_words(@draft.title.text())
   live lookalike = listed.first_where(title => are_alike(key_words(title), @typed_words))

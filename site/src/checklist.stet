@@ -1,4 +1,4 @@
-// A symptom's causes as a list to tick off, and how far the mechanic has got.
+// A symptom's causes with a mechanic's private ticks.
 import icons { Icon }
 import widgets/dialog
 import widgets/relative_time { RelativeTime }
@@ -6,6 +6,7 @@ import ../../src/causes { RankedCause }
 import ../../src/checklists { Ticks }
 import ./cause_card { CauseCard, stage_of }
 import ./cause_dialogs { CauseDialog, Purpose }
+import ./cause_list { CauseList, ProgressBar }
 
 // Ticks that are older than this were probably made on another truck.
 const longest_shift = 12h
@@ -19,13 +20,12 @@ pub view Checklist(symptom_id: Str, order: List<RankedCause>, ticks: Ticks, is_f
     not (pending?.is_ruled_out else ticks.ruled_out.has(cause.id))
   })
 
-  if order.is_empty() {
-    <p class="empty">"Nobody has listed a cause yet. What would you check?"</p>
-  } else {
-    <Summary symptom_id={symptom_id} total={order.size} left={@left} ticked_at={ticks.ticked_at}/>
-  }
-  <ol class="causes" aria-label="Causes, in the order to check them">
-    for cause in order {
+  <CauseList order={order} left={@left}>
+    view progress() {
+      <Summary symptom_id={symptom_id} total={order.size} left={@left} ticked_at={ticks.ticked_at}/>
+    }
+
+    view card(cause) {
       <CauseCard
         cause={cause}
         stage={stage_of(cause, @left)}
@@ -35,32 +35,10 @@ pub view Checklist(symptom_id: Str, order: List<RankedCause>, ticks: Ticks, is_f
         on.open={@opened = (value, cause)}
       />
     }
-  </ol>
-  if @left.is_empty() and not order.is_empty() { <NothingLeft/> }
+  </CauseList>
   if @opened is some((purpose, cause)) {
     <CauseDialog purpose={purpose} opened_on={cause} order={order} on.close={@opened = none}/>
   }
-}
-
-pub view NothingLeft() {
-  <p class="alert" role="status">
-    "You've ruled out everything in the book. When you find the cause, add it for the next person."
-  </p>
-}
-
-// Its children go beside the figures.
-pub view ProgressBar(total: Int, left: List<RankedCause>, children: view() = view() {}) {
-  live minutes = left.sum(it => it.details.minutes)
-
-  <div class="summary">
-    <p class="progress">
-      <strong>"{total - left.size} of {total} ruled out"</strong>
-      <span class="muted dot">" · "</span>
-      <span class="muted time-left">"{@minutes} min of checks left"</span>
-    </p>
-    children()
-    <progress aria-label="Ruled out" max={total} value={total - left.size}></progress>
-  </div>
 }
 
 view Summary(symptom_id: Str, total: Int, left: List<RankedCause>, ticked_at: Moment?) {

@@ -7,9 +7,8 @@ import ../../src/open_jobs { JobFile }
 import ../../src/repairs { RepairSummary }
 import ./cause_card { CauseCard, stage_of }
 import ./cause_dialogs { CauseDialog, Purpose }
-import ./checklist { NothingLeft, ProgressBar }
+import ./cause_list { CauseList, ProgressBar }
 import ./job_parts { TickList }
-import ./record_form { FinishDialog }
 
 pub view JobChecklist(file: JobFile, is_foreman: Bool) {
   var opened: (Purpose, RankedCause)? = none
@@ -26,13 +25,10 @@ pub view JobChecklist(file: JobFile, is_foreman: Bool) {
     not wanted and ticks.all(it => it.may_remove)
   })
 
-  if file.order.is_empty() {
-    <p class="empty">"Nobody has listed a cause yet. What would you check?"</p>
-  } else {
-    <ProgressBar total={file.order.size} left={@left}/>
-  }
-  <ol class="causes" aria-label="Causes, in the order to check them">
-    for cause in file.order {
+  <CauseList order={file.order} left={@left} is_open={@is_open}>
+    view progress() { <ProgressBar total={file.order.size} left={@left}/> }
+
+    view card(cause) {
       (ticks, stage) = (ticks_on(file, cause), stage_of(cause, @left))
       <CauseCard
         cause={cause}
@@ -49,8 +45,7 @@ pub view JobChecklist(file: JobFile, is_foreman: Bool) {
         <Makers ticks={ticks}/>
       </CauseCard>
     }
-  </ol>
-  if @is_open and @left.is_empty() and not file.order.is_empty() { <NothingLeft/> }
+  </CauseList>
   if not @unlisted.is_empty() {
     <div class="card">
       <p class="muted">"Also ruled out, but retired from the list:"</p>
@@ -58,16 +53,13 @@ pub view JobChecklist(file: JobFile, is_foreman: Bool) {
     </div>
   }
   if @opened is some((purpose, cause)) {
-    if purpose is :record {
-      <FinishDialog file={file} opened_on={cause} on.close={@opened = none}/>
-    } else {
-      <CauseDialog
-        purpose={purpose}
-        opened_on={cause}
-        order={file.order}
-        on.close={@opened = none}
-      />
-    }
+    <CauseDialog
+      purpose={purpose}
+      opened_on={cause}
+      order={file.order}
+      job={file}
+      on.close={@opened = none}
+    />
   }
 }
 

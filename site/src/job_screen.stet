@@ -4,13 +4,13 @@ import locale
 import ../../src/account
 import ../../src/job_summary { JobSummary }
 import ../../src/open_jobs { JobFile }
+import ./cause_form { AddCause }
 import ./job_checklist { JobChecklist }
 import ./job_forms { CloseJobDialog, CorrectJobDialog }
 import ./job_notes { NoteForm, NoteList }
 import ./job_parts { FateBadge, JobLink, RetiredBadge, outcome_text }
 import ./parts { BackLink }
 import ./shell { Shell }
-import ./symptom_screen { AddCause }
 
 view JobScreen(id: Text) at "/jobs/{id}" in Shell {
   live me = await Server.account.me()

@@ -51,21 +51,19 @@ pub view RecordDialog(cause: RankedCause, on.close) {
 }
 
 // On a job's page, which has the number and the truck.
-pub view FinishDialog(file: JobFile, opened_on: RankedCause, on.close) {
-  live cause = file.order.first_where(it => it.id == opened_on.id) else opened_on
-
+pub view FinishDialog(file: JobFile, cause: RankedCause, on.close) {
   <FormDialog title="Record the repair" on.close={on.close()}>
     <form
-      key={opened_on.id}
+      key={cause.id}
       on.submit={
-        recorded = await Server.repairs.finish(file.id, opened_on.id, form)
+        recorded = await Server.repairs.finish(file.id, cause.id, form)
         announce(recorded)
         router.push("/repairs/{recorded.repair.job}")
       }
     >
       <p>
         "Job {file.summary.number} for {file.summary.truck} turned out to be: "
-        <strong>{@cause.details.title}</strong>
+        <strong>{cause.details.title}</strong>
       </p>
       if file.summary.fate is :recorded(answer, _) {
         <p class="alert warning" role="status">

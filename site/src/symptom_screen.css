@@ -1,5 +1,3 @@
-.add { width: 100%; min-height: 3rem; border: 1px dashed var(--input); background: none; box-shadow: none }
-
 aside h2 { font-size: 1rem }
 aside .card { --gap: .6rem; font-size: .9375rem }
 .formula { padding: .5rem; border-radius: var(--radius); background: var(--muted); text-align: center; font-weight: 600 }

@@ -8,7 +8,7 @@ import ../../src/checklists
 import ../../src/repairs { RepairSummary }
 import ../../src/retiring
 import ../../src/symptoms { ListedSymptom }
-import ./cause_form { NewCauseDialog }
+import ./cause_form { AddCause }
 import ./checklist { Checklist }
 import ./job_forms { OpenJobDialog }
 import ./parts { BackLink, StatusBadge, SystemBadge }
@@ -104,19 +104,6 @@ view OpenJob(symptom_id: Str) {
   </div>
   if @is_opening {
     <OpenJobDialog symptom_id={symptom_id} on.close={@is_opening = false}/>
-  }
-}
-
-pub view AddCause(symptom: ListedSymptom) {
-  // A job's symptom may be changed while she types, and her cause still belongs to the old one.
-  var opened_on: ListedSymptom? = none
-
-  <button class="add" on.click={@opened_on = symptom}>
-    <Icon name={icons.plus}/>"Add a cause"
-  </button>
-  if @opened_on is some(first) {
-    listed = if first.id == symptom.id { symptom.causes } else { first.causes }
-    <NewCauseDialog symptom_id={first.id} listed={listed} on.close={@opened_on = none}/>
   }
 }
 
