@@ -29,8 +29,8 @@ pub data Ruling {
   at: Moment,
 }
 
-// `number` is spelled as it was first reported, and `cause_id` is the cause that it counts for.
-// Both lists have the oldest first.
+// `number` is spelled as its opened job has it, or else as it was first reported. `cause_id` is the
+// cause that it counts for, and both lists have the oldest first.
 pub data Repair {
   number: JobNumber,
   symptom_id: Text,

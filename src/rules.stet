@@ -1,5 +1,5 @@
-// The tests that state.stet puts to every change. Each compares the State before and after it, and
-// reads only the rows that changed.
+// The tests that state.stet puts to every change. Each compares the State before and after it,
+// starting from the rows that changed. The exception is `check_whole_book`, which is for a start.
 import ../share/jobs { job_key }
 import ./job { Job }
 import ./names { can_be_seen }
@@ -242,8 +242,8 @@ fn stays_open(before: State, after: State, id: Str) -> Bool {
 
 // ## How the rows agree
 
-// What's true of the whole book between any two changes, as state.stet proves. The tests below only
-// read the rows that changed, so by themselves they'd miss a separation that left repairs behind.
+// What's true of the whole book between any two changes, as state.stet proves. The tests of a
+// change start from its rows, so by themselves they'd miss a separation that left repairs behind.
 pub spec fn is_consistent(db: State) -> Bool {
   causes_are_consistent(db) and repairs_are_consistent(db)
 }
