@@ -4,25 +4,18 @@ import tasks
 import test_tabs { becomes_true, css }
 import server/scenarios { TestClient, kill, start, wait }
 import ./checklists
-import ./correcting { correct_by_form }
+import ./forms { correct_by_form }
 import ./job { JobDetails }
 import ./job_work
 import ./main { play }
 import ./open_jobs
 import ./retiring
 import ./workshop {
-  Smoke, add_cause, add_no_start, add_smoke, add_symptom, board, foreman, mechanic, merge_causes,
-  open_job, record, rule_in, rule_out, tally, ticks_on,
+  add_no_start, add_smoke, add_symptom, board, foreman, mechanic, merge_causes, open_job, record,
+  rule_in, rule_out, tally, ticks_on,
 }
 
 with scenarios, test_tabs
-
-data NoStart { id: Text, battery: Text, starter: Text }
-
-fn add_both(user: TestClient) -> (Smoke, NoStart) {
-  (smoke, (id, battery)) = (add_smoke(user), add_no_start(user))
-  (smoke, NoStart { id, battery, starter: add_cause(user, id, "Bad starter", 20) })
-}
 
 fn new_symptom(user: TestClient, id: Str, symptom_id: Str) -> Edit<JobDetails> {
   was = user.send(Server.open_jobs.one(id)).details
@@ -36,7 +29,7 @@ fn move_job(user: TestClient, id: Str, symptom_id: Str) {
 test "a job starts afresh on its new symptom's list, and keeps its opening, notes and place" {
   play(() => {
     (ann, bo) = (mechanic("ann"), mechanic("bo"))
-    (smoke, no_start) = add_both(ann)
+    (smoke, no_start) = (add_smoke(ann), add_no_start(ann))
     ann.send(Server.checklists.set_ruled_out(smoke.turbo, true))
     (id, _) = (open_job(ann, smoke.id, "J-100"), open_job(ann, smoke.id, "J-101", "Unit 14"))
     for cause in [smoke.filter, smoke.hose] { rule_out(ann, id, cause) }
@@ -82,7 +75,7 @@ test "a job starts afresh on its new symptom's list, and keeps its opening, note
 test "a correction that's refused, or that leaves the symptom alone, clears nothing" {
   play(() => {
     (ann, bo, fay) = (mechanic("ann"), mechanic("bo"), foreman("fay"))
-    (smoke, no_start) = add_both(ann)
+    (smoke, no_start) = (add_smoke(ann), add_no_start(ann))
     (id, _) = (open_job(ann, smoke.id, "J-100"), open_job(ann, smoke.id, "J-200"))
     rule_out(ann, id, smoke.filter)
     expect move_job(bo, id, no_start.id) fails e and e.message.contains("Only its opener")
@@ -110,7 +103,7 @@ test "a correction that's refused, or that leaves the symptom alone, clears noth
 test "a job can stay under a retired symptom or leave it, but can't move to one" {
   play(() => {
     (ann, fay) = (mechanic("ann"), foreman("fay"))
-    (smoke, no_start) = add_both(ann)
+    (smoke, no_start) = (add_smoke(ann), add_no_start(ann))
     id = open_job(ann, smoke.id, "J-100")
     rule_out(ann, id, smoke.filter)
     tab = ann.open_tab("/jobs/{id}")
@@ -142,7 +135,7 @@ test "a job can stay under a retired symptom or leave it, but can't move to one"
 test "a job's marks, and its line in its truck's history, follow its new symptom" {
   play(() => {
     ann = mechanic("ann")
-    (smoke, no_start) = add_both(ann)
+    (smoke, no_start) = (add_smoke(ann), add_no_start(ann))
     _ = (record(ann, smoke.hose, "J-1", "Unit 12"), record(ann, no_start.battery, "J-2", "Unit 12"))
     tab = ann.open_tab("/jobs/{open_job(ann, smoke.id, "J-3")}")
     expect tab.texts(css(".cause h2, .mark a"))
@@ -161,7 +154,7 @@ test "a job's marks, and its line in its truck's history, follow its new symptom
 test "her form says that a colleague's tick stops her, and she can still correct the rest" {
   play(() => {
     ann = mechanic("ann")
-    (smoke, _) = add_both(ann)
+    (smoke, _) = (add_smoke(ann), add_no_start(ann))
     id = open_job(ann, smoke.id, "J-100")
     rule_out(mechanic("bo"), id, smoke.hose)
     tab = ann.open_tab("/jobs/{id}")
@@ -182,7 +175,7 @@ test "her form says that a colleague's tick stops her, and she can still correct
 test "a form that was open when a foreman changed the symptom shows that, and doesn't undo it" {
   play(() => {
     (ann, fay) = (mechanic("ann"), foreman("fay"))
-    (smoke, no_start) = add_both(ann)
+    (smoke, no_start) = (add_smoke(ann), add_no_start(ann))
     _ = add_symptom(ann, "Overheats")
     id = open_job(ann, smoke.id, "J-100")
     tab = ann.open_tab("/jobs/{id}")
@@ -210,7 +203,7 @@ test "a form that was open when a foreman changed the symptom shows that, and do
 test "a cause or a report that was begun before the change stays with the old symptom" {
   play(() => {
     (ann, bo) = (mechanic("ann"), mechanic("bo"))
-    (smoke, no_start) = add_both(ann)
+    (smoke, no_start) = (add_smoke(ann), add_no_start(ann))
     id = open_job(ann, smoke.id, "J-100")
     (adding, finishing) = (bo.open_tab("/jobs/{id}"), bo.open_tab("/jobs/{id}"))
     adding.click("Add a cause")
@@ -230,7 +223,7 @@ test "a cause or a report that was begun before the change stays with the old sy
 test "a foreman moves a job, which then takes only the new list's ticks, and is finished there" {
   play(() => {
     (ann, bo, fay) = (mechanic("ann"), mechanic("bo"), foreman("fay"))
-    (smoke, no_start) = add_both(ann)
+    (smoke, no_start) = (add_smoke(ann), add_no_start(ann))
     id = open_job(ann, smoke.id, "J-100")
     rule_out(ann, id, smoke.filter)
     his = bo.open_tab("/jobs/{id}")
@@ -257,7 +250,7 @@ test "a foreman moves a job, which then takes only the new list's ticks, and is 
 test "a mechanic can't clear a colleague's tick by changing her job's symptom" {
   play(() => {
     (ann, bo, fay) = (mechanic("ann"), mechanic("bo"), foreman("fay"))
-    (smoke, no_start) = add_both(ann)
+    (smoke, no_start) = (add_smoke(ann), add_no_start(ann))
     (id, other) = (open_job(ann, smoke.id, "J-100"), open_job(ann, smoke.id, "J-101"))
     rule_out(ann, id, smoke.filter)
     for job in [id, other] { rule_out(bo, job, smoke.hose) }
@@ -284,7 +277,7 @@ test "a mechanic can't clear a colleague's tick by changing her job's symptom" {
 test "a job isn't moved to a symptom that isn't in the book, or moved back by a stale form" {
   play(() => {
     (ann, fay) = (mechanic("ann"), foreman("fay"))
-    (smoke, no_start) = add_both(ann)
+    (smoke, no_start) = (add_smoke(ann), add_no_start(ann))
     id = open_job(ann, smoke.id, "J-100")
     expect move_job(ann, id, each("", "nothing")) fails e and e.kind is :not_found
 
@@ -300,7 +293,7 @@ test "a job isn't moved to a symptom that isn't in the book, or moved back by a 
 test "of her change of symptom and his tick at one moment, just one is saved, and so is a note" {
   play(() => {
     crew = ["ann", "bo", "cy"].map(name => mechanic(name))
-    (smoke, no_start) = add_both(crew[0])
+    (smoke, no_start) = (add_smoke(crew[0]), add_no_start(crew[0]))
     id = open_job(crew[0], smoke.id, "J-100")
     change = new_symptom(crew[0], id, no_start.id)
     simulate(only: [], () => {

@@ -1,8 +1,8 @@
 import random
 import test_tabs { css }
 import server/scenarios { becomes_true, kill, start, wait }
+import ./forms { record_by_form }
 import ./main { play }
-import ./repairs { record_by_form }
 import ./workshop { add_cause, add_smoke, add_symptom, mechanic, record }
 
 with scenarios, test_tabs

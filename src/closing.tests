@@ -1,12 +1,11 @@
 // Jobs that end with no repair, and jobs whose symptom is retired.
 import test_tabs { css }
 import server/scenarios { wait }
+import ./forms { open_by_form, record_by_form }
 import ./job_work
 import ./main { play }
 import ./open_jobs
-import ./open_jobs { open_by_form }
 import ./repairs
-import ./repairs { record_by_form }
 import ./retiring
 import ./workshop {
   add_smoke, board, foreman, mechanic, open_job, record, rule_in, rule_out, take_back, tally,

@@ -1,20 +1,14 @@
 // Changing an open job's number or truck.
 import calls { Edit }
-import test_tabs { BrowserTab, css }
+import test_tabs { css }
 import server/scenarios { wait }
+import ./forms { correct_by_form }
 import ./job { JobDetails }
 import ./main { play }
 import ./open_jobs
 import ./workshop { add_smoke, board, foreman, mechanic, open_job, record, rule_out }
 
 with scenarios, test_tabs
-
-pub fn correct_by_form(tab: BrowserTab, field: Str, text: Str) {
-  tab.click("Correct this job")
-  tab.type(field, text)
-  tab.click("Save")
-  wait(1s)
-}
 
 fn new_truck(was: JobDetails) -> Edit<JobDetails> {
   Edit.of(was, JobDetails { ..was, truck: "Unit 9" })

@@ -8,7 +8,6 @@ import ../share/jobs { JobNumber, NamedTruck, Truck }
 import ./account { signed_in }
 import ./job { JobDetails }
 import ./job_work { NoteText }
-import ./long_run { attempt }
 import ./main { play }
 import ./merges
 import ./open_jobs
@@ -17,8 +16,8 @@ import ./repairs
 import ./retiring
 import ./similar_jobs { Answer }
 import ./workshop {
-  add_no_start, add_smoke, board, comebacks_for, count_as, foreman, mechanic, merge_causes,
-  strike_job, take_back, tally,
+  add_cause, add_smoke, add_symptom, attempt, board, comebacks_for, count_as, foreman, mechanic,
+  merge_causes, strike_job, take_back, tally,
 }
 
 // People, causes, symptoms, trucks and numbers are known here by their positions. The battery has
@@ -383,7 +382,8 @@ test "every job agrees with a plain model after every step, and after a restart"
   set_time_limit(5m)
   play(() => {
     crew: List<TestClient> = [mechanic("ann"), mechanic("bo"), foreman("fay")]
-    (smoke, (no_start, battery)) = (add_smoke(crew[0]), add_no_start(crew[0]))
+    (smoke, no_start) = (add_smoke(crew[0]), add_symptom(crew[0], "No start"))
+    battery = add_cause(crew[0], no_start, "Flat battery", 5)
     var run = Run {
       crew,
       symptom_ids: [smoke.id, no_start],

@@ -2,10 +2,10 @@ import tasks
 import test_tabs { css }
 import server/scenarios { kill, start, wait }
 import ./checklists
+import ./forms { open_by_form }
 import ./main { play }
 import ./merges
 import ./open_jobs
-import ./open_jobs { open_by_form }
 import ./retiring
 import ./workshop {
   add_no_start, add_smoke, board, foreman, mechanic, merge_causes, open_job, record, rule_in,
@@ -145,7 +145,7 @@ test "ticks follow a merge, and after a separation each is with the cause that i
 test "a job takes no tick on another symptom's cause" {
   play(() => {
     ann = mechanic("ann")
-    (id, (_, battery)) = (open_job(ann, add_smoke(ann).id, "J-100"), add_no_start(ann))
+    (id, battery) = (open_job(ann, add_smoke(ann).id, "J-100"), add_no_start(ann).battery)
     expect rule_out(ann, id, battery) fails e and e.kind is :invalid
     expect rule_out(ann, "nothing", battery) fails e and e.kind is :not_found
   })

@@ -19,7 +19,8 @@ import ./rulings
 import ./state { CauseDetails, Title }
 import ./symptoms
 import ./workshop {
-  add_cause, add_symptom, foreman, mechanic, record, say_it_held, seen_job, strike_job, tally,
+  add_cause, add_symptom, attempt, foreman, mechanic, record, say_it_held, seen_job, strike_job,
+  tally,
 }
 
 // Mechanics, symptoms, causes and jobs are known here by their positions.
@@ -249,17 +250,6 @@ fn title_of(cause: Int) -> Title { Title.of("Cause {cause}") else never }
 
 fn Run.details(self, cause: Int) -> CauseDetails {
   CauseDetails { title: title_of(cause), minutes: @checks[cause].minutes }
-}
-
-// Takes a step, which has to work if it's allowed, and otherwise be refused with a reason.
-pub fn attempt(is_allowed: Bool, step: fn() fails calls.CallError) -> Bool {
-  if is_allowed {
-    expect step() succeeds
-  } else {
-    expect step() fails e and e.kind is :invalid | :forbidden
-  }
-
-  is_allowed
 }
 
 fn Run.add(edit self, symptom: Int, minutes: Minutes) {

@@ -3,10 +3,9 @@ import test_tabs
 import server/scenarios
 import ../share/jobs { JobNumber, NamedTruck, Truck }
 import ./checklists
+import ./forms { open_by_form, record_by_form }
 import ./job_work { NoteText }
 import ./open_jobs
-import ./open_jobs { open_by_form }
-import ./repairs { record_by_form }
 import ./retiring
 import ./rulings { Reason }
 import ./state { Title }

@@ -2,23 +2,15 @@ import tasks
 import test_tabs { BrowserTab, css }
 import server/scenarios { wait }
 import ../share/jobs { similar_job_code }
+import ./forms { open_by_form, record_by_form }
 import ./main { play }
 import ./repairs
-import ./repairs { record_by_form }
 import ./retiring
 import ./workshop {
   add_no_start, add_smoke, board, foreman, mechanic, open_job, record, take_back, tally,
 }
 
 with scenarios, test_tabs
-
-pub fn open_by_form(tab: BrowserTab, number: Str, truck: Str = "Unit 12") {
-  tab.click("Open a job")
-  tab.type("Job number", number)
-  tab.type("Truck", truck)
-  tab.click("Open the job")
-  wait(1s)
-}
 
 test "a job needs a number and a truck, and is then on the first screen" {
   play(() => {
@@ -108,7 +100,7 @@ test "she's led to the job that has her number, or to the one that she picks" {
 test "a number that any job has is refused, and one with its digits is asked about" {
   play(() => {
     (ann, bo) = (mechanic("ann"), mechanic("bo"))
-    (smoke, (no_start, _)) = (add_smoke(ann), add_no_start(ann))
+    (smoke, no_start) = (add_smoke(ann), add_no_start(ann).id)
     _ = (open_job(ann, smoke.id, "J-100"), record(ann, smoke.filter, "J-200"))
     expect open_job(ann, no_start, "j 0100") fails e and e.code == existing_job_code
     expect open_job(ann, smoke.id, "J-200") fails e and e.code == existing_job_code
@@ -128,7 +120,7 @@ test "a number that any job has is refused, and one with its digits is asked abo
     finished = bo.send(Server.repairs.look_up("J-100")) else never
     expect finished.truck == "Unit 12" and finished.fate == :recorded("Flat battery", false)
     expect tally(ann, smoke.id) == "Blocked filter 1, Split hose 1, Worn turbo 0"
-    expect tally(ann, no_start) == "Flat battery 1" and board(ann).is_empty()
+    expect tally(ann, no_start) == "Flat battery 1, Bad starter 0" and board(ann).is_empty()
   })
 }
 

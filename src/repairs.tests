@@ -1,17 +1,11 @@
 import tasks
-import test_tabs { BrowserTab, css }
+import test_tabs { css }
 import server/scenarios { wait }
+import ./forms { record_by_form }
 import ./main { play }
 import ./workshop { add_cause, add_smoke, add_symptom, mechanic, record, tally }
 
 with scenarios
-
-pub fn record_by_form(tab: BrowserTab, cause: Str, number: Str) {
-  tab.click("This was it: {cause}")
-  tab.type("Job number", number)
-  tab.click("Record repair")
-  wait(1s)
-}
 
 test "the list reorders as repairs are recorded, and a tie goes to the quicker check"
     with test_tabs {

@@ -1,6 +1,7 @@
 import test_tabs { open_tab }
 import server/scenarios { anonymous, checkpoint }
-import ./account { mailed_code, sign_in_by_form }
+import ./account { mailed_code }
+import ./forms { sign_in_by_form }
 import ./main { play }
 import ./workshop { mechanic }
 

@@ -1,10 +1,10 @@
 import tasks
 import test_tabs { css }
 import server/scenarios { wait }
+import ./forms { record_by_form }
 import ./main { play }
 import ./merges
 import ./repair_log
-import ./repairs { record_by_form }
 import ./workshop {
   add_cause, add_smoke, add_symptom, foreman, mechanic, merge_causes, record, seen_job, strike_job,
   tally,

@@ -3,10 +3,10 @@ import tasks
 import test_tabs { BrowserTab, css }
 import server/scenarios { TestClient, wait }
 import ../share/jobs { JobNumber, job_key }
+import ./forms { record_by_form }
 import ./main { play }
 import ./repair_log
 import ./repairs { Outcome }
-import ./repairs { record_by_form }
 import ./checklists
 import ./workshop {
   add_cause, add_smoke, add_symptom, foreman, mechanic, record, seen_job, strike_job, tally,

@@ -13,7 +13,7 @@ with scenarios, test_tabs
 test "a job shows its truck's other jobs, and marks what was the answer in the 30 days before" {
   play(() => {
     var fay = foreman("fay")
-    (smoke, (_, battery)) = (add_smoke(fay), add_no_start(fay))
+    (smoke, battery) = (add_smoke(fay), add_no_start(fay).battery)
     _ = record(fay, smoke.turbo, "J-1", "Unit 12")
     fay = fay_after(24h * 20)
     _ = record(fay, smoke.hose, "J-2", "Unit 12")

@@ -46,14 +46,17 @@ pub fn add_smoke(user: TestClient) -> Smoke {
   Smoke { id, filter, hose: add_cause(user, id, "Split hose", 10), turbo }
 }
 
-pub fn record(user: TestClient, cause_id: Str, number: JobNumber, truck: Truck = "") -> Outcome {
-  user.send(Server.repairs.record(cause_id, number, truck, "")).outcome
+// The ids of a second symptom and its causes, which take 5 and 20 minutes to check.
+pub data NoStart { id: Text, battery: Text, starter: Text }
+
+pub fn add_no_start(user: TestClient) -> NoStart {
+  id = add_symptom(user, "No start")
+  battery = add_cause(user, id, "Flat battery", 5)
+  NoStart { id, battery, starter: add_cause(user, id, "Bad starter", 20) }
 }
 
-// Returns the ids of a second symptom, and of its only cause.
-pub fn add_no_start(user: TestClient) -> (Text, Text) {
-  id = add_symptom(user, "No start")
-  (id, add_cause(user, id, "Flat battery", 5))
+pub fn record(user: TestClient, cause_id: Str, number: JobNumber, truck: Truck = "") -> Outcome {
+  user.send(Server.repairs.record(cause_id, number, truck, "")).outcome
 }
 
 pub fn open_job(
@@ -151,4 +154,15 @@ pub fn merge_causes(user: TestClient, duplicate_id: Str, kept_id: Str) {
 // Gives a symptom's list with each cause's count of repairs, as in "Split hose 2, Worn turbo 0".
 pub fn tally(user: TestClient, symptom_id: Str) -> Text {
   user.send(Server.causes.list(symptom_id)).map(it => "{it.details.title} {it.repairs}").join(", ")
+}
+
+// Takes a step, which has to work if it's allowed, and otherwise be refused with a reason.
+pub fn attempt(is_allowed: Bool, step: fn() fails calls.CallError) -> Bool {
+  if is_allowed {
+    expect step() succeeds
+  } else {
+    expect step() fails e and e.kind is :invalid | :forbidden
+  }
+
+  is_allowed
 }
