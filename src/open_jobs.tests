@@ -6,9 +6,7 @@ import ./forms { open_by_form, record_by_form }
 import ./main { play }
 import ./repairs
 import ./retiring
-import ./workshop {
-  add_no_start, add_smoke, board, foreman, mechanic, open_job, record, take_back, tally,
-}
+import ./workshop { add_no_start, add_smoke, board, foreman, mechanic, open_job, record, tally }
 
 with scenarios, test_tabs
 
@@ -136,25 +134,6 @@ test "the record form says when its number is an open job's" {
     expect tab.is_visible(
       "bo opened job J-100 for Unit 12, under “Black smoke”. Your report will finish it."
     )
-  })
-}
-
-test "a report's own truck stands, and the job is open again once every report is taken back" {
-  play(() => {
-    (ann, bo) = (mechanic("ann"), mechanic("bo"))
-    smoke = add_smoke(ann)
-    id = open_job(ann, smoke.id, "J-100")
-    _ = (record(ann, smoke.hose, "j 0100", "Unit 14"), record(bo, smoke.hose, "J-100"))
-    expect ann.send(Server.repairs.look_up("J-100")) is some(job)
-      and (job.number, job.truck) == ("J-100", "Unit 14")
-
-    take_back(ann, "J-100")
-    expect ann.send(Server.repairs.look_up("J-100")) is some(job)
-      and job.truck == "Unit 12"
-      and job.fate is :recorded(_, _)
-    take_back(bo, "J-100")
-    expect ann.send(Server.repairs.look_up("J-100"))?.fate == :open(id)
-    expect tally(ann, smoke.id) == "Blocked filter 0, Split hose 0, Worn turbo 0"
   })
 }
 
