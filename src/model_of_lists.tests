@@ -1,6 +1,6 @@
-// A workshop does hundreds of things at random, and after each the book is compared with a plain
-// model. The model keeps no counts and moves no repairs, but works everything out afresh. It also
-// says which steps have to be refused.
+// A workshop does hundreds of things at random, and after each the symptoms' lists, with their
+// repairs and private ticks, are compared with a plain model. The model keeps no counts and moves
+// no repairs, but works everything out afresh. It also says which steps have to be refused.
 import calls { Edit, Seen }
 import random
 import extra/data_table { Query }
