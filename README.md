@@ -112,7 +112,7 @@ Everything else is. That includes:
 - Which names count as the same, which can be seen, and that a free name is accepted for an account.
 - That symptoms and a symptom's causes have different names, the book's cards, the log, the desk and the whole page.
 
-Long random runs compare the book with a plain model, over two symptoms, with ticks, comebacks, retiring, edited minutes, refusals and restarts. More do the same for jobs, with three people over some months, and with overruled trucks and the desk. Drawn books of overlapping jobs try the desk's order and its 30 days, and drawn spellings try names and the log's search for a truck. Other tests try stale screens, people acting at once, lost replies and crashes. test/large_book.py runs the built server with 12,000 repairs and 1,000 open jobs, and test/earlier_book.py, test/book_before_jobs.py and test/book_with_twins.py start it on books that earlier releases saved.
+Long random runs compare the book with a plain model, over two symptoms, with ticks, comebacks, retiring, edited minutes, refusals and restarts. More do the same for jobs, with three people over some months, and with overruled trucks and the desk. Drawn books of overlapping jobs try the desk's order and its 30 days, and drawn spellings try names and the log's search for a truck. Other tests try stale screens, people acting at once, lost replies and crashes. test/large_book.py runs the built server with 12,000 repairs and 1,000 open jobs, and test/book_with_old_merges.py, test/book_before_jobs.py and test/book_with_twins.py start it on books that earlier releases saved.
 
 ## Where things are
 - src/ is the server. Start with state.stet, repair.stet and job.stet for the data, and rules.stet and access.stet for what's allowed. Most other files have one feature's exports, with its scenes in the .tests file beside it.

@@ -1,16 +1,9 @@
 #!/usr/bin/env python3
 """Starts the built server on book_before_jobs.tar.gz, which the build at commit 9490f30 saved. There
 Ann had recorded J-1 for the hose on Unit 12, and had a private tick on the turbo."""
-import os
-import tarfile
+from client import call, running_server, sign_in
 
-from client import call, sign_in, start
-
-with tarfile.open(os.path.join(os.path.dirname(__file__), "book_before_jobs.tar.gz")) as saved:
-    saved.extractall()
-
-server = start(admin="ann@example.com")
-try:
+with running_server(admin="ann@example.com", saved_book="book_before_jobs.tar.gz"):
     sign_in("ann@example.com")
     smoke = call("symptoms/list")[0]["id"]
     causes = call("causes/list", symptom_id=smoke)
@@ -28,6 +21,3 @@ try:
     assert call("repairs/look_up", number="J-1") is None
     assert call("open_jobs/one", id=job)["history"] == []
     assert [listed["number"] for listed in call("open_jobs/list")] == ["J-2"]
-finally:
-    server.kill()
-    server.wait()

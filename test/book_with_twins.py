@@ -3,10 +3,7 @@
 its symptoms differ only in their apostrophes, as do Ann's and Bo's names. A symptom, a cause and Cy's
 account have names that can't be seen. Bo recorded J-100 for the hose on Unit 99 and Ann for the turbo
 on Unit 12, and Fay counted it as the turbo. On Unit 7, J-1 was opened before J-2 and finished after."""
-import os
-import tarfile
-
-from client import call, sign_in, start
+from client import call, running_server, sign_in
 
 
 def edit(kind, saved, is_refused=False, **changes):
@@ -38,11 +35,7 @@ def check_editing(symptoms):
     assert edit("causes", causes(smoke)[3], title="Stuck valve")["title"] == "Stuck valve"
 
 
-with tarfile.open(os.path.join(os.path.dirname(__file__), "book_with_twins.tar.gz")) as saved:
-    saved.extractall()
-
-server = start(admin="fay@example.com")
-try:
+with running_server(admin="fay@example.com", saved_book="book_with_twins.tar.gz"):
     sign_in("ann@example.com")
     symptoms = {symptom["details"]["title"]: symptom for symptom in call("symptoms/list")}
     assert sorted(symptoms) == ["Black smoke", "Won't start", "Won’t start", "\u200b"]
@@ -59,6 +52,3 @@ try:
 
     sign_in("fay@example.com")
     assert [(it["earlier"]["job"], it["later"]["job"]) for it in call("desk/waiting")["comebacks"]] == [("J-1", "J-2")]
-finally:
-    server.kill()
-    server.wait()

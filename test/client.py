@@ -3,8 +3,10 @@ import http.client
 import json
 import os
 import subprocess
+import tarfile
 import time
 import uuid
+from contextlib import contextmanager
 
 PASSWORD = "a-long-password"
 cookie = ""
@@ -26,9 +28,20 @@ def call(name, is_refused=False, **arguments):
     return json.loads(request("POST", f"/_calls/{name}", json.dumps(arguments), is_refused)[1] or "null")
 
 
-def start(admin="admin@example.com"):
+@contextmanager
+def running_server(admin="admin@example.com", saved_book=None):
+    """Starts the server, on a book from this folder if one is named, and kills it afterwards."""
+    if saved_book:
+        with tarfile.open(os.path.join(os.path.dirname(__file__), saved_book)) as archive:
+            archive.extractall()
+
     settings = {"ADMIN_EMAIL": admin, "ADMIN_PASSWORD": PASSWORD, "DATA": "data"}
-    return subprocess.Popen([os.environ["PROGRAM"]], env=os.environ | settings, stderr=open("log", "a"))
+    server = subprocess.Popen([os.environ["PROGRAM"]], env=os.environ | settings, stderr=open("log", "a"))
+    try:
+        yield
+    finally:
+        server.kill()
+        server.wait()
 
 
 def sign_in(email="admin@example.com"):

@@ -5,7 +5,7 @@ checks the desk. It prints how long each takes."""
 import time
 from concurrent.futures import ThreadPoolExecutor
 
-from client import call, sign_in, start
+from client import call, running_server, sign_in
 
 SYMPTOMS, CAUSES, REPAIRS, OPEN_JOBS = 150, 12, 12_000, 1_000
 
@@ -92,17 +92,15 @@ def finish_jobs(cause):
     assert sorted(asked) == sorted(zip(numbers, numbers[1:]))
 
 
-server = start()
-try:
+with running_server():
     sign_in()
     symptom, causes = fill()
     open_jobs(symptom, causes)
     merge(causes, 1, 0)
     merge(causes, 0, 2)
     check(symptom)
-    server.kill()
-    server.wait()
-    server = start()
+
+with running_server():
     sign_in()
     check(symptom)
     timed("merges/separate", id=causes[0])
@@ -112,6 +110,3 @@ try:
     assert [similar["number"] for similar in timed("similar_jobs/list", number="11999")] == ["J-11999"]
     change_symptom()
     finish_jobs(causes[0])
-finally:
-    server.kill()
-    server.wait()

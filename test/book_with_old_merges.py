@@ -1,11 +1,8 @@
 #!/usr/bin/env python3
-"""Starts the built server on earlier_book.tar.gz, which the build at commit 0b34099 saved. There A,
-B and C had 1, 2 and 4 repairs, and A was merged into B and then B into C. Two of C's jobs are 4471
-and J-4471, and both accounts are named Ann."""
-import os
-import tarfile
-
-from client import call, sign_in, start
+"""Starts the built server on book_with_old_merges.tar.gz, which the build at commit 0b34099 saved, before
+the book kept track of which duplicates came with which. There A, B and C had 1, 2 and 4 repairs, and A was
+merged into B and then B into C. Two of C's jobs are 4471 and J-4471, and both accounts are named Ann."""
+from client import call, running_server, sign_in
 
 
 def outline(symptom):
@@ -17,11 +14,7 @@ def record(cause, number):
     return call("repairs/record", cause_id=cause, number=number, truck="", note="Again")["outcome"]
 
 
-with tarfile.open(os.path.join(os.path.dirname(__file__), "earlier_book.tar.gz")) as saved:
-    saved.extractall()
-
-server = start(admin="ann@example.com")
-try:
+with running_server(admin="ann@example.com", saved_book="book_with_old_merges.tar.gz"):
     sign_in("ann@example.com")
     symptom = call("symptoms/list")[0]["id"]
     assert outline(symptom) == [("C", 7, ["A", "B"])]
@@ -34,6 +27,3 @@ try:
 
     call("merges/separate", id=kept["duplicates"][1]["id"])
     assert outline(symptom) == [("C", 7, ["A"]), ("B", 2, [])]
-finally:
-    server.kill()
-    server.wait()
