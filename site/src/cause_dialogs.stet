@@ -14,7 +14,7 @@ pub view CauseDialog(
   opened_on: RankedCause,
   order: List<RankedCause>,
   on.close,
-  job: JobFile? = none,
+  job: read JobFile? = none,
 ) {
   live cause = order.first_where(it => it.id == opened_on.id) else opened_on
 
